@@ -1,0 +1,56 @@
+// The graphs that the package is compared with the model on. Their root is always 0.
+import random
+
+// successors[n] lists the successors of node n.
+pub data Graph { successors: List<List<Int>> }
+
+pub fn Graph.nodes(self) -> List<Int> { List.filled_by(@successors.size, node => node) }
+
+pub fn Graph.predecessors(self, node: Int) -> List<Int> {
+  @nodes().filter(source => @successors[source].has(node))
+}
+
+// Visits all 512 graphs on three nodes, and all 4,096 on four that have no edge from a node to
+// itself.
+pub fn each_small_graph<E>(visit: fn(Graph) fails E) fails E {
+  each_graph(3, (_, _) => true, visit)
+  each_graph(4, (source, target) => source != target, visit)
+}
+
+fn each_graph<E>(size: Size, may_join: fn(Int, Int) -> Bool, visit: fn(Graph) fails E) fails E {
+  edges = List
+    .filled_by(size * size, i => (i / size, i % size))
+    .filter(((source, target)) => may_join(source, target))
+
+  for chosen in 0..1 << edges.size {
+    var successors = List.filled(size, List<Int>())
+    for bit, (source, target) in edges {
+      if ((chosen >> bit) & 1) == 1 { successors[source].push(target) }
+    }
+
+    visit(Graph { successors })
+  }
+}
+
+// Returns a graph of up to 30 nodes. Edges that are drawn evenly make trees that are nearly flat,
+// so most of these join nodes that are close together.
+pub fn random_graph(seed: Int) -> Graph {
+  var rng = random.new(seed)
+  size = rng.between(1, 30)
+  spread = rng.between(1, 6)
+  var successors = List.filled(size, List<Int>())
+  for node in 1..size {
+    if rng.chance(0.97) {
+      successors[rng.between(max(0, node - spread), node - 1)].push(node)
+    }
+  }
+
+  for _ in 0..rng.below(2 * size) {
+    source = rng.below(size)
+    nearby = rng.between(max(0, source - spread), min(size - 1, source + spread))
+    successors[source].push(if rng.chance(0.8) { nearby } else { rng.below(size) })
+  }
+
+  for edit targets in successors { rng.shuffle(edit targets) }
+  Graph { successors }
+}

@@ -1,0 +1,39 @@
+// Slow, plain answers, written from the definitions. Nothing here calls the package.
+import ./graphs { Graph }
+
+// Returns the nodes that paths from `starts` can get to without ever touching `removed`.
+pub fn reached(graph: Graph, starts: [Int], removed: Int? = none) -> Set<Int> {
+  var found = Set<Int>(), pending = copy starts
+  while pending.pop() is some(node) {
+    if node == removed or found.has(node) { continue }
+    found.add(node)
+    pending.extend(graph.successors[node])
+  }
+
+  found
+}
+
+// `dominated[a]` has the nodes that a dominates.
+pub data Dominance { nodes: List<Int>, dominated: List<Set<Int>> }
+
+// A node dominates those that paths from `starts` can only get to through it.
+pub fn dominance(graph: Graph, starts: [Int] = [0]) -> Dominance {
+  reachable = reached(graph, starts)
+  Dominance {
+    nodes: reachable.keys().sorted(),
+    dominated: graph.nodes().map(node => reachable.difference(reached(graph, starts, node))),
+  }
+}
+
+pub fn Dominance.dominates(self, a: Int, b: Int) -> Bool { @dominated[a].has(b) }
+
+pub fn Dominance.strictly_dominates(self, a: Int, b: Int) -> Bool { a != b and @dominates(a, b) }
+
+pub fn Dominance.immediate_dominator(self, node: Int) -> Int? {
+  @nearest(@nodes.filter(other => @strictly_dominates(other, node)))
+}
+
+// Returns the candidate that all the others dominate.
+pub fn Dominance.nearest(self, candidates: [Int]) -> Int? {
+  candidates.first_where(node => candidates.all(other => @dominates(other, node)))
+}

@@ -1,0 +1,72 @@
+import dominators { DominatorTree, Unreachable }
+import ./graphs { Graph, each_small_graph, random_graph }
+import ./model
+
+fn check_tree(graph: Graph) {
+  tree = DominatorTree.new(0, node => graph.successors[node])
+  expected = model.dominance(graph)
+  expect tree.root() == 0 and tree.nodes() == expected.nodes
+  for node in graph.nodes() { expect tree.is_reachable(node) == expected.nodes.has(node) }
+  for node in expected.nodes {
+    expect tree.immediate_dominator(node) == expected.immediate_dominator(node)
+  }
+}
+
+test "the tree of every small graph agrees with the model" { each_small_graph(check_tree) }
+
+test "the tree of a random graph agrees with the model" (seed: Int) {
+  check_tree(random_graph(seed))
+}
+
+test "the example in Lengauer and Tarjan's paper" {
+  edges = Map<Char, Text>.of_pairs([
+    ('R', "ABC"),
+    ('A', "D"),
+    ('B', "ADE"),
+    ('C', "FG"),
+    ('D', "L"),
+    ('E', "H"),
+    ('F', "I"),
+    ('G', "IJ"),
+    ('H', "EK"),
+    ('I', "K"),
+    ('J', "I"),
+    ('K', "IR"),
+    ('L', "H"),
+  ])
+
+  tree = DominatorTree<Char>.new('R', node => edges[node].char_list())
+  expect "ABCDEFGHIJKL".char_list().filter_map(node => tree.immediate_dominator(node))
+    == "RRRRRCCRRGRD".char_list()
+}
+
+data Cell { row: Int, column: Int }
+Cell is Ordered
+
+test "a node can be a record, in a graph that's never stored" {
+  tree = DominatorTree.new(Cell { row: 0, column: 0 }, Cell { row, column } => {
+    [Cell { row: row + 1, column }, Cell { row, column: column + 1 }].filter(
+      cell => cell.row < 3 and cell.column < 3
+    )
+  })
+
+  expect tree.nodes().size == 9
+  expect tree.immediate_dominator(Cell { row: 0, column: 2 }) == Cell { row: 0, column: 1 }
+  expect tree.immediate_dominator(Cell { row: 2, column: 2 }) == tree.root()
+}
+
+test "an unreachable node isn't mistaken for the root" {
+  tree = DominatorTree<Text>.new("alone", _ => [])
+  expect tree.immediate_dominator("alone") is none
+  expect tree.immediate_dominator("lost") fails Unreachable { node: "lost" }
+  expect "{Unreachable { node: 7 }}" == "7 can't be reached from the root"
+}
+
+data Dangling { address: Int }
+
+test "the successor function's failure gets to the caller" {
+  expect DominatorTree.new(0, address => {
+    if address == 3 { fail Dangling { address } }
+    [address + 1]
+  }) fails Dangling { address: 3 }
+}
