@@ -9,13 +9,14 @@ pub module
 import ./core/adjacency { Adjacency }
 import ./core/lengauer_tarjan
 import ./core/search
+import ./core/tree { Tree }
 
 // Says which nodes every path from the root to a given node passes through. It has only the nodes
 // that the root reaches, and keeps its own copy of the edges between them.
 pub type DominatorTree<Node: Ordered + Key + Copy + Owned> {
   // A node's number is its position in this map, and the root's is 0.
   numbers: Map<Node, ()>,
-  parents: List<u32>,
+  tree: Tree,
 }
 
 // A question was about a node that no path from the root leads to.
@@ -33,8 +34,8 @@ pub fn DominatorTree.new<Node: Ordered + Key + Copy + Owned, E>(
 ) -> DominatorTree<Node> fails E {
   found = search.explore(root, successors)
   predecessors = Adjacency.new(found.parents.size, found.targets, found.sources)
-  parents = lengauer_tarjan.immediate_dominators(found.parents, predecessors)
-  DominatorTree { numbers: found.numbers, parents }
+  tree = Tree.new(lengauer_tarjan.immediate_dominators(found.parents, predecessors))
+  DominatorTree { numbers: found.numbers, tree }
 }
 
 pub fn DominatorTree.root(self) -> Node { @node_at(0) }
@@ -44,11 +45,52 @@ pub fn DominatorTree.nodes(self) -> List<Node> { @numbers.keys().sorted() }
 
 pub fn DominatorTree.is_reachable(self, node: Node) -> Bool { @numbers.has(node) }
 
+// Whether every path from the root to `b` passes through `a`, in constant time. A reachable node
+// dominates itself. It's false if either node is unreachable.
+pub fn DominatorTree.dominates(self, a: Node, b: Node) -> Bool {
+  top = @numbers.position(a) else return false
+  number = @numbers.position(b) else return false
+  @tree.contains(top, number)
+}
+
+pub fn DominatorTree.strictly_dominates(self, a: Node, b: Node) -> Bool {
+  a != b and @dominates(a, b)
+}
+
 // Returns the last node that every path from the root passes through before it first gets to
 // `node`. Only the root has none.
 pub fn DominatorTree.immediate_dominator(self, node: Node) -> Node? fails Unreachable<Node> {
   number = @number_of(node)
-  if number == 0 { none } else { @node_at(@parents[number]) }
+  if number == 0 { none } else { @node_at(@tree.parents[number]) }
+}
+
+// Returns the nodes that dominate `node`, nearest first: from the node itself up to the root.
+pub fn DominatorTree.dominators(self, node: Node) -> List<Node> fails Unreachable<Node> {
+  var number = @number_of(node), chain: List<Node> = [node]
+  while number != 0 {
+    number = @tree.parents[number]
+    chain.push(@node_at(number))
+  }
+
+  chain
+}
+
+// Returns the nodes whose immediate dominator is `node`.
+pub fn DominatorTree.children(self, node: Node) -> List<Node> fails Unreachable<Node> {
+  @sorted_nodes(@tree.children(@number_of(node)))
+}
+
+// Returns the nodes that `node` dominates, including itself. They're the ones that would be
+// unreachable without it.
+pub fn DominatorTree.dominated_by(self, node: Node) -> List<Node> fails Unreachable<Node> {
+  @sorted_nodes(@tree.subtree(@number_of(node)))
+}
+
+// Returns the lowest node in the tree that dominates both, in time proportional to its distance
+// from `a`.
+pub fn DominatorTree.nearest_common_dominator(self, a: Node, b: Node) -> Node
+    fails Unreachable<Node> {
+  @node_at(@tree.nearest_common_ancestor(@number_of(a), @number_of(b)))
 }
 
 fn DominatorTree.number_of(self, node: Node) -> Size fails Unreachable<Node> {
@@ -56,3 +98,9 @@ fn DominatorTree.number_of(self, node: Node) -> Size fails Unreachable<Node> {
 }
 
 fn DominatorTree.node_at(self, number: Size) -> Node { @numbers.key_at(number) }
+
+fn DominatorTree.sorted_nodes(self, numbers: [u32]) -> List<Node> {
+  var nodes = numbers.map(number => @node_at(number))
+  nodes.sort()
+  nodes
+}

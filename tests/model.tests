@@ -33,7 +33,20 @@ pub fn Dominance.immediate_dominator(self, node: Int) -> Int? {
   @nearest(@nodes.filter(other => @strictly_dominates(other, node)))
 }
 
+// A nearer dominator dominates fewer nodes.
+pub fn Dominance.dominators(self, node: Int) -> List<Int> {
+  @nodes.filter(other => @dominates(other, node)).sorted_by(other => @dominated[other].size)
+}
+
+pub fn Dominance.children(self, parent: Int) -> List<Int> {
+  @nodes.filter(node => @dominates(parent, node) and @immediate_dominator(node) == parent)
+}
+
+pub fn Dominance.nearest_common(self, a: Int, b: Int) -> Int? {
+  @nearest(@nodes.filter(node => @dominates(node, a) and @dominates(node, b)))
+}
+
 // Returns the candidate that all the others dominate.
-pub fn Dominance.nearest(self, candidates: [Int]) -> Int? {
+fn Dominance.nearest(self, candidates: [Int]) -> Int? {
   candidates.first_where(node => candidates.all(other => @dominates(other, node)))
 }

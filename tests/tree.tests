@@ -6,9 +6,22 @@ fn check_tree(graph: Graph) {
   tree = DominatorTree.new(0, node => graph.successors[node])
   expected = model.dominance(graph)
   expect tree.root() == 0 and tree.nodes() == expected.nodes
-  for node in graph.nodes() { expect tree.is_reachable(node) == expected.nodes.has(node) }
+  for a in graph.nodes() {
+    expect tree.is_reachable(a) == expected.nodes.has(a)
+    for b in graph.nodes() {
+      expect tree.dominates(a, b) == expected.dominates(a, b)
+      expect tree.strictly_dominates(a, b) == expected.strictly_dominates(a, b)
+    }
+  }
+
   for node in expected.nodes {
     expect tree.immediate_dominator(node) == expected.immediate_dominator(node)
+    expect tree.dominators(node) == expected.dominators(node)
+    expect tree.children(node) == expected.children(node)
+    expect tree.dominated_by(node) == expected.dominated[node].keys().sorted()
+    for other in expected.nodes {
+      expect tree.nearest_common_dominator(node, other) == expected.nearest_common(node, other)
+    }
   }
 }
 
@@ -59,6 +72,10 @@ test "an unreachable node isn't mistaken for the root" {
   tree = DominatorTree<Text>.new("alone", _ => [])
   expect tree.immediate_dominator("alone") is none
   expect tree.immediate_dominator("lost") fails Unreachable { node: "lost" }
+  expect tree.dominators("lost") fails Unreachable { node: "lost" }
+  expect tree.children("lost") fails Unreachable { node: "lost" }
+  expect tree.dominated_by("lost") fails Unreachable { node: "lost" }
+  expect tree.nearest_common_dominator("alone", "lost") fails Unreachable { node: "lost" }
   expect "{Unreachable { node: 7 }}" == "7 can't be reached from the root"
 }
 

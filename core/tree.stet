@@ -1,0 +1,56 @@
+// A tree of numbered nodes, laid out so that each subtree is one run of a list. That makes it take
+// constant time to say whether one node is above another.
+
+// The root is 0, and every other node has a higher number than its parent.
+pub type Tree {
+  // The root's entry is 0.
+  pub readonly parents: List<u32>,
+  // The subtree of node n is order[positions[n]..positions[n] + sizes[n]], and begins with n.
+  order: List<u32>,
+  positions: List<u32>,
+  sizes: List<u32>,
+}
+
+pub fn Tree.new(take parents: List<u32>) -> Tree {
+  count = parents.size
+
+  // A node's size is complete once those with higher numbers have been added to their parents. Its
+  // run goes after what its parent has so far, so at first a position is relative to the parent's.
+  var sizes = List.filled(count, u32(1)), positions = List.filled(count, u32(0))
+  for node in reverse 1..count {
+    positions[node] = sizes[parents[node]]
+    sizes[parents[node]] += sizes[node]
+  }
+
+  var order = List.filled(count, u32(0))
+  for node in 1..count {
+    positions[node] += positions[parents[node]]
+    order[positions[node]] = u32(node)
+  }
+
+  Tree { parents, order, positions, sizes }
+}
+
+// Whether `node` is `top` or is somewhere below it.
+pub fn Tree.contains(self, top: Size, node: Size) -> Bool {
+  @positions[top] <= @positions[node] < Int(@positions[top]) + @sizes[top]
+}
+
+// Returns `top`, and then everything below it, with each node's own subtree in one run.
+pub fn Tree.subtree(self, top: Size) -> [u32] { @order[@positions[top]..][..@sizes[top]] }
+
+pub fn Tree.children(self, parent: Size) -> List<u32> {
+  var children = List<u32>(), rest = @subtree(parent)[1..]
+  while rest.first() is some(child) {
+    children.push(child)
+    rest = rest[@sizes[child]..]
+  }
+
+  children
+}
+
+pub fn Tree.nearest_common_ancestor(self, a: Size, b: Size) -> Size {
+  var top = a
+  while not @contains(top, b) { top = @parents[top] }
+  top
+}
