@@ -7,6 +7,7 @@
 pub module
 
 import ./core/adjacency { Adjacency }
+import ./core/frontiers
 import ./core/lengauer_tarjan
 import ./core/search
 import ./core/tree { Tree }
@@ -16,6 +17,8 @@ import ./core/tree { Tree }
 pub type DominatorTree<Node: Ordered + Key + Copy + Owned> {
   // A node's number is its position in this map, and the root's is 0.
   numbers: Map<Node, ()>,
+  successors: Adjacency,
+  predecessors: Adjacency,
   tree: Tree,
 }
 
@@ -33,9 +36,15 @@ pub fn DominatorTree.new<Node: Ordered + Key + Copy + Owned, E>(
   successors: fn(Node) -> List<Node> fails E,
 ) -> DominatorTree<Node> fails E {
   found = search.explore(root, successors)
-  predecessors = Adjacency.new(found.parents.size, found.targets, found.sources)
+  count = found.parents.size
+  predecessors = Adjacency.new(count, found.targets, found.sources)
   tree = Tree.new(lengauer_tarjan.immediate_dominators(found.parents, predecessors))
-  DominatorTree { numbers: found.numbers, tree }
+  DominatorTree {
+    numbers: found.numbers,
+    successors: Adjacency.new(count, found.sources, found.targets),
+    predecessors,
+    tree,
+  }
 }
 
 pub fn DominatorTree.root(self) -> Node { @node_at(0) }
@@ -93,6 +102,19 @@ pub fn DominatorTree.nearest_common_dominator(self, a: Node, b: Node) -> Node
   @node_at(@tree.nearest_common_ancestor(@number_of(a), @number_of(b)))
 }
 
+// Returns the nodes where the dominance of `node` ends: those that it doesn't strictly dominate,
+// though it dominates one of their predecessors. It looks at each node that `node` dominates, so
+// to get many frontiers, call `frontiers`.
+pub fn DominatorTree.frontier(self, node: Node) -> List<Node> fails Unreachable<Node> {
+  @sorted_nodes(frontiers.of(@tree, @successors, @number_of(node)))
+}
+
+// Returns every reachable node's frontier. Their total size can be quadratic in the graph's.
+pub fn DominatorTree.frontiers(self) -> Map<Node, List<Node>> {
+  all = frontiers.all(@tree, @predecessors)
+  Map.of(@sorted_numbers(), number => (@node_at(number), @sorted_nodes(all[number])))
+}
+
 fn DominatorTree.number_of(self, node: Node) -> Size fails Unreachable<Node> {
   @numbers.position(node) else fail Unreachable { node }
 }
@@ -103,4 +125,11 @@ fn DominatorTree.sorted_nodes(self, numbers: [u32]) -> List<Node> {
   var nodes = numbers.map(number => @node_at(number))
   nodes.sort()
   nodes
+}
+
+// Returns all the numbers, in the order of their nodes.
+fn DominatorTree.sorted_numbers(self) -> List<u32> {
+  var numbers = List.filled_by(@numbers.size, number => u32(number))
+  numbers.sort_with((a, b) => @numbers.key_at(a) < @numbers.key_at(b))
+  numbers
 }

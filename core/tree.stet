@@ -36,6 +36,10 @@ pub fn Tree.contains(self, top: Size, node: Size) -> Bool {
   @positions[top] <= @positions[node] < Int(@positions[top]) + @sizes[top]
 }
 
+pub fn Tree.strictly_contains(self, top: Size, node: Size) -> Bool {
+  top != node and @contains(top, node)
+}
+
 // Returns `top`, and then everything below it, with each node's own subtree in one run.
 pub fn Tree.subtree(self, top: Size) -> [u32] { @order[@positions[top]..][..@sizes[top]] }
 

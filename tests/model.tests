@@ -50,3 +50,10 @@ pub fn Dominance.nearest_common(self, a: Int, b: Int) -> Int? {
 fn Dominance.nearest(self, candidates: [Int]) -> Int? {
   candidates.first_where(node => candidates.all(other => @dominates(other, node)))
 }
+
+pub fn Dominance.frontier(self, graph: Graph, top: Int) -> List<Int> {
+  @nodes.filter(node => {
+    not @strictly_dominates(top, node)
+      and graph.predecessors(node).any(source => @dominates(top, source))
+  })
+}
