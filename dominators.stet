@@ -115,6 +115,14 @@ pub fn DominatorTree.frontiers(self) -> Map<Node, List<Node>> {
   Map.of(@sorted_numbers(), number => (@node_at(number), @sorted_nodes(all[number])))
 }
 
+// Returns the frontiers of `nodes`, the frontiers of what's in those, and so on. If a variable is
+// assigned in `nodes`, these are its merge points, where SSA form has its phi functions. It takes
+// near-linear time, however large the frontiers are.
+pub fn DominatorTree.iterated_frontier(self, nodes: [Node]) -> List<Node> fails Unreachable<Node> {
+  starts = nodes.map(node => u32(@number_of(node)))
+  @sorted_nodes(frontiers.iterated(@tree, @successors, starts))
+}
+
 fn DominatorTree.number_of(self, node: Node) -> Size fails Unreachable<Node> {
   @numbers.position(node) else fail Unreachable { node }
 }

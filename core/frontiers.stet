@@ -32,3 +32,33 @@ pub fn of(tree: Tree, successors: Adjacency, top: Size) -> List<u32> {
 
   frontier.keys()
 }
+
+// Returns the frontiers of `starts`, the frontiers of what's in those, and so on. As in Sreedhar
+// and Gao's algorithm, it builds none of them, and looks at each edge at most once.
+pub fn iterated(tree: Tree, successors: Adjacency, starts: [u32]) -> List<u32> {
+  var found = Set<u32>(), queued = Set.of(starts), queue = Heap.of(queued.keys(), is_higher)
+
+  // The highest number goes first, so a node's turn comes before that of any node above it.
+  while queue.pop(is_higher) is some(top) {
+    var rest = tree.subtree(top)
+    while rest.first() is some(node) {
+      if node != top and queued.has(node) {
+        // It has had its turn, which found every edge that leaves its subtree.
+        rest = rest[tree.subtree(node).size..]
+        continue
+      }
+
+      for target in successors.of(node) {
+        if tree.strictly_contains(top, target) { continue }
+        found.add(target)
+        if queued.add(target) { queue.push(target, is_higher) }
+      }
+
+      rest = rest[1..]
+    }
+  }
+
+  found.keys()
+}
+
+fn is_higher(a: u32, b: u32) -> Bool { a > b }

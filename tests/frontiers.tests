@@ -14,6 +14,12 @@ fn check_frontiers(graph: Graph) {
   for node, frontier in frontiers {
     expect frontier == expected.frontier(graph, node)
     expect tree.frontier(node) == frontier
+    expect tree.iterated_frontier([node]) == expected.iterated_frontier(graph, [node])
+  }
+
+  for step in 1..=4 {
+    starts = expected.nodes.filter(node => node % step == step - 1)
+    expect tree.iterated_frontier(starts) == expected.iterated_frontier(graph, starts)
   }
 }
 
@@ -35,4 +41,12 @@ test "an edge from an unreachable node puts nothing in a frontier" {
   tree = tree_of([[1], [], [1]])
   expect tree.frontiers() == Map.of_pairs([(0, []), (1, [])])
   expect tree.frontier(2) fails Unreachable { node: 2 }
+  expect tree.iterated_frontier([1, 2]) fails Unreachable { node: 2 }
+}
+
+test "an assignment in a branch in a loop merges after the branch, and at the top of the loop" {
+  tree = tree_of([[1], [2, 5], [3, 4], [4], [1], []])
+  expect tree.iterated_frontier([3]) == [1, 4]
+  expect tree.iterated_frontier([3, 0, 3]) == [1, 4]
+  expect tree.iterated_frontier([]).is_empty()
 }

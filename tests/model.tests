@@ -57,3 +57,14 @@ pub fn Dominance.frontier(self, graph: Graph, top: Int) -> List<Int> {
       and graph.predecessors(node).any(source => @dominates(top, source))
   })
 }
+
+pub fn Dominance.iterated_frontier(self, graph: Graph, starts: [Int]) -> List<Int> {
+  var found = Set<Int>(), pending = copy starts
+  while pending.pop() is some(node) {
+    for target in @frontier(graph, node) {
+      if found.add(target) { pending.push(target) }
+    }
+  }
+
+  found.keys().sorted()
+}
