@@ -24,3 +24,5 @@
 - The successor function is called once for each reachable node, and for no other node.
 - Repeated edges, exits and definitions count once. An edge may lead to its own node, or to the root.
 - An exit may have successors of its own.
+- A weight may be zero or negative. If several totals don't fit in an Int, the failure names the
+  least of their nodes.

@@ -29,6 +29,13 @@ Unreachable<Node: Owned + Shown> is Shown {
   fn text(self) -> Text { "{@node} can't be reached from the root" }
 }
 
+// A node's retained weight doesn't fit in an Int.
+pub data WeightOverflow<Node: Owned> { node: Node }
+
+WeightOverflow<Node: Owned + Shown> is Shown {
+  fn text(self) -> Text { "the weight that {@node} retains doesn't fit in 64 bits" }
+}
+
 // Builds the tree in O(edges × log nodes) time. It calls `successors` once for each reachable node,
 // and only fails if that does.
 pub fn DominatorTree.new<Node: Ordered + Key + Copy + Owned, E>(
@@ -121,6 +128,20 @@ pub fn DominatorTree.frontiers(self) -> Map<Node, List<Node>> {
 pub fn DominatorTree.iterated_frontier(self, nodes: [Node]) -> List<Node> fails Unreachable<Node> {
   starts = nodes.map(node => u32(@number_of(node)))
   @sorted_nodes(frontiers.iterated(@tree, @successors, starts))
+}
+
+// Returns each reachable node's retained weight, which is its own weight plus that of every node
+// that would be unreachable without it. It calls `weight` once for each reachable node.
+pub fn DominatorTree.retained_weights<Node: Ordered + Key + Copy + Owned, E>(
+  self,
+  weight: fn(Node) -> Int fails E,
+) -> Map<Node, Int> fails WeightOverflow<Node> | E {
+  totals = @tree.subtree_totals(@numbers.map((node, _) => weight(node)))
+  Map.of(@sorted_numbers(), number => {
+    node = @node_at(number)
+    total = Int.of(totals[number]) else fail WeightOverflow { node }
+    (node, total)
+  })
 }
 
 fn DominatorTree.number_of(self, node: Node) -> Size fails Unreachable<Node> {

@@ -58,3 +58,12 @@ pub fn Tree.nearest_common_ancestor(self, a: Size, b: Size) -> Size {
   while not @contains(top, b) { top = @parents[top] }
   top
 }
+
+// Returns the total weight of each node's subtree. Fewer than 2^32 Ints can't overflow an i128.
+pub fn Tree.subtree_totals(self, weights: [Int]) -> List<i128> {
+  require weights.size == @parents.size
+
+  var totals = weights.map(weight => i128(weight))
+  for node in reverse 1..totals.size { totals[@parents[node]] += totals[node] }
+  totals
+}

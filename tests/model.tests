@@ -68,3 +68,9 @@ pub fn Dominance.iterated_frontier(self, graph: Graph, starts: [Int]) -> List<In
 
   found.keys().sorted()
 }
+
+// The weight that's reachable now, less what would still be reachable without the node.
+pub fn retained_weight(graph: Graph, weights: [Int], node: Int) -> Int {
+  reached(graph, [0]).keys().sum(each => weights[each])
+    - reached(graph, [0], node).keys().sum(each => weights[each])
+}
