@@ -26,3 +26,4 @@
 - An exit may have successors of its own.
 - A weight may be zero or negative. If several totals don't fit in an Int, the failure names the
   least of their nodes.
+- Back edges to the same header make one loop. A node with an edge to itself is a loop.

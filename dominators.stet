@@ -6,6 +6,8 @@
 
 pub module
 
+part loops
+
 import ./core/adjacency { Adjacency }
 import ./core/frontiers
 import ./core/lengauer_tarjan

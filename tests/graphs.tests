@@ -10,6 +10,10 @@ pub fn Graph.predecessors(self, node: Int) -> List<Int> {
   @nodes().filter(source => @successors[source].has(node))
 }
 
+pub fn Graph.reversed(self) -> Graph {
+  Graph { successors: @nodes().map(node => @predecessors(node)) }
+}
+
 // Visits all 512 graphs on three nodes, and all 4,096 on four that have no edge from a node to
 // itself.
 pub fn each_small_graph<E>(visit: fn(Graph) fails E) fails E {

@@ -74,3 +74,16 @@ pub fn retained_weight(graph: Graph, weights: [Int], node: Int) -> Int {
   reached(graph, [0]).keys().sum(each => weights[each])
     - reached(graph, [0], node).keys().sum(each => weights[each])
 }
+
+pub fn Dominance.latches(self, graph: Graph, header: Int) -> List<Int> {
+  graph.predecessors(header).filter(source => @dominates(header, source))
+}
+
+// Returns each header's loop: itself, and the nodes that get to a latch without passing through it.
+pub fn Dominance.loop_bodies(self, graph: Graph) -> Map<Int, List<Int>> {
+  headers = @nodes.filter(node => not @latches(graph, node).is_empty())
+  Map.of(headers, header => {
+    inside = reached(graph.reversed(), @latches(graph, header), header)
+    (header, @nodes.filter(node => node == header or inside.has(node)))
+  })
+}

@@ -1,0 +1,75 @@
+import dominators { DominatorTree, Loop, Loops, Unreachable }
+import ./graphs { Graph, each_small_graph, random_graph }
+import ./model
+
+fn loops_of(successors: [List<Int>]) -> Loops<Int> {
+  DominatorTree.new(0, node => successors[node]).loops()
+}
+
+// Returns the headers of the loops that have the node, from the innermost out.
+fn headers_around(bodies: Map<Int, List<Int>>, node: Int) -> List<Int> {
+  bodies.keys().filter(header => bodies[header].has(node)).sorted_by(header => bodies[header].size)
+}
+
+fn check_loops(graph: Graph) {
+  loops = loops_of(graph.successors)
+  expected = model.dominance(graph)
+  bodies = expected.loop_bodies(graph)
+  expect loops.by_header.keys() == bodies.keys()
+  for header, body in bodies {
+    around = headers_around(bodies, header)
+    expect loops.by_header[header] == Loop {
+      header,
+      latches: expected.latches(graph, header),
+      parent: around.get(1),
+      children: bodies.keys().filter(inner => headers_around(bodies, inner).get(1) == header),
+      depth: around.size,
+      own_nodes: body.filter(node => headers_around(bodies, node).first() == header),
+    }
+  }
+
+  for node in expected.nodes {
+    around = headers_around(bodies, node)
+    expect loops.body(node) == bodies.get(node)
+    expect loops.innermost(node)?.header == around.first()
+    expect loops.depth(node) == around.size
+  }
+}
+
+test "the loops of every small graph agree with the model" { each_small_graph(check_loops) }
+
+test "the loops of a random graph agree with the model" (seed: Int) {
+  check_loops(random_graph(seed))
+}
+
+test "a loop can only be entered by its header" (seed: Int) {
+  graph = random_graph(seed)
+  loops = loops_of(graph.successors)
+  for header, _ in loops.by_header {
+    body = try loops.body(header)
+    expect not model.reached(graph, [0], header).keys().any(node => body.has(node))
+  }
+}
+
+test "nested loops" {
+  loops = loops_of([[1], [2, 5], [3], [2, 4], [1], []])
+  expect loops.by_header.values() == [
+    Loop { header: 1, latches: [4], parent: none, children: [2], depth: 1, own_nodes: [1, 4] },
+    Loop { header: 2, latches: [3], parent: 1, children: [], depth: 2, own_nodes: [2, 3] },
+  ]
+
+  expect loops.body(1) == [1, 2, 3, 4] and loops.body(3) is none
+  expect loops.innermost(5) is none
+}
+
+test "back edges to one header make one loop, with each latch once" {
+  loops = loops_of([[0, 1, 2], [0, 0], [0]])
+  expect loops.by_header.keys() == [0] and loops.by_header[0].latches == [0, 1, 2]
+}
+
+test "an unreachable cycle isn't a loop" {
+  loops = loops_of([[], [2], [1]])
+  expect loops.by_header.is_empty()
+  expect loops.innermost(1) fails Unreachable { node: 1 }
+  expect loops.depth(1) fails Unreachable { node: 1 }
+}
