@@ -17,15 +17,19 @@ pub data Loop<Node: Owned> {
   own_nodes: List<Node>,
 }
 
-// All the natural loops of a graph. Each node is stored in just its innermost loop, so this takes
-// linear space however deeply they nest.
+// All the cycles of a graph. Each node is stored in just its innermost loop, so this takes linear
+// space however deeply they nest.
 pub type Loops<Node: Ordered + Key + Copy + Owned> {
   pub readonly by_header: Map<Node, Loop<Node>>,
+  // The cycles that form no natural loop, since none of their nodes dominates the rest. Those that
+  // share a node are in one region, which may be inside a natural loop or have the header of one.
+  // The graph is reducible exactly when there are none.
+  pub readonly irreducible_regions: List<List<Node>>,
   // It has an entry for every reachable node.
   innermost_headers: Map<Node, Node?>,
 }
 
-// Finds the natural loops and how they nest, in near-linear time.
+// Finds the natural loops, how they nest, and the cycles that form none, in near-linear time.
 pub fn DominatorTree.loops(self) -> Loops<Node> {
   enclosing = cycles.enclosing_headers(@tree, @predecessors)
 
@@ -63,7 +67,9 @@ pub fn DominatorTree.loops(self) -> Loops<Node> {
     innermost_headers[node] = innermost
   }
 
-  Loops { by_header, innermost_headers }
+  regions = cycles.irreducible_regions(@tree, @successors, @predecessors)
+  irreducible_regions = regions.map(region => @sorted_nodes(region)).sorted()
+  Loops { by_header, irreducible_regions, innermost_headers }
 }
 
 // Returns the smallest natural loop that has the node, or none if it's in no natural loop.

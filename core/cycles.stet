@@ -41,3 +41,60 @@ fn representative(edit merged_into: [u32], node: u32) -> u32 {
 
   at
 }
+
+// Returns the groups of nodes that are still joined in cycles once the back edges are left out. It
+// uses Kosaraju's algorithm for strongly connected components.
+pub fn irreducible_regions(
+  tree: Tree,
+  successors: Adjacency,
+  predecessors: Adjacency,
+) -> List<List<u32>> {
+  count = tree.parents.size
+  var regions = List<List<u32>>(), is_placed = List.filled(count, false), component = List<u32>()
+
+  // The first search needn't leave out back edges, since they only lead to nodes that it has seen.
+  for first in reverse postorder(successors, count) {
+    if is_placed[first] { continue }
+    is_placed[first] = true
+    component.clear()
+    component.push(first)
+
+    var done = 0
+    while component.get(done) is some(node) {
+      done += 1
+      for source in predecessors.of(node) {
+        if is_placed[source] or tree.contains(node, source) { continue }
+        is_placed[source] = true
+        component.push(source)
+      }
+    }
+
+    if component.size > 1 { regions.push(component) }
+  }
+
+  regions
+}
+
+// A node that a search is in the middle of, and the successors that it has yet to try.
+type Visit { node: u32, rest: [u32] }
+
+// Returns the nodes in the order that a depth-first search finishes with them.
+fn postorder(successors: Adjacency, count: Size) -> List<u32> {
+  var finished = List<u32>(), is_seen = List.filled(count, false)
+  var path: List<Visit> = [Visit { node: 0, rest: successors.of(0) }]
+  is_seen[0] = true
+  while path.pop() is some(Visit { node, rest }) {
+    target = rest.first() else {
+      finished.push(node)
+      continue
+    }
+
+    path.push(Visit { node, rest: rest[1..] })
+    if not is_seen[target] {
+      is_seen[target] = true
+      path.push(Visit { node: target, rest: successors.of(target) })
+    }
+  }
+
+  finished
+}

@@ -16,6 +16,7 @@ fn check_loops(graph: Graph) {
   expected = model.dominance(graph)
   bodies = expected.loop_bodies(graph)
   expect loops.by_header.keys() == bodies.keys()
+  expect loops.irreducible_regions == expected.irreducible_regions(graph)
   for header, body in bodies {
     around = headers_around(bodies, header)
     expect loops.by_header[header] == Loop {
@@ -72,4 +73,24 @@ test "an unreachable cycle isn't a loop" {
   expect loops.by_header.is_empty()
   expect loops.innermost(1) fails Unreachable { node: 1 }
   expect loops.depth(1) fails Unreachable { node: 1 }
+}
+
+test "a cycle with two ways in is irreducible" {
+  loops = loops_of([[1, 2], [2], [1]])
+  expect loops.by_header.is_empty() and loops.irreducible_regions == [[1, 2]]
+}
+
+test "an irreducible region can be inside a loop, and have another's header" {
+  loops = loops_of([[1], [2, 3], [3, 4], [2, 1], [2]])
+  expect loops.body(1) == [1, 2, 3, 4] and loops.body(2) == [2, 4]
+  expect loops.irreducible_regions == [[2, 3]]
+}
+
+test "a node is on a cycle exactly when it's in a loop or an irreducible region" (seed: Int) {
+  graph = random_graph(seed)
+  loops = loops_of(graph.successors)
+  for node in model.reached(graph, [0]) {
+    is_reported = loops.depth(node) > 0 or loops.irreducible_regions.any(region => region.has(node))
+    expect is_reported == model.reached(graph, graph.successors[node]).has(node)
+  }
 }

@@ -87,3 +87,16 @@ pub fn Dominance.loop_bodies(self, graph: Graph) -> Map<Int, List<Int>> {
     (header, @nodes.filter(node => node == header or inside.has(node)))
   })
 }
+
+// Returns the groups of nodes that can get to each other without taking a back edge.
+pub fn Dominance.irreducible_regions(self, graph: Graph) -> List<List<Int>> {
+  forward = Graph {
+    successors: graph.nodes().map(node => {
+      graph.successors[node].filter(target => not @dominates(target, node))
+    }),
+  }
+
+  reach = graph.nodes().map(node => reached(forward, [node]))
+  groups = @nodes.map(a => @nodes.filter(b => reach[a].has(b) and reach[b].has(a)))
+  Set.of(groups.filter(group => group.size > 1)).keys().sorted()
+}
