@@ -27,3 +27,4 @@
 - A weight may be zero or negative. If several totals don't fit in an Int, the failure names the
   least of their nodes.
 - Back edges to the same header make one loop. A node with an edge to itself is a loop.
+- Only the nodes that are given as exits are exits. A node with no successors isn't one by itself.

@@ -6,7 +6,7 @@
 
 pub module
 
-part loops
+part loops, post_dominators
 
 import ./core/adjacency { Adjacency }
 import ./core/frontiers
@@ -84,13 +84,7 @@ pub fn DominatorTree.immediate_dominator(self, node: Node) -> Node? fails Unreac
 
 // Returns the nodes that dominate `node`, nearest first: from the node itself up to the root.
 pub fn DominatorTree.dominators(self, node: Node) -> List<Node> fails Unreachable<Node> {
-  var number = @number_of(node), chain: List<Node> = [node]
-  while number != 0 {
-    number = @tree.parents[number]
-    chain.push(@node_at(number))
-  }
-
-  chain
+  @tree.path_to_root(@number_of(node)).map(number => @node_at(number))
 }
 
 // Returns the nodes whose immediate dominator is `node`.

@@ -53,6 +53,16 @@ pub fn Tree.children(self, parent: Size) -> List<u32> {
   children
 }
 
+pub fn Tree.path_to_root(self, node: Size) -> List<u32> {
+  var at = u32(node), path: List<u32> = [at]
+  while at != 0 {
+    at = @parents[at]
+    path.push(at)
+  }
+
+  path
+}
+
 pub fn Tree.nearest_common_ancestor(self, a: Size, b: Size) -> Size {
   var top = a
   while not @contains(top, b) { top = @parents[top] }

@@ -100,3 +100,18 @@ pub fn Dominance.irreducible_regions(self, graph: Graph) -> List<List<Int>> {
   groups = @nodes.map(a => @nodes.filter(b => reach[a].has(b) and reach[b].has(a)))
   Set.of(groups.filter(group => group.size > 1)).keys().sorted()
 }
+
+// Returns the graph backwards, without the edges of the nodes that the root doesn't reach.
+pub fn reachable_part_reversed(graph: Graph) -> Graph {
+  reachable = reached(graph, [0])
+  Graph {
+    successors: graph.nodes()
+      .map(node => graph.predecessors(node).filter(each => reachable.has(each))),
+  }
+}
+
+// A node post-dominates those that can only get to an exit through it.
+pub fn post_dominance(graph: Graph, exits: [Int]) -> Dominance {
+  reachable = reached(graph, [0])
+  dominance(reachable_part_reversed(graph), exits.filter(exit => reachable.has(exit)))
+}

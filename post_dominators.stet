@@ -1,0 +1,116 @@
+part of dominators
+
+// No node has this number, since a Map has fewer than 2^32 entries.
+const virtual_exit: u32 = 0xffff_ffff
+
+// Says which nodes every path from a given node to an exit passes through. It has the nodes that
+// the root reaches and that reach an exit. At its top is a virtual exit, which follows all the real
+// ones. That's never in a list of nodes, and where it's the answer, a function returns none.
+pub type PostDominatorTree<Node: Ordered + Key + Copy + Owned> {
+  // Every reachable node, whether or not it reaches an exit. Its number is its position.
+  numbers: Map<Node, ()>,
+  // The tree of the reversed graph, whose nodes are those numbers and the virtual exit.
+  reversed: DominatorTree<u32>,
+}
+
+// A question was about a node that's reachable, but has no path to an exit.
+pub data ReachesNoExit<Node: Owned> { node: Node }
+
+ReachesNoExit<Node: Owned + Shown> is Shown {
+  fn text(self) -> Text { "{@node} has no path to an exit" }
+}
+
+// Builds the tree in O(edges × log nodes) time. It calls `successors` once for each reachable node,
+// and only fails if that does. An exit that the root doesn't reach is ignored.
+pub fn PostDominatorTree.new<Node: Ordered + Key + Copy + Owned, E>(
+  root: Node,
+  exits: [Node],
+  successors: fn(Node) -> List<Node> fails E,
+) -> PostDominatorTree<Node> fails E {
+  found = search.explore(root, successors)
+  predecessors = Adjacency.new(found.parents.size, found.targets, found.sources)
+  reached_exits = exits.filter_map(exit => u32(try found.numbers.position(exit)))
+  reversed = DominatorTree.new(virtual_exit, number => {
+    if number == virtual_exit { reached_exits } else { predecessors.of(number) }
+  })
+
+  PostDominatorTree { numbers: found.numbers, reversed }
+}
+
+// Returns the nodes in the tree, which are the reachable ones that reach an exit.
+pub fn PostDominatorTree.nodes(self) -> List<Node> { @sorted_nodes(@reversed.tree.subtree(0)) }
+
+// Returns the reachable nodes that have no path to an exit, such as those of an endless loop.
+pub fn PostDominatorTree.nodes_reaching_no_exit(self) -> List<Node> {
+  @numbers.keys().filter(node => not @has(node)).sorted()
+}
+
+// Whether the node is reachable, and reaches an exit.
+pub fn PostDominatorTree.has(self, node: Node) -> Bool { @post_dominates(node, node) }
+
+// Whether every path from `b` to an exit passes through `a`, in constant time. A node in the tree
+// post-dominates itself. It's false if either node isn't in the tree.
+pub fn PostDominatorTree.post_dominates(self, a: Node, b: Node) -> Bool {
+  top = @numbers.position(a) else return false
+  number = @numbers.position(b) else return false
+  @reversed.dominates(u32(top), u32(number))
+}
+
+pub fn PostDominatorTree.strictly_post_dominates(self, a: Node, b: Node) -> Bool {
+  a != b and @post_dominates(a, b)
+}
+
+// Returns the first other node that every path from `node` to an exit passes through, or none if
+// those paths only meet at the virtual exit.
+pub fn PostDominatorTree.immediate_post_dominator(self, node: Node) -> Node?
+    fails Unreachable<Node> | ReachesNoExit<Node> {
+  @node_at(@reversed.tree.parents[@number_of(node)])
+}
+
+// Returns the nodes that post-dominate `node`, nearest first, beginning with the node itself.
+pub fn PostDominatorTree.post_dominators(self, node: Node) -> List<Node>
+    fails Unreachable<Node> | ReachesNoExit<Node> {
+  @reversed.tree.path_to_root(@number_of(node)).filter_map(number => @node_at(number))
+}
+
+// Returns the nodes that have no immediate post-dominator but the virtual exit. Those are all the
+// reachable exits, and any node whose ways out have no other node in common.
+pub fn PostDominatorTree.top_nodes(self) -> List<Node> { @sorted_nodes(@reversed.tree.children(0)) }
+
+// Returns the nodes whose immediate post-dominator is `node`.
+pub fn PostDominatorTree.children(self, node: Node) -> List<Node>
+    fails Unreachable<Node> | ReachesNoExit<Node> {
+  @sorted_nodes(@reversed.tree.children(@number_of(node)))
+}
+
+// Returns the nodes that `node` post-dominates, including itself.
+pub fn PostDominatorTree.post_dominated_by(self, node: Node) -> List<Node>
+    fails Unreachable<Node> | ReachesNoExit<Node> {
+  @sorted_nodes(@reversed.tree.subtree(@number_of(node)))
+}
+
+// Returns the lowest node in the tree that post-dominates both, or none if only the virtual exit
+// does. It takes time proportional to the answer's distance from `a`.
+pub fn PostDominatorTree.nearest_common_post_dominator(self, a: Node, b: Node) -> Node?
+    fails Unreachable<Node> | ReachesNoExit<Node> {
+  @node_at(@reversed.tree.nearest_common_ancestor(@number_of(a), @number_of(b)))
+}
+
+// `reversed` numbers its nodes afresh. These helpers go between its numbers and the caller's nodes.
+
+fn PostDominatorTree.number_of(self, node: Node) -> Size
+    fails Unreachable<Node> | ReachesNoExit<Node> {
+  position = @numbers.position(node) else fail Unreachable { node }
+  @reversed.numbers.position(u32(position)) else fail ReachesNoExit { node }
+}
+
+fn PostDominatorTree.node_at(self, number: Size) -> Node? {
+  position = @reversed.node_at(number)
+  if position == virtual_exit { none } else { @numbers.key_at(position) }
+}
+
+fn PostDominatorTree.sorted_nodes(self, numbers: [u32]) -> List<Node> {
+  var nodes = numbers.filter_map(number => @node_at(number))
+  nodes.sort()
+  nodes
+}

@@ -1,0 +1,80 @@
+import dominators { PostDominatorTree, ReachesNoExit, Unreachable }
+import ./graphs { Graph, each_small_graph, random_graph }
+import ./model
+
+fn tree_of(successors: [List<Int>], exits: [Int]) -> PostDominatorTree<Int> {
+  PostDominatorTree.new(0, exits, node => successors[node])
+}
+
+fn check_tree(graph: Graph, exits: [Int]) {
+  tree = tree_of(graph.successors, exits)
+  expected = model.post_dominance(graph, exits)
+  expect tree.nodes() == expected.nodes
+  expect tree.top_nodes()
+    == expected.nodes.filter(node => expected.immediate_dominator(node) is none)
+  expect tree.nodes_reaching_no_exit() == model.reached(graph, [0])
+    .keys()
+    .sorted()
+    .filter(node => { not model.reached(graph, [node]).has_any(Set.of(exits)) })
+
+  for a in graph.nodes() {
+    expect tree.has(a) == expected.nodes.has(a)
+    for b in graph.nodes() {
+      expect tree.post_dominates(a, b) == expected.dominates(a, b)
+      expect tree.strictly_post_dominates(a, b) == expected.strictly_dominates(a, b)
+    }
+  }
+
+  for node in expected.nodes {
+    expect tree.immediate_post_dominator(node) == expected.immediate_dominator(node)
+    expect tree.post_dominators(node) == expected.dominators(node)
+    expect tree.children(node) == expected.children(node)
+    expect tree.post_dominated_by(node) == expected.dominated[node].keys().sorted()
+    for other in expected.nodes {
+      expect tree.nearest_common_post_dominator(node, other) == expected.nearest_common(node, other)
+    }
+  }
+}
+
+test "the tree of every small graph agrees with the model" {
+  exits = each([0].list(), [2].list(), [1, 2].list())
+  each_small_graph(graph => check_tree(graph, exits))
+}
+
+type Picks = List<u8> where it.size <= 4
+
+test "the tree of a random graph agrees with the model" (seed: Int, picks: Picks) {
+  graph = random_graph(seed)
+  last = graph.successors.size - 1
+  check_tree(graph, picks.map(pick => last - Int(pick) % (last + 1)))
+}
+
+test "paths to different exits only meet at the virtual one" {
+  tree = tree_of([[1], [2, 3], [], []], [2, 3])
+  expect tree.immediate_post_dominator(0) == 1 and tree.immediate_post_dominator(1) is none
+  expect tree.top_nodes() == [1, 2, 3]
+}
+
+test "a path may stop at an exit that has successors" {
+  tree = tree_of([[1], [2], []], [1, 2])
+  expect tree.post_dominates(1, 0) and not tree.post_dominates(2, 1)
+}
+
+test "a node with no way out is told apart from an unreachable one" {
+  // Node 1 loops forever, and node 3 is an exit that nothing leads to.
+  tree = tree_of([[1, 2], [1], [], [2]], [2, 3])
+  expect tree.nodes() == [0, 2] and tree.nodes_reaching_no_exit() == [1]
+  expect tree.immediate_post_dominator(0) == 2
+  expect tree.immediate_post_dominator(1) fails ReachesNoExit { node: 1 }
+  expect tree.immediate_post_dominator(3) fails Unreachable { node: 3 }
+  expect tree.post_dominators(1) fails ReachesNoExit { node: 1 }
+  expect tree.children(1) fails ReachesNoExit { node: 1 }
+  expect tree.post_dominated_by(1) fails ReachesNoExit { node: 1 }
+  expect tree.nearest_common_post_dominator(0, 1) fails ReachesNoExit { node: 1 }
+  expect "{ReachesNoExit { node: 1 }}" == "1 has no path to an exit"
+}
+
+test "with no exits, the tree is empty" {
+  tree = tree_of([[1], []], [])
+  expect tree.nodes().is_empty() and tree.nodes_reaching_no_exit() == [0, 1]
+}
