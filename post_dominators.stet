@@ -96,6 +96,34 @@ pub fn PostDominatorTree.nearest_common_post_dominator(self, a: Node, b: Node) -
   @node_at(@reversed.tree.nearest_common_ancestor(@number_of(a), @number_of(b)))
 }
 
+// Returns the branches that decide whether `node` is run, which it's said to be control dependent
+// on: those that it doesn't strictly post-dominate, though it post-dominates one of their
+// successors. It looks at each node that `node` post-dominates, so to get many frontiers, call
+// `frontiers`.
+pub fn PostDominatorTree.frontier(self, node: Node) -> List<Node>
+    fails Unreachable<Node> | ReachesNoExit<Node> {
+  @sorted_nodes(frontiers.of(@reversed.tree, @reversed.successors, @number_of(node)))
+}
+
+// Returns the frontier of every node in the tree. Their total size can be quadratic in the graph's.
+pub fn PostDominatorTree.frontiers(self) -> Map<Node, List<Node>> {
+  var entries = List<(Node, List<Node>)>()
+  for number, frontier in frontiers.all(@reversed.tree, @reversed.predecessors) {
+    if @node_at(number) is some(node) { entries.push((node, @sorted_nodes(frontier))) }
+  }
+
+  entries.sort_with((a, b) => a.0 < b.0)
+  Map.of_pairs(entries)
+}
+
+// Returns the frontiers of `nodes`, the frontiers of what's in those, and so on, in near-linear
+// time. Those are all the branches that `nodes` depend on, however indirectly.
+pub fn PostDominatorTree.iterated_frontier(self, nodes: [Node]) -> List<Node>
+    fails Unreachable<Node> | ReachesNoExit<Node> {
+  starts = nodes.map(node => u32(@number_of(node)))
+  @sorted_nodes(frontiers.iterated(@reversed.tree, @reversed.successors, starts))
+}
+
 // `reversed` numbers its nodes afresh. These helpers go between its numbers and the caller's nodes.
 
 fn PostDominatorTree.number_of(self, node: Node) -> Size

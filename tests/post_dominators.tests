@@ -34,6 +34,16 @@ fn check_tree(graph: Graph, exits: [Int]) {
       expect tree.nearest_common_post_dominator(node, other) == expected.nearest_common(node, other)
     }
   }
+
+  backwards = model.reachable_part_reversed(graph)
+  frontiers = tree.frontiers()
+  expect frontiers.keys() == expected.nodes
+  for node, frontier in frontiers {
+    expect frontier == expected.frontier(backwards, node) and tree.frontier(node) == frontier
+  }
+
+  starts = expected.nodes.filter(node => node % 3 == 1)
+  expect tree.iterated_frontier(starts) == expected.iterated_frontier(backwards, starts)
 }
 
 test "the tree of every small graph agrees with the model" {
@@ -71,10 +81,24 @@ test "a node with no way out is told apart from an unreachable one" {
   expect tree.children(1) fails ReachesNoExit { node: 1 }
   expect tree.post_dominated_by(1) fails ReachesNoExit { node: 1 }
   expect tree.nearest_common_post_dominator(0, 1) fails ReachesNoExit { node: 1 }
+  expect tree.frontier(1) fails ReachesNoExit { node: 1 }
+  expect tree.iterated_frontier([0, 3]) fails Unreachable { node: 3 }
   expect "{ReachesNoExit { node: 1 }}" == "1 has no path to an exit"
 }
 
 test "with no exits, the tree is empty" {
   tree = tree_of([[1], []], [])
   expect tree.nodes().is_empty() and tree.nodes_reaching_no_exit() == [0, 1]
+}
+
+test "an inner branch's arm depends on that branch, and through it on the outer one" {
+  tree = tree_of([[1, 4], [2, 3], [3], [4], []], [4])
+  expect tree.frontiers().values() == [[], [0], [1], [0], []]
+  expect tree.iterated_frontier([2]) == [0, 1]
+}
+
+test "a branch into an endless loop controls nothing, unless the loop is given an exit" {
+  successors: List<List<Int>> = [[1, 2], [1], []]
+  expect tree_of(successors, [2]).frontier(2).is_empty()
+  expect tree_of(successors, [1, 2]).frontier(2) == [0]
 }
