@@ -2,24 +2,104 @@
 
 // The neighbors of node n are neighbors[starts[n]..starts[n + 1]].
 pub type Adjacency { starts: List<Size>, neighbors: List<u32> }
+  claim every node in 1..@starts.size { @starts[node - 1] <= @starts[node] <= @neighbors.size }
 
 // Groups the edges by their sources, with a counting sort. Swap the lists to get predecessors.
 pub fn Adjacency.new(node_count: Size, sources: [u32], targets: [u32]) -> Adjacency {
   require sources.size == targets.size
+  proved require every source in sources { source < node_count }
+
+  // No edge is lost, and none is made up.
+  claim every edge in 0..sources.size { result.has(sources[edge], targets[edge]) }
+  claim every node: u32, neighbor: u32 {
+    if result.has(node, neighbor) { is_listed(sources, targets, node, neighbor) }
+  }
 
   var starts = List.filled(node_count + 1, Size(0))
-  for source in sources { starts[source] += 1 }
-  for node in 0..node_count { starts[node + 1] += starts[node] }
+  for edge, source in sources {
+    invariant starts.size == node_count + 1
+    invariant every node in 0..=node_count { starts[node] == sources[..edge].count(s => s == node) }
+
+    starts[source] += 1
+  }
+
+  for node in 0..node_count {
+    invariant starts.size == node_count + 1
+    invariant every n in 0..=node_count {
+      starts[n] == if n <= node { group_start(sources, n + 1) } else { sources.count(s => s == n) }
+    }
+
+    starts[node + 1] += starts[node]
+  }
 
   // Each entry is now the end of its group, and moves back to the start as the group is filled.
   var neighbors = List.filled(sources.size, u32(0))
+  spec var slots = range_list(0, sources.size)
   for edge in reverse 0..sources.size {
+    invariant starts.size == node_count + 1
+      and neighbors.size == sources.size
+      and slots.size == sources.size
+    invariant every n in 0..=node_count {
+      starts[n] == group_start(sources, n) + sources[..edge].count(s => s == n)
+    }
+
+    invariant every e in edge..sources.size {
+      starts[sources[e]] <= slots[e] < group_start(sources, sources[e] + 1)
+        and neighbors[slots[e]] == targets[e]
+    }
+
+    invariant every n in 0..node_count {
+      every slot in starts[n]..group_start(sources, n + 1) {
+        is_listed(sources, targets, n, neighbors[slot])
+      }
+    }
+
     source = sources[edge]
+    prove starts[source] <= group_start(sources, source + 1)
     starts[source] -= 1
+    prove starts[source] >= group_start(sources, source)
     neighbors[starts[source]] = targets[edge]
+    spec slots = slots.with_item_at(edge, starts[source])
+    prove is_listed(sources, targets, source, targets[edge])
   }
 
   Adjacency { starts, neighbors }
 }
 
-pub fn Adjacency.of(self, node: Size) -> [u32] { @neighbors[@starts[node]..@starts[node + 1]] }
+pub fn Adjacency.of(self, node: Size) -> [u32] {
+  claim every neighbor in result { @has(node, neighbor) }
+  claim every neighbor: u32 {
+    if @has(node, neighbor) { result.has(neighbor) }
+  }
+
+  @neighbors[@starts[node]..@starts[node + 1]]
+}
+
+pub spec fn Adjacency.has(self, node: Int, neighbor: Int) -> Bool {
+  opaque
+
+  0 <= node < @starts.size - 1
+    and any slot in @starts[node]..@starts[node + 1] { @neighbors[slot] == neighbor }
+}
+
+// Whether some edge of the two lists goes from `source` to `target`.
+pub spec fn is_listed(sources: [u32], targets: [u32], source: Int, target: Int) -> Bool {
+  opaque
+
+  any edge in 0..min(sources.size, targets.size) {
+    sources[edge] == source and targets[edge] == target
+  }
+}
+
+spec fn group_start(sources: [u32], node: Int) -> Int {
+  opaque
+
+  claim 0 <= result <= sources.size
+
+  sources.count(source => source < node)
+}
+
+proof fn groups_are_in_order(sources: [u32], a: Int, b: Int) {
+  about group_start(sources, a), group_start(sources, b)
+  claim if a <= b { group_start(sources, a) <= group_start(sources, b) }
+}

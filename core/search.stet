@@ -1,6 +1,8 @@
 // Explores a caller's graph depth first, and gives each node a number, so that the algorithms can
 // work on plain lists.
 
+import ./adjacency { is_listed }
+
 // Nodes are numbered in the order that they're found, so the root is 0.
 pub data Search<Node: Key + Owned> {
   // A node's number is its position in this map.
@@ -20,14 +22,27 @@ pub fn explore<Node: Key + Copy + Owned, E>(
   root: Node,
   successors: fn(Node) -> List<Node> fails E,
 ) -> Search<Node> fails E {
+  claim if succeeds {
+    result.numbers.size == result.parents.size
+      and is_depth_first(result.parents, result.sources, result.targets)
+  }
+
   var numbers = Map<Node, ()>(), parents: List<u32> = [0]
   var sources = List<u32>(), targets = List<u32>()
   numbers[root] = ()
 
   // A node is numbered when an edge to it is popped, and not when one is pushed. That's what makes
   // the search depth first, which the Lengauer-Tarjan algorithm relies on.
-  var pending = successors(root).map(target => Pending { source: 0, target })
+  var pending = edges_from(0, successors(root))
   while pending.pop() is some(edge) {
+    invariant numbers.size == parents.size and is_depth_first(parents, sources, targets)
+
+    // The edges that are waiting start on the way from the root to the newest node, in that order.
+    invariant every waiting in pending { is_ancestor(parents, waiting.source, parents.size - 1) }
+    invariant every j in 0..pending.size {
+      every i in 0..j { pending[i].source <= pending[j].source }
+    }
+
     // A Map has fewer than 2^32 entries, so the number fits.
     number = u32(numbers.position_or_insert(edge.target, ()))
     sources.push(edge.source)
@@ -35,8 +50,34 @@ pub fn explore<Node: Key + Copy + Owned, E>(
     if number < parents.size { continue }
 
     parents.push(edge.source)
-    for target in take successors(edge.target) { pending.push(Pending { source: number, target }) }
+    pending.append(edges_from(number, successors(edge.target)))
   }
 
   Search { numbers, parents, sources, targets }
+}
+
+fn edges_from<Node: Copy + Owned>(source: u32, targets: [Node]) -> List<Pending<Node>> {
+  targets.map(target => Pending { source, target })
+}
+
+// Whether `a` is `b`, or is above it in the search tree. With nodes numbered depth first, that's so
+// if the search didn't go back above `a` before it found `b`.
+pub spec fn is_ancestor(parents: [u32], a: Int, b: Int) -> Bool {
+  0 <= a <= b < parents.size and every node in a + 1..=b { parents[node] >= a }
+}
+
+// The parents form a tree out of the graph's edges, and an edge to a higher number only leads down
+// that tree.
+pub spec fn is_depth_first(parents: [u32], sources: [u32], targets: [u32]) -> Bool {
+  parents.size >= 1
+    and parents[0] == 0
+    and sources.size == targets.size
+    and (every node in 1..parents.size {
+      parents[node] < node and is_listed(sources, targets, parents[node], node)
+    })
+    and every edge, source in sources {
+      source < parents.size
+        and targets[edge] < parents.size
+        and (source >= targets[edge] or is_ancestor(parents, source, targets[edge]))
+    }
 }
