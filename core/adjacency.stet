@@ -78,6 +78,8 @@ pub fn Adjacency.of(self, node: Size) -> [u32] {
 pub spec fn Adjacency.has(self, node: Int, neighbor: Int) -> Bool {
   opaque
 
+  claim if result { 0 <= neighbor <= u32.max_value() }
+
   0 <= node < @starts.size - 1
     and any slot in @starts[node]..@starts[node + 1] { @neighbors[slot] == neighbor }
 }

@@ -3,7 +3,13 @@
 // Nodes are numbered depth first, and "ancestor" means an ancestor in the search tree. A node's
 // semidominator is the lowest-numbered node with a path to it that only passes through nodes with
 // higher numbers than its own.
+part proofs/lengauer_tarjan
+
 import ./adjacency { Adjacency }
+import ./dominance {
+  Path, dominates, dominates_predecessor, is_immediate_dominator, is_path, only_root_dominates_root,
+}
+import ./search { is_ancestor }
 
 // A node and its semidominator.
 data Candidate { node: u32, semidominator: u32 }
@@ -14,6 +20,12 @@ data Link { ancestor: u32, best: Candidate }
 
 // Returns each node's immediate dominator. The root's entry is 0.
 pub fn immediate_dominators(parents: [u32], predecessors: Adjacency) -> List<u32> {
+  proved require is_search_tree(parents, predecessors)
+  claim result.size == parents.size and result[0] == 0
+  claim every node in 1..parents.size {
+    is_immediate_dominator(predecessors, parents.size, result[node], node)
+  }
+
   count = parents.size
   var semidominators = List.filled(count, u32(0))
   var links =
@@ -27,37 +39,122 @@ pub fn immediate_dominators(parents: [u32], predecessors: Adjacency) -> List<u32
   var relatives = List.filled(count, u32(0))
 
   for node in reverse 0..count {
+    invariant node > 0
+      and first_in_bucket.size == count
+      and next_in_bucket.size == count
+      and relatives.size == count
+    invariant is_solved(parents, predecessors, semidominators, node - 1)
+    invariant are_links(parents, semidominators, node - 1, links)
+    invariant every owner in 0..count {
+      is_next(semidominators, owner, node - 1, first_in_bucket[owner])
+    }
+
+    invariant every other in node..count {
+      is_next(semidominators, semidominators[other], other, next_in_bucket[other])
+    }
+
+    invariant every other in node..count {
+      if semidominators[other] >= node {
+        is_relative(parents, semidominators, relatives[other], other)
+      }
+    }
+
     var waiting = first_in_bucket[node]
     while waiting != 0 {
-      relatives[waiting] = best_below(edit links, node, waiting).node
+      invariant relatives.size == count and are_links(parents, semidominators, node, links)
+      invariant waiting == 0 or (node < waiting < count and semidominators[waiting] == node)
+      invariant every other in node + 1..count {
+        if semidominators[other] > node
+            or (semidominators[other] == node and (waiting == 0 or other < waiting)) {
+          is_relative(parents, semidominators, relatives[other], other)
+        }
+      }
+
+      relatives[waiting] =
+        best_below(edit links, node, waiting, proof_only(parents), proof_only(semidominators)).node
+      prove is_relative(parents, semidominators, relatives[waiting], waiting)
+      prove is_next(semidominators, node, waiting, next_in_bucket[waiting])
       waiting = next_in_bucket[waiting]
     }
 
     if node == 0 { break }
-    semidominator = find_semidominator(edit links, node, parents[node], predecessors.of(node))
+    semidominator =
+      find_semidominator(edit links, node, parents, predecessors, proof_only(semidominators))
+    spec before = semidominators
+    spec after = semidominators.with_item_at(node, semidominator)
+    proof solving_keeps_solved(parents, predecessors, before, node, semidominator)
+    prove every other in node + 1..count {
+      is_link(parents, after, node - 1, other, links[other])
+    } by {
+      solving_keeps_link(parents, before, node, semidominator, other, links[other])
+    }
+
+    prove every other in node + 1..count {
+      if before[other] >= node { is_relative(parents, after, relatives[other], other) }
+    } by {
+      solving_keeps_relative(parents, before, node, semidominator, relatives[other], other)
+    }
+
+    prove semidominator < node
+
     semidominators[node] = semidominator
+    prove semidominators == after
     links[node] = Link {
       ancestor: parents[node],
       best: Candidate { node: u32(node), semidominator },
     }
 
+    proof parent_is_link(parents, predecessors, semidominators, u32(node))
+
     next_in_bucket[node] = first_in_bucket[semidominator]
     first_in_bucket[semidominator] = u32(node)
   }
 
-  resolve(semidominators, relatives)
+  prove every node in 1..count { is_above(parents, semidominators[node], node) } by {
+    prove is_semidominator(parents, predecessors, semidominators, node, semidominators[node])
+  }
+
+  dominators = resolve(semidominators, relatives, proof_only(parents))
+  prove every node in 1..count {
+    is_immediate_dominator(predecessors, count, dominators[node], node)
+  } by {
+    nearest_is_immediate(parents, predecessors, semidominators, dominators[node], node)
+  }
+
+  dominators
 }
 
-fn find_semidominator(edit links: [Link], node: Size, parent: u32, predecessors: [u32]) -> u32 {
-  var least = parent
-  for source in predecessors {
-    candidate = if source <= node {
-      source
-    } else {
-      best_below(edit links, node, source).semidominator
-    }
+fn find_semidominator(
+  edit links: [Link],
+  node: Size,
+  parents: [u32],
+  predecessors: Adjacency,
+  semis: ProofOnly<List<u32>>,
+) -> u32 {
+  proved require 0 < node < parents.size, is_search_tree(parents, predecessors)
+  proved require is_solved(parents, predecessors, semis, node),
+    are_links(parents, semis, node, links)
+  claim are_links(parents, semis, node, links)
+  claim is_semidominator(parents, predecessors, semis, node, result)
 
-    least = min(least, candidate)
+  var least = parents[node]
+  proof lower_source_is_offer(parents, predecessors, node, least)
+  sources = predecessors.of(node)
+  for at, source in sources {
+    invariant are_links(parents, semis, node, links)
+    invariant least < node and is_offer(parents, predecessors, node, least)
+    invariant every i in 0..at { bounds(parents, semis, node, sources[i], least) }
+
+    prove predecessors.has(node, source)
+    if source <= node {
+      proof lower_source_is_offer(parents, predecessors, node, source)
+      prove bounds(parents, semis, node, source, source)
+      least = min(least, source)
+    } else {
+      best = best_below(edit links, node, source, proof_only(parents), semis)
+      proof best_is_offer(parents, predecessors, semis, node, source, best)
+      least = min(least, best.semidominator)
+    }
   }
 
   least
@@ -66,16 +163,38 @@ fn find_semidominator(edit links: [Link], node: Size, parent: u32, predecessors:
 // Goes up from `start` through its ancestors whose numbers are over `limit`, and returns the one
 // with the least semidominator. It halves the path as it goes, which has the same time bound as the
 // paper's recursive compression, and needs no stack.
-fn best_below(edit links: [Link], limit: Size, start: u32) -> Candidate {
+fn best_below(
+  edit links: [Link],
+  limit: Size,
+  start: u32,
+  parents: ProofOnly<List<u32>>,
+  semis: ProofOnly<List<u32>>,
+) -> Candidate {
+  proved require limit < start < links.size, are_links(parents, semis, limit, links)
+  claim are_links(parents, semis, limit, links)
+  claim is_best(parents, semis, limit, start, result)
+
   var best = links[start].best, at = start
+  prove is_link(parents, semis, limit, start, links[start])
   while at > limit {
+    invariant are_links(parents, semis, limit, links)
+    invariant is_above(parents, at, start) and is_above(parents, best.node, start)
+    invariant limit < best.node < semis.size and best.semidominator == semis[best.node]
+    invariant none_lower(parents, semis, at, start, best.semidominator)
+
     var link = links[at]
+    prove is_link(parents, semis, limit, at, link)
     if link.ancestor > limit {
       above = links[link.ancestor]
+      proof links_join(parents, semis, limit, at, link, above)
       link = Link { ancestor: above.ancestor, best: better(link.best, above.best) }
       links[at] = link
     }
 
+    prove is_link(parents, semis, limit, at, link)
+    proof stretches_join(
+      parents, semis, link.ancestor, at, start, link.best.semidominator, best.semidominator,
+    )
     best = better(best, link.best)
     at = link.ancestor
   }
@@ -89,13 +208,48 @@ fn better(a: Candidate, b: Candidate) -> Candidate {
 
 // A node's immediate dominator is its semidominator, unless its relative has a lower one. Then the
 // two have the same immediate dominator.
-fn resolve(semidominators: [u32], relatives: [u32]) -> List<u32> {
+fn resolve(semidominators: [u32], relatives: [u32], parents: ProofOnly<List<u32>>) -> List<u32> {
+  proved require relatives.size == semidominators.size, semidominators.size > 0
+  proved require every node in 1..semidominators.size {
+    is_relative(parents, semidominators, relatives[node], node)
+      and is_above(parents, semidominators[node], node)
+  }
+
+  claim result.size == semidominators.size and result[0] == 0
+  claim every node in 1..result.size { is_nearest(parents, semidominators, result[node], node) }
+
   var dominators = List.filled(semidominators.size, u32(0))
   for node in 1..semidominators.size {
+    invariant dominators.size == semidominators.size and dominators[0] == 0
+    invariant every done in 1..node { is_nearest(parents, semidominators, dominators[done], done) }
+
     relative = relatives[node]
+    prove 0 < relative <= node
     is_bypassed = semidominators[relative] < semidominators[node]
+    proof if is_bypassed {
+      relative_shares_nearest(parents, semidominators, relative, dominators[relative], node)
+    } else {
+      semidominator_is_nearest(parents, semidominators, relative, node)
+    }
+
     dominators[node] = if is_bypassed { dominators[relative] } else { semidominators[node] }
   }
 
   dominators
+}
+
+// The parents form a tree out of the graph's edges, and an edge to a higher number only leads down
+// that tree.
+pub spec fn is_search_tree(parents: [u32], predecessors: Adjacency) -> Bool {
+  parents.size >= 1
+    and (every node in 1..parents.size {
+      parents[node] < node and predecessors.has(node, parents[node])
+    })
+    and every node in 0..parents.size {
+      every source: u32 {
+        if predecessors.has(node, source) {
+          source < parents.size and (source >= node or is_above(parents, source, node))
+        }
+      }
+    }
 }
