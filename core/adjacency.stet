@@ -16,12 +16,7 @@ pub fn Adjacency.new(node_count: Size, sources: [u32], targets: [u32]) -> Adjace
   }
 
   var starts = List.filled(node_count + 1, Size(0))
-  for edge, source in sources {
-    invariant starts.size == node_count + 1
-    invariant every node in 0..=node_count { starts[node] == sources[..edge].count(s => s == node) }
-
-    starts[source] += 1
-  }
+  for source in sources { starts[source] += 1 }
 
   for node in 0..node_count {
     invariant starts.size == node_count + 1
@@ -36,9 +31,6 @@ pub fn Adjacency.new(node_count: Size, sources: [u32], targets: [u32]) -> Adjace
   var neighbors = List.filled(sources.size, u32(0))
   spec var slots = range_list(0, sources.size)
   for edge in reverse 0..sources.size {
-    invariant starts.size == node_count + 1
-      and neighbors.size == sources.size
-      and slots.size == sources.size
     invariant every n in 0..=node_count {
       starts[n] == group_start(sources, n) + sources[..edge].count(s => s == n)
     }
@@ -60,7 +52,6 @@ pub fn Adjacency.new(node_count: Size, sources: [u32], targets: [u32]) -> Adjace
     prove starts[source] >= group_start(sources, source)
     neighbors[starts[source]] = targets[edge]
     spec slots = slots.with_item_at(edge, starts[source])
-    prove is_listed(sources, targets, source, targets[edge])
   }
 
   Adjacency { starts, neighbors }

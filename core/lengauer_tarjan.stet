@@ -3,6 +3,9 @@
 // Nodes are numbered depth first, and "ancestor" means an ancestor in the search tree. A node's
 // semidominator is the lowest-numbered node with a path to it that only passes through nodes with
 // higher numbers than its own.
+//
+// The proof's lemmas and terms are in proofs/lengauer_tarjan.stet, where `semis` is the list of
+// semidominators so far.
 part proofs/lengauer_tarjan
 
 import ./adjacency { Adjacency }
@@ -39,10 +42,8 @@ pub fn immediate_dominators(parents: [u32], predecessors: Adjacency) -> List<u32
   var relatives = List.filled(count, u32(0))
 
   for node in reverse 0..count {
-    invariant node > 0
-      and first_in_bucket.size == count
-      and next_in_bucket.size == count
-      and relatives.size == count
+    // The nodes that are done have their semidominators and links, and are in their buckets. Those
+    // whose buckets have been gone through have their relatives too.
     invariant is_solved(parents, predecessors, semidominators, node - 1)
     invariant are_links(parents, semidominators, node - 1, links)
     invariant every owner in 0..count {
@@ -53,15 +54,8 @@ pub fn immediate_dominators(parents: [u32], predecessors: Adjacency) -> List<u32
       is_next(semidominators, semidominators[other], other, next_in_bucket[other])
     }
 
-    invariant every other in node..count {
-      if semidominators[other] >= node {
-        is_relative(parents, semidominators, relatives[other], other)
-      }
-    }
-
     var waiting = first_in_bucket[node]
     while waiting != 0 {
-      invariant relatives.size == count and are_links(parents, semidominators, node, links)
       invariant waiting == 0 or (node < waiting < count and semidominators[waiting] == node)
       invariant every other in node + 1..count {
         if semidominators[other] > node
@@ -72,33 +66,17 @@ pub fn immediate_dominators(parents: [u32], predecessors: Adjacency) -> List<u32
 
       relatives[waiting] =
         best_below(edit links, node, waiting, proof_only(parents), proof_only(semidominators)).node
-      prove is_relative(parents, semidominators, relatives[waiting], waiting)
-      prove is_next(semidominators, node, waiting, next_in_bucket[waiting])
       waiting = next_in_bucket[waiting]
     }
 
     if node == 0 { break }
     semidominator =
       find_semidominator(edit links, node, parents, predecessors, proof_only(semidominators))
-    spec before = semidominators
-    spec after = semidominators.with_item_at(node, semidominator)
-    proof solving_keeps_solved(parents, predecessors, before, node, semidominator)
-    prove every other in node + 1..count {
-      is_link(parents, after, node - 1, other, links[other])
-    } by {
-      solving_keeps_link(parents, before, node, semidominator, other, links[other])
-    }
-
-    prove every other in node + 1..count {
-      if before[other] >= node { is_relative(parents, after, relatives[other], other) }
-    } by {
-      solving_keeps_relative(parents, before, node, semidominator, relatives[other], other)
-    }
-
-    prove semidominator < node
+    proof solving_keeps_solved(parents, predecessors, semidominators, node, semidominator)
+    proof solving_keeps_links(parents, semidominators, node, semidominator, links)
+    proof solving_keeps_relatives(parents, semidominators, node, semidominator, relatives)
 
     semidominators[node] = semidominator
-    prove semidominators == after
     links[node] = Link {
       ancestor: parents[node],
       best: Candidate { node: u32(node), semidominator },
@@ -108,10 +86,6 @@ pub fn immediate_dominators(parents: [u32], predecessors: Adjacency) -> List<u32
 
     next_in_bucket[node] = first_in_bucket[semidominator]
     first_in_bucket[semidominator] = u32(node)
-  }
-
-  prove every node in 1..count { is_above(parents, semidominators[node], node) } by {
-    prove is_semidominator(parents, predecessors, semidominators, node, semidominators[node])
   }
 
   dominators = resolve(semidominators, relatives, proof_only(parents))
@@ -124,6 +98,8 @@ pub fn immediate_dominators(parents: [u32], predecessors: Adjacency) -> List<u32
   dominators
 }
 
+// Takes the least of what each edge into the node offers: its source if that has a lower number, or
+// else the best semidominator on the way up from there.
 fn find_semidominator(
   edit links: [Link],
   node: Size,
@@ -141,14 +117,10 @@ fn find_semidominator(
   proof lower_source_is_offer(parents, predecessors, node, least)
   sources = predecessors.of(node)
   for at, source in sources {
-    invariant are_links(parents, semis, node, links)
-    invariant least < node and is_offer(parents, predecessors, node, least)
     invariant every i in 0..at { bounds(parents, semis, node, sources[i], least) }
 
-    prove predecessors.has(node, source)
     if source <= node {
       proof lower_source_is_offer(parents, predecessors, node, source)
-      prove bounds(parents, semis, node, source, source)
       least = min(least, source)
     } else {
       best = best_below(edit links, node, source, proof_only(parents), semis)
@@ -175,12 +147,10 @@ fn best_below(
   claim is_best(parents, semis, limit, start, result)
 
   var best = links[start].best, at = start
-  prove is_link(parents, semis, limit, start, links[start])
   while at > limit {
     invariant are_links(parents, semis, limit, links)
     invariant is_above(parents, at, start) and is_above(parents, best.node, start)
     invariant limit < best.node < semis.size and best.semidominator == semis[best.node]
-    invariant none_lower(parents, semis, at, start, best.semidominator)
 
     var link = links[at]
     prove is_link(parents, semis, limit, at, link)
@@ -191,7 +161,6 @@ fn best_below(
       links[at] = link
     }
 
-    prove is_link(parents, semis, limit, at, link)
     proof stretches_join(
       parents, semis, link.ancestor, at, start, link.best.semidominator, best.semidominator,
     )
@@ -220,11 +189,9 @@ fn resolve(semidominators: [u32], relatives: [u32], parents: ProofOnly<List<u32>
 
   var dominators = List.filled(semidominators.size, u32(0))
   for node in 1..semidominators.size {
-    invariant dominators.size == semidominators.size and dominators[0] == 0
     invariant every done in 1..node { is_nearest(parents, semidominators, dominators[done], done) }
 
     relative = relatives[node]
-    prove 0 < relative <= node
     is_bypassed = semidominators[relative] < semidominators[node]
     proof if is_bypassed {
       relative_shares_nearest(parents, semidominators, relative, dominators[relative], node)

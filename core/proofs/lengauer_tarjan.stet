@@ -6,7 +6,7 @@
 // directions.
 part of lengauer_tarjan
 
-// `is_ancestor`, but hidden from the prover, which only needs the four lemmas below.
+// `is_ancestor`, but hidden from the prover, which mostly needs just the two lemmas below.
 spec fn is_above(parents: [u32], a: Int, b: Int) -> Bool {
   opaque
 
@@ -26,16 +26,8 @@ proof fn ancestors_are_in_line(parents: [u32], a: Int, b: Int, c: Int) {
   claim if is_above(parents, a, c) and a <= b <= c { is_above(parents, a, b) }
 }
 
-proof fn above_all_between(parents: [u32], a: Int, b: Int, c: Int) {
-  require is_above(parents, a, c), a <= b <= c
-  claim is_above(parents, a, b)
-}
-
-proof fn above_parent(parents: [u32], a: Int, node: Int) {
-  require is_above(parents, a, node), a < node, parents[node] < node
-  claim is_above(parents, a, parents[node])
-}
-
+// All that the proof needs of a semidominator: it's an ancestor, nothing between the two dominates
+// the node, and no edge into the node offers a lower one.
 spec fn is_semidominator(
   parents: [u32],
   predecessors: Adjacency,
@@ -70,6 +62,7 @@ spec fn none_lower(parents: [u32], semis: [u32], top: Int, bottom: Int, least: I
   }
 }
 
+// Each node over `limit` has its semidominator.
 spec fn is_solved(parents: [u32], predecessors: Adjacency, semis: [u32], limit: Int) -> Bool {
   opaque
 
@@ -80,6 +73,7 @@ spec fn is_solved(parents: [u32], predecessors: Adjacency, semis: [u32], limit: 
   }
 }
 
+// Of the ancestors of `bottom` that are over `top`, `best` has the least semidominator.
 spec fn is_best(parents: [u32], semis: [u32], top: Int, bottom: Int, best: Candidate) -> Bool {
   top < best.node < semis.size
     and is_above(parents, best.node, bottom)
@@ -157,7 +151,6 @@ proof fn dominates_on_the_way(
   claim dominates(predecessors, a, middle)
 
   if middle < node {
-    above_parent(parents, middle, node)
     dominates_predecessor(predecessors, a, node, parents[node])
     dominates_on_the_way(parents, predecessors, a, middle, parents[node])
   }
@@ -173,7 +166,6 @@ proof fn dominators_are_above(parents: [u32], predecessors: Adjacency, a: Int, n
   if node == 0 {
     only_root_dominates_root(predecessors, a)
   } else if a != node {
-    prove is_above(parents, parents[node], node)
     dominates_predecessor(predecessors, a, node, parents[node])
     dominators_are_above(parents, predecessors, a, parents[node])
   }
@@ -215,10 +207,7 @@ proof fn best_is_offer(
   claim is_offer(parents, predecessors, node, best.semidominator)
   claim bounds(parents, semis, node, source, best.semidominator)
 
-  prove is_semidominator(parents, predecessors, semis, best.node, best.semidominator)
-
   if best.semidominator < node {
-    above_all_between(parents, best.semidominator, node, best.node)
     prove every a in best.semidominator + 1..node { not dominates(predecessors, a, node) } by {
       dominates_predecessor(predecessors, a, node, source)
       dominates_on_the_way(parents, predecessors, a, best.node, source)
@@ -246,7 +235,6 @@ proof fn dominators_are_not_bypassed(
     if middle > a and is_above(parents, middle, node) { semis[middle] >= a }
   } by {
     dominates_on_the_way(parents, predecessors, a, middle, node)
-    prove is_semidominator(parents, predecessors, semis, middle, semis[middle])
   }
 }
 
@@ -270,15 +258,7 @@ proof fn stays_below(
     parent = parents[source]
     prove is_above(parents, parent, source)
     prove is_semidominator(parents, predecessors, semis, source, semis[source])
-    prove bounds(parents, semis, source, parent, semis[source])
-    prove is_above(parents, source, source) and semis[source] >= a
-    if parent <= node { above_all_between(parents, parent, node, source) }
     stays_below(parents, predecessors, semis, a, node, parent)
-    prove every middle in 0..source {
-      if is_above(parents, middle, source) { is_above(parents, middle, parent) }
-    } by {
-      above_parent(parents, middle, source)
-    }
   }
 }
 
@@ -294,9 +274,6 @@ proof fn predecessor_is_not_bypassed(
   require is_not_bypassed(parents, semis, a, node), a != node, predecessors.has(node, source)
   claim is_not_bypassed(parents, semis, a, source)
 
-  prove 0 <= source < parents.size
-  prove is_above(parents, node, node) and semis[node] >= a
-  prove is_semidominator(parents, predecessors, semis, node, semis[node])
   prove bounds(parents, semis, node, source, semis[node])
 
   stays_below(parents, predecessors, semis, a, node, source)
@@ -364,8 +341,6 @@ proof fn semidominator_is_nearest(parents: [u32], semis: [u32], relative: u32, n
   require is_relative(parents, semis, relative, node), is_above(parents, semis[node], node)
   require semis[relative] >= semis[node]
   claim is_nearest(parents, semis, semis[node], node)
-
-  prove is_above(parents, node, node)
 }
 
 proof fn relative_shares_nearest(
@@ -378,14 +353,6 @@ proof fn relative_shares_nearest(
   require is_relative(parents, semis, relative, node),
     is_nearest(parents, semis, dominator, relative)
   claim is_nearest(parents, semis, dominator, node)
-
-  prove is_above(parents, node, node) and is_above(parents, relative, relative)
-  prove dominator <= semis[relative] <= semis[node]
-  prove is_not_bypassed(parents, semis, dominator, node)
-  prove every a in dominator + 1..node { not is_not_bypassed(parents, semis, a, node) } by {
-    prove a <= semis[node]
-    prove is_not_bypassed(parents, semis, a, relative)
-  }
 }
 
 proof fn nearest_is_immediate(
@@ -408,31 +375,9 @@ proof fn nearest_is_immediate(
 
     dominates_if_not_bypassed(parents, predecessors, semis, a, node)
   }
-
-  prove every a in 0..parents.size {
-    if a != node and dominates(predecessors, a, node) { dominates(predecessors, a, dominator) }
-  } by {
-    dominators_are_not_bypassed(parents, predecessors, semis, a, node)
-    prove a <= dominator
-    dominates_if_not_bypassed(parents, predecessors, semis, a, dominator)
-  }
 }
 
 // Solving a node writes its own entry, which nothing that's known about higher numbers depends on.
-proof fn solving_keeps_bounds(
-  parents: [u32],
-  semis: [u32],
-  node: Int,
-  semi: u32,
-  top: Int,
-  bottom: Int,
-  least: Int,
-) {
-  require 0 <= node < semis.size, none_lower(parents, semis, top, bottom, least)
-  require node <= top or not is_above(parents, node, bottom)
-  claim none_lower(parents, semis.with_item_at(node, semi), top, bottom, least)
-}
-
 proof fn solving_keeps_solved(
   parents: [u32],
   predecessors: Adjacency,
@@ -443,47 +388,30 @@ proof fn solving_keeps_solved(
   require 0 < node < semis.size, is_solved(parents, predecessors, semis, node)
   require is_semidominator(parents, predecessors, semis, node, semi)
   claim is_solved(parents, predecessors, semis.with_item_at(node, semi), node - 1)
+}
 
-  after = semis.with_item_at(node, semi)
-  prove every other in node..parents.size {
-    is_semidominator(parents, predecessors, after, other, after[other])
+proof fn solving_keeps_links(parents: [u32], semis: [u32], node: Int, semi: u32, links: [Link]) {
+  require 0 < node < semis.size, are_links(parents, semis, node, links)
+  claim every other in node + 1..links.size {
+    is_link(parents, semis.with_item_at(node, semi), node - 1, other, links[other])
   } by {
-    prove is_semidominator(parents, predecessors, semis, other, after[other])
-    prove every source in 0..parents.size {
-      if predecessors.has(other, source) { bounds(parents, after, other, source, after[other]) }
-    } by {
-      prove bounds(parents, semis, other, source, after[other])
-      solving_keeps_bounds(parents, semis, node, semi, other, source, after[other])
-    }
+    prove is_link(parents, semis, node, other, links[other])
   }
 }
 
-proof fn solving_keeps_link(
+proof fn solving_keeps_relatives(
   parents: [u32],
   semis: [u32],
   node: Int,
   semi: u32,
-  other: Int,
-  link: Link,
+  relatives: [u32],
 ) {
-  require 0 < node < semis.size, is_link(parents, semis, node, other, link)
-  claim is_link(parents, semis.with_item_at(node, semi), node - 1, other, link)
-
-  solving_keeps_bounds(parents, semis, node, semi, link.ancestor, other, link.best.semidominator)
-}
-
-proof fn solving_keeps_relative(
-  parents: [u32],
-  semis: [u32],
-  node: Int,
-  semi: u32,
-  relative: u32,
-  other: Int,
-) {
-  require 0 < node < semis.size, is_relative(parents, semis, relative, other), node <= semis[other]
-  claim is_relative(parents, semis.with_item_at(node, semi), relative, other)
-
-  solving_keeps_bounds(parents, semis, node, semi, semis[other], other, semis[relative])
+  require 0 < node < semis.size, relatives.size == semis.size
+  claim every other, relative in relatives {
+    if semis[other] >= node and is_relative(parents, semis, relative, other) {
+      is_relative(parents, semis.with_item_at(node, semi), relative, other)
+    }
+  }
 }
 
 proof fn parent_is_link(parents: [u32], predecessors: Adjacency, semis: [u32], node: u32) {
@@ -492,11 +420,6 @@ proof fn parent_is_link(parents: [u32], predecessors: Adjacency, semis: [u32], n
     ancestor: parents[node],
     best: Candidate { node, semidominator: semis[node] },
   })
-
-  prove is_above(parents, parents[node], node)
-  prove every middle in parents[node] + 1..node { not is_above(parents, middle, node) } by {
-    above_parent(parents, middle, node)
-  }
 }
 
 // `first` is the lowest node over `after` in the bucket of `owner`, or 0 if there's none.
