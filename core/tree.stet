@@ -1,7 +1,7 @@
 // A tree of numbered nodes, laid out so that each subtree is one run of a list. That makes it take
 // constant time to say whether one node is above another.
+part proofs/tree
 
-// The root is 0, and every other node has a higher number than its parent.
 pub type Tree {
   // The root's entry is 0.
   pub readonly parents: List<u32>,
@@ -10,20 +10,40 @@ pub type Tree {
   positions: List<u32>,
   sizes: List<u32>,
 }
+  claim is_laid_out(@parents, @positions, @sizes)
 
 pub fn Tree.new(take parents: List<u32>) -> Tree {
+  proved require is_tree(parents)
+  claim result.parents == parents
+
   count = parents.size
 
   // A node's size is complete once those with higher numbers have been added to their parents. Its
   // run goes after what its parent has so far, so at first a position is relative to the parent's.
   var sizes = List.filled(count, u32(1)), positions = List.filled(count, u32(0))
   for node in reverse 1..count {
+    invariant sizes.size == count and positions.size == count and every size in sizes { size >= 1 }
+    invariant every done in node..count {
+      1 <= positions[done] <= sizes[parents[done]] - sizes[done]
+    }
+
+    invariant every b in node..count {
+      every a in node..b {
+        if parents[a] == parents[b] { positions[b] + sizes[b] <= positions[a] }
+      }
+    }
+
     positions[node] = sizes[parents[node]]
     sizes[parents[node]] += sizes[node]
   }
 
   var order = List.filled(count, u32(0))
+  spec offsets = positions
   for node in 1..count {
+    invariant positions.size == count and every each in 1..count {
+      positions[each] == offsets[each] + if each < node { positions[parents[each]] } else { 0 }
+    }
+
     positions[node] += positions[parents[node]]
     order[positions[node]] = u32(node)
   }
@@ -33,6 +53,10 @@ pub fn Tree.new(take parents: List<u32>) -> Tree {
 
 // Whether `node` is `top` or is somewhere below it.
 pub fn Tree.contains(self, top: Size, node: Size) -> Bool {
+  require top < @parents.size, node < @parents.size
+  claim result == is_under(@parents, top, node)
+
+  proof runs_match_subtrees(@parents, @positions, @sizes, top, node)
   @positions[top] <= @positions[node] < Int(@positions[top]) + @sizes[top]
 }
 
@@ -76,4 +100,18 @@ pub fn Tree.subtree_totals(self, weights: [Int]) -> List<i128> {
   var totals = weights.map(weight => i128(weight))
   for node in reverse 1..totals.size { totals[@parents[node]] += totals[node] }
   totals
+}
+
+// The root is 0, and every other node has a higher number than its parent.
+pub spec fn is_tree(parents: [u32]) -> Bool {
+  parents.size >= 1 and parents[0] == 0 and every node in 1..parents.size { parents[node] < node }
+}
+
+// Whether going from `node` to its parent, and so on, gets to `top`.
+pub spec fn is_under(parents: [u32], top: Int, node: Int) -> Bool {
+  decreases max(node, 0)
+  claim if result { top <= node }
+
+  node == top
+    or (0 < node < parents.size and parents[node] < node and is_under(parents, top, parents[node]))
 }
