@@ -11,6 +11,8 @@ part loops, post_dominators
 import ./core/adjacency { Adjacency }
 import ./core/frontiers
 import ./core/lengauer_tarjan
+import ./core/proofs/numbering
+import ./core/routes { must_pass, reaches }
 import ./core/search
 import ./core/tree { Tree }
 
@@ -23,6 +25,7 @@ pub type DominatorTree<Node: Ordered + Key + Copy + Owned> {
   predecessors: Adjacency,
   tree: Tree,
 }
+  claim @numbers.size == @tree.parents.size
 
 // A question was about a node that no path from the root leads to.
 pub data Unreachable<Node: Owned> { node: Node }
@@ -44,10 +47,27 @@ pub fn DominatorTree.new<Node: Ordered + Key + Copy + Owned, E>(
   root: Node,
   successors: fn(Node) -> List<Node> fails E,
 ) -> DominatorTree<Node> fails E {
+  // One node dominates another exactly when the second is reachable, and every route to it from the
+  // root passes through the first.
+  claim if succeeds {
+    every a: Node, b: Node {
+      result.is_above(a, b) == (reaches(successors, root, b) and must_pass(successors, root, b, a))
+    }
+  }
+
+  claim if succeeds {
+    every node: Node { result.is_reachable(node) == reaches(successors, root, node) }
+  }
+
+  claim if succeeds { result.root() == root }
+
   found = search.explore(root, successors)
   count = found.parents.size
   predecessors = Adjacency.new(count, found.targets, found.sources)
+  proof numbering.packing_keeps_search(found.parents, found.sources, found.targets, predecessors)
   tree = Tree.new(lengauer_tarjan.immediate_dominators(found.parents, predecessors))
+  proof numbering.answers_are_right(successors, found, predecessors, tree.parents)
+
   DominatorTree {
     numbers: found.numbers,
     successors: Adjacency.new(count, found.sources, found.targets),
@@ -66,18 +86,32 @@ pub fn DominatorTree.is_reachable(self, node: Node) -> Bool { @numbers.has(node)
 // Whether every path from the root to `b` passes through `a`, in constant time. A reachable node
 // dominates itself. It's false if either node is unreachable.
 pub fn DominatorTree.dominates(self, a: Node, b: Node) -> Bool {
+  claim result == @is_above(a, b)
+
   top = @numbers.position(a) else return false
   number = @numbers.position(b) else return false
   @tree.contains(top, number)
 }
 
 pub fn DominatorTree.strictly_dominates(self, a: Node, b: Node) -> Bool {
+  claim result == (a != b and @is_above(a, b))
+
   a != b and @dominates(a, b)
 }
 
 // Returns the last node that every path from the root passes through before it first gets to
 // `node`. Only the root has none.
 pub fn DominatorTree.immediate_dominator(self, node: Node) -> Node? fails Unreachable<Node> {
+  claim fails == not @is_reachable(node)
+  claim if succeeds { (result is none) == (node == @root()) }
+
+  // The node's other dominators are just those of the answer.
+  claim if succeeds and result is some(parent) {
+    every other: Node {
+      @is_above(other, parent) == (other != node and @is_above(other, node))
+    }
+  }
+
   number = @number_of(node)
   if number == 0 { none } else { @node_at(@tree.parents[number]) }
 }
@@ -157,4 +191,9 @@ fn DominatorTree.sorted_numbers(self) -> List<u32> {
   var numbers = List.filled_by(@numbers.size, number => u32(number))
   numbers.sort_with((a, b) => @numbers.key_at(a) < @numbers.key_at(b))
   numbers
+}
+
+// Whether `a` is `b`, or one of its ancestors in the tree.
+pub spec fn DominatorTree.is_above(self, a: Node, b: Node) -> Bool {
+  numbering.is_above(@numbers, @tree.parents, a, b)
 }

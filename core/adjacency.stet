@@ -10,10 +10,7 @@ pub fn Adjacency.new(node_count: Size, sources: [u32], targets: [u32]) -> Adjace
   proved require every source in sources { source < node_count }
 
   // No edge is lost, and none is made up.
-  claim every edge in 0..sources.size { result.has(sources[edge], targets[edge]) }
-  claim every node: u32, neighbor: u32 {
-    if result.has(node, neighbor) { is_listed(sources, targets, node, neighbor) }
-  }
+  claim result.holds(sources, targets)
 
   var starts = List.filled(node_count + 1, Size(0))
   for source in sources { starts[source] += 1 }
@@ -73,6 +70,14 @@ pub spec fn Adjacency.has(self, node: Int, neighbor: Int) -> Bool {
 
   0 <= node < @starts.size - 1
     and any slot in @starts[node]..@starts[node + 1] { @neighbors[slot] == neighbor }
+}
+
+pub spec fn Adjacency.holds(self, sources: [u32], targets: [u32]) -> Bool {
+  sources.size == targets.size
+    and (every edge in 0..sources.size { @has(sources[edge], targets[edge]) })
+    and every node: u32, neighbor: u32 {
+      if @has(node, neighbor) { is_listed(sources, targets, node, neighbor) }
+    }
 }
 
 // Whether some edge of the two lists goes from `source` to `target`.

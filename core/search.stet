@@ -2,6 +2,7 @@
 // work on plain lists.
 
 import ./adjacency { is_listed }
+import ./routes { leads_to }
 
 // Nodes are numbered in the order that they're found, so the root is 0.
 pub data Search<Node: Key + Owned> {
@@ -27,6 +28,9 @@ pub fn explore<Node: Key + Copy + Owned, E>(
       and is_depth_first(result.parents, result.sources, result.targets)
   }
 
+  claim if succeeds { result.numbers.key_at(0) == root }
+  claim if succeeds { result.has_edges_of(successors) }
+
   var numbers = Map<Node, ()>(), parents: List<u32> = [0]
   var sources = List<u32>(), targets = List<u32>()
   numbers[root] = ()
@@ -41,6 +45,24 @@ pub fn explore<Node: Key + Copy + Owned, E>(
     invariant every waiting in pending { is_ancestor(parents, waiting.source, parents.size - 1) }
     invariant every j in 0..pending.size {
       every i in 0..j { pending[i].source <= pending[j].source }
+    }
+
+    invariant numbers.key_at(0) == root
+    invariant every i, source in sources {
+      leads_to(successors, numbers.key_at(source), numbers.key_at(targets[i]))
+    }
+
+    invariant every waiting in pending {
+      leads_to(successors, numbers.key_at(waiting.source), waiting.target)
+    }
+
+    invariant every source in 0..numbers.size {
+      every target: Node {
+        if leads_to(successors, numbers.key_at(source), target) {
+          (numbers.position(target) is some(found) and is_listed(sources, targets, source, found))
+            or any waiting in pending { waiting.source == source and waiting.target == target }
+        }
+      }
     }
 
     // A Map has fewer than 2^32 entries, so the number fits.
@@ -79,5 +101,28 @@ pub spec fn is_depth_first(parents: [u32], sources: [u32], targets: [u32]) -> Bo
       source < parents.size
         and targets[edge] < parents.size
         and (source >= targets[edge] or is_ancestor(parents, source, targets[edge]))
+    }
+}
+
+// The edges that were found are just those that `successors` gives the nodes that were found.
+pub spec fn Search.has_edges_of<Node: Key + Copy + Owned, E>(
+  self,
+  successors: fn(Node) -> List<Node> fails E,
+) -> Bool {
+  opaque
+
+  @sources.size == @targets.size
+    and (every edge, source in @sources {
+      source < @numbers.size
+        and @targets[edge] < @numbers.size
+        and leads_to(successors, @numbers.key_at(source), @numbers.key_at(@targets[edge]))
+    })
+    and every source in 0..@numbers.size {
+      every target: Node {
+        if leads_to(successors, @numbers.key_at(source), target) {
+          @numbers.position(target) is some(number)
+            and is_listed(@sources, @targets, source, number)
+        }
+      }
     }
 }
