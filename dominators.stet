@@ -14,7 +14,7 @@ import ./core/lengauer_tarjan
 import ./core/proofs/numbering
 import ./core/routes { must_pass, reaches }
 import ./core/search
-import ./core/tree { Tree }
+import ./core/tree { Tree, subtree_weight }
 
 // Says which nodes every path from the root to a given node passes through. It has only the nodes
 // that the root reaches, and keeps its own copy of the edges between them.
@@ -166,12 +166,33 @@ pub fn DominatorTree.retained_weights<Node: Ordered + Key + Copy + Owned, E>(
   self,
   weight: fn(Node) -> Int fails E,
 ) -> Map<Node, Int> fails WeightOverflow<Node> | E {
-  totals = @tree.subtree_totals(@numbers.map((node, _) => weight(node)))
-  Map.of(@sorted_numbers(), number => {
+  claim if succeeds {
+    every node: Node { result.has(node) == @is_reachable(node) }
+  }
+
+  claim if succeeds {
+    every node, total in result { total == @weight_under(node, weight) }
+  }
+
+  claim if fails WeightOverflow { node } {
+    not Int.min_value() <= @weight_under(node, weight) <= Int.max_value()
+  }
+
+  totals = @tree.subtree_totals(@numbers.keys().map(weight))
+  var retained = Map<Node, Int>()
+  numbers = @sorted_numbers()
+  for done, number in numbers {
+    invariant every node, total in retained {
+      @is_reachable(node) and total == @weight_under(node, weight)
+    }
+
+    invariant every i in 0..done { retained.has(@numbers.key_at(numbers[i])) }
+
     node = @node_at(number)
-    total = Int.of(totals[number]) else fail WeightOverflow { node }
-    (node, total)
-  })
+    retained[node] = Int.of(totals[number]) else fail WeightOverflow { node }
+  }
+
+  retained
 }
 
 fn DominatorTree.number_of(self, node: Node) -> Size fails Unreachable<Node> {
@@ -188,6 +209,9 @@ fn DominatorTree.sorted_nodes(self, numbers: [u32]) -> List<Node> {
 
 // Returns all the numbers, in the order of their nodes.
 fn DominatorTree.sorted_numbers(self) -> List<u32> {
+  claim every number in result { number < @numbers.size }
+  claim every number in 0..@numbers.size { result.has(u32(number)) }
+
   var numbers = List.filled_by(@numbers.size, number => u32(number))
   numbers.sort_with((a, b) => @numbers.key_at(a) < @numbers.key_at(b))
   numbers
@@ -196,4 +220,10 @@ fn DominatorTree.sorted_numbers(self) -> List<u32> {
 // Whether `a` is `b`, or one of its ancestors in the tree.
 pub spec fn DominatorTree.is_above(self, a: Node, b: Node) -> Bool {
   numbering.is_above(@numbers, @tree.parents, a, b)
+}
+
+// The total weight of `top` and of the nodes below it in the tree.
+pub spec fn DominatorTree.weight_under(self, top: Node, weight: fn(Node) -> Int) -> Int {
+  number = @numbers.position(top) else return 0
+  subtree_weight(@tree.parents, @numbers.keys().map(weight), number)
 }

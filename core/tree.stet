@@ -96,9 +96,28 @@ pub fn Tree.nearest_common_ancestor(self, a: Size, b: Size) -> Size {
 // Returns the total weight of each node's subtree. Fewer than 2^32 Ints can't overflow an i128.
 pub fn Tree.subtree_totals(self, weights: [Int]) -> List<i128> {
   require weights.size == @parents.size
+  claim result.size == weights.size
+  claim every top, total in result { total == subtree_weight(@parents, weights, top) } by {
+    gathers_whole_subtree(@parents, weights, top, weights.size)
+  }
 
   var totals = weights.map(weight => i128(weight))
-  for node in reverse 1..totals.size { totals[@parents[node]] += totals[node] }
+  for node in reverse 1..totals.size {
+    invariant totals.size == weights.size
+    invariant every top in 0..totals.size {
+      totals[top] == gathered(@parents, weights, node, top, weights.size)
+    }
+
+    prove every top in 0..totals.size {
+      gathered(@parents, weights, node, top, weights.size)
+        == totals[top] + if top == @parents[node] { totals[node] } else { 0 }
+    } by {
+      gathering_adds_child(@parents, weights, node, top, weights.size)
+    }
+
+    totals[@parents[node]] += totals[node]
+  }
+
   totals
 }
 
@@ -114,4 +133,11 @@ pub spec fn is_under(parents: [u32], top: Int, node: Int) -> Bool {
 
   node == top
     or (0 < node < parents.size and parents[node] < node and is_under(parents, top, parents[node]))
+}
+
+pub spec fn subtree_weight(parents: [u32], weights: [Int], top: Int) -> Int {
+  opaque
+
+  range_list(0, weights.size)
+    .sum(node => if is_under(parents, top, node) { weights[node] } else { 0 })
 }

@@ -66,3 +66,67 @@ proof fn runs_match_subtrees(parents: [u32], positions: [u32], sizes: [u32], top
     }
   }
 }
+
+// Whether the weight of `node` has got to `top`, once the nodes from `first_done` up have been
+// added to their parents.
+spec fn has_risen(parents: [u32], first_done: Int, top: Int, node: Int) -> Bool {
+  decreases max(node, 0)
+  claim if result { top <= node }
+
+  node == top
+    or (max(first_done, 1) <= node < parents.size
+      and parents[node] < node
+      and has_risen(parents, first_done, top, parents[node]))
+}
+
+// The weight that has got to `top` from the first `count` nodes.
+spec fn gathered(parents: [u32], weights: [Int], first_done: Int, top: Int, count: Int) -> Int {
+  decreases max(count, 0)
+  claim if first_done >= parents.size and count <= weights.size {
+    result == if 0 <= top < count { weights[top] } else { 0 }
+  }
+
+  if not 0 < count <= weights.size { return 0 }
+  gathered(parents, weights, first_done, top, count - 1)
+    + if has_risen(parents, first_done, top, count - 1) { weights[count - 1] } else { 0 }
+}
+
+proof fn rises_through_child(parents: [u32], child: Int, top: Int, node: Int) {
+  require is_tree(parents), 0 < child < parents.size
+  decreases max(node, 0)
+  claim Int(has_risen(parents, child, top, node))
+    == Int(has_risen(parents, child + 1, top, node))
+      + Int(top == parents[child] and has_risen(parents, child + 1, child, node))
+
+  if child <= node < parents.size { rises_through_child(parents, child, top, parents[node]) }
+}
+
+proof fn gathering_adds_child(parents: [u32], weights: [Int], child: Int, top: Int, count: Int) {
+  require is_tree(parents), 0 < child < parents.size, 0 <= count <= weights.size
+  decreases count
+  claim gathered(parents, weights, child, top, count)
+    == gathered(parents, weights, child + 1, top, count)
+      + if top == parents[child] { gathered(parents, weights, child + 1, child, count) } else { 0 }
+
+  if count > 0 {
+    gathering_adds_child(parents, weights, child, top, count - 1)
+    rises_through_child(parents, child, top, count - 1)
+  }
+}
+
+proof fn rises_all_the_way(parents: [u32], top: Int, node: Int) {
+  claim has_risen(parents, 1, top, node) == is_under(parents, top, node)
+}
+
+proof fn gathers_whole_subtree(parents: [u32], weights: [Int], top: Int, count: Int) {
+  require 0 <= count <= weights.size
+  decreases count
+  claim gathered(parents, weights, 1, top, count)
+    == range_list(0, count)
+      .sum(node => if is_under(parents, top, node) { weights[node] } else { 0 })
+
+  if count > 0 {
+    gathers_whole_subtree(parents, weights, top, count - 1)
+    rises_all_the_way(parents, top, count - 1)
+  }
+}
