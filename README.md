@@ -50,5 +50,15 @@ A node can be any ordered type that can be a Map's key, such as a number, a Text
 ## Speed
 Trees are built by the Lengauer-Tarjan algorithm in O(edges × log nodes) time, and nothing recurses. Only `frontiers()` can be quadratic, since its answer can be. On a random graph of a million nodes, the tree and all the retained weights take under a second. To time other shapes, run `stet build test/large_graphs.stet -o tmp/large && tmp/large`.
 
-## What's checked
-Every answer is compared with a slow model that's written from the definitions, on all graphs of three nodes, all of four that have no edge from a node to itself, and random ones of up to 30. A script runs graphs of a million nodes, in the shapes that are worst for simpler algorithms.
+## What's proved, and what's tested
+These are proved for every graph, all the way from the successor function to the answer:
+- `is_reachable(n)` is true exactly when there's a path from the root to `n`.
+- `dominates(a, b)` is true exactly when `b` is reachable, and every path from the root to it passes through `a`.
+- The post-dominator tree's `has(n)` is true exactly when `n` is reachable and reaches an exit. `post_dominates(a, b)` is true exactly when it has `b`, and every path from `b` to an exit passes through `a`.
+- The `strictly_` forms say the same of two different nodes.
+- `immediate_dominator(n)` and `immediate_post_dominator(n)` give the node whose dominators, or post-dominators, are those of `n` without `n` itself. They give none only if `n` has no others, and fail only if it isn't in the tree.
+- `retained_weights` has an entry for each reachable node and no other, which is the exact total weight of the nodes that it dominates. It only reports an overflow for a total that doesn't fit.
+
+The proofs cover the calls that return, with functions that have no side effects. They're checked for any table of Int nodes and weights (proved.stet), and for the demo's graphs. That a call doesn't panic, and how long it takes, are only tested.
+
+Frontiers, merge points, loops, irreducible regions, the other walks of a tree and the order of lists are only tested. Every answer is compared with a slow model that's written from the definitions, on all graphs of three nodes, all of four that have no edge from a node to itself, and random ones of up to 30. A script runs graphs of a million nodes, in the shapes that are worst for simpler algorithms.

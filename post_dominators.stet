@@ -1,5 +1,7 @@
 part of dominators
 
+import ./core/proofs/reversal
+
 // No node has this number, since a Map has fewer than 2^32 entries.
 const virtual_exit: u32 = 0xffff_ffff
 
@@ -12,6 +14,7 @@ pub type PostDominatorTree<Node: Ordered + Key + Copy + Owned> {
   // The tree of the reversed graph, whose nodes are those numbers and the virtual exit.
   reversed: DominatorTree<u32>,
 }
+  claim @reversed.root() == virtual_exit
 
 // A question was about a node that's reachable, but has no path to an exit.
 pub data ReachesNoExit<Node: Owned> { node: Node }
@@ -27,14 +30,43 @@ pub fn PostDominatorTree.new<Node: Ordered + Key + Copy + Owned, E>(
   exits: [Node],
   successors: fn(Node) -> List<Node> fails E,
 ) -> PostDominatorTree<Node> fails E {
+  // The tree has just the nodes that the root reaches and that reach an exit.
+  claim if succeeds {
+    every node: Node {
+      result.is_in_tree(node)
+        == (reaches(successors, root, node)
+          and any exit in exits { reaches(successors, node, exit) })
+    }
+  }
+
+  // One node post-dominates another exactly when the second is in the tree, and every route from it
+  // to an exit passes through the first.
+  claim if succeeds {
+    every a: Node, b: Node {
+      result.is_above(a, b)
+        == (result.is_in_tree(b) and every exit in exits { must_pass(successors, b, exit, a) })
+    }
+  }
+
   found = search.explore(root, successors)
   predecessors = Adjacency.new(found.parents.size, found.targets, found.sources)
-  reached_exits = exits.filter_map(exit => u32(try found.numbers.position(exit)))
-  reversed = DominatorTree.new(virtual_exit, number => {
-    if number == virtual_exit { reached_exits } else { predecessors.of(number) }
-  })
+  proof numbering.packing_keeps_search(found.parents, found.sources, found.targets, predecessors)
+  proof numbering.packing_mirrors(successors, found, predecessors)
+  spec packed = predecessors
 
-  PostDominatorTree { numbers: found.numbers, reversed }
+  reached_exits = exits.filter_map(exit => u32(try found.numbers.position(exit)))
+
+  // It's a stored function, so that the proof can name the very one that the tree is built from.
+  backwards = earlier_nodes(predecessors, reached_exits, _)
+  proof reversal.answers_reverse(
+    successors, found.numbers, packed, found.parents, exits, backwards, virtual_exit,
+  )
+  PostDominatorTree { numbers: found.numbers, reversed: DominatorTree.new(virtual_exit, backwards) }
+}
+
+// Returns a node's successors in the reversed graph.
+fn earlier_nodes(predecessors: Adjacency, exits: [u32], number: u32) -> List<u32> {
+  if number == virtual_exit { exits } else { predecessors.of(number) }
 }
 
 // Returns the nodes in the tree, which are the reachable ones that reach an exit.
@@ -46,17 +78,25 @@ pub fn PostDominatorTree.nodes_reaching_no_exit(self) -> List<Node> {
 }
 
 // Whether the node is reachable, and reaches an exit.
-pub fn PostDominatorTree.has(self, node: Node) -> Bool { @post_dominates(node, node) }
+pub fn PostDominatorTree.has(self, node: Node) -> Bool {
+  claim result == @is_in_tree(node)
+
+  @numbers.position(node) is some(number) and @reversed.is_reachable(u32(number))
+}
 
 // Whether every path from `b` to an exit passes through `a`, in constant time. A node in the tree
 // post-dominates itself. It's false if either node isn't in the tree.
 pub fn PostDominatorTree.post_dominates(self, a: Node, b: Node) -> Bool {
+  claim result == @is_above(a, b)
+
   top = @numbers.position(a) else return false
   number = @numbers.position(b) else return false
   @reversed.dominates(u32(top), u32(number))
 }
 
 pub fn PostDominatorTree.strictly_post_dominates(self, a: Node, b: Node) -> Bool {
+  claim result == (a != b and @is_above(a, b))
+
   a != b and @post_dominates(a, b)
 }
 
@@ -64,6 +104,16 @@ pub fn PostDominatorTree.strictly_post_dominates(self, a: Node, b: Node) -> Bool
 // those paths only meet at the virtual exit.
 pub fn PostDominatorTree.immediate_post_dominator(self, node: Node) -> Node?
     fails Unreachable<Node> | ReachesNoExit<Node> {
+  claim fails == not @is_in_tree(node)
+
+  // The node's other post-dominators are just those of the answer.
+  claim if succeeds {
+    every other: Node {
+      (result is some(parent) and @is_above(other, parent))
+        == (other != node and @is_above(other, node))
+    }
+  }
+
   @node_at(@reversed.tree.parents[@number_of(node)])
 }
 
@@ -141,4 +191,15 @@ fn PostDominatorTree.sorted_nodes(self, numbers: [u32]) -> List<Node> {
   var nodes = numbers.filter_map(number => @node_at(number))
   nodes.sort()
   nodes
+}
+
+pub spec fn PostDominatorTree.is_in_tree(self, node: Node) -> Bool {
+  @numbers.position(node) is some(number) and @reversed.is_reachable(u32(number))
+}
+
+// Whether `a` is `b`, or one of its ancestors in the tree.
+pub spec fn PostDominatorTree.is_above(self, a: Node, b: Node) -> Bool {
+  @numbers.position(a) is some(top)
+    and @numbers.position(b) is some(number)
+    and @reversed.is_above(u32(top), u32(number))
 }

@@ -7,7 +7,7 @@ import ../search { Search, is_depth_first }
 import ../tree { is_under }
 
 // The numbered graph has just the edges that `successors` gives its nodes.
-spec fn mirrors<Node: Key + Copy + Owned, E>(
+pub spec fn mirrors<Node: Key + Copy + Owned, E>(
   successors: fn(Node) -> List<Node> fails E,
   numbers: Map<Node, ()>,
   predecessors: Adjacency,
@@ -29,7 +29,7 @@ spec fn mirrors<Node: Key + Copy + Owned, E>(
     }
 }
 
-proof fn route_is_numbered<Node: Key + Copy + Owned, E>(
+pub proof fn route_is_numbered<Node: Key + Copy + Owned, E>(
   successors: fn(Node) -> List<Node> fails E,
   numbers: Map<Node, ()>,
   predecessors: Adjacency,
@@ -139,7 +139,7 @@ proof fn reaches_further<Node: Key + Copy + Owned, E>(
   }
 }
 
-proof fn numbered_nodes_are_reachable<Node: Key + Copy + Owned, E>(
+pub proof fn numbered_nodes_are_reachable<Node: Key + Copy + Owned, E>(
   successors: fn(Node) -> List<Node> fails E,
   numbers: Map<Node, ()>,
   predecessors: Adjacency,

@@ -1,0 +1,39 @@
+// This file is only here for its proofs, and the package's users can't import it.
+//
+// A claim on a generic function is proved for the closures that it's given. These functions give it
+// ones that look their answers up in a table, which can hold any graph.
+import ./core/routes { must_pass, reaches }
+import ./dominators { DominatorTree, PostDominatorTree }
+
+pub data Table { edges: Map<Int, List<Int>>, weights: Map<Int, Int> }
+
+fn Table.successors(self, node: Int) -> List<Int> { @edges.get(node) else [] }
+
+pub fn dominates(graph: Table, root: Int, a: Int, b: Int) -> Bool {
+  claim result
+    == (reaches(node => graph.successors(node), root, b)
+      and must_pass(node => graph.successors(node), root, b, a))
+
+  DominatorTree.new(root, node => graph.successors(node)).dominates(a, b)
+}
+
+pub fn post_dominates(graph: Table, root: Int, exits: [Int], a: Int, b: Int) -> Bool {
+  claim result
+    == (reaches(node => graph.successors(node), root, b)
+      and (any exit in exits { reaches(node => graph.successors(node), b, exit) })
+      and every exit in exits { must_pass(node => graph.successors(node), b, exit, a) })
+
+  PostDominatorTree.new(root, exits, node => graph.successors(node)).post_dominates(a, b)
+}
+
+pub fn retained_weights(graph: Table, root: Int) -> Map<Int, Int> {
+  // Garbage retains nothing, and no live node is left out.
+  claim if succeeds {
+    every live: Int {
+      result.has(live) == reaches(node => graph.successors(node), root, live)
+    }
+  }
+
+  tree = DominatorTree.new(root, node => graph.successors(node))
+  tree.retained_weights(node => graph.weights.get(node) else 0)
+}
