@@ -42,10 +42,9 @@ pub fn immediate_dominators(parents: [u32], predecessors: Adjacency) -> List<u32
   var relatives = List.filled(count, u32(0))
 
   for node in reverse 0..count {
-    // The nodes that are done have their semidominators and links, and are in their buckets. Those
-    // whose buckets have been gone through have their relatives too.
+    // The nodes that are done have their semidominators and links, and are in their buckets.
     invariant is_solved(parents, predecessors, semidominators, node - 1)
-    invariant are_links(parents, semidominators, node - 1, links)
+      and are_links(parents, semidominators, node - 1, links)
     invariant every owner in 0..count {
       is_next(semidominators, owner, node - 1, first_in_bucket[owner])
     }
@@ -148,12 +147,12 @@ fn best_below(
 
   var best = links[start].best, at = start
   while at > limit {
+    // `best` is the best of the nodes that the walk has passed.
+    invariant none_lower(parents, semis, at, start, best.semidominator)
     invariant are_links(parents, semis, limit, links)
-    invariant is_above(parents, at, start) and is_above(parents, best.node, start)
     invariant limit < best.node < semis.size and best.semidominator == semis[best.node]
 
     var link = links[at]
-    prove is_link(parents, semis, limit, at, link)
     if link.ancestor > limit {
       above = links[link.ancestor]
       proof links_join(parents, semis, limit, at, link, above)

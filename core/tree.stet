@@ -22,7 +22,6 @@ pub fn Tree.new(take parents: List<u32>) -> Tree {
   // run goes after what its parent has so far, so at first a position is relative to the parent's.
   var sizes = List.filled(count, u32(1)), positions = List.filled(count, u32(0))
   for node in reverse 1..count {
-    invariant sizes.size == count and positions.size == count and every size in sizes { size >= 1 }
     invariant every done in node..count {
       1 <= positions[done] <= sizes[parents[done]] - sizes[done]
     }
@@ -103,7 +102,6 @@ pub fn Tree.subtree_totals(self, weights: [Int]) -> List<i128> {
 
   var totals = weights.map(weight => i128(weight))
   for node in reverse 1..totals.size {
-    invariant totals.size == weights.size
     invariant every top in 0..totals.size {
       totals[top] == gathered(@parents, weights, node, top, weights.size)
     }

@@ -394,8 +394,6 @@ proof fn solving_keeps_links(parents: [u32], semis: [u32], node: Int, semi: u32,
   require 0 < node < semis.size, are_links(parents, semis, node, links)
   claim every other in node + 1..links.size {
     is_link(parents, semis.with_item_at(node, semi), node - 1, other, links[other])
-  } by {
-    prove is_link(parents, semis, node, other, links[other])
   }
 }
 

@@ -44,7 +44,6 @@ pub proof fn route_is_numbered<Node: Key + Copy + Owned, E>(
 
   if at > 0 {
     route_is_numbered(successors, numbers, predecessors, nodes, end, at - 1)
-    prove leads_to(successors, numbers.key_at(numbers.position(nodes[at - 1]) else 0), nodes[at])
   }
 }
 
@@ -72,7 +71,6 @@ proof fn route_passes_dominator<Node: Key + Copy + Owned, E>(
     prove leads_to(successors, numbers.key_at(path.nodes[at - 1]), nodes[at])
   }
 
-  prove is_path(predecessors, path.nodes, b)
   prove path.nodes.has(a)
 }
 

@@ -60,12 +60,6 @@ proof fn route_reverses<Node: Key + Copy + Owned, E>(
     route_is_numbered(successors, numbers, predecessors, nodes, exit, size - i)
   }
 
-  prove every i in 1..=size { leads_to(backwards, back.nodes[i - 1], back.nodes[i]) } by {
-    if i > 1 {
-      prove leads_to(successors, nodes[size - i], nodes[size - i + 1])
-    }
-  }
-
   prove is_route(backwards, back.nodes, top, start)
 }
 

@@ -29,22 +29,12 @@ proof fn runs_nest(parents: [u32], positions: [u32], sizes: [u32], top: Int, nod
   if parents[node] != top { runs_nest(parents, positions, sizes, top, parents[node]) }
 }
 
-proof fn all_are_under_root(parents: [u32], node: Int) {
-  require is_tree(parents), 0 <= node < parents.size
-  decreases node
-  claim is_under(parents, 0, node)
-
-  if node > 0 { all_are_under_root(parents, parents[node]) }
-}
-
 proof fn runs_are_apart(parents: [u32], positions: [u32], sizes: [u32], a: Int, b: Int) {
   require is_laid_out(parents, positions, sizes), 0 <= a < parents.size, 0 <= b < parents.size
   require not is_under(parents, a, b), not is_under(parents, b, a)
   decreases a + b
   claim positions[a] + sizes[a] <= positions[b] or positions[b] + sizes[b] <= positions[a]
 
-  all_are_under_root(parents, a)
-  all_are_under_root(parents, b)
   if parents[a] > parents[b] { runs_are_apart(parents, positions, sizes, parents[a], b) }
   if parents[b] > parents[a] { runs_are_apart(parents, positions, sizes, a, parents[b]) }
 }
