@@ -48,7 +48,7 @@ A node can be any ordered type that can be a Map's key, such as a number, a Text
 - **A cycle that forms no natural loop,** because none of its nodes dominates the rest, is listed in `irreducible_regions`.
 
 ## Speed
-Trees are built by the Lengauer-Tarjan algorithm in O(edges × log nodes) time, and nothing recurses. Only `frontiers()` can be quadratic, since its answer can be. On a random graph of a million nodes, the tree and all the retained weights take under a second. To time other shapes, run `stet build test/large_graphs.stet -o tmp/large && tmp/large`.
+Trees are built by the Lengauer-Tarjan algorithm in O(edges × log nodes) time, and nothing recurses. Only `frontiers()` can be quadratic, since its answer can be. On a random graph of a million nodes, the tree and all the retained weights take under a second. test/large_graphs.stet times that and other shapes.
 
 ## What's proved, and what's tested
 These are proved for every graph, all the way from the successor function to the answer:

@@ -69,6 +69,12 @@ fn early_returns(size: Int) {
   exit = size - 1
   tree = DominatorTree.new(0, node => if node == exit { [] } else { [exit, node + 1] })
   check("frontiers", tree.frontiers().count((_, frontier) => frontier == [exit]) == size - 2)
+
+  post_tree =
+    PostDominatorTree.new(0, [exit], node => if node == exit { [] } else { [exit, node + 1] })
+  check("control dependence", post_tree.frontiers()[2] == [1])
+  check("top nodes", post_tree.top_nodes() == [exit] and post_tree.children(exit).size == size - 1)
+  check("no way out", post_tree.nodes_reaching_no_exit().is_empty())
 }
 
 // Like a heap: each object has an owner, and half of them point to some other object too.
