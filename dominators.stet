@@ -9,8 +9,8 @@ pub module
 part loops, post_dominators
 
 import ./core/adjacency { Adjacency }
+import ./core/analysis { Analysis }
 import ./core/frontiers
-import ./core/lengauer_tarjan
 import ./core/proofs/numbering
 import ./core/routes { must_pass, reaches }
 import ./core/search
@@ -62,18 +62,9 @@ pub fn DominatorTree.new<Node: Ordered + Key + Copy + Owned, E>(
   claim if succeeds { result.root() == root }
 
   found = search.explore(root, successors)
-  count = found.parents.size
-  predecessors = Adjacency.new(count, found.targets, found.sources)
-  proof numbering.packing_keeps_search(found.parents, found.sources, found.targets, predecessors)
-  tree = Tree.new(lengauer_tarjan.immediate_dominators(found.parents, predecessors))
+  Analysis { successors: forwards, predecessors, tree } = analysis.analyze(found)
   proof numbering.answers_are_right(successors, found, predecessors, tree.parents)
-
-  DominatorTree {
-    numbers: found.numbers,
-    successors: Adjacency.new(count, found.sources, found.targets),
-    predecessors,
-    tree,
-  }
+  DominatorTree { numbers: found.numbers, successors: forwards, predecessors, tree }
 }
 
 pub fn DominatorTree.root(self) -> Node { @node_at(0) }

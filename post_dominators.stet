@@ -49,8 +49,7 @@ pub fn PostDominatorTree.new<Node: Ordered + Key + Copy + Owned, E>(
   }
 
   found = search.explore(root, successors)
-  predecessors = Adjacency.new(found.parents.size, found.targets, found.sources)
-  proof numbering.packing_keeps_search(found.parents, found.sources, found.targets, predecessors)
+  predecessors = analysis.predecessors_of(found)
   proof numbering.packing_mirrors(successors, found, predecessors)
   spec packed = predecessors
 

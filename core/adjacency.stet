@@ -5,7 +5,7 @@ pub type Adjacency { starts: List<Size>, neighbors: List<u32> }
   claim every node in 1..@starts.size { @starts[node - 1] <= @starts[node] <= @neighbors.size }
 
 // Groups the edges by their sources, with a counting sort. Swap the lists to get predecessors.
-pub fn Adjacency.new(node_count: Size, sources: [u32], targets: [u32]) -> Adjacency {
+internal fn Adjacency.new(node_count: Size, sources: [u32], targets: [u32]) -> Adjacency {
   require sources.size == targets.size
   proved require every source in sources { source < node_count }
 

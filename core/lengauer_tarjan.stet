@@ -22,7 +22,7 @@ data Candidate { node: u32, semidominator: u32 }
 data Link { ancestor: u32, best: Candidate }
 
 // Returns each node's immediate dominator. The root's entry is 0.
-pub fn immediate_dominators(parents: [u32], predecessors: Adjacency) -> List<u32> {
+internal fn immediate_dominators(parents: [u32], predecessors: Adjacency) -> List<u32> {
   proved require is_search_tree(parents, predecessors)
   claim result.size == parents.size and result[0] == 0
   claim every node in 1..parents.size {

@@ -5,15 +5,16 @@ import ./adjacency { is_listed }
 import ./routes { leads_to }
 
 // Nodes are numbered in the order that they're found, so the root is 0.
-pub data Search<Node: Key + Owned> {
+pub type Search<Node: Key + Owned> {
   // A node's number is its position in this map.
-  numbers: Map<Node, ()>,
+  pub readonly numbers: Map<Node, ()>,
   // The node that each one was first reached from. The root's entry is 0.
-  parents: List<u32>,
+  pub readonly parents: List<u32>,
   // Edge i goes from sources[i] to targets[i].
-  sources: List<u32>,
-  targets: List<u32>,
+  pub readonly sources: List<u32>,
+  pub readonly targets: List<u32>,
 }
+  claim @numbers.size == @parents.size and is_depth_first(@parents, @sources, @targets)
 
 // An edge that hasn't been followed yet.
 type Pending<Node: Owned> { source: u32, target: Node }
@@ -23,11 +24,6 @@ pub fn explore<Node: Key + Copy + Owned, E>(
   root: Node,
   successors: fn(Node) -> List<Node> fails E,
 ) -> Search<Node> fails E {
-  claim if succeeds {
-    result.numbers.size == result.parents.size
-      and is_depth_first(result.parents, result.sources, result.targets)
-  }
-
   claim if succeeds { result.numbers.key_at(0) == root }
   claim if succeeds { result.has_edges_of(successors) }
 

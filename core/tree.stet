@@ -12,7 +12,7 @@ pub type Tree {
 }
   claim is_laid_out(@parents, @positions, @sizes)
 
-pub fn Tree.new(take parents: List<u32>) -> Tree {
+internal fn Tree.new(take parents: List<u32>) -> Tree {
   proved require is_tree(parents)
   claim result.parents == parents
 

@@ -12,6 +12,8 @@ pub spec fn mirrors<Node: Key + Copy + Owned, E>(
   numbers: Map<Node, ()>,
   predecessors: Adjacency,
 ) -> Bool {
+  opaque
+
   numbers.size > 0
     and (every node: u32, source: u32 {
       if predecessors.has(node, source) {

@@ -12,6 +12,8 @@ pub spec fn is_reversal<Node: Key + Copy + Owned, E>(
   backwards: fn(u32) -> List<u32> fails E,
   top: u32,
 ) -> Bool {
+  opaque
+
   top >= numbers.size and every later: u32, earlier: u32 {
     leads_to(backwards, later, earlier)
       == (earlier < numbers.size
