@@ -5,7 +5,6 @@
 import ./adjacency { Adjacency }
 import ./dominance { is_immediate_dominator }
 import ./lengauer_tarjan { immediate_dominators, is_search_tree }
-import ./proofs/numbering
 import ./search { Search }
 import ./tree { Tree }
 
@@ -28,7 +27,5 @@ pub fn analyze<Node: Key + Owned>(found: Search<Node>) -> Analysis {
 pub fn predecessors_of<Node: Key + Owned>(found: Search<Node>) -> Adjacency {
   claim result.holds(found.targets, found.sources) and is_search_tree(found.parents, result)
 
-  predecessors = Adjacency.new(found.parents.size, found.targets, found.sources)
-  proof numbering.packing_keeps_search(found.parents, found.sources, found.targets, predecessors)
-  predecessors
+  Adjacency.new(found.parents.size, found.targets, found.sources)
 }

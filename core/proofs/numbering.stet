@@ -3,7 +3,7 @@ import ../adjacency { Adjacency, is_listed }
 import ../dominance { Path, dominates, is_immediate_dominator, is_path, only_root_dominates_root }
 import ../lengauer_tarjan { is_search_tree }
 import ../routes { Route, is_route, leads_to, must_pass, reaches }
-import ../search { Search, is_depth_first }
+import ../search { Search }
 import ../tree { is_under }
 
 // The numbered graph has just the edges that `successors` gives its nodes.
@@ -238,16 +238,6 @@ pub spec fn is_above<Node: Key + Copy + Owned>(
   numbers.position(a) is some(top)
     and numbers.position(b) is some(bottom)
     and is_under(parents, top, bottom)
-}
-
-pub proof fn packing_keeps_search(
-  parents: [u32],
-  sources: [u32],
-  targets: [u32],
-  predecessors: Adjacency,
-) {
-  require is_depth_first(parents, sources, targets), predecessors.holds(targets, sources)
-  claim is_search_tree(parents, predecessors)
 }
 
 pub proof fn packing_mirrors<Node: Key + Copy + Owned, E>(
