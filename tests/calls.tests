@@ -1,0 +1,63 @@
+// How often the package calls the functions that it's given, which may be slow or have effects.
+import dominators { DominatorTree, PostDominatorTree }
+import ./graphs { Graph, each_small_graph, random_graph }
+import ./model
+
+fn check_calls(graph: Graph) {
+  reachable = model.reached(graph, [0]).keys().sorted()
+
+  var asked = List<Int>()
+  tree = DominatorTree.new(0, node => {
+    asked.push(node)
+    graph.successors[node]
+  })
+
+  expect asked.sorted() == reachable
+
+  // Some of these exits are unreachable, and some nodes reach none of them.
+  exits = graph.nodes().filter(node => node % 3 == 2)
+  asked.clear()
+  _ = PostDominatorTree.new(0, exits, node => {
+    asked.push(node)
+    graph.successors[node]
+  })
+
+  expect asked.sorted() == reachable
+
+  var weighed = List<Int>()
+  _ = tree.retained_weights(node => {
+    weighed.push(node)
+    1
+  })
+
+  expect weighed.sorted() == reachable
+}
+
+test "each reachable node of a small graph is asked about once, and no other is" {
+  each_small_graph(check_calls)
+}
+
+test "each reachable node of a random graph is asked about once, and no other is" (seed: Int) {
+  check_calls(random_graph(seed))
+}
+
+data Refused { node: Int }
+
+test "a failure of the successor function ends the search for either tree" {
+  var asked = List<Int>()
+  expect DominatorTree.new(0, node => ask_up_to_two(edit asked, node)) fails Refused { node: 2 }
+  expect asked == [0, 1, 2]
+
+  asked.clear()
+  expect PostDominatorTree.new(0, [1], node => ask_up_to_two(edit asked, node)) fails Refused {
+    node: 2,
+  }
+
+  expect asked == [0, 1, 2]
+}
+
+fn ask_up_to_two(edit asked: List<Int>, node: Int) -> List<Int> {
+  asked.push(node)
+  if node == 2 { fail Refused { node } }
+  [node + 1]
+}
