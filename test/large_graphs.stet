@@ -1,9 +1,12 @@
 // Runs the package on graphs of a million nodes, or as many as its argument says, and prints the
-// times. Most of the shapes would overflow a recursion's stack, or take a simpler algorithm hours.
+// times. Most of the shapes would overflow a recursion's stack, or take a simpler algorithm hours,
+// so one that goes over its time limit is stopped, and fails the run.
 import dominators { DominatorTree, PostDominatorTree }
 import random
+import tasks
 
 data WrongAnswer { what: Text }
+data Stopped { shape: Text, limit: Duration }
 
 fn check(what: Str, is_right: Bool) {
   if not is_right { fail WrongAnswer { what } }
@@ -77,6 +80,40 @@ fn early_returns(size: Int) {
   check("no way out", post_tree.nodes_reaching_no_exit().is_empty())
 }
 
+// A chain, so that each tree is as deep as it can be. It's quadratic if a question climbs the tree
+// or looks through a subtree, since most of these pairs are far apart.
+fn questions_about_a_chain(size: Int) {
+  last = size - 1
+  tree = DominatorTree.new(0, node => if node == last { [] } else { [node + 1] })
+  post_tree = PostDominatorTree.new(0, [last], node => if node == last { [] } else { [node + 1] })
+  for a in 0..size {
+    for b in [0, a, last - a, last] {
+      check("dominates", tree.dominates(a, b) == (a <= b))
+      check("strictly dominates", tree.strictly_dominates(a, b) == (a < b))
+      check("post-dominates", post_tree.post_dominates(a, b) == (a >= b))
+      check("strictly post-dominates", post_tree.strictly_post_dominates(a, b) == (a > b))
+    }
+  }
+}
+
+// Two long arms that branch at the root and meet at the exit. Neither arm has a dominator of the
+// other, and it's quadratic if that's found out by climbing to the top.
+fn questions_about_two_arms(size: Int) {
+  exit = size - 1
+  tree = DominatorTree.new(0, node => arm_successors(exit, node))
+  post_tree = PostDominatorTree.new(0, [exit], node => arm_successors(exit, node))
+  for odd in 1..exit by 2 {
+    even = exit - odd
+    check("dominates", not tree.dominates(odd, even) and not tree.dominates(even, odd))
+    check("post-dominates", not post_tree.post_dominates(odd, even))
+    check("post-dominates", not post_tree.post_dominates(even, odd))
+  }
+}
+
+fn arm_successors(exit: Int, node: Int) -> List<Int> {
+  if node == 0 { [1, 2] } else if node == exit { [] } else { [min(node + 2, exit)] }
+}
+
 // Like a heap: each object has an owner, and half of them point to some other object too.
 fn random_heap(size: Int) {
   var rng = random.new(1), fields = List.filled(size, List<Int>())
@@ -89,19 +126,31 @@ fn random_heap(size: Int) {
   check("weights", tree.retained_weights(_ => 16)[0] == 16 * size)
 }
 
-fn timed<E>(name: Str, work: fn() fails E) fails E {
+// The limit is 20 s for a million nodes, where the slowest shape takes about one. It's on CPU time,
+// so other work on the machine doesn't count against it.
+fn run_shape<E: Copy>(shape: Str, size: Int, work: fn(Int) fails E) fails Stopped | E {
+  limit = 1s + 19us * size
   start = Clock.monotonic()
-  work()
-  Console.print("{name}: {(Clock.monotonic() - start).ms()} ms")
+  tasks.isolated(
+    limits: tasks.Limits { cpu: :total(limit) },
+    () => work(size),
+  ) catch tasks.StopReport(report) {
+    Log.line("{shape} was stopped: {report}")
+    fail Stopped { shape, limit }
+  }
+
+  Console.print("{shape}: {(Clock.monotonic() - start).ms()} ms")
 }
 
 fn main() {
   size = if Env.args() is [argument] { argument.to_int() else 0 } else { 1_000_000 }
   check("the size has to be an even number, and at least 6", size >= 6 and size % 2 == 0)
 
-  timed("nested loops", () => nested_loops(size))
-  timed("two-way list", () => two_way_list(size))
-  timed("broom", () => broom(size))
-  timed("early returns", () => early_returns(size))
-  timed("random heap", () => random_heap(size))
+  run_shape("nested loops", size, nested_loops)
+  run_shape("two-way list", size, two_way_list)
+  run_shape("broom", size, broom)
+  run_shape("early returns", size, early_returns)
+  run_shape("questions about a chain", size, questions_about_a_chain)
+  run_shape("questions about two arms", size, questions_about_two_arms)
+  run_shape("random heap", size, random_heap)
 }
