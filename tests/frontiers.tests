@@ -1,5 +1,5 @@
 import dominators { DominatorTree, Unreachable }
-import ./graphs { Graph, each_small_graph, random_graph }
+import ./graphs { Graph, each_small_graph, larger_graph, random_graph }
 import ./model
 
 fn tree_of(successors: [List<Int>]) -> DominatorTree<Int> {
@@ -27,6 +27,10 @@ test "the frontiers of every small graph agree with the model" { each_small_grap
 
 test "the frontiers of a random graph agree with the model" (seed: Int) {
   check_frontiers(random_graph(seed))
+}
+
+test "the frontiers of a larger graph agree with the model" {
+  check_frontiers(larger_graph(each(0..12)))
 }
 
 test "the two arms of a branch end where they meet" {

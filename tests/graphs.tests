@@ -36,15 +36,28 @@ fn each_graph<E>(size: Size, may_join: fn(Int, Int) -> Bool, visit: fn(Graph) fa
   }
 }
 
-// Returns a graph of up to 30 nodes. Edges that are drawn evenly make trees that are nearly flat,
-// so most of these join nodes that are close together.
+// Returns a graph of up to 30 nodes, some of which may be unreachable.
 pub fn random_graph(seed: Int) -> Graph {
   var rng = random.new(seed)
   size = rng.between(1, 30)
+  draw_graph(edit rng, size, linked_share: 0.97, nearby_share: 0.8)
+}
+
+// Returns a graph of 260 to 400 reachable nodes, so that their numbers don't fit in a byte. Fewer
+// of its edges go far, since each of those flattens the tree over all the nodes that it jumps.
+pub fn larger_graph(seed: Int) -> Graph {
+  var rng = random.new(seed)
+  size = rng.between(260, 400)
+  draw_graph(edit rng, size, linked_share: 1.0, nearby_share: 0.99)
+}
+
+// Edges that are drawn evenly make trees that are nearly flat, so most of these join nodes that are
+// close together. `linked_share` of the nodes are given an edge from an earlier one.
+fn draw_graph(edit rng: random.Rng, size: Size, linked_share: F64, nearby_share: F64) -> Graph {
   spread = rng.between(1, 6)
   var successors = List.filled(size, List<Int>())
   for node in 1..size {
-    if rng.chance(0.97) {
+    if rng.chance(linked_share) {
       successors[rng.between(max(0, node - spread), node - 1)].push(node)
     }
   }
@@ -52,7 +65,7 @@ pub fn random_graph(seed: Int) -> Graph {
   for _ in 0..rng.below(2 * size) {
     source = rng.below(size)
     nearby = rng.between(max(0, source - spread), min(size - 1, source + spread))
-    successors[source].push(if rng.chance(0.8) { nearby } else { rng.below(size) })
+    successors[source].push(if rng.chance(nearby_share) { nearby } else { rng.below(size) })
   }
 
   for edit targets in successors { rng.shuffle(edit targets) }

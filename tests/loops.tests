@@ -1,5 +1,5 @@
 import dominators { DominatorTree, Loop, Loops, Unreachable }
-import ./graphs { Graph, each_small_graph, random_graph }
+import ./graphs { Graph, each_small_graph, larger_graph, random_graph }
 import ./model
 
 fn loops_of(successors: [List<Int>]) -> Loops<Int> {
@@ -17,20 +17,21 @@ fn check_loops(graph: Graph) {
   bodies = expected.loop_bodies(graph)
   expect loops.by_header.keys() == bodies.keys()
   expect loops.irreducible_regions == expected.irreducible_regions(graph)
+  headers = graph.nodes().map(node => headers_around(bodies, node))
   for header, body in bodies {
-    around = headers_around(bodies, header)
+    around = headers[header]
     expect loops.by_header[header] == Loop {
       header,
       latches: expected.latches(graph, header),
       parent: around.get(1),
-      children: bodies.keys().filter(inner => headers_around(bodies, inner).get(1) == header),
+      children: bodies.keys().filter(inner => headers[inner].get(1) == header),
       depth: around.size,
-      own_nodes: body.filter(node => headers_around(bodies, node).first() == header),
+      own_nodes: body.filter(node => headers[node].first() == header),
     }
   }
 
   for node in expected.nodes {
-    around = headers_around(bodies, node)
+    around = headers[node]
     expect loops.body(node) == bodies.get(node)
     expect loops.innermost(node)?.header == around.first()
     expect loops.depth(node) == around.size
@@ -42,6 +43,8 @@ test "the loops of every small graph agree with the model" { each_small_graph(ch
 test "the loops of a random graph agree with the model" (seed: Int) {
   check_loops(random_graph(seed))
 }
+
+test "the loops of a larger graph agree with the model" { check_loops(larger_graph(each(0..12))) }
 
 test "a loop can only be entered by its header" (seed: Int) {
   graph = random_graph(seed)

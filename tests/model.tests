@@ -52,10 +52,8 @@ fn Dominance.nearest(self, candidates: [Int]) -> Int? {
 }
 
 pub fn Dominance.frontier(self, graph: Graph, top: Int) -> List<Int> {
-  @nodes.filter(node => {
-    not @strictly_dominates(top, node)
-      and graph.predecessors(node).any(source => @dominates(top, source))
-  })
+  targets = Set.of(@dominated[top].keys().flat_map(source => graph.successors[source]))
+  targets.keys().filter(node => not @strictly_dominates(top, node)).sorted()
 }
 
 pub fn Dominance.iterated_frontier(self, graph: Graph, starts: [Int]) -> List<Int> {
@@ -82,8 +80,9 @@ pub fn Dominance.latches(self, graph: Graph, header: Int) -> List<Int> {
 // Returns each header's loop: itself, and the nodes that get to a latch without passing through it.
 pub fn Dominance.loop_bodies(self, graph: Graph) -> Map<Int, List<Int>> {
   headers = @nodes.filter(node => not @latches(graph, node).is_empty())
+  backwards = graph.reversed()
   Map.of(headers, header => {
-    inside = reached(graph.reversed(), @latches(graph, header), header)
+    inside = reached(backwards, @latches(graph, header), header)
     (header, @nodes.filter(node => node == header or inside.has(node)))
   })
 }

@@ -1,5 +1,5 @@
 import dominators { PostDominatorTree, ReachesNoExit, Unreachable }
-import ./graphs { Graph, each_small_graph, random_graph }
+import ./graphs { Graph, each_small_graph, larger_graph, random_graph }
 import ./model
 
 fn tree_of(successors: [List<Int>], exits: [Int]) -> PostDominatorTree<Int> {
@@ -35,6 +35,10 @@ fn check_tree(graph: Graph, exits: [Int]) {
     }
   }
 
+  check_frontiers(graph, tree, expected)
+}
+
+fn check_frontiers(graph: Graph, tree: PostDominatorTree<Int>, expected: model.Dominance) {
   backwards = model.reachable_part_reversed(graph)
   frontiers = tree.frontiers()
   expect frontiers.keys() == expected.nodes
@@ -57,6 +61,12 @@ test "the tree of a random graph agrees with the model" (seed: Int, picks: Picks
   graph = random_graph(seed)
   last = graph.successors.size - 1
   check_tree(graph, picks.map(pick => last - Int(pick) % (last + 1)))
+}
+
+test "the frontiers of a larger graph agree with the model" {
+  graph = larger_graph(each(0..12))
+  exits = graph.nodes().filter(node => node % 100 == 99 or node == graph.successors.size - 1)
+  check_frontiers(graph, tree_of(graph.successors, exits), model.post_dominance(graph, exits))
 }
 
 test "paths to different exits only meet at the virtual one" {
