@@ -12,10 +12,20 @@ fn check(what: Str, is_right: Bool) {
   if not is_right { fail WrongAnswer { what } }
 }
 
+// Every shape is a table, since `stet prove` proves the package's claims again for each successor
+// function that it's given.
+fn tree_of(edges: [List<Int>]) -> DominatorTree<Int> { DominatorTree.new(0, node => edges[node]) }
+
+// The last node is the only exit.
+fn post_tree_of(edges: [List<Int>]) -> PostDominatorTree<Int> {
+  PostDominatorTree.new(0, [edges.size - 1], node => edges[node])
+}
+
 // Loops nested size / 2 deep. Their bodies and frontiers add up to a quadratic size.
 fn nested_loops(size: Int) {
   last = size - 1
-  tree = DominatorTree.new(0, node => nested_successors(size, node))
+  edges = List.filled_by(size, node => nested_successors(size, node))
+  tree = tree_of(edges)
   check("dominators", tree.dominators(last).size == size)
   check("frontier", tree.frontier(size / 2).size == size / 2)
   check("merge points", tree.iterated_frontier(tree.nodes()).size == size / 2)
@@ -25,7 +35,7 @@ fn nested_loops(size: Int) {
   check("depth", loops.depth(size / 2) == size / 2)
   check("body", loops.body(0)?.size == size)
 
-  post_tree = PostDominatorTree.new(0, [last], node => nested_successors(size, node))
+  post_tree = post_tree_of(edges)
   check("post-dominators", post_tree.post_dominators(0).size == size)
   check("controlling branches", post_tree.iterated_frontier([size / 2]).size == size / 2)
 }
@@ -40,10 +50,11 @@ fn nested_successors(size: Int, node: Int) -> List<Int> {
 // A doubly linked list that the root points to both ends of. An iterative algorithm needs a pass
 // for each node.
 fn two_way_list(size: Int) {
-  tree = DominatorTree.new(0, node => {
+  edges = List<List<Int>>.filled_by(size, node => {
     if node == 0 { [1, size - 1] } else { [node - 1, node + 1].filter(next => 0 < next < size) }
   })
 
+  tree = tree_of(edges)
   check("children", tree.children(0).size == size - 1)
   check("frontiers", tree.frontiers()[2] == [1, 3])
   check("regions", tree.loops().irreducible_regions.map(region => region.size) == [size - 1])
@@ -53,7 +64,7 @@ fn two_way_list(size: Int) {
 // well. It's quadratic without path compression, or if dominators are found by climbing the tree.
 fn broom(size: Int) {
   end = size / 2
-  tree = DominatorTree.new(0, node => {
+  edges = List<List<Int>>.filled_by(size, node => {
     if node == 0 {
       return List.filled_by(size - end - 1, leaf => end + 1 + leaf) + [1]
     }
@@ -62,6 +73,7 @@ fn broom(size: Int) {
     if node == end { List.filled_by(size, target => target) } else { [] }
   })
 
+  tree = tree_of(edges)
   check("chain", tree.dominated_by(1).size == end)
   check("leaves", tree.children(0).size == size - end)
   check("loops", tree.loops().depth(end) == end + 1)
@@ -70,11 +82,11 @@ fn broom(size: Int) {
 // A chain that has an edge from every node to one exit, whose frontier walks overlap.
 fn early_returns(size: Int) {
   exit = size - 1
-  tree = DominatorTree.new(0, node => if node == exit { [] } else { [exit, node + 1] })
+  edges = List<List<Int>>.filled_by(size, node => if node == exit { [] } else { [exit, node + 1] })
+  tree = tree_of(edges)
   check("frontiers", tree.frontiers().count((_, frontier) => frontier == [exit]) == size - 2)
 
-  post_tree =
-    PostDominatorTree.new(0, [exit], node => if node == exit { [] } else { [exit, node + 1] })
+  post_tree = post_tree_of(edges)
   check("control dependence", post_tree.frontiers()[2] == [1])
   check("top nodes", post_tree.top_nodes() == [exit] and post_tree.children(exit).size == size - 1)
   check("no way out", post_tree.nodes_reaching_no_exit().is_empty())
@@ -84,8 +96,9 @@ fn early_returns(size: Int) {
 // or looks through a subtree, since most of these pairs are far apart.
 fn questions_about_a_chain(size: Int) {
   last = size - 1
-  tree = DominatorTree.new(0, node => if node == last { [] } else { [node + 1] })
-  post_tree = PostDominatorTree.new(0, [last], node => if node == last { [] } else { [node + 1] })
+  edges = List<List<Int>>.filled_by(size, node => if node == last { [] } else { [node + 1] })
+  tree = tree_of(edges)
+  post_tree = post_tree_of(edges)
   for a in 0..size {
     for b in [0, a, last - a, last] {
       check("dominates", tree.dominates(a, b) == (a <= b))
@@ -100,8 +113,9 @@ fn questions_about_a_chain(size: Int) {
 // other, and it's quadratic if that's found out by climbing to the top.
 fn questions_about_two_arms(size: Int) {
   exit = size - 1
-  tree = DominatorTree.new(0, node => arm_successors(exit, node))
-  post_tree = PostDominatorTree.new(0, [exit], node => arm_successors(exit, node))
+  edges = List.filled_by(size, node => arm_successors(exit, node))
+  tree = tree_of(edges)
+  post_tree = post_tree_of(edges)
   for odd in 1..exit by 2 {
     even = exit - odd
     check("dominates", not tree.dominates(odd, even) and not tree.dominates(even, odd))
@@ -122,7 +136,7 @@ fn random_heap(size: Int) {
     if rng.chance(0.5) { fields[object].push(rng.below(size)) }
   }
 
-  tree = DominatorTree.new(0, object => fields[object])
+  tree = tree_of(fields)
   check("weights", tree.retained_weights(_ => 16)[0] == 16 * size)
 }
 
