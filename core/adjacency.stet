@@ -3,14 +3,16 @@
 // The neighbors of node n are neighbors[starts[n]..starts[n + 1]].
 pub type Adjacency { starts: List<Size>, neighbors: List<u32> }
   claim every node in 1..@starts.size { @starts[node - 1] <= @starts[node] <= @neighbors.size }
+  claim @starts.size > 0 and every neighbor in @neighbors { neighbor < @starts.size - 1 }
 
 // Groups the edges by their sources, with a counting sort. Swap the lists to get predecessors.
 internal fn Adjacency.new(node_count: Size, sources: [u32], targets: [u32]) -> Adjacency {
   require sources.size == targets.size
   proved require every source in sources { source < node_count }
+  proved require every target in targets { target < node_count }
 
   // No edge is lost, and none is made up.
-  claim result.holds(sources, targets)
+  claim result.holds(sources, targets) and result.node_count() == node_count
 
   var starts = List.filled(node_count + 1, Size(0))
   for source in sources { starts[source] += 1 }
@@ -54,8 +56,11 @@ internal fn Adjacency.new(node_count: Size, sources: [u32], targets: [u32]) -> A
   Adjacency { starts, neighbors }
 }
 
+pub fn Adjacency.node_count(self) -> Int { @starts.size - 1 }
+
 pub fn Adjacency.of(self, node: Size) -> [u32] {
-  claim every neighbor in result { @has(node, neighbor) }
+  require node < @node_count()
+  claim every neighbor in result { @has(node, neighbor) and neighbor < @node_count() }
   claim every neighbor: u32 {
     if @has(node, neighbor) { result.has(neighbor) }
   }
@@ -67,6 +72,7 @@ pub spec fn Adjacency.has(self, node: Int, neighbor: Int) -> Bool {
   opaque
 
   claim if result { 0 <= neighbor <= u32.max_value() }
+  claim if result { 0 <= node < @node_count() and neighbor < @node_count() }
 
   0 <= node < @starts.size - 1
     and any slot in @starts[node]..@starts[node + 1] { @neighbors[slot] == neighbor }

@@ -10,10 +10,11 @@ pub type Tree {
   positions: List<u32>,
   sizes: List<u32>,
 }
-  claim is_laid_out(@parents, @positions, @sizes)
+  claim is_laid_out(@parents, @positions, @sizes) and @parents.size <= u32.max_value()
+  claim is_inverse(@order, @positions) and @positions[0] == 0 and @sizes[0] == @parents.size
 
 internal fn Tree.new(take parents: List<u32>) -> Tree {
-  proved require is_tree(parents)
+  proved require is_tree(parents), parents.size <= u32.max_value()
   claim result.parents == parents
 
   count = parents.size
@@ -22,6 +23,7 @@ internal fn Tree.new(take parents: List<u32>) -> Tree {
   // run goes after what its parent has so far, so at first a position is relative to the parent's.
   var sizes = List.filled(count, u32(1)), positions = List.filled(count, u32(0))
   for node in reverse 1..count {
+    invariant sizes.size == count and sizes[..node].sum() == count and positions[0] == 0
     invariant every done in node..count {
       1 <= positions[done] <= sizes[parents[done]] - sizes[done]
     }
@@ -36,14 +38,22 @@ internal fn Tree.new(take parents: List<u32>) -> Tree {
     sizes[parents[node]] += sizes[node]
   }
 
-  var order = List.filled(count, u32(0))
   spec offsets = positions
   for node in 1..count {
-    invariant positions.size == count and every each in 1..count {
+    invariant positions.size == count and positions[0] == 0 and every each in 1..count {
       positions[each] == offsets[each] + if each < node { positions[parents[each]] } else { 0 }
     }
 
+    invariant every each in 0..node { positions[each] + sizes[each] <= count }
+
     positions[node] += positions[parents[node]]
+  }
+
+  proof positions_are_a_permutation(parents, positions, sizes)
+  var order = List.filled(count, u32(0))
+  for node in 0..count {
+    invariant order.size == count and every done in 0..node { order[positions[done]] == done }
+
     order[positions[node]] = u32(node)
   }
 
@@ -60,15 +70,47 @@ pub fn Tree.contains(self, top: Size, node: Size) -> Bool {
 }
 
 pub fn Tree.strictly_contains(self, top: Size, node: Size) -> Bool {
+  require top < @parents.size, node < @parents.size
+  claim result == is_strictly_under(@parents, top, node)
+
   top != node and @contains(top, node)
 }
 
 // Returns `top`, and then everything below it, with each node's own subtree in one run.
-pub fn Tree.subtree(self, top: Size) -> [u32] { @order[@positions[top]..][..@sizes[top]] }
+pub fn Tree.subtree(self, top: Size) -> [u32] {
+  require top < @parents.size
+  claim result == @order[@positions[top]..@positions[top] + @sizes[top]] by {
+    run_fits(@parents, @positions, @sizes, top)
+  }
+
+  claim every node in result { node < @parents.size and is_under(@parents, top, node) } by {
+    runs_match_subtrees(@parents, @positions, @sizes, top, node)
+  }
+
+  claim every node in 0..@parents.size {
+    if is_under(@parents, top, node) { result.has(u32(node)) }
+  } by {
+    runs_match_subtrees(@parents, @positions, @sizes, top, node)
+    if is_under(@parents, top, node) { prove result[@positions[node] - @positions[top]] == node }
+  }
+
+  proof run_fits(@parents, @positions, @sizes, top)
+  @order[@positions[top]..][..@sizes[top]]
+}
 
 pub fn Tree.children(self, parent: Size) -> List<u32> {
+  require parent < @parents.size
+  claim every child in result { child < @parents.size }
+
   var children = List<u32>(), rest = @subtree(parent)[1..]
   while rest.first() is some(child) {
+    spec end = @positions[parent] + @sizes[parent]
+
+    invariant rest.size < @sizes[parent] and rest == @order[end - rest.size..end]
+    invariant every each in children { each < @parents.size }
+
+    proof runs_match_subtrees(@parents, @positions, @sizes, parent, child)
+    proof runs_nest(@parents, @positions, @sizes, parent, child)
     children.push(child)
     rest = rest[@sizes[child]..]
   }
@@ -77,8 +119,13 @@ pub fn Tree.children(self, parent: Size) -> List<u32> {
 }
 
 pub fn Tree.path_to_root(self, node: Size) -> List<u32> {
+  require node < @parents.size
+  claim every each in result { each < @parents.size }
+
   var at = u32(node), path: List<u32> = [at]
   while at != 0 {
+    decreases at
+
     at = @parents[at]
     path.push(at)
   }
@@ -87,8 +134,17 @@ pub fn Tree.path_to_root(self, node: Size) -> List<u32> {
 }
 
 pub fn Tree.nearest_common_ancestor(self, a: Size, b: Size) -> Size {
+  require a < @parents.size, b < @parents.size
+  claim result < @parents.size
+
+  proof all_are_under_root(@parents, b)
   var top = a
-  while not @contains(top, b) { top = @parents[top] }
+  while not @contains(top, b) {
+    decreases top
+
+    top = @parents[top]
+  }
+
   top
 }
 
@@ -131,6 +187,10 @@ pub spec fn is_under(parents: [u32], top: Int, node: Int) -> Bool {
 
   node == top
     or (0 < node < parents.size and parents[node] < node and is_under(parents, top, parents[node]))
+}
+
+pub spec fn is_strictly_under(parents: [u32], top: Int, node: Int) -> Bool {
+  top != node and is_under(parents, top, node)
 }
 
 pub spec fn subtree_weight(parents: [u32], weights: [Int], top: Int) -> Int {

@@ -57,6 +57,45 @@ proof fn runs_match_subtrees(parents: [u32], positions: [u32], sizes: [u32], top
   }
 }
 
+// `order` has each node at its position, and nothing else.
+spec fn is_inverse(order: [u32], positions: [u32]) -> Bool {
+  order.size == positions.size
+    and (every node, position in positions { position < order.size and order[position] == node })
+    and every position, node in order { node < positions.size and positions[node] == position }
+}
+
+pub proof fn all_are_under_root(parents: [u32], node: Int) {
+  require is_tree(parents), 0 <= node < parents.size
+  decreases node
+  claim is_under(parents, 0, node)
+
+  if node > 0 { all_are_under_root(parents, parents[node]) }
+}
+
+proof fn run_fits(parents: [u32], positions: [u32], sizes: [u32], node: Int) {
+  require is_laid_out(parents, positions, sizes), 0 <= node < parents.size
+  claim positions[node] + sizes[node] <= positions[0] + sizes[0]
+
+  all_are_under_root(parents, node)
+  if node > 0 { runs_nest(parents, positions, sizes, 0, node) }
+}
+
+// No two nodes have the same position, and there are only as many positions as nodes.
+proof fn positions_are_a_permutation(parents: [u32], positions: [u32], sizes: [u32]) {
+  require is_laid_out(parents, positions, sizes)
+  require every position in positions { position < parents.size }
+  claim positions.all_distinct(position => Int(position))
+  claim every position in 0..parents.size {
+    any taken in positions { taken == position }
+  }
+
+  prove every a in 0..parents.size, b in 0..a { positions[a] != positions[b] } by {
+    runs_match_subtrees(parents, positions, sizes, a, b)
+  }
+
+  pigeonhole_in_range(positions, position => Int(position), 0, parents.size)
+}
+
 // Whether the weight of `node` has got to `top`, once the nodes from `first_done` up have been
 // added to their parents.
 spec fn has_risen(parents: [u32], first_done: Int, top: Int, node: Int) -> Bool {
