@@ -14,18 +14,16 @@ import ./core/frontiers
 import ./core/proofs/numbering
 import ./core/routes { must_pass, reaches }
 import ./core/search
-import ./core/tree { Tree, subtree_weight }
+import ./core/tree { subtree_weight }
 
 // Says which nodes every path from the root to a given node passes through. It has only the nodes
 // that the root reaches, and keeps its own copy of the edges between them.
 pub type DominatorTree<Node: Ordered + Key + Copy + Owned> {
   // A node's number is its position in this map, and the root's is 0.
   numbers: Map<Node, ()>,
-  successors: Adjacency,
-  predecessors: Adjacency,
-  tree: Tree,
+  graph: Analysis,
 }
-  claim @numbers.size == @tree.parents.size
+  claim @numbers.size == @graph.tree.parents.size
 
 // A question was about a node that no path from the root leads to.
 pub data Unreachable<Node: Owned> { node: Node }
@@ -62,9 +60,9 @@ pub fn DominatorTree.new<Node: Ordered + Key + Copy + Owned, E>(
   claim if succeeds { result.root() == root }
 
   found = search.explore(root, successors)
-  Analysis { successors: forwards, predecessors, tree } = analysis.analyze(found)
-  proof numbering.answers_are_right(successors, found, predecessors, tree.parents)
-  DominatorTree { numbers: found.numbers, successors: forwards, predecessors, tree }
+  graph = analysis.analyze(found)
+  proof numbering.answers_are_right(successors, found, graph.predecessors, graph.tree.parents)
+  DominatorTree { numbers: found.numbers, graph }
 }
 
 pub fn DominatorTree.root(self) -> Node { @node_at(0) }
@@ -81,7 +79,7 @@ pub fn DominatorTree.dominates(self, a: Node, b: Node) -> Bool {
 
   top = @numbers.position(a) else return false
   number = @numbers.position(b) else return false
-  @tree.contains(top, number)
+  @graph.tree.contains(top, number)
 }
 
 pub fn DominatorTree.strictly_dominates(self, a: Node, b: Node) -> Bool {
@@ -104,42 +102,42 @@ pub fn DominatorTree.immediate_dominator(self, node: Node) -> Node? fails Unreac
   }
 
   number = @number_of(node)
-  if number == 0 { none } else { @node_at(@tree.parents[number]) }
+  if number == 0 { none } else { @node_at(@graph.tree.parents[number]) }
 }
 
 // Returns the nodes that dominate `node`, nearest first: from the node itself up to the root.
 pub fn DominatorTree.dominators(self, node: Node) -> List<Node> fails Unreachable<Node> {
-  @tree.path_to_root(@number_of(node)).map(number => @node_at(number))
+  @graph.tree.path_to_root(@number_of(node)).map(number => @node_at(number))
 }
 
 // Returns the nodes whose immediate dominator is `node`.
 pub fn DominatorTree.children(self, node: Node) -> List<Node> fails Unreachable<Node> {
-  @sorted_nodes(@tree.children(@number_of(node)))
+  @sorted_nodes(@graph.tree.children(@number_of(node)))
 }
 
 // Returns the nodes that `node` dominates, including itself. They're the ones that would be
 // unreachable without it.
 pub fn DominatorTree.dominated_by(self, node: Node) -> List<Node> fails Unreachable<Node> {
-  @sorted_nodes(@tree.subtree(@number_of(node)))
+  @sorted_nodes(@graph.tree.subtree(@number_of(node)))
 }
 
 // Returns the lowest node in the tree that dominates both, in time proportional to its distance
 // from `a`.
 pub fn DominatorTree.nearest_common_dominator(self, a: Node, b: Node) -> Node
     fails Unreachable<Node> {
-  @node_at(@tree.nearest_common_ancestor(@number_of(a), @number_of(b)))
+  @node_at(@graph.tree.nearest_common_ancestor(@number_of(a), @number_of(b)))
 }
 
 // Returns the nodes where the dominance of `node` ends: those that it doesn't strictly dominate,
 // though it dominates one of their predecessors. It looks at each node that `node` dominates, so
 // to get many frontiers, call `frontiers`.
 pub fn DominatorTree.frontier(self, node: Node) -> List<Node> fails Unreachable<Node> {
-  @sorted_nodes(frontiers.of(@tree, @successors, @number_of(node)))
+  @sorted_nodes(frontiers.of(@graph, @number_of(node)))
 }
 
 // Returns every reachable node's frontier. Their total size can be quadratic in the graph's.
 pub fn DominatorTree.frontiers(self) -> Map<Node, List<Node>> {
-  all = frontiers.all(@tree, @predecessors)
+  all = frontiers.all(@graph)
   Map.of(@sorted_numbers(), number => (@node_at(number), @sorted_nodes(all[number])))
 }
 
@@ -148,7 +146,7 @@ pub fn DominatorTree.frontiers(self) -> Map<Node, List<Node>> {
 // near-linear time, however large the frontiers are.
 pub fn DominatorTree.iterated_frontier(self, nodes: [Node]) -> List<Node> fails Unreachable<Node> {
   starts = nodes.map(node => u32(@number_of(node)))
-  @sorted_nodes(frontiers.iterated(@tree, @successors, starts))
+  @sorted_nodes(frontiers.iterated(@graph, starts))
 }
 
 // Returns each reachable node's retained weight, which is its own weight plus that of every node
@@ -169,7 +167,7 @@ pub fn DominatorTree.retained_weights<Node: Ordered + Key + Copy + Owned, E>(
     not Int.min_value() <= @weight_under(node, weight) <= Int.max_value()
   }
 
-  totals = @tree.subtree_totals(@numbers.keys().map(weight))
+  totals = @graph.tree.subtree_totals(@numbers.keys().map(weight))
   var retained = Map<Node, Int>()
   numbers = @sorted_numbers()
   for done, number in numbers {
@@ -210,11 +208,11 @@ fn DominatorTree.sorted_numbers(self) -> List<u32> {
 
 // Whether `a` is `b`, or one of its ancestors in the tree.
 pub spec fn DominatorTree.is_above(self, a: Node, b: Node) -> Bool {
-  numbering.is_above(@numbers, @tree.parents, a, b)
+  numbering.is_above(@numbers, @graph.tree.parents, a, b)
 }
 
 // The total weight of `top` and of the nodes below it in the tree.
 pub spec fn DominatorTree.weight_under(self, top: Node, weight: fn(Node) -> Int) -> Int {
   number = @numbers.position(top) else return 0
-  subtree_weight(@tree.parents, @numbers.keys().map(weight), number)
+  subtree_weight(@graph.tree.parents, @numbers.keys().map(weight), number)
 }

@@ -31,12 +31,12 @@ pub type Loops<Node: Ordered + Key + Copy + Owned> {
 
 // Finds the natural loops, how they nest, and the cycles that form none, in near-linear time.
 pub fn DominatorTree.loops(self) -> Loops<Node> {
-  enclosing = cycles.enclosing_headers(@tree, @predecessors)
+  enclosing = cycles.enclosing_headers(@graph)
 
   // A header has a lower number than the nodes in its loop, so its depth is known before theirs.
   var depths = List<Size>(), is_header = List<Bool>()
   for number, outer in enclosing {
-    is_header.push(not cycles.latches(@tree, @predecessors, number).is_empty())
+    is_header.push(not cycles.latches(@graph, number).is_empty())
     depths.push((outer.map(header => depths[header]) else 0) + Int(is_header[number]))
   }
 
@@ -44,7 +44,7 @@ pub fn DominatorTree.loops(self) -> Loops<Node> {
   var by_header = Map<Node, Loop<Node>>(), innermost_headers = Map<Node, Node?>()
   for number in numbers.filter(each => is_header[each]) {
     header = @node_at(number)
-    var latches = @sorted_nodes(cycles.latches(@tree, @predecessors, number))
+    var latches = @sorted_nodes(cycles.latches(@graph, number))
     latches.dedup()
     parent = enclosing[number].map(outer => @node_at(outer))
     by_header[header] = Loop {
@@ -67,7 +67,7 @@ pub fn DominatorTree.loops(self) -> Loops<Node> {
     innermost_headers[node] = innermost
   }
 
-  regions = cycles.irreducible_regions(@tree, @successors, @predecessors)
+  regions = cycles.irreducible_regions(@graph)
   irreducible_regions = regions.map(region => @sorted_nodes(region)).sorted()
   Loops { by_header, irreducible_regions, innermost_headers }
 }

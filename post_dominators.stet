@@ -69,7 +69,9 @@ fn earlier_nodes(predecessors: Adjacency, exits: [u32], number: u32) -> List<u32
 }
 
 // Returns the nodes in the tree, which are the reachable ones that reach an exit.
-pub fn PostDominatorTree.nodes(self) -> List<Node> { @sorted_nodes(@reversed.tree.subtree(0)) }
+pub fn PostDominatorTree.nodes(self) -> List<Node> {
+  @sorted_nodes(@reversed.graph.tree.subtree(0))
+}
 
 // Returns the reachable nodes that have no path to an exit, such as those of an endless loop.
 pub fn PostDominatorTree.nodes_reaching_no_exit(self) -> List<Node> {
@@ -113,36 +115,38 @@ pub fn PostDominatorTree.immediate_post_dominator(self, node: Node) -> Node?
     }
   }
 
-  @node_at(@reversed.tree.parents[@number_of(node)])
+  @node_at(@reversed.graph.tree.parents[@number_of(node)])
 }
 
 // Returns the nodes that post-dominate `node`, nearest first, beginning with the node itself.
 pub fn PostDominatorTree.post_dominators(self, node: Node) -> List<Node>
     fails Unreachable<Node> | ReachesNoExit<Node> {
-  @reversed.tree.path_to_root(@number_of(node)).filter_map(number => @node_at(number))
+  @reversed.graph.tree.path_to_root(@number_of(node)).filter_map(number => @node_at(number))
 }
 
 // Returns the nodes that have no immediate post-dominator but the virtual exit. Those are all the
 // reachable exits, and any node whose ways out have no other node in common.
-pub fn PostDominatorTree.top_nodes(self) -> List<Node> { @sorted_nodes(@reversed.tree.children(0)) }
+pub fn PostDominatorTree.top_nodes(self) -> List<Node> {
+  @sorted_nodes(@reversed.graph.tree.children(0))
+}
 
 // Returns the nodes whose immediate post-dominator is `node`.
 pub fn PostDominatorTree.children(self, node: Node) -> List<Node>
     fails Unreachable<Node> | ReachesNoExit<Node> {
-  @sorted_nodes(@reversed.tree.children(@number_of(node)))
+  @sorted_nodes(@reversed.graph.tree.children(@number_of(node)))
 }
 
 // Returns the nodes that `node` post-dominates, including itself.
 pub fn PostDominatorTree.post_dominated_by(self, node: Node) -> List<Node>
     fails Unreachable<Node> | ReachesNoExit<Node> {
-  @sorted_nodes(@reversed.tree.subtree(@number_of(node)))
+  @sorted_nodes(@reversed.graph.tree.subtree(@number_of(node)))
 }
 
 // Returns the lowest node in the tree that post-dominates both, or none if only the virtual exit
 // does. It takes time proportional to the answer's distance from `a`.
 pub fn PostDominatorTree.nearest_common_post_dominator(self, a: Node, b: Node) -> Node?
     fails Unreachable<Node> | ReachesNoExit<Node> {
-  @node_at(@reversed.tree.nearest_common_ancestor(@number_of(a), @number_of(b)))
+  @node_at(@reversed.graph.tree.nearest_common_ancestor(@number_of(a), @number_of(b)))
 }
 
 // Returns the branches that decide whether `node` is run, which it's said to be control dependent
@@ -151,13 +155,13 @@ pub fn PostDominatorTree.nearest_common_post_dominator(self, a: Node, b: Node) -
 // `frontiers`.
 pub fn PostDominatorTree.frontier(self, node: Node) -> List<Node>
     fails Unreachable<Node> | ReachesNoExit<Node> {
-  @sorted_nodes(frontiers.of(@reversed.tree, @reversed.successors, @number_of(node)))
+  @sorted_nodes(frontiers.of(@reversed.graph, @number_of(node)))
 }
 
 // Returns the frontier of every node in the tree. Their total size can be quadratic in the graph's.
 pub fn PostDominatorTree.frontiers(self) -> Map<Node, List<Node>> {
   var entries = List<(Node, List<Node>)>()
-  for number, frontier in frontiers.all(@reversed.tree, @reversed.predecessors) {
+  for number, frontier in frontiers.all(@reversed.graph) {
     if @node_at(number) is some(node) { entries.push((node, @sorted_nodes(frontier))) }
   }
 
@@ -170,7 +174,7 @@ pub fn PostDominatorTree.frontiers(self) -> Map<Node, List<Node>> {
 pub fn PostDominatorTree.iterated_frontier(self, nodes: [Node]) -> List<Node>
     fails Unreachable<Node> | ReachesNoExit<Node> {
   starts = nodes.map(node => u32(@number_of(node)))
-  @sorted_nodes(frontiers.iterated(@reversed.tree, @reversed.successors, starts))
+  @sorted_nodes(frontiers.iterated(@reversed.graph, starts))
 }
 
 // `reversed` numbers its nodes afresh. These helpers go between its numbers and the caller's nodes.

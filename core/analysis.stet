@@ -2,13 +2,24 @@
 //
 // The steps have `proved require` lines, and so are internal to this folder. If they were public,
 // each program that imports the package would have to prove those again for its own graphs.
-import ./adjacency { Adjacency }
-import ./dominance { is_immediate_dominator }
+import ./adjacency { Adjacency, is_listed }
+import ./dominance { dominates_predecessor, is_immediate_dominator }
 import ./lengauer_tarjan { immediate_dominators, is_search_tree }
+import ./proofs/numbering { ancestors_are_dominators }
 import ./search { Search }
-import ./tree { Tree }
+import ./tree { Tree, is_under }
 
-pub data Analysis { successors: Adjacency, predecessors: Adjacency, tree: Tree }
+// A graph of numbered nodes, and its dominator tree. The claims are all that frontiers and cycles
+// need to know about how the two fit together.
+pub type Analysis {
+  pub readonly successors: Adjacency,
+  pub readonly predecessors: Adjacency,
+  pub readonly tree: Tree,
+}
+  claim @successors.node_count() == @tree.parents.size
+  claim @predecessors.node_count() == @tree.parents.size
+  claim is_transpose(@successors, @predecessors)
+  claim is_entered_from_above(@predecessors, @tree.parents)
 
 pub fn analyze<Node: Key + Owned>(found: Search<Node>) -> Analysis {
   spec count = found.parents.size
@@ -21,11 +32,84 @@ pub fn analyze<Node: Key + Owned>(found: Search<Node>) -> Analysis {
   predecessors = predecessors_of(found)
   tree = Tree.new(immediate_dominators(found.parents, predecessors))
   successors = Adjacency.new(found.parents.size, found.sources, found.targets)
+  proof swapping_transposes(successors, predecessors, found.sources, found.targets)
+  proof dominators_are_entered_from_above(predecessors, found.parents, tree.parents)
   Analysis { successors, predecessors, tree }
 }
 
 pub fn predecessors_of<Node: Key + Owned>(found: Search<Node>) -> Adjacency {
   claim result.holds(found.targets, found.sources) and is_search_tree(found.parents, result)
+  claim result.node_count() == found.parents.size
 
   Adjacency.new(found.parents.size, found.targets, found.sources)
+}
+
+pub fn Analysis.size(self) -> Size { @tree.parents.size }
+
+pub spec fn Analysis.has_edge(self, source: Int, target: Int) -> Bool {
+  @predecessors.has(target, source)
+}
+
+// Whether `top` is `node`, or one of its ancestors in the tree.
+pub spec fn Analysis.dominates(self, top: Int, node: Int) -> Bool {
+  is_under(@tree.parents, top, node)
+}
+
+spec fn is_transpose(successors: Adjacency, predecessors: Adjacency) -> Bool {
+  opaque
+
+  every source in 0..successors.node_count(), target in 0..successors.node_count() {
+    successors.has(source, target) == predecessors.has(target, source)
+  }
+}
+
+// Every edge into a node starts under that node's parent. And each node but the root has an edge
+// from a lower number, so the root reaches them all.
+spec fn is_entered_from_above(predecessors: Adjacency, parents: [u32]) -> Bool {
+  opaque
+
+  every node in 1..parents.size {
+    (any source in 0..node { predecessors.has(node, source) }) and every source in 0..parents.size {
+      if predecessors.has(node, source) { is_under(parents, parents[node], source) }
+    }
+  }
+}
+
+proof fn swapping_transposes(
+  successors: Adjacency,
+  predecessors: Adjacency,
+  sources: [u32],
+  targets: [u32],
+) {
+  require successors.holds(sources, targets), predecessors.holds(targets, sources)
+  require successors.node_count() <= u32.max_value()
+  claim is_transpose(successors, predecessors)
+
+  prove every source in 0..successors.node_count(), target in 0..successors.node_count() {
+    successors.has(source, target) == predecessors.has(target, source)
+  } by {
+    prove successors.has(u32(source), u32(target)) == is_listed(sources, targets, source, target)
+    prove predecessors.has(u32(target), u32(source)) == is_listed(targets, sources, target, source)
+  }
+}
+
+proof fn dominators_are_entered_from_above(
+  predecessors: Adjacency,
+  search_parents: [u32],
+  parents: [u32],
+) {
+  require is_search_tree(search_parents, predecessors), search_parents.size == parents.size
+  require every node in 1..parents.size {
+    is_immediate_dominator(predecessors, parents.size, parents[node], node)
+  }
+
+  claim is_entered_from_above(predecessors, parents)
+
+  prove every node in 1..parents.size, source in 0..parents.size {
+    if predecessors.has(node, source) { is_under(parents, parents[node], source) }
+  } by {
+    ancestors_are_dominators(predecessors, parents, parents[node], node)
+    dominates_predecessor(predecessors, parents[node], node, source)
+    ancestors_are_dominators(predecessors, parents, parents[node], source)
+  }
 }

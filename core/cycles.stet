@@ -1,30 +1,29 @@
 // The cycles in a graph of numbered nodes. A back edge is one whose target dominates its source.
 // Its target is a loop's header, and its source is one of that loop's latches.
-import ./adjacency { Adjacency }
-import ./tree { Tree }
+import ./analysis { Analysis }
 
 // Returns the sources of the back edges into a node. It's a header if there are any.
-pub fn latches(tree: Tree, predecessors: Adjacency, node: Size) -> List<u32> {
-  predecessors.of(node).filter(source => tree.contains(node, source))
+pub fn latches(graph: Analysis, node: Size) -> List<u32> {
+  graph.predecessors.of(node).filter(source => graph.tree.contains(node, source))
 }
 
 // Returns, for each node, the header of the innermost loop that has it, other than a loop that the
 // node itself is the header of.
-pub fn enclosing_headers(tree: Tree, predecessors: Adjacency) -> List<u32?> {
-  count = tree.parents.size
+pub fn enclosing_headers(graph: Analysis) -> List<u32?> {
+  count = graph.size()
   var enclosing: List<u32?> = List.filled(count, none)
 
   // Inner loops have higher numbers, so they come first. Each is then merged into its header, which
   // is the only way into it, so that the loops around it don't have to walk through it again.
   var merged_into = List.filled_by(count, node => u32(node))
   for header in reverse 0..count {
-    var pending = latches(tree, predecessors, header)
+    var pending = latches(graph, header)
     while pending.pop() is some(source) {
       node = representative(edit merged_into, source)
       if node == header { continue }
       merged_into[node] = u32(header)
       enclosing[node] = u32(header)
-      pending.extend(predecessors.of(node))
+      pending.extend(graph.predecessors.of(node))
     }
   }
 
@@ -44,16 +43,12 @@ fn representative(edit merged_into: [u32], node: u32) -> u32 {
 
 // Returns the groups of nodes that are still joined in cycles once the back edges are left out. It
 // uses Kosaraju's algorithm for strongly connected components.
-pub fn irreducible_regions(
-  tree: Tree,
-  successors: Adjacency,
-  predecessors: Adjacency,
-) -> List<List<u32>> {
-  count = tree.parents.size
+pub fn irreducible_regions(graph: Analysis) -> List<List<u32>> {
+  count = graph.size()
   var regions = List<List<u32>>(), is_placed = List.filled(count, false), component = List<u32>()
 
   // The first search needn't leave out back edges, since they only lead to nodes that it has seen.
-  for first in reverse postorder(successors, count) {
+  for first in reverse postorder(graph) {
     if is_placed[first] { continue }
     is_placed[first] = true
     component.clear()
@@ -62,8 +57,8 @@ pub fn irreducible_regions(
     var done = 0
     while component.get(done) is some(node) {
       done += 1
-      for source in predecessors.of(node) {
-        if is_placed[source] or tree.contains(node, source) { continue }
+      for source in graph.predecessors.of(node) {
+        if is_placed[source] or graph.tree.contains(node, source) { continue }
         is_placed[source] = true
         component.push(source)
       }
@@ -79,9 +74,9 @@ pub fn irreducible_regions(
 type Visit { node: u32, rest: [u32] }
 
 // Returns the nodes in the order that a depth-first search finishes with them.
-fn postorder(successors: Adjacency, count: Size) -> List<u32> {
-  var finished = List<u32>(), is_seen = List.filled(count, false)
-  var path: List<Visit> = [Visit { node: 0, rest: successors.of(0) }]
+fn postorder(graph: Analysis) -> List<u32> {
+  var finished = List<u32>(), is_seen = List.filled(graph.size(), false)
+  var path: List<Visit> = [Visit { node: 0, rest: graph.successors.of(0) }]
   is_seen[0] = true
   while path.pop() is some(Visit { node, rest }) {
     target = rest.first() else {
@@ -92,7 +87,7 @@ fn postorder(successors: Adjacency, count: Size) -> List<u32> {
     path.push(Visit { node, rest: rest[1..] })
     if not is_seen[target] {
       is_seen[target] = true
-      path.push(Visit { node: target, rest: successors.of(target) })
+      path.push(Visit { node: target, rest: graph.successors.of(target) })
     }
   }
 

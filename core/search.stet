@@ -14,6 +14,7 @@ pub type Search<Node: Key + Owned> {
   pub readonly sources: List<u32>,
   pub readonly targets: List<u32>,
 }
+  claim @parents.size <= u32.max_value()
   claim @numbers.size == @parents.size and is_depth_first(@parents, @sources, @targets)
 
 // An edge that hasn't been followed yet.

@@ -210,7 +210,7 @@ proof fn passed_is_numbered<Node: Key + Copy + Owned, E>(
   }
 }
 
-proof fn ancestors_are_dominators(predecessors: Adjacency, dominators: [u32], a: Int, b: Int) {
+pub proof fn ancestors_are_dominators(predecessors: Adjacency, dominators: [u32], a: Int, b: Int) {
   require every node in 1..dominators.size {
     is_immediate_dominator(predecessors, dominators.size, dominators[node], node)
   }
