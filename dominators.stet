@@ -6,13 +6,13 @@
 
 pub module
 
-part loops, post_dominators
+part loops, post_dominators, proofs/frontiers
 
 import ./core/adjacency { Adjacency }
 import ./core/analysis { Analysis }
 import ./core/frontiers
 import ./core/proofs/numbering
-import ./core/routes { must_pass, reaches }
+import ./core/routes { leads_to, must_pass, reaches }
 import ./core/search
 import ./core/tree { subtree_weight }
 
@@ -57,11 +57,19 @@ pub fn DominatorTree.new<Node: Ordered + Key + Copy + Owned, E>(
     every node: Node { result.is_reachable(node) == reaches(successors, root, node) }
   }
 
+  claim if succeeds {
+    every a: Node, b: Node {
+      result.has_edge(a, b) == (reaches(successors, root, a) and leads_to(successors, a, b))
+    }
+  }
+
   claim if succeeds { result.root() == root }
 
   found = search.explore(root, successors)
   graph = analysis.analyze(found)
   proof numbering.answers_are_right(successors, found, graph.predecessors, graph.tree.parents)
+  proof numbering.packing_mirrors(successors, found, graph.predecessors)
+  proof numbering.edges_are_right(successors, found.numbers, graph.predecessors)
   DominatorTree { numbers: found.numbers, graph }
 }
 
@@ -132,11 +140,23 @@ pub fn DominatorTree.nearest_common_dominator(self, a: Node, b: Node) -> Node
 // though it dominates one of their predecessors. It looks at each node that `node` dominates, so
 // to get many frontiers, call `frontiers`.
 pub fn DominatorTree.frontier(self, node: Node) -> List<Node> fails Unreachable<Node> {
+  claim fails == not @is_reachable(node)
+  claim if succeeds {
+    every other: Node { result.has(other) == @is_in_frontier(node, other) }
+  }
+
+  proof @frontiers_carry_over()
   @sorted_nodes(frontiers.of(@graph, @number_of(node)))
 }
 
 // Returns every reachable node's frontier. Their total size can be quadratic in the graph's.
 pub fn DominatorTree.frontiers(self) -> Map<Node, List<Node>> {
+  claim every node: Node { result.has(node) == @is_reachable(node) }
+  claim every node, frontier in result {
+    every other: Node { frontier.has(other) == @is_in_frontier(node, other) }
+  }
+
+  proof @frontiers_carry_over()
   all = frontiers.all(@graph)
   Map.of(@sorted_numbers(), number => (@node_at(number), @sorted_nodes(all[number])))
 }
@@ -191,6 +211,10 @@ fn DominatorTree.number_of(self, node: Node) -> Size fails Unreachable<Node> {
 fn DominatorTree.node_at(self, number: Size) -> Node { @numbers.key_at(number) }
 
 fn DominatorTree.sorted_nodes(self, numbers: [u32]) -> List<Node> {
+  claim every node: Node {
+    result.has(node) == (@numbers.position(node) is some(number) and numbers.has(u32(number)))
+  }
+
   var nodes = numbers.map(number => @node_at(number))
   nodes.sort()
   nodes
@@ -209,6 +233,19 @@ fn DominatorTree.sorted_numbers(self) -> List<u32> {
 // Whether `a` is `b`, or one of its ancestors in the tree.
 pub spec fn DominatorTree.is_above(self, a: Node, b: Node) -> Bool {
   numbering.is_above(@numbers, @graph.tree.parents, a, b)
+}
+
+// Whether `source` is reachable, and has an edge to `target`.
+pub spec fn DominatorTree.has_edge(self, source: Node, target: Node) -> Bool {
+  numbering.has_edge(@numbers, @graph.predecessors, source, target)
+}
+
+// Whether `top` dominates a predecessor of `node`, and doesn't strictly dominate `node` itself.
+pub spec fn DominatorTree.is_in_frontier(self, top: Node, node: Node) -> Bool {
+  opaque
+
+  (top == node or not @is_above(top, node))
+    and any source: Node { @has_edge(source, node) and @is_above(top, source) }
 }
 
 // The total weight of `top` and of the nodes below it in the tree.

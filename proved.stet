@@ -2,7 +2,7 @@
 //
 // A claim on a generic function is proved for the closures that it's given. These functions give it
 // ones that look their answers up in a table, which can hold any graph.
-import ./core/routes { must_pass, reaches }
+import ./core/routes { leads_to, must_pass, reaches }
 import ./dominators { DominatorTree, PostDominatorTree }
 
 pub data Table { edges: Map<Int, List<Int>>, weights: Map<Int, Int> }
@@ -26,6 +26,15 @@ pub fn post_dominates(graph: Table, root: Int, exits: [Int], a: Int, b: Int) -> 
   PostDominatorTree.new(root, exits, node => graph.successors(node)).post_dominates(a, b)
 }
 
+pub fn frontier(graph: Table, root: Int, top: Int) -> List<Int> {
+  claim fails == not reaches(node => graph.successors(node), root, top)
+  claim if succeeds {
+    every end: Int { result.has(end) == graph.ends_dominance(root, top, end) }
+  }
+
+  DominatorTree.new(root, node => graph.successors(node)).frontier(top)
+}
+
 pub fn retained_weights(graph: Table, root: Int) -> Map<Int, Int> {
   // Garbage retains nothing, and no live node is left out.
   claim if succeeds {
@@ -36,4 +45,14 @@ pub fn retained_weights(graph: Table, root: Int) -> Map<Int, Int> {
 
   tree = DominatorTree.new(root, node => graph.successors(node))
   tree.retained_weights(node => graph.weights.get(node) else 0)
+}
+
+spec fn Table.dominates(self, root: Int, a: Int, b: Int) -> Bool {
+  reaches(node => @successors(node), root, b) and must_pass(node => @successors(node), root, b, a)
+}
+
+spec fn Table.ends_dominance(self, root: Int, top: Int, end: Int) -> Bool {
+  (top == end or not @dominates(root, top, end)) and any source: Int {
+    @dominates(root, top, source) and leads_to(node => @successors(node), source, end)
+  }
 }

@@ -55,6 +55,17 @@ pub spec fn Analysis.dominates(self, top: Int, node: Int) -> Bool {
   is_under(@tree.parents, top, node)
 }
 
+pub spec fn Analysis.strictly_dominates(self, top: Int, node: Int) -> Bool {
+  top != node and @dominates(top, node)
+}
+
+pub proof fn Analysis.dominance_is_transitive(self, a: Int, b: Int, c: Int) {
+  decreases max(c, 0)
+  claim if @dominates(a, b) and @dominates(b, c) { @dominates(a, c) }
+
+  if @strictly_dominates(b, c) { @dominance_is_transitive(a, b, @tree.parents[c]) }
+}
+
 spec fn is_transpose(successors: Adjacency, predecessors: Adjacency) -> Bool {
   opaque
 

@@ -184,6 +184,7 @@ pub spec fn is_tree(parents: [u32]) -> Bool {
 pub spec fn is_under(parents: [u32], top: Int, node: Int) -> Bool {
   decreases max(node, 0)
   claim if result { top <= node }
+  claim if result and top != node { 0 <= top and node < parents.size }
 
   node == top
     or (0 < node < parents.size and parents[node] < node and is_under(parents, top, parents[node]))

@@ -240,6 +240,37 @@ pub spec fn is_above<Node: Key + Copy + Owned>(
     and is_under(parents, top, bottom)
 }
 
+pub spec fn has_edge<Node: Key + Copy + Owned>(
+  numbers: Map<Node, ()>,
+  predecessors: Adjacency,
+  a: Node,
+  b: Node,
+) -> Bool {
+  opaque
+
+  numbers.position(a) is some(source)
+    and numbers.position(b) is some(target)
+    and predecessors.has(target, source)
+}
+
+pub proof fn edges_are_right<Node: Key + Copy + Owned, E>(
+  successors: fn(Node) -> List<Node> fails E,
+  numbers: Map<Node, ()>,
+  predecessors: Adjacency,
+) {
+  require mirrors(successors, numbers, predecessors)
+  claim every a: Node, b: Node {
+    has_edge(numbers, predecessors, a, b) == (numbers.has(a) and leads_to(successors, a, b))
+  } by {
+    if numbers.position(a) is some(source) {
+      prove numbers.key_at(source) == a
+      if numbers.position(b) is some(target) {
+        prove predecessors.has(u32(target), u32(source)) == leads_to(successors, a, b)
+      }
+    }
+  }
+}
+
 pub proof fn packing_mirrors<Node: Key + Copy + Owned, E>(
   successors: fn(Node) -> List<Node> fails E,
   found: Search<Node>,
