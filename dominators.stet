@@ -10,6 +10,7 @@ part loops, post_dominators, proofs/frontiers
 
 import ./core/adjacency { Adjacency }
 import ./core/analysis { Analysis }
+import ./core/chains { chains_carry_over, has_chain }
 import ./core/frontiers
 import ./core/proofs/numbering
 import ./core/routes { leads_to, must_pass, reaches }
@@ -165,7 +166,13 @@ pub fn DominatorTree.frontiers(self) -> Map<Node, List<Node>> {
 // assigned in `nodes`, these are its merge points, where SSA form has its phi functions. It takes
 // near-linear time, however large the frontiers are.
 pub fn DominatorTree.iterated_frontier(self, nodes: [Node]) -> List<Node> fails Unreachable<Node> {
+  claim fails == any node in nodes { not @is_reachable(node) }
+  claim if succeeds {
+    every other: Node { result.has(other) == @is_merge_point(nodes, other) }
+  }
+
   starts = nodes.map(node => u32(@number_of(node)))
+  proof @merge_points_carry_over(nodes, starts)
   @sorted_nodes(frontiers.iterated(@graph, starts))
 }
 
@@ -246,6 +253,13 @@ pub spec fn DominatorTree.is_in_frontier(self, top: Node, node: Node) -> Bool {
 
   (top == node or not @is_above(top, node))
     and any source: Node { @has_edge(source, node) and @is_above(top, source) }
+}
+
+// Whether going from one of `nodes` to a node in its frontier, once or more, gets to `end`.
+pub spec fn DominatorTree.is_merge_point(self, nodes: [Node], end: Node) -> Bool {
+  opaque
+
+  any start in nodes { has_chain((a, b) => @is_in_frontier(a, b), start, end) }
 }
 
 // The total weight of `top` and of the nodes below it in the tree.

@@ -2,6 +2,7 @@
 //
 // A claim on a generic function is proved for the closures that it's given. These functions give it
 // ones that look their answers up in a table, which can hold any graph.
+import ./core/chains { has_chain, same_steps_make_same_chains }
 import ./core/routes { leads_to, must_pass, reaches }
 import ./dominators { DominatorTree, PostDominatorTree }
 
@@ -33,6 +34,24 @@ pub fn frontier(graph: Table, root: Int, top: Int) -> List<Int> {
   }
 
   DominatorTree.new(root, node => graph.successors(node)).frontier(top)
+}
+
+pub fn merge_points(graph: Table, root: Int, starts: [Int]) -> List<Int> {
+  claim fails == any start in starts { not reaches(node => graph.successors(node), root, start) }
+  claim if succeeds {
+    every end: Int {
+      result.has(end) == any start in starts {
+        has_chain((a, b) => graph.ends_dominance(root, a, b), start, end)
+      }
+    }
+  }
+
+  tree = DominatorTree.new(root, node => graph.successors(node))
+  proof same_steps_make_same_chains<Int>(
+    (a, b) => tree.is_in_frontier(a, b),
+    (a, b) => graph.ends_dominance(root, a, b),
+  )
+  tree.iterated_frontier(starts)
 }
 
 pub fn retained_weights(graph: Table, root: Int) -> Map<Int, Int> {

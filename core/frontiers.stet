@@ -3,6 +3,7 @@
 part proofs/frontiers
 
 import ./analysis { Analysis }
+import ./chains { chain_stays_inside, chains_join, has_chain, step_is_chain }
 
 // Returns every node's frontier, in time proportional to the edges plus the size of the answer.
 pub fn all(graph: Analysis) -> List<List<u32>> {
@@ -101,32 +102,94 @@ pub fn of(graph: Analysis, top: Size) -> List<u32> {
   frontier.keys()
 }
 
+// The merge points that have been found, every node that has been queued, and those still waiting.
+type Worklist { found: Set<u32>, queued: Set<u32>, queue: Heap<u32> }
+
 // Returns the frontiers of `starts`, the frontiers of what's in those, and so on. As in Sreedhar
 // and Gao's algorithm, it builds none of them, and looks at each edge at most once.
 pub fn iterated(graph: Analysis, starts: [u32]) -> List<u32> {
-  var found = Set<u32>(), queued = Set.of(starts), queue = Heap.of(queued.keys(), is_higher)
+  require starts.all(start => start < graph.size())
+  claim every node: u32 { result.has(node) == is_merge_point(graph, starts, node) }
+  claim every node in result { node < graph.size() }
+
+  queued = Set.of(starts)
+  queue = Heap.of(queued.keys(), is_higher)
+  proof pigeonhole_in_range(queued.keys(), node => Int(node), 0, graph.size())
+  var work = Worklist { found: Set(), queued, queue }
 
   // The highest number goes first, so a node's turn comes before that of any node above it.
-  while queue.pop(is_higher) is some(top) {
-    var rest = graph.tree.subtree(top)
-    while rest.first() is some(node) {
-      if node != top and queued.has(node) {
-        // It has had its turn, which found every edge that leaves its subtree.
-        rest = rest[graph.tree.subtree(node).size..]
-        continue
-      }
-
-      for target in graph.successors.of(node) {
-        if graph.tree.strictly_contains(top, target) { continue }
-        found.add(target)
-        if queued.add(target) { queue.push(target, is_higher) }
-      }
-
-      rest = rest[1..]
+  while work.queue.pop(is_higher) is some(top) {
+    invariant work.is_sound(graph, starts) and work.queued.size <= graph.size()
+    invariant every node in work.queued {
+      work.queue.items().has(node) or has_frontier_of(graph, work.found, node)
     }
+
+    decreases graph.size() - work.queued.size + work.queue.size
+
+    prove every node in work.queue.items() { node <= top }
+    prove every node in work.queued {
+      node == top or work.queue.items().has(node) or has_frontier_of(graph, work.found, node)
+    }
+
+    spec before = work.found
+    work.add_frontier(graph, top, proof_only(starts))
+    prove every node in work.queued {
+      if has_frontier_of(graph, before, node) { has_frontier_of(graph, work.found, node) }
+    }
+
+    proof pigeonhole_in_range(work.queued.keys(), node => Int(node), 0, graph.size())
   }
 
-  found.keys()
+  proof closed_is_complete(graph, starts, work.found)
+  work.found.keys()
+}
+
+// Adds the frontier of `top` to what's found, and queues those of its nodes that haven't been yet.
+fn Worklist.add_frontier(edit self, graph: Analysis, top: u32, starts: ProofOnly<List<u32>>) {
+  proved require @queued.has(top), @is_sound(graph, starts)
+  proved require every node in @queued {
+    if graph.strictly_dominates(top, node) { has_frontier_of(graph, @found, node) }
+  }
+
+  claim @is_sound(graph, starts) and @follows(old self, graph, top)
+  claim has_frontier_of(graph, @found, top)
+
+  nodes = graph.tree.subtree(top)
+  var at = 0
+  while nodes.get(at) is some(node) {
+    invariant @is_sound(graph, starts) and @follows(old self, graph, top)
+    invariant 0 <= at <= nodes.size
+      and every i in 0..at { has_exits_of(graph, @found, top, nodes[i]) }
+    decreases nodes.size - at
+
+    if node != top and @queued.has(node) {
+      // It has had its turn, which found every edge that leaves its subtree.
+      inner = graph.tree.subtree(node)
+      proof graph.tree.subtree_is_one_run(top, at)
+      prove every i in at..at + inner.size { has_exits_of(graph, @found, top, nodes[i]) } by {
+        inner_frontier_covers(graph, @found, top, node, inner[i - at])
+      }
+
+      at += inner.size
+      continue
+    }
+
+    targets = graph.successors.of(node)
+    for done, target in targets {
+      invariant @is_sound(graph, starts) and @follows(old self, graph, top)
+      invariant every i in 0..at { has_exits_of(graph, @found, top, nodes[i]) }
+      invariant every i in 0..done {
+        graph.strictly_dominates(top, targets[i]) or @found.has(targets[i])
+      }
+
+      if graph.tree.strictly_contains(top, target) { continue }
+      proof frontier_has_merge_points(graph, starts, top, target)
+      @found.add(target)
+      if @queued.add(target) { @queue.push(target, is_higher) }
+    }
+
+    at += 1
+  }
 }
 
 fn is_higher(a: u32, b: u32) -> Bool { a > b }
@@ -134,9 +197,20 @@ fn is_higher(a: u32, b: u32) -> Bool { a > b }
 pub spec fn is_in_frontier(graph: Analysis, top: Int, node: Int) -> Bool {
   opaque
 
-  claim if result { 0 <= node < graph.size() }
+  claim if result { 0 <= top < graph.size() and 0 <= node < graph.size() }
 
   not graph.strictly_dominates(top, node) and any source in 0..graph.size() {
     graph.has_edge(source, node) and graph.dominates(top, source)
   }
+}
+
+// Whether going from one of `starts` to a node in its frontier, once or more, gets to `node`.
+pub spec fn is_merge_point(graph: Analysis, starts: [u32], node: u32) -> Bool {
+  opaque
+
+  any start in starts { has_frontier_chain(graph, start, node) }
+}
+
+pub spec fn has_frontier_chain(graph: Analysis, start: u32, end: u32) -> Bool {
+  has_chain((a, b) => is_in_frontier(graph, a, b), start, end)
 }

@@ -66,3 +66,83 @@ spec fn has_exits_of(graph: Analysis, found: Set<u32>, top: Int, source: Int) ->
     if graph.has_edge(source, target) { graph.strictly_dominates(top, target) or found.has(target) }
   }
 }
+
+spec fn has_frontier_of(graph: Analysis, found: Set<u32>, top: Int) -> Bool {
+  every node: u32 {
+    if is_in_frontier(graph, top, node) { found.has(node) }
+  }
+}
+
+// Only merge points have been found, and just those and the starts have been queued.
+spec fn Worklist.is_sound(self, graph: Analysis, starts: [u32]) -> Bool {
+  (every node in @found { is_merge_point(graph, starts, node) })
+    and (every node in @queued { node < graph.size() })
+    and (every node: u32 { @queued.has(node) == (starts.has(node) or @found.has(node)) })
+    and (every node in @queue.items() { @queued.has(node) })
+    and is_heap(@queue.items(), is_higher)
+}
+
+// Since `before`, nothing has been removed, and each node that was queued is still waiting, and is
+// outside what `top` strictly dominates.
+spec fn Worklist.follows(self, before: Worklist, graph: Analysis, top: Int) -> Bool {
+  (every node in before.found { @found.has(node) })
+    and (every node in before.queue.items() { @queue.items().has(node) })
+    and (every node in @queued {
+      before.queued.has(node)
+        or (@queue.items().has(node) and not graph.strictly_dominates(top, node))
+    })
+    and @queue.size - before.queue.size == @queued.size - before.queued.size
+}
+
+proof fn frontier_has_merge_points(graph: Analysis, starts: [u32], top: u32, node: u32) {
+  require starts.has(top) or is_merge_point(graph, starts, top), is_in_frontier(graph, top, node)
+  claim is_merge_point(graph, starts, node)
+
+  step_is_chain((a, b) => is_in_frontier(graph, a, b), top, node)
+  prove every start in starts {
+    if has_chain((a, b) => is_in_frontier(graph, a, b), start, top) {
+      is_merge_point(graph, starts, node)
+    }
+  } by {
+    chains_join((a, b) => is_in_frontier(graph, a, b), start, top, node)
+  }
+}
+
+// An edge that leaves the subtree of `top` from that of `inner` is in the frontier of `inner`.
+proof fn inner_frontier_covers(
+  graph: Analysis,
+  found: Set<u32>,
+  top: Int,
+  inner: Int,
+  source: Int,
+) {
+  require graph.strictly_dominates(top, inner), graph.dominates(inner, source)
+  require has_frontier_of(graph, found, inner)
+  claim has_exits_of(graph, found, top, source)
+
+  prove every target: u32 {
+    if graph.has_edge(source, target) {
+      graph.strictly_dominates(top, target) or is_in_frontier(graph, inner, target)
+    }
+  } by {
+    graph.dominance_is_transitive(top, inner, target)
+  }
+}
+
+proof fn closed_is_complete(graph: Analysis, starts: [u32], found: Set<u32>) {
+  require every top: u32 {
+    if starts.has(top) or found.has(top) { has_frontier_of(graph, found, top) }
+  }
+
+  claim every node: u32 {
+    if is_merge_point(graph, starts, node) { found.has(node) }
+  }
+
+  prove every start in starts {
+    every node: u32 {
+      if has_chain((a, b) => is_in_frontier(graph, a, b), start, node) { found.has(node) }
+    }
+  } by {
+    chain_stays_inside((a, b) => is_in_frontier(graph, a, b), each => found.has(each), start, node)
+  }
+}

@@ -80,6 +80,17 @@ proof fn run_fits(parents: [u32], positions: [u32], sizes: [u32], node: Int) {
   if node > 0 { runs_nest(parents, positions, sizes, 0, node) }
 }
 
+pub proof fn Tree.subtree_is_one_run(self, top: Size, at: Int) {
+  spec nodes = @subtree(top)
+
+  require top < @parents.size, 0 <= at < @subtree(top).size
+
+  claim @subtree(nodes[at]).size > 0 and at + @subtree(nodes[at]).size <= nodes.size
+  claim @subtree(nodes[at]) == nodes[at..at + @subtree(nodes[at]).size]
+
+  if nodes[at] != top { runs_nest(@parents, @positions, @sizes, top, nodes[at]) }
+}
+
 // No two nodes have the same position, and there are only as many positions as nodes.
 proof fn positions_are_a_permutation(parents: [u32], positions: [u32], sizes: [u32]) {
   require is_laid_out(parents, positions, sizes)
