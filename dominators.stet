@@ -15,7 +15,7 @@ import ./core/frontiers
 import ./core/proofs/numbering
 import ./core/routes { leads_to, must_pass, reaches }
 import ./core/search
-import ./core/tree { subtree_weight }
+import ./core/tree { all_are_under_root, subtree_weight }
 
 // Says which nodes every path from the root to a given node passes through. It has only the nodes
 // that the root reaches, and keeps its own copy of the edges between them.

@@ -15,6 +15,9 @@ pub type PostDominatorTree<Node: Ordered + Key + Copy + Owned> {
   reversed: DominatorTree<u32>,
 }
   claim @reversed.root() == virtual_exit
+  claim every later: u32, earlier: u32 {
+    if @reversed.has_edge(later, earlier) { earlier < @numbers.size }
+  }
 
 // A question was about a node that's reachable, but has no path to an exit.
 pub data ReachesNoExit<Node: Owned> { node: Node }
@@ -45,6 +48,13 @@ pub fn PostDominatorTree.new<Node: Ordered + Key + Copy + Owned, E>(
     every a: Node, b: Node {
       result.is_above(a, b)
         == (result.is_in_tree(b) and every exit in exits { must_pass(successors, b, exit, a) })
+    }
+  }
+
+  claim if succeeds {
+    every a: Node, b: Node {
+      result.has_edge(a, b)
+        == (reaches(successors, root, a) and leads_to(successors, a, b) and result.is_in_tree(b))
     }
   }
 
@@ -155,13 +165,36 @@ pub fn PostDominatorTree.nearest_common_post_dominator(self, a: Node, b: Node) -
 // `frontiers`.
 pub fn PostDominatorTree.frontier(self, node: Node) -> List<Node>
     fails Unreachable<Node> | ReachesNoExit<Node> {
+  claim fails == not @is_in_tree(node)
+  claim if succeeds {
+    every other: Node { result.has(other) == @is_in_frontier(node, other) }
+  }
+
+  proof @frontiers_carry_over()
   @sorted_nodes(frontiers.of(@reversed.graph, @number_of(node)))
 }
 
 // Returns the frontier of every node in the tree. Their total size can be quadratic in the graph's.
 pub fn PostDominatorTree.frontiers(self) -> Map<Node, List<Node>> {
+  claim every node: Node { result.has(node) == @is_in_tree(node) }
+  claim every node, frontier in result {
+    every other: Node { frontier.has(other) == @is_in_frontier(node, other) }
+  }
+
+  proof @frontiers_carry_over()
   var entries = List<(Node, List<Node>)>()
   for number, frontier in frontiers.all(@reversed.graph) {
+    invariant every entry in entries {
+      @is_in_tree(entry.0)
+        and every other: Node { entry.1.has(other) == @is_in_frontier(entry.0, other) }
+    }
+
+    invariant every node: Node {
+      if @number_in_tree(node) is some(done) and done < number {
+        any entry in entries { entry.0 == node }
+      }
+    }
+
     if @node_at(number) is some(node) { entries.push((node, @sorted_nodes(frontier))) }
   }
 
@@ -173,7 +206,13 @@ pub fn PostDominatorTree.frontiers(self) -> Map<Node, List<Node>> {
 // time. Those are all the branches that `nodes` depend on, however indirectly.
 pub fn PostDominatorTree.iterated_frontier(self, nodes: [Node]) -> List<Node>
     fails Unreachable<Node> | ReachesNoExit<Node> {
+  claim fails == any node in nodes { not @is_in_tree(node) }
+  claim if succeeds {
+    every other: Node { result.has(other) == @is_in_iterated_frontier(nodes, other) }
+  }
+
   starts = nodes.map(node => u32(@number_of(node)))
+  proof @iterated_frontier_carries_over(nodes, starts)
   @sorted_nodes(frontiers.iterated(@reversed.graph, starts))
 }
 
@@ -191,6 +230,10 @@ fn PostDominatorTree.node_at(self, number: Size) -> Node? {
 }
 
 fn PostDominatorTree.sorted_nodes(self, numbers: [u32]) -> List<Node> {
+  claim every node: Node {
+    result.has(node) == (@number_in_tree(node) is some(number) and numbers.has(u32(number)))
+  }
+
   var nodes = numbers.filter_map(number => @node_at(number))
   nodes.sort()
   nodes
@@ -205,4 +248,31 @@ pub spec fn PostDominatorTree.is_above(self, a: Node, b: Node) -> Bool {
   @numbers.position(a) is some(top)
     and @numbers.position(b) is some(number)
     and @reversed.is_above(u32(top), u32(number))
+}
+
+// Whether `source` is reachable, and has an edge to `target`, which is in the tree.
+pub spec fn PostDominatorTree.has_edge(self, source: Node, target: Node) -> Bool {
+  @numbers.position(source) is some(earlier)
+    and @numbers.position(target) is some(later)
+    and @reversed.has_edge(u32(later), u32(earlier))
+}
+
+// Whether `top` post-dominates a successor of `node`, and doesn't strictly post-dominate `node`.
+pub spec fn PostDominatorTree.is_in_frontier(self, top: Node, node: Node) -> Bool {
+  opaque
+
+  (top == node or not @is_above(top, node))
+    and any target: Node { @has_edge(node, target) and @is_above(top, target) }
+}
+
+// Whether going from one of `nodes` to a node in its frontier, once or more, gets to `end`.
+pub spec fn PostDominatorTree.is_in_iterated_frontier(self, nodes: [Node], end: Node) -> Bool {
+  opaque
+
+  any start in nodes { has_chain((a, b) => @is_in_frontier(a, b), start, end) }
+}
+
+spec fn PostDominatorTree.number_in_tree(self, node: Node) -> Int? {
+  position = try @numbers.position(node)
+  @reversed.numbers.position(u32(position))
 }

@@ -36,6 +36,18 @@ pub fn frontier(graph: Table, root: Int, top: Int) -> List<Int> {
   DominatorTree.new(root, node => graph.successors(node)).frontier(top)
 }
 
+pub fn frontiers(graph: Table, root: Int) -> Map<Int, List<Int>> {
+  claim every top: Int {
+    result.has(top) == reaches(node => graph.successors(node), root, top)
+  }
+
+  claim every top, ends in result {
+    every end: Int { ends.has(end) == graph.ends_dominance(root, top, end) }
+  }
+
+  DominatorTree.new(root, node => graph.successors(node)).frontiers()
+}
+
 pub fn merge_points(graph: Table, root: Int, starts: [Int]) -> List<Int> {
   claim fails == any start in starts { not reaches(node => graph.successors(node), root, start) }
   claim if succeeds {
@@ -52,6 +64,75 @@ pub fn merge_points(graph: Table, root: Int, starts: [Int]) -> List<Int> {
     (a, b) => graph.ends_dominance(root, a, b),
   )
   tree.iterated_frontier(starts)
+}
+
+pub fn controlling_branches(graph: Table, root: Int, exits: [Int], top: Int) -> List<Int> {
+  claim fails == not graph.leads_out(root, exits, top)
+  claim if succeeds {
+    every branch: Int {
+      result.has(branch) == graph.ends_post_dominance(root, exits, top, branch)
+    }
+  }
+
+  post_tree(graph, root, exits).frontier(top)
+}
+
+pub fn all_controlling_branches(graph: Table, root: Int, exits: [Int]) -> Map<Int, List<Int>> {
+  claim every top: Int { result.has(top) == graph.leads_out(root, exits, top) }
+  claim every top, branches in result {
+    every branch: Int {
+      branches.has(branch) == graph.ends_post_dominance(root, exits, top, branch)
+    }
+  }
+
+  post_tree(graph, root, exits).frontiers()
+}
+
+pub fn indirectly_controlling_branches(
+  graph: Table,
+  root: Int,
+  exits: [Int],
+  starts: [Int],
+) -> List<Int> {
+  claim fails == any start in starts { not graph.leads_out(root, exits, start) }
+  claim if succeeds {
+    every end: Int {
+      result.has(end) == any start in starts {
+        has_chain((a, b) => graph.ends_post_dominance(root, exits, a, b), start, end)
+      }
+    }
+  }
+
+  tree = post_tree(graph, root, exits)
+  proof same_steps_make_same_chains<Int>(
+    (a, b) => tree.is_in_frontier(a, b),
+    (a, b) => graph.ends_post_dominance(root, exits, a, b),
+  )
+  tree.iterated_frontier(starts)
+}
+
+fn post_tree(graph: Table, root: Int, exits: [Int]) -> PostDominatorTree<Int> {
+  claim every node: Int {
+    result.is_in_tree(node) == graph.leads_out(root, exits, node)
+  }
+
+  claim every top: Int, branch: Int {
+    result.is_in_frontier(top, branch) == graph.ends_post_dominance(root, exits, top, branch)
+  }
+
+  tree = PostDominatorTree.new(root, exits, node => graph.successors(node))
+  prove every a: Int, b: Int {
+    tree.is_above(a, b) == graph.post_dominates(root, exits, a, b)
+  }
+
+  prove every top: Int, a: Int, b: Int {
+    (tree.has_edge(a, b) and tree.is_above(top, b))
+      == (reaches(node => graph.successors(node), root, a)
+        and leads_to(node => graph.successors(node), a, b)
+        and graph.post_dominates(root, exits, top, b))
+  }
+
+  tree
 }
 
 pub fn retained_weights(graph: Table, root: Int) -> Map<Int, Int> {
@@ -74,4 +155,24 @@ spec fn Table.ends_dominance(self, root: Int, top: Int, end: Int) -> Bool {
   (top == end or not @dominates(root, top, end)) and any source: Int {
     @dominates(root, top, source) and leads_to(node => @successors(node), source, end)
   }
+}
+
+spec fn Table.leads_out(self, root: Int, exits: [Int], start: Int) -> Bool {
+  reaches(node => @successors(node), root, start)
+    and any exit in exits { reaches(node => @successors(node), start, exit) }
+}
+
+spec fn Table.post_dominates(self, root: Int, exits: [Int], a: Int, b: Int) -> Bool {
+  opaque
+
+  @leads_out(root, exits, b)
+    and every exit in exits { must_pass(node => @successors(node), b, exit, a) }
+}
+
+spec fn Table.ends_post_dominance(self, root: Int, exits: [Int], top: Int, end: Int) -> Bool {
+  reaches(node => @successors(node), root, end)
+    and (top == end or not @post_dominates(root, exits, top, end))
+    and any target: Int {
+      leads_to(node => @successors(node), end, target) and @post_dominates(root, exits, top, target)
+    }
 }

@@ -66,6 +66,11 @@ pub proof fn Analysis.dominance_is_transitive(self, a: Int, b: Int, c: Int) {
   if @strictly_dominates(b, c) { @dominance_is_transitive(a, b, @tree.parents[c]) }
 }
 
+pub proof fn Analysis.has_earlier_source(self, node: Int) {
+  require 0 < node < @size()
+  claim any source in 0..node { @has_edge(source, node) }
+}
+
 spec fn is_transpose(successors: Adjacency, predecessors: Adjacency) -> Bool {
   opaque
 

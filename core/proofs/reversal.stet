@@ -205,6 +205,15 @@ pub proof fn answers_reverse<Node: Key + Copy + Owned, E>(
   }
 
   claim every a: Node, b: Node {
+    if numbers.position(b) is some(later) {
+      (numbers.position(a) is some(earlier) and leads_to(backwards, u32(later), u32(earlier)))
+        == (reaches(successors, numbers.key_at(0), a) and leads_to(successors, a, b))
+    }
+  } by {
+    numbered_nodes_are_reachable(successors, numbers, predecessors, parents, a)
+  }
+
+  claim every a: Node, b: Node {
     if numbers.position(b) is some(start) and reaches(backwards, top, u32(start)) {
       (numbers.position(a) is some(number) and must_pass(backwards, top, u32(start), u32(number)))
         == every exit in exits { must_pass(successors, b, exit, a) }
