@@ -6,14 +6,14 @@
 
 pub module
 
-part loops, post_dominators, proofs/frontiers
+part loops, post_dominators, proofs/frontiers, proofs/weights
 
 import ./core/adjacency { Adjacency }
 import ./core/analysis { Analysis }
 import ./core/chains { chains_carry_over, has_chain }
 import ./core/frontiers
 import ./core/proofs/numbering
-import ./core/routes { leads_to, must_pass, reaches }
+import ./core/routes { leads_to, must_pass, reaches, reaches_without }
 import ./core/search
 import ./core/tree { all_are_under_root, subtree_weight }
 
@@ -51,6 +51,14 @@ pub fn DominatorTree.new<Node: Ordered + Key + Copy + Owned, E>(
   claim if succeeds {
     every a: Node, b: Node {
       result.is_above(a, b) == (reaches(successors, root, b) and must_pass(successors, root, b, a))
+    }
+  }
+
+  // So a node dominates just those that its removal would make unreachable.
+  claim if succeeds {
+    every a: Node, b: Node {
+      result.is_above(a, b)
+        == (reaches(successors, root, b) and not reaches_without(successors, root, b, a))
     }
   }
 
@@ -191,7 +199,7 @@ pub fn DominatorTree.retained_weights<Node: Ordered + Key + Copy + Owned, E>(
   }
 
   claim if fails WeightOverflow { node } {
-    not Int.min_value() <= @weight_under(node, weight) <= Int.max_value()
+    @is_reachable(node) and not Int.min_value() <= @weight_under(node, weight) <= Int.max_value()
   }
 
   totals = @graph.tree.subtree_totals(@numbers.keys().map(weight))

@@ -3,12 +3,14 @@
 // A claim on a generic function is proved for the closures that it's given. These functions give it
 // ones that look their answers up in a table, which can hold any graph.
 import ./core/chains { has_chain, same_steps_make_same_chains }
-import ./core/routes { leads_to, must_pass, reaches }
-import ./dominators { DominatorTree, PostDominatorTree }
+import ./core/routes { leads_to, must_pass, reaches, reaches_without }
+import ./dominators { DominatorTree, PostDominatorTree, WeightOverflow }
 
 pub data Table { edges: Map<Int, List<Int>>, weights: Map<Int, Int> }
 
 fn Table.successors(self, node: Int) -> List<Int> { @edges.get(node) else [] }
+
+fn Table.weight(self, node: Int) -> Int { @weights.get(node) else 0 }
 
 pub fn dominates(graph: Table, root: Int, a: Int, b: Int) -> Bool {
   claim result
@@ -143,8 +145,61 @@ pub fn retained_weights(graph: Table, root: Int) -> Map<Int, Int> {
     }
   }
 
+  // A node's retained weight is its own, plus that of all that its removal would make unreachable.
+  claim if succeeds {
+    every top, total in result { total == graph.retained_by(root, result.keys(), top) }
+  }
+
+  // It's only refused if that total doesn't fit.
+  claim if fails WeightOverflow { node: top } {
+    every live: List<Int> {
+      if graph.lists_reachable(root, live) {
+        not Int.min_value() <= graph.retained_by(root, live, top) <= Int.max_value()
+      }
+    }
+  }
+
   tree = DominatorTree.new(root, node => graph.successors(node))
-  tree.retained_weights(node => graph.weights.get(node) else 0)
+  prove every top: Int, live: List<Int> {
+    if tree.is_reachable(top) and graph.lists_reachable(root, live) {
+      tree.weight_under(top, node => graph.weight(node)) == graph.retained_by(root, live, top)
+    }
+  } by {
+    tree.weight_under_is_a_sum(top, node => graph.weight(node), live)
+    prove tree.is_above(top, top)
+    if live.find(top) is some(at) {
+      sum_differs_at(
+        live,
+        at,
+        node => if tree.is_above(top, node) { graph.weight(node) } else { 0 },
+        other => graph.weight_lost(root, top, other),
+      )
+    }
+  }
+
+  retained = tree.retained_weights(node => graph.weight(node))
+  prove graph.lists_reachable(root, retained.keys())
+  retained
+}
+
+// Whether `live` has each node that the root reaches, once.
+spec fn Table.lists_reachable(self, root: Int, live: [Int]) -> Bool {
+  live.all_distinct(node => node) and every end: Int {
+    live.has(end) == reaches(node => @successors(node), root, end)
+  }
+}
+
+spec fn Table.retained_by(self, root: Int, live: [Int], top: Int) -> Int {
+  @weight(top) + live.sum(other => @weight_lost(root, top, other))
+}
+
+// The weight of `other`, if it's another node that would be unreachable without `removed`.
+spec fn Table.weight_lost(self, root: Int, removed: Int, other: Int) -> Int {
+  if other == removed or reaches_without(node => @successors(node), root, other, removed) {
+    0
+  } else {
+    @weight(other)
+  }
 }
 
 spec fn Table.dominates(self, root: Int, a: Int, b: Int) -> Bool {

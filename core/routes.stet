@@ -50,3 +50,17 @@ pub spec fn must_pass<Node: Equal + Owned, E>(
     if is_route(successors, route.nodes, start, end) { route.nodes.has(node) }
   }
 }
+
+// Whether `end` could still be reached from `start` if `removed` were taken out of the graph.
+pub spec fn reaches_without<Node: Equal + Owned, E>(
+  successors: fn(Node) -> List<Node> fails E,
+  start: Node,
+  end: Node,
+  removed: Node,
+) -> Bool {
+  opaque
+
+  any route: Route<Node> {
+    is_route(successors, route.nodes, start, end) and not route.nodes.has(removed)
+  }
+}
