@@ -36,7 +36,7 @@ pub fn DominatorTree.loops(self) -> Loops<Node> {
   // A header has a lower number than the nodes in its loop, so its depth is known before theirs.
   var depths = List<Size>(), is_header = List<Bool>()
   for number, outer in enclosing {
-    is_header.push(not cycles.latches(@graph, number).is_empty())
+    is_header.push(not cycles.latches(@graph, u32(number)).is_empty())
     depths.push((outer.map(header => depths[header]) else 0) + Int(is_header[number]))
   }
 

@@ -66,6 +66,21 @@ pub proof fn Analysis.dominance_is_transitive(self, a: Int, b: Int, c: Int) {
   if @strictly_dominates(b, c) { @dominance_is_transitive(a, b, @tree.parents[c]) }
 }
 
+pub proof fn Analysis.dominators_are_in_line(self, a: Int, b: Int, node: Int) {
+  decreases max(node, 0)
+  claim if @dominates(a, node) and @dominates(b, node) and a <= b { @dominates(a, b) }
+
+  if @strictly_dominates(b, node) { @dominators_are_in_line(a, b, @tree.parents[node]) }
+}
+
+// The only way into what a node dominates is through that node.
+pub proof fn Analysis.dominates_source(self, top: Int, source: Int, target: Int) {
+  require @has_edge(source, target)
+  claim if @strictly_dominates(top, target) { @dominates(top, source) }
+
+  @dominance_is_transitive(top, @tree.parents[target], source)
+}
+
 pub proof fn Analysis.has_earlier_source(self, node: Int) {
   require 0 < node < @size()
   claim any source in 0..node { @has_edge(source, node) }

@@ -88,6 +88,58 @@ proof fn is_inside_along<Node: Equal + Owned>(
   if at > 1 { is_inside_along(is_step, is_inside, nodes, at - 1) }
 }
 
+// The same, going backwards from `end`.
+pub proof fn chain_starts_inside<Node: Equal + Owned>(
+  is_step: fn(Node, Node) -> Bool,
+  is_inside: fn(Node) -> Bool,
+  start: Node,
+  end: Node,
+) {
+  require every a: Node, b: Node {
+    if (b == end or is_inside(b)) and is_step(a, b) { is_inside(a) }
+  }
+
+  claim if has_chain(is_step, start, end) { is_inside(start) }
+
+  prove every chain: Route<Node> {
+    if is_chain(is_step, chain.nodes, start, end) { is_inside(start) }
+  } by {
+    is_inside_backwards(is_step, is_inside, chain.nodes, 0)
+  }
+}
+
+proof fn is_inside_backwards<Node: Equal + Owned>(
+  is_step: fn(Node, Node) -> Bool,
+  is_inside: fn(Node) -> Bool,
+  nodes: [Node],
+  at: Int,
+) {
+  require 0 <= at < nodes.size - 1, every i in 1..nodes.size { is_step(nodes[i - 1], nodes[i]) }
+  require every a: Node, b: Node {
+    if (b == nodes[nodes.size - 1] or is_inside(b)) and is_step(a, b) { is_inside(a) }
+  }
+
+  decreases nodes.size - at
+  claim is_inside(nodes[at])
+
+  prove is_step(nodes[at], nodes[at + 1])
+
+  if at < nodes.size - 2 { is_inside_backwards(is_step, is_inside, nodes, at + 1) }
+}
+
+pub proof fn more_steps_keep_chain<Node: Equal + Owned>(
+  is_step: fn(Node, Node) -> Bool,
+  is_wider_step: fn(Node, Node) -> Bool,
+  start: Node,
+  end: Node,
+) {
+  require every a: Node, b: Node {
+    if is_step(a, b) { is_wider_step(a, b) }
+  }
+
+  claim if has_chain(is_step, start, end) { has_chain(is_wider_step, start, end) }
+}
+
 pub proof fn same_steps_make_same_chains<Node: Equal + Owned>(
   is_step: fn(Node, Node) -> Bool,
   is_same_step: fn(Node, Node) -> Bool,
