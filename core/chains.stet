@@ -51,6 +51,28 @@ pub proof fn chains_join<Node: Equal + Owned>(
   }
 }
 
+pub proof fn chain_has_first_step<Node: Equal + Owned>(
+  is_step: fn(Node, Node) -> Bool,
+  start: Node,
+  end: Node,
+) {
+  require has_chain(is_step, start, end)
+  claim any next: Node {
+    is_step(start, next) and (next == end or has_chain(is_step, next, end))
+  }
+
+  prove every chain: Route<Node> {
+    if is_chain(is_step, chain.nodes, start, end) {
+      is_step(start, chain.nodes[1])
+        and (chain.nodes[1] == end or has_chain(is_step, chain.nodes[1], end))
+    }
+  } by {
+    if chain.nodes.size > 2 {
+      prove is_chain(is_step, Route<Node> { nodes: chain.nodes[1..] }.nodes, chain.nodes[1], end)
+    }
+  }
+}
+
 // If no step leads from `start`, or from a node that's inside, to one that isn't, no chain does.
 pub proof fn chain_stays_inside<Node: Equal + Owned>(
   is_step: fn(Node, Node) -> Bool,

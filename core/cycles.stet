@@ -1,10 +1,11 @@
 // The cycles in a graph of numbered nodes. A back edge is one whose target dominates its source.
 // Its target is a loop's header, and its source is one of that loop's latches.
-part proofs/loops
+part proofs/loops, proofs/regions
 
 import ./analysis { Analysis }
 import ./chains {
-  chain_starts_inside, chains_join, has_chain, more_steps_keep_chain, step_is_chain,
+  chain_starts_inside, chain_has_first_step, chains_join, has_chain, more_steps_keep_chain,
+  step_is_chain,
 }
 
 // Returns the sources of the back edges into a node. It's a header if there are any.
@@ -129,41 +130,146 @@ fn representative(edit merged_into: [u32], node: u32, enclosing: ProofOnly<List<
 // Returns the groups of nodes that are still joined in cycles once the back edges are left out. It
 // uses Kosaraju's algorithm for strongly connected components.
 pub fn irreducible_regions(graph: Analysis) -> List<List<u32>> {
+  claim are_regions(graph, result)
+  claim every node: u32 {
+    if are_tangled(graph, node, node) {
+      any region in result { region.has(node) }
+    }
+  }
+
   count = graph.size()
   var regions = List<List<u32>>(), is_placed = List.filled(count, false), component = List<u32>()
 
   // The first search needn't leave out back edges, since they only lead to nodes that it has seen.
-  for first in reverse postorder(graph) {
-    if is_placed[first] { continue }
-    is_placed[first] = true
-    component.clear()
-    component.push(first)
+  Postorder { finished, starts } = postorder(graph)
+  for turn, first in reverse finished {
+    invariant is_placed.size == count
+      and every later in turn..finished.size { is_placed[finished[later]] }
+    invariant has_all_sources(graph, is_placed) and are_regions(graph, regions)
+    invariant every region in regions {
+      every node in region { node < count and is_placed[node] }
+    }
 
-    var done = 0
-    while component.get(done) is some(node) {
-      done += 1
-      for source in graph.predecessors.of(node) {
-        if is_placed[source] or graph.tree.contains(node, source) { continue }
-        is_placed[source] = true
-        component.push(source)
+    invariant every node: u32 {
+      if node < count and is_placed[node] and are_tangled(graph, node, node) {
+        any region in regions { region.has(node) }
       }
     }
 
+    if is_placed[first] { continue }
+    spec before = is_placed
+    proof unplaced_are_closed(graph, finished, starts, is_placed, turn)
+    place_component(graph, first, edit is_placed, edit component)
+    proof component_is_region(graph, before, is_placed, component, first)
     if component.size > 1 { regions.push(component) }
   }
 
   regions
 }
 
+// Places `first`, and each unplaced node that gets to it without a back edge, and lists them.
+fn place_component(
+  graph: Analysis,
+  first: u32,
+  edit is_placed: List<Bool>,
+  edit component: List<u32>,
+) {
+  proved require is_placed.size == graph.size(), first < graph.size(), not is_placed[first]
+  proved require has_all_sources(graph, is_placed)
+  claim is_component(graph, old is_placed, is_placed, component, first)
+    and has_all_sources(graph, is_placed)
+
+  is_placed[first] = true
+  component.clear()
+  component.push(first)
+
+  var done = 0
+  while component.get(done) is some(node) {
+    invariant is_component(graph, old is_placed, is_placed, component, first)
+      and 0 <= done <= component.size
+    invariant every i in 0..done { has_sources(graph, is_placed, component[i]) }
+    invariant component.size + is_placed.count(each => not each) <= graph.size()
+    decreases graph.size() - done
+
+    sources = graph.predecessors.of(node)
+    for at, source in sources {
+      invariant is_component(graph, old is_placed, is_placed, component, first)
+        and done < component.size
+        and component[done] == node
+      invariant every i in 0..done { has_sources(graph, is_placed, component[i]) }
+      invariant every i in 0..at { is_placed[sources[i]] or graph.dominates(node, sources[i]) }
+      invariant component.size + is_placed.count(each => not each) <= graph.size()
+
+      if is_placed[source] or graph.tree.contains(node, source) { continue }
+      proof edge_leads_on(graph, source, node, first)
+      is_placed[source] = true
+      component.push(source)
+    }
+
+    done += 1
+  }
+}
+
 // A node that a search is in the middle of, and the successors that it has yet to try.
 type Visit { node: u32, rest: [u32] }
 
-// Returns the nodes in the order that a depth-first search finishes with them.
-fn postorder(graph: Analysis) -> List<u32> {
+// The nodes in the order that a depth-first search finishes with them. For each node, `starts` has
+// how many had been finished when the search got to it.
+type Postorder { finished: List<u32>, starts: ProofOnly<List<Int>> }
+
+fn postorder(graph: Analysis) -> Postorder {
+  claim is_postorder(graph, result.finished, result.starts)
+
   var finished = List<u32>(), is_seen = List.filled(graph.size(), false)
   var path: List<Visit> = [Visit { node: 0, rest: graph.successors.of(0) }]
   is_seen[0] = true
+  spec var starts = range_list(0, graph.size()).map(_ => 0)
   while path.pop() is some(Visit { node, rest }) {
+    invariant is_seen.size == graph.size() and starts.size == graph.size() and is_seen[0]
+    invariant every each in finished { each < graph.size() and is_seen[each] }
+    invariant every visit in path { visit.node < graph.size() and is_seen[visit.node] }
+    invariant every each in 0..graph.size() {
+      if is_seen[each] {
+        0 <= starts[each] <= finished.size
+          and is_seen[graph.tree.parents[each]]
+          and (finished.has(u32(each)) or any visit in path { visit.node == each })
+      }
+    }
+
+    // A node is only finished once the search has got to all of its successors.
+    invariant every visit in path {
+      every target: u32 {
+        if visit.rest.has(target) {
+          graph.has_edge(visit.node, target)
+        } else {
+          not graph.has_edge(visit.node, target) or is_seen[target]
+        }
+      }
+    }
+
+    invariant every turn, source in finished {
+      every target: u32 {
+        if graph.has_edge(source, target) { is_seen[target] and starts[target] <= turn }
+      }
+    }
+
+    // What's finished while the search is in the middle of a node is below that node.
+    invariant every turn, top in finished {
+      every earlier in starts[top]..turn { is_below(graph, starts, top, finished[earlier]) }
+    }
+
+    invariant every visit in path {
+      every turn in starts[visit.node]..finished.size {
+        is_below(graph, starts, visit.node, finished[turn])
+      }
+    }
+
+    invariant every j in 0..path.size, i in 0..j {
+      is_below(graph, starts, path[i].node, path[j].node)
+    }
+
+    decreases (is_seen.count(each => not each), path.sum(visit => visit.rest.size + 1))
+
     target = rest.first() else {
       finished.push(node)
       continue
@@ -171,12 +277,21 @@ fn postorder(graph: Analysis) -> List<u32> {
 
     path.push(Visit { node, rest: rest[1..] })
     if not is_seen[target] {
+      proof dominators_are_seen(graph, is_seen, target, node)
+      proof dominators_are_seen(graph, is_seen, graph.tree.parents[target], node)
+      proof graph.dominates_source(graph.tree.parents[target], node, target)
+      prove every visit in path { leads_forward(graph, visit.node, target) } by {
+        leads_on_by_edge(graph, visit.node, node, target)
+      }
+
+      spec starts = starts.with_item_at(target, finished.size)
       is_seen[target] = true
       path.push(Visit { node: target, rest: graph.successors.of(target) })
     }
   }
 
-  finished
+  prove every node in 0..graph.size() { is_seen[node] } by { all_are_seen(graph, is_seen, node) }
+  Postorder { finished, starts: proof_only(starts) }
 }
 
 // Whether there's an edge from `source`, which `header` dominates, to `target`.
@@ -201,4 +316,35 @@ pub spec fn encloses(enclosing: [u32?], header: Int, node: Int) -> Bool {
       and enclosing[node] is some(outer)
       and outer < node
       and encloses(enclosing, header, outer))
+}
+
+// Whether there's an edge from `source` to `target`, and it isn't a back edge.
+pub spec fn is_forward_edge(graph: Analysis, source: u32, target: u32) -> Bool {
+  graph.has_edge(source, target) and not graph.dominates(target, source)
+}
+
+pub spec fn leads_forward(graph: Analysis, start: u32, end: u32) -> Bool {
+  opaque
+
+  has_chain((a, b) => is_forward_edge(graph, a, b), start, end)
+}
+
+// Whether the two nodes are on a cycle that has no back edge.
+pub spec fn are_tangled(graph: Analysis, a: u32, b: u32) -> Bool {
+  leads_forward(graph, a, b) and leads_forward(graph, b, a)
+}
+
+// Each region has just the nodes that any one of them is tangled with, and no node is in two.
+pub spec fn are_regions(graph: Analysis, regions: [List<u32>]) -> Bool {
+  (every region in regions { is_region(graph, region) }) and every j in 0..regions.size, i in 0..j {
+    every node in regions[i] { not regions[j].has(node) }
+  }
+}
+
+pub spec fn is_region(graph: Analysis, region: [u32]) -> Bool {
+  opaque
+
+  region.size > 0 and every a in region {
+    a < graph.size() and every b: u32 { region.has(b) == are_tangled(graph, a, b) }
+  }
 }
