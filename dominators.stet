@@ -6,11 +6,11 @@
 
 pub module
 
-part loops, post_dominators, proofs/frontiers, proofs/weights
+part loops, post_dominators, proofs/frontiers, proofs/loops, proofs/weights
 
 import ./core/adjacency { Adjacency }
 import ./core/analysis { Analysis }
-import ./core/chains { chains_carry_over, has_chain }
+import ./core/chains { chain_stays_inside, chains_carry_over, has_chain }
 import ./core/frontiers
 import ./core/proofs/numbering
 import ./core/routes { leads_to, must_pass, reaches, reaches_without }

@@ -1,6 +1,6 @@
 part of dominators
 
-import ./core/cycles
+import ./core/cycles { Nesting }
 
 // A natural loop: a header, and the nodes that can get to one of its latches without passing
 // through it. The header dominates them all. Two loops are either nested or have no node in common.
@@ -28,53 +28,112 @@ pub type Loops<Node: Ordered + Key + Copy + Owned> {
   // It has an entry for every reachable node.
   innermost_headers: Map<Node, Node?>,
 }
+  claim are_linked(@by_header, @innermost_headers)
 
 // Finds the natural loops, how they nest, and the cycles that form none, in near-linear time.
 pub fn DominatorTree.loops(self) -> Loops<Node> {
-  enclosing = cycles.enclosing_headers(@graph)
-
-  // A header has a lower number than the nodes in its loop, so its depth is known before theirs.
-  var depths = List<Size>(), is_header = List<Bool>()
-  for number, outer in enclosing {
-    is_header.push(not cycles.latches(@graph, u32(number)).is_empty())
-    depths.push((outer.map(header => depths[header]) else 0) + Int(is_header[number]))
+  claim every node: Node { result.is_reachable(node) == @is_reachable(node) }
+  claim every header: Node { result.by_header.has(header) == @is_in_loop(header, header) }
+  claim every header: Node, node: Node {
+    result.is_in_loop(header, node) == @is_in_loop(header, node)
   }
 
-  numbers = @sorted_numbers()
-  var by_header = Map<Node, Loop<Node>>(), innermost_headers = Map<Node, Node?>()
-  for number in numbers.filter(each => is_header[each]) {
-    header = @node_at(number)
-    var latches = @sorted_nodes(cycles.latches(@graph, number))
-    latches.dedup()
-    parent = enclosing[number].map(outer => @node_at(outer))
-    by_header[header] = Loop {
-      header,
-      latches,
-      parent,
-      children: [],
-      depth: depths[number],
-      own_nodes: [],
+  claim every header, found in result.by_header {
+    every node: Node {
+      found.latches.has(node) == @is_loop_edge(header, node, header)
     }
   }
 
-  for number in numbers {
-    node = @node_at(number)
-    outer = enclosing[number].map(header => @node_at(header))
-    if is_header[number] and outer is some(parent) { by_header[parent].children.push(node) }
+  nesting = cycles.nesting(@graph)
+  numbers = @sorted_numbers()
+  var by_header = @empty_loops(nesting, numbers), innermost_headers = Map<Node, Node?>()
+  for done, number in numbers {
+    invariant @are_outlined(nesting, by_header) and @are_innermost(nesting, innermost_headers)
+    invariant every i in 0..done { innermost_headers.has(@numbers.key_at(numbers[i])) }
+    invariant every header, found in by_header {
+      every node: Node {
+        found.own_nodes.has(node)
+            == (innermost_headers.get(node) is some(some(own)) and own == header)
+          and found.children.has(node)
+            == (innermost_headers.has(node)
+              and by_header.get(node) is some(inner)
+              and inner.parent == header)
+      }
+    }
 
-    innermost = if is_header[number] { some(node) } else { outer }
+    node = @node_at(number)
+    outer = nesting.enclosing[number].map(header => @node_at(header))
+    if nesting.is_header[number] and outer is some(parent) { by_header[parent].children.push(node) }
+
+    innermost = if nesting.is_header[number] { some(node) } else { outer }
     if innermost is some(header) { by_header[header].own_nodes.push(node) }
     innermost_headers[node] = innermost
   }
 
   regions = cycles.irreducible_regions(@graph)
   irreducible_regions = regions.map(region => @sorted_nodes(region)).sorted()
+  proof @loops_carry_over()
+  proof @nesting_carries_over(nesting, by_header, innermost_headers)
   Loops { by_header, irreducible_regions, innermost_headers }
+}
+
+// Returns the loops in the order of `numbers`, without their children or their own nodes.
+fn DominatorTree.empty_loops(self, nesting: Nesting, numbers: [u32]) -> Map<Node, Loop<Node>> {
+  proved require nesting.enclosing.size == @numbers.size
+  proved require every number in numbers { number < @numbers.size }
+  proved require every number in 0..@numbers.size { numbers.has(u32(number)) }
+  claim @are_outlined(nesting, result)
+  claim every _, found in result { found.children.is_empty() and found.own_nodes.is_empty() }
+
+  var by_header = Map<Node, Loop<Node>>()
+  for done, number in numbers {
+    invariant every header, found in by_header {
+      @is_outlined(nesting, header, found)
+        and found.children.is_empty()
+        and found.own_nodes.is_empty()
+    }
+
+    invariant every i in 0..done {
+      if nesting.is_header[numbers[i]] { by_header.has(@numbers.key_at(numbers[i])) }
+    }
+
+    if not nesting.is_header[number] { continue }
+    header = @node_at(number)
+    by_header[header] = Loop {
+      header,
+      latches: @latches(number),
+      parent: nesting.enclosing[number].map(outer => @node_at(outer)),
+      children: [],
+      depth: nesting.depths[number],
+      own_nodes: [],
+    }
+  }
+
+  by_header
+}
+
+fn DominatorTree.latches(self, number: u32) -> List<Node> {
+  require number < @numbers.size
+  claim @are_latches(@numbers.key_at(number), result)
+
+  var latches = @sorted_nodes(cycles.latches(@graph, number))
+  latches.dedup()
+  latches
 }
 
 // Returns the smallest natural loop that has the node, or none if it's in no natural loop.
 pub fn Loops.innermost(self, node: Node) -> read Loop<Node>? fails Unreachable<Node> {
   from self
+  claim fails == not @is_reachable(node)
+  claim if succeeds and result is some(found) { @by_header.get(found.header) == found }
+
+  // The loops that have the node are just the answer, and those around it.
+  claim if succeeds {
+    every header: Node {
+      @is_in_loop(header, node)
+        == (result is some(found) and is_inside(@by_header, header, found.header))
+    }
+  }
 
   header = @innermost_headers.get(node) else fail Unreachable { node }
   @by_header[try header]
@@ -82,14 +141,36 @@ pub fn Loops.innermost(self, node: Node) -> read Loop<Node>? fails Unreachable<N
 
 // Returns how many natural loops the node is in.
 pub fn Loops.depth(self, node: Node) -> Size fails Unreachable<Node> {
+  claim fails == not @is_reachable(node)
+  claim if succeeds {
+    result == @by_header.keys().count(header => @is_in_loop(header, node))
+  }
+
+  proof if @innermost_headers.get(node) is some(some(inner)) { @depth_counts_loops(inner) }
   @innermost(node)?.depth else 0
 }
 
 // Returns all the nodes of a loop, with those of its inner loops, or none if `header` isn't one.
 pub fn Loops.body(self, header: Node) -> List<Node>? {
+  claim terminates
+  claim (result is none) == not @by_header.has(header)
+  claim if result is some(nodes) {
+    every node: Node { nodes.has(node) == @is_in_loop(header, node) }
+  }
+
   if not @by_header.has(header) { return none }
   var nodes = List<Node>(), pending: List<Node> = [header]
   while pending.pop() is some(next) {
+    invariant every waiting in pending { @by_header.has(waiting) }
+    invariant every node: Node {
+      @is_in_loop(header, node)
+        == (nodes.has(node) or any waiting in pending { @is_in_loop(waiting, node) })
+    }
+
+    decreases pending.sum(waiting => @loops_within(waiting))
+
+    proof @loop_splits(next)
+    proof @children_have_fewer_loops(next)
     inner = @by_header[next]
     nodes.extend(inner.own_nodes)
     pending.extend(inner.children)
@@ -97,4 +178,45 @@ pub fn Loops.body(self, header: Node) -> List<Node>? {
 
   nodes.sort()
   nodes
+}
+
+// Whether `header` dominates `source`, which has an edge to `target`.
+pub spec fn DominatorTree.is_loop_edge(self, header: Node, source: Node, target: Node) -> Bool {
+  @has_edge(source, target) and @is_above(header, source)
+}
+
+// Whether `node` can get back to `header`, by one edge or more, through only nodes that `header`
+// dominates. That's so of the header itself exactly when it has a loop.
+pub spec fn DominatorTree.is_in_loop(self, header: Node, node: Node) -> Bool {
+  opaque
+
+  has_chain((a, b) => @is_loop_edge(header, a, b), node, header)
+}
+
+pub spec fn Loops.is_reachable(self, node: Node) -> Bool { @innermost_headers.has(node) }
+
+// Whether the node is one of the loop's own, or of a loop inside it.
+pub spec fn Loops.is_in_loop(self, header: Node, node: Node) -> Bool {
+  is_listed_in(@by_header, @innermost_headers, header, node)
+}
+
+// Whether going from the loop of `inner` to its parent, and so on, gets to that of `outer`.
+pub spec fn is_inside<Node: Ordered + Key + Copy + Owned>(
+  by_header: Map<Node, Loop<Node>>,
+  outer: Node,
+  inner: Node,
+) -> Bool {
+  decreases by_header.get(inner)?.depth else 0
+  claim if result {
+    by_header.has(outer)
+      and by_header.has(inner)
+      and by_header[outer].depth <= by_header[inner].depth
+  }
+
+  found = by_header.get(inner) else return false
+  inner == outer
+    or (found.parent is some(parent)
+      and by_header.get(parent) is some(around)
+      and around.depth < found.depth
+      and is_inside(by_header, outer, parent))
 }

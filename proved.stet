@@ -137,6 +137,38 @@ fn post_tree(graph: Table, root: Int, exits: [Int]) -> PostDominatorTree<Int> {
   tree
 }
 
+pub fn loop_body(graph: Table, root: Int, header: Int) -> List<Int>? {
+  claim (result is not none) == graph.is_in_loop(root, header, header)
+  claim if result is some(body) {
+    every inside: Int { body.has(inside) == graph.is_in_loop(root, header, inside) }
+  }
+
+  // The header is the only way in.
+  claim if result is some(body) {
+    every source: Int, target: Int {
+      if reaches(node => graph.successors(node), root, source)
+          and leads_to(node => graph.successors(node), source, target)
+          and body.has(target) {
+        target == header or body.has(source)
+      }
+    }
+  }
+
+  tree = DominatorTree.new(root, node => graph.successors(node))
+  proof same_steps_make_same_chains<Int>(
+    (a, b) => tree.is_loop_edge(header, a, b),
+    (a, b) => graph.is_loop_edge(root, header, a, b),
+  )
+  proof tree.header_is_only_way_in(header)
+  tree.loops().body(header)
+}
+
+pub fn loop_depth(graph: Table, root: Int, inside: Int) -> Size {
+  claim fails == not reaches(node => graph.successors(node), root, inside)
+
+  DominatorTree.new(root, node => graph.successors(node)).loops().depth(inside)
+}
+
 pub fn retained_weights(graph: Table, root: Int) -> Map<Int, Int> {
   // Garbage retains nothing, and no live node is left out.
   claim if succeeds {
@@ -230,4 +262,12 @@ spec fn Table.ends_post_dominance(self, root: Int, exits: [Int], top: Int, end: 
     and any target: Int {
       leads_to(node => @successors(node), end, target) and @post_dominates(root, exits, top, target)
     }
+}
+
+spec fn Table.is_loop_edge(self, root: Int, header: Int, source: Int, target: Int) -> Bool {
+  @dominates(root, header, source) and leads_to(node => @successors(node), source, target)
+}
+
+spec fn Table.is_in_loop(self, root: Int, header: Int, inside: Int) -> Bool {
+  has_chain((a, b) => @is_loop_edge(root, header, a, b), inside, header)
 }

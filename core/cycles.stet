@@ -22,9 +22,58 @@ pub fn latches(graph: Analysis, node: u32) -> List<u32> {
   graph.predecessors.of(node).filter(source => graph.tree.contains(node, source))
 }
 
-// Returns, for each node, the header of the innermost loop that has it, other than a loop that the
-// node itself is the header of.
-pub fn enclosing_headers(graph: Analysis) -> List<u32?> {
+// How the natural loops nest. Each list has an entry for each node.
+pub type Nesting {
+  // The header of the innermost loop that has the node, other than the node's own.
+  pub readonly enclosing: List<u32?>,
+  pub readonly is_header: List<Bool>,
+  // How many loops have the node.
+  pub readonly depths: List<Size>,
+}
+  claim @is_header.size == @enclosing.size and @depths.size == @enclosing.size
+  claim every node, outer in @enclosing {
+    if outer is some(header) {
+      header < node
+        and @is_header[header]
+        and @depths[node] == @depths[header] + Int(@is_header[node])
+    } else {
+      @depths[node] == Int(@is_header[node])
+    }
+  }
+
+pub fn nesting(graph: Analysis) -> Nesting {
+  claim result.enclosing.size == graph.size()
+  claim every node, is_header in result.is_header {
+    is_header == is_in_loop(graph, u32(node), u32(node))
+  }
+
+  claim every header: u32, node: u32 {
+    if header != node {
+      encloses(result.enclosing, header, node) == is_in_loop(graph, header, node)
+    }
+  }
+
+  enclosing = enclosing_headers(graph)
+
+  // A header has a lower number than the nodes in its loop, so its depth is known before theirs.
+  var depths = List<Size>(), is_header = List<Bool>()
+  for node, outer in enclosing {
+    invariant depths.size == node and is_header.size == node
+    invariant every done in 0..node {
+      is_header[done] == is_in_loop(graph, u32(done), u32(done))
+        and depths[done] <= done + 1
+        and depths[done]
+          == Int(is_header[done]) + if enclosing[done] is some(header) { depths[header] } else { 0 }
+    }
+
+    is_header.push(not latches(graph, u32(node)).is_empty())
+    depths.push((outer.map(header => depths[header]) else 0) + Int(is_header[node]))
+  }
+
+  Nesting { enclosing, is_header, depths }
+}
+
+fn enclosing_headers(graph: Analysis) -> List<u32?> {
   claim result.size == graph.size()
   claim every node, outer in result {
     if outer is some(header) { header < node and is_in_loop(graph, header, header) }
