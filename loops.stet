@@ -44,6 +44,8 @@ pub fn DominatorTree.loops(self) -> Loops<Node> {
     }
   }
 
+  claim @are_regions(result.irreducible_regions)
+
   nesting = cycles.nesting(@graph)
   numbers = @sorted_numbers()
   var by_header = @empty_loops(nesting, numbers), innermost_headers = Map<Node, Node?>()
@@ -70,11 +72,9 @@ pub fn DominatorTree.loops(self) -> Loops<Node> {
     innermost_headers[node] = innermost
   }
 
-  regions = cycles.irreducible_regions(@graph)
-  irreducible_regions = regions.map(region => @sorted_nodes(region)).sorted()
   proof @loops_carry_over()
   proof @nesting_carries_over(nesting, by_header, innermost_headers)
-  Loops { by_header, irreducible_regions, innermost_headers }
+  Loops { by_header, irreducible_regions: @irreducible_regions(), innermost_headers }
 }
 
 // Returns the loops in the order of `numbers`, without their children or their own nodes.
@@ -119,6 +119,15 @@ fn DominatorTree.latches(self, number: u32) -> List<Node> {
   var latches = @sorted_nodes(cycles.latches(@graph, number))
   latches.dedup()
   latches
+}
+
+fn DominatorTree.irreducible_regions(self) -> List<List<Node>> {
+  claim @are_regions(result)
+
+  numbered = cycles.irreducible_regions(@graph)
+  regions = numbered.map(region => @sorted_nodes(region))
+  proof @regions_carry_over(numbered, regions)
+  regions.sorted()
 }
 
 // Returns the smallest natural loop that has the node, or none if it's in no natural loop.
@@ -191,6 +200,40 @@ pub spec fn DominatorTree.is_in_loop(self, header: Node, node: Node) -> Bool {
   opaque
 
   has_chain((a, b) => @is_loop_edge(header, a, b), node, header)
+}
+
+// Whether there's an edge from `source` to `target`, and it isn't a back edge.
+pub spec fn DominatorTree.is_forward_edge(self, source: Node, target: Node) -> Bool {
+  @has_edge(source, target) and not @is_above(target, source)
+}
+
+// Whether the two nodes are on a cycle that has no back edge.
+pub spec fn DominatorTree.are_tangled(self, a: Node, b: Node) -> Bool {
+  opaque
+
+  has_chain((source, target) => @is_forward_edge(source, target), a, b)
+    and has_chain((source, target) => @is_forward_edge(source, target), b, a)
+}
+
+// Each region has just the nodes that any one of them is tangled with, and none is left out.
+pub spec fn DominatorTree.are_regions(self, regions: [List<Node>]) -> Bool {
+  (every region in regions { @is_region(region) }) and every node: Node {
+    @are_tangled(node, node) == any region in regions { region.has(node) }
+  }
+}
+
+pub spec fn DominatorTree.is_region(self, region: [Node]) -> Bool {
+  opaque
+
+  region.size > 0 and every a in region {
+    every b: Node { region.has(b) == @are_tangled(a, b) }
+  }
+}
+
+pub spec fn DominatorTree.is_on_cycle(self, node: Node) -> Bool {
+  opaque
+
+  has_chain((source, target) => @has_edge(source, target), node, node)
 }
 
 pub spec fn Loops.is_reachable(self, node: Node) -> Bool { @innermost_headers.has(node) }

@@ -163,10 +163,42 @@ pub fn loop_body(graph: Table, root: Int, header: Int) -> List<Int>? {
   tree.loops().body(header)
 }
 
-pub fn loop_depth(graph: Table, root: Int, inside: Int) -> Size {
-  claim fails == not reaches(node => graph.successors(node), root, inside)
+pub fn irreducible_regions(graph: Table, root: Int) -> List<List<Int>> {
+  claim every region in result {
+    every a in region {
+      every b: Int { region.has(b) == graph.are_tangled(root, a, b) }
+    }
+  }
 
-  DominatorTree.new(root, node => graph.successors(node)).loops().depth(inside)
+  claim every a: Int {
+    graph.are_tangled(root, a, a) == any region in result { region.has(a) }
+  }
+
+  tree = DominatorTree.new(root, node => graph.successors(node))
+  proof same_steps_make_same_chains<Int>(
+    (a, b) => tree.is_forward_edge(a, b),
+    (a, b) => graph.is_forward_edge(root, a, b),
+  )
+  prove every a: Int, b: Int { tree.are_tangled(a, b) == graph.are_tangled(root, a, b) }
+  tree.loops().irreducible_regions
+}
+
+pub fn is_reported_on_cycle(graph: Table, root: Int, start: Int) -> Bool {
+  claim fails == not reaches(node => graph.successors(node), root, start)
+
+  // Every cycle is reported, and nothing else is.
+  claim if succeeds {
+    result == has_chain((a, b) => graph.is_live_edge(root, a, b), start, start)
+  }
+
+  tree = DominatorTree.new(root, node => graph.successors(node))
+  proof same_steps_make_same_chains<Int>(
+    (a, b) => tree.has_edge(a, b),
+    (a, b) => graph.is_live_edge(root, a, b),
+  )
+  proof tree.cycles_are_loops_or_tangles(start)
+  loops = tree.loops()
+  loops.depth(start) > 0 or loops.irreducible_regions.any(region => region.has(start))
 }
 
 pub fn retained_weights(graph: Table, root: Int) -> Map<Int, Int> {
@@ -270,4 +302,18 @@ spec fn Table.is_loop_edge(self, root: Int, header: Int, source: Int, target: In
 
 spec fn Table.is_in_loop(self, root: Int, header: Int, inside: Int) -> Bool {
   has_chain((a, b) => @is_loop_edge(root, header, a, b), inside, header)
+}
+
+spec fn Table.is_live_edge(self, root: Int, source: Int, target: Int) -> Bool {
+  reaches(node => @successors(node), root, source)
+    and leads_to(node => @successors(node), source, target)
+}
+
+spec fn Table.is_forward_edge(self, root: Int, source: Int, target: Int) -> Bool {
+  @is_live_edge(root, source, target) and not @dominates(root, target, source)
+}
+
+spec fn Table.are_tangled(self, root: Int, first: Int, second: Int) -> Bool {
+  has_chain((a, b) => @is_forward_edge(root, a, b), first, second)
+    and has_chain((a, b) => @is_forward_edge(root, a, b), second, first)
 }

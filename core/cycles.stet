@@ -4,8 +4,8 @@ part proofs/loops, proofs/regions
 
 import ./analysis { Analysis }
 import ./chains {
-  chain_starts_inside, chain_has_first_step, chains_join, has_chain, more_steps_keep_chain,
-  step_is_chain,
+  chain_starts_inside, chain_stays_inside, chain_has_first_step, chains_join, has_chain,
+  more_steps_keep_chain, step_is_chain,
 }
 
 // Returns the sources of the back edges into a node. It's a header if there are any.

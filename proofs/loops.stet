@@ -127,6 +127,79 @@ pub proof fn DominatorTree.header_is_only_way_in(self, header: Node) {
   }
 }
 
+proof fn DominatorTree.tangles_carry_over(self) {
+  claim every a: Node, b: Node {
+    @are_tangled(a, b)
+      == (@numbers.position(a) is some(x)
+        and @numbers.position(b) is some(y)
+        and cycles.are_tangled(@graph, u32(x), u32(y)))
+  } by {
+    chains_carry_over(
+      @numbers,
+      (source, target) => @is_forward_edge(source, target),
+      (source, target) => cycles.is_forward_edge(@graph, source, target),
+      a,
+      b,
+    )
+    chains_carry_over(
+      @numbers,
+      (source, target) => @is_forward_edge(source, target),
+      (source, target) => cycles.is_forward_edge(@graph, source, target),
+      b,
+      a,
+    )
+  }
+}
+
+proof fn DominatorTree.regions_carry_over(self, numbered: [List<u32>], regions: [List<Node>]) {
+  require cycles.are_regions(@graph, numbered), regions.size == numbered.size
+  require every number: u32 {
+    if cycles.are_tangled(@graph, number, number) {
+      any region in numbered { region.has(number) }
+    }
+  }
+
+  require every i, region in regions {
+    every node: Node {
+      region.has(node) == (@numbers.position(node) is some(number) and numbered[i].has(u32(number)))
+    }
+  }
+
+  claim @are_regions(regions)
+
+  @tangles_carry_over()
+  prove every i, region in regions { @is_region(region) } by {
+    prove cycles.is_region(@graph, numbered[i])
+    prove region.has(@numbers.key_at(numbered[i][0]))
+  }
+}
+
+// So no cycle goes unreported, and nothing is reported that isn't on one.
+pub proof fn DominatorTree.cycles_are_loops_or_tangles(self, node: Node) {
+  claim @is_on_cycle(node)
+    == (@are_tangled(node, node) or any header: Node { @is_in_loop(header, node) })
+
+  @loops_carry_over()
+  @tangles_carry_over()
+  chains_carry_over(
+    @numbers,
+    (source, target) => @has_edge(source, target),
+    (source, target) => @graph.has_edge(source, target),
+    node,
+    node,
+  )
+  if @numbers.position(node) is some(number) {
+    cycles.cycles_are_loops_or_tangles(@graph, u32(number))
+    prove every top: u32 {
+      if cycles.is_in_loop(@graph, top, u32(number)) {
+        top < @numbers.size and @is_in_loop(@numbers.key_at(top), node)
+      }
+    } by {
+      cycles.loop_is_dominated(@graph, top, u32(number))
+    }
+  }
+}
+
 proof fn DominatorTree.nesting_carries_over(
   self,
   nesting: Nesting,

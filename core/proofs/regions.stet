@@ -244,3 +244,88 @@ proof fn tangled_has_company(graph: Analysis, node: u32) {
     edge_leads_on(graph, node, other, other)
   }
 }
+
+pub proof fn cycles_are_loops_or_tangles(graph: Analysis, node: u32) {
+  claim has_chain((a, b) => graph.has_edge(a, b), node, node)
+    == (are_tangled(graph, node, node) or any header: u32 { is_in_loop(graph, header, node) })
+
+  more_steps_keep_chain(
+    (a, b) => is_forward_edge(graph, a, b),
+    (a, b) => graph.has_edge(a, b),
+    node,
+    node,
+  )
+  prove every header: u32 {
+    if is_in_loop(graph, header, node) { has_chain((a, b) => graph.has_edge(a, b), node, node) }
+  } by {
+    loop_is_dominated(graph, header, node)
+    if header != node {
+      dominator_leads_down(graph, header, header, node)
+      chains_join((a, b) => is_loop_edge(graph, header, a, b), node, header, node)
+    }
+
+    more_steps_keep_chain(
+      (a, b) => is_loop_edge(graph, header, a, b),
+      (a, b) => graph.has_edge(a, b),
+      node,
+      node,
+    )
+  }
+
+  if every header: u32 { not is_in_loop(graph, header, node) } {
+    prove every source: u32, target: u32 {
+      if (source == node or needs_no_back_edge(graph, node, source))
+          and graph.has_edge(source, target) {
+        needs_no_back_edge(graph, node, target)
+      }
+    } by {
+      back_edge_is_needless(graph, node, source, target)
+    }
+
+    chain_stays_inside(
+      (a, b) => graph.has_edge(a, b),
+      each => needs_no_back_edge(graph, node, each),
+      node,
+      node,
+    )
+  }
+}
+
+// `start` gets to `end` without a back edge, and to each dominator of `end` too, unless it has a
+// way to `end` that never leaves what that one dominates.
+spec fn needs_no_back_edge(graph: Analysis, start: u32, end: u32) -> Bool {
+  leads_forward(graph, start, end) and every top: u32 {
+    if graph.dominates(top, end) {
+      leads_forward(graph, start, top)
+        or has_chain((a, b) => is_loop_edge(graph, top, a, b), start, end)
+    }
+  }
+}
+
+// From a node that's in no loop, a back edge only leads to where the way has already been.
+proof fn back_edge_is_needless(graph: Analysis, start: u32, source: u32, target: u32) {
+  require every header: u32 { not is_in_loop(graph, header, start) }
+  require source == start or needs_no_back_edge(graph, start, source),
+    graph.has_edge(source, target)
+  claim needs_no_back_edge(graph, start, target)
+
+  prove every top: u32 {
+    if graph.dominates(top, source) {
+      leads_forward(graph, start, top)
+        or has_chain((a, b) => is_loop_edge(graph, top, a, b), start, target)
+    }
+  } by {
+    step_is_chain((a, b) => is_loop_edge(graph, top, a, b), source, target)
+    chains_join((a, b) => is_loop_edge(graph, top, a, b), start, source, target)
+  }
+
+  prove not is_in_loop(graph, target, start)
+
+  if not graph.dominates(target, source) { leads_on_by_edge(graph, start, source, target) }
+  prove leads_forward(graph, start, target)
+  prove every top: u32 {
+    if graph.strictly_dominates(top, target) { graph.dominates(top, source) }
+  } by {
+    graph.dominates_source(top, source, target)
+  }
+}
