@@ -6,6 +6,8 @@
 
 pub module
 
+must terminate
+
 part loops, post_dominators, proofs/frontiers, proofs/loops, proofs/weights
 
 import ./core/adjacency { Adjacency }
@@ -24,7 +26,7 @@ pub type DominatorTree<Node: Ordered + Key + Copy + Owned> {
   numbers: Map<Node, ()>,
   graph: Analysis,
 }
-  claim @numbers.size == @graph.tree.parents.size
+  claim @numbers.size == @graph.tree.parents.size and @numbers.size <= u32.max_value()
 
 // A question was about a node that no path from the root leads to.
 pub data Unreachable<Node: Owned> { node: Node }
@@ -202,12 +204,30 @@ pub fn DominatorTree.retained_weights<Node: Ordered + Key + Copy + Owned, E>(
     @is_reachable(node) and not Int.min_value() <= @weight_under(node, weight) <= Int.max_value()
   }
 
-  totals = @graph.tree.subtree_totals(@numbers.keys().map(weight))
+  @totals_by_node(@numbers.keys().map(weight))
+}
+
+// Returns each node's total of `weights`, which has an entry for each number.
+fn DominatorTree.totals_by_node(self, weights: [Int]) -> Map<Node, Int> fails WeightOverflow<Node> {
+  require weights.size == @numbers.size
+  claim if succeeds {
+    every node: Node { result.has(node) == @is_reachable(node) }
+  }
+
+  claim if succeeds {
+    every node, total in result { total == @total_under(node, weights) }
+  }
+
+  claim if fails WeightOverflow { node } {
+    @is_reachable(node) and not Int.min_value() <= @total_under(node, weights) <= Int.max_value()
+  }
+
+  totals = @graph.tree.subtree_totals(weights)
   var retained = Map<Node, Int>()
   numbers = @sorted_numbers()
   for done, number in numbers {
     invariant every node, total in retained {
-      @is_reachable(node) and total == @weight_under(node, weight)
+      @is_reachable(node) and total == @total_under(node, weights)
     }
 
     invariant every i in 0..done { retained.has(@numbers.key_at(numbers[i])) }
@@ -223,9 +243,14 @@ fn DominatorTree.number_of(self, node: Node) -> Size fails Unreachable<Node> {
   @numbers.position(node) else fail Unreachable { node }
 }
 
-fn DominatorTree.node_at(self, number: Size) -> Node { @numbers.key_at(number) }
+fn DominatorTree.node_at(self, number: Size) -> Node {
+  require number < @numbers.size
+
+  @numbers.key_at(number)
+}
 
 fn DominatorTree.sorted_nodes(self, numbers: [u32]) -> List<Node> {
+  proved require every number in numbers { number < @numbers.size }
   claim every node: Node {
     result.has(node) == (@numbers.position(node) is some(number) and numbers.has(u32(number)))
   }
@@ -240,7 +265,7 @@ fn DominatorTree.sorted_numbers(self) -> List<u32> {
   claim every number in result { number < @numbers.size }
   claim every number in 0..@numbers.size { result.has(u32(number)) }
 
-  var numbers = List.filled_by(@numbers.size, number => u32(number))
+  var numbers = @graph.numbers()
   numbers.sort_with((a, b) => @numbers.key_at(a) < @numbers.key_at(b))
   numbers
 }
@@ -272,6 +297,10 @@ pub spec fn DominatorTree.is_merge_point(self, nodes: [Node], end: Node) -> Bool
 
 // The total weight of `top` and of the nodes below it in the tree.
 pub spec fn DominatorTree.weight_under(self, top: Node, weight: fn(Node) -> Int) -> Int {
+  @total_under(top, @numbers.keys().map(weight))
+}
+
+spec fn DominatorTree.total_under(self, top: Node, weights: [Int]) -> Int {
   number = @numbers.position(top) else return 0
-  subtree_weight(@graph.tree.parents, @numbers.keys().map(weight), number)
+  subtree_weight(@graph.tree.parents, weights, number)
 }

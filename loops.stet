@@ -161,7 +161,6 @@ pub fn Loops.depth(self, node: Node) -> Size fails Unreachable<Node> {
 
 // Returns all the nodes of a loop, with those of its inner loops, or none if `header` isn't one.
 pub fn Loops.body(self, header: Node) -> List<Node>? {
-  claim terminates
   claim (result is none) == not @by_header.has(header)
   claim if result is some(nodes) {
     every node: Node { nodes.has(node) == @is_in_loop(header, node) }

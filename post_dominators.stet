@@ -61,21 +61,34 @@ pub fn PostDominatorTree.new<Node: Ordered + Key + Copy + Owned, E>(
   found = search.explore(root, successors)
   predecessors = analysis.predecessors_of(found)
   proof numbering.packing_mirrors(successors, found, predecessors)
-  spec packed = predecessors
 
-  reached_exits = exits.filter_map(exit => u32(try found.numbers.position(exit)))
-
-  // It's a stored function, so that the proof can name the very one that the tree is built from.
-  backwards = earlier_nodes(predecessors, reached_exits, _)
+  reached_exits = numbers_of(exits, found)
   proof reversal.answers_reverse(
-    successors, found.numbers, packed, found.parents, exits, backwards, virtual_exit,
+    successors,
+    found.numbers,
+    predecessors,
+    found.parents,
+    exits,
+    number => earlier_nodes(predecessors, reached_exits, number),
+    virtual_exit,
   )
-  PostDominatorTree { numbers: found.numbers, reversed: DominatorTree.new(virtual_exit, backwards) }
+  reversed =
+    DominatorTree.new(virtual_exit, number => earlier_nodes(predecessors, reached_exits, number))
+  PostDominatorTree { numbers: found.numbers, reversed }
 }
 
-// Returns a node's successors in the reversed graph.
+// Returns the numbers of those of the nodes that the search found.
+fn numbers_of<Node: Key + Copy + Owned>(nodes: [Node], found: search.Search<Node>) -> List<u32> {
+  claim every number: u32 {
+    result.has(number) == (number < found.numbers.size and nodes.has(found.numbers.key_at(number)))
+  }
+
+  nodes.filter_map(node => u32(try found.numbers.position(node)))
+}
+
+// Returns a node's successors in the reversed graph, where only the virtual exit isn't numbered.
 fn earlier_nodes(predecessors: Adjacency, exits: [u32], number: u32) -> List<u32> {
-  if number == virtual_exit { exits } else { predecessors.of(number) }
+  if number < predecessors.node_count() { predecessors.of(number) } else { exits }
 }
 
 // Returns the nodes in the tree, which are the reachable ones that reach an exit.
@@ -225,11 +238,15 @@ fn PostDominatorTree.number_of(self, node: Node) -> Size
 }
 
 fn PostDominatorTree.node_at(self, number: Size) -> Node? {
+  require number < @reversed.numbers.size
+
   position = @reversed.node_at(number)
+  proof @only_virtual_exit_is_unnumbered(position)
   if position == virtual_exit { none } else { @numbers.key_at(position) }
 }
 
 fn PostDominatorTree.sorted_nodes(self, numbers: [u32]) -> List<Node> {
+  proved require every number in numbers { number < @reversed.numbers.size }
   claim every node: Node {
     result.has(node) == (@number_in_tree(node) is some(number) and numbers.has(u32(number)))
   }

@@ -46,6 +46,13 @@ pub fn predecessors_of<Node: Key + Owned>(found: Search<Node>) -> Adjacency {
 
 pub fn Analysis.size(self) -> Size { @tree.parents.size }
 
+// Returns 0, 1 and so on, with an entry for each node.
+pub fn Analysis.numbers(self) -> List<u32> {
+  claim result.size == @size() and every i, number in result { number == i }
+
+  List.filled_by(@size(), number => u32(number))
+}
+
 pub spec fn Analysis.has_edge(self, source: Int, target: Int) -> Bool {
   @predecessors.has(target, source)
 }

@@ -90,7 +90,7 @@ fn enclosing_headers(graph: Analysis) -> List<u32?> {
 
   // Inner loops have higher numbers, so they come first. Each is then merged into its header, which
   // is the only way into it, so that the loops around it don't have to walk through it again.
-  var merged_into = List.filled_by(count, node => u32(node))
+  var merged_into = graph.numbers()
   for header in reverse 0..count {
     invariant is_nested(graph, enclosing, header) and are_shortcuts(enclosing, merged_into)
     invariant is_closed(graph, enclosing, header, [])

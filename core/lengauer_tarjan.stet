@@ -23,7 +23,8 @@ data Link { ancestor: u32, best: Candidate }
 
 // Returns each node's immediate dominator. The root's entry is 0.
 internal fn immediate_dominators(parents: [u32], predecessors: Adjacency) -> List<u32> {
-  proved require is_search_tree(parents, predecessors)
+  proved require is_search_tree(parents, predecessors), parents.size <= u32.max_value()
+  proved require predecessors.node_count() == parents.size
   claim result.size == parents.size and result[0] == 0
   claim every node in 1..parents.size {
     is_immediate_dominator(predecessors, parents.size, result[node], node)
@@ -62,6 +63,8 @@ internal fn immediate_dominators(parents: [u32], predecessors: Adjacency) -> Lis
           is_relative(parents, semidominators, relatives[other], other)
         }
       }
+
+      decreases if waiting == 0 { 0 } else { count - waiting }
 
       relatives[waiting] =
         best_below(edit links, node, waiting, proof_only(parents), proof_only(semidominators)).node
@@ -107,6 +110,7 @@ fn find_semidominator(
   semis: ProofOnly<List<u32>>,
 ) -> u32 {
   proved require 0 < node < parents.size, is_search_tree(parents, predecessors)
+  proved require predecessors.node_count() == parents.size
   proved require is_solved(parents, predecessors, semis, node),
     are_links(parents, semis, node, links)
   claim are_links(parents, semis, node, links)

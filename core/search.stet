@@ -62,8 +62,11 @@ pub fn explore<Node: Key + Copy + Owned, E>(
       }
     }
 
-    // A Map has fewer than 2^32 entries, so the number fits.
-    number = u32(numbers.position_or_insert(edge.target, ()))
+    // Even the search of an endless graph ends, since the map fills up.
+    decreases (u32.max_value() - numbers.size, pending.size)
+
+    number = u32.of(numbers.position_or_insert(edge.target, ()))
+      else panic("a Map has fewer than 2^32 entries")
     sources.push(edge.source)
     targets.push(number)
     if number < parents.size { continue }

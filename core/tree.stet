@@ -169,6 +169,7 @@ pub fn Tree.subtree_totals(self, weights: [Int]) -> List<i128> {
       gathering_adds_child(@parents, weights, node, top, weights.size)
     }
 
+    proof gathered_fits(@parents, weights, node, @parents[node], weights.size)
     totals[@parents[node]] += totals[node]
   }
 

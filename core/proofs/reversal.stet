@@ -17,11 +17,10 @@ pub spec fn is_reversal<Node: Key + Copy + Owned, E>(
   top >= numbers.size and every later: u32, earlier: u32 {
     leads_to(backwards, later, earlier)
       == (earlier < numbers.size
-        and if later == top {
-          exits.has(numbers.key_at(earlier))
+        and if later < numbers.size {
+          leads_to(successors, numbers.key_at(earlier), numbers.key_at(later))
         } else {
-          later < numbers.size
-            and leads_to(successors, numbers.key_at(earlier), numbers.key_at(later))
+          exits.has(numbers.key_at(earlier))
         })
   }
 }
@@ -103,6 +102,15 @@ proof fn reversed_route_leaves<Node: Key + Copy + Owned, E>(
 
   prove is_route(successors, route.nodes, numbers.key_at(start), last)
   prove reaches(successors, numbers.key_at(start), last)
+  prove every node: Node {
+    if must_pass(successors, numbers.key_at(start), last, node) {
+      numbers.position(node) is some(number) and back.has(u32(number))
+    }
+  } by {
+    if route.nodes.find(node) is some(at) {
+      prove numbers.position(node) == Int(back[size - 1 - at])
+    }
+  }
 }
 
 proof fn reaching_reverses<Node: Key + Copy + Owned, E>(
@@ -159,16 +167,20 @@ proof fn passing_reverses<Node: Key + Copy + Owned, E>(
   claim (numbers.position(node) is some(number) and must_pass(backwards, top, start, u32(number)))
     == every exit in exits { must_pass(successors, numbers.key_at(start), exit, node) }
 
-  if every exit in exits { must_pass(successors, numbers.key_at(start), exit, node) } {
-    prove every back: Route<u32> {
-      if is_route(backwards, back.nodes, top, start) {
-        numbers.position(node) is some(number) and back.nodes.has(u32(number))
-      }
-    } by {
-      reversed_route_leaves(successors, numbers, exits, backwards, top, back.nodes, start)
+  is_on_every_way_out = every exit in exits {
+    must_pass(successors, numbers.key_at(start), exit, node)
+  }
+
+  prove every back: Route<u32> {
+    if is_route(backwards, back.nodes, top, start) {
+      not is_on_every_way_out
+        or (numbers.position(node) is some(number) and back.nodes.has(u32(number)))
     }
-  } else if numbers.position(node) is some(number)
-      and must_pass(backwards, top, start, u32(number)) {
+  } by {
+    reversed_route_leaves(successors, numbers, exits, backwards, top, back.nodes, start)
+  }
+
+  if numbers.position(node) is some(number) and must_pass(backwards, top, start, u32(number)) {
     prove every exit in exits { must_pass(successors, numbers.key_at(start), exit, node) } by {
       prove every route: Route<Node> {
         if is_route(successors, route.nodes, numbers.key_at(start), exit) { route.nodes.has(node) }

@@ -131,6 +131,17 @@ spec fn gathered(parents: [u32], weights: [Int], first_done: Int, top: Int, coun
     + if has_risen(parents, first_done, top, count - 1) { weights[count - 1] } else { 0 }
 }
 
+proof fn gathered_fits(parents: [u32], weights: [Int], first_done: Int, top: Int, count: Int) {
+  require 0 <= count <= weights.size
+  require every weight in weights { Int.min_value() <= weight <= Int.max_value() }
+  decreases count
+  claim count * Int.min_value()
+    <= gathered(parents, weights, first_done, top, count)
+    <= count * Int.max_value()
+
+  if count > 0 { gathered_fits(parents, weights, first_done, top, count - 1) }
+}
+
 proof fn rises_through_child(parents: [u32], child: Int, top: Int, node: Int) {
   require is_tree(parents), 0 < child < parents.size
   decreases max(node, 0)
