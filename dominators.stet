@@ -6,6 +6,10 @@
 
 pub module
 
+// A guard in a generic function mustn't need a claim, or an importer whose successor function has
+// side effects couldn't release. So such lookups go through helpers that panic explicitly, and
+// whose `proved require` shows that they never do. slow/importer.sh checks that.
+must only panic explicitly
 must terminate
 
 part loops, post_dominators, proofs/frontiers, proofs/loops, proofs/weights
@@ -25,8 +29,7 @@ pub type DominatorTree<Node: Ordered + Key + Copy + Owned> {
   // A node's number is its position in this map, and the root's is 0.
   numbers: Map<Node, ()>,
   graph: Analysis,
-}
-  claim @numbers.size == @graph.tree.parents.size and @numbers.size <= u32.max_value()
+} where numbers.size == graph.tree.parents.size
 
 // A question was about a node that no path from the root leads to.
 pub data Unreachable<Node: Owned> { node: Node }
@@ -169,7 +172,7 @@ pub fn DominatorTree.frontiers(self) -> Map<Node, List<Node>> {
 
   proof @frontiers_carry_over()
   all = frontiers.all(@graph)
-  Map.of(@sorted_numbers(), number => (@node_at(number), @sorted_nodes(all[number])))
+  Map.of(@sorted_numbers(), number => (@node_at(number), @sorted_nodes(entry_at(all, number))))
 }
 
 // Returns the frontiers of `nodes`, the frontiers of what's in those, and so on. If a variable is
@@ -233,20 +236,36 @@ fn DominatorTree.totals_by_node(self, weights: [Int]) -> Map<Node, Int> fails We
     invariant every i in 0..done { retained.has(@numbers.key_at(numbers[i])) }
 
     node = @node_at(number)
-    retained[node] = Int.of(totals[number]) else fail WeightOverflow { node }
+    retained[node] = Int.of(entry_at(totals, number)) else fail WeightOverflow { node }
   }
 
   retained
 }
 
 fn DominatorTree.number_of(self, node: Node) -> Size fails Unreachable<Node> {
+  claim if succeeds { result < @numbers.size }
+
   @numbers.position(node) else fail Unreachable { node }
 }
 
 fn DominatorTree.node_at(self, number: Size) -> Node {
-  require number < @numbers.size
+  proved require number < @numbers.size
 
-  @numbers.key_at(number)
+  numbered_node(@numbers, number)
+}
+
+fn numbered_node<Node: Key + Owned>(numbers: Map<Node, ()>, number: Size) -> read Node {
+  proved require number < numbers.size
+
+  if number >= numbers.size { panic("a number comes from the tree") }
+  numbers.key_at(number)
+}
+
+// Returns a node's entry in a list that has one for each number.
+fn entry_at<T>(entries: [T], number: Size) -> read T {
+  proved require number < entries.size
+
+  entries.get(number) else panic("the list has an entry for each node")
 }
 
 fn DominatorTree.sorted_nodes(self, numbers: [u32]) -> List<Node> {
@@ -266,7 +285,7 @@ fn DominatorTree.sorted_numbers(self) -> List<u32> {
   claim every number in 0..@numbers.size { result.has(u32(number)) }
 
   var numbers = @graph.numbers()
-  numbers.sort_with((a, b) => @numbers.key_at(a) < @numbers.key_at(b))
+  numbers.sort_with((a, b) => numbered_node(@numbers, a) < numbered_node(@numbers, b))
   numbers
 }
 

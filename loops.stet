@@ -32,6 +32,7 @@ pub type Loops<Node: Ordered + Key + Copy + Owned> {
 
 // Finds the natural loops, how they nest, and the cycles that form none, in near-linear time.
 pub fn DominatorTree.loops(self) -> Loops<Node> {
+  claim never panics
   claim every node: Node { result.is_reachable(node) == @is_reachable(node) }
   claim every header: Node { result.by_header.has(header) == @is_in_loop(header, header) }
   claim every header: Node, node: Node {
@@ -64,11 +65,12 @@ pub fn DominatorTree.loops(self) -> Loops<Node> {
     }
 
     node = @node_at(number)
-    outer = nesting.enclosing[number].map(header => @node_at(header))
-    if nesting.is_header[number] and outer is some(parent) { by_header[parent].children.push(node) }
+    is_header = entry_at(nesting.is_header, number)
+    outer = entry_at(nesting.enclosing, number).map(header => @node_at(header))
+    if is_header and outer is some(parent) { loop_of(edit by_header, parent).children.push(node) }
 
-    innermost = if nesting.is_header[number] { some(node) } else { outer }
-    if innermost is some(header) { by_header[header].own_nodes.push(node) }
+    innermost = if is_header { some(node) } else { outer }
+    if innermost is some(header) { loop_of(edit by_header, header).own_nodes.push(node) }
     innermost_headers[node] = innermost
   }
 
@@ -97,14 +99,14 @@ fn DominatorTree.empty_loops(self, nesting: Nesting, numbers: [u32]) -> Map<Node
       if nesting.is_header[numbers[i]] { by_header.has(@numbers.key_at(numbers[i])) }
     }
 
-    if not nesting.is_header[number] { continue }
+    if not entry_at(nesting.is_header, number) { continue }
     header = @node_at(number)
     by_header[header] = Loop {
       header,
-      latches: @latches(number),
-      parent: nesting.enclosing[number].map(outer => @node_at(outer)),
+      latches: @latches(header),
+      parent: entry_at(nesting.enclosing, number).map(outer => @node_at(outer)),
       children: [],
-      depth: nesting.depths[number],
+      depth: entry_at(nesting.depths, number),
       own_nodes: [],
     }
   }
@@ -112,11 +114,11 @@ fn DominatorTree.empty_loops(self, nesting: Nesting, numbers: [u32]) -> Map<Node
   by_header
 }
 
-fn DominatorTree.latches(self, number: u32) -> List<Node> {
-  require number < @numbers.size
-  claim @are_latches(@numbers.key_at(number), result)
+fn DominatorTree.latches(self, header: Node) -> List<Node> {
+  claim @are_latches(header, result)
 
-  var latches = @sorted_nodes(cycles.latches(@graph, number))
+  number = @numbers.position(header) else return []
+  var latches = @sorted_nodes(cycles.latches(@graph, u32(number)))
   latches.dedup()
   latches
 }
@@ -133,6 +135,7 @@ fn DominatorTree.irreducible_regions(self) -> List<List<Node>> {
 // Returns the smallest natural loop that has the node, or none if it's in no natural loop.
 pub fn Loops.innermost(self, node: Node) -> read Loop<Node>? fails Unreachable<Node> {
   from self
+  claim never panics
   claim fails == not @is_reachable(node)
   claim if succeeds and result is some(found) { @by_header.get(found.header) == found }
 
@@ -145,7 +148,7 @@ pub fn Loops.innermost(self, node: Node) -> read Loop<Node>? fails Unreachable<N
   }
 
   header = @innermost_headers.get(node) else fail Unreachable { node }
-  @by_header[try header]
+  loop_of(@by_header, try header)
 }
 
 // Returns how many natural loops the node is in.
@@ -161,6 +164,7 @@ pub fn Loops.depth(self, node: Node) -> Size fails Unreachable<Node> {
 
 // Returns all the nodes of a loop, with those of its inner loops, or none if `header` isn't one.
 pub fn Loops.body(self, header: Node) -> List<Node>? {
+  claim never panics
   claim (result is none) == not @by_header.has(header)
   claim if result is some(nodes) {
     every node: Node { nodes.has(node) == @is_in_loop(header, node) }
@@ -179,13 +183,17 @@ pub fn Loops.body(self, header: Node) -> List<Node>? {
 
     proof @loop_splits(next)
     proof @children_have_fewer_loops(next)
-    inner = @by_header[next]
+    inner = loop_of(@by_header, next)
     nodes.extend(inner.own_nodes)
     pending.extend(inner.children)
   }
 
   nodes.sort()
   nodes
+}
+
+fn loop_of<Node: Key + Owned>(by_header: Map<Node, Loop<Node>>, header: Node) -> edit Loop<Node> {
+  by_header.get(header) else panic("every header has a loop")
 }
 
 // Whether `header` dominates `source`, which has an edge to `target`.

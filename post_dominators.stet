@@ -13,7 +13,7 @@ pub type PostDominatorTree<Node: Ordered + Key + Copy + Owned> {
   numbers: Map<Node, ()>,
   // The tree of the reversed graph, whose nodes are those numbers and the virtual exit.
   reversed: DominatorTree<u32>,
-}
+} where numbers.size <= u32.max_value()
   claim @reversed.root() == virtual_exit
   claim every later: u32, earlier: u32 {
     if @reversed.has_edge(later, earlier) { earlier < @numbers.size }
@@ -233,16 +233,18 @@ pub fn PostDominatorTree.iterated_frontier(self, nodes: [Node]) -> List<Node>
 
 fn PostDominatorTree.number_of(self, node: Node) -> Size
     fails Unreachable<Node> | ReachesNoExit<Node> {
+  claim if succeeds { result < @reversed.numbers.size }
+
   position = @numbers.position(node) else fail Unreachable { node }
   @reversed.numbers.position(u32(position)) else fail ReachesNoExit { node }
 }
 
 fn PostDominatorTree.node_at(self, number: Size) -> Node? {
-  require number < @reversed.numbers.size
+  proved require number < @reversed.numbers.size
 
   position = @reversed.node_at(number)
   proof @only_virtual_exit_is_unnumbered(position)
-  if position == virtual_exit { none } else { @numbers.key_at(position) }
+  if position == virtual_exit { none } else { numbered_node(@numbers, position) }
 }
 
 fn PostDominatorTree.sorted_nodes(self, numbers: [u32]) -> List<Node> {

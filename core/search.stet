@@ -13,9 +13,8 @@ pub type Search<Node: Key + Owned> {
   // Edge i goes from sources[i] to targets[i].
   pub readonly sources: List<u32>,
   pub readonly targets: List<u32>,
-}
-  claim @parents.size <= u32.max_value()
-  claim @numbers.size == @parents.size and is_depth_first(@parents, @sources, @targets)
+} where numbers.size == parents.size <= u32.max_value(), sources.size == targets.size
+  claim is_depth_first(@parents, @sources, @targets)
 
 // An edge that hasn't been followed yet.
 type Pending<Node: Owned> { source: u32, target: Node }
@@ -36,7 +35,8 @@ pub fn explore<Node: Key + Copy + Owned, E>(
   // the search depth first, which the Lengauer-Tarjan algorithm relies on.
   var pending = edges_from(0, successors(root))
   while pending.pop() is some(edge) {
-    invariant numbers.size == parents.size and is_depth_first(parents, sources, targets)
+    invariant numbers.size == parents.size <= u32.max_value() and sources.size == targets.size
+    invariant is_depth_first(parents, sources, targets)
 
     // The edges that are waiting start on the way from the root to the newest node, in that order.
     invariant every waiting in pending { is_ancestor(parents, waiting.source, parents.size - 1) }
@@ -65,11 +65,12 @@ pub fn explore<Node: Key + Copy + Owned, E>(
     // Even the search of an endless graph ends, since the map fills up.
     decreases (u32.max_value() - numbers.size, pending.size)
 
-    number = u32.of(numbers.position_or_insert(edge.target, ()))
-      else panic("a Map has fewer than 2^32 entries")
+    position = numbers.position_or_insert(edge.target, ())
+    if numbers.size > u32.max_value() { panic("a Map has fewer than 2^32 entries") }
+    number = u32(position)
     sources.push(edge.source)
     targets.push(number)
-    if number < parents.size { continue }
+    if numbers.size == parents.size { continue }  // The target had been found already.
 
     parents.push(edge.source)
     pending.append(edges_from(number, successors(edge.target)))

@@ -9,8 +9,8 @@ pub type Tree {
   order: List<u32>,
   positions: List<u32>,
   sizes: List<u32>,
-}
-  claim is_laid_out(@parents, @positions, @sizes) and @parents.size <= u32.max_value()
+} where 1 <= parents.size <= u32.max_value()
+  claim is_laid_out(@parents, @positions, @sizes)
   claim is_inverse(@order, @positions) and @positions[0] == 0 and @sizes[0] == @parents.size
 
 internal fn Tree.new(take parents: List<u32>) -> Tree {

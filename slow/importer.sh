@@ -1,0 +1,72 @@
+#!/bin/sh
+# Adds the package to a new program, as a user would, and releases that. Run it after any change to
+# a generic function. It's slow because `stet add` proves the package's guards.
+#
+# The claims don't cover functions that have side effects, so this program's do have them. Its
+# release fails if a guard in the package's generic code can only be proved from a claim.
+set -eu
+
+package=$(cd "$(dirname "$0")/.." && pwd)
+work=$(mktemp -d)
+trap 'rm -rf "$work"' EXIT
+
+stet new "$work/user" tool empty > /dev/null
+cd "$work/user"
+stet add "$package" local/dominators > "$work/added" 2>&1 || { cat "$work/added"; exit 1; }
+cat "$work/added"
+if grep -q 'unproved guard' "$work/added"; then
+  echo "FAILED: importers are warned of guards that aren't proved."
+  exit 1
+fi
+
+cat > src/main.stet <<'STET'
+import local/dominators { DominatorTree, PostDominatorTree }
+
+data Block { id: Int }
+Block is Ordered
+
+data Dangling { id: Int }
+
+// A loop of blocks 0 to 2, and then the exit, 3.
+fn next_blocks(block: Block) -> List<Block> {
+  Log.line("reading block {block.id}")
+  if block.id > 3 { fail Dangling { id: block.id } }
+  ids: List<Int> = if block.id == 2 { [0, 3] } else if block.id == 3 { [] } else { [block.id + 1] }
+  ids.map(id => Block { id })
+}
+
+fn main() {
+  first = Block { id: 0 }
+  last = Block { id: 3 }
+
+  tree = DominatorTree.new(first, next_blocks)
+  Console.print("{tree.root()} {tree.nodes()} {tree.strictly_dominates(first, last)}")
+  Console.print("{tree.immediate_dominator(last) is none} {tree.dominators(last)}")
+  Console.print("{tree.children(first)} {tree.dominated_by(first)}")
+  Console.print("{tree.nearest_common_dominator(first, last)} {tree.is_reachable(last)}")
+  Console.print("{tree.frontier(first)} {tree.frontiers()} {tree.iterated_frontier([first])}")
+
+  var weighed = 0
+  weights = tree.retained_weights(block => {
+    weighed += 1
+    block.id
+  })
+
+  Console.print("{weights} {weighed}")
+
+  loops = tree.loops()
+  Console.print("{loops.depth(first)} {loops.body(first) else []} {loops.irreducible_regions}")
+
+  post = PostDominatorTree.new(first, [last], next_blocks)
+  Console.print("{post.nodes()} {post.nodes_reaching_no_exit()} {post.top_nodes()}")
+  Console.print("{post.strictly_post_dominates(last, first)} {post.post_dominators(first)}")
+  Console.print("{post.immediate_post_dominator(first) is none} {post.children(last)}")
+  Console.print("{post.nearest_common_post_dominator(first, last) is none}")
+  Console.print("{post.post_dominated_by(last)} {post.frontier(first)} {post.frontiers()}")
+  Console.print("{post.iterated_frontier([first])}")
+}
+STET
+
+stet release
+out/main > /dev/null
+echo "The importer was released, and ran."
