@@ -35,8 +35,8 @@ internal fn immediate_dominators(parents: [u32], predecessors: Adjacency) -> Lis
   var links =
     List.filled(count, Link { ancestor: 0, best: Candidate { node: 0, semidominator: 0 } })
 
-  // Each node has a bucket of the nodes that it semidominates. That's a linked list which ends with
-  // 0, since the root is in no bucket.
+  // Each node has a bucket of the nodes that it semidominates. That's a linked list in ascending
+  // order, which ends with 0, since the root is in no bucket.
   var first_in_bucket = List.filled(count, u32(0)), next_in_bucket = List.filled(count, u32(0))
 
   // For each node, the best candidate on the way up from it to its semidominator.
@@ -54,9 +54,10 @@ internal fn immediate_dominators(parents: [u32], predecessors: Adjacency) -> Lis
       is_next(semidominators, semidominators[other], other, next_in_bucket[other])
     }
 
-    var waiting = first_in_bucket[node]
-    while waiting != 0 {
-      invariant waiting == 0 or (node < waiting < count and semidominators[waiting] == node)
+    var previous = node, waiting = first_in_bucket[node]
+    while waiting > previous {
+      invariant previous >= node
+      invariant waiting == 0 or (previous < waiting < count and semidominators[waiting] == node)
       invariant every other in node + 1..count {
         if semidominators[other] > node
             or (semidominators[other] == node and (waiting == 0 or other < waiting)) {
@@ -64,10 +65,11 @@ internal fn immediate_dominators(parents: [u32], predecessors: Adjacency) -> Lis
         }
       }
 
-      decreases if waiting == 0 { 0 } else { count - waiting }
+      decreases u32.max_value() - previous
 
       relatives[waiting] =
         best_below(edit links, node, waiting, proof_only(parents), proof_only(semidominators)).node
+      previous = waiting
       waiting = next_in_bucket[waiting]
     }
 
@@ -168,10 +170,17 @@ fn best_below(
       parents, semis, link.ancestor, at, start, link.best.semidominator, best.semidominator,
     )
     best = better(best, link.best)
-    at = link.ancestor
+    at = link.followed_from(at)
   }
 
   best
+}
+
+// Its `require` is why a walk along the links ends.
+fn Link.followed_from(self, node: u32) -> u32 {
+  require @ancestor < node
+
+  @ancestor
 }
 
 fn better(a: Candidate, b: Candidate) -> Candidate {

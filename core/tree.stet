@@ -2,13 +2,15 @@
 // constant time to say whether one node is above another.
 part proofs/tree
 
+type SubtreeSize = u32 where it >= 1
+
 pub type Tree {
-  // The root's entry is 0.
+  // The root's entry is 0, and any other node's is less than its own number.
   pub readonly parents: List<u32>,
   // The subtree of node n is order[positions[n]..positions[n] + sizes[n]], and begins with n.
   order: List<u32>,
   positions: List<u32>,
-  sizes: List<u32>,
+  sizes: List<SubtreeSize>,
 } where 1 <= parents.size <= u32.max_value()
   claim is_laid_out(@parents, @positions, @sizes)
   claim is_inverse(@order, @positions) and @positions[0] == 0 and @sizes[0] == @parents.size
@@ -21,7 +23,7 @@ internal fn Tree.new(take parents: List<u32>) -> Tree {
 
   // A node's size is complete once those with higher numbers have been added to their parents. Its
   // run goes after what its parent has so far, so at first a position is relative to the parent's.
-  var sizes = List.filled(count, u32(1)), positions = List.filled(count, u32(0))
+  var sizes = List.filled(count, SubtreeSize(1)), positions = List.filled(count, u32(0))
   for node in reverse 1..count {
     invariant sizes.size == count and sizes[..node].sum() == count and positions[0] == 0
     invariant every done in node..count {
@@ -123,7 +125,7 @@ pub fn Tree.path_to_root(self, node: Size) -> List<u32> {
   claim every each in result { each < @parents.size }
 
   var at = u32(node), path: List<u32> = [at]
-  while at != 0 {
+  while @parents[at] < at {
     decreases at
 
     at = @parents[at]
@@ -139,7 +141,7 @@ pub fn Tree.nearest_common_ancestor(self, a: Size, b: Size) -> Size {
 
   proof all_are_under_root(@parents, b)
   var top = a
-  while not @contains(top, b) {
+  while @parents[top] < top and not @contains(top, b) {
     decreases top
 
     top = @parents[top]
