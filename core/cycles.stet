@@ -127,11 +127,14 @@ fn merge_loop(
     loop_grows(graph, header, source, header)
   }
 
+  // No node is merged twice.
+  var merges_left: Size = graph.size()
   while pending.pop() is some(source) {
     invariant is_nested(graph, enclosing, header) and are_shortcuts(enclosing, merged_into)
     invariant is_closed(graph, enclosing, header, pending)
     invariant every waiting in pending { is_in_loop(graph, header, waiting) }
-    decreases (enclosing.count(outer => outer is none), pending.size)
+    invariant merges_left >= enclosing.count(outer => outer is none)
+    decreases (merges_left, pending.size)
 
     proof loop_is_dominated(graph, header, source)
     node = representative(edit merged_into, source, proof_only(enclosing))
@@ -141,6 +144,7 @@ fn merge_loop(
     proof merging_keeps_enclosed(enclosing, node, header)
     spec before = enclosing
     spec rest = pending
+    merges_left -= 1
     merged_into[node] = header
     enclosing[node] = header
     pending.extend(graph.predecessors.of(node))
@@ -161,16 +165,17 @@ fn representative(edit merged_into: [u32], node: u32, enclosing: ProofOnly<List<
   claim result < enclosing.size and enclosing[result] is none and encloses(enclosing, result, node)
 
   var at = node
-  while merged_into[at] != at {
+  while merged_into[merged_into[at]] < at {
     invariant are_shortcuts(enclosing, merged_into)
       and at < merged_into.size
       and encloses(enclosing, at, node)
     decreases at
 
-    proof enclosing_is_transitive(enclosing, merged_into[merged_into[at]], merged_into[at], at)
-    proof enclosing_is_transitive(enclosing, merged_into[merged_into[at]], at, node)
-    merged_into[at] = merged_into[merged_into[at]]
-    at = merged_into[at]
+    above = merged_into[merged_into[at]]
+    proof enclosing_is_transitive(enclosing, above, merged_into[at], at)
+    proof enclosing_is_transitive(enclosing, above, at, node)
+    merged_into[at] = above
+    at = above
   }
 
   at
@@ -232,14 +237,14 @@ fn place_component(
   component.clear()
   component.push(first)
 
-  var done = 0
-  while component.get(done) is some(node) {
+  // No node is placed twice.
+  for done in 0..graph.size() {
     invariant is_component(graph, old is_placed, is_placed, component, first)
-      and 0 <= done <= component.size
+      and done <= component.size
     invariant every i in 0..done { has_sources(graph, is_placed, component[i]) }
     invariant component.size + is_placed.count(each => not each) <= graph.size()
-    decreases graph.size() - done
 
+    node = component.get(done) else break
     sources = graph.predecessors.of(node)
     for at, source in sources {
       invariant is_component(graph, old is_placed, is_placed, component, first)
@@ -254,8 +259,6 @@ fn place_component(
       is_placed[source] = true
       component.push(source)
     }
-
-    done += 1
   }
 }
 
@@ -272,9 +275,11 @@ fn postorder(graph: Analysis) -> Postorder {
   var finished = List<u32>(), is_seen = List.filled(graph.size(), false)
   var path: List<Visit> = [Visit { node: 0, rest: graph.successors.of(0) }]
   is_seen[0] = true
+  var unseen_count: Size = graph.size() - 1
   spec var starts = range_list(0, graph.size()).map(_ => 0)
   while path.pop() is some(Visit { node, rest }) {
     invariant is_seen.size == graph.size() and starts.size == graph.size() and is_seen[0]
+    invariant unseen_count == is_seen.count(each => not each)
     invariant every each in finished { each < graph.size() and is_seen[each] }
     invariant every visit in path { visit.node < graph.size() and is_seen[visit.node] }
     invariant every each in 0..graph.size() {
@@ -317,26 +322,26 @@ fn postorder(graph: Analysis) -> Postorder {
       is_below(graph, starts, path[i].node, path[j].node)
     }
 
-    decreases (is_seen.count(each => not each), path.sum(visit => visit.rest.size + 1))
+    decreases (unseen_count, path.size)
 
-    target = rest.first() else {
+    at = rest.find_where(each => not is_seen[each]) else {
       finished.push(node)
       continue
     }
 
-    path.push(Visit { node, rest: rest[1..] })
-    if not is_seen[target] {
-      proof dominators_are_seen(graph, is_seen, target, node)
-      proof dominators_are_seen(graph, is_seen, graph.tree.parents[target], node)
-      proof graph.dominates_source(graph.tree.parents[target], node, target)
-      prove every visit in path { leads_forward(graph, visit.node, target) } by {
-        leads_on_by_edge(graph, visit.node, node, target)
-      }
-
-      spec starts = starts.with_item_at(target, finished.size)
-      is_seen[target] = true
-      path.push(Visit { node: target, rest: graph.successors.of(target) })
+    target = rest[at]
+    path.push(Visit { node, rest: rest[at + 1..] })
+    proof dominators_are_seen(graph, is_seen, target, node)
+    proof dominators_are_seen(graph, is_seen, graph.tree.parents[target], node)
+    proof graph.dominates_source(graph.tree.parents[target], node, target)
+    prove every visit in path { leads_forward(graph, visit.node, target) } by {
+      leads_on_by_edge(graph, visit.node, node, target)
     }
+
+    spec starts = starts.with_item_at(target, finished.size)
+    is_seen[target] = true
+    unseen_count -= 1
+    path.push(Visit { node: target, rest: graph.successors.of(target) })
   }
 
   prove every node in 0..graph.size() { is_seen[node] } by { all_are_seen(graph, is_seen, node) }

@@ -37,8 +37,7 @@ pub fn all(graph: Analysis) -> List<List<u32>> {
         }
       }
 
-      // Once a frontier has the node, the walk from an earlier predecessor has done the rest. That
-      // also ends a walk that gets to the root, which is its own parent.
+      // Once a frontier has the node, the walk from an earlier predecessor has done the rest.
       var at = source
       while not graph.tree.strictly_contains(at, node) and frontiers[at].last() != u32(node) {
         invariant frontiers.size == graph.size()
@@ -58,11 +57,13 @@ pub fn all(graph: Analysis) -> List<List<u32>> {
           }
         }
 
-        decreases if frontiers[at].last() == u32(node) { 0 } else { at + 1 }
+        decreases at
 
         proof parent_dominates(graph, at, source)
         frontiers[at].push(u32(node))
-        at = graph.tree.parents[at]
+        parent = graph.tree.parents[at]
+        if parent >= at { break }  // The root is its own parent.
+        at = parent
       }
     }
 
@@ -117,15 +118,16 @@ pub fn iterated(graph: Analysis, starts: [u32]) -> List<u32> {
   proof pigeonhole_in_range(queued.keys(), node => Int(node), 0, graph.size())
   var work = Worklist { found: Set(), queued, queue }
 
-  // The highest number goes first, so a node's turn comes before that of any node above it.
-  while work.queue.pop(is_higher) is some(top) {
+  // A node has one turn at most. The highest number goes first, so its turn comes before that of
+  // any node above it.
+  for turn in 0..graph.size() {
     invariant work.is_sound(graph, starts) and work.queued.size <= graph.size()
+    invariant turn == work.queued.size - work.queue.size
     invariant every node in work.queued {
       work.queue.items().has(node) or has_frontier_of(graph, work.found, node)
     }
 
-    decreases graph.size() - work.queued.size + work.queue.size
-
+    top = work.queue.pop(is_higher) else break
     prove every node in work.queue.items() { node <= top }
     prove every node in work.queued {
       node == top or work.queue.items().has(node) or has_frontier_of(graph, work.found, node)
