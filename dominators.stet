@@ -7,9 +7,12 @@
 pub module
 
 // A guard in a generic function mustn't need a claim, or an importer whose successor function has
-// side effects couldn't release. So such lookups go through helpers that panic explicitly, and
-// whose `proved require` shows that they never do. slow/importer.sh checks that.
+// side effects couldn't release. So such lookups go through helpers that panic explicitly, and a
+// `proved require` or a `never panics` shows that they never do. slow/importer.sh checks that.
 must only panic explicitly
+
+// An importer gets no help from claims to show that a loop ends, so each one shows that by its own
+// condition or count. slow/importer.sh checks that too.
 must terminate
 
 part loops, post_dominators, proofs/frontiers, proofs/loops, proofs/weights

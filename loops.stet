@@ -170,26 +170,58 @@ pub fn Loops.body(self, header: Node) -> List<Node>? {
     every node: Node { nodes.has(node) == @is_in_loop(header, node) }
   }
 
-  if not @by_header.has(header) { return none }
-  var nodes = List<Node>(), pending: List<Node> = [header]
-  while pending.pop() is some(next) {
-    invariant every waiting in pending { @by_header.has(waiting) }
+  outermost = try @by_header.get(header)
+  var nodes = List<Node>(), level: List<Node> = [header]
+
+  // It goes inwards a level at a time. No loop's depth is more than the number of loops.
+  for depth in outermost.depth..@by_header.size + 1 {
+    invariant every each in level { @by_header.get(each)?.depth == depth }
     invariant every node: Node {
-      @is_in_loop(header, node)
-        == (nodes.has(node) or any waiting in pending { @is_in_loop(waiting, node) })
+      @is_in_loop(header, node) == (nodes.has(node) or @is_in_any_loop(level, node))
     }
 
-    decreases pending.sum(waiting => @loops_within(waiting))
+    if level.is_empty() { break }
+    level = @open_loops(level, edit nodes)
+  }
 
-    proof @loop_splits(next)
-    proof @children_have_fewer_loops(next)
-    inner = loop_of(@by_header, next)
-    nodes.extend(inner.own_nodes)
-    pending.extend(inner.children)
+  prove every each in level { @by_header[each].depth <= @by_header.size } by {
+    @depth_counts_loops(each)
   }
 
   nodes.sort()
   nodes
+}
+
+// Adds the loops' own nodes to `nodes`, and returns the loops' children.
+fn Loops.open_loops(self, headers: [Node], edit nodes: List<Node>) -> List<Node> {
+  proved require every header in headers { @by_header.has(header) }
+  claim every child in result {
+    any header in headers { @by_header[header].children.has(child) }
+  }
+
+  claim every node: Node {
+    (nodes.has(node) or @is_in_any_loop(result, node))
+      == ((old nodes).has(node) or @is_in_any_loop(headers, node))
+  }
+
+  var children = List<Node>()
+  for done, header in headers {
+    invariant every child in children {
+      any each in headers { @by_header[each].children.has(child) }
+    }
+
+    invariant every node: Node {
+      (nodes.has(node) or @is_in_any_loop(children, node))
+        == ((old nodes).has(node) or @is_in_any_loop(headers[..done], node))
+    }
+
+    proof @loop_splits(header)
+    found = loop_of(@by_header, header)
+    nodes.extend(found.own_nodes)
+    children.extend(found.children)
+  }
+
+  children
 }
 
 fn loop_of<Node: Key + Owned>(by_header: Map<Node, Loop<Node>>, header: Node) -> edit Loop<Node> {

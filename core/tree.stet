@@ -30,6 +30,9 @@ internal fn Tree.new(take parents: List<u32>) -> Tree {
       1 <= positions[done] <= sizes[parents[done]] - sizes[done]
     }
 
+    // An importer's check needs this for the next loop's index, since it doesn't use `is_tree`.
+    invariant every done in node..count { parents[done] < count }
+
     invariant every b in node..count {
       every a in node..b {
         if parents[a] == parents[b] { positions[b] + sizes[b] <= positions[a] }

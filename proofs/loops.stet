@@ -35,6 +35,10 @@ spec fn is_listed_in<Node: Ordered + Key + Copy + Owned>(
   innermost_headers.get(node) is some(some(inner)) and is_inside(by_header, header, inner)
 }
 
+spec fn Loops.is_in_any_loop(self, headers: [Node], node: Node) -> Bool {
+  any header in headers { @is_in_loop(header, node) }
+}
+
 spec fn DominatorTree.are_latches(self, header: Node, latches: [Node]) -> Bool {
   opaque
 
@@ -291,35 +295,4 @@ proof fn Loops.depth_counts_loops(self, inner: Node) {
       count_differs_at(headers, at, outer => is_inside(@by_header, outer, inner), _ => false)
     }
   }
-}
-
-// How many loops `body` visits from this one on, which is why it ends. A child is one level deeper
-// than its parent, and no depth is over the largest Int.
-spec fn Loops.loops_within(self, header: Node) -> Int {
-  claim result >= 1
-
-  @loops_down_to(header, Int.max_value() - (@by_header.get(header)?.depth else 0))
-}
-
-spec fn Loops.loops_down_to(self, header: Node, levels: Int) -> Int {
-  decreases max(levels, 0)
-  claim result >= 1
-
-  found = @by_header.get(header) else return 1
-  if levels <= 0 { return 1 }
-  1 + max(found.children.sum(child => @loops_down_to(child, levels - 1)), 0)
-}
-
-proof fn Loops.children_have_fewer_loops(self, header: Node) {
-  require @by_header.has(header)
-  claim @by_header[header].children.sum(child => @loops_within(child)) < @loops_within(header)
-
-  found = @by_header[header]
-  levels = Int.max_value() - found.depth
-  prove every child in found.children { @by_header.get(child)?.depth == found.depth + 1 }
-  sum_same(
-    found.children,
-    child => @loops_within(child),
-    child => @loops_down_to(child, levels - 1),
-  )
 }

@@ -1,9 +1,10 @@
 #!/bin/sh
 # Adds the package to a new program, as a user would, and releases that. Run it after any change to
-# a generic function. It's slow because `stet add` proves the package's guards.
+# a loop or a generic function. It's slow because the release proves the package's guards.
 #
 # The claims don't cover functions that have side effects, so this program's do have them. Its
-# release fails if a guard in the package's generic code can only be proved from a claim.
+# release fails if a guard in the package's generic code can only be proved from a claim, or if
+# it takes a claim to show that one of the package's loops ends.
 set -eu
 
 package=$(cd "$(dirname "$0")/.." && pwd)
@@ -14,12 +15,14 @@ stet new "$work/user" tool empty > /dev/null
 cd "$work/user"
 stet add "$package" local/dominators > "$work/added" 2>&1 || { cat "$work/added"; exit 1; }
 cat "$work/added"
-if grep -q 'unproved guard' "$work/added"; then
-  echo "FAILED: importers are warned of guards that aren't proved."
+if grep -q -e 'unproved guard' -e 'may not terminate' "$work/added"; then
+  echo "FAILED: importers are warned of guards or loops that aren't proved."
   exit 1
 fi
 
 cat > src/main.stet <<'STET'
+must terminate
+
 import local/dominators { DominatorTree, PostDominatorTree }
 
 data Block { id: Int }
