@@ -15,7 +15,7 @@ must only panic explicitly
 // condition or count. slow/importer.sh checks that too.
 must terminate
 
-part loops, post_dominators, proofs/frontiers, proofs/loops, proofs/weights
+part loops, post_dominators, proofs/frontiers, proofs/loops, proofs/walks, proofs/weights
 
 import ./core/adjacency { Adjacency }
 import ./core/analysis { Analysis }
@@ -132,17 +132,33 @@ pub fn DominatorTree.immediate_dominator(self, node: Node) -> Node? fails Unreac
 
 // Returns the nodes that dominate `node`, nearest first: from the node itself up to the root.
 pub fn DominatorTree.dominators(self, node: Node) -> List<Node> fails Unreachable<Node> {
+  claim fails == not @is_reachable(node)
+  claim if succeeds {
+    every other: Node { result.has(other) == @is_above(other, node) }
+  }
+
   @graph.tree.path_to_root(@number_of(node)).map(number => @node_at(number))
 }
 
 // Returns the nodes whose immediate dominator is `node`.
 pub fn DominatorTree.children(self, node: Node) -> List<Node> fails Unreachable<Node> {
+  claim fails == not @is_reachable(node)
+  claim if succeeds {
+    every other: Node { result.has(other) == @is_just_above(node, other) }
+  }
+
+  proof @parents_are_just_above()
   @sorted_nodes(@graph.tree.children(@number_of(node)))
 }
 
 // Returns the nodes that `node` dominates, including itself. They're the ones that would be
 // unreachable without it.
 pub fn DominatorTree.dominated_by(self, node: Node) -> List<Node> fails Unreachable<Node> {
+  claim fails == not @is_reachable(node)
+  claim if succeeds {
+    every other: Node { result.has(other) == @is_above(node, other) }
+  }
+
   @sorted_nodes(@graph.tree.subtree(@number_of(node)))
 }
 
@@ -150,6 +166,13 @@ pub fn DominatorTree.dominated_by(self, node: Node) -> List<Node> fails Unreacha
 // from `a`.
 pub fn DominatorTree.nearest_common_dominator(self, a: Node, b: Node) -> Node
     fails Unreachable<Node> {
+  claim fails == not (@is_reachable(a) and @is_reachable(b))
+  claim if succeeds {
+    every other: Node {
+      @is_above(other, result) == (@is_above(other, a) and @is_above(other, b))
+    }
+  }
+
   @node_at(@graph.tree.nearest_common_ancestor(@number_of(a), @number_of(b)))
 }
 
@@ -295,6 +318,13 @@ fn DominatorTree.sorted_numbers(self) -> List<u32> {
 // Whether `a` is `b`, or one of its ancestors in the tree.
 pub spec fn DominatorTree.is_above(self, a: Node, b: Node) -> Bool {
   numbering.is_above(@numbers, @graph.tree.parents, a, b)
+}
+
+// Whether the dominators of `parent` are those of `node`, apart from `node` itself.
+pub spec fn DominatorTree.is_just_above(self, parent: Node, node: Node) -> Bool {
+  @is_reachable(parent) and every other: Node {
+    @is_above(other, parent) == (other != node and @is_above(other, node))
+  }
 }
 
 // Whether `source` is reachable, and has an edge to `target`.

@@ -105,17 +105,37 @@ pub fn Tree.subtree(self, top: Size) -> [u32] {
 
 pub fn Tree.children(self, parent: Size) -> List<u32> {
   require parent < @parents.size
-  claim every child in result { child < @parents.size }
+  claim every node: u32 {
+    result.has(node) == (0 < node < @parents.size and @parents[node] == parent)
+  } by {
+    if 0 < node < @parents.size {
+      runs_match_subtrees(@parents, @positions, @sizes, parent, node)
+    }
+  }
 
   var children = List<u32>(), rest = @subtree(parent)[1..]
   while rest.first() is some(child) {
     spec end = @positions[parent] + @sizes[parent]
 
     invariant rest.size < @sizes[parent] and rest == @order[end - rest.size..end]
-    invariant every each in children { each < @parents.size }
+    invariant every each in children { 0 < each < @parents.size and @parents[each] == parent }
+
+    // Each child's run is either done, or is wholly in the rest.
+    invariant every node in 1..@parents.size {
+      if @parents[node] == parent {
+        children.has(u32(node)) or @positions[node] >= end - rest.size
+      }
+    }
+
+    invariant every node in 1..@parents.size {
+      if @parents[node] == parent and @positions[node] < end - rest.size {
+        @positions[node] + @sizes[node] <= end - rest.size
+      }
+    }
 
     proof runs_match_subtrees(@parents, @positions, @sizes, parent, child)
     proof runs_nest(@parents, @positions, @sizes, parent, child)
+    proof is_in_run_of_child(@parents, @positions, @sizes, parent, child)
     children.push(child)
     rest = rest[@sizes[child]..]
   }
@@ -126,9 +146,15 @@ pub fn Tree.children(self, parent: Size) -> List<u32> {
 pub fn Tree.path_to_root(self, node: Size) -> List<u32> {
   require node < @parents.size
   claim every each in result { each < @parents.size }
+  claim every top: u32 { result.has(top) == is_under(@parents, top, node) }
 
   var at = u32(node), path: List<u32> = [at]
   while @parents[at] < at {
+    invariant at < @parents.size and every each in path { each < @parents.size }
+    invariant path.has(at) and every top: u32 {
+      is_under(@parents, top, node) == (path.has(top) or is_under(@parents, top, at))
+    }
+
     decreases at
 
     at = @parents[at]
@@ -141,10 +167,22 @@ pub fn Tree.path_to_root(self, node: Size) -> List<u32> {
 pub fn Tree.nearest_common_ancestor(self, a: Size, b: Size) -> Size {
   require a < @parents.size, b < @parents.size
   claim result < @parents.size
+  claim every each: Int {
+    is_under(@parents, each, result)
+      == (is_under(@parents, each, a) and is_under(@parents, each, b))
+  } by {
+    under_is_transitive(@parents, each, result, b)
+  }
 
   proof all_are_under_root(@parents, b)
   var top = a
   while @parents[top] < top and not @contains(top, b) {
+    invariant top < @parents.size and every each: Int {
+      if is_under(@parents, each, b) {
+        is_under(@parents, each, a) == is_under(@parents, each, top)
+      }
+    }
+
     decreases top
 
     top = @parents[top]

@@ -72,6 +72,27 @@ pub proof fn all_are_under_root(parents: [u32], node: Int) {
   if node > 0 { all_are_under_root(parents, parents[node]) }
 }
 
+proof fn under_is_transitive(parents: [u32], a: Int, b: Int, c: Int) {
+  decreases max(c, 0)
+  claim if is_under(parents, a, b) and is_under(parents, b, c) { is_under(parents, a, c) }
+
+  if is_strictly_under(parents, b, c) { under_is_transitive(parents, a, b, parents[c]) }
+}
+
+proof fn is_in_run_of_child(parents: [u32], positions: [u32], sizes: [u32], top: Int, node: Int) {
+  require is_laid_out(parents, positions, sizes), is_strictly_under(parents, top, node)
+  decreases node
+  claim any child in 1..parents.size {
+    parents[child] == top
+      and positions[child] <= positions[node] < positions[child] + sizes[child]
+      and positions[node] + sizes[node] <= positions[child] + sizes[child]
+  }
+
+  if parents[node] != top {
+    is_in_run_of_child(parents, positions, sizes, top, parents[node])
+  }
+}
+
 proof fn run_fits(parents: [u32], positions: [u32], sizes: [u32], node: Int) {
   require is_laid_out(parents, positions, sizes), 0 <= node < parents.size
   claim positions[node] + sizes[node] <= positions[0] + sizes[0]
