@@ -93,7 +93,11 @@ pub fn DominatorTree.new<Node: Ordered + Key + Copy + Owned, E>(
 pub fn DominatorTree.root(self) -> Node { @node_at(0) }
 
 // Returns every node that the root reaches, including itself.
-pub fn DominatorTree.nodes(self) -> List<Node> { @numbers.keys().sorted() }
+pub fn DominatorTree.nodes(self) -> List<Node> {
+  claim every node: Node { result.has(node) == @is_reachable(node) }
+
+  @numbers.keys().sorted()
+}
 
 pub fn DominatorTree.is_reachable(self, node: Node) -> Bool { @numbers.has(node) }
 

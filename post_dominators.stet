@@ -33,6 +33,10 @@ pub fn PostDominatorTree.new<Node: Ordered + Key + Copy + Owned, E>(
   exits: [Node],
   successors: fn(Node) -> List<Node> fails E,
 ) -> PostDominatorTree<Node> fails E {
+  claim if succeeds {
+    every node: Node { result.is_reachable(node) == reaches(successors, root, node) }
+  }
+
   // The tree has just the nodes that the root reaches and that reach an exit.
   claim if succeeds {
     every node: Node {
@@ -93,11 +97,21 @@ fn earlier_nodes(predecessors: Adjacency, exits: [u32], number: u32) -> List<u32
 
 // Returns the nodes in the tree, which are the reachable ones that reach an exit.
 pub fn PostDominatorTree.nodes(self) -> List<Node> {
+  claim every node: Node { result.has(node) == @is_in_tree(node) } by {
+    if @number_in_tree(node) is some(number) {
+      all_are_under_root(@reversed.graph.tree.parents, number)
+    }
+  }
+
   @sorted_nodes(@reversed.graph.tree.subtree(0))
 }
 
 // Returns the reachable nodes that have no path to an exit, such as those of an endless loop.
 pub fn PostDominatorTree.nodes_reaching_no_exit(self) -> List<Node> {
+  claim every node: Node {
+    result.has(node) == (@is_reachable(node) and not @is_in_tree(node))
+  }
+
   @numbers.keys().filter(node => not @has(node)).sorted()
 }
 
@@ -144,24 +158,43 @@ pub fn PostDominatorTree.immediate_post_dominator(self, node: Node) -> Node?
 // Returns the nodes that post-dominate `node`, nearest first, beginning with the node itself.
 pub fn PostDominatorTree.post_dominators(self, node: Node) -> List<Node>
     fails Unreachable<Node> | ReachesNoExit<Node> {
-  @reversed.graph.tree.path_to_root(@number_of(node)).filter_map(number => @node_at(number))
+  claim fails == not @is_in_tree(node)
+  claim if succeeds {
+    every other: Node { result.has(other) == @is_above(other, node) }
+  }
+
+  @nodes_at(@reversed.graph.tree.path_to_root(@number_of(node)))
 }
 
 // Returns the nodes that have no immediate post-dominator but the virtual exit. Those are all the
 // reachable exits, and any node whose ways out have no other node in common.
 pub fn PostDominatorTree.top_nodes(self) -> List<Node> {
+  claim every node: Node { result.has(node) == @is_just_above(none, node) }
+
+  proof @parents_are_just_above()
   @sorted_nodes(@reversed.graph.tree.children(0))
 }
 
 // Returns the nodes whose immediate post-dominator is `node`.
 pub fn PostDominatorTree.children(self, node: Node) -> List<Node>
     fails Unreachable<Node> | ReachesNoExit<Node> {
+  claim fails == not @is_in_tree(node)
+  claim if succeeds {
+    every other: Node { result.has(other) == @is_just_above(node, other) }
+  }
+
+  proof @parents_are_just_above()
   @sorted_nodes(@reversed.graph.tree.children(@number_of(node)))
 }
 
 // Returns the nodes that `node` post-dominates, including itself.
 pub fn PostDominatorTree.post_dominated_by(self, node: Node) -> List<Node>
     fails Unreachable<Node> | ReachesNoExit<Node> {
+  claim fails == not @is_in_tree(node)
+  claim if succeeds {
+    every other: Node { result.has(other) == @is_above(node, other) }
+  }
+
   @sorted_nodes(@reversed.graph.tree.subtree(@number_of(node)))
 }
 
@@ -169,6 +202,14 @@ pub fn PostDominatorTree.post_dominated_by(self, node: Node) -> List<Node>
 // does. It takes time proportional to the answer's distance from `a`.
 pub fn PostDominatorTree.nearest_common_post_dominator(self, a: Node, b: Node) -> Node?
     fails Unreachable<Node> | ReachesNoExit<Node> {
+  claim fails == not (@is_in_tree(a) and @is_in_tree(b))
+  claim if succeeds {
+    every other: Node {
+      (result is some(common) and @is_above(other, common))
+        == (@is_above(other, a) and @is_above(other, b))
+    }
+  }
+
   @node_at(@reversed.graph.tree.nearest_common_ancestor(@number_of(a), @number_of(b)))
 }
 
@@ -247,16 +288,27 @@ fn PostDominatorTree.node_at(self, number: Size) -> Node? {
   if position == virtual_exit { none } else { numbered_node(@numbers, position) }
 }
 
+fn PostDominatorTree.nodes_at(self, numbers: [u32]) -> List<Node> {
+  proved require every number in numbers { number < @reversed.numbers.size }
+  claim every node: Node {
+    result.has(node) == (@number_in_tree(node) is some(number) and numbers.has(u32(number)))
+  }
+
+  numbers.filter_map(number => @node_at(number))
+}
+
 fn PostDominatorTree.sorted_nodes(self, numbers: [u32]) -> List<Node> {
   proved require every number in numbers { number < @reversed.numbers.size }
   claim every node: Node {
     result.has(node) == (@number_in_tree(node) is some(number) and numbers.has(u32(number)))
   }
 
-  var nodes = numbers.filter_map(number => @node_at(number))
+  var nodes = @nodes_at(numbers)
   nodes.sort()
   nodes
 }
+
+pub spec fn PostDominatorTree.is_reachable(self, node: Node) -> Bool { @numbers.has(node) }
 
 pub spec fn PostDominatorTree.is_in_tree(self, node: Node) -> Bool {
   @numbers.position(node) is some(number) and @reversed.is_reachable(u32(number))
@@ -267,6 +319,15 @@ pub spec fn PostDominatorTree.is_above(self, a: Node, b: Node) -> Bool {
   @numbers.position(a) is some(top)
     and @numbers.position(b) is some(number)
     and @reversed.is_above(u32(top), u32(number))
+}
+
+// Whether the post-dominators of `parent` are those of `node`, apart from `node` itself. A parent
+// of none is the virtual exit, which has none.
+pub spec fn PostDominatorTree.is_just_above(self, parent: Node?, node: Node) -> Bool {
+  @is_in_tree(node) and (if parent is some(known) { @is_in_tree(known) }) and every other: Node {
+    (parent is some(known) and @is_above(other, known))
+      == (other != node and @is_above(other, node))
+  }
 }
 
 // Whether `source` is reachable, and has an edge to `target`, which is in the tree.

@@ -17,3 +17,23 @@ proof fn DominatorTree.parents_are_just_above(self) {
     }
   }
 }
+
+proof fn PostDominatorTree.parents_are_just_above(self) {
+  claim every parent: Node?, node: Node {
+    @is_just_above(parent, node)
+      == (@number_in_tree(node) is some(number)
+        and if parent is some(known) {
+          @number_in_tree(known) == Int(@reversed.graph.tree.parents[number])
+        } else {
+          @reversed.graph.tree.parents[number] == 0
+        })
+  } by {
+    if @numbers.position(node) is some(position) and @number_in_tree(node) is some(number) {
+      @only_virtual_exit_is_unnumbered(u32(position))
+      above = @reversed.numbers.key_at(@reversed.graph.tree.parents[number])
+      @only_virtual_exit_is_unnumbered(above)
+      if above < @numbers.size { prove @is_above(@numbers.key_at(above), node) }
+      if parent is some(known) and @is_in_tree(known) { prove @is_above(known, known) }
+    }
+  }
+}
