@@ -127,13 +127,6 @@ fn post_tree(graph: Table, root: Int, exits: [Int]) -> PostDominatorTree<Int> {
     tree.is_above(a, b) == graph.post_dominates(root, exits, a, b)
   }
 
-  prove every top: Int, a: Int, b: Int {
-    (tree.has_edge(a, b) and tree.is_above(top, b))
-      == (reaches(node => graph.successors(node), root, a)
-        and leads_to(node => graph.successors(node), a, b)
-        and graph.post_dominates(root, exits, top, b))
-  }
-
   tree
 }
 
@@ -179,7 +172,6 @@ pub fn irreducible_regions(graph: Table, root: Int) -> List<List<Int>> {
     (a, b) => tree.is_forward_edge(a, b),
     (a, b) => graph.is_forward_edge(root, a, b),
   )
-  prove every a: Int, b: Int { tree.are_tangled(a, b) == graph.are_tangled(root, a, b) }
   tree.loops().irreducible_regions
 }
 

@@ -2,7 +2,7 @@
 //
 // The steps have `proved require` lines, and so are internal to this folder. If they were public,
 // each program that imports the package would have to prove those again for its own graphs.
-import ./adjacency { Adjacency, is_listed }
+import ./adjacency { Adjacency }
 import ./dominance { dominates_predecessor, is_immediate_dominator }
 import ./lengauer_tarjan { immediate_dominators, is_search_tree }
 import ./proofs/numbering { ancestors_are_dominators }
@@ -88,11 +88,6 @@ pub proof fn Analysis.dominates_source(self, top: Int, source: Int, target: Int)
   @dominance_is_transitive(top, @tree.parents[target], source)
 }
 
-pub proof fn Analysis.has_earlier_source(self, node: Int) {
-  require 0 < node < @size()
-  claim any source in 0..node { @has_edge(source, node) }
-}
-
 spec fn is_transpose(successors: Adjacency, predecessors: Adjacency) -> Bool {
   opaque
 
@@ -122,13 +117,6 @@ proof fn swapping_transposes(
   require successors.holds(sources, targets), predecessors.holds(targets, sources)
   require successors.node_count() <= u32.max_value()
   claim is_transpose(successors, predecessors)
-
-  prove every source in 0..successors.node_count(), target in 0..successors.node_count() {
-    successors.has(source, target) == predecessors.has(target, source)
-  } by {
-    prove successors.has(u32(source), u32(target)) == is_listed(sources, targets, source, target)
-    prove predecessors.has(u32(target), u32(source)) == is_listed(targets, sources, target, source)
-  }
 }
 
 proof fn dominators_are_entered_from_above(
@@ -148,6 +136,5 @@ proof fn dominators_are_entered_from_above(
   } by {
     ancestors_are_dominators(predecessors, parents, parents[node], node)
     dominates_predecessor(predecessors, parents[node], node, source)
-    ancestors_are_dominators(predecessors, parents, parents[node], source)
   }
 }

@@ -144,8 +144,6 @@ proof fn is_inside_backwards<Node: Equal + Owned>(
   decreases nodes.size - at
   claim is_inside(nodes[at])
 
-  prove is_step(nodes[at], nodes[at + 1])
-
   if at < nodes.size - 2 { is_inside_backwards(is_step, is_inside, nodes, at + 1) }
 }
 
@@ -205,16 +203,11 @@ pub proof fn chains_carry_over<Node: Key + Copy + Owned>(
     }
   } by {
     size = chain.nodes.size
-    prove is_step(start, chain.nodes[1]) and is_step(chain.nodes[size - 2], end)
     numbered = Route<u32> {
       nodes: chain.nodes.map(node => u32.of(numbers.position(node) else 0) else 0),
     }
 
-    prove every i in 1..size { is_numbered_step(numbered.nodes[i - 1], numbered.nodes[i]) } by {
-      prove is_step(chain.nodes[i - 1], chain.nodes[i])
-    }
-
-    prove is_chain(is_numbered_step, numbered.nodes, numbered.nodes[0], numbered.nodes[size - 1])
+    prove every i in 1..size { is_numbered_step(numbered.nodes[i - 1], numbered.nodes[i]) }
   }
 
   if numbers.position(start) is some(x) and numbers.position(end) is some(y) {
@@ -224,12 +217,6 @@ pub proof fn chains_carry_over<Node: Key + Copy + Owned>(
       }
     } by {
       size = numbered.nodes.size
-      prove every i in 0..size { numbered.nodes[i] < numbers.size } by {
-        if i > 0 {
-          prove is_numbered_step(numbered.nodes[i - 1], numbered.nodes[i])
-        }
-      }
-
       chain = Route<Node> { nodes: numbered.nodes.map(number => numbers.entry_list()[number].key) }
       prove every i in 0..size { numbers.position(chain.nodes[i]) == Int(numbered.nodes[i]) }
       prove is_chain(is_step, chain.nodes, start, end)

@@ -92,8 +92,10 @@ fn enclosing_headers(graph: Analysis) -> List<u32?> {
   // is the only way into it, so that the loops around it don't have to walk through it again.
   var merged_into = graph.numbers()
   for header in reverse 0..count {
-    invariant is_nested(graph, enclosing, header) and are_shortcuts(enclosing, merged_into)
-    invariant is_closed(graph, enclosing, header, [])
+    // The loops that are done have only their own nodes, and all of those.
+    invariant is_nested(graph, enclosing, header)
+      and are_shortcuts(enclosing, merged_into)
+      and is_closed(graph, enclosing, header, [])
 
     merge_loop(graph, u32(header), edit enclosing, edit merged_into)
   }
@@ -166,14 +168,10 @@ fn representative(edit merged_into: [u32], node: u32, enclosing: ProofOnly<List<
 
   var at = node
   while merged_into[merged_into[at]] < at {
-    invariant are_shortcuts(enclosing, merged_into)
-      and at < merged_into.size
-      and encloses(enclosing, at, node)
     decreases at
 
     above = merged_into[merged_into[at]]
     proof enclosing_is_transitive(enclosing, above, merged_into[at], at)
-    proof enclosing_is_transitive(enclosing, above, at, node)
     merged_into[at] = above
     at = above
   }
@@ -199,7 +197,6 @@ pub fn irreducible_regions(graph: Analysis) -> List<List<u32>> {
   for turn, first in reverse finished {
     invariant is_placed.size == count
       and every later in turn..finished.size { is_placed[finished[later]] }
-    invariant has_all_sources(graph, is_placed) and are_regions(graph, regions)
     invariant every region in regions {
       every node in region { node < count and is_placed[node] }
     }
@@ -242,14 +239,10 @@ fn place_component(
     invariant is_component(graph, old is_placed, is_placed, component, first)
       and done <= component.size
     invariant every i in 0..done { has_sources(graph, is_placed, component[i]) }
-    invariant component.size + is_placed.count(each => not each) <= graph.size()
 
     node = component.get(done) else break
     sources = graph.predecessors.of(node)
     for at, source in sources {
-      invariant is_component(graph, old is_placed, is_placed, component, first)
-        and done < component.size
-        and component[done] == node
       invariant every i in 0..done { has_sources(graph, is_placed, component[i]) }
       invariant every i in 0..at { is_placed[sources[i]] or graph.dominates(node, sources[i]) }
       invariant component.size + is_placed.count(each => not each) <= graph.size()

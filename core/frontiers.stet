@@ -24,7 +24,6 @@ pub fn all(graph: Analysis) -> List<List<u32>> {
     spec before = frontiers
     sources = graph.predecessors.of(node)
     for done, source in sources {
-      invariant frontiers.size == graph.size()
       invariant every top, frontier in frontiers {
         frontier == before[top]
           or (frontier == before[top] + [u32(node)] and is_in_frontier(graph, top, node))
@@ -43,10 +42,6 @@ pub fn all(graph: Analysis) -> List<List<u32>> {
         invariant frontiers.size == graph.size()
           and at < graph.size()
           and graph.dominates(at, source)
-        invariant every top, frontier in frontiers {
-          frontier == before[top]
-            or (frontier == before[top] + [u32(node)] and is_in_frontier(graph, top, node))
-        }
 
         invariant every i in 0..done { is_settled(graph, frontiers, node, sources[i]) }
         invariant at == source or is_settled(graph, frontiers, node, source)
@@ -128,6 +123,8 @@ pub fn iterated(graph: Analysis, starts: [u32]) -> List<u32> {
     }
 
     top = work.queue.pop(is_higher) else break
+
+    // What `top` strictly dominates has higher numbers, so none of that is still waiting.
     prove every node in work.queue.items() { node <= top }
     prove every node in work.queued {
       node == top or work.queue.items().has(node) or has_frontier_of(graph, work.found, node)

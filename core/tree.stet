@@ -107,10 +107,6 @@ pub fn Tree.children(self, parent: Size) -> List<u32> {
   require parent < @parents.size
   claim every node: u32 {
     result.has(node) == (0 < node < @parents.size and @parents[node] == parent)
-  } by {
-    if 0 < node < @parents.size {
-      runs_match_subtrees(@parents, @positions, @sizes, parent, node)
-    }
   }
 
   var children = List<u32>(), rest = @subtree(parent)[1..]
@@ -133,8 +129,6 @@ pub fn Tree.children(self, parent: Size) -> List<u32> {
       }
     }
 
-    proof runs_match_subtrees(@parents, @positions, @sizes, parent, child)
-    proof runs_nest(@parents, @positions, @sizes, parent, child)
     proof is_in_run_of_child(@parents, @positions, @sizes, parent, child)
     children.push(child)
     rest = rest[@sizes[child]..]
@@ -150,7 +144,6 @@ pub fn Tree.path_to_root(self, node: Size) -> List<u32> {
 
   var at = u32(node), path: List<u32> = [at]
   while @parents[at] < at {
-    invariant at < @parents.size and every each in path { each < @parents.size }
     invariant path.has(at) and every top: u32 {
       is_under(@parents, top, node) == (path.has(top) or is_under(@parents, top, at))
     }
@@ -177,6 +170,7 @@ pub fn Tree.nearest_common_ancestor(self, a: Size, b: Size) -> Size {
   proof all_are_under_root(@parents, b)
   var top = a
   while @parents[top] < top and not @contains(top, b) {
+    // The walk hasn't passed any ancestor that the two have in common.
     invariant top < @parents.size and every each: Int {
       if is_under(@parents, each, b) {
         is_under(@parents, each, a) == is_under(@parents, each, top)

@@ -69,7 +69,6 @@ proof fn PostDominatorTree.frontier_reverses(self, a: Node, b: Node) {
       }
     } by {
       @only_virtual_exit_is_unnumbered(later)
-      prove later < @numbers.size
       prove @has_edge(b, @numbers.key_at(later)) and @is_above(a, @numbers.key_at(later))
     }
   }
@@ -81,7 +80,6 @@ proof fn PostDominatorTree.only_virtual_exit_is_unnumbered(self, position: u32) 
   }
 
   if @reversed.numbers.position(position) is some(number) and number > 0 {
-    @reversed.graph.has_earlier_source(number)
     prove every source in 0..number {
       if @reversed.graph.has_edge(source, number) {
         @reversed.has_edge(@reversed.numbers.key_at(source), position)
@@ -107,7 +105,6 @@ proof fn PostDominatorTree.frontiers_are_real(self, x: u32, y: u32) {
   claim if @reversed.is_in_frontier(x, y) { x < @numbers.size and y < @numbers.size }
 
   @only_virtual_exit_is_unnumbered(x)
-  @only_virtual_exit_is_unnumbered(y)
   if @reversed.numbers.position(y) is some(number) {
     all_are_under_root(@reversed.graph.tree.parents, number)
   }

@@ -109,8 +109,6 @@ proof fn DominatorTree.loops_carry_over(self) {
         node,
         header,
       )
-    } else {
-      chain_stays_inside((a, b) => @is_loop_edge(header, a, b), _ => false, node, header)
     }
   }
 }
@@ -145,13 +143,6 @@ proof fn DominatorTree.tangles_carry_over(self) {
       a,
       b,
     )
-    chains_carry_over(
-      @numbers,
-      (source, target) => @is_forward_edge(source, target),
-      (source, target) => cycles.is_forward_edge(@graph, source, target),
-      b,
-      a,
-    )
   }
 }
 
@@ -173,7 +164,6 @@ proof fn DominatorTree.regions_carry_over(self, numbered: [List<u32>], regions: 
 
   @tangles_carry_over()
   prove every i, region in regions { @is_region(region) } by {
-    prove cycles.is_region(@graph, numbered[i])
     prove region.has(@numbers.key_at(numbered[i][0]))
   }
 }
@@ -198,8 +188,6 @@ pub proof fn DominatorTree.cycles_are_loops_or_tangles(self, node: Node) {
       if cycles.is_in_loop(@graph, top, u32(number)) {
         top < @numbers.size and @is_in_loop(@numbers.key_at(top), node)
       }
-    } by {
-      cycles.loop_is_dominated(@graph, top, u32(number))
     }
   }
 }
@@ -266,13 +254,7 @@ proof fn Loops.inside_is_by_child(self, outer: Node, inner: Node) {
     == (inner == outer
       or any child in @by_header[outer].children { is_inside(@by_header, child, inner) })
 
-  if @by_header[inner].parent is some(parent) {
-    @inside_is_by_child(outer, parent)
-    prove every child in @by_header[outer].children {
-      is_inside(@by_header, child, inner)
-        == (child == inner or is_inside(@by_header, child, parent))
-    }
-  }
+  if @by_header[inner].parent is some(parent) { @inside_is_by_child(outer, parent) }
 }
 
 proof fn Loops.depth_counts_loops(self, inner: Node) {
@@ -291,8 +273,6 @@ proof fn Loops.depth_counts_loops(self, inner: Node) {
         outer => is_inside(@by_header, outer, inner),
         outer => is_inside(@by_header, outer, parent),
       )
-    } else {
-      count_differs_at(headers, at, outer => is_inside(@by_header, outer, inner), _ => false)
     }
   }
 }

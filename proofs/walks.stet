@@ -10,7 +10,6 @@ proof fn DominatorTree.parents_are_just_above(self) {
         and @graph.tree.parents[number] == top)
   } by {
     if @is_just_above(parent, node) {
-      prove @is_above(parent, parent)
       if @numbers.position(node) is some(number) and number > 0 {
         prove @is_above(@numbers.key_at(@graph.tree.parents[number]), node)
       }
@@ -29,11 +28,9 @@ proof fn PostDominatorTree.parents_are_just_above(self) {
         })
   } by {
     if @numbers.position(node) is some(position) and @number_in_tree(node) is some(number) {
-      @only_virtual_exit_is_unnumbered(u32(position))
       above = @reversed.numbers.key_at(@reversed.graph.tree.parents[number])
       @only_virtual_exit_is_unnumbered(above)
       if above < @numbers.size { prove @is_above(@numbers.key_at(above), node) }
-      if parent is some(known) and @is_in_tree(known) { prove @is_above(known, known) }
     }
   }
 }

@@ -16,7 +16,6 @@ pub proof fn DominatorTree.weight_under_is_a_sum(
 
   keys = @numbers.keys()
   same_members_are_a_permutation(nodes, keys)
-  permutation_sum(nodes, keys, node => if @is_above(top, node) { weight(node) } else { 0 })
   @weight_under_sums_keys(top, weight)
 }
 
@@ -27,7 +26,6 @@ proof fn DominatorTree.weight_under_sums_keys(self, top: Node, weight: fn(Node) 
   if @numbers.position(top) is some(number) {
     keys = @numbers.keys()
     prove every i, node in keys { @is_above(top, node) == @graph.dominates(number, i) }
-    unfold subtree_weight(@graph.tree.parents, keys.map(weight), number)
   }
 }
 
@@ -35,17 +33,4 @@ proof fn same_members_are_a_permutation<Node: Equal + Owned>(a: [Node], b: [Node
   require a.all_distinct(node => node), b.all_distinct(node => node)
   require every node: Node { a.has(node) == b.has(node) }
   claim is_permutation(a, b)
-
-  prove every node in a + b { a.count_of(node) == b.count_of(node) } by {
-    distinct_are_counted_once(a, node)
-    distinct_are_counted_once(b, node)
-  }
-}
-
-proof fn distinct_are_counted_once<Node: Equal + Owned>(nodes: [Node], counted: Node) {
-  require nodes.all_distinct(node => node)
-  decreases nodes.size
-  claim nodes.count_of(counted) == Int(nodes.has(counted))
-
-  if nodes.size > 0 { distinct_are_counted_once(nodes[..nodes.size - 1], counted) }
 }

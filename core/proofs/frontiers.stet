@@ -11,8 +11,6 @@ spec fn is_settled(graph: Analysis, frontiers: [List<u32>], node: Int, at: Int) 
 proof fn parent_dominates(graph: Analysis, top: Int, node: Int) {
   require 0 <= top < graph.size(), graph.dominates(top, node)
   claim graph.dominates(graph.tree.parents[top], node)
-
-  graph.dominance_is_transitive(graph.tree.parents[top], top, node)
 }
 
 // If the walks began at every predecessor, and each went on to the parent of any node that it

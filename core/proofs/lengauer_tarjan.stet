@@ -256,7 +256,6 @@ proof fn stays_below(
 
   if source > node {
     parent = parents[source]
-    prove is_above(parents, parent, source)
     prove is_semidominator(parents, predecessors, semis, source, semis[source])
     stays_below(parents, predecessors, semis, a, node, parent)
   }

@@ -49,30 +49,11 @@ proof fn merging_keeps_enclosed(enclosing: [u32?], node: u32, header: u32) {
   require node < enclosing.size, enclosing[node] is none
   claim every a in 0..enclosing.size, b in 0..enclosing.size {
     if encloses(enclosing, a, b) { encloses(enclosing.with_item_at(node, header), a, b) }
-  } by {
-    merging_keeps_pair(enclosing, node, header, a, b)
-  }
-}
-
-proof fn merging_keeps_pair(enclosing: [u32?], node: u32, header: u32, a: Int, b: Int) {
-  require node < enclosing.size, enclosing[node] is none
-  decreases max(b, 0)
-  claim if encloses(enclosing, a, b) { encloses(enclosing.with_item_at(node, header), a, b) }
-
-  if a != b and encloses(enclosing, a, b) and enclosing[b] is some(outer) {
-    merging_keeps_pair(enclosing, node, header, a, outer)
   }
 }
 
 pub proof fn loop_is_dominated(graph: Analysis, header: u32, node: u32) {
   claim if is_in_loop(graph, header, node) { node < graph.size() and graph.dominates(header, node) }
-
-  chain_starts_inside(
-    (a, b) => is_loop_edge(graph, header, a, b),
-    each => each < graph.size() and graph.dominates(header, each),
-    node,
-    header,
-  )
 }
 
 // A loop has its latches, and the predecessors of each of its nodes but the header.
@@ -86,7 +67,6 @@ pub proof fn loop_grows(graph: Analysis, header: u32, source: u32, target: u32) 
 
   claim is_in_loop(graph, header, source)
 
-  loop_is_dominated(graph, header, target)
   graph.dominates_source(header, source, target)
   step_is_chain((a, b) => is_loop_edge(graph, header, a, b), source, target)
   chains_join((a, b) => is_loop_edge(graph, header, a, b), source, target, header)
@@ -98,7 +78,6 @@ proof fn dominator_leads_down(graph: Analysis, header: u32, top: u32, node: u32)
   decreases node
   claim has_chain((a, b) => is_loop_edge(graph, header, a, b), top, node)
 
-  graph.has_earlier_source(node)
   prove every source in 0..node {
     if graph.has_edge(source, node) {
       has_chain((a, b) => is_loop_edge(graph, header, a, b), top, node)
@@ -132,12 +111,7 @@ proof fn headers_have_latches(graph: Analysis, header: u32) {
   prove every source: u32 {
     if is_loop_edge(graph, header, source, header) { is_in_loop(graph, header, header) }
   } by {
-    loop_grows(graph, header, source, header)
     loop_has_dominator(graph, header, header, source)
-  }
-
-  if every source: u32 { not is_loop_edge(graph, header, source, header) } {
-    chain_starts_inside((a, b) => is_loop_edge(graph, header, a, b), _ => false, header, header)
   }
 }
 
@@ -167,7 +141,6 @@ proof fn loops_nest(graph: Analysis, outer: u32, inner: u32, node: u32) {
   require is_in_loop(graph, outer, inner), is_in_loop(graph, inner, node)
   claim is_in_loop(graph, outer, node)
 
-  loop_is_dominated(graph, outer, inner)
   prove every source: u32 {
     if graph.dominates(inner, source) { graph.dominates(outer, source) }
   } by {
@@ -197,11 +170,8 @@ proof fn outermost_is_in_loop(
   claim header <= top and is_in_loop(graph, header, top) and is_in_loop(graph, header, header)
 
   enclosed_is_in_loop(graph, enclosing, header, top, node)
-  loop_is_dominated(graph, header, node)
-  loop_is_dominated(graph, top, node)
   graph.dominators_are_in_line(header, top, node)
   loop_has_dominator(graph, header, top, node)
-  loop_has_dominator(graph, header, header, node)
 }
 
 proof fn loop_is_enclosed(graph: Analysis, enclosing: [u32?], header: u32, node: u32) {

@@ -74,7 +74,6 @@ proof fn all_are_seen(graph: Analysis, is_seen: [Bool], node: Int) {
   claim is_seen[node]
 
   if node > 0 {
-    graph.has_earlier_source(node)
     prove every source in 0..node { is_seen[source] } by { all_are_seen(graph, is_seen, source) }
   }
 }
@@ -157,6 +156,9 @@ proof fn unplaced_are_closed(
   claim leads_back(graph, is_placed, finished[turn])
 
   first = finished[turn]
+
+  // This is why Kosaraju's order works: an unplaced source was finished while the search was in the
+  // middle of `first`.
   prove every source: u32, target: u32 {
     if is_placed_or_below(graph, starts, is_placed, first, target)
         and is_forward_edge(graph, source, target) {
@@ -216,17 +218,10 @@ proof fn component_is_region(
     }
   } by {
     leads_to_placed(graph, is_placed, b, a)
-    leads_to_placed(graph, before, a, b)
   }
 
   if component.size > 1 {
     leads_on(graph, first, component[1], first)
-    prove every node in component { are_tangled(graph, first, node) }
-    prove every a in component {
-      every b in component { leads_forward(graph, a, b) }
-    } by {
-      leads_on(graph, a, first, b)
-    }
   } else if leads_forward(graph, first, first) {
     tangled_has_company(graph, first)
   }
@@ -249,27 +244,13 @@ pub proof fn cycles_are_loops_or_tangles(graph: Analysis, node: u32) {
   claim has_chain((a, b) => graph.has_edge(a, b), node, node)
     == (are_tangled(graph, node, node) or any header: u32 { is_in_loop(graph, header, node) })
 
-  more_steps_keep_chain(
-    (a, b) => is_forward_edge(graph, a, b),
-    (a, b) => graph.has_edge(a, b),
-    node,
-    node,
-  )
   prove every header: u32 {
     if is_in_loop(graph, header, node) { has_chain((a, b) => graph.has_edge(a, b), node, node) }
   } by {
-    loop_is_dominated(graph, header, node)
     if header != node {
       dominator_leads_down(graph, header, header, node)
       chains_join((a, b) => is_loop_edge(graph, header, a, b), node, header, node)
     }
-
-    more_steps_keep_chain(
-      (a, b) => is_loop_edge(graph, header, a, b),
-      (a, b) => graph.has_edge(a, b),
-      node,
-      node,
-    )
   }
 
   if every header: u32 { not is_in_loop(graph, header, node) } {
@@ -319,10 +300,7 @@ proof fn back_edge_is_needless(graph: Analysis, start: u32, source: u32, target:
     chains_join((a, b) => is_loop_edge(graph, top, a, b), start, source, target)
   }
 
-  prove not is_in_loop(graph, target, start)
-
   if not graph.dominates(target, source) { leads_on_by_edge(graph, start, source, target) }
-  prove leads_forward(graph, start, target)
   prove every top: u32 {
     if graph.strictly_dominates(top, target) { graph.dominates(top, source) }
   } by {

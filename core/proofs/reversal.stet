@@ -57,8 +57,6 @@ proof fn route_reverses<Node: Key + Copy + Owned, E>(
 
   prove every i in 1..=size {
     back.nodes[i] < numbers.size and numbers.key_at(back.nodes[i]) == nodes[size - i]
-  } by {
-    route_is_numbered(successors, numbers, predecessors, nodes, exit, size - i)
   }
 
   prove is_route(backwards, back.nodes, top, start)
@@ -84,24 +82,15 @@ proof fn reversed_route_leaves<Node: Key + Copy + Owned, E>(
   }
 
   size = back.size
-  prove every i in 1..size { back[i] < numbers.size } by {
-    prove leads_to(backwards, back[i - 1], back[i])
-  }
 
   route = Route<Node> {
     nodes: range_list(1, size).map(i => numbers.entry_list()[back[size - i]].key),
   }
 
-  prove every i in 0..size - 1 { route.nodes[i] == numbers.key_at(back[size - 1 - i]) }
-  prove leads_to(backwards, back[0], back[1])
   last = numbers.key_at(back[1])
   prove exits.has(last)
-  prove every i in 1..size - 1 { leads_to(successors, route.nodes[i - 1], route.nodes[i]) } by {
-    prove leads_to(backwards, back[size - 1 - i], back[size - i])
-  }
 
   prove is_route(successors, route.nodes, numbers.key_at(start), last)
-  prove reaches(successors, numbers.key_at(start), last)
   prove every node: Node {
     if must_pass(successors, numbers.key_at(start), last, node) {
       numbers.position(node) is some(number) and back.has(u32(number))
@@ -221,8 +210,6 @@ pub proof fn answers_reverse<Node: Key + Copy + Owned, E>(
       (numbers.position(a) is some(earlier) and leads_to(backwards, u32(later), u32(earlier)))
         == (reaches(successors, numbers.key_at(0), a) and leads_to(successors, a, b))
     }
-  } by {
-    numbered_nodes_are_reachable(successors, numbers, predecessors, parents, a)
   }
 
   claim every a: Node, b: Node {
