@@ -11,6 +11,8 @@ internal fn Adjacency.new(node_count: Size, sources: [u32], targets: [u32]) -> A
   proved require every source in sources { source < node_count }
   proved require every target in targets { target < node_count }
 
+  claim never panics
+
   // No edge is lost, and none is made up.
   claim result.holds(sources, targets) and result.node_count() == node_count
 

@@ -188,6 +188,7 @@ pub fn Tree.nearest_common_ancestor(self, a: Size, b: Size) -> Size {
 // Returns the total weight of each node's subtree. Fewer than 2^32 Ints can't overflow an i128.
 pub fn Tree.subtree_totals(self, weights: [Int]) -> List<i128> {
   require weights.size == @parents.size
+  claim never panics
   claim result.size == weights.size
   claim every top, total in result { total == subtree_weight(@parents, weights, top) } by {
     gathers_whole_subtree(@parents, weights, top, weights.size)
