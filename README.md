@@ -51,14 +51,47 @@ A node can be any ordered type that can be a Map's key, such as a number, a Text
 Trees are built by the Lengauer-Tarjan algorithm in O(edges × log nodes) time, and nothing recurses. Only `frontiers()` can be quadratic, since its answer can be. On a random graph of a million nodes, the tree and all the retained weights take under a second. test/large_graphs.stet times that and other shapes.
 
 ## What's proved, and what's tested
-These are proved for every graph, all the way from the successor function to the answer:
+### Proved
+These are proved for every graph, all the way from the successor function to the answer. proved.stet spells out the main ones in terms of paths alone.
+
+**Dominance**
 - `is_reachable(n)` is true exactly when there's a path from the root to `n`.
 - `dominates(a, b)` is true exactly when `b` is reachable, and every path from the root to it passes through `a`.
 - The post-dominator tree's `has(n)` is true exactly when `n` is reachable and reaches an exit. `post_dominates(a, b)` is true exactly when it has `b`, and every path from `b` to an exit passes through `a`.
 - The `strictly_` forms say the same of two different nodes.
-- `immediate_dominator(n)` and `immediate_post_dominator(n)` give the node whose dominators, or post-dominators, are those of `n` without `n` itself. They give none only if `n` has no others, and fail only if it isn't in the tree.
-- `retained_weights` has an entry for each reachable node and no other, which is the exact total weight of the nodes that it dominates. It only reports an overflow for a total that doesn't fit.
+- `immediate_dominator(n)` and `immediate_post_dominator(n)` give the node whose dominators, or post-dominators, are those of `n` without `n` itself. They give none only if `n` has no others.
+- The lists of a tree's nodes, of its top nodes, of those that reach no exit, and of a node's children and what's above and below it, each have just the right nodes. What's at or above a nearest common dominator, or post-dominator, is just what's at or above both nodes.
+- A question about particular nodes, if it can fail, does so exactly when one of them isn't in the tree.
 
-The proofs cover the calls that return, with functions that have no side effects. They're checked for any table of Int nodes and weights (proved.stet), and for the demo's graphs. That a call doesn't panic, and how long it takes, are only tested.
+**Frontiers,** in both trees
+- `frontier(n)` has just the nodes where the dominance, or post-dominance, of `n` ends. `frontiers()` has that for each node in the tree, and for no other.
+- `iterated_frontier(nodes)` has just the nodes that are got to by going from one of `nodes` to its frontier, once or more. So no merge point is missed, and none is added.
 
-Frontiers, merge points, loops, irreducible regions, the other walks of a tree and the order of lists are only tested. Every answer is compared with a slow model that's written from the definitions, on all graphs of three nodes, all of four that have no edge from a node to itself, and random ones of up to 30. A script runs graphs of a million nodes, in the shapes that are worst for simpler algorithms.
+**Loops**
+- A node is a header exactly when it can get back to itself through only nodes that it dominates. Its `body` has just the nodes that can get to it in that way, and its latches are just the nodes that it dominates and that have an edge to it.
+- The header is the only way into a loop's body.
+- The loops that have a node are just `innermost(n)` and its parents, and `depth(n)` counts them. Each loop's `children`, `own_nodes` and `depth` agree with that.
+- An irreducible region has just the nodes that can get to each other without a back edge, and every such cycle is in one.
+- A reachable node is on a cycle exactly when it's in a loop or an irreducible region.
+
+**Retained weights**
+- `retained_weights` has an entry for each reachable node and no other. That's exactly the node's weight, plus that of each other node that would be unreachable without it. It only reports an overflow for a total that doesn't fit.
+
+**Ending, and not panicking**
+- Every call ends, if the functions that it's given do. A program that imports the package can say `must terminate`.
+- No index, sum, conversion or `require` in the package's own code can fail. `stet add` reports four calls of `panic`. Three are in lookups whose keys are proved to be there, and the other is for a graph of 2^32 nodes or more.
+
+### Where the proofs stop
+- They cover successor and weight functions that have no side effects, and they take std's lists, maps and sorts to work as documented.
+- Generic code is proved for the types that it's given here, which are any table of Int nodes and weights, and the demo's graphs.
+- A claim about an answer is about the calls that return, so it says nothing if your function panics or memory runs out.
+- They say which nodes a list has, and not in what order or how many times.
+
+### Only tested
+- **Order and repeats:** that each list is in its stated order, with no node or region twice.
+- **What a failure says:** which node it names, whether it's `Unreachable` or `ReachesNoExit`, and that a failure of your function is passed on.
+- **Calls of your functions:** that each tree calls `successors` once for each reachable node and no other, and that `retained_weights` does the same with `weight`.
+- **Time and depth:** test/large_graphs.stet runs graphs of a million nodes, in the shapes that are worst for simpler algorithms, and asks each tree millions of `dominates` or `post_dominates` questions about nodes that are far apart. A shape takes about a second, and fails at 20 s of CPU time. That catches quadratic work, but not a small slowdown.
+- **Importing:** slow/importer.sh adds the package to a program whose functions have side effects, and releases that with `must terminate`. It fails if `stet add` warns of a guard or a loop. The gate doesn't run it.
+
+Every answer is also compared with a slow model that's written from the definitions, on all graphs of three nodes, all of four that have no edge from a node to itself, and random ones of up to 30. Frontiers, merge points, loops and regions are compared on graphs of 260 to 400 nodes as well.
