@@ -61,7 +61,7 @@ These are proved for every graph, all the way from the successor function to the
 - The `strictly_` forms say the same of two different nodes.
 - `immediate_dominator(n)` and `immediate_post_dominator(n)` give the node whose dominators, or post-dominators, are those of `n` without `n` itself. They give none only if `n` has no others.
 - The lists of a tree's nodes, of its top nodes, of those that reach no exit, and of a node's children and what's above and below it, each have just the right nodes. What's at or above a nearest common dominator, or post-dominator, is just what's at or above both nodes.
-- A question about particular nodes, if it can fail, does so exactly when one of them isn't in the tree.
+- A question about particular nodes, if it can fail, does so exactly when one of them isn't in the tree. The failure names such a node, and is `Unreachable` or `ReachesNoExit` according to which is true of it.
 
 **Frontiers,** in both trees
 - `frontier(n)` has just the nodes where the dominance, or post-dominance, of `n` ends. `frontiers()` has that for each node in the tree, and for no other.
@@ -89,7 +89,7 @@ These are proved for every graph, all the way from the successor function to the
 
 ### Only tested
 - **Order and repeats:** that each list is in its stated order, with no node or region twice.
-- **What a failure says:** which node it names, whether it's `Unreachable` or `ReachesNoExit`, and that a failure of your function is passed on.
+- **Failures:** that a failure of your function is passed on.
 - **Calls of your functions:** that each tree calls `successors` once for each reachable node and no other, and that `retained_weights` does the same with `weight`.
 - **Time and depth:** test/large_graphs.stet runs graphs of a million nodes, in the shapes that are worst for simpler algorithms, and asks each tree millions of `dominates` or `post_dominates` questions about nodes that are far apart. A shape takes about a second, and fails at 20 s of CPU time. That catches quadratic work, but not a small slowdown.
 - **Importing:** slow/importer.sh adds the package to a program whose functions have side effects, and releases that with `must terminate`. It fails if `stet add` warns of a guard or a loop. The gate doesn't run it.

@@ -121,6 +121,7 @@ pub fn DominatorTree.strictly_dominates(self, a: Node, b: Node) -> Bool {
 // `node`. Only the root has none.
 pub fn DominatorTree.immediate_dominator(self, node: Node) -> Node? fails Unreachable<Node> {
   claim fails == not @is_reachable(node)
+  claim if fails Unreachable { node: named } { named == node }
   claim if succeeds { (result is none) == (node == @root()) }
 
   // The node's other dominators are just those of the answer.
@@ -137,6 +138,7 @@ pub fn DominatorTree.immediate_dominator(self, node: Node) -> Node? fails Unreac
 // Returns the nodes that dominate `node`, nearest first: from the node itself up to the root.
 pub fn DominatorTree.dominators(self, node: Node) -> List<Node> fails Unreachable<Node> {
   claim fails == not @is_reachable(node)
+  claim if fails Unreachable { node: named } { named == node }
   claim if succeeds {
     every other: Node { result.has(other) == @is_above(other, node) }
   }
@@ -147,6 +149,7 @@ pub fn DominatorTree.dominators(self, node: Node) -> List<Node> fails Unreachabl
 // Returns the nodes whose immediate dominator is `node`.
 pub fn DominatorTree.children(self, node: Node) -> List<Node> fails Unreachable<Node> {
   claim fails == not @is_reachable(node)
+  claim if fails Unreachable { node: named } { named == node }
   claim if succeeds {
     every other: Node { result.has(other) == @is_just_above(node, other) }
   }
@@ -159,6 +162,7 @@ pub fn DominatorTree.children(self, node: Node) -> List<Node> fails Unreachable<
 // unreachable without it.
 pub fn DominatorTree.dominated_by(self, node: Node) -> List<Node> fails Unreachable<Node> {
   claim fails == not @is_reachable(node)
+  claim if fails Unreachable { node: named } { named == node }
   claim if succeeds {
     every other: Node { result.has(other) == @is_above(node, other) }
   }
@@ -171,6 +175,7 @@ pub fn DominatorTree.dominated_by(self, node: Node) -> List<Node> fails Unreacha
 pub fn DominatorTree.nearest_common_dominator(self, a: Node, b: Node) -> Node
     fails Unreachable<Node> {
   claim fails == not (@is_reachable(a) and @is_reachable(b))
+  claim if fails Unreachable { node } { (node == a or node == b) and not @is_reachable(node) }
   claim if succeeds {
     every other: Node {
       @is_above(other, result) == (@is_above(other, a) and @is_above(other, b))
@@ -185,6 +190,7 @@ pub fn DominatorTree.nearest_common_dominator(self, a: Node, b: Node) -> Node
 // to get many frontiers, call `frontiers`.
 pub fn DominatorTree.frontier(self, node: Node) -> List<Node> fails Unreachable<Node> {
   claim fails == not @is_reachable(node)
+  claim if fails Unreachable { node: named } { named == node }
   claim if succeeds {
     every other: Node { result.has(other) == @is_in_frontier(node, other) }
   }
@@ -210,6 +216,7 @@ pub fn DominatorTree.frontiers(self) -> Map<Node, List<Node>> {
 // near-linear time, however large the frontiers are.
 pub fn DominatorTree.iterated_frontier(self, nodes: [Node]) -> List<Node> fails Unreachable<Node> {
   claim fails == any node in nodes { not @is_reachable(node) }
+  claim if fails Unreachable { node } { nodes.has(node) and not @is_reachable(node) }
   claim if succeeds {
     every other: Node { result.has(other) == @is_merge_point(nodes, other) }
   }

@@ -137,6 +137,7 @@ pub fn Loops.innermost(self, node: Node) -> read Loop<Node>? fails Unreachable<N
   from self
   claim never panics
   claim fails == not @is_reachable(node)
+  claim if fails Unreachable { node: named } { named == node }
   claim if succeeds and result is some(found) { @by_header.get(found.header) == found }
 
   // The loops that have the node are just the answer, and those around it.
@@ -154,6 +155,7 @@ pub fn Loops.innermost(self, node: Node) -> read Loop<Node>? fails Unreachable<N
 // Returns how many natural loops the node is in.
 pub fn Loops.depth(self, node: Node) -> Size fails Unreachable<Node> {
   claim fails == not @is_reachable(node)
+  claim if fails Unreachable { node: named } { named == node }
   claim if succeeds {
     result == @by_header.keys().count(header => @is_in_loop(header, node))
   }

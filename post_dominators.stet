@@ -108,9 +108,7 @@ pub fn PostDominatorTree.nodes(self) -> List<Node> {
 
 // Returns the reachable nodes that have no path to an exit, such as those of an endless loop.
 pub fn PostDominatorTree.nodes_reaching_no_exit(self) -> List<Node> {
-  claim every node: Node {
-    result.has(node) == (@is_reachable(node) and not @is_in_tree(node))
-  }
+  claim every node: Node { result.has(node) == @reaches_no_exit(node) }
 
   @numbers.keys().filter(node => not @has(node)).sorted()
 }
@@ -143,6 +141,8 @@ pub fn PostDominatorTree.strictly_post_dominates(self, a: Node, b: Node) -> Bool
 pub fn PostDominatorTree.immediate_post_dominator(self, node: Node) -> Node?
     fails Unreachable<Node> | ReachesNoExit<Node> {
   claim fails == not @is_in_tree(node)
+  claim if fails Unreachable { node: named } { named == node and not @is_reachable(node) }
+  claim if fails ReachesNoExit { node: named } { named == node and @reaches_no_exit(node) }
 
   // The node's other post-dominators are just those of the answer.
   claim if succeeds {
@@ -159,6 +159,8 @@ pub fn PostDominatorTree.immediate_post_dominator(self, node: Node) -> Node?
 pub fn PostDominatorTree.post_dominators(self, node: Node) -> List<Node>
     fails Unreachable<Node> | ReachesNoExit<Node> {
   claim fails == not @is_in_tree(node)
+  claim if fails Unreachable { node: named } { named == node and not @is_reachable(node) }
+  claim if fails ReachesNoExit { node: named } { named == node and @reaches_no_exit(node) }
   claim if succeeds {
     every other: Node { result.has(other) == @is_above(other, node) }
   }
@@ -179,6 +181,8 @@ pub fn PostDominatorTree.top_nodes(self) -> List<Node> {
 pub fn PostDominatorTree.children(self, node: Node) -> List<Node>
     fails Unreachable<Node> | ReachesNoExit<Node> {
   claim fails == not @is_in_tree(node)
+  claim if fails Unreachable { node: named } { named == node and not @is_reachable(node) }
+  claim if fails ReachesNoExit { node: named } { named == node and @reaches_no_exit(node) }
   claim if succeeds {
     every other: Node { result.has(other) == @is_just_above(node, other) }
   }
@@ -191,6 +195,8 @@ pub fn PostDominatorTree.children(self, node: Node) -> List<Node>
 pub fn PostDominatorTree.post_dominated_by(self, node: Node) -> List<Node>
     fails Unreachable<Node> | ReachesNoExit<Node> {
   claim fails == not @is_in_tree(node)
+  claim if fails Unreachable { node: named } { named == node and not @is_reachable(node) }
+  claim if fails ReachesNoExit { node: named } { named == node and @reaches_no_exit(node) }
   claim if succeeds {
     every other: Node { result.has(other) == @is_above(node, other) }
   }
@@ -203,6 +209,8 @@ pub fn PostDominatorTree.post_dominated_by(self, node: Node) -> List<Node>
 pub fn PostDominatorTree.nearest_common_post_dominator(self, a: Node, b: Node) -> Node?
     fails Unreachable<Node> | ReachesNoExit<Node> {
   claim fails == not (@is_in_tree(a) and @is_in_tree(b))
+  claim if fails Unreachable { node } { (node == a or node == b) and not @is_reachable(node) }
+  claim if fails ReachesNoExit { node } { (node == a or node == b) and @reaches_no_exit(node) }
   claim if succeeds {
     every other: Node {
       (result is some(common) and @is_above(other, common))
@@ -220,6 +228,8 @@ pub fn PostDominatorTree.nearest_common_post_dominator(self, a: Node, b: Node) -
 pub fn PostDominatorTree.frontier(self, node: Node) -> List<Node>
     fails Unreachable<Node> | ReachesNoExit<Node> {
   claim fails == not @is_in_tree(node)
+  claim if fails Unreachable { node: named } { named == node and not @is_reachable(node) }
+  claim if fails ReachesNoExit { node: named } { named == node and @reaches_no_exit(node) }
   claim if succeeds {
     every other: Node { result.has(other) == @is_in_frontier(node, other) }
   }
@@ -261,6 +271,8 @@ pub fn PostDominatorTree.frontiers(self) -> Map<Node, List<Node>> {
 pub fn PostDominatorTree.iterated_frontier(self, nodes: [Node]) -> List<Node>
     fails Unreachable<Node> | ReachesNoExit<Node> {
   claim fails == any node in nodes { not @is_in_tree(node) }
+  claim if fails Unreachable { node } { nodes.has(node) and not @is_reachable(node) }
+  claim if fails ReachesNoExit { node } { nodes.has(node) and @reaches_no_exit(node) }
   claim if succeeds {
     every other: Node { result.has(other) == @is_in_iterated_frontier(nodes, other) }
   }
@@ -312,6 +324,10 @@ pub spec fn PostDominatorTree.is_reachable(self, node: Node) -> Bool { @numbers.
 
 pub spec fn PostDominatorTree.is_in_tree(self, node: Node) -> Bool {
   @numbers.position(node) is some(number) and @reversed.is_reachable(u32(number))
+}
+
+pub spec fn PostDominatorTree.reaches_no_exit(self, node: Node) -> Bool {
+  @is_reachable(node) and not @is_in_tree(node)
 }
 
 // Whether `a` is `b`, or one of its ancestors in the tree.
