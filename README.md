@@ -75,7 +75,7 @@ These are proved for every graph, all the way from the successor function to the
 - A reachable node is on a cycle exactly when it's in a loop or an irreducible region.
 
 **Retained weights**
-- `retained_weights` has an entry for each reachable node and no other. That's exactly the node's weight, plus that of each other node that would be unreachable without it. It only reports an overflow for a total that doesn't fit.
+- `retained_weights` has an entry for each reachable node and no other. That's exactly the node's weight, plus that of each other node that would be unreachable without it. It only reports an overflow for a total that doesn't fit, and names the least such node.
 
 **Ending, and not panicking**
 - Every call ends, if the functions that it's given do. A program that imports the package can say `must terminate`.

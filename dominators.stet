@@ -240,8 +240,11 @@ pub fn DominatorTree.retained_weights<Node: Ordered + Key + Copy + Owned, E>(
     every node, total in result { total == @weight_under(node, weight) }
   }
 
+  // A failure names the least node whose total doesn't fit.
   claim if fails WeightOverflow { node } {
-    @is_reachable(node) and not Int.min_value() <= @weight_under(node, weight) <= Int.max_value()
+    @is_reachable(node) and not fits(@weight_under(node, weight)) and every other: Node {
+      if @is_reachable(other) and other < node { fits(@weight_under(other, weight)) }
+    }
   }
 
   @totals_by_node(@numbers.keys().map(weight))
@@ -259,7 +262,9 @@ fn DominatorTree.totals_by_node(self, weights: [Int]) -> Map<Node, Int> fails We
   }
 
   claim if fails WeightOverflow { node } {
-    @is_reachable(node) and not Int.min_value() <= @total_under(node, weights) <= Int.max_value()
+    @is_reachable(node) and not fits(@total_under(node, weights)) and every other: Node {
+      if @is_reachable(other) and other < node { fits(@total_under(other, weights)) }
+    }
   }
 
   totals = @graph.tree.subtree_totals(weights)
@@ -273,6 +278,14 @@ fn DominatorTree.totals_by_node(self, weights: [Int]) -> Map<Node, Int> fails We
     invariant every i in 0..done { retained.has(@numbers.key_at(numbers[i])) }
 
     node = @node_at(number)
+    prove every other: Node {
+      if @is_reachable(other) and other < node { retained.has(other) }
+    } by {
+      if @numbers.position(other) is some(position) and numbers.find(u32(position)) is some(at) {
+        prove @numbers.key_at(numbers[at]) == other
+      }
+    }
+
     retained[node] = Int.of(entry_at(totals, number)) else fail WeightOverflow { node }
   }
 
@@ -320,9 +333,12 @@ fn DominatorTree.sorted_nodes(self, numbers: [u32]) -> List<Node> {
 fn DominatorTree.sorted_numbers(self) -> List<u32> {
   claim every number in result { number < @numbers.size }
   claim every number in 0..@numbers.size { result.has(u32(number)) }
+  claim every j in 0..result.size, i in 0..j {
+    @numbers.key_at(result[i]) <= @numbers.key_at(result[j])
+  }
 
   var numbers = @graph.numbers()
-  numbers.sort_with((a, b) => numbered_node(@numbers, a) < numbered_node(@numbers, b))
+  numbers.sort_by(number => numbered_node(@numbers, number))
   numbers
 }
 
@@ -367,3 +383,5 @@ spec fn DominatorTree.total_under(self, top: Node, weights: [Int]) -> Int {
   number = @numbers.position(top) else return 0
   subtree_weight(@graph.tree.parents, weights, number)
 }
+
+spec fn fits(total: Int) -> Bool { Int.min_value() <= total <= Int.max_value() }

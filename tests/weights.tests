@@ -39,6 +39,12 @@ test "a total that doesn't fit is refused" {
   expect "{WeightOverflow { node: 7 }}" == "the weight that 7 retains doesn't fit in 64 bits"
 }
 
+test "of several totals that don't fit, the least node's is the one that's refused" {
+  // The chain is 0, 3, 1, 2, 4, so node 1 is neither the first nor the last of those that overflow.
+  chain: List<List<Int>> = [[3], [2], [4], [1], []]
+  expect retained(chain, [-1, 0, 1, 0, Int.max_value()]) fails WeightOverflow { node: 1 }
+}
+
 test "a total that fits is exact, whatever order it's added up in" {
   huge = Int.max_value()
   expect retained([[1, 2, 3], [], [], []], [huge, huge, -huge, -5])[0] == huge - 5
