@@ -60,7 +60,7 @@ These are proved for every graph, all the way from the successor function to the
 - The post-dominator tree's `has(n)` is true exactly when `n` is reachable and reaches an exit. `post_dominates(a, b)` is true exactly when it has `b`, and every path from `b` to an exit passes through `a`.
 - The `strictly_` forms say the same of two different nodes.
 - `immediate_dominator(n)` and `immediate_post_dominator(n)` give the node whose dominators, or post-dominators, are those of `n` without `n` itself. They give none only if `n` has no others.
-- The lists of a tree's nodes, of its top nodes, of those that reach no exit, and of a node's children and what's above and below it, each have just the right nodes. What's at or above a nearest common dominator, or post-dominator, is just what's at or above both nodes.
+- The lists of a tree's nodes, of its top nodes, of those that reach no exit, and of a node's children and what's above and below it, each have just the right nodes, once each and in their stated order. What's at or above a nearest common dominator, or post-dominator, is just what's at or above both nodes.
 - A question about particular nodes, if it can fail, does so exactly when one of them isn't in the tree. The failure names such a node, and is `Unreachable` or `ReachesNoExit` according to which is true of it.
 
 **Frontiers,** in both trees
@@ -85,7 +85,7 @@ These are proved for every graph, all the way from the successor function to the
 - They cover successor and weight functions that have no side effects, and they take std's lists, maps and sorts to work as documented.
 - Generic code is proved for the types that it's given here, which are any table of Int nodes and weights, and the demo's graphs.
 - A claim about an answer is about the calls that return, so it says nothing if your function panics or memory runs out.
-- They say which nodes a list has, and not in what order or how many times.
+- For frontiers, loops and weights, they say which nodes a list or a map has, and not in what order or how many times.
 
 ### Only tested
 - **Order and repeats:** that each list is in its stated order, with no node or region twice.

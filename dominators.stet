@@ -24,7 +24,7 @@ import ./core/frontiers
 import ./core/proofs/numbering
 import ./core/routes { leads_to, must_pass, reaches, reaches_without }
 import ./core/search
-import ./core/tree { all_are_under_root, subtree_weight }
+import ./core/tree { all_are_under_root, is_descending, subtree_weight }
 
 // Says which nodes every path from the root to a given node passes through. It has only the nodes
 // that the root reaches, and keeps its own copy of the edges between them.
@@ -95,6 +95,7 @@ pub fn DominatorTree.root(self) -> Node { @node_at(0) }
 // Returns every node that the root reaches, including itself.
 pub fn DominatorTree.nodes(self) -> List<Node> {
   claim every node: Node { result.has(node) == @is_reachable(node) }
+  claim is_ascending(result)
 
   @numbers.keys().sorted()
 }
@@ -143,6 +144,11 @@ pub fn DominatorTree.dominators(self, node: Node) -> List<Node> fails Unreachabl
     every other: Node { result.has(other) == @is_above(other, node) }
   }
 
+  // None is at or above a later one, so they're nearest first, and none is there twice.
+  claim if succeeds {
+    every j in 0..result.size, i in 0..j { not @is_above(result[i], result[j]) }
+  }
+
   @graph.tree.path_to_root(@number_of(node)).map(number => @node_at(number))
 }
 
@@ -153,6 +159,8 @@ pub fn DominatorTree.children(self, node: Node) -> List<Node> fails Unreachable<
   claim if succeeds {
     every other: Node { result.has(other) == @is_just_above(node, other) }
   }
+
+  claim if succeeds { is_ascending(result) }
 
   proof @parents_are_just_above()
   @sorted_nodes(@graph.tree.children(@number_of(node)))
@@ -166,6 +174,8 @@ pub fn DominatorTree.dominated_by(self, node: Node) -> List<Node> fails Unreacha
   claim if succeeds {
     every other: Node { result.has(other) == @is_above(node, other) }
   }
+
+  claim if succeeds { is_ascending(result) }
 
   @sorted_nodes(@graph.tree.subtree(@number_of(node)))
 }
@@ -324,6 +334,8 @@ fn DominatorTree.sorted_nodes(self, numbers: [u32]) -> List<Node> {
     result.has(node) == (@numbers.position(node) is some(number) and numbers.has(u32(number)))
   }
 
+  claim if numbers.all_distinct(number => number) { is_ascending(result) }
+
   var nodes = numbers.map(number => @node_at(number))
   nodes.sort()
   nodes
@@ -340,6 +352,11 @@ fn DominatorTree.sorted_numbers(self) -> List<u32> {
   var numbers = @graph.numbers()
   numbers.sort_by(number => numbered_node(@numbers, number))
   numbers
+}
+
+// Whether each node is less than all that come after it, so that none is there twice.
+pub spec fn is_ascending<Node: Ordered + Owned>(nodes: [Node]) -> Bool {
+  every j in 0..nodes.size, i in 0..j { nodes[i] < nodes[j] }
 }
 
 // Whether `a` is `b`, or one of its ancestors in the tree.

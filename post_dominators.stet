@@ -103,12 +103,15 @@ pub fn PostDominatorTree.nodes(self) -> List<Node> {
     }
   }
 
+  claim is_ascending(result)
+
   @sorted_nodes(@reversed.graph.tree.subtree(0))
 }
 
 // Returns the reachable nodes that have no path to an exit, such as those of an endless loop.
 pub fn PostDominatorTree.nodes_reaching_no_exit(self) -> List<Node> {
   claim every node: Node { result.has(node) == @reaches_no_exit(node) }
+  claim is_ascending(result)
 
   @numbers.keys().filter(node => not @has(node)).sorted()
 }
@@ -165,6 +168,11 @@ pub fn PostDominatorTree.post_dominators(self, node: Node) -> List<Node>
     every other: Node { result.has(other) == @is_above(other, node) }
   }
 
+  // None is at or above a later one, so they're nearest first, and none is there twice.
+  claim if succeeds {
+    every j in 0..result.size, i in 0..j { not @is_above(result[i], result[j]) }
+  }
+
   @nodes_at(@reversed.graph.tree.path_to_root(@number_of(node)))
 }
 
@@ -172,6 +180,7 @@ pub fn PostDominatorTree.post_dominators(self, node: Node) -> List<Node>
 // reachable exits, and any node whose ways out have no other node in common.
 pub fn PostDominatorTree.top_nodes(self) -> List<Node> {
   claim every node: Node { result.has(node) == @is_just_above(none, node) }
+  claim is_ascending(result)
 
   proof @parents_are_just_above()
   @sorted_nodes(@reversed.graph.tree.children(0))
@@ -187,6 +196,8 @@ pub fn PostDominatorTree.children(self, node: Node) -> List<Node>
     every other: Node { result.has(other) == @is_just_above(node, other) }
   }
 
+  claim if succeeds { is_ascending(result) }
+
   proof @parents_are_just_above()
   @sorted_nodes(@reversed.graph.tree.children(@number_of(node)))
 }
@@ -200,6 +211,8 @@ pub fn PostDominatorTree.post_dominated_by(self, node: Node) -> List<Node>
   claim if succeeds {
     every other: Node { result.has(other) == @is_above(node, other) }
   }
+
+  claim if succeeds { is_ascending(result) }
 
   @sorted_nodes(@reversed.graph.tree.subtree(@number_of(node)))
 }
@@ -306,6 +319,13 @@ fn PostDominatorTree.nodes_at(self, numbers: [u32]) -> List<Node> {
     result.has(node) == (@number_in_tree(node) is some(number) and numbers.has(u32(number)))
   }
 
+  claim if numbers.all_distinct(number => number) { result.all_distinct(node => node) }
+  claim if is_descending(numbers) {
+    every j in 0..result.size, i in 0..j {
+      @number_in_tree(result[i]) is some(x) and @number_in_tree(result[j]) is some(y) and x > y
+    }
+  }
+
   numbers.filter_map(number => @node_at(number))
 }
 
@@ -314,6 +334,8 @@ fn PostDominatorTree.sorted_nodes(self, numbers: [u32]) -> List<Node> {
   claim every node: Node {
     result.has(node) == (@number_in_tree(node) is some(number) and numbers.has(u32(number)))
   }
+
+  claim if numbers.all_distinct(number => number) { is_ascending(result) }
 
   var nodes = @nodes_at(numbers)
   nodes.sort()

@@ -99,6 +99,8 @@ pub fn Tree.subtree(self, top: Size) -> [u32] {
     if is_under(@parents, top, node) { prove result[@positions[node] - @positions[top]] == node }
   }
 
+  claim result.all_distinct(node => node) by { run_fits(@parents, @positions, @sizes, top) }
+
   proof run_fits(@parents, @positions, @sizes, top)
   @order[@positions[top]..][..@sizes[top]]
 }
@@ -109,12 +111,16 @@ pub fn Tree.children(self, parent: Size) -> List<u32> {
     result.has(node) == (0 < node < @parents.size and @parents[node] == parent)
   }
 
+  claim result.all_distinct(node => node)
+
   var children = List<u32>(), rest = @subtree(parent)[1..]
   while rest.first() is some(child) {
     spec end = @positions[parent] + @sizes[parent]
 
     invariant rest.size < @sizes[parent] and rest == @order[end - rest.size..end]
     invariant every each in children { 0 < each < @parents.size and @parents[each] == parent }
+    invariant children.all_distinct(node => node)
+      and every each in children { @positions[each] < end - rest.size }
 
     // Each child's run is either done, or is wholly in the rest.
     invariant every node in 1..@parents.size {
@@ -141,6 +147,7 @@ pub fn Tree.path_to_root(self, node: Size) -> List<u32> {
   require node < @parents.size
   claim every each in result { each < @parents.size }
   claim every top: u32 { result.has(top) == is_under(@parents, top, node) }
+  claim is_descending(result)
 
   var at = u32(node), path: List<u32> = [at]
   while @parents[at] < at {
@@ -148,6 +155,7 @@ pub fn Tree.path_to_root(self, node: Size) -> List<u32> {
       is_under(@parents, top, node) == (path.has(top) or is_under(@parents, top, at))
     }
 
+    invariant is_descending(path) and every each in path { each >= at }
     decreases at
 
     at = @parents[at]
@@ -227,6 +235,10 @@ pub spec fn is_under(parents: [u32], top: Int, node: Int) -> Bool {
 
   node == top
     or (0 < node < parents.size and parents[node] < node and is_under(parents, top, parents[node]))
+}
+
+pub spec fn is_descending(nodes: [u32]) -> Bool {
+  every j in 0..nodes.size, i in 0..j { nodes[i] > nodes[j] }
 }
 
 pub spec fn is_strictly_under(parents: [u32], top: Int, node: Int) -> Bool {
