@@ -205,6 +205,8 @@ pub fn DominatorTree.frontier(self, node: Node) -> List<Node> fails Unreachable<
     every other: Node { result.has(other) == @is_in_frontier(node, other) }
   }
 
+  claim if succeeds { is_ascending(result) }
+
   proof @frontiers_carry_over()
   @sorted_nodes(frontiers.of(@graph, @number_of(node)))
 }
@@ -215,6 +217,8 @@ pub fn DominatorTree.frontiers(self) -> Map<Node, List<Node>> {
   claim every node, frontier in result {
     every other: Node { frontier.has(other) == @is_in_frontier(node, other) }
   }
+
+  claim is_ascending(result.keys()) and every _, frontier in result { is_ascending(frontier) }
 
   proof @frontiers_carry_over()
   all = frontiers.all(@graph)
@@ -230,6 +234,8 @@ pub fn DominatorTree.iterated_frontier(self, nodes: [Node]) -> List<Node> fails 
   claim if succeeds {
     every other: Node { result.has(other) == @is_merge_point(nodes, other) }
   }
+
+  claim if succeeds { is_ascending(result) }
 
   starts = nodes.map(node => u32(@number_of(node)))
   proof @merge_points_carry_over(nodes, starts)
@@ -249,6 +255,8 @@ pub fn DominatorTree.retained_weights<Node: Ordered + Key + Copy + Owned, E>(
   claim if succeeds {
     every node, total in result { total == @weight_under(node, weight) }
   }
+
+  claim if succeeds { is_ascending(result.keys()) }
 
   // A failure names the least node whose total doesn't fit.
   claim if fails WeightOverflow { node } {
@@ -271,6 +279,8 @@ fn DominatorTree.totals_by_node(self, weights: [Int]) -> Map<Node, Int> fails We
     every node, total in result { total == @total_under(node, weights) }
   }
 
+  claim if succeeds { is_ascending(result.keys()) }
+
   claim if fails WeightOverflow { node } {
     @is_reachable(node) and not fits(@total_under(node, weights)) and every other: Node {
       if @is_reachable(other) and other < node { fits(@total_under(other, weights)) }
@@ -286,6 +296,8 @@ fn DominatorTree.totals_by_node(self, weights: [Int]) -> Map<Node, Int> fails We
     }
 
     invariant every i in 0..done { retained.has(@numbers.key_at(numbers[i])) }
+    invariant retained.size == done
+      and every i in 0..done { retained.key_at(i) == @numbers.key_at(numbers[i]) }
 
     node = @node_at(number)
     prove every other: Node {
@@ -345,6 +357,7 @@ fn DominatorTree.sorted_nodes(self, numbers: [u32]) -> List<Node> {
 fn DominatorTree.sorted_numbers(self) -> List<u32> {
   claim every number in result { number < @numbers.size }
   claim every number in 0..@numbers.size { result.has(u32(number)) }
+  claim result.all_distinct(number => number)
   claim every j in 0..result.size, i in 0..j {
     @numbers.key_at(result[i]) <= @numbers.key_at(result[j])
   }

@@ -12,8 +12,11 @@ pub fn all(graph: Analysis) -> List<List<u32>> {
     every node: u32 { frontier.has(node) == is_in_frontier(graph, top, node) }
   }
 
+  claim every frontier in result { frontier.all_distinct(node => node) }
+
   var frontiers = List.filled(graph.size(), List<u32>())
   for node in 0..graph.size() {
+    invariant every frontier in frontiers { frontier.all_distinct(each => each) }
     invariant frontiers.size == graph.size()
     invariant every top, frontier in frontiers {
       every other: u32 {
@@ -76,6 +79,7 @@ pub fn all(graph: Analysis) -> List<List<u32>> {
 pub fn of(graph: Analysis, top: Size) -> List<u32> {
   require top < graph.size()
   claim every node: u32 { result.has(node) == is_in_frontier(graph, top, node) }
+  claim result.all_distinct(node => node)
 
   var frontier = Set<u32>()
   nodes = graph.tree.subtree(top)
@@ -107,6 +111,7 @@ pub fn iterated(graph: Analysis, starts: [u32]) -> List<u32> {
   require starts.all(start => start < graph.size())
   claim every node: u32 { result.has(node) == is_merge_point(graph, starts, node) }
   claim every node in result { node < graph.size() }
+  claim result.all_distinct(node => node)
 
   queued = Set.of(starts)
   queue = Heap.of(queued.keys(), is_higher)
