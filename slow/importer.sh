@@ -5,6 +5,9 @@
 # The claims don't cover functions that have side effects, so this program's do have them. Its
 # release fails if a guard in the package's generic code can only be proved from a claim, or if
 # it takes a claim to show that one of the package's loops ends.
+#
+# It's then released again with a claim of its own that rests on the package's. That has the
+# package's preconditions and the claims on its types proved again, for the importer's nodes.
 set -eu
 
 package=$(cd "$(dirname "$0")/.." && pwd)
@@ -38,6 +41,13 @@ fn next_blocks(block: Block) -> List<Block> {
   ids.map(id => Block { id })
 }
 
+fn meet_above_both(tree: DominatorTree<Block>, a: Block, b: Block) -> Bool {
+  // later: claim if succeeds { result }
+
+  common = tree.nearest_common_dominator(a, b)
+  tree.dominates(common, a) and tree.dominates(common, b)
+}
+
 fn main() {
   first = Block { id: 0 }
   last = Block { id: 3 }
@@ -48,6 +58,7 @@ fn main() {
   Console.print("{tree.children(first)} {tree.dominated_by(first)}")
   Console.print("{tree.nearest_common_dominator(first, last)} {tree.is_reachable(last)}")
   Console.print("{tree.frontier(first)} {tree.frontiers()} {tree.iterated_frontier([first])}")
+  Console.print("{meet_above_both(tree, first, last)}")
 
   var weighed = 0
   weights = tree.retained_weights(block => {
@@ -73,3 +84,8 @@ STET
 stet release
 out/main > /dev/null
 echo "The importer was released, and ran."
+
+sed 's|// later: ||' src/main.stet > "$work/with_claim"
+mv "$work/with_claim" src/main.stet
+stet release
+echo "The importer was released with a claim of its own."
