@@ -85,7 +85,7 @@ These are proved for every graph, all the way from the successor function to the
 - They cover successor and weight functions that have no side effects, and they take std's lists, maps and sorts to work as documented.
 - Generic code is proved for the types that it's given here, which are any table of Int nodes and weights, and the demo's graphs.
 - A claim about an answer is about the calls that return, so it says nothing if your function panics or memory runs out.
-- For loops, they say which nodes a list or a map has, and not in what order or how many times.
+- For loops, and for the keys of the post-dominator tree's `frontiers()`, they say which nodes a list or a map has, and not in what order or how many times.
 
 ### Only tested
 - **Order and repeats:** that each list is in its stated order, with no node or region twice.

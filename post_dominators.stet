@@ -260,11 +260,29 @@ pub fn PostDominatorTree.frontiers(self) -> Map<Node, List<Node>> {
     every other: Node { frontier.has(other) == @is_in_frontier(node, other) }
   }
 
-  claim is_ascending(result.keys()) and every _, frontier in result { is_ascending(frontier) }
+  claim every _, frontier in result { is_ascending(frontier) }
 
   proof @frontiers_carry_over()
-  all = frontiers.all(@reversed.graph)
-  Map.of(@sorted_entries(), ((node, number)) => (node, @sorted_nodes(entry_at(all, number))))
+  var entries = List<(Node, List<Node>)>()
+  for number, frontier in frontiers.all(@reversed.graph) {
+    invariant every entry in entries {
+      @is_in_tree(entry.0)
+        and every other: Node { entry.1.has(other) == @is_in_frontier(entry.0, other) }
+    }
+
+    invariant every node: Node {
+      if @number_in_tree(node) is some(done) and done < number {
+        any entry in entries { entry.0 == node }
+      }
+    }
+
+    invariant every entry in entries { is_ascending(entry.1) }
+
+    if @node_at(number) is some(node) { entries.push((node, @sorted_nodes(frontier))) }
+  }
+
+  entries.sort_with((a, b) => a.0 < b.0)
+  Map.of_pairs(entries)
 }
 
 // Returns the frontiers of `nodes`, the frontiers of what's in those, and so on, in near-linear
@@ -330,34 +348,6 @@ fn PostDominatorTree.sorted_nodes(self, numbers: [u32]) -> List<Node> {
   var nodes = @nodes_at(numbers)
   nodes.sort()
   nodes
-}
-
-// Returns each node in the tree with its number, in the order of the nodes.
-fn PostDominatorTree.sorted_entries(self) -> List<(Node, Size)> {
-  claim every entry in result { @number_in_tree(entry.0) == entry.1 }
-  claim every node: Node {
-    if @is_in_tree(node) {
-      any entry in result { entry.0 == node }
-    }
-  }
-
-  claim every j in 0..result.size, i in 0..j { result[i].0 < result[j].0 }
-
-  var entries = List<(Node, Size)>()
-  for number in 0..@reversed.graph.size() {
-    invariant entries.all_distinct(entry => entry.0)
-    invariant every entry in entries { @number_in_tree(entry.0) == entry.1 and entry.1 < number }
-    invariant every node: Node {
-      if @number_in_tree(node) is some(done) and done < number {
-        any entry in entries { entry.0 == node }
-      }
-    }
-
-    if @node_at(number) is some(node) { entries.push((node, number)) }
-  }
-
-  entries.sort_by(entry => entry.0)
-  entries
 }
 
 pub spec fn PostDominatorTree.is_reachable(self, node: Node) -> Bool { @numbers.has(node) }
