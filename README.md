@@ -79,7 +79,7 @@ These are proved for every graph, all the way from the successor function to the
 
 **Ending, and not panicking**
 - Every call ends, if the functions that it's given do. A program that imports the package can say `must terminate`.
-- No index, sum, conversion or `require` in the package's own code can fail. `stet add` reports four calls of `panic`. Three are in lookups whose keys are proved to be there, and the other is for a graph of 2^32 nodes or more.
+- No index, sum, conversion or `require` in the package's own code can fail. `stet add` reports five calls of `panic`. Four are in lookups whose keys are proved to be there, and the other is for a graph of 2^32 nodes or more.
 
 ### Where the proofs stop
 - They cover successor and weight functions that have no side effects, and they take std's lists, maps and sorts to work as documented.

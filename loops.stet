@@ -115,9 +115,10 @@ fn DominatorTree.empty_loops(self, nesting: Nesting, numbers: [u32]) -> Map<Node
 }
 
 fn DominatorTree.latches(self, header: Node) -> List<Node> {
+  proved require @is_reachable(header)
   claim @are_latches(header, result)
 
-  number = @numbers.position(header) else return []
+  number = @numbers.position(header) else panic("a header is a node of the tree")
   var latches = @sorted_nodes(cycles.latches(@graph, u32(number)))
   latches.dedup()
   latches
