@@ -60,7 +60,7 @@ These are proved for every graph, all the way from the successor function to the
 - The post-dominator tree's `has(n)` is true exactly when `n` is reachable and reaches an exit. `post_dominates(a, b)` is true exactly when it has `b`, and every path from `b` to an exit passes through `a`.
 - The `strictly_` forms say the same of two different nodes.
 - `immediate_dominator(n)` and `immediate_post_dominator(n)` give the node whose dominators, or post-dominators, are those of `n` without `n` itself. They give none only if `n` has no others.
-- The lists of a tree's nodes, of its top nodes, of those that reach no exit, and of a node's children and what's above and below it, each have just the right nodes, once each and in their stated order. What's at or above a nearest common dominator, or post-dominator, is just what's at or above both nodes.
+- The lists of a tree's nodes, of its top nodes, of those that reach no exit, and of a node's children and what's above and below it, each have just the right nodes. What's at or above a nearest common dominator, or post-dominator, is just what's at or above both nodes.
 - A question about particular nodes, if it can fail, does so exactly when one of them isn't in the tree. The failure names such a node, and is `Unreachable` or `ReachesNoExit` according to which is true of it.
 
 **Frontiers,** in both trees
@@ -77,6 +77,9 @@ These are proved for every graph, all the way from the successor function to the
 **Retained weights**
 - `retained_weights` has an entry for each reachable node and no other. That's exactly the node's weight, plus that of each other node that would be unreachable without it. It only reports an overflow for a total that doesn't fit, and names the least such node.
 
+**Order and repeats**
+- Each list or map of nodes is in its stated order, and has no node twice, apart from three cases that are only tested, below. No node is in two irreducible regions.
+
 **Ending, and not panicking**
 - Every call ends, if the functions that it's given do. A program that imports the package can say `must terminate`.
 - No index, sum, conversion or `require` in the package's own code can fail. `stet add` reports five calls of `panic`. Four are in lookups whose keys are proved to be there, and the other is for a graph of 2^32 nodes or more.
@@ -85,10 +88,9 @@ These are proved for every graph, all the way from the successor function to the
 - They cover successor and weight functions that have no side effects, and they take std's lists, maps and sorts to work as documented.
 - Generic code is proved for the types that it's given here, which are any table of Int nodes and weights, and the demo's graphs.
 - A claim about an answer is about the calls that return, so it says nothing if your function panics or memory runs out.
-- For loops, and for the keys of the post-dominator tree's `frontiers()`, they say which nodes a list or a map has, and not in what order or how many times.
 
 ### Only tested
-- **Order and repeats:** that each list is in its stated order, with no node or region twice.
+- **Order and repeats:** that a loop's `body` has no node twice, that the irreducible regions are in order among themselves, and that the keys of the post-dominator tree's `frontiers()` are in order.
 - **Failures:** that a failure of your function is passed on.
 - **Calls of your functions:** that each tree calls `successors` once for each reachable node and no other, and that `retained_weights` does the same with `weight`.
 - **Time and depth:** test/large_graphs.stet runs graphs of a million nodes, in the shapes that are worst for simpler algorithms, and asks each tree millions of `dominates` or `post_dominates` questions about nodes that are far apart. A shape takes about a second, and fails at 20 s of CPU time. That catches quadratic work, but not a small slowdown.

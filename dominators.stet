@@ -346,6 +346,7 @@ fn DominatorTree.sorted_nodes(self, numbers: [u32]) -> List<Node> {
     result.has(node) == (@numbers.position(node) is some(number) and numbers.has(u32(number)))
   }
 
+  claim result.is_sorted()
   claim if numbers.all_distinct(number => number) { is_ascending(result) }
 
   var nodes = numbers.map(number => @node_at(number))
@@ -357,10 +358,7 @@ fn DominatorTree.sorted_nodes(self, numbers: [u32]) -> List<Node> {
 fn DominatorTree.sorted_numbers(self) -> List<u32> {
   claim every number in result { number < @numbers.size }
   claim every number in 0..@numbers.size { result.has(u32(number)) }
-  claim result.all_distinct(number => number)
-  claim every j in 0..result.size, i in 0..j {
-    @numbers.key_at(result[i]) <= @numbers.key_at(result[j])
-  }
+  claim @are_in_node_order(result)
 
   var numbers = @graph.numbers()
   numbers.sort_by(number => numbered_node(@numbers, number))
@@ -412,6 +410,14 @@ pub spec fn DominatorTree.weight_under(self, top: Node, weight: fn(Node) -> Int)
 spec fn DominatorTree.total_under(self, top: Node, weights: [Int]) -> Int {
   number = @numbers.position(top) else return 0
   subtree_weight(@graph.tree.parents, weights, number)
+}
+
+spec fn DominatorTree.are_in_node_order(self, numbers: [u32]) -> Bool {
+  (every number in numbers { number < @numbers.size })
+    and numbers.all_distinct(number => number)
+    and every j in 0..numbers.size, i in 0..j {
+      @numbers.key_at(numbers[i]) <= @numbers.key_at(numbers[j])
+    }
 }
 
 spec fn fits(total: Int) -> Bool { Int.min_value() <= total <= Int.max_value() }

@@ -46,6 +46,10 @@ pub fn DominatorTree.loops(self) -> Loops<Node> {
   }
 
   claim @are_regions(result.irreducible_regions)
+  claim is_ascending(result.by_header.keys()) and list_each_node_once(result.irreducible_regions)
+  claim every _, found in result.by_header {
+    is_ascending(found.latches) and is_ascending(found.children) and is_ascending(found.own_nodes)
+  }
 
   nesting = cycles.nesting(@graph)
   numbers = @sorted_numbers()
@@ -53,6 +57,15 @@ pub fn DominatorTree.loops(self) -> Loops<Node> {
   for done, number in numbers {
     invariant @are_outlined(nesting, by_header) and @are_innermost(nesting, innermost_headers)
     invariant every i in 0..done { innermost_headers.has(@numbers.key_at(numbers[i])) }
+    invariant is_ascending(by_header.keys())
+    invariant every node, _ in innermost_headers {
+      every i in done..numbers.size { node < @numbers.key_at(numbers[i]) }
+    }
+
+    invariant every _, found in by_header {
+      is_ascending(found.latches) and is_ascending(found.children) and is_ascending(found.own_nodes)
+    }
+
     invariant every header, found in by_header {
       every node: Node {
         found.own_nodes.has(node)
@@ -65,6 +78,11 @@ pub fn DominatorTree.loops(self) -> Loops<Node> {
     }
 
     node = @node_at(number)
+    prove every _, found in by_header {
+      (every child in found.children { child < node })
+        and every own in found.own_nodes { own < node }
+    }
+
     is_header = entry_at(nesting.is_header, number)
     outer = entry_at(nesting.enclosing, number).map(header => @node_at(header))
     if is_header and outer is some(parent) { loop_of(edit by_header, parent).children.push(node) }
@@ -86,6 +104,8 @@ fn DominatorTree.empty_loops(self, nesting: Nesting, numbers: [u32]) -> Map<Node
   proved require every number in 0..@numbers.size { numbers.has(u32(number)) }
   claim @are_outlined(nesting, result)
   claim every _, found in result { found.children.is_empty() and found.own_nodes.is_empty() }
+  claim every _, found in result { is_ascending(found.latches) }
+  claim if @are_in_node_order(numbers) { is_ascending(result.keys()) }
 
   var by_header = Map<Node, Loop<Node>>()
   for done, number in numbers {
@@ -97,6 +117,13 @@ fn DominatorTree.empty_loops(self, nesting: Nesting, numbers: [u32]) -> Map<Node
 
     invariant every i in 0..done {
       if nesting.is_header[numbers[i]] { by_header.has(@numbers.key_at(numbers[i])) }
+    }
+
+    invariant every _, found in by_header { is_ascending(found.latches) }
+    invariant if @are_in_node_order(numbers) {
+      is_ascending(by_header.keys()) and every header, _ in by_header {
+        every i in done..numbers.size { header < @numbers.key_at(numbers[i]) }
+      }
     }
 
     if not entry_at(nesting.is_header, number) { continue }
@@ -117,6 +144,7 @@ fn DominatorTree.empty_loops(self, nesting: Nesting, numbers: [u32]) -> Map<Node
 fn DominatorTree.latches(self, header: Node) -> List<Node> {
   proved require @is_reachable(header)
   claim @are_latches(header, result)
+  claim is_ascending(result)
 
   number = @numbers.position(header) else panic("a header is a node of the tree")
   var latches = @sorted_nodes(cycles.latches(@graph, u32(number)))
@@ -126,10 +154,12 @@ fn DominatorTree.latches(self, header: Node) -> List<Node> {
 
 fn DominatorTree.irreducible_regions(self) -> List<List<Node>> {
   claim @are_regions(result)
+  claim list_each_node_once(result)
 
   numbered = cycles.irreducible_regions(@graph)
   regions = numbered.map(region => @sorted_nodes(region))
   proof @regions_carry_over(numbered, regions)
+  prove list_each_node_once(regions)
   regions.sorted()
 }
 
@@ -172,6 +202,8 @@ pub fn Loops.body(self, header: Node) -> List<Node>? {
   claim if result is some(nodes) {
     every node: Node { nodes.has(node) == @is_in_loop(header, node) }
   }
+
+  claim if result is some(nodes) { nodes.is_sorted() }
 
   outermost = try @by_header.get(header)
   var nodes = List<Node>(), level: List<Node> = [header]
@@ -261,6 +293,13 @@ pub spec fn DominatorTree.are_tangled(self, a: Node, b: Node) -> Bool {
 pub spec fn DominatorTree.are_regions(self, regions: [List<Node>]) -> Bool {
   (every region in regions { @is_region(region) }) and every node: Node {
     @are_tangled(node, node) == any region in regions { region.has(node) }
+  }
+}
+
+// Each region's nodes are in ascending order, and no node is in two regions.
+pub spec fn list_each_node_once<Node: Ordered + Owned>(regions: [List<Node>]) -> Bool {
+  (every region in regions { is_ascending(region) }) and every j in 0..regions.size, i in 0..j {
+    every node in regions[i] { not regions[j].has(node) }
   }
 }
 

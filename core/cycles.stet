@@ -183,6 +183,7 @@ fn representative(edit merged_into: [u32], node: u32, enclosing: ProofOnly<List<
 // uses Kosaraju's algorithm for strongly connected components.
 pub fn irreducible_regions(graph: Analysis) -> List<List<u32>> {
   claim are_regions(graph, result)
+  claim every region in result { region.all_distinct(node => node) }
   claim every node: u32 {
     if are_tangled(graph, node, node) {
       any region in result { region.has(node) }
@@ -229,6 +230,7 @@ fn place_component(
   proved require has_all_sources(graph, is_placed)
   claim is_component(graph, old is_placed, is_placed, component, first)
     and has_all_sources(graph, is_placed)
+  claim component.all_distinct(node => node)
 
   is_placed[first] = true
   component.clear()
