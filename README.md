@@ -96,4 +96,4 @@ These are proved for every graph, all the way from the successor function to the
 - **Time and depth:** test/large_graphs.stet runs graphs of a million nodes, in the shapes that are worst for simpler algorithms, and asks each tree millions of `dominates` or `post_dominates` questions about nodes that are far apart. A shape takes about a second, and fails at 20 s of CPU time. That catches quadratic work, but not a small slowdown.
 - **Importing:** slow/importer.sh adds the package to a program whose functions have side effects, and releases that with `must terminate`. It fails if `stet add` warns of a guard or a loop. The gate doesn't run it.
 
-Every answer is also compared with a slow model that's written from the definitions, on all graphs of three nodes, all of four that have no edge from a node to itself, and random ones of up to 30. Frontiers, merge points, loops and regions are compared on graphs of 260 to 400 nodes as well.
+Every answer is also compared with a slow model that's written from the definitions, on all graphs of three nodes, all of four that have no edge from a node to itself, and random ones of up to 30. Frontiers, merge points, loops and regions are compared on graphs of 260 to 400 nodes as well. The order of the answers is also checked on graphs whose nodes have shuffled names.
