@@ -61,3 +61,25 @@ fn ask_up_to_two(edit asked: List<Int>, node: Int) -> List<Int> {
   if node == 2 { fail Refused { node } }
   [node + 1]
 }
+
+test "either tree fails exactly when a reachable node's successors can't be listed" (seed: Int) {
+  graph = random_graph(seed)
+  reachable = model.reached(graph, [0])
+  for broken in graph.nodes() {
+    expected: Refused? = if reachable.has(broken) { Refused { node: broken } } else { none }
+    expect refusal(() => { _ = DominatorTree.new(0, node => ask(graph, broken, node)) }) == expected
+    expect refusal(() => {
+      _ = PostDominatorTree.new(0, [0], node => ask(graph, broken, node))
+    }) == expected
+  }
+}
+
+fn ask(graph: Graph, broken: Int, node: Int) -> List<Int> {
+  if node == broken { fail Refused { node } }
+  graph.successors[node]
+}
+
+fn refusal(build: fn() fails Refused) -> Refused? {
+  build() catch refused { return refused }
+  none
+}
