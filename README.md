@@ -50,6 +50,8 @@ A node can be any ordered type that can be a Map's key, such as a number, a Text
 ## Speed
 Trees are built by the Lengauer-Tarjan algorithm in O(edges × log nodes) time, and nothing recurses. Only `frontiers()` can be quadratic, since its answer can be. On a random graph of a million nodes, the tree and all the retained weights take under a second. test/large_graphs.stet times that and other shapes.
 
+A question about one node takes about as long as its answer is, with three exceptions. `frontier(n)` looks at the edges of all that's below `n`, so call `frontiers()` to get many. `iterated_frontier` does so for its nodes and its answer, which can be the whole graph on each call. And a nearest common dominator takes as long as its distance from the first node.
+
 ## What's proved, and what's tested
 ### Proved
 These are proved for every graph, all the way from the successor function to the answer. proved.stet spells out the main ones in terms of paths alone.
@@ -93,7 +95,7 @@ These are proved for every graph, all the way from the successor function to the
 - **Order and repeats:** that a loop's `body` has no node twice, that the irreducible regions are in order among themselves, and that the keys of the post-dominator tree's `frontiers()` are in order.
 - **Failures:** that a failure of your function is passed on.
 - **Calls of your functions:** that each tree calls `successors` once for each reachable node and no other, and that `retained_weights` does the same with `weight`.
-- **Time and depth:** test/large_graphs.stet runs graphs of a million nodes, in the shapes that are worst for simpler algorithms, and asks each tree millions of `dominates` or `post_dominates` questions about nodes that are far apart. A shape takes about a second, and fails at 20 s of CPU time. That catches quadratic work, but not a small slowdown.
+- **Time and depth:** test/large_graphs.stet runs graphs of a million nodes, in the shapes that are worst for simpler algorithms, and asks each tree millions of `dominates` or `post_dominates` questions about nodes that are far apart. It also asks each of the other questions about a million nodes whose answers are small. A shape takes about a second, and fails at 20 s of CPU time. That catches quadratic work, but not a small slowdown.
 - **Importing:** slow/importer.sh adds the package to a program whose functions have side effects, and releases that with `must terminate`. It fails if `stet add` warns of a guard or a loop. The gate doesn't run it.
 
 Every answer is also compared with a slow model that's written from the definitions, on all graphs of three nodes, all of four that have no edge from a node to itself, and random ones of up to 30. Frontiers, merge points, loops and regions are compared on graphs of 260 to 400 nodes as well. The order of the answers is also checked on graphs whose nodes have shuffled names.

@@ -128,6 +128,48 @@ fn arm_successors(exit: Int, node: Int) -> List<Int> {
   if node == 0 { [1, 2] } else if node == exit { [] } else { [min(node + 2, exit)] }
 }
 
+// One long loop. Each of these answers is small, so it's quadratic if one looks through the graph,
+// the loop or a whole chain of dominators.
+fn questions_about_a_ring(size: Int) {
+  edges = List<List<Int>>.filled_by(size, node => [(node + 1) % size])
+  tree = tree_of(edges)
+  post_tree = post_tree_of(edges)
+  loops = tree.loops()
+  for node in 1..size {
+    before = node - 1
+    check("parent", tree.immediate_dominator(node) == before and tree.children(before) == [node])
+    check("nearest common", tree.nearest_common_dominator(node, before) == before)
+    check("post parent", post_tree.immediate_post_dominator(before) == node)
+    check("post children", post_tree.children(node) == [before])
+    check("post nearest common", post_tree.nearest_common_post_dominator(before, node) == node)
+    check("loop", loops.depth(node) == 1 and loops.innermost(node)?.header == 0)
+  }
+}
+
+// A branch with many arms, each of which is a loop of one node. It's quadratic if a question about
+// one arm looks at the others.
+fn questions_about_a_switch(size: Int) {
+  exit = size - 1
+  edges = List<List<Int>>.filled_by(size, node => {
+    if node == 0 { return List.filled_by(size - 2, arm => arm + 1) }
+    if node == exit { [] } else { [node, exit] }
+  })
+
+  tree = tree_of(edges)
+  post_tree = post_tree_of(edges)
+  loops = tree.loops()
+  for arm in 1..exit {
+    check("above and below", tree.dominators(arm) == [arm, 0] and tree.dominated_by(arm) == [arm])
+    check("frontier", tree.frontier(arm) == [arm, exit])
+    check("merge points", tree.iterated_frontier([arm]) == [arm, exit])
+    check("post-dominators", post_tree.post_dominators(arm) == [arm, exit])
+    check("post-dominated", post_tree.post_dominated_by(arm) == [arm])
+    check("control dependence", post_tree.frontier(arm) == [0, arm])
+    check("controlling branches", post_tree.iterated_frontier([arm]) == [0, arm])
+    check("body", loops.body(arm) == [arm])
+  }
+}
+
 // Like a heap: each object has an owner, and half of them point to some other object too.
 fn random_heap(size: Int) {
   var rng = random.new(1), fields = List.filled(size, List<Int>())
@@ -166,5 +208,7 @@ fn main() {
   run_shape("early returns", size, early_returns)
   run_shape("questions about a chain", size, questions_about_a_chain)
   run_shape("questions about two arms", size, questions_about_two_arms)
+  run_shape("questions about a ring", size, questions_about_a_ring)
+  run_shape("questions about a switch", size, questions_about_a_switch)
   run_shape("random heap", size, random_heap)
 }
