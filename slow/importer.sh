@@ -8,6 +8,7 @@
 #
 # It's then released again with a claim of its own that rests on the package's. That has the
 # package's preconditions and the claims on its types proved again, for the importer's nodes.
+# A proof can be found for one type of node and not for another, so it does this for three.
 set -eu
 
 package=$(cd "$(dirname "$0")/.." && pwd)
@@ -23,22 +24,22 @@ if grep -q -e 'unproved guard' -e 'may not terminate' "$work/added"; then
   exit 1
 fi
 
-cat > src/main.stet <<'STET'
+cat > "$work/program" <<'STET'
 must terminate
 
 import local/dominators { DominatorTree, PostDominatorTree }
 
-data Block { id: Int }
-Block is Ordered
+type Id = Int where 0 <= it <= 3
 
 data Dangling { id: Int }
 
 // A loop of blocks 0 to 2, and then the exit, 3.
 fn next_blocks(block: Block) -> List<Block> {
-  Log.line("reading block {block.id}")
-  if block.id > 3 { fail Dangling { id: block.id } }
-  ids: List<Int> = if block.id == 2 { [0, 3] } else if block.id == 3 { [] } else { [block.id + 1] }
-  ids.map(id => Block { id })
+  id = id_of(block)
+  Log.line("reading block {id}")
+  known = Id.of(id) else fail Dangling { id }
+  ids: List<Id> = if known == 2 { [0, 3] } else if known == 3 { [] } else { [known + 1] }
+  ids.map(block_of)
 }
 
 fn meet_above_both(tree: DominatorTree<Block>, a: Block, b: Block) -> Bool {
@@ -49,8 +50,8 @@ fn meet_above_both(tree: DominatorTree<Block>, a: Block, b: Block) -> Bool {
 }
 
 fn main() {
-  first = Block { id: 0 }
-  last = Block { id: 3 }
+  first = block_of(0)
+  last = block_of(3)
 
   tree = DominatorTree.new(first, next_blocks)
   Console.print("{tree.root()} {tree.nodes()} {tree.strictly_dominates(first, last)}")
@@ -63,7 +64,7 @@ fn main() {
   var weighed = 0
   weights = tree.retained_weights(block => {
     weighed += 1
-    block.id
+    id_of(block)
   })
 
   Console.print("{weights} {weighed}")
@@ -81,11 +82,34 @@ fn main() {
 }
 STET
 
-stet release
-out/main > /dev/null
-echo "The importer was released, and ran."
+# It's given a name for the type of node, and the code that declares it.
+release_with() {
+  printf '\n%s\n' "$2" | cat "$work/program" - > "$work/typed"
+  cp "$work/typed" src/main.stet
+  stet release
+  out/main > /dev/null
+  echo "The importer whose nodes are $1 was released, and ran."
 
-sed 's|// later: ||' src/main.stet > "$work/with_claim"
-mv "$work/with_claim" src/main.stet
-stet release
-echo "The importer was released with a claim of its own."
+  sed 's|// later: ||' "$work/typed" > src/main.stet
+  stet release
+  echo "The importer whose nodes are $1 was released with a claim of its own."
+}
+
+release_with records 'data Block { id: Int }
+Block is Ordered
+
+fn block_of(id: Id) -> Block { Block { id } }
+
+fn id_of(block: Block) -> Int { block.id }'
+
+release_with u32s 'type Block = u32
+
+fn block_of(id: Id) -> Block { u32(id) }
+
+fn id_of(block: Block) -> Int { block }'
+
+release_with lists 'type Block = List<Int>
+
+fn block_of(id: Id) -> Block { List.filled(id, 0) }
+
+fn id_of(block: Block) -> Int { block.size }'
