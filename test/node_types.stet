@@ -1,0 +1,83 @@
+// Makes every call with nodes of several types. It's mostly here for `stet prove`, which proves
+// generic code only for the types that it's given. An importer has to prove it again for its own,
+// and a proof that's found for Int may not be found for these.
+import dominators { DominatorTree, PostDominatorTree }
+
+data Block { function: Text, label: Int }
+Block is Ordered
+
+// 0 leads to a loop of 1 and 2, which leads to the exit, 3.
+const edges: List<(Size, Size)> = [(0, 1), (1, 2), (2, 1), (2, 3)]
+
+// The nodes have to be in ascending order.
+fn are_answers_right<Node: Ordered + Key + Copy + Owned>(nodes: List<Node>) -> Bool {
+  var successors = Map<Node, List<Node>>()
+  for (source, target) in edges {
+    successors.get_or_insert(nodes[source], []).push(nodes[target])
+  }
+
+  tree = DominatorTree.new(nodes[0], node => successors.get(node) else [])
+  post_tree = PostDominatorTree.new(nodes[0], nodes[3..], node => successors.get(node) else [])
+  (is_tree_right(tree, nodes) and is_post_tree_right(post_tree, nodes)) catch _ { false }
+}
+
+fn is_tree_right<Node: Ordered + Key + Copy + Owned>(
+  tree: DominatorTree<Node>,
+  nodes: [Node],
+) -> Bool {
+  [entry, header, latch, exit] = nodes else return false
+  loops = tree.loops()
+  tree.root() == entry
+    and tree.nodes() == nodes
+    and tree.strictly_dominates(header, exit)
+    and tree.immediate_dominator(exit) == latch
+    and tree.dominators(exit) == nodes.reversed()
+    and tree.children(header) == [latch]
+    and tree.dominated_by(latch) == [latch, exit]
+    and tree.nearest_common_dominator(exit, header) == header
+    and tree.frontier(latch) == [header]
+    and tree.frontiers()[latch] == [header]
+    and tree.iterated_frontier([latch]) == [header]
+    and tree.retained_weights(_ => 1).values() == [4, 3, 2, 1]
+    and loops.body(header) == nodes[1..3].list()
+    and loops.depth(latch) == 1
+}
+
+fn is_post_tree_right<Node: Ordered + Key + Copy + Owned>(
+  tree: PostDominatorTree<Node>,
+  nodes: [Node],
+) -> Bool {
+  [entry, header, latch, exit] = nodes else return false
+  tree.nodes() == nodes
+    and tree.nodes_reaching_no_exit().is_empty()
+    and tree.top_nodes() == [exit]
+    and tree.strictly_post_dominates(exit, header)
+    and tree.immediate_post_dominator(header) == latch
+    and tree.post_dominators(entry) == nodes
+    and tree.children(latch) == [header]
+    and tree.post_dominated_by(header) == [entry, header]
+    and tree.nearest_common_post_dominator(entry, latch) == latch
+    and tree.frontier(header) == [latch]
+    and tree.frontiers()[header] == [latch]
+    and tree.iterated_frontier([header]) == [latch]
+}
+
+data WrongAnswer { node_type: Text }
+
+fn main() {
+  // The package's own numbers are u32s, and the greatest of those is its virtual exit.
+  if not are_answers_right<u32>([0, 7, 300, u32.max_value()]) {
+    fail WrongAnswer { node_type: "u32" }
+  }
+
+  if not are_answers_right<List<Int>>([[], [-1, 5], [2], [2, 0]]) {
+    fail WrongAnswer { node_type: "list" }
+  }
+
+  blocks = [("f", 2), ("f", 10), ("g", 0), ("main", -1)].map(((function, label)) => Block {
+    function,
+    label,
+  })
+
+  if not are_answers_right(blocks) { fail WrongAnswer { node_type: "record" } }
+}
