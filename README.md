@@ -88,7 +88,8 @@ These are proved for every graph, all the way from the successor function to the
 
 ### Where the proofs stop
 - They cover successor and weight functions that have no side effects, and they take std's lists, maps and sorts to work as documented.
-- Generic code is proved for the types that it's given here, which are any table of Int nodes and weights, and the demo's graphs.
+- Generic code is proved for the types that it's given here. That's any table of Int nodes and weights, and in test/node_types.stet, nodes that are u32s, lists or records. A program whose own claims rest on the package's proves what it needs again, for its own nodes, which takes a minute or two the first time.
+- The claims about order take `<` on nodes to be a total order. That's proved of Int, and the prover can't show it of lists.
 - A claim about an answer is about the calls that return, so it says nothing if your function panics or memory runs out.
 
 ### Only tested
@@ -96,6 +97,6 @@ These are proved for every graph, all the way from the successor function to the
 - **Failures:** that a failure of your function is passed on.
 - **Calls of your functions:** that each tree calls `successors` once for each reachable node and no other, and that `retained_weights` does the same with `weight`.
 - **Time and depth:** test/large_graphs.stet runs graphs of a million nodes, in the shapes that are worst for simpler algorithms, and asks each tree millions of `dominates` or `post_dominates` questions about nodes that are far apart. It also asks each of the other questions about a million nodes whose answers are small. A shape takes about a second, and fails at 20 s of CPU time. That catches quadratic work, but not a small slowdown.
-- **Importing:** slow/importer.sh adds the package to a program whose functions have side effects, and releases that with `must terminate`. It fails if `stet add` warns of a guard or a loop. The gate doesn't run it.
+- **Importing:** slow/importer.sh adds the package to a program whose functions have side effects, and releases that with `must terminate`, for three types of node, with and without a claim of its own. It fails if `stet add` warns of a guard or a loop. The gate doesn't run it.
 
 Every answer is also compared with a slow model that's written from the definitions, on all graphs of three nodes, all of four that have no edge from a node to itself, and random ones of up to 30. Frontiers, merge points, loops and regions are compared on graphs of 260 to 400 nodes as well. The order of the answers is also checked on graphs whose nodes have shuffled names.

@@ -222,7 +222,12 @@ pub fn DominatorTree.frontiers(self) -> Map<Node, List<Node>> {
 
   proof @frontiers_carry_over()
   all = frontiers.all(@graph)
-  Map.of(@sorted_numbers(), number => (@node_at(number), @sorted_nodes(entry_at(all, number))))
+  numbers = @sorted_numbers()
+  prove numbers.all_distinct(number => @numbers.key_at(number))
+  by_node = Map.of(numbers, number => (@node_at(number), @sorted_nodes(entry_at(all, number))))
+  prove by_node.size == numbers.size
+  prove every i, number in numbers { by_node.key_at(i) == @numbers.key_at(number) }
+  by_node
 }
 
 // Returns the frontiers of `nodes`, the frontiers of what's in those, and so on. If a variable is
@@ -261,7 +266,7 @@ pub fn DominatorTree.retained_weights<Node: Ordered + Key + Copy + Owned, E>(
   // A failure names the least node whose total doesn't fit.
   claim if fails WeightOverflow { node } {
     @is_reachable(node) and not fits(@weight_under(node, weight)) and every other: Node {
-      if @is_reachable(other) and other < node { fits(@weight_under(other, weight)) }
+      if @is_reachable(other) and not fits(@weight_under(other, weight)) { is_at_most(node, other) }
     }
   }
 
@@ -283,7 +288,7 @@ fn DominatorTree.totals_by_node(self, weights: [Int]) -> Map<Node, Int> fails We
 
   claim if fails WeightOverflow { node } {
     @is_reachable(node) and not fits(@total_under(node, weights)) and every other: Node {
-      if @is_reachable(other) and other < node { fits(@total_under(other, weights)) }
+      if @is_reachable(other) and not fits(@total_under(other, weights)) { is_at_most(node, other) }
     }
   }
 
@@ -301,7 +306,7 @@ fn DominatorTree.totals_by_node(self, weights: [Int]) -> Map<Node, Int> fails We
 
     node = @node_at(number)
     prove every other: Node {
-      if @is_reachable(other) and other < node { retained.has(other) }
+      if @is_reachable(other) { retained.has(other) or is_at_most(node, other) }
     } by {
       if @numbers.position(other) is some(position) and numbers.find(u32(position)) is some(at) {
         prove @numbers.key_at(numbers[at]) == other
@@ -346,7 +351,7 @@ fn DominatorTree.sorted_nodes(self, numbers: [u32]) -> List<Node> {
     result.has(node) == (@numbers.position(node) is some(number) and numbers.has(u32(number)))
   }
 
-  claim result.is_sorted()
+  claim is_in_order(result)
   claim if numbers.all_distinct(number => number) { is_ascending(result) }
 
   var nodes = numbers.map(number => @node_at(number))
@@ -358,6 +363,14 @@ fn DominatorTree.sorted_nodes(self, numbers: [u32]) -> List<Node> {
 fn DominatorTree.sorted_numbers(self) -> List<u32> {
   claim every number in result { number < @numbers.size }
   claim every number in 0..@numbers.size { result.has(u32(number)) }
+  claim every node: Node {
+    if @is_reachable(node) {
+      any number in result { @numbers.key_at(number) == node }
+    }
+  } by {
+    if @numbers.position(node) is some(number) { prove result.has(u32(number)) }
+  }
+
   claim @are_in_node_order(result)
 
   var numbers = @graph.numbers()
@@ -367,7 +380,27 @@ fn DominatorTree.sorted_numbers(self) -> List<u32> {
 
 // Whether each node is less than all that come after it, so that none is there twice.
 pub spec fn is_ascending<Node: Ordered + Owned>(nodes: [Node]) -> Bool {
-  every j in 0..nodes.size, i in 0..j { nodes[i] < nodes[j] }
+  every j in 0..nodes.size, i in 0..j { is_less(nodes[i], nodes[j]) }
+}
+
+// The same, but a node may be repeated.
+pub spec fn is_in_order<Node: Ordered + Owned>(nodes: [Node]) -> Bool {
+  every j in 0..nodes.size, i in 0..j { is_at_most(nodes[i], nodes[j]) }
+}
+
+// It's `a < b`, given that `<` is a total order. That's so of every type of node, but the prover
+// doesn't know it of lists, so without the condition an importer with such nodes couldn't release.
+pub spec fn is_less<Node: Ordered + Owned>(a: Node, b: Node) -> Bool {
+  if is_total_order<Node>() { a < b }
+}
+
+pub spec fn is_at_most<Node: Ordered + Owned>(a: Node, b: Node) -> Bool { a == b or is_less(a, b) }
+
+pub spec fn is_total_order<Node: Ordered + Owned>() -> Bool {
+  (every a: Node, b: Node { (a < b) == (a != b and not b < a) })
+    and every a: Node, b: Node, c: Node {
+      if a < c { a < b or b < c }
+    }
 }
 
 // Whether `a` is `b`, or one of its ancestors in the tree.
@@ -416,7 +449,7 @@ spec fn DominatorTree.are_in_node_order(self, numbers: [u32]) -> Bool {
   (every number in numbers { number < @numbers.size })
     and numbers.all_distinct(number => number)
     and every j in 0..numbers.size, i in 0..j {
-      @numbers.key_at(numbers[i]) <= @numbers.key_at(numbers[j])
+      is_at_most(@numbers.key_at(numbers[i]), @numbers.key_at(numbers[j]))
     }
 }
 

@@ -59,7 +59,7 @@ pub fn DominatorTree.loops(self) -> Loops<Node> {
     invariant every i in 0..done { innermost_headers.has(@numbers.key_at(numbers[i])) }
     invariant is_ascending(by_header.keys())
     invariant every node, _ in innermost_headers {
-      every i in done..numbers.size { node < @numbers.key_at(numbers[i]) }
+      every i in done..numbers.size { is_less(node, @numbers.key_at(numbers[i])) }
     }
 
     invariant every _, found in by_header {
@@ -79,8 +79,8 @@ pub fn DominatorTree.loops(self) -> Loops<Node> {
 
     node = @node_at(number)
     prove every _, found in by_header {
-      (every child in found.children { child < node })
-        and every own in found.own_nodes { own < node }
+      (every child in found.children { is_less(child, node) })
+        and every own in found.own_nodes { is_less(own, node) }
     }
 
     is_header = entry_at(nesting.is_header, number)
@@ -122,7 +122,7 @@ fn DominatorTree.empty_loops(self, nesting: Nesting, numbers: [u32]) -> Map<Node
     invariant every _, found in by_header { is_ascending(found.latches) }
     invariant if @are_in_node_order(numbers) {
       is_ascending(by_header.keys()) and every header, _ in by_header {
-        every i in done..numbers.size { header < @numbers.key_at(numbers[i]) }
+        every i in done..numbers.size { is_less(header, @numbers.key_at(numbers[i])) }
       }
     }
 
@@ -203,7 +203,7 @@ pub fn Loops.body(self, header: Node) -> List<Node>? {
     every node: Node { nodes.has(node) == @is_in_loop(header, node) }
   }
 
-  claim if result is some(nodes) { nodes.is_sorted() }
+  claim if result is some(nodes) { is_in_order(nodes) }
 
   outermost = try @by_header.get(header)
   var nodes = List<Node>(), level: List<Node> = [header]

@@ -4,7 +4,7 @@
 // ones that look their answers up in a table, which can hold any graph.
 import ./core/chains { has_chain, same_steps_make_same_chains }
 import ./core/routes { leads_to, must_pass, reaches, reaches_without }
-import ./dominators { DominatorTree, PostDominatorTree, WeightOverflow }
+import ./dominators { DominatorTree, PostDominatorTree, WeightOverflow, is_less }
 
 pub data Table { edges: Map<Int, List<Int>>, weights: Map<Int, Int> }
 
@@ -237,6 +237,9 @@ pub fn retained_weights(graph: Table, root: Int) -> Map<Int, Int> {
   prove graph.lists_reachable(root, retained.keys())
   retained
 }
+
+// So the claims about order really are about `<`.
+pub proof fn order_has_no_condition(a: Int, b: Int) { claim is_less(a, b) == (a < b) }
 
 // Whether `live` has each node that the root reaches, once.
 spec fn Table.lists_reachable(self, root: Int, live: [Int]) -> Bool {
