@@ -245,7 +245,6 @@ fn place_component(
     node = component.get(done) else break
     sources = graph.predecessors.of(node)
     for at, source in sources {
-      invariant every i in 0..done { has_sources(graph, is_placed, component[i]) }
       invariant every i in 0..at { is_placed[sources[i]] or graph.dominates(node, sources[i]) }
       invariant component.size + is_placed.count(each => not each) <= graph.size()
 

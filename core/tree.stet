@@ -155,6 +155,7 @@ pub fn Tree.path_to_root(self, node: Size) -> List<u32> {
       is_under(@parents, top, node) == (path.has(top) or is_under(@parents, top, at))
     }
 
+    // A parent has a lower number than its child.
     invariant is_descending(path) and every each in path { each >= at }
     decreases at
 

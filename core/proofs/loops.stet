@@ -147,6 +147,7 @@ proof fn loops_nest(graph: Analysis, outer: u32, inner: u32, node: u32) {
     graph.dominance_is_transitive(outer, inner, source)
   }
 
+  // So the way to the inner header stays inside the outer loop.
   more_steps_keep_chain(
     (a, b) => is_loop_edge(graph, inner, a, b),
     (a, b) => is_loop_edge(graph, outer, a, b),

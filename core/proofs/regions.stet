@@ -165,6 +165,7 @@ proof fn unplaced_are_closed(
       is_placed_or_below(graph, starts, is_placed, first, source)
     }
   } by {
+    // An unplaced source was finished while the search was in the middle of `first`.
     if finished.find(source) is some(earlier) and earlier < turn and not is_placed[source] {
       prove starts[first] <= starts[target] <= earlier
       prove is_below(graph, starts, first, finished[earlier])
