@@ -1,11 +1,9 @@
 # Notes
 
 ## Open questions about the spec
-- **Should a branch into an endless loop count against post-dominance?** The spec's definition only
-  has paths that end at an exit, so here it doesn't, and such a branch controls nothing. A caller
-  who wants it to count adds a node of that loop to the exits.
-- **Is an exit that the root can't reach a mistake?** It's ignored, since a compiler's list of
-  returning blocks may well have dead ones, and they can't change any answer.
+- **Is "nested a few deep" said of branches too, or only of loops?** It's taken to be said of both.
+  So `data_flow` may be slower on branches that nest thousands deep, each with a join of its own,
+  and README.md says when.
 
 ## Rules that must always hold
 1. One node dominates another exactly when every path from the root to the second passes through it.
@@ -19,6 +17,14 @@
    called a loop unless its header is the only way in.
 6. A node that's unreachable, or that reaches no exit, is never given a made-up answer.
 7. No graph is too deep, and building a tree takes near-linear time whatever the graph's shape.
+8. On every path from the root to a read, the last write or merge point of its variable is that
+   read's source. If there's neither, its source is the entry value. The same goes for each input of
+   a merge point.
+9. A variable merges at a node exactly when that's in the iterated frontier of the reachable nodes
+   that write it, and some path from the node's start gets to a read of it before any write of it.
+   So no merge point that a read needs is missing, and none is placed that no read needs.
+10. A read is reported as possibly unset exactly when some path from the root gets to it with no
+    write of its variable.
 
 ## Other rules
 - The successor function is called once for each reachable node, and for no other node.
@@ -28,3 +34,14 @@
   least of their nodes.
 - Back edges to the same header make one loop. A node with an edge to itself is a loop.
 - Only the nodes that are given as exits are exits. A node with no successors isn't one by itself.
+- A branch into an endless loop doesn't count against post-dominance, so it controls nothing. A
+  caller who wants it to count adds a node of that loop to the exits.
+- An exit that the root can't reach is ignored.
+- The function that lists accesses is called once for each reachable node, and for no other node.
+- A merge point comes before its node's accesses. It has one input for each reachable node with an
+  edge to it, however often that edge is repeated. At the root it has one more, first, for the entry.
+- The uses of a write or a merge point are two lists, one of reads and one of inputs. An input is
+  ordered by its merge point's node, and then by the node that it comes from.
+- Asking about a read, a write or a merge point that isn't there gives none, even at a negative
+  position. If the node is unreachable, the question fails instead.
+- On ordinary code, `data_flow` takes time near-linear in the graph, the accesses and the answer.
