@@ -15,7 +15,7 @@ must only panic explicitly
 // condition or count. slow/importer.sh checks that too.
 must terminate
 
-part loops, post_dominators, proofs/frontiers, proofs/loops, proofs/walks, proofs/weights
+part data_flow, loops, post_dominators, proofs/frontiers, proofs/loops, proofs/walks, proofs/weights
 
 import ./core/adjacency { Adjacency }
 import ./core/analysis { Analysis }

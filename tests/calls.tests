@@ -1,5 +1,5 @@
 // How often the package calls the functions that it's given, which may be slow or have effects.
-import dominators { DominatorTree, PostDominatorTree }
+import dominators { Access, DominatorTree, PostDominatorTree }
 import ./graphs { Graph, each_small_graph, random_graph }
 import ./model
 
@@ -31,7 +31,17 @@ fn check_calls(graph: Graph) {
   })
 
   expect weighed.sorted() == reachable
+
+  asked.clear()
+  _ = tree.data_flow(node => {
+    asked.push(node)
+    some_accesses(node)
+  })
+
+  expect asked.sorted() == reachable
 }
+
+fn some_accesses(node: Int) -> List<Access<Int>> { [:read(node), :write(0)] }
 
 test "each reachable node of a small graph is asked about once, and no other is" {
   each_small_graph(check_calls)
@@ -82,4 +92,16 @@ fn ask(graph: Graph, broken: Int, node: Int) -> List<Int> {
 fn refusal(build: fn() fails Refused) -> Refused? {
   build() catch refused { return refused }
   none
+}
+
+test "data flow fails exactly when a reachable node's accesses can't be listed" (seed: Int) {
+  graph = random_graph(seed)
+  tree = DominatorTree.new(0, node => graph.successors[node])
+  reachable = model.reached(graph, [0])
+  for broken in graph.nodes() {
+    expected: Refused? = if reachable.has(broken) { Refused { node: broken } } else { none }
+    expect refusal(() => {
+      _ = tree.data_flow(node => ask(graph, broken, node).flat_map(some_accesses))
+    }) == expected
+  }
 }

@@ -71,3 +71,41 @@ fn draw_graph(edit rng: random.Rng, size: Size, linked_share: F64, nearby_share:
   for edit targets in successors { rng.shuffle(edit targets) }
   Graph { successors }
 }
+
+pub data Step { variable: Int, is_write: Bool }
+
+// steps[n] lists the accesses of node n, to the variables from 0 up to `variable_count`.
+pub data Program { graph: Graph, steps: List<List<Step>>, variable_count: Size }
+
+// Some variables are rare and others common, since it takes long stretches with no access to carry
+// a value through several merge points.
+pub fn random_program(graph: Graph, seed: Int) -> Program {
+  var rng = random.new(seed), steps = List.filled(graph.successors.size, List<Step>())
+  variable_count = 6
+  for variable in 0..variable_count {
+    most = if variable % 2 == 0 { 4 } else { steps.size + 1 }
+    for is_write in [true, false] {
+      for _ in 0..rng.below(most) {
+        steps[rng.below(steps.size)].push(Step { variable, is_write })
+      }
+    }
+  }
+
+  for edit list in steps { rng.shuffle(edit list) }
+  Program { graph, steps, variable_count }
+}
+
+// Has a variable for each way of choosing which nodes write it and which one reads it first.
+pub fn exhaustive_program(graph: Graph) -> Program {
+  size = graph.successors.size
+  variable_count = size << size
+  var steps = List.filled(size, List<Step>())
+  for variable in 0..variable_count {
+    steps[variable >> size].push(Step { variable, is_write: false })
+    for node in 0..size {
+      if ((variable >> node) & 1) == 1 { steps[node].push(Step { variable, is_write: true }) }
+    }
+  }
+
+  Program { graph, steps, variable_count }
+}

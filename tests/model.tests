@@ -1,5 +1,5 @@
 // Slow, plain answers, written from the definitions. Nothing here calls the package.
-import ./graphs { Graph }
+import ./graphs { Graph, Program, Step }
 
 // Returns the nodes that paths from `starts` can get to without ever touching `removed`.
 pub fn reached(graph: Graph, starts: [Int], removed: Int? = none) -> Set<Int> {
@@ -113,4 +113,61 @@ pub fn reachable_part_reversed(graph: Graph) -> Graph {
 pub fn post_dominance(graph: Graph, exits: [Int]) -> Dominance {
   reachable = reached(graph, [0])
   dominance(reachable_part_reversed(graph), exits.filter(exit => reachable.has(exit)))
+}
+
+pub type Origin = entry | write(Int, Int) | merge(Int)
+
+// One variable of a program. The lists have an entry for each node.
+pub data Variable {
+  // Only the reachable nodes are listed.
+  predecessors: List<List<Int>>,
+  // The positions of its writes, and of its reads.
+  writes: List<List<Int>>,
+  reads: List<List<Int>>,
+  merge_points: List<Int> = [],
+}
+
+// `predecessors` is what `reachable_part_reversed` gives.
+pub fn Dominance.variable(self, program: Program, predecessors: Graph, variable: Int) -> Variable {
+  writes = program.steps.map(steps => positions(steps, Step { variable, is_write: true }))
+  reads = program.steps.map(steps => positions(steps, Step { variable, is_write: false }))
+  found = Variable { predecessors: predecessors.successors, writes, reads }
+  merge_points = @iterated_frontier(program.graph, @nodes.filter(node => writes[node].size > 0))
+    .filter(node => found.is_read_before_write(program.graph, node))
+
+  Variable { ..found, merge_points }
+}
+
+fn positions(steps: [Step], wanted: Step) -> List<Int> {
+  List.filled_by(steps.size, position => position).filter(position => steps[position] == wanted)
+}
+
+// Whether some path from the node's start gets to a read before any write.
+fn Variable.is_read_before_write(self, graph: Graph, start: Int) -> Bool {
+  var seen = Set<Int>(), pending: List<Int> = [start]
+  while pending.pop() is some(node) {
+    if not seen.add(node) { continue }
+    if @reads[node].any(at => @writes[node].all(write => at < write)) { return true }
+    if @writes[node].is_empty() { pending.extend(graph.successors[node]) }
+  }
+
+  false
+}
+
+// Returns what comes last on each path from the root to just before a position of a node: a write,
+// a merge point, or neither. It follows all those paths backwards.
+pub fn Variable.origins(self, end: Int, position: Int) -> List<Origin> {
+  var found = Set<Origin>(), seen = Set<Int>(), pending: List<(Int, Int)> = [(end, position)]
+  while pending.pop() is some((node, before)) {
+    if @writes[node].last_where(at => at < before) is some(at) {
+      found.add(:write(node, at))
+    } else if @merge_points.has(node) {
+      found.add(:merge(node))
+    } else if seen.add(node) {
+      if node == 0 { found.add(:entry) }
+      pending.append(@predecessors[node].map(earlier => (earlier, Int.max_value())))
+    }
+  }
+
+  found.keys()
 }

@@ -1,8 +1,8 @@
 // In the other tests, the nodes are numbers and the root is the least. Here they have names, which
 // are dealt out at random, so the order of an answer has nothing to do with the graph's shape.
-import dominators { DominatorTree, PostDominatorTree }
+import dominators { Access, DominatorTree, PostDominatorTree }
 import random
-import ./graphs { Graph, random_graph }
+import ./graphs { Graph, Program, random_graph, random_program }
 import ./model
 
 // names[n] is the name of node n.
@@ -53,4 +53,30 @@ test "a post-dominator tree's answers are in the order of the names" (seed: Int,
 
   all = naming.sorted(model.post_dominance(graph, exits).nodes)
   expect tree.nodes() == all and tree.frontiers().keys() == all
+}
+
+// The variables' names are in the opposite order to their numbers.
+fn Naming.accesses(self, program: Program, name: Str) -> List<Access<Int>> {
+  node = @names.find(name) else panic("every name is a node's")
+  program.steps[node].map(step => {
+    if step.is_write { Access.write(-step.variable) } else { Access.read(-step.variable) }
+  })
+}
+
+test "data flow's answers are in the order of the names" (seed: Int, naming_seed: Int) {
+  graph = random_graph(seed)
+  program = random_program(graph, naming_seed)
+  naming = random_naming(graph, naming_seed)
+  tree = DominatorTree<Text>.new(naming.names[0], name => naming.successors(graph, name))
+  flow = tree.data_flow(name => naming.accesses(program, name))
+  predecessors = model.reachable_part_reversed(graph).successors
+  for node in model.reached(graph, [0]) {
+    name = naming.names[node]
+    expect flow.merged_at(name).is_sorted()
+    for variable in flow.merged_at(name) {
+      inputs = flow.inputs(name, variable) else []
+      expect inputs.filter_map(input => input.predecessor) == naming.sorted(predecessors[node])
+      expect (inputs[0].predecessor is none) == (node == 0)
+    }
+  }
 }

@@ -1,0 +1,74 @@
+// Finds the merge points of one variable, and the source of each of its reads.
+//
+// The iterated frontier of its writes gives the candidates. A candidate only becomes a merge point,
+// and has its inputs looked up, once it's the source of a read or of another merge point's input.
+// So one that nobody reads costs nothing for each of its predecessors, of which an exit has many.
+import ./accesses { Input, Place, Source, Usage }
+import ./analysis { Analysis }
+import ./frontiers
+
+pub data Flow {
+  sources: Map<Place<u32>, Source<u32>>,
+  // It has an entry for each merge point.
+  inputs: Map<u32, List<Input<u32>>>,
+}
+
+// `predecessors` lists those of each node, with none repeated.
+internal fn solve(graph: Analysis, predecessors: [List<u32>], usage: Usage) -> Flow {
+  candidates = Set.of(frontiers.iterated(graph, usage.last_writes.keys()))
+  definitions = Definitions { last_writes: usage.last_writes, candidates }
+
+  var sources = Map<Place<u32>, Source<u32>>(), needed = Set<u32>()
+  for place, last_write in usage.reads {
+    source: Source<u32> = if last_write is some(position) {
+      :write(place.node, position)
+    } else {
+      definitions.at_start(graph, place.node)
+    }
+
+    if source is :merge(node) { needed.add(node) }
+    sources[place] = source
+  }
+
+  // A node is needed once at most.
+  var inputs = Map<u32, List<Input<u32>>>()
+  for turn in 0..graph.size() {
+    if turn >= needed.size { break }
+    node = needed.key_at(turn)
+    found = definitions.inputs(graph, node, predecessors[node])
+    for input in found {
+      if input.source is :merge(earlier) { needed.add(earlier) }
+    }
+
+    inputs[node] = found
+  }
+
+  Flow { sources, inputs }
+}
+
+// The nodes that give the variable a new value: by a write, or by a merge point if one is needed.
+type Definitions { last_writes: read Map<u32, Size>, candidates: Set<u32> }
+
+fn Definitions.at_start(self, graph: Analysis, node: u32) -> Source<u32> {
+  if @candidates.has(node) { return :merge(node) }
+  if node == 0 { :entry } else { @at_end(graph, graph.tree.parents[node]) }
+}
+
+// The source at a node's end is in the nearest of its dominators that has one.
+fn Definitions.at_end(self, graph: Analysis, node: u32) -> Source<u32> {
+  nearest = graph.tree.path_to_root(node)
+      .first_where(each => @last_writes.has(each) or @candidates.has(each))
+    else return :entry
+
+  if @last_writes.get(nearest) is some(position) {
+    :write(nearest, position)
+  } else {
+    :merge(nearest)
+  }
+}
+
+fn Definitions.inputs(self, graph: Analysis, node: u32, predecessors: [u32]) -> List<Input<u32>> {
+  var inputs = predecessors.map(each => Input { predecessor: each, source: @at_end(graph, each) })
+  if node == 0 { inputs.push(Input { predecessor: none, source: :entry }) }
+  inputs
+}

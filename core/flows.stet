@@ -1,0 +1,33 @@
+// The flow of every variable, for numbered nodes and numbered variables.
+import ./accesses { Access, Input, Place, Source, usages }
+import ./analysis { Analysis }
+import ./flow { Flow }
+
+pub type Flows {
+  // These two have an entry for each node: its accesses, and the variables that merge at it.
+  pub readonly accesses: List<List<Access<Size>>>,
+  pub readonly merged: List<List<Size>>,
+  pub readonly by_variable: List<Flow>,
+}
+
+pub fn Flows.new(graph: Analysis, take accesses: List<List<Access<Size>>>, count: Size) -> Flows {
+  // Repeated edges are dropped here, so that they cost nothing for each variable.
+  predecessors = graph.numbers().map(node => Set.of(graph.predecessors.of(node)).keys())
+  by_variable = usages(accesses, count).map(usage => flow.solve(graph, predecessors, usage))
+
+  var merged = List.filled(graph.size(), List<Size>())
+  for variable, found in by_variable {
+    for node, _ in found.inputs { merged[node].push(variable) }
+  }
+
+  Flows { accesses, merged, by_variable }
+}
+
+pub fn Flows.source(self, node: u32, position: Int) -> Source<u32>? {
+  :read(variable) = try @accesses[node].get(position) else return none
+  @by_variable[variable].sources.get(Place { node, position })
+}
+
+pub fn Flows.inputs(self, node: u32, variable: Size) -> read List<Input<u32>>? {
+  @by_variable[variable].inputs.get(node)
+}

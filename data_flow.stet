@@ -1,0 +1,95 @@
+part of dominators
+
+import ./core/accesses as terms
+import ./core/flows { Flows }
+
+// `:read(variable)` or `:write(variable)`.
+pub type Access<Variable: Owned> = terms.Access<Variable>
+
+// `:entry`, `:write(node, position)` or `:merge(node)`.
+pub type Source<Node: Owned> = terms.Source<Node>
+
+// A merge point's `source` at the end of one `predecessor`, which is none for the entry.
+pub type Input<Node: Owned> = terms.Input<Node>
+
+// Where each variable merges, and which write or merge point each read sees. That's what a compiler
+// calls pruned SSA form.
+pub type DataFlow<Node: Ordered + Key + Copy + Owned, Variable: Ordered + Key + Copy + Owned> {
+  // A node's or a variable's number is its position in its map.
+  numbers: Map<Node, ()>,
+  variables: Map<Variable, ()>,
+  flows: Flows,
+}
+
+// Finds the merge points of all the variables, and the source of every read. `accesses` lists a
+// node's reads and writes in order. It's called once for each reachable node, and the call only
+// fails if it does.
+pub fn DominatorTree.data_flow<Node: Ordered + Key + Copy + Owned, Variable: Ordered + Key + Copy + Owned, E>(
+  self,
+  accesses: fn(Node) -> List<Access<Variable>> fails E,
+) -> DataFlow<Node, Variable> fails E {
+  var variables = Map<Variable, ()>(), numbered = List<List<Access<Size>>>()
+  for node, _ in @numbers {
+    numbered.push(number_variables(accesses(node), edit variables))
+  }
+
+  flows = Flows.new(@graph, numbered, variables.size)
+  DataFlow { numbers: @numbers, variables, flows }
+}
+
+fn number_variables<Variable: Key + Copy + Owned>(
+  accesses: [Access<Variable>],
+  edit variables: Map<Variable, ()>,
+) -> List<Access<Size>> {
+  var numbered = List<Access<Size>>()
+  for access in accesses {
+    numbered.push(match access {
+      :read(variable) => :read(variables.position_or_insert(variable, ()))
+      :write(variable) => :write(variables.position_or_insert(variable, ()))
+    })
+  }
+
+  numbered
+}
+
+// Returns the variables that merge at the node, in ascending order.
+pub fn DataFlow.merged_at(self, node: Node) -> List<Variable> fails Unreachable<Node> {
+  var merged: List<Variable> =
+    entry_at(@flows.merged, @number_of(node)).map(variable => numbered_node(@variables, variable))
+  merged.sort()
+  merged
+}
+
+// Returns the inputs of the variable's merge point at the node, or none if it has none there.
+// They're in the order of their predecessors, after the one for the entry if the node is the root.
+pub fn DataFlow.inputs(self, node: Node, variable: Variable) -> List<Input<Node>>?
+    fails Unreachable<Node> {
+  number = @number_of(node)
+  var inputs = copy try @flows.inputs(number, try @variables.position(variable))
+
+  // The entry has no node, so the root stands in for it in the second part of the key.
+  inputs.sort_by(input => (input.predecessor is not none, @node_at(input.predecessor else 0)))
+  inputs.map(input => Input {
+    predecessor: input.predecessor.map(each => @node_at(each)),
+    source: @named(input.source),
+  })
+}
+
+// Returns the source of a read, or none if the node has no read at that position.
+pub fn DataFlow.source(self, node: Node, position: Int) -> Source<Node>? fails Unreachable<Node> {
+  @named(try @flows.source(@number_of(node), position))
+}
+
+fn DataFlow.named(self, source: Source<u32>) -> Source<Node> {
+  match source {
+    :entry => :entry
+    :write(number, position) => :write(@node_at(number), position)
+    :merge(number) => :merge(@node_at(number))
+  }
+}
+
+fn DataFlow.number_of(self, node: Node) -> u32 fails Unreachable<Node> {
+  u32(@numbers.position(node) else fail Unreachable { node })
+}
+
+fn DataFlow.node_at(self, number: u32) -> Node { numbered_node(@numbers, number) }

@@ -1,0 +1,149 @@
+import dominators { Access, DataFlow, DominatorTree, Input, Source, Unreachable }
+import ./graphs {
+  Program, Step, each_small_graph, exhaustive_program, larger_graph, random_graph, random_program,
+}
+import ./model { Origin }
+
+fn access_of(step: Step) -> Access<Int> {
+  if step.is_write { :write(step.variable) } else { :read(step.variable) }
+}
+
+// Every path has to agree on the source.
+fn only(origins: [Origin]) -> Source<Int> {
+  expect origins.size == 1
+  match origins[0] {
+    :entry => :entry
+    :write(node, position) => :write(node, position)
+    :merge(node) => :merge(node)
+  }
+}
+
+fn check_flow(program: Program) {
+  flow = DominatorTree
+    .new(0, node => program.graph.successors[node])
+    .data_flow(node => program.steps[node].map(access_of))
+
+  dominance = model.dominance(program.graph)
+  predecessors = model.reachable_part_reversed(program.graph)
+  numbers = List.filled_by(program.variable_count, number => number)
+  variables = numbers.map(number => dominance.variable(program, predecessors, number))
+  for node in dominance.nodes {
+    expect flow.merged_at(node) == numbers.filter(each => variables[each].merge_points.has(node))
+    for number, variable in variables {
+      expect flow.inputs(node, number) == expected_inputs(variable, node)
+      for position in variable.writes[node] { expect flow.source(node, position) is none }
+      for position in variable.reads[node] {
+        expect flow.source(node, position) == only(variable.origins(node, position))
+      }
+    }
+  }
+}
+
+fn expected_inputs(variable: model.Variable, node: Int) -> List<Input<Int>>? {
+  if not variable.merge_points.has(node) { return none }
+  inputs = variable.predecessors[node].map(earlier => {
+    input(earlier, only(variable.origins(earlier, Int.max_value())))
+  })
+
+  if node == 0 { [input(none, :entry)] + inputs } else { inputs }
+}
+
+fn input(predecessor: Int?, source: Source<Int>) -> Input<Int> { Input { predecessor, source } }
+
+test "the flow of every small graph agrees with the model, wherever the writes are" {
+  set_time_limit(120s)
+  each_small_graph(graph => check_flow(exhaustive_program(graph)))
+}
+
+test "the flow of a random program agrees with the model" (seed: Int, program_seed: Int) {
+  check_flow(random_program(random_graph(seed), program_seed))
+}
+
+test "the flow of a larger program agrees with the model" {
+  seed = each(0..12)
+  check_flow(random_program(larger_graph(seed), seed))
+}
+
+fn flow_of(successors: [List<Int>], accesses: [List<Access<Text>>]) -> DataFlow<Int, Text> {
+  DominatorTree.new(0, node => successors[node]).data_flow(node => accesses[node])
+}
+
+// Returns the variables that merge at each of the first `count` nodes.
+fn merged(flow: DataFlow<Int, Text>, count: Size) -> List<List<Text>> {
+  List.filled_by(count, node => flow.merged_at(node))
+}
+
+test "a variable that's read after a branch merges there, and one that isn't doesn't" {
+  edges: List<List<Int>> = [[1, 2], [3], [3], []]
+  flow = flow_of(edges, [
+    [:write("x")],
+    [:write("x"), :write("t"), :read("t")],
+    [:write("t")],
+    [:read("x")],
+  ])
+
+  expect merged(flow, 4) == [[], [], [], ["x"]]
+  expect DominatorTree.new(0, node => edges[node]).iterated_frontier([1, 2]) == [3]
+  expect flow.inputs(3, "x") == [input(1, :write(1, 0)), input(2, :write(0, 0))]
+  expect flow.source(3, 0) == :merge(3) and flow.source(1, 2) == :write(1, 1)
+}
+
+test "a loop's counter merges at its header, and its limit doesn't" {
+  flow = flow_of(
+    [[1], [2, 3], [1], []],
+    [
+      [:write("i"), :write("n")],
+      [:read("i"), :read("n")],
+      [:read("i"), :write("i")],
+      [:write("i"), :read("i")],
+    ],
+  )
+
+  expect merged(flow, 4) == [[], ["i"], [], []]
+  expect flow.inputs(1, "i") == [input(0, :write(0, 0)), input(2, :write(2, 1))]
+  expect flow.source(1, 1) == :write(0, 1) and flow.source(3, 1) == :write(3, 0)
+}
+
+test "a merge point at the root has the entry first, and a repeated edge once" {
+  flow = flow_of([[0, 1, 0], []], [[:read("x"), :write("x")], [:read("x"), :read("y")]])
+  expect merged(flow, 2) == [["x"], []]
+  expect flow.inputs(0, "x") == [input(none, :entry), input(0, :write(0, 1))]
+  expect flow.source(0, 0) == :merge(0) and flow.source(1, 0) == :write(0, 1)
+  expect flow.source(1, 1) == :entry
+}
+
+test "a dead block gives no input, and a question about it fails" {
+  flow =
+    flow_of([[1, 2], [2], [], [2]], [[], [:write("x")], [:read("x")], [:write("x"), :read("x")]])
+  expect merged(flow, 3) == [[], [], ["x"]]
+  expect flow.inputs(2, "x") == [input(0, :entry), input(1, :write(1, 0))]
+  expect flow.source(3, 1) fails Unreachable { node: 3 }
+  expect flow.merged_at(3) fails Unreachable { node: 3 }
+  expect flow.inputs(3, each("x", "unknown")) fails Unreachable { node: 3 }
+}
+
+test "a read or a merge point that isn't there gives none" {
+  flow = flow_of([[1, 2], [2], []], [[], [:write("x")], [:read("x")]])
+  expect flow.source(1, 0) is none
+  expect flow.source(2, each(1, -1, Int.min_value(), Int.max_value())) is none
+  expect flow.inputs(1, "x") is none and flow.inputs(2, "unknown") is none
+}
+
+test "an endless cycle with two ways in merges only where the variable is read" {
+  flow = flow_of([[1, 2], [2], [1]], [[:write("x")], [:read("x")], [:write("x")]])
+  expect merged(flow, 3) == [[], ["x"], []]
+  expect flow.inputs(1, "x") == [input(0, :write(0, 0)), input(2, :write(2, 0))]
+  expect flow.source(1, 0) == :merge(1) and flow.inputs(2, "x") is none
+}
+
+test "one merge point feeds another" {
+  flow = flow_of(
+    [[1, 2], [3], [3], [4, 5], [5], []],
+    [[], [:write("x")], [], [], [:write("x")], [:read("x")]],
+  )
+
+  expect merged(flow, 6) == [[], [], [], ["x"], [], ["x"]]
+  expect flow.inputs(3, "x") == [input(1, :write(1, 0)), input(2, :entry)]
+  expect flow.inputs(5, "x") == [input(3, :merge(3)), input(4, :write(4, 0))]
+  expect flow.source(5, 0) == :merge(5)
+}
