@@ -12,6 +12,15 @@ pub type Source<Node: Owned> = terms.Source<Node>
 // A merge point's `source` at the end of one `predecessor`, which is none for the entry.
 pub type Input<Node: Owned> = terms.Input<Node>
 
+// The `node` and the `position` of a read.
+pub type Place<Node: Owned> = terms.Place<Node>
+
+// The `node` of a merge point, and the `predecessor` that one of its inputs comes from.
+pub type Edge<Node: Owned> = terms.Edge<Node>
+
+// The places of the `reads`, and the edges of the `inputs`, that have one source.
+pub type Uses<Node: Owned> = terms.Uses<Node>
+
 // Where each variable merges, and which write or merge point each read sees. That's what a compiler
 // calls pruned SSA form.
 pub type DataFlow<Node: Ordered + Key + Copy + Owned, Variable: Ordered + Key + Copy + Owned> {
@@ -78,6 +87,36 @@ pub fn DataFlow.inputs(self, node: Node, variable: Variable) -> List<Input<Node>
 // Returns the source of a read, or none if the node has no read at that position.
 pub fn DataFlow.source(self, node: Node, position: Int) -> Source<Node>? fails Unreachable<Node> {
   @named(try @flows.source(@number_of(node), position))
+}
+
+// Returns the reads and the inputs whose source is a write, or none if the node has no write at
+// that position. Both lists are empty for a write that nobody reads.
+pub fn DataFlow.uses_of_write(self, node: Node, position: Int) -> Uses<Node>?
+    fails Unreachable<Node> {
+  @sorted_uses(try @flows.uses_of_write(@number_of(node), position))
+}
+
+// The same for the variable's merge point at the node, or none if it has none there.
+pub fn DataFlow.uses_of_merge(self, node: Node, variable: Variable) -> Uses<Node>?
+    fails Unreachable<Node> {
+  number = @number_of(node)
+  @sorted_uses(try @flows.uses_of_merge(number, try @variables.position(variable)))
+}
+
+fn DataFlow.sorted_uses(self, found: Uses<u32>) -> Uses<Node> {
+  var inputs = found.inputs.map(edge => Edge {
+    node: @node_at(edge.node),
+    predecessor: @node_at(edge.predecessor),
+  })
+
+  inputs.sort_by(edge => (edge.node, edge.predecessor))
+  Uses { reads: @sorted_places(found.reads), inputs }
+}
+
+fn DataFlow.sorted_places(self, numbered: [Place<u32>]) -> List<Place<Node>> {
+  var places = numbered.map(place => Place { node: @node_at(place.node), position: place.position })
+  places.sort_by(place => (place.node, place.position))
+  places
 }
 
 fn DataFlow.named(self, source: Source<u32>) -> Source<Node> {

@@ -14,6 +14,12 @@ pub type Source<Node: Owned> = entry | write(Node, Size) | merge(Node)
 // for the input that a merge point at the root has for the entry.
 pub data Input<Node: Owned> { predecessor: Node?, source: Source<Node> }
 
+// Where an input is: the node of its merge point, and the node that it comes from.
+pub data Edge<Node: Owned> { node: Node, predecessor: Node }
+
+// The reads and the inputs that have one source.
+pub data Uses<Node: Owned> { reads: List<Place<Node>> = [], inputs: List<Edge<Node>> = [] }
+
 // What each node does with one variable.
 pub data Usage {
   // For each node that writes it, the position of the last write.

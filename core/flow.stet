@@ -3,7 +3,7 @@
 // The iterated frontier of its writes gives the candidates. A candidate only becomes a merge point,
 // and has its inputs looked up, once it's the source of a read or of another merge point's input.
 // So one that nobody reads costs nothing for each of its predecessors, of which an exit has many.
-import ./accesses { Input, Place, Source, Usage }
+import ./accesses { Edge, Input, Place, Source, Usage, Uses }
 import ./analysis { Analysis }
 import ./frontiers
 
@@ -11,6 +11,8 @@ pub data Flow {
   sources: Map<Place<u32>, Source<u32>>,
   // It has an entry for each merge point.
   inputs: Map<u32, List<Input<u32>>>,
+  // A source that nothing uses has no entry.
+  uses: Map<Source<u32>, Uses<u32>>,
 }
 
 // `predecessors` lists those of each node, with none repeated.
@@ -43,7 +45,25 @@ internal fn solve(graph: Analysis, predecessors: [List<u32>], usage: Usage) -> F
     inputs[node] = found
   }
 
-  Flow { sources, inputs }
+  uses = uses_of(sources, inputs)
+  Flow { sources, inputs, uses }
+}
+
+fn uses_of(
+  sources: Map<Place<u32>, Source<u32>>,
+  inputs: Map<u32, List<Input<u32>>>,
+) -> Map<Source<u32>, Uses<u32>> {
+  var all = Map<Source<u32>, Uses<u32>>()
+  for place, source in sources { all.get_or_insert(source, Uses {}).reads.push(place) }
+
+  for node, list in inputs {
+    for input in list {
+      predecessor = input.predecessor else continue
+      all.get_or_insert(input.source, Uses {}).inputs.push(Edge { node, predecessor })
+    }
+  }
+
+  all
 }
 
 // The nodes that give the variable a new value: by a write, or by a merge point if one is needed.

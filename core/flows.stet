@@ -1,5 +1,5 @@
 // The flow of every variable, for numbered nodes and numbered variables.
-import ./accesses { Access, Input, Place, Source, usages }
+import ./accesses { Access, Input, Place, Source, Uses, usages }
 import ./analysis { Analysis }
 import ./flow { Flow }
 
@@ -30,4 +30,14 @@ pub fn Flows.source(self, node: u32, position: Int) -> Source<u32>? {
 
 pub fn Flows.inputs(self, node: u32, variable: Size) -> read List<Input<u32>>? {
   @by_variable[variable].inputs.get(node)
+}
+
+pub fn Flows.uses_of_write(self, node: u32, position: Int) -> Uses<u32>? {
+  :write(variable) = try @accesses[node].get(position) else return none
+  @by_variable[variable].uses.get(:write(node, position)) else Uses {}
+}
+
+// A merge point always has a use, or it wouldn't have been placed.
+pub fn Flows.uses_of_merge(self, node: u32, variable: Size) -> read Uses<u32>? {
+  @by_variable[variable].uses.get(:merge(node))
 }

@@ -1,4 +1,4 @@
-import dominators { Access, DataFlow, DominatorTree, Input, Source, Unreachable }
+import dominators { Access, DataFlow, DominatorTree, Edge, Input, Place, Source, Unreachable, Uses }
 import ./graphs {
   Program, Step, each_small_graph, exhaustive_program, larger_graph, random_graph, random_program,
 }
@@ -29,13 +29,49 @@ fn check_flow(program: Program) {
   variables = numbers.map(number => dominance.variable(program, predecessors, number))
   for node in dominance.nodes {
     expect flow.merged_at(node) == numbers.filter(each => variables[each].merge_points.has(node))
-    for number, variable in variables {
-      expect flow.inputs(node, number) == expected_inputs(variable, node)
-      for position in variable.writes[node] { expect flow.source(node, position) is none }
-      for position in variable.reads[node] {
-        expect flow.source(node, position) == only(variable.origins(node, position))
-      }
+  }
+
+  for number, variable in variables { check_variable(flow, dominance.nodes, number, variable) }
+}
+
+fn check_variable(flow: DataFlow<Int, Int>, nodes: [Int], number: Int, variable: model.Variable) {
+  var reads = List<(Source<Int>, Place<Int>)>(), inputs = List<(Source<Int>, Edge<Int>)>()
+  for node in nodes {
+    expected = expected_inputs(variable, node)
+    expect flow.inputs(node, number) == expected
+    for each in expected else [] {
+      if each.predecessor is some(earlier) { inputs.push((each.source, edge(earlier, node))) }
     }
+
+    for position in variable.reads[node] {
+      source = only(variable.origins(node, position))
+      expect flow.source(node, position) == source and flow.uses_of_write(node, position) is none
+      reads.push((source, place(node, position)))
+    }
+  }
+
+  for node in nodes {
+    for position in variable.writes[node] {
+      expect flow.source(node, position) is none
+      expect flow.uses_of_write(node, position) == uses_among(reads, inputs, :write(node, position))
+    }
+
+    if variable.merge_points.has(node) {
+      expect flow.uses_of_merge(node, number) == uses_among(reads, inputs, :merge(node))
+    } else {
+      expect flow.uses_of_merge(node, number) is none
+    }
+  }
+}
+
+fn uses_among(
+  reads: [(Source<Int>, Place<Int>)],
+  inputs: [(Source<Int>, Edge<Int>)],
+  source: Source<Int>,
+) -> Uses<Int> {
+  Uses {
+    reads: reads.filter(pair => pair.0 == source).map(pair => pair.1),
+    inputs: inputs.filter(pair => pair.0 == source).map(pair => pair.1),
   }
 }
 
@@ -49,6 +85,10 @@ fn expected_inputs(variable: model.Variable, node: Int) -> List<Input<Int>>? {
 }
 
 fn input(predecessor: Int?, source: Source<Int>) -> Input<Int> { Input { predecessor, source } }
+
+fn place(node: Int, position: Size) -> Place<Int> { Place { node, position } }
+
+fn edge(predecessor: Int, node: Int) -> Edge<Int> { Edge { node, predecessor } }
 
 test "the flow of every small graph agrees with the model, wherever the writes are" {
   set_time_limit(120s)
@@ -86,6 +126,7 @@ test "a variable that's read after a branch merges there, and one that isn't doe
   expect DominatorTree.new(0, node => edges[node]).iterated_frontier([1, 2]) == [3]
   expect flow.inputs(3, "x") == [input(1, :write(1, 0)), input(2, :write(0, 0))]
   expect flow.source(3, 0) == :merge(3) and flow.source(1, 2) == :write(1, 1)
+  expect flow.uses_of_write(2, 0) == Uses<Int> { reads: [], inputs: [] }
 }
 
 test "a loop's counter merges at its header, and its limit doesn't" {
@@ -102,6 +143,8 @@ test "a loop's counter merges at its header, and its limit doesn't" {
   expect merged(flow, 4) == [[], ["i"], [], []]
   expect flow.inputs(1, "i") == [input(0, :write(0, 0)), input(2, :write(2, 1))]
   expect flow.source(1, 1) == :write(0, 1) and flow.source(3, 1) == :write(3, 0)
+  expect flow.uses_of_merge(1, "i") == Uses<Int> { reads: [place(1, 0), place(2, 0)], inputs: [] }
+  expect flow.uses_of_write(2, 1) == Uses<Int> { reads: [], inputs: [edge(2, 1)] }
 }
 
 test "a merge point at the root has the entry first, and a repeated edge once" {
@@ -118,14 +161,18 @@ test "a dead block gives no input, and a question about it fails" {
   expect merged(flow, 3) == [[], [], ["x"]]
   expect flow.inputs(2, "x") == [input(0, :entry), input(1, :write(1, 0))]
   expect flow.source(3, 1) fails Unreachable { node: 3 }
+  expect flow.uses_of_write(3, 0) fails Unreachable { node: 3 }
+  expect flow.uses_of_merge(3, each("x", "unknown")) fails Unreachable { node: 3 }
   expect flow.merged_at(3) fails Unreachable { node: 3 }
   expect flow.inputs(3, each("x", "unknown")) fails Unreachable { node: 3 }
 }
 
-test "a read or a merge point that isn't there gives none" {
+test "a read, a write or a merge point that isn't there gives none" {
   flow = flow_of([[1, 2], [2], []], [[], [:write("x")], [:read("x")]])
   expect flow.source(1, 0) is none
-  expect flow.source(2, each(1, -1, Int.min_value(), Int.max_value())) is none
+  position = each(1, -1, Int.min_value(), Int.max_value())
+  expect flow.source(2, position) is none and flow.uses_of_write(1, position) is none
+  expect flow.uses_of_merge(1, "x") is none and flow.uses_of_merge(2, "unknown") is none
   expect flow.inputs(1, "x") is none and flow.inputs(2, "unknown") is none
 }
 

@@ -1,6 +1,6 @@
 // In the other tests, the nodes are numbers and the root is the least. Here they have names, which
 // are dealt out at random, so the order of an answer has nothing to do with the graph's shape.
-import dominators { Access, DominatorTree, PostDominatorTree }
+import dominators { Access, DominatorTree, PostDominatorTree, Uses }
 import random
 import ./graphs { Graph, Program, random_graph, random_program }
 import ./model
@@ -77,6 +77,17 @@ test "data flow's answers are in the order of the names" (seed: Int, naming_seed
       inputs = flow.inputs(name, variable) else []
       expect inputs.filter_map(input => input.predecessor) == naming.sorted(predecessors[node])
       expect (inputs[0].predecessor is none) == (node == 0)
+      expect is_in_order(flow.uses_of_merge(name, variable))
+    }
+
+    for position, step in program.steps[node] {
+      if step.is_write { expect is_in_order(flow.uses_of_write(name, position)) }
     }
   }
+}
+
+fn is_in_order(answer: Uses<Text>?) -> Bool {
+  found = answer else return false
+  found.reads.map(place => (place.node, place.position)).is_sorted()
+    and found.inputs.map(edge => (edge.node, edge.predecessor)).is_sorted()
 }
