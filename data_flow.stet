@@ -103,6 +103,9 @@ pub fn DataFlow.uses_of_merge(self, node: Node, variable: Variable) -> Uses<Node
   @sorted_uses(try @flows.uses_of_merge(number, try @variables.position(variable)))
 }
 
+// Returns the reads that some path from the root gets to with no write of their variable.
+pub fn DataFlow.possibly_unset_reads(self) -> List<Place<Node>> { @sorted_places(@flows.unset) }
+
 fn DataFlow.sorted_uses(self, found: Uses<u32>) -> Uses<Node> {
   var inputs = found.inputs.map(edge => Edge {
     node: @node_at(edge.node),

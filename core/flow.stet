@@ -66,6 +66,22 @@ fn uses_of(
   all
 }
 
+// Returns the reads that the entry value gets to, directly or through merge points.
+pub fn Flow.unset_reads(self) -> List<Place<u32>> {
+  var unset = Set<Source<u32>>()
+  unset.add(:entry)
+  if @inputs.has(0) { unset.add(:merge(0)) }
+
+  // There's one turn for the entry, and at most one for each merge point.
+  for turn in 0..@inputs.size + 1 {
+    if turn >= unset.size { break }
+    found = @uses.get(unset.key_at(turn)) else continue
+    for edge in found.inputs { unset.add(:merge(edge.node)) }
+  }
+
+  @sources.filter_map((place, source) => if unset.has(source) { place } else { none })
+}
+
 // The nodes that give the variable a new value: by a write, or by a merge point if one is needed.
 type Definitions { last_writes: read Map<u32, Size>, candidates: Set<u32> }
 

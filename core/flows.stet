@@ -8,6 +8,8 @@ pub type Flows {
   pub readonly accesses: List<List<Access<Size>>>,
   pub readonly merged: List<List<Size>>,
   pub readonly by_variable: List<Flow>,
+  // The reads that may be unset.
+  pub readonly unset: List<Place<u32>>,
 }
 
 pub fn Flows.new(graph: Analysis, take accesses: List<List<Access<Size>>>, count: Size) -> Flows {
@@ -20,7 +22,8 @@ pub fn Flows.new(graph: Analysis, take accesses: List<List<Access<Size>>>, count
     for node, _ in found.inputs { merged[node].push(variable) }
   }
 
-  Flows { accesses, merged, by_variable }
+  unset = by_variable.flat_map(found => found.unset_reads())
+  Flows { accesses, merged, by_variable, unset }
 }
 
 pub fn Flows.source(self, node: u32, position: Int) -> Source<u32>? {

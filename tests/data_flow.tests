@@ -32,6 +32,9 @@ fn check_flow(program: Program) {
   }
 
   for number, variable in variables { check_variable(flow, dominance.nodes, number, variable) }
+
+  unset = variables.flat_map(variable => variable.unset_reads(program.graph)).sorted()
+  expect flow.possibly_unset_reads().map(each => (each.node, Int(each.position))) == unset
 }
 
 fn check_variable(flow: DataFlow<Int, Int>, nodes: [Int], number: Int, variable: model.Variable) {
@@ -127,6 +130,7 @@ test "a variable that's read after a branch merges there, and one that isn't doe
   expect flow.inputs(3, "x") == [input(1, :write(1, 0)), input(2, :write(0, 0))]
   expect flow.source(3, 0) == :merge(3) and flow.source(1, 2) == :write(1, 1)
   expect flow.uses_of_write(2, 0) == Uses<Int> { reads: [], inputs: [] }
+  expect flow.possibly_unset_reads().is_empty()
 }
 
 test "a loop's counter merges at its header, and its limit doesn't" {
@@ -145,6 +149,7 @@ test "a loop's counter merges at its header, and its limit doesn't" {
   expect flow.source(1, 1) == :write(0, 1) and flow.source(3, 1) == :write(3, 0)
   expect flow.uses_of_merge(1, "i") == Uses<Int> { reads: [place(1, 0), place(2, 0)], inputs: [] }
   expect flow.uses_of_write(2, 1) == Uses<Int> { reads: [], inputs: [edge(2, 1)] }
+  expect flow.possibly_unset_reads().is_empty()
 }
 
 test "a merge point at the root has the entry first, and a repeated edge once" {
@@ -153,6 +158,7 @@ test "a merge point at the root has the entry first, and a repeated edge once" {
   expect flow.inputs(0, "x") == [input(none, :entry), input(0, :write(0, 1))]
   expect flow.source(0, 0) == :merge(0) and flow.source(1, 0) == :write(0, 1)
   expect flow.source(1, 1) == :entry
+  expect flow.possibly_unset_reads() == [place(0, 0), place(1, 1)]
 }
 
 test "a dead block gives no input, and a question about it fails" {
@@ -160,6 +166,7 @@ test "a dead block gives no input, and a question about it fails" {
     flow_of([[1, 2], [2], [], [2]], [[], [:write("x")], [:read("x")], [:write("x"), :read("x")]])
   expect merged(flow, 3) == [[], [], ["x"]]
   expect flow.inputs(2, "x") == [input(0, :entry), input(1, :write(1, 0))]
+  expect flow.possibly_unset_reads() == [place(2, 0)]
   expect flow.source(3, 1) fails Unreachable { node: 3 }
   expect flow.uses_of_write(3, 0) fails Unreachable { node: 3 }
   expect flow.uses_of_merge(3, each("x", "unknown")) fails Unreachable { node: 3 }
@@ -181,6 +188,7 @@ test "an endless cycle with two ways in merges only where the variable is read" 
   expect merged(flow, 3) == [[], ["x"], []]
   expect flow.inputs(1, "x") == [input(0, :write(0, 0)), input(2, :write(2, 0))]
   expect flow.source(1, 0) == :merge(1) and flow.inputs(2, "x") is none
+  expect flow.possibly_unset_reads().is_empty()
 }
 
 test "one merge point feeds another" {
@@ -193,4 +201,5 @@ test "one merge point feeds another" {
   expect flow.inputs(3, "x") == [input(1, :write(1, 0)), input(2, :entry)]
   expect flow.inputs(5, "x") == [input(3, :merge(3)), input(4, :write(4, 0))]
   expect flow.source(5, 0) == :merge(5)
+  expect flow.possibly_unset_reads() == [place(5, 0)]
 }

@@ -171,3 +171,18 @@ pub fn Variable.origins(self, end: Int, position: Int) -> List<Origin> {
 
   found.keys()
 }
+
+// Returns the node and position of each read that a path from the root gets to with no write.
+pub fn Variable.unset_reads(self, graph: Graph) -> List<(Int, Int)> {
+  var found = List<(Int, Int)>(), seen = Set<Int>(), pending: List<Int> = [0]
+  while pending.pop() is some(node) {
+    if not seen.add(node) { continue }
+    for at in @reads[node] {
+      if @writes[node].all(write => at < write) { found.push((node, at)) }
+    }
+
+    if @writes[node].is_empty() { pending.extend(graph.successors[node]) }
+  }
+
+  found
+}

@@ -69,6 +69,8 @@ test "data flow's answers are in the order of the names" (seed: Int, naming_seed
   naming = random_naming(graph, naming_seed)
   tree = DominatorTree<Text>.new(naming.names[0], name => naming.successors(graph, name))
   flow = tree.data_flow(name => naming.accesses(program, name))
+  expect flow.possibly_unset_reads().map(place => (place.node, place.position)).is_sorted()
+
   predecessors = model.reachable_part_reversed(graph).successors
   for node in model.reached(graph, [0]) {
     name = naming.names[node]
