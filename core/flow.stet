@@ -6,6 +6,7 @@
 import ./accesses { Edge, Input, Place, Source, Usage, Uses }
 import ./analysis { Analysis }
 import ./frontiers
+import ./marks { Marks }
 
 pub data Flow {
   sources: Map<Place<u32>, Source<u32>>,
@@ -18,7 +19,8 @@ pub data Flow {
 // `predecessors` lists those of each node, with none repeated.
 internal fn solve(graph: Analysis, predecessors: [List<u32>], usage: Usage) -> Flow {
   candidates = Set.of(frontiers.iterated(graph, usage.last_writes.keys()))
-  definitions = Definitions { last_writes: usage.last_writes, candidates }
+  marks = Marks.new(graph.tree, usage.last_writes.keys() + candidates.keys())
+  definitions = Definitions { last_writes: usage.last_writes, candidates, marks }
 
   var sources = Map<Place<u32>, Source<u32>>(), needed = Set<u32>()
   for place, last_write in usage.reads {
@@ -83,7 +85,7 @@ pub fn Flow.unset_reads(self) -> List<Place<u32>> {
 }
 
 // The nodes that give the variable a new value: by a write, or by a merge point if one is needed.
-type Definitions { last_writes: read Map<u32, Size>, candidates: Set<u32> }
+type Definitions { last_writes: read Map<u32, Size>, candidates: Set<u32>, marks: Marks }
 
 fn Definitions.at_start(self, graph: Analysis, node: u32) -> Source<u32> {
   if @candidates.has(node) { return :merge(node) }
@@ -92,10 +94,7 @@ fn Definitions.at_start(self, graph: Analysis, node: u32) -> Source<u32> {
 
 // The source at a node's end is in the nearest of its dominators that has one.
 fn Definitions.at_end(self, graph: Analysis, node: u32) -> Source<u32> {
-  nearest = graph.tree.path_to_root(node)
-      .first_where(each => @last_writes.has(each) or @candidates.has(each))
-    else return :entry
-
+  nearest = @marks.nearest(graph.tree, node) else return :entry
   if @last_writes.get(nearest) is some(position) {
     :write(nearest, position)
   } else {

@@ -81,6 +81,19 @@ pub fn Tree.strictly_contains(self, top: Size, node: Size) -> Bool {
   top != node and @contains(top, node)
 }
 
+// Returns where the node is in `subtree(0)`. Its own subtree runs from there up to its `end`.
+pub fn Tree.position(self, node: Size) -> Int {
+  require node < @parents.size
+
+  @positions[node]
+}
+
+pub fn Tree.end(self, node: Size) -> Int {
+  require node < @parents.size
+
+  Int(@positions[node]) + @sizes[node]
+}
+
 // Returns `top`, and then everything below it, with each node's own subtree in one run.
 pub fn Tree.subtree(self, top: Size) -> [u32] {
   require top < @parents.size

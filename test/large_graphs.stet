@@ -1,7 +1,7 @@
 // Runs the package on graphs of a million nodes, or as many as its argument says, and prints the
 // times. Most of the shapes would overflow a recursion's stack, or take a simpler algorithm hours,
 // so one that goes over its time limit is stopped, and fails the run.
-import dominators { DominatorTree, PostDominatorTree }
+import dominators { Access, DataFlow, DominatorTree, PostDominatorTree }
 import random
 import tasks
 
@@ -182,6 +182,43 @@ fn random_heap(size: Int) {
   check("weights", tree.retained_weights(_ => 16)[0] == 16 * size)
 }
 
+// The accesses are a table too.
+fn flow_of(edges: [List<Int>], accesses: [List<Access<Int>>]) -> DataFlow<Int, Int> {
+  tree_of(edges).data_flow(node => accesses[node])
+}
+
+// A long function that returns early from each of a chain of tests, whose last node is the exit.
+// One variable is written by every test, and read by every return. It's quadratic if a read's
+// source is found by going back through the writes, or by climbing from the latest one.
+fn one_variable_in_many_returns(size: Int) {
+  exit = size
+  edges = List<List<Int>>.filled_by(size + 1, node => {
+    if node == exit { [] } else if node % 2 == 1 { [exit] } else { [node + 1, node + 2] }
+  })
+
+  accesses = List<List<Access<Int>>>.filled_by(size + 1, node => {
+    if node % 2 == 1 or node == exit { [:read(0)] } else { [:write(0)] }
+  })
+
+  flow = flow_of(edges, accesses)
+  for node in 1..exit by 2 { check("source", flow.source(node, 0) == :write(node - 1, 0)) }
+
+  check("inputs", flow.inputs(exit, 0)?.size == size / 2 + 1)
+}
+
+// A chain whose root writes a variable that every node reads. It's quadratic if each read climbs
+// the tree.
+fn one_write_and_many_reads(size: Int) {
+  edges = List<List<Int>>.filled_by(size, node => if node == size - 1 { [] } else { [node + 1] })
+  accesses = List<List<Access<Int>>>.filled_by(size, node => {
+    if node == 0 { [:write(0)] } else { [:read(0), :read(1)] }
+  })
+
+  flow = flow_of(edges, accesses)
+  check("uses", flow.uses_of_write(0, 0)?.reads.size == size - 1)
+  check("unset", flow.possibly_unset_reads().size == size - 1)
+}
+
 // The limit is 20 s for a million nodes, where the slowest shape takes about one. It's on CPU time,
 // so other work on the machine doesn't count against it.
 fn run_shape<E: Copy>(shape: Str, size: Int, work: fn(Int) fails E) fails Stopped | E {
@@ -211,4 +248,6 @@ fn main() {
   run_shape("questions about a ring", size, questions_about_a_ring)
   run_shape("questions about a switch", size, questions_about_a_switch)
   run_shape("random heap", size, random_heap)
+  run_shape("one variable in many returns", size, one_variable_in_many_returns)
+  run_shape("one write and many reads", size, one_write_and_many_reads)
 }
