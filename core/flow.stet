@@ -5,7 +5,6 @@
 // So one that nobody reads costs nothing for each of its predecessors, of which an exit has many.
 import ./accesses { Edge, Input, Place, Source, Usage, Uses }
 import ./analysis { Analysis }
-import ./frontiers
 import ./marks { Marks }
 
 pub data Flow {
@@ -16,9 +15,14 @@ pub data Flow {
   uses: Map<Source<u32>, Uses<u32>>,
 }
 
-// `predecessors` lists those of each node, with none repeated.
-internal fn solve(graph: Analysis, predecessors: [List<u32>], usage: Usage) -> Flow {
-  candidates = Set.of(frontiers.iterated(graph, usage.last_writes.keys()))
+// `candidates` has every node where the variable merges, and `predecessors` lists those of each
+// node, with none repeated.
+internal fn solve(
+  graph: Analysis,
+  predecessors: [List<u32>],
+  usage: Usage,
+  take candidates: Set<u32>,
+) -> Flow {
   marks = Marks.new(graph.tree, usage.last_writes.keys() + candidates.keys())
   definitions = Definitions { last_writes: usage.last_writes, candidates, marks }
 

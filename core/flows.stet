@@ -1,7 +1,9 @@
 // The flow of every variable, for numbered nodes and numbered variables.
 import ./accesses { Access, Input, Place, Source, Uses, usages }
 import ./analysis { Analysis }
+import ./candidates
 import ./flow { Flow }
+import ./frontier_index { FrontierIndex }
 
 pub type Flows {
   // These two have an entry for each node: its accesses, and the variables that merge at it.
@@ -15,7 +17,10 @@ pub type Flows {
 pub fn Flows.new(graph: Analysis, take accesses: List<List<Access<Size>>>, count: Size) -> Flows {
   // Repeated edges are dropped here, so that they cost nothing for each variable.
   predecessors = graph.numbers().map(node => Set.of(graph.predecessors.of(node)).keys())
-  by_variable = usages(accesses, count).map(usage => flow.solve(graph, predecessors, usage))
+  index = FrontierIndex.new(graph)
+  by_variable = usages(accesses, count).map(usage => {
+    flow.solve(graph, predecessors, usage, candidates.find(graph, index, usage.last_writes.keys()))
+  })
 
   var merged = List.filled(graph.size(), List<Size>())
   for variable, found in by_variable {

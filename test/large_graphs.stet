@@ -219,6 +219,99 @@ fn one_write_and_many_reads(size: Int) {
   check("unset", flow.possibly_unset_reads().size == size - 1)
 }
 
+// Every hundredth node returns early, and each variable is read half the function away from its
+// write. The exit is in the frontier of nearly every write, and has many predecessors.
+fn far_reads_and_early_returns(size: Int) {
+  half = size / 2
+  edges = List<List<Int>>.filled_by(size + 1, node => {
+    if node == size { [] } else if node % 100 == 0 { [node + 1, size] } else { [node + 1] }
+  })
+
+  accesses = List<List<Access<Int>>>.filled_by(size + 1, node => {
+    if node < half { [:write(node)] } else if node < size { [:read(node - half)] } else { [] }
+  })
+
+  flow = flow_of(edges, accesses)
+  for node in 0..=size { check("merge points", flow.merged_at(node).is_empty()) }
+
+  for k in 0..half { check("source", flow.source(half + k, 0) == :write(k, 0)) }
+
+  check("unset", flow.possibly_unset_reads().is_empty())
+}
+
+// Statements of ten nodes: two loops, one inside the other, around a branch and an early return.
+// Each sets two variables in its branch, and reads two from the statement half the function back.
+fn loops_and_branches(size: Int) {
+  count = size / 10
+  exit = 10 * count
+  edges = List.filled_by(exit + 1, node => statement_successors(exit, node))
+  accesses = List<List<Access<Int>>>.filled_by(exit + 1, node => {
+    first = 5 * (node / 10)
+    far = first - 5 * (count / 2)
+    match node % 10 {
+      0 => [:write(first), :write(first + 1), :write(first + 2)]
+      4 => [:write(first), :write(first + 3), :write(first + 4)]
+      5 => [:write(first + 1), :write(first + 3)]
+      6 => [:read(first + 2), :read(first + 3)]
+      9 if far >= 0 => [:read(far), :read(far + 1)]
+      else => []
+    }
+  })
+
+  flow = flow_of(edges, accesses)
+  for statement in 0..count {
+    top = 10 * statement
+    first = 5 * statement
+    is_read_later = statement + count / 2 < count
+    carried: List<Int> = if is_read_later { [first, first + 1] } else { [] }
+    check("headers", flow.merged_at(top + 1) == carried and flow.merged_at(top + 2) == carried)
+    check("join", flow.merged_at(top + 6) == carried + [first + 3])
+    if is_read_later {
+      check("far read", flow.source(top + 10 * (count / 2) + 9, 0) == :merge(top + 1))
+    }
+  }
+
+  check("unset", flow.possibly_unset_reads().is_empty())
+}
+
+fn statement_successors(exit: Int, node: Int) -> List<Int> {
+  if node == exit { return [] }
+  match node % 10 {
+    1 => [node + 1, node + 8]
+    2 => [node + 1, node + 6]
+    3 => [node + 1, node + 2]
+    4 => [node + 2]
+    6 => [node + 1, exit]
+    7 => [node - 5]
+    8 => [node - 7]
+    else => [node + 1]
+  }
+}
+
+// Two arms that every variable is merged from, one of which repeats its edge many times.
+fn repeated_edges(size: Int) {
+  edges: List<List<Int>> = [[1, 2], List.filled(size, 3), [3], []]
+  writes = List<Access<Int>>.filled_by(size / 2, variable => :write(variable))
+  reads = List<Access<Int>>.filled_by(size / 2, variable => :read(variable))
+  flow = flow_of(edges, [[], writes, [], reads])
+  check("merge points", flow.merged_at(3).size == size / 2 and flow.inputs(3, 0)?.size == 2)
+}
+
+// One variable that merges at every header. It's quadratic if each of their frontiers is listed.
+fn one_variable_in_nested_loops(size: Int) {
+  edges = List.filled_by(size, node => nested_successors(size, node))
+  accesses = List<List<Access<Int>>>.filled_by(size, node => {
+    if node == size / 2 { [:read(0), :write(0)] } else { [] }
+  })
+
+  flow = flow_of(edges, accesses)
+  for node in 0..size {
+    check("merge points", flow.merged_at(node).size == Int(node < size / 2))
+  }
+
+  check("unset", flow.possibly_unset_reads().size == 1)
+}
+
 // The limit is 20 s for a million nodes, where the slowest shape takes about one. It's on CPU time,
 // so other work on the machine doesn't count against it.
 fn run_shape<E: Copy>(shape: Str, size: Int, work: fn(Int) fails E) fails Stopped | E {
@@ -250,4 +343,8 @@ fn main() {
   run_shape("random heap", size, random_heap)
   run_shape("one variable in many returns", size, one_variable_in_many_returns)
   run_shape("one write and many reads", size, one_write_and_many_reads)
+  run_shape("far reads and early returns", size, far_reads_and_early_returns)
+  run_shape("loops and branches", size, loops_and_branches)
+  run_shape("repeated edges", size, repeated_edges)
+  run_shape("one variable in nested loops", size, one_variable_in_nested_loops)
 }
