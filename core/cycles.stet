@@ -261,9 +261,9 @@ type Visit { node: u32, rest: [u32] }
 
 // The nodes in the order that a depth-first search finishes with them. For each node, `starts` has
 // how many had been finished when the search got to it.
-type Postorder { finished: List<u32>, starts: ProofOnly<List<Int>> }
+internal type Postorder { internal finished: List<u32>, starts: ProofOnly<List<Int>> }
 
-fn postorder(graph: Analysis) -> Postorder {
+internal fn postorder(graph: Analysis) -> Postorder {
   claim is_postorder(graph, result.finished, result.starts)
 
   var finished = List<u32>(), is_seen = List.filled(graph.size(), false)

@@ -4,6 +4,7 @@ import ./analysis { Analysis }
 import ./candidates
 import ./flow { Flow }
 import ./frontier_index { FrontierIndex }
+import ./scope
 
 pub type Flows {
   // These two have an entry for each node: its accesses, and the variables that merge at it.
@@ -18,8 +19,9 @@ pub fn Flows.new(graph: Analysis, take accesses: List<List<Access<Size>>>, count
   // Repeated edges are dropped here, so that they cost nothing for each variable.
   predecessors = graph.numbers().map(node => Set.of(graph.predecessors.of(node)).keys())
   index = FrontierIndex.new(graph)
+  ranks = scope.ranks(graph)
   by_variable = usages(accesses, count).map(usage => {
-    flow.solve(graph, predecessors, usage, candidates.find(graph, index, usage.last_writes.keys()))
+    flow.solve(graph, predecessors, usage, candidates.find(graph, index, ranks, usage))
   })
 
   var merged = List.filled(graph.size(), List<Size>())

@@ -18,3 +18,8 @@ internal fn Marks.nearest(self, tree: Tree, node: u32) -> u32? {
   start = @nodes.partition_point(marked => tree.position(marked) > position)
   @nodes[try @ends.next_below(start, -position)]
 }
+
+// The same, but it leaves out `node` itself.
+internal fn Marks.nearest_above(self, tree: Tree, node: u32) -> u32? {
+  if node == 0 { none } else { @nearest(tree, tree.parents[node]) }
+}

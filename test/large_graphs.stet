@@ -312,6 +312,50 @@ fn one_variable_in_nested_loops(size: Int) {
   check("unset", flow.possibly_unset_reads().size == 1)
 }
 
+// A chain of `else if`, with four nodes for each: a test, an arm of two nodes, and a join of its
+// own. An arm's iterated frontier has all the earlier joins, so it's quadratic to list it for each.
+fn else_if_successors(size: Int, node: Int) -> List<Int> {
+  match node % 4 {
+    0 => [node + 1, if node + 4 < size { node + 4 } else { node + 3 }]
+    3 => if node == 3 { [] } else { [node - 4] }
+    else => [node + 1]
+  }
+}
+
+// The chain is in a loop, and each arm passes a variable from its first node to its second.
+fn temporaries_in_nested_branches(size: Int) {
+  count = size / 4
+  var edges = List.filled_by(4 * count, node => else_if_successors(4 * count, node))
+  edges[3].push(0)
+  accesses = List<List<Access<Int>>>.filled_by(4 * count, node => {
+    if node % 4 == 1 { [:write(node)] } else if node % 4 == 2 { [:read(node - 1)] } else { [] }
+  })
+
+  flow = flow_of(edges, accesses)
+  for node in 2..4 * count by 4 { check("source", flow.source(node, 0) == :write(node - 1, 0)) }
+}
+
+// Each arm updates a variable from before the chain, and its own join reads that.
+fn updates_in_nested_branches(size: Int) {
+  count = size / 4
+  edges = List.filled_by(4 * count, node => else_if_successors(4 * count, node))
+  accesses = List<List<Access<Int>>>.filled_by(4 * count, node => {
+    arm = node / 4
+    if node % 4 == 1 {
+      [:read(arm), :write(arm)]
+    } else if node % 4 == 3 {
+      [:read(arm)]
+    } else {
+      []
+    }
+  })
+
+  flow = flow_of(edges, accesses)
+  for arm in 0..count { check("merge points", flow.merged_at(4 * arm + 3) == [arm]) }
+
+  check("unset", flow.possibly_unset_reads().size == 2 * count)
+}
+
 // The limit is 20 s for a million nodes, where the slowest shape takes about one. It's on CPU time,
 // so other work on the machine doesn't count against it.
 fn run_shape<E: Copy>(shape: Str, size: Int, work: fn(Int) fails E) fails Stopped | E {
@@ -347,4 +391,6 @@ fn main() {
   run_shape("loops and branches", size, loops_and_branches)
   run_shape("repeated edges", size, repeated_edges)
   run_shape("one variable in nested loops", size, one_variable_in_nested_loops)
+  run_shape("temporaries in nested branches", size, temporaries_in_nested_branches)
+  run_shape("updates in nested branches", size, updates_in_nested_branches)
 }
