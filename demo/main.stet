@@ -1,5 +1,5 @@
 // Uses the package as a compiler would, and then as a memory profiler would.
-import dominators { DominatorTree, PostDominatorTree }
+import dominators { Access, DominatorTree, PostDominatorTree, Source }
 
 // The blocks of a function that counts the positive items in a list.
 table next_blocks(block: Str) -> List<Text> {
@@ -9,6 +9,17 @@ table next_blocks(block: Str) -> List<Text> {
   "count" => ["step"]
   "step"  => ["while"]
   else    => []
+}
+
+// `last` is the last positive item, which isn't set if there are none.
+table accesses(block: Str) -> List<Access<Text>> {
+  "entry"  => [:write("i"), :write("total")]
+  "while"  => [:read("i")]
+  "if"     => [:read("i"), :write("item"), :read("item")]
+  "count"  => [:read("total"), :write("total"), :read("item"), :write("last")]
+  "step"   => [:read("i"), :write("i")]
+  "return" => [:read("total"), :read("last")]
+  else     => []
 }
 
 fn analyze_function() {
@@ -29,6 +40,37 @@ fn analyze_function() {
 
   post_tree = PostDominatorTree<Text>.new("entry", ["return"], next_blocks)
   Console.print("Whether count runs is decided by: {post_tree.frontier("count").join(", ")}")
+}
+
+fn analyze_variables() {
+  tree = DominatorTree<Text>.new("entry", next_blocks)
+  flow = tree.data_flow(accesses)
+  for block in tree.nodes() {
+    for variable in flow.merged_at(block) {
+      inputs = (flow.inputs(block, variable) else []).map(input => describe(input.source))
+      Console.print("At {block}, {variable} merges {inputs.join(" and ")}")
+    }
+  }
+
+  if flow.source("count", 2) is some(source) {
+    Console.print("The item that count reads is from {describe(source)}")
+  }
+
+  if flow.uses_of_write("if", 1) is some(found) {
+    Console.print("That write is read in: {found.reads.map(place => place.node).join(", ")}")
+  }
+
+  for place in flow.possibly_unset_reads() {
+    Console.print("The read at {place.node}.{place.position} may be unset")
+  }
+}
+
+fn describe(source: Source<Text>) -> Text {
+  match source {
+    :entry => "the entry value"
+    :write(block, position) => "the write at {block}.{position}"
+    :merge(block) => "the merge point at {block}"
+  }
 }
 
 // Each object refers to others by their positions in the heap.
@@ -57,6 +99,8 @@ fn profile_heap() {
 
 fn main() {
   analyze_function()
+  Console.print("")
+  analyze_variables()
   Console.print("")
   profile_heap()
 }

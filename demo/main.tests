@@ -1,6 +1,6 @@
 import system { FakeLog, FakeStdout }
 
-test "the demo finds the loop, and charges the shared font to the app alone" {
+test "the demo finds the loop and the unset read, and charges the shared font to the app alone" {
   var stdout = FakeStdout.new()
   code = with Console = edit stdout, Log = FakeLog.new() { main() }
   expect code == 0
@@ -9,6 +9,15 @@ test "the demo finds the loop, and charges the shared font to the app alone" {
     A variable that's set in entry and count merges at: step, while
     The loop at while goes round again from: step
     Whether count runs is decided by: if
+
+    At step, last merges the write at count.3 and the merge point at while
+    At step, total merges the write at count.1 and the merge point at while
+    At while, i merges the write at entry.0 and the write at step.1
+    At while, last merges the entry value and the merge point at step
+    At while, total merges the write at entry.1 and the merge point at step
+    The item that count reads is from the write at if.1
+    That write is read in: count, if
+    The read at return.1 may be unset
 
     app keeps 110,448 bytes alive
     cache keeps 90,128 bytes alive

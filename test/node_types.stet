@@ -1,7 +1,7 @@
 // Makes every call with nodes of several types. It's mostly here for `stet prove`, which proves
 // generic code only for the types that it's given. An importer has to prove it again for its own,
 // and a proof that's found for Int may not be found for these.
-import dominators { DominatorTree, PostDominatorTree }
+import dominators { Access, DominatorTree, PostDominatorTree }
 
 data Block { function: Text, label: Int }
 Block is Ordered
@@ -18,7 +18,11 @@ fn are_answers_right<Node: Ordered + Key + Copy + Owned>(nodes: List<Node>) -> B
 
   tree = DominatorTree.new(nodes[0], node => successors.get(node) else [])
   post_tree = PostDominatorTree.new(nodes[0], nodes[3..], node => successors.get(node) else [])
-  (is_tree_right(tree, nodes) and is_post_tree_right(post_tree, nodes)) catch _ { false }
+  (is_tree_right(tree, nodes)
+      and is_flow_right(tree, nodes)
+      and is_post_tree_right(post_tree, nodes)) catch _ {
+    false
+  }
 }
 
 fn is_tree_right<Node: Ordered + Key + Copy + Owned>(
@@ -41,6 +45,29 @@ fn is_tree_right<Node: Ordered + Key + Copy + Owned>(
     and tree.retained_weights(_ => 1).values() == [4, 3, 2, 1]
     and loops.body(header) == nodes[1..3].list()
     and loops.depth(latch) == 1
+}
+
+// The variables are of the nodes' type. The latch reads one and then writes it, as does the exit.
+fn is_flow_right<Node: Ordered + Key + Copy + Owned>(
+  tree: DominatorTree<Node>,
+  nodes: [Node],
+) -> Bool {
+  [entry, header, latch, exit] = nodes else return false
+  variable = entry
+  var accesses = Map<Node, List<Access<Node>>>()
+  for node in [latch, exit] { accesses[node] = [:read(variable), :write(variable)] }
+
+  flow = tree.data_flow(node => accesses.get(node) else [])
+  inputs = flow.inputs(header, variable) else return false
+  of_write = flow.uses_of_write(latch, 1) else return false
+  of_merge = flow.uses_of_merge(header, variable) else return false
+  flow.merged_at(header) == [variable]
+    and inputs.map(input => input.source) == [:entry, :write(latch, 1)]
+    and flow.source(latch, 0) == :merge(header)
+    and of_write.reads.map(place => place.node) == [exit]
+    and of_write.inputs.map(edge => edge.predecessor) == [latch]
+    and of_merge.reads.map(place => place.node) == [latch]
+    and flow.possibly_unset_reads().map(place => place.node) == [latch]
 }
 
 fn is_post_tree_right<Node: Ordered + Key + Copy + Owned>(
