@@ -84,12 +84,14 @@ pub fn Tree.strictly_contains(self, top: Size, node: Size) -> Bool {
 // Returns where the node is in `subtree(0)`. Its own subtree runs from there up to its `end`.
 pub fn Tree.position(self, node: Size) -> Int {
   require node < @parents.size
+  claim result == @start_of(node)
 
   @positions[node]
 }
 
 pub fn Tree.end(self, node: Size) -> Int {
   require node < @parents.size
+  claim result == @end_of(node)
 
   Int(@positions[node]) + @sizes[node]
 }
@@ -234,6 +236,22 @@ pub fn Tree.subtree_totals(self, weights: [Int]) -> List<i128> {
   }
 
   totals
+}
+
+pub spec fn Tree.start_of(self, node: Int) -> Int {
+  opaque
+
+  claim 0 <= result <= u32.max_value()
+
+  @positions.get(node) else 0
+}
+
+pub spec fn Tree.end_of(self, node: Int) -> Int {
+  opaque
+
+  claim 0 <= result <= 2 * u32.max_value()
+
+  if 0 <= node < @parents.size { @positions[node] + @sizes[node] } else { 0 }
 }
 
 // The root is 0, and every other node has a higher number than its parent.

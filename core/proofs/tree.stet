@@ -112,6 +112,31 @@ pub proof fn Tree.subtree_is_one_run(self, top: Size, at: Int) {
   if nodes[at] != top { runs_nest(@parents, @positions, @sizes, top, nodes[at]) }
 }
 
+pub proof fn Tree.run_is_subtree(self, top: Int, node: Int) {
+  require 0 <= top < @parents.size, 0 <= node < @parents.size
+  claim is_under(@parents, top, node) == (@start_of(top) <= @start_of(node) < @end_of(top))
+
+  runs_match_subtrees(@parents, @positions, @sizes, top, node)
+}
+
+// Of two nodes above a third, the earlier one is above the later.
+pub proof fn Tree.ancestors_are_in_order(self, a: Int, b: Int, node: Int) {
+  require 0 <= a, 0 <= b, 0 <= node < @parents.size
+  require is_under(@parents, a, node), is_under(@parents, b, node)
+  claim is_under(@parents, a, b) == (@start_of(a) <= @start_of(b))
+
+  @run_is_subtree(a, node)
+  @run_is_subtree(b, node)
+  @run_is_subtree(a, b)
+}
+
+pub proof fn Tree.whole_is_in_order(self) {
+  claim @subtree(0).size == @parents.size
+  claim every position, node in @subtree(0) { @start_of(node) == position }
+  claim every node in 0..@parents.size { @start_of(node) < @parents.size }
+  claim every node in 0..@parents.size { @subtree(0)[@start_of(node)] == node }
+}
+
 // No two nodes have the same position, and there are only as many positions as nodes.
 proof fn positions_are_a_permutation(parents: [u32], positions: [u32], sizes: [u32]) {
   require is_laid_out(parents, positions, sizes)
