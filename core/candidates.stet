@@ -1,13 +1,18 @@
 // Finds the nodes where a variable may have to merge, without a pass over the graph for each one.
 import ./accesses { Usage }
 import ./analysis { Analysis }
+import ./chains { chain_stays_inside }
 import ./frontier_index { FrontierIndex }
-import ./frontiers
-import ./scope { Scope }
+import ./frontiers { frontier_has_merge_points, is_in_frontier, is_merge_point }
+import ./liveness { is_live }
+import ./scope { Scope, are_ranks }
 
 // Returns nodes from the iterated frontier of the variable's writers, with all those from whose
 // start it can be read before it's written.
 internal fn find(graph: Analysis, index: FrontierIndex, ranks: [Size], usage: Usage) -> Set<u32> {
+  proved require index.is_of(graph), are_ranks(graph, ranks), usage.fits(graph.size())
+  claim are_candidates(graph, usage, result)
+
   writers = usage.last_writes.keys()
   in_scope = Scope.new(graph, ranks, usage)
   var found = Set<u32>(), pending = copy writers
@@ -16,15 +21,108 @@ internal fn find(graph: Analysis, index: FrontierIndex, ranks: [Size], usage: Us
   // as a pass over the graph would, the pass is made instead.
   var budget = graph.size() + index.edge_count()
   while pending.pop() is some(top) {
+    invariant every node in found { node < graph.size() and is_merge_point(graph, writers, node) }
+    invariant every node in pending { writers.has(node) or found.has(node) }
+    invariant every node: u32 {
+      if writers.has(node) or found.has(node) {
+        pending.has(node) or has_frontier_of(graph, ranks, in_scope, found, node)
+      }
+    }
+
     decreases budget
 
     frontier = index.frontier(graph, top)
     if frontier.size >= budget { return Set.of(frontiers.iterated(graph, writers)) }
     budget -= 1 + frontier.size
-    for node in frontier {
+    for done, node in frontier {
+      invariant every each in found { each < graph.size() and is_merge_point(graph, writers, each) }
+      invariant every each in pending { writers.has(each) or found.has(each) }
+      invariant writers.has(top) or found.has(top)
+      invariant every each: u32 {
+        if writers.has(each) or found.has(each) {
+          each == top or pending.has(each) or has_frontier_of(graph, ranks, in_scope, found, each)
+        }
+      }
+
+      invariant every i in 0..done {
+        if in_scope.includes(graph, ranks, frontier[i]) { found.has(frontier[i]) }
+      }
+
+      proof frontier_has_merge_points(graph, writers, top, node)
       if in_scope.has(graph, ranks, node) and found.add(node) { pending.push(node) }
     }
   }
 
+  proof in_scope.includes_live(graph, ranks, usage)
+  proof closed_is_complete(graph, ranks, in_scope, writers, found)
   found
+}
+
+pub spec fn are_candidates(graph: Analysis, usage: Usage, nodes: Set<u32>) -> Bool {
+  opaque
+
+  writers = usage.last_writes.keys()
+  (every node in nodes { node < graph.size() and is_merge_point(graph, writers, node) })
+    and every node: u32 {
+      if is_merge_point(graph, writers, node) and is_live(graph, usage, node) { nodes.has(node) }
+    }
+}
+
+// `found` has all of the frontier of `top` that's in scope.
+spec fn has_frontier_of(
+  graph: Analysis,
+  ranks: [Size],
+  in_scope: Scope,
+  found: Set<u32>,
+  top: u32,
+) -> Bool {
+  every node: u32 {
+    if is_in_frontier(graph, top, node) and in_scope.includes(graph, ranks, node) {
+      found.has(node)
+    }
+  }
+}
+
+// A chain of frontiers that leaves the scope never comes back into it.
+proof fn closed_is_complete(
+  graph: Analysis,
+  ranks: [Size],
+  in_scope: Scope,
+  writers: [u32],
+  found: Set<u32>,
+) {
+  require are_ranks(graph, ranks),
+    every top: u32 {
+      if writers.has(top) or found.has(top) { has_frontier_of(graph, ranks, in_scope, found, top) }
+    }
+
+  claim every node: u32 {
+    if is_merge_point(graph, writers, node) and in_scope.includes(graph, ranks, node) {
+      found.has(node)
+    }
+  }
+
+  prove every a: u32, b: u32 {
+    if is_in_frontier(graph, a, b) and in_scope.includes(graph, ranks, b) {
+      in_scope.includes(graph, ranks, a)
+    }
+  } by {
+    in_scope.goes_back_from_frontier(graph, ranks, a, b)
+  }
+
+  prove every start in writers {
+    every node: u32 {
+      if frontiers.has_frontier_chain(graph, start, node)
+          and in_scope.includes(graph, ranks, node) {
+        found.has(node)
+      }
+    }
+  } by {
+    chain_stays_inside(
+      (a, b) => is_in_frontier(graph, a, b),
+      each => found.has(each) or not in_scope.includes(graph, ranks, each),
+      start,
+      node,
+    )
+  }
 }

@@ -1,19 +1,30 @@
 // Rules out nodes from which a variable can't be read before it's written, without a search. In
 // deeply nested branches, a write's iterated frontier has the join of every branch around it, and
 // this is what stops the climb through those.
+part proofs/scope
+
 import ./accesses { Usage }
 import ./analysis { Analysis }
 import ./cycles
+import ./frontiers { is_in_frontier }
+import ./liveness { is_clear_edge, is_live, live_are_inside }
 import ./marks { Marks }
 
 // Returns a rank for each node, such that no edge leads to a lower one. Only nodes that are on a
 // cycle together have the same rank.
 pub fn ranks(graph: Analysis) -> List<Size> {
+  claim are_ranks(graph, result)
+
   count = graph.size()
   var all = List.filled(count, count), unranked_count = count, pending = List<u32>()
   for rank, first in cycles.postorder(graph).finished.reversed() {
+    invariant pending.is_empty() and is_ranked_up_to(graph, all, rank, pending)
+    invariant unranked_count >= all.count(each => each > rank - 1)
+
     pending.push(first)
     while pending.pop() is some(node) {
+      invariant is_ranked_up_to(graph, all, rank, pending)
+      invariant unranked_count >= all.count(each => each > rank)
       decreases (unranked_count, pending.size)
 
       if all[node] <= rank { continue }
@@ -35,6 +46,12 @@ pub type Scope {
 }
 
 internal fn Scope.new(graph: Analysis, ranks: [Size], usage: Usage) -> Scope {
+  proved require are_ranks(graph, ranks), usage.fits(graph.size())
+  claim result.is_of(graph, usage)
+  claim every node: u32 {
+    if usage.reads_early(node) { result.includes(graph, ranks, node) }
+  }
+
   readers = usage.early_readers()
   all_writers = Marks.new(graph.tree, usage.last_writes.keys())
   nearest = readers.map(node => all_writers.nearest_above(graph.tree, node))
@@ -50,6 +67,9 @@ internal fn Scope.new(graph: Analysis, ranks: [Size], usage: Usage) -> Scope {
 
 // It's true of each node from whose start some path gets to a read before any write.
 internal fn Scope.has(self, graph: Analysis, ranks: [Size], node: u32) -> Bool {
+  proved require ranks.size == graph.size(), node < graph.size(), @is_in(graph)
+  claim result == @includes(graph, ranks, node)
+
   if ranks[node] > @last_rank { return false }
   writers = @writers else return true
   writers.nearest_above(graph.tree, node) is not none

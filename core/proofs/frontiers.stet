@@ -92,7 +92,7 @@ spec fn Worklist.follows(self, before: Worklist, graph: Analysis, top: Int) -> B
     and @queue.size - before.queue.size == @queued.size - before.queued.size
 }
 
-proof fn frontier_has_merge_points(graph: Analysis, starts: [u32], top: u32, node: u32) {
+pub proof fn frontier_has_merge_points(graph: Analysis, starts: [u32], top: u32, node: u32) {
   require starts.has(top) or is_merge_point(graph, starts, top), is_in_frontier(graph, top, node)
   claim is_merge_point(graph, starts, node)
 
