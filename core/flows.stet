@@ -1,8 +1,8 @@
 // The flow of every variable, for numbered nodes and numbered variables.
-import ./accesses { Access, Input, Place, Source, Uses, usages }
+import ./accesses { Access, Input, Place, Source, Uses, are_numbered, usages }
 import ./analysis { Analysis }
 import ./candidates
-import ./flow { Flow }
+import ./flow { Flow, are_predecessors, input_fits, source_fits, uses_fit }
 import ./frontier_index { FrontierIndex }
 import ./scope
 
@@ -14,40 +14,116 @@ pub type Flows {
   // The reads that may be unset.
   pub readonly unset: List<Place<u32>>,
 }
+  claim @merged.size == @accesses.size and are_numbered(@accesses, @by_variable.size)
+  claim every variables in @merged {
+    every variable in variables { variable < @by_variable.size }
+  }
+  claim every found in @by_variable { found.fits(@accesses.size) }
+  claim every place in @unset { place.node < @accesses.size }
 
+// `count` is the number of variables.
 pub fn Flows.new(graph: Analysis, take accesses: List<List<Access<Size>>>, count: Size) -> Flows {
+  proved require accesses.size == graph.size(), are_numbered(accesses, count)
+  claim result.accesses == old accesses and result.by_variable.size == count
+  claim result.is_of(graph)
+
   // Repeated edges are dropped here, so that they cost nothing for each variable.
-  predecessors = graph.numbers().map(node => Set.of(graph.predecessors.of(node)).keys())
+  predecessors = List.filled_by(graph.size(), node => Set.of(graph.predecessors.of(node)).keys())
   index = FrontierIndex.new(graph)
   ranks = scope.ranks(graph)
-  by_variable = usages(accesses, count).map(usage => {
-    flow.solve(graph, predecessors, usage, candidates.find(graph, index, ranks, usage))
-  })
+  prove are_predecessors(graph, predecessors)
 
+  var by_variable = List<Flow>(), unset = List<Place<u32>>()
   var merged = List.filled(graph.size(), List<Size>())
-  for variable, found in by_variable {
-    for node, _ in found.inputs { merged[node].push(variable) }
+  for variable, usage in usages(accesses, count) {
+    invariant by_variable.size == variable and merged.size == graph.size()
+    invariant every number, found in by_variable {
+      found.is_solved(graph) and found.usage.is_of(accesses, number) and found.fits(graph.size())
+    }
+
+    invariant are_merged(by_variable, merged) and are_unset(graph, by_variable, unset)
+    invariant every place in unset { place.node < graph.size() }
+
+    found = flow.solve(graph, predecessors, usage, candidates.find(graph, index, ranks, usage))
+    proof found.solved_fits(graph)
+    add_variable(variable, found.inputs.keys(), edit merged)
+    unset.append(found.unset_reads(proof_only(graph)))
+    by_variable.push(found)
   }
 
-  unset = by_variable.flat_map(found => found.unset_reads())
   Flows { accesses, merged, by_variable, unset }
 }
 
+fn add_variable(variable: Size, nodes: [u32], edit merged: List<List<Size>>) {
+  proved require every node in nodes { node < merged.size }
+  claim merged.size == (old merged).size and every node, variables in merged {
+    every each: Size {
+      variables.has(each)
+        == ((old merged)[node].has(each) or (each == variable and any at in nodes { at == node }))
+    }
+  }
+
+  for node in nodes { merged[node].push(variable) }
+}
+
 pub fn Flows.source(self, node: u32, position: Int) -> Source<u32>? {
+  require node < @accesses.size
+  claim if result is some(source) { source_fits(source, @accesses.size) }
+
   :read(variable) = try @accesses[node].get(position) else return none
   @by_variable[variable].sources.get(Place { node, position })
 }
 
 pub fn Flows.inputs(self, node: u32, variable: Size) -> read List<Input<u32>>? {
+  require variable < @by_variable.size
+  claim if result is some(inputs) {
+    every input in inputs { input_fits(input, @accesses.size) }
+  }
+
   @by_variable[variable].inputs.get(node)
 }
 
 pub fn Flows.uses_of_write(self, node: u32, position: Int) -> Uses<u32>? {
+  require node < @accesses.size
+  claim if result is some(found) { uses_fit(found, @accesses.size) }
+
   :write(variable) = try @accesses[node].get(position) else return none
   @by_variable[variable].uses.get(:write(node, position)) else Uses {}
 }
 
 // A merge point always has a use, or it wouldn't have been placed.
 pub fn Flows.uses_of_merge(self, node: u32, variable: Size) -> read Uses<u32>? {
+  require variable < @by_variable.size
+  claim if result is some(found) { uses_fit(found, @accesses.size) }
+
   @by_variable[variable].uses.get(:merge(node))
+}
+
+// Whether these are the flows of `accesses` in that graph.
+pub spec fn Flows.is_of(self, graph: Analysis) -> Bool {
+  opaque
+
+  @accesses.size == graph.size()
+    and (every variable, found in @by_variable {
+      found.is_solved(graph) and found.usage.is_of(@accesses, variable)
+    })
+    and are_merged(@by_variable, @merged)
+    and are_unset(graph, @by_variable, @unset)
+}
+
+pub spec fn are_merged(by_variable: [Flow], merged: [List<Size>]) -> Bool {
+  every node, variables in merged {
+    every variable: Size {
+      variables.has(variable)
+        == (variable < by_variable.size
+          and u32.of(node) is some(at)
+          and by_variable[variable].inputs.has(at))
+    }
+  }
+}
+
+pub spec fn are_unset(graph: Analysis, by_variable: [Flow], unset: [Place<u32>]) -> Bool {
+  every place: Place<u32> {
+    unset.has(place) == any found in by_variable { found.is_unset(graph, place) }
+  }
 }
