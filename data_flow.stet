@@ -1,7 +1,9 @@
 part of dominators
 
 import ./core/accesses as terms
+import ./core/flow { input_fits, source_fits, uses_fit }
 import ./core/flows { Flows }
+import ./core/liveness
 
 // `:read(variable)` or `:write(variable)`.
 pub type Access<Variable: Owned> = terms.Access<Variable>
@@ -29,6 +31,8 @@ pub type DataFlow<Node: Ordered + Key + Copy + Owned, Variable: Ordered + Key + 
   variables: Map<Variable, ()>,
   flows: Flows,
 }
+  claim @numbers.size == @flows.accesses.size and @variables.size == @flows.by_variable.size
+  claim 0 < @numbers.size <= u32.max_value()
 
 // Finds the merge points of all the variables, and the source of every read. `accesses` lists a
 // node's reads and writes in order. It's called once for each reachable node, and the call only
@@ -37,9 +41,26 @@ pub fn DominatorTree.data_flow<Node: Ordered + Key + Copy + Owned, Variable: Ord
   self,
   accesses: fn(Node) -> List<Access<Variable>> fails E,
 ) -> DataFlow<Node, Variable> fails E {
+  // proved.stet says what follows from this, in terms of paths.
+  claim if succeeds { result.is_of(self, accesses) }
+
+  @flow_of(@numbers.keys().map(accesses))
+}
+
+// `lists` has the accesses of each number.
+fn DominatorTree.flow_of<Node: Ordered + Key + Copy + Owned, Variable: Ordered + Key + Copy + Owned>(
+  self,
+  lists: [List<Access<Variable>>],
+) -> DataFlow<Node, Variable> {
+  require lists.size == @numbers.size
+  claim result.is_of_lists(self, lists)
+
   var variables = Map<Variable, ()>(), numbered = List<List<Access<Size>>>()
-  for node, _ in @numbers {
-    numbered.push(number_variables(accesses(node), edit variables))
+  for done, list in lists {
+    invariant numbered.size == done and terms.are_numbered(numbered, variables.size)
+    invariant every i in 0..done { are_numbered_by(variables, lists[i], numbered[i]) }
+
+    numbered.push(number_variables(list, edit variables))
   }
 
   flows = Flows.new(@graph, numbered, variables.size)
@@ -50,8 +71,13 @@ fn number_variables<Variable: Key + Copy + Owned>(
   accesses: [Access<Variable>],
   edit variables: Map<Variable, ()>,
 ) -> List<Access<Size>> {
+  claim are_numbered_by(variables, accesses, result) and keeps_numbers(old variables, variables)
+
   var numbered = List<Access<Size>>()
-  for access in accesses {
+  for done, access in accesses {
+    invariant numbered.size == done and keeps_numbers(old variables, variables)
+    invariant every i in 0..done { is_numbered_by(variables, accesses[i], numbered[i]) }
+
     numbered.push(match access {
       :read(variable) => :read(variables.position_or_insert(variable, ()))
       :write(variable) => :write(variables.position_or_insert(variable, ()))
@@ -63,6 +89,12 @@ fn number_variables<Variable: Key + Copy + Owned>(
 
 // Returns the variables that merge at the node, in ascending order.
 pub fn DataFlow.merged_at(self, node: Node) -> List<Variable> fails Unreachable<Node> {
+  claim fails == not @is_reachable(node)
+  claim if fails Unreachable { node: named } { named == node }
+  claim if succeeds {
+    every variable: Variable { result.has(variable) == @merges(node, variable) }
+  }
+
   var merged: List<Variable> =
     entry_at(@flows.merged, @number_of(node)).map(variable => numbered_node(@variables, variable))
   merged.sort()
@@ -73,19 +105,29 @@ pub fn DataFlow.merged_at(self, node: Node) -> List<Variable> fails Unreachable<
 // They're in the order of their predecessors, after the one for the entry if the node is the root.
 pub fn DataFlow.inputs(self, node: Node, variable: Variable) -> List<Input<Node>>?
     fails Unreachable<Node> {
+  claim fails == not @is_reachable(node)
+  claim if fails Unreachable { node: named } { named == node }
+  claim if succeeds { (result is not none) == @merges(node, variable) }
+  claim if succeeds and result is some(found) {
+    every input: Input<Node> { found.has(input) == @has_input(node, variable, input) }
+  }
+
   number = @number_of(node)
-  var inputs = copy try @flows.inputs(number, try @variables.position(variable))
+  numbered = try @flows.inputs(number, try @variables.position(variable))
+  var inputs = numbered.map(input => @named_input(input))
 
   // The entry has no node, so the root stands in for it in the second part of the key.
-  inputs.sort_by(input => (input.predecessor is not none, @node_at(input.predecessor else 0)))
-  inputs.map(input => Input {
-    predecessor: input.predecessor.map(each => @node_at(each)),
-    source: @named(input.source),
-  })
+  root = @node_at(0)
+  inputs.sort_by(input => (input.predecessor is not none, input.predecessor else root))
+  inputs
 }
 
 // Returns the source of a read, or none if the node has no read at that position.
 pub fn DataFlow.source(self, node: Node, position: Int) -> Source<Node>? fails Unreachable<Node> {
+  claim fails == not @is_reachable(node)
+  claim if fails Unreachable { node: named } { named == node }
+  claim if succeeds { result == @source_of(node, position) }
+
   @named(try @flows.source(@number_of(node), position))
 }
 
@@ -93,20 +135,32 @@ pub fn DataFlow.source(self, node: Node, position: Int) -> Source<Node>? fails U
 // that position. Both lists are empty for a write that nobody reads.
 pub fn DataFlow.uses_of_write(self, node: Node, position: Int) -> Uses<Node>?
     fails Unreachable<Node> {
+  claim fails == not @is_reachable(node)
+  claim if fails Unreachable { node: named } { named == node }
+
   @sorted_uses(try @flows.uses_of_write(@number_of(node), position))
 }
 
 // The same for the variable's merge point at the node, or none if it has none there.
 pub fn DataFlow.uses_of_merge(self, node: Node, variable: Variable) -> Uses<Node>?
     fails Unreachable<Node> {
+  claim fails == not @is_reachable(node)
+  claim if fails Unreachable { node: named } { named == node }
+
   number = @number_of(node)
   @sorted_uses(try @flows.uses_of_merge(number, try @variables.position(variable)))
 }
 
 // Returns the reads that some path from the root gets to with no write of their variable.
-pub fn DataFlow.possibly_unset_reads(self) -> List<Place<Node>> { @sorted_places(@flows.unset) }
+pub fn DataFlow.possibly_unset_reads(self) -> List<Place<Node>> {
+  claim every place: Place<Node> { result.has(place) == @is_unset(place) }
+
+  @sorted_places(@flows.unset)
+}
 
 fn DataFlow.sorted_uses(self, found: Uses<u32>) -> Uses<Node> {
+  proved require uses_fit(found, @numbers.size)
+
   var inputs = found.inputs.map(edge => Edge {
     node: @node_at(edge.node),
     predecessor: @node_at(edge.predecessor),
@@ -117,12 +171,29 @@ fn DataFlow.sorted_uses(self, found: Uses<u32>) -> Uses<Node> {
 }
 
 fn DataFlow.sorted_places(self, numbered: [Place<u32>]) -> List<Place<Node>> {
+  proved require every place in numbered { place.node < @numbers.size }
+  claim every place: Place<Node> {
+    result.has(place)
+      == (@numbers.position(place.node) is some(number)
+        and numbered.has(Place { node: u32(number), position: place.position }))
+  }
+
   var places = numbered.map(place => Place { node: @node_at(place.node), position: place.position })
   places.sort_by(place => (place.node, place.position))
   places
 }
 
+fn DataFlow.named_input(self, input: Input<u32>) -> Input<Node> {
+  proved require input_fits(input, @numbers.size)
+  claim result == @name_of_input(input)
+
+  Input { predecessor: input.predecessor.map(each => @node_at(each)), source: @named(input.source) }
+}
+
 fn DataFlow.named(self, source: Source<u32>) -> Source<Node> {
+  proved require source_fits(source, @numbers.size)
+  claim result == @name_of(source)
+
   match source {
     :entry => :entry
     :write(number, position) => :write(@node_at(number), position)
@@ -134,4 +205,10 @@ fn DataFlow.number_of(self, node: Node) -> u32 fails Unreachable<Node> {
   u32(@numbers.position(node) else fail Unreachable { node })
 }
 
-fn DataFlow.node_at(self, number: u32) -> Node { numbered_node(@numbers, number) }
+fn DataFlow.node_at(self, number: u32) -> Node {
+  proved require number < @numbers.size
+
+  numbered_node(@numbers, number)
+}
+
+pub spec fn DataFlow.is_reachable(self, node: Node) -> Bool { @numbers.has(node) }

@@ -15,7 +15,14 @@ must only panic explicitly
 // condition or count. slow/importer.sh checks that too.
 must terminate
 
-part data_flow, loops, post_dominators, proofs/frontiers, proofs/loops, proofs/walks, proofs/weights
+part data_flow
+part loops
+part post_dominators
+part proofs/data_flow
+part proofs/frontiers
+part proofs/loops
+part proofs/walks
+part proofs/weights
 
 import ./core/adjacency { Adjacency }
 import ./core/analysis { Analysis }

@@ -85,6 +85,13 @@ pub spec fn last_write<Variable: Equal + Owned>(
   count: Int,
 ) -> Size? {
   decreases max(count, 0)
+  claim if result is some(at) {
+    at < min(count, accesses.size) and accesses[at] == :write(variable)
+  }
+
+  claim every later in (if result is some(at) { at + 1 } else { 0 })..min(count, accesses.size) {
+    accesses[later] != :write(variable)
+  }
 
   position = Size.of(count - 1) else return none
   if accesses.get(position) is some(:write(written)) and written == variable { return position }

@@ -15,9 +15,7 @@ pub type Flows {
   pub readonly unset: List<Place<u32>>,
 }
   claim @merged.size == @accesses.size and are_numbered(@accesses, @by_variable.size)
-  claim every variables in @merged {
-    every variable in variables { variable < @by_variable.size }
-  }
+  claim are_merged(@by_variable, @merged)
   claim every found in @by_variable { found.fits(@accesses.size) }
   claim every place in @unset { place.node < @accesses.size }
 
@@ -27,11 +25,9 @@ pub fn Flows.new(graph: Analysis, take accesses: List<List<Access<Size>>>, count
   claim result.accesses == old accesses and result.by_variable.size == count
   claim result.is_of(graph)
 
-  // Repeated edges are dropped here, so that they cost nothing for each variable.
-  predecessors = List.filled_by(graph.size(), node => Set.of(graph.predecessors.of(node)).keys())
+  predecessors = distinct_predecessors(graph)
   index = FrontierIndex.new(graph)
   ranks = scope.ranks(graph)
-  prove are_predecessors(graph, predecessors)
 
   var by_variable = List<Flow>(), unset = List<Place<u32>>()
   var merged = List.filled(graph.size(), List<Size>())
@@ -54,6 +50,16 @@ pub fn Flows.new(graph: Analysis, take accesses: List<List<Access<Size>>>, count
   Flows { accesses, merged, by_variable, unset }
 }
 
+// Repeated edges are dropped here, so that they cost nothing for each variable.
+fn distinct_predecessors(graph: Analysis) -> List<List<u32>> {
+  claim are_predecessors(graph, result)
+
+  var all = List<List<u32>>()
+  for node in 0..graph.size() { all.push(Set.of(graph.predecessors.of(node)).keys()) }
+
+  all
+}
+
 fn add_variable(variable: Size, nodes: [u32], edit merged: List<List<Size>>) {
   proved require every node in nodes { node < merged.size }
   claim merged.size == (old merged).size and every node, variables in merged {
@@ -69,6 +75,7 @@ fn add_variable(variable: Size, nodes: [u32], edit merged: List<List<Size>>) {
 pub fn Flows.source(self, node: u32, position: Int) -> Source<u32>? {
   require node < @accesses.size
   claim if result is some(source) { source_fits(source, @accesses.size) }
+  claim result == @source_of(node, position)
 
   :read(variable) = try @accesses[node].get(position) else return none
   @by_variable[variable].sources.get(Place { node, position })
@@ -99,6 +106,11 @@ pub fn Flows.uses_of_merge(self, node: u32, variable: Size) -> read Uses<u32>? {
   @by_variable[variable].uses.get(:merge(node))
 }
 
+pub spec fn Flows.source_of(self, node: u32, position: Int) -> Source<u32>? {
+  :read(variable) = try (try @accesses.get(node)).get(position) else return none
+  (try @by_variable.get(variable)).sources.get(Place { node, position })
+}
+
 // Whether these are the flows of `accesses` in that graph.
 pub spec fn Flows.is_of(self, graph: Analysis) -> Bool {
   opaque
@@ -107,7 +119,6 @@ pub spec fn Flows.is_of(self, graph: Analysis) -> Bool {
     and (every variable, found in @by_variable {
       found.is_solved(graph) and found.usage.is_of(@accesses, variable)
     })
-    and are_merged(@by_variable, @merged)
     and are_unset(graph, @by_variable, @unset)
 }
 
