@@ -1,8 +1,10 @@
 part of dominators
 
-import ./core/accesses as terms
-import ./core/flow { input_fits, source_fits, uses_fit }
-import ./core/flows { Flows }
+import ./core/accesses as terms {
+  is_early_read, is_read, last_source, last_write, source_before, writes,
+}
+import ./core/flow { are_inputs, input_fits, source_fits, source_of_read, uses_fit }
+import ./core/flows { Flows, are_unset }
 import ./core/liveness
 
 // `:read(variable)` or `:write(variable)`.

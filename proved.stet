@@ -2,9 +2,12 @@
 //
 // A claim on a generic function is proved for the closures that it's given. These functions give it
 // ones that look their answers up in a table, which can hold any graph.
+import ./core/accesses { is_early_read, is_read, last_source, writes }
 import ./core/chains { has_chain, same_steps_make_same_chains }
-import ./core/routes { leads_to, must_pass, reaches, reaches_without }
-import ./dominators { DominatorTree, PostDominatorTree, WeightOverflow, is_less }
+import ./core/routes { Route, is_route, leads_to, must_pass, reaches, reaches_without }
+import ./dominators {
+  Access, DataFlow, DominatorTree, Input, Place, PostDominatorTree, Source, WeightOverflow, is_less,
+}
 
 pub data Table { edges: Map<Int, List<Int>>, weights: Map<Int, Int> }
 
@@ -238,6 +241,161 @@ pub fn retained_weights(graph: Table, root: Int) -> Map<Int, Int> {
   retained
 }
 
+pub data Program { graph: Table, root: Int, lists: Map<Int, List<Access<Int>>> }
+
+fn Program.accesses(self, node: Int) -> List<Access<Int>> { @lists.get(node) else [] }
+
+pub fn merged_variables(program: Program, end: Int) -> List<Int> {
+  claim fails == not program.is_reachable(end)
+  claim if succeeds {
+    every variable: Int { result.has(variable) == program.merges(variable, end) }
+  }
+
+  tree = tree_of(program)
+  flow_of(program, tree).merged_at(end)
+}
+
+pub fn source(program: Program, end: Int, position: Int) -> Source<Int>? {
+  claim fails == not program.is_reachable(end)
+  claim if succeeds {
+    (result is not none) == (program.accesses(end).get(position) is some(:read(_)))
+  }
+
+  // Whichever path is taken to a read, the last write or merge point on it is the read's source.
+  claim if succeeds {
+    every variable: Int, route: Route<Int> {
+      if is_read(program.accesses(end), variable, position) and program.is_path(route.nodes, end) {
+        result == program.last_source(variable, route.nodes, position)
+      }
+    }
+  }
+
+  tree = tree_of(program)
+  flow = flow_of(program, tree)
+  proof flow.only_reads_have_sources(tree, node => program.accesses(node), end, position)
+  prove every variable: Int, route: Route<Int> {
+    if is_read(program.accesses(end), variable, position) and program.is_path(route.nodes, end) {
+      flow.source_of(end, position) == program.last_source(variable, route.nodes, position)
+    }
+  } by {
+    program.path_is_in_tree(tree, route.nodes, end, route.nodes.size - 1)
+    flow.source_is_right(
+      tree,
+      node => program.accesses(node),
+      node => program.merges(variable, node),
+      variable,
+      route.nodes,
+      position,
+    )
+  }
+
+  flow.source(end, position)
+}
+
+pub fn inputs(program: Program, end: Int, variable: Int) -> List<Input<Int>>? {
+  claim fails == not program.is_reachable(end)
+  claim if succeeds { (result is not none) == program.merges(variable, end) }
+
+  // There's an input for the entry at the root, and one for each reachable node with an edge here.
+  claim if succeeds and result is some(found) {
+    every source: Source<Int> {
+      found.has(Input { predecessor: none, source }) == (end == program.root and source is :entry)
+    }
+  }
+
+  claim if succeeds and result is some(found) {
+    every predecessor: Int {
+      program.graph.is_live_edge(program.root, predecessor, end)
+        == any source: Source<Int> { found.has(Input { predecessor, source }) }
+    }
+  }
+
+  // Whichever path is taken to that node's end, the last write or merge point on it is the input.
+  claim if succeeds and result is some(found) {
+    every predecessor: Int, source: Source<Int>, route: Route<Int> {
+      if found.has(Input { predecessor, source }) and program.is_path(route.nodes, predecessor) {
+        source == program.last_source(variable, route.nodes, program.accesses(predecessor).size)
+      }
+    }
+  }
+
+  tree = tree_of(program)
+  flow = flow_of(program, tree)
+  proof if flow.merges(end, variable) {
+    flow.inputs_are_listed(tree, node => program.accesses(node), variable, end)
+  }
+
+  prove every predecessor: Int, source: Source<Int>, route: Route<Int> {
+    if flow.has_input(end, variable, Input { predecessor, source })
+        and program.is_path(route.nodes, predecessor) {
+      source == program.last_source(variable, route.nodes, program.accesses(predecessor).size)
+    }
+  } by {
+    program.path_is_in_tree(tree, route.nodes, predecessor, route.nodes.size - 1)
+    flow.input_is_right(
+      tree,
+      node => program.accesses(node),
+      node => program.merges(variable, node),
+      variable,
+      end,
+      route.nodes,
+      source,
+    )
+  }
+
+  flow.inputs(end, variable)
+}
+
+pub fn possibly_unset_reads(program: Program) -> List<Place<Int>> {
+  claim every place: Place<Int> {
+    result.has(place) == any variable: Int { program.gets_to_read(variable, program.root, place) }
+  }
+
+  tree = tree_of(program)
+  flow = flow_of(program, tree)
+  proof program.paths_are_in_tree(tree)
+  prove every place: Place<Int> {
+    flow.is_unset(place)
+      == any variable: Int { program.gets_to_read(variable, program.root, place) }
+  } by {
+    flow.unset_reads_are_right(tree, node => program.accesses(node), place)
+  }
+
+  flow.possibly_unset_reads()
+}
+
+fn tree_of(program: Program) -> DominatorTree<Int> {
+  claim program.has_tree(result)
+
+  graph = program.graph
+  DominatorTree.new(program.root, node => graph.successors(node))
+}
+
+fn flow_of(program: Program, tree: DominatorTree<Int>) -> DataFlow<Int, Int> {
+  proved require program.has_tree(tree)
+  claim result.is_of(tree, node => program.accesses(node))
+  claim every end: Int { result.is_reachable(end) == program.is_reachable(end) }
+  claim every end: Int, variable: Int {
+    if program.is_reachable(end) {
+      result.merges(end, variable) == program.merges(variable, end)
+    }
+  }
+
+  flow = tree.data_flow(node => program.accesses(node))
+  proof program.paths_are_in_tree(tree)
+  proof same_steps_make_same_chains<Int>(
+    (a, b) => tree.is_in_frontier(a, b),
+    (a, b) => program.graph.ends_dominance(program.root, a, b),
+  )
+  prove every end: Int, variable: Int {
+    if program.is_reachable(end) { flow.merges(end, variable) == program.merges(variable, end) }
+  } by {
+    flow.merges_where_needed(tree, node => program.accesses(node), variable, end)
+  }
+
+  flow
+}
+
 // So the claims about order really are about `<`.
 pub proof fn order_has_no_condition(a: Int, b: Int) { claim is_less(a, b) == (a < b) }
 
@@ -311,4 +469,84 @@ spec fn Table.is_forward_edge(self, root: Int, source: Int, target: Int) -> Bool
 spec fn Table.are_tangled(self, root: Int, first: Int, second: Int) -> Bool {
   has_chain((a, b) => @is_forward_edge(root, a, b), first, second)
     and has_chain((a, b) => @is_forward_edge(root, a, b), second, first)
+}
+
+spec fn Program.is_reachable(self, end: Int) -> Bool {
+  reaches(node => @graph.successors(node), @root, end)
+}
+
+spec fn Program.is_path(self, nodes: [Int], end: Int) -> Bool {
+  is_route(node => @graph.successors(node), nodes, @root, end)
+}
+
+spec fn Program.is_clear_edge(self, variable: Int, source: Int, target: Int) -> Bool {
+  @graph.is_live_edge(@root, source, target) and not writes(@accesses(source), variable)
+}
+
+// Whether some path from the start of a node gets to a read at `place` with no write on the way.
+spec fn Program.gets_to_read(self, variable: Int, start: Int, place: Place<Int>) -> Bool {
+  is_early_read(@accesses(place.node), variable, place.position)
+    and (start == place.node
+      or has_chain((a, b) => @is_clear_edge(variable, a, b), start, place.node))
+}
+
+// Whether the node is in the iterated frontier of the variable's writers, and some path from its
+// start gets to a read before any write. An unreachable writer has no frontier.
+spec fn Program.merges(self, variable: Int, end: Int) -> Bool {
+  opaque
+
+  (any writer: Int {
+    writes(@accesses(writer), variable)
+      and has_chain((a, b) => @graph.ends_dominance(@root, a, b), writer, end)
+  }) and any place: Place<Int> { @gets_to_read(variable, end, place) }
+}
+
+spec fn Program.last_source(self, variable: Int, nodes: [Int], position: Int) -> Source<Int> {
+  last_source(
+    node => @accesses(node),
+    node => @merges(variable, node),
+    variable,
+    nodes,
+    nodes.size - 1,
+    position,
+  )
+}
+
+spec fn Program.has_tree(self, tree: DominatorTree<Int>) -> Bool {
+  tree.root() == @root
+    and (every end: Int { tree.is_reachable(end) == @is_reachable(end) })
+    and (every a: Int, b: Int { tree.has_edge(a, b) == @graph.is_live_edge(@root, a, b) })
+    and every a: Int, b: Int {
+      tree.is_in_frontier(a, b) == @graph.ends_dominance(@root, a, b)
+    }
+}
+
+proof fn Program.path_is_in_tree(
+  self,
+  tree: DominatorTree<Int>,
+  nodes: [Int],
+  end: Int,
+  last: Int,
+) {
+  require @has_tree(tree), @is_path(nodes, end), 0 <= last < nodes.size
+  decreases last
+  claim tree.is_path(nodes, last) and tree.is_reachable(nodes[last])
+
+  if last > 0 {
+    @path_is_in_tree(tree, nodes, end, last - 1)
+    prove tree.has_edge(nodes[last - 1], nodes[last])
+  }
+}
+
+proof fn Program.paths_are_in_tree(self, tree: DominatorTree<Int>) {
+  require @has_tree(tree)
+  claim every variable: Int, start: Int, place: Place<Int> {
+    tree.gets_to_read(node => @accesses(node), variable, start, place)
+      == @gets_to_read(variable, start, place)
+  } by {
+    same_steps_make_same_chains<Int>(
+      (a, b) => tree.is_clear_edge(node => @accesses(node), variable, a, b),
+      (a, b) => @is_clear_edge(variable, a, b),
+    )
+  }
 }

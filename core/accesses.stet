@@ -85,17 +85,80 @@ pub spec fn last_write<Variable: Equal + Owned>(
   count: Int,
 ) -> Size? {
   decreases max(count, 0)
-  claim if result is some(at) {
-    at < min(count, accesses.size) and accesses[at] == :write(variable)
+  claim if result is some(at) { at < count and is_write(accesses, variable, at) }
+  claim every position in 0..count {
+    if count <= Size.largest() and is_write(accesses, variable, position) {
+      result is some(at) and position <= at
+    }
   }
 
-  claim every later in (if result is some(at) { at + 1 } else { 0 })..min(count, accesses.size) {
-    accesses[later] != :write(variable)
-  }
+  last = Size.of(min(count, accesses.size) - 1) else return none
+  if is_write(accesses, variable, last) { last } else { last_write(accesses, variable, last) }
+}
 
-  position = Size.of(count - 1) else return none
-  if accesses.get(position) is some(:write(written)) and written == variable { return position }
-  last_write(accesses, variable, position)
+pub spec fn is_write<Variable: Equal + Owned>(
+  accesses: [Access<Variable>],
+  variable: Variable,
+  position: Int,
+) -> Bool {
+  accesses.get(position) is some(:write(each)) and each == variable
+}
+
+pub spec fn writes<Variable: Equal + Owned>(
+  accesses: [Access<Variable>],
+  variable: Variable,
+) -> Bool {
+  any access in accesses { access is :write(written) and written == variable }
+}
+
+pub spec fn is_read<Variable: Equal + Owned>(
+  accesses: [Access<Variable>],
+  variable: Variable,
+  position: Int,
+) -> Bool {
+  accesses.get(position) is some(:read(each)) and each == variable
+}
+
+// Whether there's a read of the variable at that position, with no write of it before.
+pub spec fn is_early_read<Variable: Equal + Owned>(
+  accesses: [Access<Variable>],
+  variable: Variable,
+  position: Int,
+) -> Bool {
+  is_read(accesses, variable, position) and last_write(accesses, variable, position) is none
+}
+
+// The variable's last write or merge point on a path, up to a position of `nodes[last]`, or the
+// entry if there's neither.
+pub spec fn last_source<Node: Copy + Owned, Variable: Equal + Owned>(
+  accesses: fn(Node) -> List<Access<Variable>>,
+  merges: fn(Node) -> Bool,
+  variable: Variable,
+  nodes: [Node],
+  last: Int,
+  position: Int,
+) -> Source<Node> {
+  node = nodes.get(last) else return :entry
+  if last_write(accesses(node), variable, position) is some(at) { return :write(node, at) }
+  source_before(accesses, merges, variable, nodes, last)
+}
+
+// The same, up to the first access of `nodes[last]`. Its merge point comes before that.
+pub spec fn source_before<Node: Copy + Owned, Variable: Equal + Owned>(
+  accesses: fn(Node) -> List<Access<Variable>>,
+  merges: fn(Node) -> Bool,
+  variable: Variable,
+  nodes: [Node],
+  last: Int,
+) -> Source<Node> {
+  decreases max(last, 0)
+
+  node = nodes.get(last) else return :entry
+  if merges(node) { return :merge(node) }
+  earlier = nodes.get(last - 1) else return :entry
+  list = accesses(earlier)
+  if last_write(list, variable, list.size) is some(at) { return :write(earlier, at) }
+  source_before(accesses, merges, variable, nodes, last - 1)
 }
 
 pub spec fn are_numbered(accesses: [List<Access<Size>>], count: Int) -> Bool {

@@ -95,3 +95,505 @@ pub spec fn DataFlow.is_unset(self, place: Place<Node>) -> Bool {
   @numbers.position(place.node) is some(number)
     and @flows.unset.has(Place { node: u32(number), position: place.position })
 }
+
+// Whether `source` has an edge to `target`, and doesn't write the variable.
+pub spec fn DominatorTree.is_clear_edge<Node: Ordered + Key + Copy + Owned, Variable: Equal + Owned>(
+  self,
+  accesses: fn(Node) -> List<Access<Variable>>,
+  variable: Variable,
+  source: Node,
+  target: Node,
+) -> Bool {
+  @has_edge(source, target) and not writes(accesses(source), variable)
+}
+
+// Whether some path from the start of one node gets to a read of the variable at `place`, with no
+// write of it on the way.
+pub spec fn DominatorTree.gets_to_read<Node: Ordered + Key + Copy + Owned, Variable: Equal + Owned>(
+  self,
+  accesses: fn(Node) -> List<Access<Variable>>,
+  variable: Variable,
+  start: Node,
+  place: Place<Node>,
+) -> Bool {
+  is_early_read(accesses(place.node), variable, place.position)
+    and (start == place.node
+      or has_chain((a, b) => @is_clear_edge(accesses, variable, a, b), start, place.node))
+}
+
+proof fn last_write_carries_over<Variable: Key + Copy + Owned>(
+  variables: Map<Variable, ()>,
+  accesses: [Access<Variable>],
+  numbered: [Access<Size>],
+  at: Size,
+  count: Int,
+) {
+  require are_numbered_by(variables, accesses, numbered), at < variables.size
+  decreases max(count, 0)
+  claim last_write(accesses, variables.key_at(at), count) == last_write(numbered, at, count)
+
+  if count > 0 {
+    last_write_carries_over(variables, accesses, numbered, at, count - 1)
+  }
+}
+
+proof fn DataFlow.usage_carries_over(
+  self,
+  tree: DominatorTree<Node>,
+  accesses: fn(Node) -> List<Access<Variable>>,
+  at: Size,
+  number: u32,
+) {
+  require @is_of(tree, accesses), at < @variables.size, number < @numbers.size
+
+  spec usage = @flows.by_variable[at].usage
+  spec variable = @variables.key_at(at)
+  spec list = accesses(@numbers.key_at(number))
+
+  claim usage.last_writes.get(number) == last_write(list, variable, list.size)
+  claim usage.last_writes.has(number) == writes(list, variable)
+  claim every position: Size {
+    usage.reads.get(Place { node: number, position })
+      == if is_read(list, variable, position) {
+        some(last_write(list, variable, position))
+      } else {
+        none
+      }
+  } by {
+    last_write_carries_over(@variables, list, @flows.accesses[number], at, position)
+  }
+
+  prove are_numbered_by(@variables, list, @flows.accesses[number])
+  prove usage.is_of(@flows.accesses, at)
+  last_write_carries_over(@variables, list, @flows.accesses[number], at, list.size)
+}
+
+// A variable with no number is one that no reachable node reads.
+proof fn DataFlow.read_is_numbered(
+  self,
+  tree: DominatorTree<Node>,
+  accesses: fn(Node) -> List<Access<Variable>>,
+  variable: Variable,
+  node: Node,
+  position: Int,
+) {
+  require @is_of(tree, accesses), @is_reachable(node)
+  claim @numbers.position(node) is some(number)
+    and is_read(accesses(node), variable, position)
+      == (@variables.position(variable) is some(at)
+        and is_read(@flows.accesses[number], Size(at), position))
+
+  if @numbers.position(node) is some(number) {
+    prove are_numbered_by(@variables, accesses(node), @flows.accesses[number])
+  }
+}
+
+proof fn DataFlow.paths_carry_over(
+  self,
+  tree: DominatorTree<Node>,
+  accesses: fn(Node) -> List<Access<Variable>>,
+  variable: Variable,
+  at: Size,
+  start: Node,
+  place: Place<Node>,
+) {
+  require @is_of(tree, accesses), @variables.position(variable) == at, @is_reachable(start)
+
+  spec usage = @flows.by_variable[at].usage
+
+  claim tree.gets_to_read(accesses, variable, start, place)
+    == (@numbers.position(start) is some(x)
+      and @numbers.position(place.node) is some(y)
+      and usage.reads.get(Place { node: u32(y), position: place.position }) is some(none)
+      and liveness.has_clear_path(tree.graph, usage, u32(x), u32(y)))
+
+  prove identical(@numbers, tree.numbers)
+  prove every a: Node, b: Node {
+    tree.is_clear_edge(accesses, variable, a, b)
+      == (@numbers.position(a) is some(x)
+        and @numbers.position(b) is some(y)
+        and liveness.is_clear_edge(tree.graph, usage, u32(x), u32(y)))
+  } by {
+    if @numbers.position(a) is some(x) { @usage_carries_over(tree, accesses, at, u32(x)) }
+  }
+
+  named_usage = usage
+  chains_carry_over(
+    @numbers,
+    (a, b) => tree.is_clear_edge(accesses, variable, a, b),
+    (a, b) => liveness.is_clear_edge(tree.graph, named_usage, a, b),
+    start,
+    place.node,
+  )
+  if @numbers.position(place.node) is some(y) { @usage_carries_over(tree, accesses, at, u32(y)) }
+}
+
+// A path only gets to reachable nodes, so what it reads has a number.
+proof fn DataFlow.paths_end_inside(
+  self,
+  tree: DominatorTree<Node>,
+  accesses: fn(Node) -> List<Access<Variable>>,
+  variable: Variable,
+  start: Node,
+  place: Place<Node>,
+) {
+  require @is_of(tree, accesses), @is_reachable(start)
+  claim if tree.gets_to_read(accesses, variable, start, place) {
+    @variables.has(variable) and @is_reachable(place.node)
+  }
+
+  prove identical(@numbers, tree.numbers)
+
+  chain_stays_inside(
+    (a, b) => tree.is_clear_edge(accesses, variable, a, b),
+    node => @is_reachable(node),
+    start,
+    place.node,
+  )
+  if @is_reachable(place.node) {
+    @read_is_numbered(tree, accesses, variable, place.node, place.position)
+  }
+}
+
+proof fn DataFlow.liveness_carries_over(
+  self,
+  tree: DominatorTree<Node>,
+  accesses: fn(Node) -> List<Access<Variable>>,
+  variable: Variable,
+  at: Size,
+  number: u32,
+) {
+  require @is_of(tree, accesses), @variables.position(variable) == at, number < @numbers.size
+
+  spec usage = @flows.by_variable[at].usage
+  spec node = @numbers.key_at(number)
+
+  claim liveness.is_live(tree.graph, usage, number)
+    == any place: Place<Node> { tree.gets_to_read(accesses, variable, node, place) }
+
+  @flows.by_variable[at].solved_fits(tree.graph)
+  prove every place: Place<Node> {
+    if tree.gets_to_read(accesses, variable, node, place) {
+      liveness.is_live(tree.graph, usage, number)
+    }
+  } by {
+    @paths_carry_over(tree, accesses, variable, at, node, place)
+    if @numbers.position(place.node) is some(y) { prove usage.reads_early(u32(y)) }
+  }
+
+  prove every numbered, earlier in usage.reads {
+    if earlier is none and liveness.has_clear_path(tree.graph, usage, number, numbered.node) {
+      any place: Place<Node> { tree.gets_to_read(accesses, variable, node, place) }
+    }
+  } by {
+    place = Place<Node> { node: @numbers.key_at(numbered.node), position: numbered.position }
+    @paths_carry_over(tree, accesses, variable, at, node, place)
+    prove tree.gets_to_read(accesses, variable, node, place)
+  }
+}
+
+proof fn DataFlow.writers_carry_over(
+  self,
+  tree: DominatorTree<Node>,
+  accesses: fn(Node) -> List<Access<Variable>>,
+  variable: Variable,
+  at: Size,
+  number: u32,
+) {
+  require @is_of(tree, accesses), @variables.position(variable) == at, number < @numbers.size
+
+  spec usage = @flows.by_variable[at].usage
+  spec node = @numbers.key_at(number)
+
+  claim frontiers.is_merge_point(tree.graph, usage.last_writes.keys(), number) == any writer: Node {
+    writes(accesses(writer), variable)
+      and has_chain((a, b) => tree.is_in_frontier(a, b), writer, node)
+  }
+
+  prove identical(@numbers, tree.numbers)
+  @flows.by_variable[at].solved_fits(tree.graph)
+  tree.frontier_chains_carry_over()
+  prove every writer: Node {
+    if writes(accesses(writer), variable)
+        and has_chain((a, b) => tree.is_in_frontier(a, b), writer, node) {
+      frontiers.is_merge_point(tree.graph, usage.last_writes.keys(), number)
+    }
+  } by {
+    if @numbers.position(writer) is some(x) {
+      @usage_carries_over(tree, accesses, at, u32(x))
+      prove usage.last_writes.keys().has(u32(x))
+    }
+  }
+
+  prove every start in usage.last_writes.keys() {
+    if frontiers.has_frontier_chain(tree.graph, start, number) {
+      start < @numbers.size
+        and writes(accesses(@numbers.key_at(start)), variable)
+        and has_chain((a, b) => tree.is_in_frontier(a, b), @numbers.key_at(start), node)
+    }
+  } by {
+    @usage_carries_over(tree, accesses, at, start)
+  }
+}
+
+// A variable merges at just those nodes of its writers' iterated frontier from which it's read.
+pub proof fn DataFlow.merges_where_needed(
+  self,
+  tree: DominatorTree<Node>,
+  accesses: fn(Node) -> List<Access<Variable>>,
+  variable: Variable,
+  node: Node,
+) {
+  require @is_of(tree, accesses), tree.is_reachable(node)
+  claim @merges(node, variable)
+    == ((any writer: Node {
+      writes(accesses(writer), variable)
+        and has_chain((a, b) => tree.is_in_frontier(a, b), writer, node)
+    }) and any place: Place<Node> { tree.gets_to_read(accesses, variable, node, place) })
+
+  prove identical(@numbers, tree.numbers)
+
+  if @numbers.position(node) is some(number) and @variables.position(variable) is some(at) {
+    @flows.by_variable[at].merges_where_needed(tree.graph, u32(number))
+    @liveness_carries_over(tree, accesses, variable, at, u32(number))
+    @writers_carry_over(tree, accesses, variable, at, u32(number))
+  } else {
+    prove every place: Place<Node> { not tree.gets_to_read(accesses, variable, node, place) } by {
+      @paths_end_inside(tree, accesses, variable, node, place)
+    }
+  }
+}
+
+pub proof fn DataFlow.unset_reads_are_right(
+  self,
+  tree: DominatorTree<Node>,
+  accesses: fn(Node) -> List<Access<Variable>>,
+  place: Place<Node>,
+) {
+  require @is_of(tree, accesses)
+  claim @is_unset(place)
+    == any variable: Variable { tree.gets_to_read(accesses, variable, tree.root(), place) }
+
+  root = @numbers.key_at(0)
+  prove identical(@numbers, tree.numbers) and root == tree.root()
+  prove are_unset(tree.graph, @flows.by_variable, @flows.unset)
+  prove every variable: Variable {
+    if tree.gets_to_read(accesses, variable, root, place) { @is_unset(place) }
+  } by {
+    @paths_end_inside(tree, accesses, variable, root, place)
+    if @variables.position(variable) is some(at) and @numbers.position(place.node) is some(y) {
+      @paths_carry_over(tree, accesses, variable, at, root, place)
+      prove @flows.by_variable[at].is_unset(tree.graph, Place {
+        node: u32(y),
+        position: place.position,
+      })
+    }
+  }
+
+  if @numbers.position(place.node) is some(y) {
+    prove every at, found in @flows.by_variable {
+      if found.is_unset(tree.graph, Place { node: u32(y), position: place.position }) {
+        tree.gets_to_read(accesses, @variables.key_at(at), root, place)
+      }
+    } by {
+      @paths_carry_over(tree, accesses, @variables.key_at(at), at, root, place)
+    }
+  }
+}
+
+// Whether the nodes follow the graph's edges from the root, up to `nodes[last]`.
+pub spec fn DominatorTree.is_path(self, nodes: [Node], last: Int) -> Bool {
+  0 <= last < nodes.size
+    and nodes[0] == @numbers.key_at(0)
+    and every i in 1..last + 1 { @has_edge(nodes[i - 1], nodes[i]) }
+}
+
+// Whether `merges` says where the variable merges.
+spec fn DataFlow.has_merges(self, variable: Variable, merges: fn(Node) -> Bool) -> Bool {
+  every node: Node {
+    if @is_reachable(node) { merges(node) == @merges(node, variable) }
+  }
+}
+
+// On any path to a live node, what comes last before the node's accesses is what it starts with.
+proof fn DataFlow.path_brings_source(
+  self,
+  tree: DominatorTree<Node>,
+  accesses: fn(Node) -> List<Access<Variable>>,
+  merges: fn(Node) -> Bool,
+  variable: Variable,
+  at: Size,
+  nodes: [Node],
+  last: Int,
+  number: u32,
+) {
+  require @is_of(tree, accesses), @variables.position(variable) == at, @has_merges(variable, merges)
+  require tree.is_path(nodes, last), @numbers.position(nodes[last]) == Int(number)
+
+  spec found = @flows.by_variable[at]
+
+  require liveness.is_live(tree.graph, found.usage, number)
+  decreases last
+
+  claim source_before(accesses, merges, variable, nodes, last)
+    == @name_of(found.at_start(tree.graph, number))
+
+  prove identical(@numbers, tree.numbers) and found.is_solved(tree.graph)
+  found.live_node_starts_right(tree.graph, number)
+  if last > 0 and @numbers.position(nodes[last - 1]) is some(earlier) {
+    prove tree.graph.has_edge(earlier, number)
+    @usage_carries_over(tree, accesses, at, u32(earlier))
+    liveness.liveness_goes_back(tree.graph, found.usage, u32(earlier), number)
+    if not found.usage.last_writes.has(u32(earlier)) {
+      @path_brings_source(tree, accesses, merges, variable, at, nodes, last - 1, u32(earlier))
+    }
+  }
+}
+
+pub proof fn DataFlow.only_reads_have_sources(
+  self,
+  tree: DominatorTree<Node>,
+  accesses: fn(Node) -> List<Access<Variable>>,
+  node: Node,
+  position: Int,
+) {
+  require @is_of(tree, accesses)
+  claim @is_reachable(node) == tree.is_reachable(node)
+  claim (@source_of(node, position) is not none)
+    == (@is_reachable(node) and accesses(node).get(position) is some(:read(_)))
+
+  prove identical(@numbers, tree.numbers)
+
+  if @numbers.position(node) is some(number) {
+    prove are_numbered_by(@variables, accesses(node), @flows.accesses[number])
+    if @flows.accesses[number].get(position) is some(:read(at)) {
+      @usage_carries_over(tree, accesses, at, u32(number))
+      prove @flows.by_variable[at].is_solved(tree.graph)
+      prove @flows.by_variable[at].usage.reads.has(Place {
+        node: u32(number),
+        position: Size(position),
+      })
+    }
+  }
+}
+
+pub proof fn DataFlow.source_is_right(
+  self,
+  tree: DominatorTree<Node>,
+  accesses: fn(Node) -> List<Access<Variable>>,
+  merges: fn(Node) -> Bool,
+  variable: Variable,
+  nodes: [Node],
+  position: Int,
+) {
+  spec last = nodes.size - 1
+
+  require @is_of(tree, accesses), @has_merges(variable, merges), tree.is_path(nodes, last)
+  require is_read(accesses(nodes[last]), variable, position)
+
+  claim @source_of(nodes[last], position)
+    == last_source(accesses, merges, variable, nodes, last, position)
+
+  prove identical(@numbers, tree.numbers)
+  @read_is_numbered(tree, accesses, variable, nodes[last], position)
+  if @numbers.position(nodes[last]) is some(number) and @variables.position(variable) is some(at) {
+    found = @flows.by_variable[at]
+    place = Place { node: u32(number), position: Size(position) }
+    @usage_carries_over(tree, accesses, at, place.node)
+    prove found.is_solved(tree.graph) and found.usage.reads.has(place)
+    prove @flows.source_of(place.node, position)
+      == source_of_read(tree.graph, found.usage, found.candidates, place)
+    if found.usage.reads[place] is none {
+      liveness.readers_are_live(tree.graph, found.usage, place.node)
+      @path_brings_source(tree, accesses, merges, variable, at, nodes, last, place.node)
+    }
+  }
+}
+
+// A merge point has an input for the entry if it's at the root, and one for each edge to it.
+pub proof fn DataFlow.inputs_are_listed(
+  self,
+  tree: DominatorTree<Node>,
+  accesses: fn(Node) -> List<Access<Variable>>,
+  variable: Variable,
+  node: Node,
+) {
+  require @is_of(tree, accesses), @merges(node, variable)
+  claim every source: Source<Node> {
+    @has_input(node, variable, Input { predecessor: none, source })
+      == (node == tree.root() and source is :entry)
+  }
+
+  claim every predecessor: Node {
+    tree.has_edge(predecessor, node)
+      == any source: Source<Node> { @has_input(node, variable, Input { predecessor, source }) }
+  } by {
+    if @numbers.position(node) is some(number)
+        and @variables.position(variable) is some(at)
+        and @numbers.position(predecessor) is some(earlier) {
+      if tree.has_edge(predecessor, node) {
+        found = @flows.by_variable[at]
+        found.has_input_for(tree.graph, u32(earlier), u32(number))
+        source = @name_of(found.at_end(tree.graph, u32(earlier)))
+        prove @has_input(node, variable, Input { predecessor, source })
+      }
+    }
+  }
+
+  prove identical(@numbers, tree.numbers)
+
+  if @numbers.position(node) is some(number) and @variables.position(variable) is some(at) {
+    found = @flows.by_variable[at]
+    prove found.is_solved(tree.graph)
+    prove are_inputs(
+      tree.graph,
+      found.usage,
+      found.candidates,
+      u32(number),
+      found.inputs[u32(number)],
+    )
+    if number == 0 {
+      prove found.inputs[0].has(Input { predecessor: none, source: :entry })
+    }
+  }
+}
+
+pub proof fn DataFlow.input_is_right(
+  self,
+  tree: DominatorTree<Node>,
+  accesses: fn(Node) -> List<Access<Variable>>,
+  merges: fn(Node) -> Bool,
+  variable: Variable,
+  node: Node,
+  nodes: [Node],
+  source: Source<Node>,
+) {
+  spec last = nodes.size - 1
+
+  require @is_of(tree, accesses), @has_merges(variable, merges), tree.is_path(nodes, last)
+  require @has_input(node, variable, Input { predecessor: nodes[last], source })
+
+  claim source == last_source(accesses, merges, variable, nodes, last, accesses(nodes[last]).size)
+
+  prove identical(@numbers, tree.numbers)
+  if @numbers.position(node) is some(number)
+      and @variables.position(variable) is some(at)
+      and @numbers.position(nodes[last]) is some(earlier) {
+    found = @flows.by_variable[at]
+    prove found.is_solved(tree.graph)
+    prove are_inputs(
+      tree.graph,
+      found.usage,
+      found.candidates,
+      u32(number),
+      found.inputs[u32(number)],
+    )
+    prove tree.graph.has_edge(earlier, number)
+      and source == @name_of(found.at_end(tree.graph, u32(earlier)))
+    @usage_carries_over(tree, accesses, at, u32(earlier))
+    liveness.liveness_goes_back(tree.graph, found.usage, u32(earlier), u32(number))
+    if not found.usage.last_writes.has(u32(earlier)) {
+      @path_brings_source(tree, accesses, merges, variable, at, nodes, last, u32(earlier))
+    }
+  }
+}

@@ -293,7 +293,7 @@ pub spec fn Flow.at_end(self, graph: Analysis, node: u32) -> Source<u32> {
   source_at_end(graph, @usage, @candidates, node)
 }
 
-proof fn Flow.has_input_for(self, graph: Analysis, source: u32, node: u32) {
+pub proof fn Flow.has_input_for(self, graph: Analysis, source: u32, node: u32) {
   require @is_solved(graph), @inputs.has(node), graph.has_edge(source, node)
   claim @inputs[node].has(Input { predecessor: source, source: @at_end(graph, source) })
 
