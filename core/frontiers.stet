@@ -107,6 +107,7 @@ type Worklist { found: Set<u32>, queued: Set<u32>, queue: Heap<u32> }
 
 // Returns the frontiers of `starts`, the frontiers of what's in those, and so on. As in Sreedhar
 // and Gao's algorithm, it builds none of them, and looks at each edge at most once.
+// allow(slow-guard): It goes through `starts` anyway.
 pub fn iterated(graph: Analysis, starts: [u32]) -> List<u32> {
   require starts.all(start => start < graph.size())
   claim every node: u32 { result.has(node) == is_merge_point(graph, starts, node) }
