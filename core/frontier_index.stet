@@ -69,15 +69,18 @@ internal fn FrontierIndex.frontier(self, graph: Analysis, top: u32) -> List<u32>
   end = graph.tree.end(top)
   var frontier = List<u32>(), next: Size = @edges.partition_point(edge => edge.position < start)
   proof @leaving_edges_give_frontier(graph, top)
-  while @keys.next_below(next, start) is some(at) and @edges[at].position < end {
-    invariant next <= @edges.size and every i in next..@edges.size { @edges[i].position >= start }
+
+  // No edge is found twice.
+  for turn in 0..@edges.size {
+    invariant turn <= next <= @edges.size
+    invariant every i in next..@edges.size { @edges[i].position >= start }
     invariant every node in frontier { is_in_frontier(graph, top, node) }
     invariant every i in 0..next {
       if @edges[i].leaves(start, end) { frontier.has(@edges[i].target) }
     }
 
-    decreases @edges.size - next
-
+    at = @keys.next_below(next, start) else break
+    if @edges[at].position >= end { break }
     frontier.push(@edges[at].target)
     next = at + 1
   }

@@ -16,7 +16,7 @@ pub fn ranks(graph: Analysis) -> List<Size> {
   claim are_ranks(graph, result)
 
   count = graph.size()
-  var all = List.filled(count, count), unranked_count = count, pending = List<u32>()
+  var all = List.filled(count, count), unranked_count: Size = count, pending = List<u32>()
   for rank, first in cycles.postorder(graph).finished.reversed() {
     invariant pending.is_empty() and is_ranked_up_to(graph, all, rank, pending)
     invariant unranked_count >= all.count(each => each > rank - 1)
