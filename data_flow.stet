@@ -33,8 +33,9 @@ pub type DataFlow<Node: Ordered + Key + Copy + Owned, Variable: Ordered + Key + 
   variables: Map<Variable, ()>,
   flows: Flows,
 }
-  claim @numbers.size == @flows.accesses.size and @variables.size == @flows.by_variable.size
-  claim 0 < @numbers.size <= u32.max_value()
+  where 0 < numbers.size <= u32.max_value(),
+    numbers.size == flows.accesses.size,
+    variables.size == flows.by_variable.size
 
 // Finds the merge points of all the variables, and the source of every read. `accesses` lists a
 // node's reads and writes in order. It's called once for each reachable node, and the call only

@@ -22,7 +22,8 @@ pub type Flows {
 // `count` is the number of variables.
 pub fn Flows.new(graph: Analysis, take accesses: List<List<Access<Size>>>, count: Size) -> Flows {
   proved require accesses.size == graph.size(), are_numbered(accesses, count)
-  claim result.accesses == old accesses and result.by_variable.size == count
+  claim result.accesses.size == (old accesses).size and result.by_variable.size == count
+  claim result.accesses == old accesses
   claim result.is_of(graph)
 
   predecessors = distinct_predecessors(graph)

@@ -27,7 +27,7 @@ fi
 cat > "$work/program" <<'STET'
 must terminate
 
-import local/dominators { DominatorTree, PostDominatorTree }
+import local/dominators { Access, DataFlow, DominatorTree, PostDominatorTree }
 
 type Id = Int where 0 <= it <= 3
 
@@ -47,6 +47,18 @@ fn meet_above_both(tree: DominatorTree<Block>, a: Block, b: Block) -> Bool {
 
   common = tree.nearest_common_dominator(a, b)
   tree.dominates(common, a) and tree.dominates(common, b)
+}
+
+// Each block reads a variable that's named after it, and writes the one that's named after block 0.
+fn accesses(block: Block) -> List<Access<Block>> {
+  Log.line("listing the accesses of block {id_of(block)}")
+  [:read(block), :write(block_of(0))]
+}
+
+fn has_inputs_if_merged(flow: DataFlow<Block, Block>, block: Block, variable: Block) -> Bool {
+  // later: claim if succeeds { result }
+
+  flow.merged_at(block).has(variable) == (flow.inputs(block, variable) is not none)
 }
 
 fn main() {
@@ -71,6 +83,11 @@ fn main() {
 
   loops = tree.loops()
   Console.print("{loops.depth(first)} {loops.body(first) else []} {loops.irreducible_regions}")
+
+  flow = tree.data_flow(accesses)
+  Console.print("{has_inputs_if_merged(flow, first, first)} {flow.source(first, 0) is none}")
+  Console.print("{flow.uses_of_write(first, 1) is none} {flow.uses_of_merge(first, first) is none}")
+  Console.print("{flow.possibly_unset_reads().map(place => place.node)}")
 
   post = PostDominatorTree.new(first, [last], next_blocks)
   Console.print("{post.nodes()} {post.nodes_reaching_no_exit()} {post.top_nodes()}")
