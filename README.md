@@ -1,5 +1,5 @@
 # dominators
-Which nodes must every route to a given node pass through? This Stet package answers that for any rooted directed graph, with dominator and post-dominator trees. From those it derives dominance frontiers, merge points, natural loops, and the weight that each node keeps reachable.
+Which nodes must every route to a given node pass through? This Stet package answers that for any rooted directed graph, with dominator and post-dominator trees. From those it derives dominance frontiers, merge points, natural loops, the weight that each node keeps reachable, and which write each read of a variable sees.
 
 Add it with `stet add DIR local/dominators`, where DIR is this folder. Then give it a root, and a function that lists a node's successors:
 
@@ -41,6 +41,37 @@ A node can be any ordered type that can be a Map's key, such as a number, a Text
 | `iterated_frontier(nodes)` | `iterated_frontier(nodes)` | The merge points of a variable that's set in `nodes`, or all the branches that they depend on |
 | `retained_weights(weight)` | | Each node's weight, plus that of all that would be unreachable without it. It fails if one doesn't fit in an Int. |
 | `loops()` | | A `Loops`, with `by_header`, `innermost(n)`, `depth(n)`, `body(header)` and `irreducible_regions` |
+| `data_flow(accesses)` | | A `DataFlow`, below. A failure of `accesses` is passed on. |
+
+## Data flow
+`data_flow` places the merge points of all the variables at once, and says which write each read sees. That's pruned SSA form. Give it a function that lists a node's reads and writes in order. A variable can be of any type that a node can.
+
+```stet
+import local/dominators { Access, DominatorTree }
+
+test "a write in one arm of a branch" {
+  edges: List<List<Int>> = [[1, 2], [3], [3], []]
+  accesses: List<List<Access<Text>>> = [[], [:write("x"), :write("t")], [], [:read("x")]]
+
+  flow = DominatorTree.new(0, node => edges[node]).data_flow(node => accesses[node])
+  expect flow.merged_at(3) == ["x"]  // Nothing reads t, so it doesn't merge.
+  expect flow.source(3, 0) == :merge(3)
+  expect (flow.inputs(3, "x") else []).map(input => input.source) == [:write(1, 0), :entry]
+  expect flow.possibly_unset_reads().map(place => place.node) == [3]
+}
+```
+
+An access is known by its node and its position, from 0. A source is `:write(node, position)`, `:merge(node)`, or `:entry`, which is the variable's value just before the root first runs. A variable merges at a node if that's in the iterated frontier of its writes, and some path from there reads it before writing it. A merge point comes before its node's accesses.
+
+| `DataFlow` | What it gives |
+|-|-|
+| `merged_at(n)` | The variables that merge at the node |
+| `inputs(n, variable)` | The merge point's inputs, each a `predecessor` and the `source` that holds at its end. At the root, the first is for the entry, and its `predecessor` is none. |
+| `source(n, position)` | The read's source |
+| `uses_of_write(n, position)`, `uses_of_merge(n, variable)` | The `reads` whose source it is, each a `node` and a `position`, and the `inputs`, each a merge point's `node` and a `predecessor` |
+| `possibly_unset_reads()` | The reads that some path from the root gets to with no write of their variable |
+
+Lists are in ascending order, by node and then by position, variable or predecessor. A question about a read, a write or a merge point that isn't there gives none, and one about an unreachable node fails with `Unreachable`.
 
 ## Awkward graphs
 - **An unreachable node** isn't in either tree. A yes-or-no question about one is false, `body` is none, and any other question fails with `Unreachable`.
@@ -51,6 +82,13 @@ A node can be any ordered type that can be a Map's key, such as a number, a Text
 Trees are built by the Lengauer-Tarjan algorithm in O(edges × log nodes) time, and nothing recurses. Only `frontiers()` can be quadratic, since its answer can be. On a random graph of a million nodes, the tree and all the retained weights take under a second. test/large_graphs.stet times that and other shapes.
 
 A question about one node takes about as long as its answer is, with three exceptions. `frontier(n)` looks at the edges of all that's below `n`, so call `frontiers()` to get many. `iterated_frontier` does so for its nodes and its answer, which can be the whole graph on each call. And a nearest common dominator takes as long as its distance from the first node.
+
+On ordinary code, `data_flow` takes time near-linear in the graph, the accesses and the answer. That's sequences, branches and loops nested a few deep, with early returns to a shared exit. It doesn't matter how far a read is from its write, or how many edges lead to a node where nothing merges. A million nodes with 500,000 variables take about two seconds. A question to the `DataFlow` then takes about as long as its answer is.
+
+Besides its accesses and its answer, a variable costs the frontiers of its writes and of the nodes in their iterated frontier, but never much more than one pass over the graph. So the time can be variables × edges where many variables have large frontiers:
+- **Deeply nested loops,** where a variable that's written d loops deep costs d² at worst.
+- **Deeply nested branches that each have a join of their own,** such as a chain of thousands of `else if`, or as many cases that fall through. A write can cost a step for every join that it leads to, even if nothing merges there. That stops at a join that comes after all of the variable's reads, or that's outside what the nearest writes above them dominate. Neither helps if the chain is in a loop, and a read has no single write above it in that loop. With 8,000 arms that each have such a variable, it takes about six seconds.
+- **Tangles of jumps,** such as a random graph.
 
 ## What's proved, and what's tested
 ### Proved
@@ -79,24 +117,32 @@ These are proved for every graph, all the way from the successor function to the
 **Retained weights**
 - `retained_weights` has an entry for each reachable node and no other. That's exactly the node's weight, plus that of each other node that would be unreachable without it. It only reports an overflow for a total that doesn't fit, and names the least such node.
 
+**Data flow**
+- A variable merges at a node exactly when that's in the iterated frontier of the reachable nodes that write it, and some path from the node's start gets to a read of it before any write. `merged_at` and `inputs` both agree with that.
+- `source` is none exactly when there's no read at that position. On every path from the root to a read, the last write or merge point of its variable is that read's source, or the entry value if there's neither.
+- A merge point has an input from just the reachable nodes with an edge to it, and from the entry if it's at the root. On every path to the end of such a node, the last write or merge point is that input's source, in the same way.
+- `possibly_unset_reads` has just the reads that some path from the root gets to with no write of their variable.
+- A question fails exactly when its node is unreachable, and names that node.
+
 **Order and repeats**
-- Each list or map of nodes is in its stated order, and has no node twice, apart from three cases that are only tested, below. No node is in two irreducible regions.
+- Each list or map of nodes is in its stated order, and has no node twice, apart from data flow's lists and three cases that are only tested, below. No node is in two irreducible regions.
 
 **Ending, and not panicking**
 - Every call ends, if the functions that it's given do. But building a tree only ends on an endless graph because memory runs out, or by a panic at 2^32 nodes, so bound a graph that you generate. A program that imports the package can say `must terminate`.
 - No index, sum, conversion or `require` in the package's own code can fail. `stet add` reports five calls of `panic`. Four are in lookups whose keys are proved to be there, and the other is for a graph of 2^32 nodes or more.
 
 ### Where the proofs stop
-- They cover successor and weight functions that have no side effects, and they take std's lists, maps and sorts to work as documented.
-- Generic code is proved for the types that it's given here. That's any table of Int nodes and weights, and in test/node_types.stet, nodes that are u32s, lists or records. A program whose own claims rest on the package's proves what it needs again, for its own nodes, which takes a minute or two the first time.
+- They cover successor, weight and access functions that have no side effects, and they take std's lists, maps and sorts to work as documented.
+- Generic code is proved for the types that it's given here. That's any table of Int nodes and weights, and in test/node_types.stet, nodes that are u32s, lists or records. What data flow's answers say about paths is proved for Int nodes and variables. A program whose own claims rest on the package's proves what it needs again, for its own nodes, which takes a minute or two the first time.
 - The claims about order take `<` on nodes to be a total order. That's proved of Int, and the prover can't show it of lists.
 - A claim about an answer is about the calls that return, so it says nothing if your function panics or memory runs out.
 
 ### Only tested
 - **Order and repeats:** that a loop's `body` has no node twice, that the irreducible regions are in order among themselves, and that the keys of the post-dominator tree's `frontiers()` are in order.
+- **Data flow:** what `uses_of_write` and `uses_of_merge` give, and that every list is in order, with nothing in it twice.
 - **Failures:** that a failure of your function is passed on.
-- **Calls of your functions:** that each tree calls `successors` once for each reachable node and no other, and that `retained_weights` does the same with `weight`.
-- **Time and depth:** test/large_graphs.stet runs graphs of a million nodes, in the shapes that are worst for simpler algorithms, and asks each tree millions of `dominates` or `post_dominates` questions about nodes that are far apart. It also asks each of the other questions about a million nodes whose answers are small. A shape takes about a second, and fails at 20 s of CPU time. That catches quadratic work, but not a small slowdown.
+- **Calls of your functions:** that each tree calls `successors` once for each reachable node and no other, and that `retained_weights` and `data_flow` do the same with `weight` and `accesses`.
+- **Time and depth:** test/large_graphs.stet runs graphs of a million nodes, in the shapes that are worst for simpler algorithms, and asks each tree millions of `dominates` or `post_dominates` questions about nodes that are far apart. It also asks each of the other questions about a million nodes whose answers are small, and runs `data_flow` on ordinary code, on loops nested 500,000 deep and on long chains of `else if`. A shape takes a second or two, and fails at 20 s of CPU time. That catches quadratic work, but not a small slowdown.
 - **Importing:** slow/importer.sh adds the package to a program whose functions have side effects, and releases that with `must terminate`, for three types of node, with and without a claim of its own. It fails if `stet add` warns of a guard or a loop. The gate doesn't run it.
 
-Every answer is also compared with a slow model that's written from the definitions, on all graphs of three nodes, all of four that have no edge from a node to itself, and random ones of up to 30. Frontiers, merge points, loops and regions are compared on graphs of 260 to 400 nodes as well. The order of the answers is also checked on graphs whose nodes have shuffled names.
+Every answer is also compared with a slow model that's written from the definitions, on all graphs of three nodes, all of four that have no edge from a node to itself, and random ones of up to 30. Frontiers, merge points, loops, regions and data flow are compared on graphs of 260 to 400 nodes as well. On the small graphs, data flow is compared for every choice of the nodes that write a variable and of one that reads it. The order of the answers is also checked on graphs whose nodes have shuffled names.

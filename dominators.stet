@@ -1,5 +1,5 @@
 // Dominator and post-dominator trees for any rooted directed graph, with dominance frontiers,
-// natural loops and retained weights.
+// natural loops, retained weights, and the flow of variables from their writes to their reads.
 //
 // Every list or map of nodes is in ascending order, unless its function says otherwise, so no
 // answer depends on the order in which successors are listed.
