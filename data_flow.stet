@@ -78,8 +78,10 @@ fn number_variables<Variable: Key + Copy + Owned>(
 
   var numbered = List<Access<Size>>()
   for done, access in accesses {
-    invariant numbered.size == done and keeps_numbers(old variables, variables)
-    invariant every i in 0..done { is_numbered_by(variables, accesses[i], numbered[i]) }
+    // A new variable goes at the end of the map, so the numbers that were given out stay right.
+    invariant numbered.size == done
+      and keeps_numbers(old variables, variables)
+      and every i in 0..done { is_numbered_by(variables, accesses[i], numbered[i]) }
 
     numbered.push(match access {
       :read(variable) => :read(variables.position_or_insert(variable, ()))

@@ -532,10 +532,7 @@ proof fn Program.path_is_in_tree(
   decreases last
   claim tree.is_path(nodes, last) and tree.is_reachable(nodes[last])
 
-  if last > 0 {
-    @path_is_in_tree(tree, nodes, end, last - 1)
-    prove tree.has_edge(nodes[last - 1], nodes[last])
-  }
+  if last > 0 { @path_is_in_tree(tree, nodes, end, last - 1) }
 }
 
 proof fn Program.paths_are_in_tree(self, tree: DominatorTree<Int>) {

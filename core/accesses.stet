@@ -36,12 +36,10 @@ internal fn usages(accesses: [List<Access<Size>>], count: Size) -> List<Usage> {
 
   var all = List.filled(count, Usage {})
   for number, list in accesses {
-    invariant all.size == count
     invariant every variable, usage in all { usage.is_up_to(accesses, variable, number, 0) }
 
     node = u32(number)
     for position, access in list {
-      invariant all.size == count
       invariant every variable, usage in all {
         usage.is_up_to(accesses, variable, number, position)
       }

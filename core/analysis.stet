@@ -88,11 +88,6 @@ pub proof fn Analysis.dominates_source(self, top: Int, source: Int, target: Int)
   @dominance_is_transitive(top, @tree.parents[target], source)
 }
 
-pub proof fn Analysis.has_lower_source(self, node: Int) {
-  require 0 < node < @size()
-  claim any source in 0..node { @has_edge(source, node) }
-}
-
 spec fn is_transpose(successors: Adjacency, predecessors: Adjacency) -> Bool {
   opaque
 

@@ -114,13 +114,7 @@ fn uses_of(
   claim are_uses(sources, inputs, result)
 
   var all = Map<Source<u32>, Uses<u32>>()
-  for place, source in sources {
-    invariant every used, found in all {
-      found.inputs.is_empty() and every each in found.reads { sources.get(each) == used }
-    }
-
-    all.get_or_insert(source, Uses {}).reads.push(place)
-  }
+  for place, source in sources { all.get_or_insert(source, Uses {}).reads.push(place) }
 
   for node, list in inputs {
     invariant are_only_uses(sources, inputs, all)

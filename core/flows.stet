@@ -34,12 +34,13 @@ pub fn Flows.new(graph: Analysis, take accesses: List<List<Access<Size>>>, count
   var merged = List.filled(graph.size(), List<Size>())
   for variable, usage in usages(accesses, count) {
     invariant by_variable.size == variable and merged.size == graph.size()
+
+    // Each variable is solved by itself, from its own accesses.
     invariant every number, found in by_variable {
       found.is_solved(graph) and found.usage.is_of(accesses, number) and found.fits(graph.size())
     }
 
     invariant are_merged(by_variable, merged) and are_unset(graph, by_variable, unset)
-    invariant every place in unset { place.node < graph.size() }
 
     found = flow.solve(graph, predecessors, usage, candidates.find(graph, index, ranks, usage))
     proof found.solved_fits(graph)

@@ -23,7 +23,10 @@ internal fn FrontierIndex.new(graph: Analysis) -> FrontierIndex {
   var edges = List<Exit>(), latest = graph.numbers().map(node => parent_position(graph, node))
   proof graph.tree.whole_is_in_order()
   for position, source in graph.tree.subtree(0) {
+    // `latest` has the key that the next edge to each target will get.
     invariant are_listed(graph, edges, latest, position)
+
+    // No edge from an earlier node has been missed.
     invariant every earlier in 0..graph.size(), target in 0..graph.size() {
       if graph.has_edge(earlier, target) and graph.tree.start_of(earlier) < position {
         is_covered(graph, edges, target, graph.tree.start_of(earlier))
@@ -32,7 +35,6 @@ internal fn FrontierIndex.new(graph: Analysis) -> FrontierIndex {
 
     targets = graph.successors.of(source)
     for done, target in targets {
-      invariant are_listed(graph, edges, latest, position)
       invariant every i in 0..done { is_covered(graph, edges, targets[i], position) }
       invariant every earlier in 0..graph.size(), other in 0..graph.size() {
         if graph.has_edge(earlier, other) and graph.tree.start_of(earlier) < position {

@@ -34,8 +34,6 @@ pub proof fn clear_path_grows(graph: Analysis, usage: Usage, start: u32, source:
 
 pub proof fn readers_are_live(graph: Analysis, usage: Usage, node: u32) {
   claim if usage.reads_early(node) { is_live(graph, usage, node) }
-
-  prove has_clear_path(graph, usage, node, node)
 }
 
 pub proof fn liveness_goes_back(graph: Analysis, usage: Usage, source: u32, target: u32) {

@@ -14,7 +14,6 @@ pub fn Minima.new(keys: [Int]) -> Minima {
 
   var cells = keys.map(key => Cell { key, least: key, span: 1 })
   for at in reverse 0..cells.size {
-    invariant cells.size == keys.size
     invariant every i in 0..cells.size { cells[i].key == keys[i] and is_summed_up(cells, i) }
 
     // If the next two trees are the same size, they become this cell's children.
@@ -35,6 +34,7 @@ pub fn Minima.next_below(self, start: Size, limit: Int) -> Size? {
 
   var at = start
   while @cells.get(at) is some(cell) {
+    // A subtree is only skipped if none of its keys is below the limit.
     invariant at >= start and every i in start..min(at, @cells.size) { @cells[i].key >= limit }
     decreases @cells.size - at
 

@@ -163,9 +163,7 @@ proof fn DataFlow.usage_carries_over(
     last_write_carries_over(@variables, list, @flows.accesses[number], at, position)
   }
 
-  prove are_numbered_by(@variables, list, @flows.accesses[number])
   prove usage.is_of(@flows.accesses, at)
-  last_write_carries_over(@variables, list, @flows.accesses[number], at, list.size)
 }
 
 // A variable with no number is one that no reachable node reads.
@@ -182,10 +180,6 @@ proof fn DataFlow.read_is_numbered(
     and is_read(accesses(node), variable, position)
       == (@variables.position(variable) is some(at)
         and is_read(@flows.accesses[number], Size(at), position))
-
-  if @numbers.position(node) is some(number) {
-    prove are_numbered_by(@variables, accesses(node), @flows.accesses[number])
-  }
 }
 
 proof fn DataFlow.paths_carry_over(
@@ -207,7 +201,6 @@ proof fn DataFlow.paths_carry_over(
       and usage.reads.get(Place { node: u32(y), position: place.position }) is some(none)
       and liveness.has_clear_path(tree.graph, usage, u32(x), u32(y)))
 
-  prove identical(@numbers, tree.numbers)
   prove every a: Node, b: Node {
     tree.is_clear_edge(accesses, variable, a, b)
       == (@numbers.position(a) is some(x)
@@ -278,7 +271,6 @@ proof fn DataFlow.liveness_carries_over(
     }
   } by {
     @paths_carry_over(tree, accesses, variable, at, node, place)
-    if @numbers.position(place.node) is some(y) { prove usage.reads_early(u32(y)) }
   }
 
   prove every numbered, earlier in usage.reads {
@@ -288,7 +280,6 @@ proof fn DataFlow.liveness_carries_over(
   } by {
     place = Place<Node> { node: @numbers.key_at(numbered.node), position: numbered.position }
     @paths_carry_over(tree, accesses, variable, at, node, place)
-    prove tree.gets_to_read(accesses, variable, node, place)
   }
 }
 
@@ -310,8 +301,6 @@ proof fn DataFlow.writers_carry_over(
       and has_chain((a, b) => tree.is_in_frontier(a, b), writer, node)
   }
 
-  prove identical(@numbers, tree.numbers)
-  @flows.by_variable[at].solved_fits(tree.graph)
   tree.frontier_chains_carry_over()
   prove every writer: Node {
     if writes(accesses(writer), variable)
@@ -319,10 +308,7 @@ proof fn DataFlow.writers_carry_over(
       frontiers.is_merge_point(tree.graph, usage.last_writes.keys(), number)
     }
   } by {
-    if @numbers.position(writer) is some(x) {
-      @usage_carries_over(tree, accesses, at, u32(x))
-      prove usage.last_writes.keys().has(u32(x))
-    }
+    if @numbers.position(writer) is some(x) { @usage_carries_over(tree, accesses, at, u32(x)) }
   }
 
   prove every start in usage.last_writes.keys() {
@@ -351,8 +337,6 @@ pub proof fn DataFlow.merges_where_needed(
         and has_chain((a, b) => tree.is_in_frontier(a, b), writer, node)
     }) and any place: Place<Node> { tree.gets_to_read(accesses, variable, node, place) })
 
-  prove identical(@numbers, tree.numbers)
-
   if @numbers.position(node) is some(number) and @variables.position(variable) is some(at) {
     @flows.by_variable[at].merges_where_needed(tree.graph, u32(number))
     @liveness_carries_over(tree, accesses, variable, at, u32(number))
@@ -375,7 +359,6 @@ pub proof fn DataFlow.unset_reads_are_right(
     == any variable: Variable { tree.gets_to_read(accesses, variable, tree.root(), place) }
 
   root = @numbers.key_at(0)
-  prove identical(@numbers, tree.numbers) and root == tree.root()
   prove are_unset(tree.graph, @flows.by_variable, @flows.unset)
   prove every variable: Variable {
     if tree.gets_to_read(accesses, variable, root, place) { @is_unset(place) }
@@ -383,10 +366,6 @@ pub proof fn DataFlow.unset_reads_are_right(
     @paths_end_inside(tree, accesses, variable, root, place)
     if @variables.position(variable) is some(at) and @numbers.position(place.node) is some(y) {
       @paths_carry_over(tree, accesses, variable, at, root, place)
-      prove @flows.by_variable[at].is_unset(tree.graph, Place {
-        node: u32(y),
-        position: place.position,
-      })
     }
   }
 
@@ -461,20 +440,6 @@ pub proof fn DataFlow.only_reads_have_sources(
   claim @is_reachable(node) == tree.is_reachable(node)
   claim (@source_of(node, position) is not none)
     == (@is_reachable(node) and accesses(node).get(position) is some(:read(_)))
-
-  prove identical(@numbers, tree.numbers)
-
-  if @numbers.position(node) is some(number) {
-    prove are_numbered_by(@variables, accesses(node), @flows.accesses[number])
-    if @flows.accesses[number].get(position) is some(:read(at)) {
-      @usage_carries_over(tree, accesses, at, u32(number))
-      prove @flows.by_variable[at].is_solved(tree.graph)
-      prove @flows.by_variable[at].usage.reads.has(Place {
-        node: u32(number),
-        position: Size(position),
-      })
-    }
-  }
 }
 
 pub proof fn DataFlow.source_is_right(
@@ -494,7 +459,6 @@ pub proof fn DataFlow.source_is_right(
   claim @source_of(nodes[last], position)
     == last_source(accesses, merges, variable, nodes, last, position)
 
-  prove identical(@numbers, tree.numbers)
   @read_is_numbered(tree, accesses, variable, nodes[last], position)
   if @numbers.position(nodes[last]) is some(number) and @variables.position(variable) is some(at) {
     found = @flows.by_variable[at]
@@ -504,7 +468,6 @@ pub proof fn DataFlow.source_is_right(
     prove @flows.source_of(place.node, position)
       == source_of_read(tree.graph, found.usage, found.candidates, place)
     if found.usage.reads[place] is none {
-      liveness.readers_are_live(tree.graph, found.usage, place.node)
       @path_brings_source(tree, accesses, merges, variable, at, nodes, last, place.node)
     }
   }

@@ -235,7 +235,6 @@ proof fn edge_keeps_source(
   if node == 0 {
     source_is_entry(graph, usage, candidates, source)
   } else {
-    graph.dominates_source(graph.tree.parents[node], source, node)
     source_comes_down(graph, usage, candidates, graph.tree.parents[node], source)
   }
 }
@@ -250,9 +249,7 @@ proof fn source_is_live(graph: Analysis, usage: Usage, candidates: Set<u32>, nod
   claim if source is :merge(top) { candidates.has(top) and is_live(graph, usage, top) }
   claim if may_be_unset(graph, usage, source) { has_clear_path(graph, usage, 0, node) }
 
-  if node == 0 { prove has_clear_path(graph, usage, 0, 0) }
   if node > 0 and not candidates.has(node) {
-    graph.has_lower_source(node)
     if range_list(0, node).first_where(each => graph.has_edge(each, node)) is some(each) {
       earlier = u32(each)
       edge_keeps_source(graph, usage, candidates, earlier, node)
@@ -277,7 +274,6 @@ proof fn inputs_are_live(
   claim every input in inputs {
     if input.source is :merge(top) { candidates.has(top) and is_live(graph, usage, top) }
   } by {
-    prove is_input(graph, usage, candidates, node, input)
     if input.predecessor is some(earlier) and not usage.last_writes.has(earlier) {
       liveness_goes_back(graph, usage, earlier, node)
       source_is_live(graph, usage, candidates, earlier)
@@ -296,8 +292,6 @@ pub spec fn Flow.at_end(self, graph: Analysis, node: u32) -> Source<u32> {
 pub proof fn Flow.has_input_for(self, graph: Analysis, source: u32, node: u32) {
   require @is_solved(graph), @inputs.has(node), graph.has_edge(source, node)
   claim @inputs[node].has(Input { predecessor: source, source: @at_end(graph, source) })
-
-  prove are_inputs(graph, @usage, @candidates, node, @inputs[node])
 }
 
 // No live node starts with a merge point that's missing.
@@ -320,14 +314,6 @@ proof fn Flow.live_are_placed(self, graph: Analysis) {
     } else {
       edge_keeps_source(graph, @usage, @candidates, a, b)
     }
-  }
-
-  prove every reader: u32 {
-    if @usage.reads_early(reader) {
-      is_live(graph, @usage, reader) and @is_placed(@at_start(graph, reader))
-    }
-  } by {
-    readers_are_live(graph, @usage, reader)
   }
 
   live_are_inside(
@@ -382,9 +368,6 @@ spec fn Flow.feeds_only(self, source: Source<u32>, fed: Set<Source<u32>>) -> Boo
 proof fn Flow.unset_goes_on(self, graph: Analysis, source: Source<u32>) {
   require @is_solved(graph), @uses.has(source), may_be_unset(graph, @usage, source)
   claim every edge in @uses[source].inputs { has_clear_path(graph, @usage, 0, edge.node) } by {
-    prove are_only_uses(@sources, @inputs, @uses)
-    prove @inputs.has(edge.node)
-      and @inputs[edge.node].has(Input { predecessor: edge.predecessor, source })
     prove are_inputs(graph, @usage, @candidates, edge.node, @inputs[edge.node])
     prove graph.has_edge(edge.predecessor, edge.node) and source == @at_end(graph, edge.predecessor)
     liveness_goes_back(graph, @usage, edge.predecessor, edge.node)
@@ -417,7 +400,6 @@ proof fn Flow.unset_are_found(self, graph: Analysis, unset: Set<Source<u32>>) {
     liveness_goes_back(graph, @usage, a, b)
     @live_node_starts_right(graph, b)
     if @inputs.has(b) {
-      @has_input_for(graph, a, b)
       prove has_use(@uses, b, Input { predecessor: a, source: @at_end(graph, a) })
     }
   }
@@ -448,13 +430,6 @@ pub proof fn Flow.solved_fits(self, graph: Analysis) {
     if node < graph.size() { source_fits(@at_end(graph, node), graph.size()) }
   } by {
     source_at_end_fits(graph, @usage, @candidates, node)
-  }
-
-  prove every _, source in @sources { source_fits(source, graph.size()) }
-  prove every node, list in @inputs {
-    node < graph.size() and every input in list { input_fits(input, graph.size()) }
-  } by {
-    prove are_inputs(graph, @usage, @candidates, node, list)
   }
 
   prove are_only_uses(@sources, @inputs, @uses)

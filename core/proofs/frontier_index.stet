@@ -71,10 +71,10 @@ proof fn listing_covers(graph: Analysis, edges: [Exit], latest: [Int], source: I
   }
 
   if edge.target > 0 {
-    graph.dominates_source(graph.tree.parents[edge.target], source, edge.target)
     graph.tree.run_is_subtree(graph.tree.parents[edge.target], source)
   }
 
+  // A run that has the previous edge to the target is left by that one, and a later run by this.
   prove every start in start_of_parent(graph, edge.target) + 1..edge.position + 1 {
     has_leaving_edge(edges + [edge], edge.target, start, edge.position)
   } by {
@@ -93,7 +93,6 @@ proof fn parent_decides(graph: Analysis, top: Int, source: Int, target: Int) {
     == (graph.tree.start_of(top) <= start_of_parent(graph, target))
 
   if target > 0 {
-    graph.dominates_source(graph.tree.parents[target], source, target)
     graph.tree.ancestors_are_in_order(top, graph.tree.parents[target], source)
   }
 }
@@ -115,7 +114,6 @@ proof fn FrontierIndex.leaving_edges_give_frontier(self, graph: Analysis, top: I
       }
     } by {
       graph.tree.run_is_subtree(top, source)
-      prove edge.is_real(graph)
       parent_decides(graph, top, source, edge.target)
     }
   }
@@ -130,9 +128,6 @@ proof fn FrontierIndex.leaving_edges_give_frontier(self, graph: Analysis, top: I
         has_leaving_edge(@edges, node, start, end - 1)
       }
     } by {
-      graph.tree.run_is_subtree(top, source)
-      parent_decides(graph, top, source, node)
-      prove is_covered(graph, @edges, node, graph.tree.start_of(source))
       prove has_leaving_edge(@edges, node, start, graph.tree.start_of(source))
     }
   }

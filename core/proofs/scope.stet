@@ -79,7 +79,6 @@ pub proof fn Scope.goes_back_from_frontier(self, graph: Analysis, ranks: [Size],
       if graph.strictly_dominates(top, b) { graph.strictly_dominates(top, a) }
     } by {
       graph.dominates_source(top, source, b)
-      graph.dominators_are_in_line(top, a, source)
       graph.dominators_are_in_line(a, top, source)
       graph.dominance_is_transitive(a, top, b)
     }
@@ -92,7 +91,6 @@ proof fn dominators_rank_first(graph: Analysis, ranks: [Size], top: Int, node: I
   claim ranks[top] <= ranks[node]
 
   if top != node {
-    graph.has_lower_source(node)
     prove every source in 0..node {
       if graph.has_edge(source, node) { ranks[top] <= ranks[node] }
     } by {

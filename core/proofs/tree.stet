@@ -126,8 +126,6 @@ pub proof fn Tree.ancestors_are_in_order(self, a: Int, b: Int, node: Int) {
   claim is_under(@parents, a, b) == (@start_of(a) <= @start_of(b))
 
   @run_is_subtree(a, node)
-  @run_is_subtree(b, node)
-  @run_is_subtree(a, b)
 }
 
 pub proof fn Tree.whole_is_in_order(self) {
