@@ -83,7 +83,7 @@ Trees are built by the Lengauer-Tarjan algorithm in O(edges × log nodes) time, 
 
 A question about one node takes about as long as its answer is, with three exceptions. `frontier(n)` looks at the edges of all that's below `n`, so call `frontiers()` to get many. `iterated_frontier` does so for its nodes and its answer, which can be the whole graph on each call. And a nearest common dominator takes as long as its distance from the first node.
 
-On ordinary code, `data_flow` takes time near-linear in the graph, the accesses and the answer. That's sequences, branches and loops nested a few deep, with early returns to a shared exit. It doesn't matter how far a read is from its write, or how many edges lead to a node where nothing merges. A million nodes with 500,000 variables take about two seconds. A question to the `DataFlow` then takes about as long as its answer is.
+On ordinary code, `data_flow` takes time near-linear in the graph, the accesses and the answer. That's sequences, branches and loops nested a few deep, with early returns to a shared exit. It doesn't matter how far a read is from its write, or how many edges lead to a node where nothing merges. A million nodes with 500,000 variables take one to four seconds. A question to the `DataFlow` then takes about as long as its answer is.
 
 Besides its accesses and its answer, a variable costs the frontiers of its writes and of the nodes in their iterated frontier, but never much more than one pass over the graph. So the time can be variables × edges where many variables have large frontiers:
 - **Deeply nested loops,** where a variable that's written d loops deep costs d² at worst.
