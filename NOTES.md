@@ -1,9 +1,10 @@
 # Notes
 
 ## Open questions about the spec
-- **Is "nested a few deep" said of branches too, or only of loops?** It's taken to be said of both.
-  So `data_flow` may be slower on branches that nest thousands deep, each with a join of its own,
-  and README.md says when.
+- **May splitting an edge move its target?** The request for splits says that nothing but the new
+  node should need to move. That clashes with rule 1 when the edge is the only way into its target,
+  as in splitting 0→1 by 9 in the graph 0→1, since every path to 1 then passes through 9. Rule 1 is
+  kept, so the target becomes the new node's child.
 
 ## Rules that must always hold
 1. One node dominates another exactly when every path from the root to the second passes through it.
@@ -25,6 +26,9 @@
    So no merge point that a read needs is missing, and none is placed that no read needs.
 10. A read is reported as possibly unset exactly when some path from the root gets to it with no
     write of its variable.
+11. After edges are split, the tree has just the old nodes and the new ones, and a new node's
+    immediate dominator is its edge's source.
+12. The original tree answers as before, whether a call to split its edges succeeds or fails.
 
 ## Other rules
 - The successor function is called once for each reachable node, and for no other node.
@@ -45,3 +49,13 @@
 - Asking about a read, a write or a merge point that isn't there gives none, even at a negative
   position. If the node is unreachable, the question fails instead.
 - On ordinary code, `data_flow` takes time near-linear in the graph, the accesses and the answer.
+  Ordinary code has its branches, as well as its loops, nested only a few deep.
+- A split replaces an edge, however often it was repeated, with one from its source to the new node
+  and one from there to its target. The successor function isn't called again.
+- A split's target moves under the new node exactly when it isn't the root, and it dominates each
+  of its other predecessors. No other old node gets a new immediate dominator.
+- The first bad split in a list fails the whole call. Its source is checked first, then its target,
+  then its edge and then its new node, each against the original tree and the splits before it.
+- An edge that the list has split already fails in the same way as one that was never there.
+- A new node may have the name of an unreachable one, and doesn't get that node's edges.
+- Splitting edges takes time near-linear in the graph and the list.
