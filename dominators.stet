@@ -23,6 +23,7 @@ part proofs/frontiers
 part proofs/loops
 part proofs/walks
 part proofs/weights
+part splits
 
 import ./core/adjacency { Adjacency }
 import ./core/analysis { Analysis }

@@ -53,6 +53,16 @@ pub fn Analysis.numbers(self) -> List<u32> {
   List.filled_by(@size(), number => u32(number))
 }
 
+// Returns the source and the target of each edge.
+pub fn Analysis.edges(self) -> Set<(Size, Size)> {
+  var edges = Set<(Size, Size)>()
+  for source in 0..@size() {
+    for target in @successors.of(source) { edges.add((source, target)) }
+  }
+
+  edges
+}
+
 pub spec fn Analysis.has_edge(self, source: Int, target: Int) -> Bool {
   @predecessors.has(target, source)
 }
