@@ -1,5 +1,5 @@
 // How often the package calls the functions that it's given, which may be slow or have effects.
-import dominators { Access, DominatorTree, PostDominatorTree }
+import dominators { Access, DominatorTree, PostDominatorTree, Split }
 import ./graphs { Graph, each_small_graph, random_graph }
 import ./model
 
@@ -49,6 +49,33 @@ test "each reachable node of a small graph is asked about once, and no other is"
 
 test "each reachable node of a random graph is asked about once, and no other is" (seed: Int) {
   check_calls(random_graph(seed))
+}
+
+test "splitting an edge doesn't ask for successors again" {
+  var asked = List<Int>()
+  tree = DominatorTree.new(0, node => {
+    asked.push(node)
+    [(node + 1) % 3]
+  })
+
+  expect tree.split_edges([Split { source: 1, target: 2, node: 9 }]).nodes() == [0, 1, 2, 9]
+  expect asked == [0, 1, 2]
+}
+
+fn weighing_order(tree: DominatorTree<Int>) -> List<Int> {
+  var weighed = List<Int>()
+  _ = tree.retained_weights(node => {
+    weighed.push(node)
+    1
+  })
+
+  weighed
+}
+
+test "an empty list of splits doesn't even change the order of the calls" (seed: Int) {
+  graph = random_graph(seed)
+  tree = DominatorTree.new(0, node => graph.successors[node])
+  expect weighing_order(tree.split_edges([])) == weighing_order(tree)
 }
 
 data Refused { node: Int }

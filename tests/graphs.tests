@@ -109,3 +109,21 @@ pub fn exhaustive_program(graph: Graph) -> Program {
 
   Program { graph, steps, variable_count }
 }
+
+// A new node to put on an edge.
+pub data Insertion { source: Int, target: Int, node: Int }
+
+// Returns an insertion for each edge from one of `reachable`. The new nodes take the names of the
+// unreachable ones first.
+pub fn all_insertions(graph: Graph, reachable: Set<Int>) -> List<Insertion> {
+  var insertions = List<Insertion>(), node = 0
+  for source in reachable {
+    for target in Set.of(graph.successors[source]) {
+      while reachable.has(node) { node += 1 }
+      insertions.push(Insertion { source, target, node })
+      node += 1
+    }
+  }
+
+  insertions
+}

@@ -1,5 +1,5 @@
 // Slow, plain answers, written from the definitions. Nothing here calls the package.
-import ./graphs { Graph, Program, Step }
+import ./graphs { Graph, Insertion, Program, Step }
 
 // Returns the nodes that paths from `starts` can get to without ever touching `removed`.
 pub fn reached(graph: Graph, starts: [Int], removed: Int? = none) -> Set<Int> {
@@ -185,4 +185,38 @@ pub fn Variable.unset_reads(self, graph: Graph) -> List<(Int, Int)> {
   }
 
   found
+}
+
+pub type Refusal = unreachable(Int) | no_edge(Int, Int) | taken(Int)
+
+// Returns what's wrong with the first bad insertion, if there is one.
+pub fn first_refusal(graph: Graph, insertions: [Insertion]) -> Refusal? {
+  reachable = reached(graph, [0])
+  for at, Insertion { source, target, node } in insertions {
+    earlier = insertions[..at]
+    if not reachable.has(source) { return :unreachable(source) }
+    if not reachable.has(target) { return :unreachable(target) }
+    if not graph.successors[source].has(target)
+        or earlier.any(other => other.source == source and other.target == target) {
+      return :no_edge(source, target)
+    }
+
+    if reachable.has(node) or earlier.any(other => other.node == node) { return :taken(node) }
+  }
+
+  none
+}
+
+// Returns the graph with each new node on its edge. None of the insertions may be bad.
+pub fn with_insertions(graph: Graph, insertions: [Insertion]) -> Graph {
+  var successors = graph.successors
+  for Insertion { source, target, node } in insertions {
+    successors.grow_to(node + 1, [])
+    successors[node] = [target]
+    for edit next in successors[source] {
+      if next == target { next = node }
+    }
+  }
+
+  Graph { successors }
 }

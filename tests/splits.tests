@@ -1,10 +1,143 @@
 import dominators { Access, DominatorTree, Input, NoSuchEdge, NodeTaken, Split, Unreachable }
+import random
+import ./graphs { Graph, Insertion, all_insertions, each_small_graph, larger_graph, random_graph }
+import ./model { Refusal }
 
 fn tree_of(successors: [List<Int>]) -> DominatorTree<Int> {
   DominatorTree.new(0, node => successors[node])
 }
 
 fn split(source: Int, target: Int, node: Int) -> Split<Int> { Split { source, target, node } }
+
+fn splits_of(insertions: [Insertion]) -> List<Split<Int>> {
+  insertions.map(each => split(each.source, each.target, each.node))
+}
+
+// Compares the tree with the model, and its other calls with those of a tree that's built from the
+// graph, which the other tests compare with the model.
+fn check_is_tree_of(tree: DominatorTree<Int>, graph: Graph) {
+  expected = model.dominance(graph)
+  fresh = tree_of(graph.successors)
+  expect tree.root() == 0 and tree.nodes() == expected.nodes
+  for node in expected.nodes {
+    expect tree.dominated_by(node) == expected.dominated[node].keys().sorted()
+    expect tree.children(node) == fresh.children(node)
+    expect tree.iterated_frontier([node]) == fresh.iterated_frontier([node])
+  }
+
+  expect tree.frontiers() == fresh.frontiers()
+  expect tree.retained_weights(node => node) == fresh.retained_weights(node => node)
+
+  loops = tree.loops()
+  fresh_loops = fresh.loops()
+  expect loops.by_header == fresh_loops.by_header
+  expect loops.irreducible_regions == fresh_loops.irreducible_regions
+
+  flow = tree.data_flow(some_accesses)
+  fresh_flow = fresh.data_flow(some_accesses)
+  for node in expected.nodes {
+    expect flow.source(node, 0) == fresh_flow.source(node, 0)
+    for variable in 0..3 {
+      expect flow.inputs(node, variable) == fresh_flow.inputs(node, variable)
+    }
+  }
+}
+
+fn some_accesses(node: Int) -> List<Access<Int>> { [:read(node % 3), :write(node % 5)] }
+
+// `original` is the tree of `graph`.
+fn check_splits(original: DominatorTree<Int>, graph: Graph, insertions: [Insertion]) {
+  tree = original.split_edges(splits_of(insertions))
+  check_is_tree_of(tree, model.with_insertions(graph, insertions))
+  expect tree.nodes() == (original.nodes() + insertions.map(each => each.node)).sorted()
+
+  // A target moves under its new node if there's no other way into it, and nothing else moves.
+  var parents = Map.of(original.nodes(), node => (node, original.immediate_dominator(node)))
+  for Insertion { source, target, node } in insertions {
+    parents[node] = source
+    ways_in = graph.predecessors(target)
+      .filter(each => original.is_reachable(each) and not original.dominates(target, each))
+
+    if ways_in == [source] { parents[target] = node }
+  }
+
+  for node, parent in parents { expect tree.immediate_dominator(node) == parent }
+}
+
+// Returns about half of the graph's edges, in any order.
+fn some_insertions(graph: Graph, edit rng: random.Rng) -> List<Insertion> {
+  var insertions = all_insertions(graph, model.reached(graph, [0]))
+  rng.shuffle(edit insertions)
+  insertions.truncate(rng.below(insertions.size + 1))
+  insertions
+}
+
+test "splitting any one edge of a small graph, or all of them, agrees with the model" {
+  set_time_limit(120s)
+  each_small_graph(graph => {
+    tree = tree_of(graph.successors)
+    all = all_insertions(graph, model.reached(graph, [0]))
+    for insertion in all { check_splits(tree, graph, [insertion]) }
+
+    check_splits(tree, graph, all)
+  })
+}
+
+test "splitting a random graph, and then the result, agrees with the model" (seed: Int) {
+  var rng = random.new(seed)
+  graph = random_graph(rng.below(1 << 32))
+  tree = tree_of(graph.successors)
+  first = some_insertions(graph, edit rng)
+  check_splits(tree, graph, first)
+  check_is_tree_of(tree, graph)
+
+  changed = model.with_insertions(graph, first)
+  check_splits(tree.split_edges(splits_of(first)), changed, some_insertions(changed, edit rng))
+}
+
+test "splitting a larger graph agrees with the model" {
+  seed = each(0..4)
+  var rng = random.new(seed)
+  graph = larger_graph(seed)
+  check_splits(tree_of(graph.successors), graph, some_insertions(graph, edit rng))
+}
+
+fn refusal(tree: DominatorTree<Int>, insertions: [Insertion]) -> Refusal? {
+  _ = tree.split_edges(splits_of(insertions)) catch e {
+    return match e {
+      Unreachable { node } => :unreachable(node)
+      NoSuchEdge { source, target } => :no_edge(source, target)
+      NodeTaken { node } => :taken(node)
+    }
+  }
+
+  none
+}
+
+test "a damaged list fails as the model says, and leaves the tree as it was" (seed: Int) {
+  var rng = random.new(seed)
+  graph = random_graph(rng.below(1 << 32))
+  tree = tree_of(graph.successors)
+
+  // Each round damages the list further, with a part of another split or with any node.
+  var insertions = some_insertions(graph, edit rng)
+  for _ in 0..insertions.size {
+    other = insertions[rng.below(insertions.size)]
+    node = rng.below(graph.successors.size + 2)
+    at = rng.below(insertions.size)
+    match rng.below(5) {
+      0 => insertions[at].source = node
+      1 => insertions[at].target = node
+      2 => insertions[at].node = node
+      3 => insertions[at].node = other.node
+      else => insertions[at] = Insertion { ..other, node }
+    }
+
+    expect refusal(tree, insertions) == model.first_refusal(graph, insertions)
+  }
+
+  check_is_tree_of(tree, graph)
+}
 
 test "a branch that skips a block" {
   original = tree_of([[1, 2], [2], []])
