@@ -1,7 +1,7 @@
 // Runs the package on graphs of a million nodes, or as many as its argument says, and prints the
 // times. Most of the shapes would overflow a recursion's stack, or take a simpler algorithm hours,
 // so one that goes over its time limit is stopped, and fails the run.
-import dominators { Access, DataFlow, DominatorTree, PostDominatorTree }
+import dominators { Access, DataFlow, DominatorTree, PostDominatorTree, Split }
 import random
 import tasks
 
@@ -356,6 +356,38 @@ fn updates_in_nested_branches(size: Int) {
   check("unset", flow.possibly_unset_reads().size == 2 * count)
 }
 
+// The first half of a chain returns early, and each of those edges is split. It's quadratic if a
+// split looks through the exit's predecessors, or updates the tree by itself.
+fn splits_of_early_returns(size: Int) {
+  half = size / 2
+  edges = List<List<Int>>.filled_by(size + 1, node => {
+    if node == size { [] } else if node < half { [node + 1, size] } else { [node + 1] }
+  })
+
+  splits = List.filled_by(half, k => Split { source: k, target: size, node: 2 * size + k })
+  tree = tree_of(edges).split_edges(splits)
+  check("nodes", tree.nodes().size == size + 1 + half)
+  for k in 0..half {
+    check("new node's parent", tree.immediate_dominator(2 * size + k) == k)
+  }
+
+  check("exit's parent", tree.immediate_dominator(size) == 0)
+}
+
+// Every arm of one branch is split, and moves under its new node. It's quadratic if a split looks
+// through the branch's successors.
+fn splits_of_a_switch(size: Int) {
+  edges = List<List<Int>>.filled_by(size, node => {
+    if node == 0 { List.filled_by(size - 1, arm => arm + 1) } else { [] }
+  })
+
+  splits = edges[0].map(arm => Split { source: 0, target: arm, node: size + arm })
+  tree = tree_of(edges).split_edges(splits)
+  for arm in 1..size {
+    check("dominators", tree.dominators(arm) == [arm, size + arm, 0])
+  }
+}
+
 // The limit is 20 s for a million nodes, where the slowest shape takes about one. It's on CPU time,
 // so other work on the machine doesn't count against it.
 fn run_shape<E: Copy>(shape: Str, size: Int, work: fn(Int) fails E) fails Stopped | E {
@@ -393,4 +425,6 @@ fn main() {
   run_shape("one variable in nested loops", size, one_variable_in_nested_loops)
   run_shape("temporaries in nested branches", size, temporaries_in_nested_branches)
   run_shape("updates in nested branches", size, updates_in_nested_branches)
+  run_shape("splits of early returns", size, splits_of_early_returns)
+  run_shape("splits of a switch", size, splits_of_a_switch)
 }
