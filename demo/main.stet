@@ -1,5 +1,5 @@
 // Uses the package as a compiler would, and then as a memory profiler would.
-import dominators { Access, DominatorTree, PostDominatorTree, Source }
+import dominators { Access, DominatorTree, PostDominatorTree, Source, Split }
 
 // The blocks of a function that counts the positive items in a list.
 table next_blocks(block: Str) -> List<Text> {
@@ -65,6 +65,20 @@ fn analyze_variables() {
   }
 }
 
+// A copy for the edge from `if` to `step` needs a new block, since both are on other paths too.
+fn place_copies() {
+  tree = DominatorTree<Text>.new("entry", next_blocks)
+  split_tree = tree.split_edges([Split<Text> { source: "if", target: "step", node: "skip" }])
+  children = split_tree.children("if")
+  Console.print("With skip on the edge from if to step, if is just above: {children.join(", ")}")
+
+  for input in split_tree.data_flow(accesses).inputs("step", "total") else [] {
+    if input.predecessor is some(block) {
+      Console.print("At its end, {block} copies total from {describe(input.source)}")
+    }
+  }
+}
+
 fn describe(source: Source<Text>) -> Text {
   match source {
     :entry => "the entry value"
@@ -101,6 +115,8 @@ fn main() {
   analyze_function()
   Console.print("")
   analyze_variables()
+  Console.print("")
+  place_copies()
   Console.print("")
   profile_heap()
 }

@@ -19,6 +19,10 @@ test "the demo finds the loop and the unset read, and charges the shared font to
     That write is read in: count, if
     The read at return.1 may be unset
 
+    With skip on the edge from if to step, if is just above: count, skip, step
+    At its end, count copies total from the write at count.1
+    At its end, skip copies total from the merge point at while
+
     app keeps 110,448 bytes alive
     cache keeps 90,128 bytes alive
     thumbnails keeps 90,000 bytes alive

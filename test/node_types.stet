@@ -1,7 +1,7 @@
 // Makes every call with nodes of several types. It's mostly here for `stet prove`, which proves
 // generic code only for the types that it's given. An importer has to prove it again for its own,
 // and a proof that's found for Int may not be found for these.
-import dominators { Access, DominatorTree, PostDominatorTree }
+import dominators { Access, DominatorTree, PostDominatorTree, Split }
 
 data Block { function: Text, label: Int }
 Block is Ordered
@@ -9,8 +9,8 @@ Block is Ordered
 // 0 leads to a loop of 1 and 2, which leads to the exit, 3.
 const edges: List<(Size, Size)> = [(0, 1), (1, 2), (2, 1), (2, 3)]
 
-// The nodes have to be in ascending order.
-fn are_answers_right<Node: Ordered + Key + Copy + Owned>(nodes: List<Node>) -> Bool {
+// The nodes have to be in ascending order, and `spare` is none of them.
+fn are_answers_right<Node: Ordered + Key + Copy + Owned>(nodes: List<Node>, spare: Node) -> Bool {
   var successors = Map<Node, List<Node>>()
   for (source, target) in edges {
     successors.get_or_insert(nodes[source], []).push(nodes[target])
@@ -20,6 +20,7 @@ fn are_answers_right<Node: Ordered + Key + Copy + Owned>(nodes: List<Node>) -> B
   post_tree = PostDominatorTree.new(nodes[0], nodes[3..], node => successors.get(node) else [])
   (is_tree_right(tree, nodes)
       and is_flow_right(tree, nodes)
+      and is_split_right(tree, nodes, spare)
       and is_post_tree_right(post_tree, nodes)) catch _ {
     false
   }
@@ -70,6 +71,16 @@ fn is_flow_right<Node: Ordered + Key + Copy + Owned>(
     and flow.possibly_unset_reads().map(place => place.node) == [latch]
 }
 
+fn is_split_right<Node: Ordered + Key + Copy + Owned>(
+  tree: DominatorTree<Node>,
+  nodes: [Node],
+  spare: Node,
+) -> Bool {
+  [entry, header, latch, _] = nodes else return false
+  split_tree = tree.split_edges([Split { source: entry, target: header, node: spare }])
+  split_tree.dominators(latch) == [latch, header, spare, entry]
+}
+
 fn is_post_tree_right<Node: Ordered + Key + Copy + Owned>(
   tree: PostDominatorTree<Node>,
   nodes: [Node],
@@ -93,11 +104,11 @@ data WrongAnswer { node_type: Text }
 
 fn main() {
   // The package's own numbers are u32s, and the greatest of those is its virtual exit.
-  if not are_answers_right<u32>([0, 7, 300, u32.max_value()]) {
+  if not are_answers_right<u32>([0, 7, 300, u32.max_value()], 8) {
     fail WrongAnswer { node_type: "u32" }
   }
 
-  if not are_answers_right<List<Int>>([[], [-1, 5], [2], [2, 0]]) {
+  if not are_answers_right<List<Int>>([[], [-1, 5], [2], [2, 0]], [1]) {
     fail WrongAnswer { node_type: "list" }
   }
 
@@ -106,5 +117,7 @@ fn main() {
     label,
   })
 
-  if not are_answers_right(blocks) { fail WrongAnswer { node_type: "record" } }
+  if not are_answers_right(blocks, Block { function: "f", label: 3 }) {
+    fail WrongAnswer { node_type: "record" }
+  }
 }
