@@ -21,6 +21,7 @@ part post_dominators
 part proofs/data_flow
 part proofs/frontiers
 part proofs/loops
+part proofs/splits
 part proofs/walks
 part proofs/weights
 part splits

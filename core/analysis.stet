@@ -55,9 +55,24 @@ pub fn Analysis.numbers(self) -> List<u32> {
 
 // Returns the source and the target of each edge.
 pub fn Analysis.edges(self) -> Set<(Size, Size)> {
+  claim every source: Size, target: Size {
+    result.has((source, target)) == @has_edge(source, target)
+  }
+
   var edges = Set<(Size, Size)>()
   for source in 0..@size() {
-    for target in @successors.of(source) { edges.add((source, target)) }
+    invariant every a: Size, b: Size { edges.has((a, b)) == (a < source and @has_edge(a, b)) }
+
+    targets = @successors.of(source)
+    for done, target in targets {
+      invariant every a: Size, b: Size {
+        edges.has((a, b))
+          == ((a < source and @has_edge(a, b))
+            or (a == source and any i in 0..done { targets[i] == b }))
+      }
+
+      edges.add((source, target))
+    }
   }
 
   edges
