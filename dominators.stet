@@ -31,7 +31,7 @@ import ./core/analysis { Analysis }
 import ./core/chains { chain_stays_inside, chains_carry_over, has_chain }
 import ./core/frontiers
 import ./core/proofs/numbering
-import ./core/routes { leads_to, must_pass, reaches, reaches_without }
+import ./core/routes { Route, is_route, leads_to, must_pass, reaches, reaches_without }
 import ./core/search
 import ./core/tree { all_are_under_root, is_descending, subtree_weight }
 

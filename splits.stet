@@ -37,10 +37,34 @@ pub fn DominatorTree.split_edges(self, splits: [Split<Node>]) -> DominatorTree<N
   claim if fails NoSuchEdge { source, target } { @first_lacks_edge(splits, source, target) }
   claim if fails NodeTaken { node } { @first_takes_node(splits, node) }
 
+  // The result is the dominator tree of the graph with those edges split.
+  claim if succeeds { result.is_split_of(self, splits) and result.follows_paths() }
+
+  // It has just the old nodes and the new ones, and each new one is a child of its edge's source.
+  claim if succeeds {
+    every node: Node {
+      result.is_reachable(node) == (@is_reachable(node) or is_new(splits, node))
+    }
+  }
+
+  claim if succeeds {
+    every split in splits { result.is_just_above(split.source, split.node) }
+  }
+
   detours = @detours_for(splits)
 
   // The tree is built afresh, since a node's number has to be lower than those of its children.
-  DominatorTree.new(@root(), node => @successors_with(detours, node))
+  tree = DominatorTree.new(@root(), node => @successors_with(detours, node))
+  prove every a: Node, b: Node {
+    leads_to(node => @successors_with(detours, node), a, b) == @has_edge_after(splits, a, b)
+  } by {
+    @detours_are_split_edges(splits, detours, a, b)
+  }
+
+  proof tree.new_tree_follows_paths(node => @successors_with(detours, node))
+  proof tree.has_old_and_new_nodes(self, splits)
+  proof tree.new_nodes_are_under_sources(self, splits)
+  tree
 }
 
 fn DominatorTree.detours_for(self, splits: [Split<Node>]) -> Detours<Node>
@@ -73,6 +97,8 @@ fn DominatorTree.detours_for(self, splits: [Split<Node>]) -> Detours<Node>
 
 // Returns a node's successors once the edges are split. One that isn't in that graph has none.
 fn DominatorTree.successors_with(self, detours: Detours<Node>, node: Node) -> List<Node> {
+  claim every next: Node { result.has(next) == @has_detoured_edge(detours, node, next) }
+
   if detours.targets.get(node) is some(target) { return [target] }
   source = @numbers.position(node) else return []
 
@@ -80,6 +106,46 @@ fn DominatorTree.successors_with(self, detours: Detours<Node>, node: Node) -> Li
   // order as before, which is the order in which the caller's functions are asked about them.
   targets = @graph.successors.of(source).reversed()
   targets.map(target => detours.by_edge.get((source, target)) else @node_at(target))
+}
+
+pub spec fn is_new<Node: Equal + Owned>(splits: [Split<Node>], node: Node) -> Bool {
+  any split in splits { split.node == node }
+}
+
+// Whether the graph has an edge from `a` to `b` once the splits are made.
+pub spec fn DominatorTree.has_edge_after(self, splits: [Split<Node>], a: Node, b: Node) -> Bool {
+  opaque
+
+  (@has_edge(a, b) and every split in splits { split.source != a or split.target != b })
+    or (any split in splits { split.source == a and split.node == b })
+    or any split in splits { split.node == a and split.target == b }
+}
+
+// Whether this tree has the root of `original`, and just its edges once the splits are made.
+pub spec fn DominatorTree.is_split_of(
+  self,
+  original: DominatorTree<Node>,
+  splits: [Split<Node>],
+) -> Bool {
+  @root() == original.root()
+    and every a: Node, b: Node { @has_edge(a, b) == original.has_edge_after(splits, a, b) }
+}
+
+// Whether one node is above another exactly when every path to the second passes through it.
+pub spec fn DominatorTree.follows_paths(self) -> Bool {
+  opaque
+
+  every a: Node, b: Node { @is_above(a, b) == (@is_reachable(b) and @paths_pass(b, a)) }
+}
+
+// Whether every path from the root to `end`, along the tree's own edges, passes through `node`.
+pub spec fn DominatorTree.paths_pass(self, end: Node, node: Node) -> Bool {
+  opaque
+
+  every route: Route<Node> {
+    last = route.nodes.size - 1
+    if @is_path(route.nodes, last) and route.nodes[last] == end { route.nodes.has(node) }
+  }
 }
 
 // Whether the split at `at` is of an edge in the graph, and no earlier one is of the same edge.

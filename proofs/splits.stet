@@ -20,3 +20,249 @@ spec fn DominatorTree.are_detours(
         and targets.get(splits[i].node) == splits[i].target
     }
 }
+
+// Whether following the detours leads from `a` to `b`.
+spec fn DominatorTree.has_detoured_edge(self, detours: Detours<Node>, a: Node, b: Node) -> Bool {
+  opaque
+
+  if detours.targets.get(a) is some(target) { return target == b }
+  source = @numbers.position(a) else return false
+  any target: u32 {
+    @graph.successors.has(source, target)
+      and target < @numbers.size
+      and b == (detours.by_edge.get((source, target)) else @numbers.key_at(target))
+  }
+}
+
+proof fn DominatorTree.detours_are_split_edges(
+  self,
+  splits: [Split<Node>],
+  detours: Detours<Node>,
+  a: Node,
+  b: Node,
+) {
+  require @are_good(splits, splits.size)
+  require @are_detours(splits, splits.size, detours.by_edge, detours.targets)
+  claim @has_detoured_edge(detours, a, b) == @has_edge_after(splits, a, b)
+
+  prove every split in splits {
+    @has_edge(split.source, split.target) and not @is_reachable(split.node)
+  }
+
+  if detours.targets.position(a) is some(at) {
+    prove splits[at].node == a
+    prove every i, split in splits {
+      if split.node == a { i == at }
+    }
+  } else if @numbers.position(a) is some(source) {
+    prove not is_new(splits, a)
+    prove every target: u32 {
+      if @graph.successors.has(source, target) and target < @numbers.size {
+        @has_edge_after(
+          splits,
+          a,
+          detours.by_edge.get((source, target)) else @numbers.key_at(target),
+        )
+      }
+    } by {
+      prove @has_edge(a, @numbers.key_at(target))
+      if detours.by_edge.position((source, target)) is some(at) {
+        prove splits[at].source == a and detours.by_edge.get((source, target)) == splits[at].node
+      } else {
+        prove every split in splits { split.source != a or split.target != @numbers.key_at(target) }
+      }
+    }
+
+    prove every split in splits {
+      if split.source == a { @has_detoured_edge(detours, a, split.node) }
+    } by {
+      if @numbers.position(split.target) is some(target) {
+        prove @graph.successors.has(source, u32(target))
+        prove detours.by_edge.get((source, target)) == split.node
+      }
+    }
+
+    if @has_edge(a, b) and @numbers.position(b) is some(target) {
+      prove @graph.successors.has(source, u32(target))
+      if detours.by_edge.position((source, target)) is some(at) {
+        prove splits[at].source == a and splits[at].target == b
+      } else {
+        prove @has_detoured_edge(detours, a, b)
+      }
+    }
+  }
+}
+
+// What `new` claims in terms of `successors` holds in terms of the edges that the tree keeps.
+pub proof fn DominatorTree.new_tree_follows_paths<Node: Ordered + Key + Copy + Owned>(
+  self,
+  successors: fn(Node) -> List<Node>,
+) {
+  require every a: Node, b: Node {
+    @has_edge(a, b) == (@is_reachable(a) and leads_to(successors, a, b))
+  }
+
+  require every a: Node, b: Node {
+    @is_above(a, b) == (@is_reachable(b) and must_pass(successors, @root(), b, a))
+  }
+
+  claim @follows_paths()
+
+  prove every route: Route<Node>, end: Node {
+    last = route.nodes.size - 1
+    is_route(successors, route.nodes, @root(), end)
+      == (@is_path(route.nodes, last) and route.nodes[last] == end)
+  } by {
+    if is_route(successors, route.nodes, @root(), end) {
+      @route_is_path(successors, route.nodes, route.nodes.size - 1)
+    }
+  }
+
+  prove every a: Node, b: Node { must_pass(successors, @root(), b, a) == @paths_pass(b, a) }
+}
+
+proof fn DominatorTree.route_is_path<Node: Ordered + Key + Copy + Owned>(
+  self,
+  successors: fn(Node) -> List<Node>,
+  nodes: [Node],
+  last: Int,
+) {
+  require every a: Node, b: Node {
+    @has_edge(a, b) == (@is_reachable(a) and leads_to(successors, a, b))
+  }
+
+  require 0 <= last < nodes.size, is_route(successors, nodes, @root(), nodes[nodes.size - 1])
+  decreases last
+  claim @is_path(nodes, last) and @is_reachable(nodes[last])
+
+  if last > 0 {
+    @route_is_path(successors, nodes, last - 1)
+    prove @has_edge(nodes[last - 1], nodes[last])
+  }
+}
+
+// What `new` says of the tree's edges, before it's known which nodes they reach.
+spec fn DominatorTree.is_built_on(
+  self,
+  original: DominatorTree<Node>,
+  splits: [Split<Node>],
+) -> Bool {
+  @root() == original.root() and every a: Node, b: Node {
+    @has_edge(a, b) == (@is_reachable(a) and original.has_edge_after(splits, a, b))
+  }
+}
+
+proof fn DominatorTree.has_old_and_new_nodes(
+  self,
+  original: DominatorTree<Node>,
+  splits: [Split<Node>],
+) {
+  require original.are_good(splits, splits.size), @is_built_on(original, splits)
+  claim every node: Node {
+    @is_reachable(node) == (original.is_reachable(node) or is_new(splits, node))
+  }
+
+  claim @is_split_of(original, splits)
+
+  prove every split in splits { original.has_edge(split.source, split.target) }
+  prove every node: Node {
+    if original.is_reachable(node) { @is_reachable(node) }
+  } by {
+    if original.numbers.position(node) is some(number) { @has_old_node(original, splits, number) }
+  }
+
+  prove every split in splits { @has_edge(split.source, split.node) }
+  prove every node: Node {
+    if @is_reachable(node) { original.is_reachable(node) or is_new(splits, node) }
+  } by {
+    if node != @root() {
+      @has_way_in(node)
+      prove every a: Node {
+        if original.has_edge_after(splits, a, node) {
+          original.is_reachable(node) or is_new(splits, node)
+        }
+      }
+    }
+  }
+}
+
+proof fn DominatorTree.has_way_in(self, node: Node) {
+  require @is_reachable(node), node != @root()
+  claim any source: Node { @has_edge(source, node) }
+
+  if @numbers.position(node) is some(number) {
+    prove every source in 0..number {
+      if @graph.has_edge(source, number) { @has_edge(@numbers.key_at(source), node) }
+    }
+  }
+}
+
+// Each node but the root has an edge from a lower number, which is still there or has a detour.
+proof fn DominatorTree.has_old_node(
+  self,
+  original: DominatorTree<Node>,
+  splits: [Split<Node>],
+  number: Int,
+) {
+  require @is_built_on(original, splits), 0 <= number < original.numbers.size
+  decreases number
+  claim @is_reachable(original.numbers.key_at(number))
+
+  node = original.numbers.key_at(number)
+  prove every source in 0..number {
+    if original.graph.has_edge(source, number) { @is_reachable(node) }
+  } by {
+    @has_old_node(original, splits, source)
+    @edge_still_leads(original, splits, original.numbers.key_at(source), node)
+  }
+}
+
+proof fn DominatorTree.edge_still_leads(
+  self,
+  original: DominatorTree<Node>,
+  splits: [Split<Node>],
+  a: Node,
+  b: Node,
+) {
+  require @is_built_on(original, splits), original.has_edge(a, b), @is_reachable(a)
+  claim @has_edge(a, b)
+    or any split in splits { @has_edge(a, split.node) and @has_edge(split.node, b) }
+
+  if splits.find_where(split => split.source == a and split.target == b) is some(at) {
+    prove @has_edge(a, splits[at].node)
+    prove @has_edge(splits[at].node, b)
+  }
+}
+
+proof fn DominatorTree.new_nodes_are_under_sources(
+  self,
+  original: DominatorTree<Node>,
+  splits: [Split<Node>],
+) {
+  require original.are_good(splits, splits.size), @is_split_of(original, splits), @follows_paths()
+  claim every at, split in splits { @is_just_above(split.source, split.node) } by {
+    prove every other in splits { original.has_edge(other.source, other.target) }
+    prove every i, other in splits {
+      if other.node == split.node { i == at }
+    }
+
+    @only_predecessor_is_just_above(split.source, split.node)
+  }
+}
+
+proof fn DominatorTree.only_predecessor_is_just_above(self, source: Node, node: Node) {
+  require @follows_paths(), node != @root(), node != source
+  require every other: Node { @has_edge(other, node) == (other == source) }
+  claim @is_just_above(source, node)
+
+  prove @has_edge(source, node)
+  prove @paths_pass(node, source)
+  prove @is_above(source, node)
+
+  if @numbers.position(source) is some(top) and @numbers.position(node) is some(number) {
+    prove @graph.dominates(@graph.tree.parents[number], top)
+    prove @graph.tree.parents[number] == top
+  }
+
+  @parents_are_just_above()
+}
