@@ -6,7 +6,8 @@ import ./core/accesses { is_early_read, is_read, last_source, writes }
 import ./core/chains { has_chain, same_steps_make_same_chains }
 import ./core/routes { Route, is_route, leads_to, must_pass, reaches, reaches_without }
 import ./dominators {
-  Access, DataFlow, DominatorTree, Input, Place, PostDominatorTree, Source, WeightOverflow, is_less,
+  Access, DataFlow, DominatorTree, Input, Place, PostDominatorTree, Source, Split, WeightOverflow,
+  is_less,
 }
 
 pub data Table { edges: Map<Int, List<Int>>, weights: Map<Int, Int> }
@@ -239,6 +240,54 @@ pub fn retained_weights(graph: Table, root: Int) -> Map<Int, Int> {
   retained = tree.retained_weights(node => graph.weight(node))
   prove graph.lists_reachable(root, retained.keys())
   retained
+}
+
+pub fn dominates_after_splits(
+  graph: Table,
+  root: Int,
+  splits: [Split<Int>],
+  a: Int,
+  b: Int,
+) -> Bool {
+  // Splitting edges neither makes nor breaks dominance between the old nodes.
+  claim if succeeds
+      and reaches(node => graph.successors(node), root, a)
+      and reaches(node => graph.successors(node), root, b) {
+    result == must_pass(node => graph.successors(node), root, b, a)
+  }
+
+  tree = DominatorTree.new(root, node => graph.successors(node))
+  proof tree.new_tree_follows_paths(node => graph.successors(node))
+  tree.split_edges(splits).dominates(a, b)
+}
+
+pub fn parent_of_new_node(graph: Table, root: Int, splits: [Split<Int>], at: Size) -> Int? {
+  require at < splits.size
+
+  // A list is only refused if a split's edge isn't there, or an edge or a name is used twice.
+  claim succeeds == every j, split in splits {
+    graph.is_live_edge(root, split.source, split.target)
+      and not reaches(node => graph.successors(node), root, split.node)
+      and every i in 0..j {
+        splits[i].node != split.node
+          and (splits[i].source != split.source or splits[i].target != split.target)
+      }
+  }
+
+  claim if succeeds { result == splits[at].source }
+
+  tree = DominatorTree.new(root, node => graph.successors(node)).split_edges(splits)
+  split = splits[at]
+  parent = tree.immediate_dominator(split.node)
+
+  // Each is at or above the other.
+  proof if parent is some(found) {
+    prove tree.is_just_above(split.source, split.node)
+    prove tree.is_above(found, found) and tree.is_above(split.source, split.source)
+    prove tree.is_above(split.source, found) and tree.is_above(found, split.source)
+  }
+
+  parent
 }
 
 pub data Program { graph: Table, root: Int, lists: Map<Int, List<Access<Int>>> }

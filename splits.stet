@@ -51,6 +51,13 @@ pub fn DominatorTree.split_edges(self, splits: [Split<Node>]) -> DominatorTree<N
     every split in splits { result.is_just_above(split.source, split.node) }
   }
 
+  // Each old node stays under just the old nodes that it was under.
+  claim if succeeds and @follows_paths() {
+    every a: Node, b: Node {
+      if @is_reachable(a) and @is_reachable(b) { result.is_above(a, b) == @is_above(a, b) }
+    }
+  }
+
   detours = @detours_for(splits)
 
   // The tree is built afresh, since a node's number has to be lower than those of its children.
@@ -64,6 +71,7 @@ pub fn DominatorTree.split_edges(self, splits: [Split<Node>]) -> DominatorTree<N
   proof tree.new_tree_follows_paths(node => @successors_with(detours, node))
   proof tree.has_old_and_new_nodes(self, splits)
   proof tree.new_nodes_are_under_sources(self, splits)
+  proof if @follows_paths() { tree.old_nodes_stay_under(self, splits) }
   tree
 }
 

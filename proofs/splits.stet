@@ -266,3 +266,131 @@ proof fn DominatorTree.only_predecessor_is_just_above(self, source: Node, node: 
 
   @parents_are_just_above()
 }
+
+proof fn DominatorTree.old_nodes_stay_under(
+  self,
+  original: DominatorTree<Node>,
+  splits: [Split<Node>],
+) {
+  require original.are_good(splits, splits.size), @is_split_of(original, splits)
+  require @follows_paths(), original.follows_paths()
+  require every node: Node {
+    if original.is_reachable(node) { @is_reachable(node) }
+  }
+
+  claim every a: Node, b: Node {
+    if original.is_reachable(a) and original.is_reachable(b) {
+      @is_above(a, b) == original.is_above(a, b)
+    }
+  } by {
+    @old_node_stays_under(original, splits, a, b)
+  }
+}
+
+// A path in either graph that avoids `top` stays clear of what's under `top` in the other's tree.
+proof fn DominatorTree.old_node_stays_under(
+  self,
+  original: DominatorTree<Node>,
+  splits: [Split<Node>],
+  top: Node,
+  end: Node,
+) {
+  require original.are_good(splits, splits.size), @is_split_of(original, splits)
+  require @follows_paths(), original.follows_paths()
+  require original.is_reachable(top), original.is_reachable(end), @is_reachable(end)
+  claim @is_above(top, end) == original.is_above(top, end)
+
+  prove every route: Route<Node> {
+    last = route.nodes.size - 1
+    if @is_path(route.nodes, last) and not route.nodes.has(top) {
+      not original.is_above(top, route.nodes[last])
+    }
+  } by {
+    @new_path_stays_clear(original, splits, top, route.nodes, route.nodes.size - 1)
+  }
+
+  prove every route: Route<Node> {
+    last = route.nodes.size - 1
+    if original.is_path(route.nodes, last) and not route.nodes.has(top) {
+      not @is_above(top, route.nodes[last])
+    }
+  } by {
+    @old_path_stays_clear(original, splits, top, route.nodes, route.nodes.size - 1)
+  }
+
+  prove if original.is_above(top, end) { @paths_pass(end, top) }
+  prove if @is_above(top, end) { original.paths_pass(end, top) }
+}
+
+proof fn DominatorTree.new_path_stays_clear(
+  self,
+  original: DominatorTree<Node>,
+  splits: [Split<Node>],
+  top: Node,
+  nodes: [Node],
+  last: Int,
+) {
+  require original.are_good(splits, splits.size), @is_split_of(original, splits)
+  require @is_path(nodes, last), not nodes.has(top)
+  decreases last
+  claim not original.is_above(top, nodes[last])
+  claim every split in splits {
+    if split.node == nodes[last] { not original.is_above(top, split.source) }
+  }
+
+  prove every split in splits {
+    original.has_edge(split.source, split.target) and not original.is_reachable(split.node)
+  }
+
+  if last > 0 {
+    @new_path_stays_clear(original, splits, top, nodes, last - 1)
+    prove original.has_edge_after(splits, nodes[last - 1], nodes[last])
+    original.is_entered_by_top(top, nodes[last])
+    prove every a in splits, b in splits {
+      if a.node == b.node { a.source == b.source }
+    }
+  }
+}
+
+proof fn DominatorTree.old_path_stays_clear(
+  self,
+  original: DominatorTree<Node>,
+  splits: [Split<Node>],
+  top: Node,
+  nodes: [Node],
+  last: Int,
+) {
+  require @is_split_of(original, splits), not is_new(splits, top)
+  require original.is_path(nodes, last), not nodes.has(top)
+  decreases last
+  claim not @is_above(top, nodes[last])
+
+  if last > 0 {
+    @old_path_stays_clear(original, splits, top, nodes, last - 1)
+    a = nodes[last - 1]
+    b = nodes[last]
+    prove original.has_edge(a, b)
+    @is_entered_by_top(top, b)
+    if splits.find_where(split => split.source == a and split.target == b) is some(at) {
+      prove @has_edge(a, splits[at].node) and @has_edge(splits[at].node, b)
+      @is_entered_by_top(top, splits[at].node)
+    } else {
+      prove @has_edge(a, b)
+    }
+  }
+}
+
+// The only way into what's under `top` is through `top`.
+proof fn DominatorTree.is_entered_by_top(self, top: Node, target: Node) {
+  claim every source: Node {
+    if @has_edge(source, target) and @is_above(top, target) and top != target {
+      @is_above(top, source)
+    }
+  } by {
+    if @numbers.position(top) is some(a)
+        and @numbers.position(source) is some(b)
+        and @numbers.position(target) is some(c) {
+      @graph.dominates_source(a, b, c)
+    }
+  }
+}
