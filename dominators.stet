@@ -91,12 +91,17 @@ pub fn DominatorTree.new<Node: Ordered + Key + Copy + Owned, E>(
 
   claim if succeeds { result.root() == root }
 
+  // The first claim also holds of the edges that the tree keeps, which are all that a split has.
+  claim if succeeds { result.follows_paths() }
+
   found = search.explore(root, successors)
   graph = analysis.analyze(found)
   proof numbering.answers_are_right(successors, found, graph.predecessors, graph.tree.parents)
   proof numbering.packing_mirrors(successors, found, graph.predecessors)
   proof numbering.edges_are_right(successors, found.numbers, graph.predecessors)
-  DominatorTree { numbers: found.numbers, graph }
+  built = DominatorTree { numbers: found.numbers, graph }
+  proof built.new_tree_follows_paths(successors)
+  built
 }
 
 pub fn DominatorTree.root(self) -> Node { @node_at(0) }

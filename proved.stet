@@ -256,9 +256,7 @@ pub fn dominates_after_splits(
     result == must_pass(node => graph.successors(node), root, b, a)
   }
 
-  tree = DominatorTree.new(root, node => graph.successors(node))
-  proof tree.new_tree_follows_paths(node => graph.successors(node))
-  tree.split_edges(splits).dominates(a, b)
+  DominatorTree.new(root, node => graph.successors(node)).split_edges(splits).dominates(a, b)
 }
 
 pub fn parent_of_new_node(graph: Table, root: Int, splits: [Split<Int>], at: Size) -> Int? {

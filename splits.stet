@@ -51,7 +51,8 @@ pub fn DominatorTree.split_edges(self, splits: [Split<Node>]) -> DominatorTree<N
     every split in splits { result.is_just_above(split.source, split.node) }
   }
 
-  // Each old node stays under just the old nodes that it was under.
+  // Each old node stays under just the old nodes that it was under. Every tree follows paths, since
+  // only `new` and this make one.
   claim if succeeds and @follows_paths() {
     every a: Node, b: Node {
       if @is_reachable(a) and @is_reachable(b) { result.is_above(a, b) == @is_above(a, b) }
@@ -68,7 +69,6 @@ pub fn DominatorTree.split_edges(self, splits: [Split<Node>]) -> DominatorTree<N
     @detours_are_split_edges(splits, detours, a, b)
   }
 
-  proof tree.new_tree_follows_paths(node => @successors_with(detours, node))
   proof tree.has_old_and_new_nodes(self, splits)
   proof tree.new_nodes_are_under_sources(self, splits)
   proof if @follows_paths() { tree.old_nodes_stay_under(self, splits) }

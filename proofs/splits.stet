@@ -94,9 +94,9 @@ proof fn DominatorTree.detours_are_split_edges(
 }
 
 // What `new` claims in terms of `successors` holds in terms of the edges that the tree keeps.
-pub proof fn DominatorTree.new_tree_follows_paths<Node: Ordered + Key + Copy + Owned>(
+proof fn DominatorTree.new_tree_follows_paths<Node: Ordered + Key + Copy + Owned, E>(
   self,
-  successors: fn(Node) -> List<Node>,
+  successors: fn(Node) -> List<Node> fails E,
 ) {
   require every a: Node, b: Node {
     @has_edge(a, b) == (@is_reachable(a) and leads_to(successors, a, b))
@@ -121,9 +121,9 @@ pub proof fn DominatorTree.new_tree_follows_paths<Node: Ordered + Key + Copy + O
   prove every a: Node, b: Node { must_pass(successors, @root(), b, a) == @paths_pass(b, a) }
 }
 
-proof fn DominatorTree.route_is_path<Node: Ordered + Key + Copy + Owned>(
+proof fn DominatorTree.route_is_path<Node: Ordered + Key + Copy + Owned, E>(
   self,
-  successors: fn(Node) -> List<Node>,
+  successors: fn(Node) -> List<Node> fails E,
   nodes: [Node],
   last: Int,
 ) {
@@ -241,12 +241,23 @@ proof fn DominatorTree.new_nodes_are_under_sources(
 ) {
   require original.are_good(splits, splits.size), @is_split_of(original, splits), @follows_paths()
   claim every at, split in splits { @is_just_above(split.source, split.node) } by {
-    prove every other in splits { original.has_edge(other.source, other.target) }
-    prove every i, other in splits {
-      if other.node == split.node { i == at }
-    }
-
+    original.new_node_has_one_way_in(splits, at)
     @only_predecessor_is_just_above(split.source, split.node)
+  }
+}
+
+proof fn DominatorTree.new_node_has_one_way_in(self, splits: [Split<Node>], at: Int) {
+  require @are_good(splits, splits.size), 0 <= at < splits.size
+
+  spec split = splits[at]
+  claim @is_reachable(split.source) and not @is_reachable(split.node)
+  claim every a: Node {
+    @has_edge_after(splits, a, split.node) == (a == split.source)
+  }
+
+  prove every other in splits { @is_reachable(other.target) }
+  prove every i, other in splits {
+    if other.node == split.node { i == at }
   }
 }
 
