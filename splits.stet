@@ -110,9 +110,9 @@ fn DominatorTree.successors_with(self, detours: Detours<Node>, node: Node) -> Li
   if detours.targets.get(node) is some(target) { return [target] }
   source = @numbers.position(node) else return []
 
-  // The search kept the edges last first. Turning them back has it find the old nodes in the same
-  // order as before, which is the order in which the caller's functions are asked about them.
-  targets = @graph.successors.of(source).reversed()
+  // In this order, the search finds the old nodes in the same order as before, which is the order
+  // in which the caller's functions are asked about them.
+  targets = @graph.listed_successors(source)
   targets.map(target => detours.by_edge.get((source, target)) else @node_at(target))
 }
 

@@ -53,6 +53,16 @@ pub fn Analysis.numbers(self) -> List<u32> {
   List.filled_by(@size(), number => u32(number))
 }
 
+// Returns a node's successors in the order that the caller listed them. The search took the last
+// one first.
+pub fn Analysis.listed_successors(self, source: Size) -> List<u32> {
+  require source < @size()
+  claim every target in result { target < @size() }
+  claim every target: u32 { result.has(target) == @successors.has(source, target) }
+
+  @successors.of(source).reversed()
+}
+
 // Returns the source and the target of each edge.
 pub fn Analysis.edges(self) -> Set<(Size, Size)> {
   claim every source: Size, target: Size {

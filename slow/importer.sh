@@ -27,18 +27,18 @@ fi
 cat > "$work/program" <<'STET'
 must terminate
 
-import local/dominators { Access, DataFlow, DominatorTree, PostDominatorTree }
+import local/dominators { Access, DataFlow, DominatorTree, PostDominatorTree, Split }
 
-type Id = Int where 0 <= it <= 3
+type Id = Int where 0 <= it <= 4
 
 data Dangling { id: Int }
 
-// A loop of blocks 0 to 2, and then the exit, 3.
+// A loop of blocks 0 to 2, and then the exit, 3. Block 4 is only for splitting an edge.
 fn next_blocks(block: Block) -> List<Block> {
   id = id_of(block)
   Log.line("reading block {id}")
   known = Id.of(id) else fail Dangling { id }
-  ids: List<Id> = if known == 2 { [0, 3] } else if known == 3 { [] } else { [known + 1] }
+  ids: List<Id> = if known == 2 { [0, 3] } else if known >= 3 { [] } else { [known + 1] }
   ids.map(block_of)
 }
 
@@ -59,6 +59,13 @@ fn has_inputs_if_merged(flow: DataFlow<Block, Block>, block: Block, variable: Bl
   // later: claim if succeeds { result }
 
   flow.merged_at(block).has(variable) == (flow.inputs(block, variable) is not none)
+}
+
+fn has_new_nodes(tree: DominatorTree<Block>, splits: [Split<Block>]) -> Bool {
+  // later: claim if succeeds { result }
+
+  split_tree = tree.split_edges(splits)
+  splits.all(split => split_tree.is_reachable(split.node))
 }
 
 fn main() {
@@ -88,6 +95,9 @@ fn main() {
   Console.print("{has_inputs_if_merged(flow, first, first)} {flow.source(first, 0) is none}")
   Console.print("{flow.uses_of_write(first, 1) is none} {flow.uses_of_merge(first, first) is none}")
   Console.print("{flow.possibly_unset_reads().map(place => place.node)}")
+
+  split = Split { source: block_of(2), target: last, node: block_of(4) }
+  Console.print("{has_new_nodes(tree, [split])} {tree.split_edges([split]).dominators(last)}")
 
   post = PostDominatorTree.new(first, [last], next_blocks)
   Console.print("{post.nodes()} {post.nodes_reaching_no_exit()} {post.top_nodes()}")
