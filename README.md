@@ -42,6 +42,7 @@ A node can be any ordered type that can be a Map's key, such as a number, a Text
 | `retained_weights(weight)` | | Each node's weight, plus that of all that would be unreachable without it. It fails if one doesn't fit in an Int. |
 | `loops()` | | A `Loops`, with `by_header`, `innermost(n)`, `depth(n)`, `body(header)` and `irreducible_regions` |
 | `data_flow(accesses)` | | A `DataFlow`, below. A failure of `accesses` is passed on. |
+| `split_edges(splits)` | | The tree of the graph with a new node on each of those edges, below |
 
 ## Data flow
 `data_flow` places the merge points of all the variables at once, and says which write each read sees. That's pruned SSA form. Give it a function that lists a node's reads and writes in order. A variable can be of any type that a node can.
@@ -73,6 +74,35 @@ An access is known by its node and its position, from 0. A source is `:write(nod
 
 Lists are in ascending order, by node and then by position, variable or predecessor. A question about a read, a write or a merge point that isn't there gives none, and one about an unreachable node fails with `Unreachable`.
 
+## Splitting edges
+`split_edges` puts a new node on each of some edges, as a compiler does to make a place for a merge point's copies. It returns a new tree, which has every call that the original has. The original doesn't change, and the successor function isn't called again.
+
+```stet
+import local/dominators { DominatorTree, Split }
+
+test "a branch that skips a block" {
+  edges: List<List<Int>> = [[1, 2], [2], []]
+  tree = DominatorTree.new(0, node => edges[node])
+
+  skipping = tree.split_edges([Split { source: 0, target: 2, node: 9 }])
+  expect skipping.children(0) == [1, 2, 9] and skipping.frontier(9) == [2]
+
+  // This edge is the only way into 1, so its new node dominates 1.
+  entering = tree.split_edges([Split { source: 0, target: 1, node: 9 }])
+  expect entering.dominators(1) == [1, 9, 0]
+}
+```
+
+The edge, however often it was repeated, is replaced by one from `source` to `node` and one from there to `target`. The new node is a child of the source, and each old node stays under the nodes that it was under. **If the edge was the only way into its target, the target becomes the new node's child.** That's when the target isn't the root, and dominates each of its other predecessors. No other old node gets a new parent.
+
+The first bad split fails the whole call, with the first of these that's true of it:
+
+| Failure | When |
+|-|-|
+| `Unreachable { node }` | The original tree lacks its source, or else its target. |
+| `NoSuchEdge { source, target }` | There's no such edge, or the list has split it already. |
+| `NodeTaken { node }` | Its new node is in the tree, or the list has used it already. An unreachable node's name is free. |
+
 ## Awkward graphs
 - **An unreachable node** isn't in either tree. A yes-or-no question about one is false, `body` is none, and any other question fails with `Unreachable`.
 - **A node that reaches no exit** isn't in the post-dominator tree. `nodes_reaching_no_exit()` lists them. A yes-or-no question about one is false, and any other fails with `ReachesNoExit`.
@@ -83,7 +113,9 @@ Trees are built by the Lengauer-Tarjan algorithm in O(edges × log nodes) time, 
 
 A question about one node takes about as long as its answer is, with three exceptions. `frontier(n)` looks at the edges of all that's below `n`, so call `frontiers()` to get many. `iterated_frontier` does so for its nodes and its answer, which can be the whole graph on each call. And a nearest common dominator takes as long as its distance from the first node.
 
-On ordinary code, `data_flow` takes time near-linear in the graph, the accesses and the answer. That's sequences, branches and loops nested a few deep, with early returns to a shared exit. It doesn't matter how far a read is from its write, or how many edges lead to a node where nothing merges. A million nodes with 500,000 variables take one to four seconds. A question to the `DataFlow` then takes about as long as its answer is.
+`split_edges` builds its tree afresh from the edges that the original keeps, in time near-linear in the graph and the list. Even one split costs about as much as `new`, so give one call all of them. Building a tree of a million nodes and splitting 500,000 of its edges takes about a second.
+
+On ordinary code, `data_flow` takes time near-linear in the graph, the accesses and the answer. That's sequences, with branches and loops that are both nested only a few deep, and early returns to a shared exit. It doesn't matter how far a read is from its write, or how many edges lead to a node where nothing merges. A million nodes with 500,000 variables take one to four seconds. A question to the `DataFlow` then takes about as long as its answer is.
 
 Besides its accesses and its answer, a variable costs the frontiers of its writes and of the nodes in their iterated frontier, but never much more than one pass over the graph. So the time can be variables × edges where many variables have large frontiers:
 - **Deeply nested loops,** where a variable that's written d loops deep costs d² at worst.
@@ -124,6 +156,13 @@ These are proved for every graph, all the way from the successor function to the
 - `possibly_unset_reads` has just the reads that some path from the root gets to with no write of their variable.
 - A question fails exactly when its node is unreachable, and names that node.
 
+**Splitting edges**
+- The result has the same root, and just the old nodes and the new ones. Its edges are the old ones, with each that's split replaced by its two halves.
+- In the result, one node dominates another exactly when every path along those edges from the root to the second passes through it. That still holds if the result is split again.
+- A new node's immediate dominator is its edge's source. One old node dominates another exactly when it did before.
+- The call fails exactly when a split is bad, and the failure is the one that the table above gives for the first of those.
+- The original tree can't change, since the call only reads it.
+
 **Order and repeats**
 - Each list or map of nodes is in its stated order, and has no node twice, apart from data flow's lists and three cases that are only tested, below. No node is in two irreducible regions.
 
@@ -140,9 +179,10 @@ These are proved for every graph, all the way from the successor function to the
 ### Only tested
 - **Order and repeats:** that a loop's `body` has no node twice, that the irreducible regions are in order among themselves, and that the keys of the post-dominator tree's `frontiers()` are in order.
 - **Data flow:** what `uses_of_write` and `uses_of_merge` give, and that every list is in order, with nothing in it twice.
+- **Splitting edges:** the shorter rule for when a target moves under its new node, and that an empty list changes nothing.
 - **Failures:** that a failure of your function is passed on.
-- **Calls of your functions:** that each tree calls `successors` once for each reachable node and no other, and that `retained_weights` and `data_flow` do the same with `weight` and `accesses`.
-- **Time and depth:** test/large_graphs.stet runs graphs of a million nodes, in the shapes that are worst for simpler algorithms, and asks each tree millions of `dominates` or `post_dominates` questions about nodes that are far apart. It also asks each of the other questions about a million nodes whose answers are small, and runs `data_flow` on ordinary code, on loops nested 500,000 deep and on long chains of `else if`. A shape takes a second or two, and fails at 20 s of CPU time. That catches quadratic work, but not a small slowdown.
+- **Calls of your functions:** that each tree calls `successors` once for each reachable node and no other, and that `retained_weights` and `data_flow` do the same with `weight` and `accesses`. `split_edges` calls none of them.
+- **Time and depth:** test/large_graphs.stet runs graphs of a million nodes, in the shapes that are worst for simpler algorithms, and asks each tree millions of `dominates` or `post_dominates` questions about nodes that are far apart. It also asks each of the other questions about a million nodes whose answers are small, and runs `data_flow` on ordinary code, on loops nested 500,000 deep and on long chains of `else if`. It splits 500,000 edges into one node, and a million out of one. A shape takes a second or two, and fails at 20 s of CPU time. That catches quadratic work, but not a small slowdown.
 - **Importing:** slow/importer.sh adds the package to a program whose functions have side effects, and releases that with `must terminate`, for three types of node, with and without a claim of its own. It fails if `stet add` warns of a guard or a loop. The gate doesn't run it.
 
-Every answer is also compared with a slow model that's written from the definitions, on all graphs of three nodes, all of four that have no edge from a node to itself, and random ones of up to 30. Frontiers, merge points, loops, regions and data flow are compared on graphs of 260 to 400 nodes as well. On the small graphs, data flow is compared for every choice of the nodes that write a variable and of one that reads it. The order of the answers is also checked on graphs whose nodes have shuffled names.
+Every answer is also compared with a slow model that's written from the definitions, on all graphs of three nodes, all of four that have no edge from a node to itself, and random ones of up to 30. Frontiers, merge points, loops, regions and data flow are compared on graphs of 260 to 400 nodes as well. On the small graphs, data flow is compared for every choice of the nodes that write a variable and of one that reads it. A split tree is compared for each single edge of the small graphs, for all of their edges at once, and for random lists on the others. Its dominance and the failures of bad lists are compared with the model, and its other answers with those of a tree that's built from the new graph. The order of the answers is also checked on graphs whose nodes have shuffled names.
