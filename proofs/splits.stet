@@ -44,53 +44,6 @@ proof fn DominatorTree.detours_are_split_edges(
   require @are_good(splits, splits.size)
   require @are_detours(splits, splits.size, detours.by_edge, detours.targets)
   claim @has_detoured_edge(detours, a, b) == @has_edge_after(splits, a, b)
-
-  prove every split in splits {
-    @has_edge(split.source, split.target) and not @is_reachable(split.node)
-  }
-
-  if detours.targets.position(a) is some(at) {
-    prove splits[at].node == a
-    prove every i, split in splits {
-      if split.node == a { i == at }
-    }
-  } else if @numbers.position(a) is some(source) {
-    prove not is_new(splits, a)
-    prove every target: u32 {
-      if @graph.successors.has(source, target) and target < @numbers.size {
-        @has_edge_after(
-          splits,
-          a,
-          detours.by_edge.get((source, target)) else @numbers.key_at(target),
-        )
-      }
-    } by {
-      prove @has_edge(a, @numbers.key_at(target))
-      if detours.by_edge.position((source, target)) is some(at) {
-        prove splits[at].source == a and detours.by_edge.get((source, target)) == splits[at].node
-      } else {
-        prove every split in splits { split.source != a or split.target != @numbers.key_at(target) }
-      }
-    }
-
-    prove every split in splits {
-      if split.source == a { @has_detoured_edge(detours, a, split.node) }
-    } by {
-      if @numbers.position(split.target) is some(target) {
-        prove @graph.successors.has(source, u32(target))
-        prove detours.by_edge.get((source, target)) == split.node
-      }
-    }
-
-    if @has_edge(a, b) and @numbers.position(b) is some(target) {
-      prove @graph.successors.has(source, u32(target))
-      if detours.by_edge.position((source, target)) is some(at) {
-        prove splits[at].source == a and splits[at].target == b
-      } else {
-        prove @has_detoured_edge(detours, a, b)
-      }
-    }
-  }
 }
 
 // What `new` claims in terms of `successors` holds in terms of the edges that the tree keeps.
@@ -254,11 +207,6 @@ proof fn DominatorTree.new_node_has_one_way_in(self, splits: [Split<Node>], at: 
   claim every a: Node {
     @has_edge_after(splits, a, split.node) == (a == split.source)
   }
-
-  prove every other in splits { @is_reachable(other.target) }
-  prove every i, other in splits {
-    if other.node == split.node { i == at }
-  }
 }
 
 proof fn DominatorTree.only_predecessor_is_just_above(self, source: Node, node: Node) {
@@ -266,16 +214,13 @@ proof fn DominatorTree.only_predecessor_is_just_above(self, source: Node, node: 
   require every other: Node { @has_edge(other, node) == (other == source) }
   claim @is_just_above(source, node)
 
-  prove @has_edge(source, node)
   prove @paths_pass(node, source)
   prove @is_above(source, node)
 
+  // The node's parent is at or above each of its predecessors, so it can only be the source.
   if @numbers.position(source) is some(top) and @numbers.position(node) is some(number) {
-    prove @graph.dominates(@graph.tree.parents[number], top)
     prove @graph.tree.parents[number] == top
   }
-
-  @parents_are_just_above()
 }
 
 proof fn DominatorTree.old_nodes_stay_under(
@@ -329,6 +274,7 @@ proof fn DominatorTree.old_node_stays_under(
     @old_path_stays_clear(original, splits, top, route.nodes, route.nodes.size - 1)
   }
 
+  // So what's above `end` in either tree is on every path to it in the other graph.
   prove if original.is_above(top, end) { @paths_pass(end, top) }
   prove if @is_above(top, end) { original.paths_pass(end, top) }
 }
@@ -349,17 +295,10 @@ proof fn DominatorTree.new_path_stays_clear(
     if split.node == nodes[last] { not original.is_above(top, split.source) }
   }
 
-  prove every split in splits {
-    original.has_edge(split.source, split.target) and not original.is_reachable(split.node)
-  }
-
   if last > 0 {
     @new_path_stays_clear(original, splits, top, nodes, last - 1)
     prove original.has_edge_after(splits, nodes[last - 1], nodes[last])
     original.is_entered_by_top(top, nodes[last])
-    prove every a in splits, b in splits {
-      if a.node == b.node { a.source == b.source }
-    }
   }
 }
 
@@ -380,9 +319,9 @@ proof fn DominatorTree.old_path_stays_clear(
     @old_path_stays_clear(original, splits, top, nodes, last - 1)
     a = nodes[last - 1]
     b = nodes[last]
-    prove original.has_edge(a, b)
     @is_entered_by_top(top, b)
     if splits.find_where(split => split.source == a and split.target == b) is some(at) {
+      // The edge was split, so the new graph takes two steps for it.
       prove @has_edge(a, splits[at].node) and @has_edge(splits[at].node, b)
       @is_entered_by_top(top, splits[at].node)
     } else {
