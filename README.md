@@ -173,6 +173,7 @@ These are proved for every graph, all the way from the successor function to the
 ### Where the proofs stop
 - They cover successor, weight and access functions that have no side effects, and they take std's lists, maps and sorts to work as documented.
 - Generic code is proved for the types that it's given here. That's any table of Int nodes and weights, and in test/node_types.stet, nodes that are u32s, lists or records. What data flow's answers say about paths is proved for Int nodes and variables. A program whose own claims rest on the package's proves what it needs again, for its own nodes, which takes a minute or two the first time.
+- The other calls' claims hold of a split tree too, in terms of its own edges and dominance. proved.stet only restates them in terms of a successor function for a tree that hasn't been split.
 - The claims about order take `<` on nodes to be a total order. That's proved of Int, and the prover can't show it of lists.
 - A claim about an answer is about the calls that return, so it says nothing if your function panics or memory runs out.
 
