@@ -124,26 +124,27 @@ Besides its accesses and its answer, a variable costs the frontiers of its write
 
 ## What's proved, and what's tested
 ### Proved
-These are proved for every graph, all the way from the successor function to the answer. proved.stet spells out the main ones in terms of paths alone.
+These are proved for every graph, all the way from the successor function to the answer. "Where the proofs stop", below, says for which functions and types of node. proved.stet spells out the main ones in terms of paths alone.
 
 **Dominance**
 - `is_reachable(n)` is true exactly when there's a path from the root to `n`.
 - `dominates(a, b)` is true exactly when `b` is reachable, and every path from the root to it passes through `a`.
 - The post-dominator tree's `has(n)` is true exactly when `n` is reachable and reaches an exit. `post_dominates(a, b)` is true exactly when it has `b`, and every path from `b` to an exit passes through `a`.
 - The `strictly_` forms say the same of two different nodes.
-- `immediate_dominator(n)` and `immediate_post_dominator(n)` give the node whose dominators, or post-dominators, are those of `n` without `n` itself. They give none only if `n` has no others.
-- The lists of a tree's nodes, of its top nodes, of those that reach no exit, and of a node's children and what's above and below it, each have just the right nodes. What's at or above a nearest common dominator, or post-dominator, is just what's at or above both nodes.
+- `immediate_dominator(n)` is the nearest node that strictly dominates `n`, and is none only if no node does. The same goes for `immediate_post_dominator(n)`.
+- `nearest_common_dominator(a, b)` is the lowest node that dominates both. The same goes for `nearest_common_post_dominator(a, b)`, which is none only if no node post-dominates both.
+- These lists have just the right nodes: a tree's nodes, its top nodes, those that reach no exit, a node's children, and what's above or below a node.
 - A question about particular nodes, if it can fail, does so exactly when one of them isn't in the tree. The failure names such a node, and is `Unreachable` or `ReachesNoExit` according to which is true of it.
 
 **Frontiers,** in both trees
 - `frontier(n)` has just the nodes where the dominance, or post-dominance, of `n` ends. `frontiers()` has that for each node in the tree, and for no other.
-- `iterated_frontier(nodes)` has just the nodes that are got to by going from one of `nodes` to its frontier, once or more. So no merge point is missed, and none is added.
+- `iterated_frontier(nodes)` has just the frontiers of `nodes`, the frontiers of what's in those, and so on. So no merge point is missed, and none is added.
 
 **Loops**
 - A node is a header exactly when it can get back to itself through only nodes that it dominates. Its `body` has just the nodes that can get to it in that way, and its latches are just the nodes that it dominates and that have an edge to it.
 - The header is the only way into a loop's body.
 - The loops that have a node are just `innermost(n)` and its parents, and `depth(n)` counts them. Each loop's `children`, `own_nodes` and `depth` agree with that.
-- An irreducible region has just the nodes that can get to each other without a back edge, and every such cycle is in one.
+- An irreducible region has just the nodes that can get to each other without a back edge, which is an edge from a latch to its header. Every cycle that has no back edge is in a region.
 - A reachable node is on a cycle exactly when it's in a loop or an irreducible region.
 
 **Retained weights**
@@ -172,8 +173,9 @@ These are proved for every graph, all the way from the successor function to the
 
 ### Where the proofs stop
 - They cover successor, weight and access functions that have no side effects, and they take std's lists, maps and sorts to work as documented.
-- Generic code is proved for the types that it's given here. That's any table of Int nodes and weights, and in test/node_types.stet, nodes that are u32s, lists or records. What data flow's answers say about paths is proved for Int nodes and variables. A program whose own claims rest on the package's proves what it needs again, for its own nodes, which takes a minute or two the first time.
-- The other calls' claims hold of a split tree too, in terms of its own edges and dominance. proved.stet only restates them in terms of a successor function for a tree that hasn't been split.
+- All of the above is proved for any graph whose nodes and variables are Ints. test/node_types.stet has each call's own claims proved for u32s, lists of Ints and one type of record too, but those leave out some results, such as what data flow's answers say about paths.
+- Other types, such as Text or a record of your own, run the same code, but aren't proved here for every graph. If your program's claims rest on the package's, it proves what it needs again for its own types, which takes a minute or two the first time.
+- A split tree has no successor function, so its frontiers, loops, weights and data flow are proved in terms of its own edges and dominance.
 - The claims about order take `<` on nodes to be a total order. That's proved of Int, and the prover can't show it of lists.
 - A claim about an answer is about the calls that return, so it says nothing if your function panics or memory runs out.
 
