@@ -1,10 +1,7 @@
 # Notes
 
 ## Open questions about the spec
-- **May splitting an edge move its target?** The request for splits says that nothing but the new
-  node should need to move. That clashes with rule 1 when the edge is the only way into its target,
-  as in splitting 0→1 by 9 in the graph 0→1, since every path to 1 then passes through 9. Rule 1 is
-  kept, so the target becomes the new node's child.
+None.
 
 ## Rules that must always hold
 1. One node dominates another exactly when every path from the root to the second passes through it.
@@ -29,6 +26,8 @@
 11. After edges are split, the tree has just the old nodes and the new ones, and a new node's
     immediate dominator is its edge's source.
 12. The original tree answers as before, whether a call to split its edges succeeds or fails.
+13. If a program builds and makes no claim of its own, the package doesn't stop its release, whatever
+    its types of node and variable, and whichever calls it makes.
 
 ## Other rules
 - The successor function is called once for each reachable node, and for no other node.

@@ -4,7 +4,7 @@ import ./core/accesses as terms {
   is_early_read, is_read, last_source, last_write, source_before, writes,
 }
 import ./core/flow { are_inputs, input_fits, source_fits, source_of_read, uses_fit }
-import ./core/flows { Flows, are_unset }
+import ./core/flows { Flows, are_numbered_by, are_unset }
 import ./core/liveness
 
 // `:read(variable)` or `:write(variable)`.
@@ -58,38 +58,9 @@ fn DominatorTree.flow_of<Node: Ordered + Key + Copy + Owned, Variable: Ordered +
   require lists.size == @numbers.size
   claim result.is_of_lists(self, lists)
 
-  var variables = Map<Variable, ()>(), numbered = List<List<Access<Size>>>()
-  for done, list in lists {
-    invariant numbered.size == done and terms.are_numbered(numbered, variables.size)
-    invariant every i in 0..done { are_numbered_by(variables, lists[i], numbered[i]) }
-
-    numbered.push(number_variables(list, edit variables))
-  }
-
-  flows = Flows.new(@graph, numbered, variables.size)
+  var variables = Map<Variable, ()>()
+  flows = Flows.new(@graph, lists, edit variables)
   DataFlow { numbers: @numbers, variables, flows }
-}
-
-fn number_variables<Variable: Key + Copy + Owned>(
-  accesses: [Access<Variable>],
-  edit variables: Map<Variable, ()>,
-) -> List<Access<Size>> {
-  claim are_numbered_by(variables, accesses, result) and keeps_numbers(old variables, variables)
-
-  var numbered = List<Access<Size>>()
-  for done, access in accesses {
-    // A new variable goes at the end of the map, so the numbers that were given out stay right.
-    invariant numbered.size == done
-      and keeps_numbers(old variables, variables)
-      and every i in 0..done { is_numbered_by(variables, accesses[i], numbered[i]) }
-
-    numbered.push(match access {
-      :read(variable) => :read(variables.position_or_insert(variable, ()))
-      :write(variable) => :write(variables.position_or_insert(variable, ()))
-    })
-  }
-
-  numbered
 }
 
 // Returns the variables that merge at the node, in ascending order.

@@ -1,4 +1,4 @@
-// The flow of every variable, for numbered nodes and numbered variables.
+// The flow of every variable, for numbered nodes. It gives the variables numbers too.
 import ./accesses { Access, Input, Place, Source, Uses, are_numbered, usages }
 import ./analysis { Analysis }
 import ./candidates
@@ -19,8 +19,53 @@ pub type Flows {
   claim every found in @by_variable { found.fits(@accesses.size) }
   claim every place in @unset { place.node < @accesses.size }
 
+// `lists` has the accesses of each node. A variable's number is its position in `variables`, to
+// which it's added if it's new.
+pub fn Flows.new<Variable: Key + Copy + Owned>(
+  graph: Analysis,
+  lists: [List<Access<Variable>>],
+  edit variables: Map<Variable, ()>,
+) -> Flows {
+  require lists.size == graph.size()
+  claim result.accesses.size == lists.size and result.by_variable.size == variables.size
+  claim every node, list in lists { are_numbered_by(variables, list, result.accesses[node]) }
+  claim result.is_of(graph)
+
+  var numbered = List<List<Access<Size>>>()
+  for done, list in lists {
+    invariant numbered.size == done and are_numbered(numbered, variables.size)
+    invariant every i in 0..done { are_numbered_by(variables, lists[i], numbered[i]) }
+
+    numbered.push(number_variables(list, edit variables))
+  }
+
+  solve_all(graph, numbered, variables.size)
+}
+
+fn number_variables<Variable: Key + Copy + Owned>(
+  accesses: [Access<Variable>],
+  edit variables: Map<Variable, ()>,
+) -> List<Access<Size>> {
+  claim are_numbered_by(variables, accesses, result) and keeps_numbers(old variables, variables)
+
+  var numbered = List<Access<Size>>()
+  for done, access in accesses {
+    // A new variable goes at the end of the map, so the numbers that were given out stay right.
+    invariant numbered.size == done
+      and keeps_numbers(old variables, variables)
+      and every i in 0..done { is_numbered_by(variables, accesses[i], numbered[i]) }
+
+    numbered.push(match access {
+      :read(variable) => :read(variables.position_or_insert(variable, ()))
+      :write(variable) => :write(variables.position_or_insert(variable, ()))
+    })
+  }
+
+  numbered
+}
+
 // `count` is the number of variables.
-pub fn Flows.new(graph: Analysis, take accesses: List<List<Access<Size>>>, count: Size) -> Flows {
+fn solve_all(graph: Analysis, take accesses: List<List<Access<Size>>>, count: Size) -> Flows {
   proved require accesses.size == graph.size(), are_numbered(accesses, count)
   claim result.accesses.size == (old accesses).size and result.by_variable.size == count
   claim result.accesses == old accesses
@@ -139,4 +184,35 @@ pub spec fn are_unset(graph: Analysis, by_variable: [Flow], unset: [Place<u32>])
   every place: Place<u32> {
     unset.has(place) == any found in by_variable { found.is_unset(graph, place) }
   }
+}
+
+spec fn is_numbered_by<Variable: Key + Owned>(
+  variables: Map<Variable, ()>,
+  access: Access<Variable>,
+  numbered: Access<Size>,
+) -> Bool {
+  match numbered {
+    :read(number) =>
+      number < variables.size and access is :read(variable) and variables.key_at(number) == variable
+    :write(number) => number < variables.size
+      and access is :write(variable)
+      and variables.key_at(number) == variable
+  }
+}
+
+pub spec fn are_numbered_by<Variable: Key + Owned>(
+  variables: Map<Variable, ()>,
+  accesses: [Access<Variable>],
+  numbered: [Access<Size>],
+) -> Bool {
+  numbered.size == accesses.size
+    and every i, access in accesses { is_numbered_by(variables, access, numbered[i]) }
+}
+
+spec fn keeps_numbers<Variable: Key + Owned>(
+  before: Map<Variable, ()>,
+  after: Map<Variable, ()>,
+) -> Bool {
+  before.size <= after.size
+    and every number in 0..before.size { after.key_at(number) == before.key_at(number) }
 }

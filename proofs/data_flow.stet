@@ -23,37 +23,6 @@ spec fn DataFlow.is_of_lists(
     and every number, list in lists { are_numbered_by(@variables, list, @flows.accesses[number]) }
 }
 
-spec fn is_numbered_by<Variable: Key + Owned>(
-  variables: Map<Variable, ()>,
-  access: Access<Variable>,
-  numbered: Access<Size>,
-) -> Bool {
-  match numbered {
-    :read(number) =>
-      number < variables.size and access is :read(variable) and variables.key_at(number) == variable
-    :write(number) => number < variables.size
-      and access is :write(variable)
-      and variables.key_at(number) == variable
-  }
-}
-
-spec fn are_numbered_by<Variable: Key + Owned>(
-  variables: Map<Variable, ()>,
-  accesses: [Access<Variable>],
-  numbered: [Access<Size>],
-) -> Bool {
-  numbered.size == accesses.size
-    and every i, access in accesses { is_numbered_by(variables, access, numbered[i]) }
-}
-
-spec fn keeps_numbers<Variable: Key + Owned>(
-  before: Map<Variable, ()>,
-  after: Map<Variable, ()>,
-) -> Bool {
-  before.size <= after.size
-    and every number in 0..before.size { after.key_at(number) == before.key_at(number) }
-}
-
 spec fn DataFlow.name_of(self, source: Source<u32>) -> Source<Node> {
   match source {
     :write(number, position) if number < @numbers.size => :write(@numbers.key_at(number), position)

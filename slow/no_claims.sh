@@ -106,7 +106,7 @@ release() {
   fi
 
   [ "$(out/main)" = 1 ] || { echo "FAILED: $1 gave a wrong answer, with $2"; exit 1; }
-  echo "Released $1, with $2"
+  echo "Released $1, with $2" | head -n 1
 }
 
 record='data Node { parts: [Int; 2] }
