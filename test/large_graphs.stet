@@ -170,6 +170,33 @@ fn questions_about_a_switch(size: Int) {
   }
 }
 
+// Each even node branches around the odd one after it. The last node, `size`, has no successors.
+fn sequence_of_ifs(size: Int) -> List<List<Int>> {
+  List<List<Int>>.filled_by(size + 1, node => {
+    if node == size { [] } else if node % 2 == 0 { [node + 1, node + 2] } else { [node + 1] }
+  })
+}
+
+// The answer so far is at the top of the tree, and most arms are far below it. It's quadratic in
+// one order or the other if a question only climbs from one of its nodes.
+fn above_all_the_arms(size: Int) {
+  edges = sequence_of_ifs(size)
+  tree = tree_of(edges)
+  post_tree = post_tree_of(edges)
+  for is_arm_first in [false, true] {
+    var top = 1, bottom = size - 1
+    for arm in 1..size by 2 {
+      (a, b) = if is_arm_first { (arm, top) } else { (top, arm) }
+      top = tree.nearest_common_dominator(a, b)
+
+      (c, d) = if is_arm_first { (arm, bottom) } else { (bottom, arm) }
+      bottom = post_tree.nearest_common_post_dominator(c, d) else fail WrongAnswer { what: "exit" }
+    }
+
+    check("nearest common", top == 0 and bottom == size)
+  }
+}
+
 // Like a heap: each object has an owner, and half of them point to some other object too.
 fn random_heap(size: Int) {
   var rng = random.new(1), fields = List.filled(size, List<Int>())
@@ -416,6 +443,7 @@ fn main() {
   run_shape("questions about two arms", size, questions_about_two_arms)
   run_shape("questions about a ring", size, questions_about_a_ring)
   run_shape("questions about a switch", size, questions_about_a_switch)
+  run_shape("above all the arms", size, above_all_the_arms)
   run_shape("random heap", size, random_heap)
   run_shape("one variable in many returns", size, one_variable_in_many_returns)
   run_shape("one write and many reads", size, one_write_and_many_reads)
