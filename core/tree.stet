@@ -2,6 +2,8 @@
 // constant time to say whether one node is above another.
 part proofs/tree
 
+import cost
+
 type SubtreeSize = u32 where it >= 1
 
 pub type Tree {
@@ -191,6 +193,9 @@ pub fn Tree.nearest_common_ancestor(self, a: Size, b: Size) -> Size {
     under_is_transitive(@parents, each, result, b)
   }
 
+  // It takes a step for each level between the answer and whichever node is nearer to it.
+  claim cost.steps() <= min(depth(@parents, a), depth(@parents, b)) - depth(@parents, result) + 1
+
   proof all_are_under_root(@parents, b)
   var top = a
   while @parents[top] < top and not @contains(top, b) {
@@ -267,6 +272,18 @@ pub spec fn is_under(parents: [u32], top: Int, node: Int) -> Bool {
 
   node == top
     or (0 < node < parents.size and parents[node] < node and is_under(parents, top, parents[node]))
+}
+
+// How many nodes are above `node`.
+spec fn depth(parents: [u32], node: Int) -> Int {
+  decreases max(node, 0)
+  claim result >= 0
+
+  if 0 < node < parents.size and parents[node] < node {
+    depth(parents, parents[node]) + 1
+  } else {
+    0
+  }
 }
 
 pub spec fn is_descending(nodes: [u32]) -> Bool {
