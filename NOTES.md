@@ -58,3 +58,5 @@ None.
 - An edge that the list has split already fails in the same way as one that was never there.
 - A new node may have the name of an unreachable one, and doesn't get that node's edges.
 - Splitting edges takes time near-linear in the graph and the list.
+- A nearest common dominator or post-dominator takes about as long as its distance from whichever
+  node is nearer to it.

@@ -195,7 +195,7 @@ pub fn DominatorTree.dominated_by(self, node: Node) -> List<Node> fails Unreacha
 }
 
 // Returns the lowest node in the tree that dominates both, in time proportional to its distance
-// from `a`.
+// from whichever is nearer.
 pub fn DominatorTree.nearest_common_dominator(self, a: Node, b: Node) -> Node
     fails Unreachable<Node> {
   claim fails == not (@is_reachable(a) and @is_reachable(b))

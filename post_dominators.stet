@@ -218,7 +218,7 @@ pub fn PostDominatorTree.post_dominated_by(self, node: Node) -> List<Node>
 }
 
 // Returns the lowest node in the tree that post-dominates both, or none if only the virtual exit
-// does. It takes time proportional to the answer's distance from `a`.
+// does. It takes time proportional to the answer's distance from whichever is nearer.
 pub fn PostDominatorTree.nearest_common_post_dominator(self, a: Node, b: Node) -> Node?
     fails Unreachable<Node> | ReachesNoExit<Node> {
   claim fails == not (@is_in_tree(a) and @is_in_tree(b))

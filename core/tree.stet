@@ -190,28 +190,35 @@ pub fn Tree.nearest_common_ancestor(self, a: Size, b: Size) -> Size {
     is_under(@parents, each, result)
       == (is_under(@parents, each, a) and is_under(@parents, each, b))
   } by {
+    under_is_transitive(@parents, each, result, a)
     under_is_transitive(@parents, each, result, b)
   }
 
   // It takes a step for each level between the answer and whichever node is nearer to it.
   claim cost.steps() <= min(depth(@parents, a), depth(@parents, b)) - depth(@parents, result) + 1
 
-  proof all_are_under_root(@parents, b)
-  var top = a
-  while @parents[top] < top and not @contains(top, b) {
+  var one = a, other = b
+  while @parents[one] < one and not @contains(one, other) {
     // The walk hasn't passed any ancestor that the two have in common.
-    invariant top < @parents.size and every each: Int {
-      if is_under(@parents, each, b) {
-        is_under(@parents, each, a) == is_under(@parents, each, top)
-      }
+    invariant one < @parents.size and other < @parents.size and every each: Int {
+      (is_under(@parents, each, a) and is_under(@parents, each, b))
+        == (is_under(@parents, each, one) and is_under(@parents, each, other))
     }
 
-    decreases top
+    invariant depth(@parents, one) + cost.steps() == depth(@parents, a)
+    invariant depth(@parents, other) + cost.steps() == depth(@parents, b)
+    decreases one
 
-    top = @parents[top]
+    proof all_are_under_root(@parents, one)
+    proof ancestor_is_no_deeper(@parents, other, one)
+    if @contains(other, one) { return other }
+    one = @parents[one]
+    other = @parents[other]
   }
 
-  top
+  proof all_are_under_root(@parents, other)
+  proof ancestor_is_no_deeper(@parents, one, other)
+  one
 }
 
 // Returns the total weight of each node's subtree. Fewer than 2^32 Ints can't overflow an i128.
