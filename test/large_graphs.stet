@@ -197,6 +197,35 @@ fn above_all_the_arms(size: Int) {
   }
 }
 
+// The same sequence in a loop, whose last node leads on to a new exit.
+fn ifs_in_a_loop(size: Int) -> List<List<Int>> {
+  var edges = sequence_of_ifs(size)
+  edges[size] = [0, size + 1]
+  edges.push([])
+  edges
+}
+
+// Each branch has the rest of the graph below it. It's quadratic if its frontier is found there.
+fn frontiers_of_ifs(size: Int) {
+  for is_loop in [false, true] {
+    edges = if is_loop { ifs_in_a_loop(size) } else { sequence_of_ifs(size) }
+    tree = tree_of(edges)
+    post_tree = post_tree_of(edges)
+    for node in 0..edges.size {
+      (frontier, post_frontier): (List<Int>, List<Int>) = if node < size and node % 2 == 1 {
+        ([node + 1], [node - 1])
+      } else if node <= size and is_loop {
+        ([0], [size])
+      } else {
+        ([], [])
+      }
+
+      check("frontier", tree.frontier(node) == frontier)
+      check("control dependence", post_tree.frontier(node) == post_frontier)
+    }
+  }
+}
+
 // Like a heap: each object has an owner, and half of them point to some other object too.
 fn random_heap(size: Int) {
   var rng = random.new(1), fields = List.filled(size, List<Int>())
@@ -444,6 +473,7 @@ fn main() {
   run_shape("questions about a ring", size, questions_about_a_ring)
   run_shape("questions about a switch", size, questions_about_a_switch)
   run_shape("above all the arms", size, above_all_the_arms)
+  run_shape("frontiers of ifs", size, frontiers_of_ifs)
   run_shape("random heap", size, random_heap)
   run_shape("one variable in many returns", size, one_variable_in_many_returns)
   run_shape("one write and many reads", size, one_write_and_many_reads)
