@@ -226,6 +226,52 @@ fn frontiers_of_ifs(size: Int) {
   }
 }
 
+// A chain with jumps a little way forward and back, and to its two ends. The seed decides how
+// common each kind is. Its tree is deep and its frontiers are small, though many edges may share a
+// target.
+fn drawn_jumps(size: Int, seed: Int) -> List<List<Int>> {
+  var rng = random.new(seed), edges = List.filled(size, List<Int>())
+  last = size - 1
+  shares = List.filled_by(4, _ => rng.float() / 8.0)
+  for node in 0..last {
+    edges[node].push(node + 1)
+    targets = [min(node + rng.between(2, 5), last), max(node - rng.below(5), 0), 0, last]
+    for kind, target in targets {
+      if rng.chance(shares[kind]) { edges[node].push(target) }
+    }
+
+    rng.shuffle(edit edges[node])
+  }
+
+  edges
+}
+
+// The post-dominator tree of the reversed graph, which has the same frontiers as `tree_of` gives.
+fn mirrored_tree_of(edges: [List<Int>]) -> PostDominatorTree<Int> {
+  last = edges.size - 1
+  var mirrored = List.filled(edges.size, List<Int>())
+  for source, targets in edges {
+    for target in targets { mirrored[last - target].push(last - source) }
+  }
+
+  post_tree_of(mirrored)
+}
+
+// Wherever the frontiers are small, asking for each should be about as quick as asking for all.
+fn frontiers_of_drawn_jumps(size: Int) {
+  for seed in 0..4 {
+    edges = drawn_jumps(size / 4, seed)
+    tree = tree_of(edges)
+    post_tree = mirrored_tree_of(edges)
+    last = edges.size - 1
+    for node, frontier in tree.frontiers() {
+      check("frontier", tree.frontier(node) == frontier)
+      mirrored = frontier.reversed().map(each => last - each)
+      check("control dependence", post_tree.frontier(last - node) == mirrored)
+    }
+  }
+}
+
 // Like a heap: each object has an owner, and half of them point to some other object too.
 fn random_heap(size: Int) {
   var rng = random.new(1), fields = List.filled(size, List<Int>())
@@ -474,6 +520,7 @@ fn main() {
   run_shape("questions about a switch", size, questions_about_a_switch)
   run_shape("above all the arms", size, above_all_the_arms)
   run_shape("frontiers of ifs", size, frontiers_of_ifs)
+  run_shape("frontiers of drawn jumps", size, frontiers_of_drawn_jumps)
   run_shape("random heap", size, random_heap)
   run_shape("one variable in many returns", size, one_variable_in_many_returns)
   run_shape("one write and many reads", size, one_write_and_many_reads)
