@@ -12,13 +12,14 @@ import ./tree { Tree, is_under }
 // A graph of numbered nodes, and its dominator tree. The claims are all that frontiers and cycles
 // need to know about how the two fit together.
 pub type Analysis {
+  // It's by each node's position in the tree, so the edges that start in a subtree are one run.
   pub readonly successors: Adjacency,
   pub readonly predecessors: Adjacency,
   pub readonly tree: Tree,
 }
   claim @successors.node_count() == @tree.parents.size
   claim @predecessors.node_count() == @tree.parents.size
-  claim is_transpose(@successors, @predecessors)
+  claim is_transpose(@successors, @predecessors, @tree)
   claim is_entered_from_above(@predecessors, @tree.parents)
 
 pub fn analyze<Node: Key + Owned>(found: Search<Node>) -> Analysis {
@@ -31,8 +32,10 @@ pub fn analyze<Node: Key + Owned>(found: Search<Node>) -> Analysis {
 
   predecessors = predecessors_of(found)
   tree = Tree.new(immediate_dominators(found.parents, predecessors))
-  successors = Adjacency.new(found.parents.size, found.sources, found.targets)
-  proof swapping_transposes(successors, predecessors, found.sources, found.targets)
+  proof tree.whole_is_in_order()
+  positions = found.sources.map(source => u32(tree.position(source)))
+  successors = Adjacency.new(found.parents.size, positions, found.targets)
+  proof swapping_transposes(successors, predecessors, tree, positions, found.sources, found.targets)
   proof dominators_are_entered_from_above(predecessors, found.parents, tree.parents)
   Analysis { successors, predecessors, tree }
 }
@@ -53,14 +56,25 @@ pub fn Analysis.numbers(self) -> List<u32> {
   List.filled_by(@size(), number => u32(number))
 }
 
+pub fn Analysis.successors_of(self, source: Size) -> [u32] {
+  require source < @size()
+  claim every target in result { target < @size() and @has_edge(source, target) }
+  claim every target: u32 {
+    if @has_edge(source, target) { result.has(target) }
+  }
+
+  proof @tree.whole_is_in_order()
+  @successors.of(@tree.position(source))
+}
+
 // Returns a node's successors in the order that the caller listed them. The search took the last
 // one first.
 pub fn Analysis.listed_successors(self, source: Size) -> List<u32> {
   require source < @size()
   claim every target in result { target < @size() }
-  claim every target: u32 { result.has(target) == @successors.has(source, target) }
+  claim every target: u32 { result.has(target) == @has_edge(source, target) }
 
-  @successors.of(source).reversed()
+  @successors_of(source).reversed()
 }
 
 // Returns the source and the target of each edge.
@@ -73,7 +87,7 @@ pub fn Analysis.edges(self) -> Set<(Size, Size)> {
   for source in 0..@size() {
     invariant every a: Size, b: Size { edges.has((a, b)) == (a < source and @has_edge(a, b)) }
 
-    targets = @successors.of(source)
+    targets = @successors_of(source)
     for done, target in targets {
       invariant every a: Size, b: Size {
         edges.has((a, b))
@@ -123,11 +137,11 @@ pub proof fn Analysis.dominates_source(self, top: Int, source: Int, target: Int)
   @dominance_is_transitive(top, @tree.parents[target], source)
 }
 
-spec fn is_transpose(successors: Adjacency, predecessors: Adjacency) -> Bool {
+spec fn is_transpose(successors: Adjacency, predecessors: Adjacency, tree: Tree) -> Bool {
   opaque
 
   every source in 0..successors.node_count(), target in 0..successors.node_count() {
-    successors.has(source, target) == predecessors.has(target, source)
+    successors.has(tree.start_of(source), target) == predecessors.has(target, source)
   }
 }
 
@@ -146,12 +160,20 @@ spec fn is_entered_from_above(predecessors: Adjacency, parents: [u32]) -> Bool {
 proof fn swapping_transposes(
   successors: Adjacency,
   predecessors: Adjacency,
+  tree: Tree,
+  positions: [u32],
   sources: [u32],
   targets: [u32],
 ) {
-  require successors.holds(sources, targets), predecessors.holds(targets, sources)
-  require successors.node_count() <= u32.max_value()
-  claim is_transpose(successors, predecessors)
+  require successors.holds(positions, targets), predecessors.holds(targets, sources)
+  require successors.node_count() == tree.parents.size
+  require every edge, source in sources {
+    source < tree.parents.size and positions[edge] == tree.start_of(source)
+  }
+
+  claim is_transpose(successors, predecessors, tree)
+
+  tree.whole_is_in_order()
 }
 
 proof fn dominators_are_entered_from_above(

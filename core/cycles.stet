@@ -267,7 +267,7 @@ internal fn postorder(graph: Analysis) -> Postorder {
   claim is_postorder(graph, result.finished, result.starts)
 
   var finished = List<u32>(), is_seen = List.filled(graph.size(), false)
-  var path: List<Visit> = [Visit { node: 0, rest: graph.successors.of(0) }]
+  var path: List<Visit> = [Visit { node: 0, rest: graph.successors_of(0) }]
   is_seen[0] = true
   var unseen_count: Size = graph.size() - 1
   spec var starts = range_list(0, graph.size()).map(_ => 0)
@@ -335,7 +335,7 @@ internal fn postorder(graph: Analysis) -> Postorder {
     spec starts = starts.with_item_at(target, finished.size)
     is_seen[target] = true
     unseen_count -= 1
-    path.push(Visit { node: target, rest: graph.successors.of(target) })
+    path.push(Visit { node: target, rest: graph.successors_of(target) })
   }
 
   prove every node in 0..graph.size() { is_seen[node] } by { all_are_seen(graph, is_seen, node) }

@@ -33,7 +33,7 @@ internal fn FrontierIndex.new(graph: Analysis) -> FrontierIndex {
       }
     }
 
-    targets = graph.successors.of(source)
+    targets = graph.successors_of(source)
     for done, target in targets {
       invariant every i in 0..done { is_covered(graph, edges, targets[i], position) }
       invariant every earlier in 0..graph.size(), other in 0..graph.size() {

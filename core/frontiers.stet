@@ -87,7 +87,7 @@ pub fn of(graph: Analysis, top: Size) -> List<u32> {
     invariant every target in frontier { is_in_frontier(graph, top, target) }
     invariant every i in 0..done { has_exits_of(graph, frontier, top, nodes[i]) }
 
-    targets = graph.successors.of(node)
+    targets = graph.successors_of(node)
     for at, target in targets {
       invariant every each in frontier { is_in_frontier(graph, top, each) }
       invariant every i in 0..done { has_exits_of(graph, frontier, top, nodes[i]) }
@@ -179,7 +179,7 @@ fn Worklist.add_frontier(edit self, graph: Analysis, top: u32, starts: ProofOnly
       continue
     }
 
-    targets = graph.successors.of(node)
+    targets = graph.successors_of(node)
     for done, target in targets {
       invariant @is_sound(graph, starts) and @follows(old self, graph, top)
       invariant every i in 0..at { has_exits_of(graph, @found, top, nodes[i]) }

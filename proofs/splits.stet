@@ -28,7 +28,7 @@ spec fn DominatorTree.has_detoured_edge(self, detours: Detours<Node>, a: Node, b
   if detours.targets.get(a) is some(target) { return target == b }
   source = @numbers.position(a) else return false
   any target: u32 {
-    @graph.successors.has(source, target)
+    @graph.has_edge(source, target)
       and target < @numbers.size
       and b == (detours.by_edge.get((source, target)) else @numbers.key_at(target))
   }
