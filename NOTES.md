@@ -60,3 +60,4 @@ None.
 - Splitting edges takes time near-linear in the graph and the list.
 - A nearest common dominator or post-dominator takes about as long as its distance from whichever
   node is nearer to it.
+- In both trees, a node's frontier takes about as long as its answer is, give or take a logarithm.

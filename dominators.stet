@@ -210,8 +210,7 @@ pub fn DominatorTree.nearest_common_dominator(self, a: Node, b: Node) -> Node
 }
 
 // Returns the nodes where the dominance of `node` ends: those that it doesn't strictly dominate,
-// though it dominates one of their predecessors. It looks at each node that `node` dominates, so
-// to get many frontiers, call `frontiers`.
+// though it dominates one of their predecessors. It takes logarithmic time for each of them.
 pub fn DominatorTree.frontier(self, node: Node) -> List<Node> fails Unreachable<Node> {
   claim fails == not @is_reachable(node)
   claim if fails Unreachable { node: named } { named == node }

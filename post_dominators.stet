@@ -236,8 +236,7 @@ pub fn PostDominatorTree.nearest_common_post_dominator(self, a: Node, b: Node) -
 
 // Returns the branches that decide whether `node` is run, which it's said to be control dependent
 // on: those that it doesn't strictly post-dominate, though it post-dominates one of their
-// successors. It looks at each node that `node` post-dominates, so to get many frontiers, call
-// `frontiers`.
+// successors. It takes logarithmic time for each of them.
 pub fn PostDominatorTree.frontier(self, node: Node) -> List<Node>
     fails Unreachable<Node> | ReachesNoExit<Node> {
   claim fails == not @is_in_tree(node)

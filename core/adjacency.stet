@@ -1,7 +1,7 @@
 // Each numbered node's neighbors, packed into one list.
 
 // The neighbors of node n are neighbors[starts[n]..starts[n + 1]].
-pub type Adjacency { starts: List<Size>, neighbors: List<u32> }
+pub type Adjacency { pub readonly starts: List<Size>, pub readonly neighbors: List<u32> }
   claim every node in 1..@starts.size { @starts[node - 1] <= @starts[node] <= @neighbors.size }
   claim @starts.size > 0 and every neighbor in @neighbors { neighbor < @starts.size - 1 }
 
@@ -103,6 +103,29 @@ spec fn group_start(sources: [u32], node: Int) -> Int {
   claim 0 <= result <= sources.size
 
   sources.count(source => source < node)
+}
+
+// The slots of the nodes from `start` up to `end` have just those nodes' neighbors.
+pub proof fn Adjacency.run_has_neighbors(self, start: Int, end: Int) {
+  require 0 <= start <= end <= @node_count(), @node_count() > 0
+  decreases end
+  claim @starts[start] <= @starts[end] <= @neighbors.size
+  claim every slot in @starts[start]..@starts[end] {
+    any node in start..end { @has(node, @neighbors[slot]) }
+  }
+
+  claim every node in start..end {
+    every neighbor: u32 {
+      if @has(node, neighbor) {
+        any slot in @starts[start]..@starts[end] { @neighbors[slot] == neighbor }
+      }
+    }
+  }
+
+  if start < end {
+    @run_has_neighbors(start, end - 1)
+    prove every slot in @starts[end - 1]..@starts[end] { @has(end - 1, @neighbors[slot]) }
+  }
 }
 
 proof fn groups_are_in_order(sources: [u32], a: Int, b: Int) {

@@ -4,6 +4,7 @@
 // each program that imports the package would have to prove those again for its own graphs.
 import ./adjacency { Adjacency }
 import ./dominance { dominates_predecessor, is_immediate_dominator }
+import ./frontier_index { FrontierIndex }
 import ./lengauer_tarjan { immediate_dominators, is_search_tree }
 import ./proofs/numbering { ancestors_are_dominators }
 import ./search { Search }
@@ -16,11 +17,13 @@ pub type Analysis {
   pub readonly successors: Adjacency,
   pub readonly predecessors: Adjacency,
   pub readonly tree: Tree,
+  pub readonly index: FrontierIndex,
 }
   claim @successors.node_count() == @tree.parents.size
   claim @predecessors.node_count() == @tree.parents.size
   claim is_transpose(@successors, @predecessors, @tree)
   claim is_entered_from_above(@predecessors, @tree.parents)
+  claim @index.is_of(@successors, @tree)
 
 pub fn analyze<Node: Key + Owned>(found: Search<Node>) -> Analysis {
   spec count = found.parents.size
@@ -37,7 +40,8 @@ pub fn analyze<Node: Key + Owned>(found: Search<Node>) -> Analysis {
   successors = Adjacency.new(found.parents.size, positions, found.targets)
   proof swapping_transposes(successors, predecessors, tree, positions, found.sources, found.targets)
   proof dominators_are_entered_from_above(predecessors, found.parents, tree.parents)
-  Analysis { successors, predecessors, tree }
+  index = FrontierIndex.new(successors, tree)
+  Analysis { successors, predecessors, tree, index }
 }
 
 pub fn predecessors_of<Node: Key + Owned>(found: Search<Node>) -> Adjacency {

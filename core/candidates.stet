@@ -2,15 +2,15 @@
 import ./accesses { Usage }
 import ./analysis { Analysis }
 import ./chains { chain_stays_inside }
-import ./frontier_index { FrontierIndex }
+import ./frontier_index
 import ./frontiers { frontier_has_merge_points, is_in_frontier, is_merge_point }
 import ./liveness { is_live }
 import ./scope { Scope, are_ranks }
 
 // Returns nodes from the iterated frontier of the variable's writers, with all those from whose
 // start it can be read before it's written.
-internal fn find(graph: Analysis, index: FrontierIndex, ranks: [Size], usage: Usage) -> Set<u32> {
-  proved require index.is_of(graph), are_ranks(graph, ranks), usage.fits(graph.size())
+internal fn find(graph: Analysis, ranks: [Size], usage: Usage) -> Set<u32> {
+  proved require are_ranks(graph, ranks), usage.fits(graph.size())
   claim are_candidates(graph, usage, result)
 
   writers = usage.last_writes.keys()
@@ -19,7 +19,7 @@ internal fn find(graph: Analysis, index: FrontierIndex, ranks: [Size], usage: Us
 
   // Frontiers can overlap so much that listing them all is quadratic. Once that has cost as much
   // as a pass over the graph would, the pass is made instead.
-  var budget = graph.size() + index.edge_count()
+  var budget = graph.size() + graph.successors.neighbors.size
   while pending.pop() is some(top) {
     invariant every node in found { node < graph.size() and is_merge_point(graph, writers, node) }
     invariant every node in pending { writers.has(node) or found.has(node) }
@@ -31,7 +31,7 @@ internal fn find(graph: Analysis, index: FrontierIndex, ranks: [Size], usage: Us
 
     decreases budget
 
-    frontier = index.frontier(graph, top)
+    frontier = frontier_index.frontier(graph, top)
     if frontier.size >= budget { return Set.of(frontiers.iterated(graph, writers)) }
     budget -= 1 + frontier.size
     for done, node in frontier {

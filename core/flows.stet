@@ -3,7 +3,6 @@ import ./accesses { Access, Input, Place, Source, Uses, are_numbered, usages }
 import ./analysis { Analysis }
 import ./candidates
 import ./flow { Flow, are_predecessors, input_fits, source_fits, uses_fit }
-import ./frontier_index { FrontierIndex }
 import ./scope
 
 pub type Flows {
@@ -72,7 +71,6 @@ fn solve_all(graph: Analysis, take accesses: List<List<Access<Size>>>, count: Si
   claim result.is_of(graph)
 
   predecessors = distinct_predecessors(graph)
-  index = FrontierIndex.new(graph)
   ranks = scope.ranks(graph)
 
   var by_variable = List<Flow>(), unset = List<Place<u32>>()
@@ -87,7 +85,7 @@ fn solve_all(graph: Analysis, take accesses: List<List<Access<Size>>>, count: Si
 
     invariant are_merged(by_variable, merged) and are_unset(graph, by_variable, unset)
 
-    found = flow.solve(graph, predecessors, usage, candidates.find(graph, index, ranks, usage))
+    found = flow.solve(graph, predecessors, usage, candidates.find(graph, ranks, usage))
     proof found.solved_fits(graph)
     add_variable(variable, found.inputs.keys(), edit merged)
     unset.append(found.unset_reads(proof_only(graph)))

@@ -1,95 +1,116 @@
-// Gives any node's frontier in logarithmic time for each node in it. The index takes linear space,
-// where the frontiers themselves can be quadratic.
+// Finds the edges that leave a subtree, in logarithmic time for each node in its top's frontier.
+// The index takes less than two bytes for each edge, where the frontiers can be quadratic.
 //
-// The edges are listed in the tree's order of their sources, so those that start in a subtree are
-// one run. An edge puts its target in the frontier of the subtree's top if the target's parent is
-// before that top in the order. Only the first such edge to a target matters. So an edge's key is
-// the position of the previous edge to its target, or else that of the target's parent, and the
-// frontier comes from the edges in the run whose keys are before it.
+// An edge's slot is its place in the packed successors, where those that start in a subtree are one
+// run. An edge leaves the subtree if its target's parent is before that run, and only the first
+// such edge to a target matters. So an edge's key is the slot of the previous edge to its target,
+// or else the last slot of the target's parent, and the frontier comes from the edges in the run
+// whose keys are before it. The index keeps just the least key of each block of slots.
 part proofs/frontier_index
 
+import ./adjacency { Adjacency }
 import ./analysis { Analysis }
 import ./frontiers { is_in_frontier }
 import ./minima { Minima }
+import ./tree { Tree }
 
-// `position` is that of the edge's source.
-data Exit { position: Int, target: u32, key: Int }
+const block_size = 16
 
-pub type FrontierIndex { edges: List<Exit>, keys: Minima }
+pub type FrontierIndex { keys: Minima }
 
-internal fn FrontierIndex.new(graph: Analysis) -> FrontierIndex {
-  claim result.is_of(graph)
+internal fn FrontierIndex.new(successors: Adjacency, tree: Tree) -> FrontierIndex {
+  proved require successors.node_count() == tree.parents.size
+  claim result.is_of(successors, tree)
 
-  var edges = List<Exit>(), latest = graph.numbers().map(node => parent_position(graph, node))
-  proof graph.tree.whole_is_in_order()
-  for position, source in graph.tree.subtree(0) {
+  targets = successors.neighbors
+  var latest = List.filled_by(tree.parents.size, node => parent_slot(successors, tree, node))
+  var keys = List.filled(targets.size / block_size + 1, Int.max_value())
+  for slot, target in targets {
     // `latest` has the key that the next edge to each target will get.
-    invariant are_listed(graph, edges, latest, position)
-
-    // No edge from an earlier node has been missed.
-    invariant every earlier in 0..graph.size(), target in 0..graph.size() {
-      if graph.has_edge(earlier, target) and graph.tree.start_of(earlier) < position {
-        is_covered(graph, edges, target, graph.tree.start_of(earlier))
-      }
+    invariant latest.size == tree.parents.size and every node, key in latest {
+      key == last_slot_of_parent(successors, tree, node)
+        or (0 <= key < slot and targets[key] == node)
     }
 
-    targets = graph.successors_of(source)
-    for done, target in targets {
-      invariant every i in 0..done { is_covered(graph, edges, targets[i], position) }
-      invariant every earlier in 0..graph.size(), other in 0..graph.size() {
-        if graph.has_edge(earlier, other) and graph.tree.start_of(earlier) < position {
-          is_covered(graph, edges, other, graph.tree.start_of(earlier))
-        }
-      }
-
-      edge = Exit { position, target, key: latest[target] }
-      proof listing_covers(graph, edges, latest, source, edge)
-      edges.push(edge)
-      latest[target] = position
+    invariant keys.size == targets.size / block_size + 1
+    invariant every done in 0..slot {
+      is_at_most_key(successors, tree, keys[done / block_size], done)
     }
+
+    block = slot / block_size
+    keys[block] = min(keys[block], latest[target])
+    latest[target] = slot
   }
 
-  keys = Minima.new(edges.map(edge => edge.key))
-  FrontierIndex { edges, keys }
+  FrontierIndex { keys: Minima.new(keys) }
 }
 
 // The root has no parent, and counts as having one that's before every node.
-fn parent_position(graph: Analysis, node: u32) -> Int {
-  require node < graph.size()
-  claim result == start_of_parent(graph, node)
+fn parent_slot(successors: Adjacency, tree: Tree, node: Size) -> Int {
+  require node < tree.parents.size, successors.node_count() == tree.parents.size
+  claim result == last_slot_of_parent(successors, tree, node)
 
-  if node == 0 { -1 } else { graph.tree.position(graph.tree.parents[node]) }
+  proof tree.whole_is_in_order()
+  if node == 0 { -1 } else { successors.starts[tree.position(tree.parents[node]) + 1] - 1 }
 }
 
-pub fn FrontierIndex.edge_count(self) -> Size { @edges.size }
+// The edges that start in the subtree of `top` have the slots from this one up to `end_slot`.
+internal fn first_slot(graph: Analysis, top: Size) -> Size {
+  require top < graph.size()
+  claim result == start_of_run(graph, top)
 
-internal fn FrontierIndex.frontier(self, graph: Analysis, top: u32) -> List<u32> {
-  proved require @is_of(graph), top < graph.size()
+  proof graph.tree.whole_is_in_order()
+  graph.successors.starts[graph.tree.position(top)]
+}
+
+internal fn end_slot(graph: Analysis, top: Size) -> Size {
+  require top < graph.size()
+  claim result == end_of_run(graph, top)
+
+  proof graph.tree.whole_is_in_order()
+  graph.successors.starts[graph.tree.end(top)]
+}
+
+// Returns the frontier of `top`, in which a node may be repeated a few times.
+internal fn frontier(graph: Analysis, top: Size) -> List<u32> {
+  proved require top < graph.size()
   claim every node: u32 { result.has(node) == is_in_frontier(graph, top, node) }
 
-  start = graph.tree.position(top)
-  end = graph.tree.end(top)
-  var frontier = List<u32>(), next: Size = @edges.partition_point(edge => edge.position < start)
-  proof @leaving_edges_give_frontier(graph, top)
+  proof first_exits_give_frontier(graph, top)
+  exits(graph, top, first_slot(graph, top), end_slot(graph, top))
+}
 
-  // No edge is found twice.
-  for turn in 0..@edges.size {
-    invariant turn <= next <= @edges.size
-    invariant every i in next..@edges.size { @edges[i].position >= start }
-    invariant every node in frontier { is_in_frontier(graph, top, node) }
-    invariant every i in 0..next {
-      if @edges[i].leaves(start, end) { frontier.has(@edges[i].target) }
+// Returns the part of that frontier that comes from the slots from `start` up to `end`.
+internal fn exits(graph: Analysis, top: Size, start: Size, end: Size) -> List<u32> {
+  proved require top < graph.size(), start >= start_of_run(graph, top)
+  proved require end <= end_of_run(graph, top)
+  claim every node in result { is_in_frontier(graph, top, node) }
+  claim every slot in start..end {
+    if is_first_exit(graph, top, slot) { result.has(graph.successors.neighbors[slot]) }
+  }
+
+  proof run_has_edges_of_subtree(graph, top)
+  run_start = first_slot(graph, top)
+  var found = List<u32>(), at: Int = start
+  while at < end {
+    invariant at >= start and every node in found { is_in_frontier(graph, top, node) }
+    invariant every slot in start..min(at, end) {
+      if is_first_exit(graph, top, slot) { found.has(graph.successors.neighbors[slot]) }
     }
 
-    at = @keys.next_below(next, start) else break
-    if @edges[at].position >= end { break }
-    frontier.push(@edges[at].target)
-    next = at + 1
+    decreases end - at
+
+    if at % block_size == 0 {
+      proof graph.index.first_exits_have_low_keys(graph, top)
+      block = graph.index.keys.next_below(at / block_size, run_start) else break
+      at = max(at, block * block_size)
+      if at >= end { break }
+    }
+
+    target = graph.successors.neighbors[at]
+    if not graph.tree.strictly_contains(top, target) { found.push(target) }
+    at += 1
   }
 
-  prove every edge in @edges {
-    if edge.leaves(start, end) { frontier.has(edge.target) }
-  }
-
-  frontier
+  found
 }

@@ -4,13 +4,17 @@ import ./search
 
 type Node = Int where 0 <= it < 12
 
-test "gives each frontier, with no node twice" (edges: List<(Node, Node)>) {
+// The copies of each edge spread the others over many blocks.
+test "gives each frontier, from a block at most for each of its nodes" (
+  edges: List<(Node, Node, u8)>,
+) {
   graph = analysis.analyze(search.explore(0, node => {
-    edges.filter(edge => edge.0 == node).map(edge => Int(edge.1))
+    edges.filter(edge => edge.0 == node).flat_map(edge => List.filled(edge.2 % 40, Int(edge.1)))
   }))
 
-  index = FrontierIndex.new(graph)
-  for top in graph.numbers() {
-    expect index.frontier(graph, top).sorted() == frontiers.of(graph, top).sorted()
+  for top, expected in frontiers.all(graph) {
+    found = frontier(graph, top)
+    expect Set.of(found) == Set.of(expected)
+    expect found.size <= (expected.size + 2) * block_size
   }
 }

@@ -4,6 +4,7 @@ part proofs/frontiers
 
 import ./analysis { Analysis }
 import ./chains { chain_stays_inside, chains_join, has_chain, step_is_chain }
+import ./frontier_index
 
 // Returns every node's frontier, in time proportional to the edges plus the size of the answer.
 pub fn all(graph: Analysis) -> List<List<u32>> {
@@ -75,31 +76,13 @@ pub fn all(graph: Analysis) -> List<List<u32>> {
   frontiers
 }
 
-// Returns one node's frontier, from the edges that leave its subtree.
+// Returns one node's frontier, in logarithmic time for each node in it.
 pub fn of(graph: Analysis, top: Size) -> List<u32> {
   require top < graph.size()
   claim every node: u32 { result.has(node) == is_in_frontier(graph, top, node) }
   claim result.all_distinct(node => node)
 
-  var frontier = Set<u32>()
-  nodes = graph.tree.subtree(top)
-  for done, node in nodes {
-    invariant every target in frontier { is_in_frontier(graph, top, target) }
-    invariant every i in 0..done { has_exits_of(graph, frontier, top, nodes[i]) }
-
-    targets = graph.successors_of(node)
-    for at, target in targets {
-      invariant every each in frontier { is_in_frontier(graph, top, each) }
-      invariant every i in 0..done { has_exits_of(graph, frontier, top, nodes[i]) }
-      invariant every i in 0..at {
-        graph.strictly_dominates(top, targets[i]) or frontier.has(targets[i])
-      }
-
-      if not graph.tree.strictly_contains(top, target) { frontier.add(target) }
-    }
-  }
-
-  frontier.keys()
+  Set.of(frontier_index.frontier(graph, top)).keys()
 }
 
 // The merge points that have been found, every node that has been queued, and those still waiting.

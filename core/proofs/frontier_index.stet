@@ -1,134 +1,139 @@
 // Why the edges whose keys are before a subtree give just its frontier.
 part of frontier_index
 
-// Whether this is the index of that graph.
-pub spec fn FrontierIndex.is_of(self, graph: Analysis) -> Bool {
+// Whether this is the index of those edges and that tree.
+pub spec fn FrontierIndex.is_of(self, successors: Adjacency, tree: Tree) -> Bool {
   opaque
 
-  @keys.keys() == @edges.map(edge => edge.key)
-    and are_sorted_edges(graph, @edges)
-    and every source in 0..graph.size(), target in 0..graph.size() {
-      if graph.has_edge(source, target) {
-        is_covered(graph, @edges, target, graph.tree.start_of(source))
+  @keys.keys().size == successors.neighbors.size / block_size + 1
+    and every slot in 0..successors.neighbors.size {
+      is_at_most_key(successors, tree, @keys.keys()[slot / block_size], slot)
+    }
+}
+
+spec fn is_at_most_key(successors: Adjacency, tree: Tree, limit: Int, slot: Int) -> Bool {
+  targets = successors.neighbors
+  0 <= slot < targets.size
+    and (limit <= last_slot_of_parent(successors, tree, targets[slot])
+      or any earlier in 0..slot { limit <= earlier and targets[earlier] == targets[slot] })
+}
+
+spec fn last_slot_of_parent(successors: Adjacency, tree: Tree, node: Int) -> Int {
+  opaque
+
+  if not 0 < node < tree.parents.size { return -1 }
+  (successors.starts.get(tree.start_of(tree.parents[node]) + 1) else 0) - 1
+}
+
+pub spec fn start_of_run(graph: Analysis, top: Int) -> Int {
+  graph.successors.starts.get(graph.tree.start_of(top)) else 0
+}
+
+pub spec fn end_of_run(graph: Analysis, top: Int) -> Int {
+  graph.successors.starts.get(graph.tree.end_of(top)) else 0
+}
+
+// Whether the edge leaves the subtree of `top`, and no earlier one from there has the same target.
+pub spec fn is_first_exit(graph: Analysis, top: Int, slot: Int) -> Bool {
+  opaque
+
+  claim if result { 0 <= slot < graph.successors.neighbors.size }
+
+  targets = graph.successors.neighbors
+  start_of_run(graph, top) <= slot < min(end_of_run(graph, top), targets.size)
+    and not graph.strictly_dominates(top, targets[slot])
+    and every earlier in start_of_run(graph, top)..slot { targets[earlier] != targets[slot] }
+}
+
+pub proof fn run_has_edges_of_subtree(graph: Analysis, top: Int) {
+  spec targets = graph.successors.neighbors
+
+  require 0 <= top < graph.size()
+
+  claim start_of_run(graph, top) <= end_of_run(graph, top) <= targets.size
+  claim every slot in start_of_run(graph, top)..end_of_run(graph, top) {
+    graph.strictly_dominates(top, targets[slot]) or is_in_frontier(graph, top, targets[slot])
+  }
+
+  graph.tree.whole_is_in_order()
+  graph.successors.run_has_neighbors(graph.tree.start_of(top), graph.tree.end_of(top))
+  prove every position in graph.tree.start_of(top)..graph.tree.end_of(top) {
+    every target: u32 {
+      if graph.successors.has(position, target) {
+        graph.strictly_dominates(top, target) or is_in_frontier(graph, top, target)
       }
     }
-}
-
-spec fn start_of_parent(graph: Analysis, node: Int) -> Int {
-  if 0 < node < graph.size() { graph.tree.start_of(graph.tree.parents[node]) } else { -1 }
-}
-
-// Whether the edge starts in a run, and its key is before that run.
-spec fn Exit.leaves(self, start: Int, end: Int) -> Bool { @key < start <= @position < end }
-
-spec fn Exit.is_real(self, graph: Analysis) -> Bool {
-  opaque
-
-  @key >= start_of_parent(graph, @target) and any source in 0..graph.size() {
-    graph.has_edge(source, @target) and graph.tree.start_of(source) == @position
-  }
-}
-
-spec fn are_sorted_edges(graph: Analysis, edges: [Exit]) -> Bool {
-  (every edge in edges { edge.is_real(graph) })
-    and every j in 0..edges.size, i in 0..j { edges[i].position <= edges[j].position }
-}
-
-spec fn has_leaving_edge(edges: [Exit], target: Int, start: Int, last: Int) -> Bool {
-  opaque
-
-  any edge in edges { edge.target == target and edge.leaves(start, last + 1) }
-}
-
-// An edge to `target` leaves each run that starts after the target's parent and ends with `last`.
-spec fn is_covered(graph: Analysis, edges: [Exit], target: Int, last: Int) -> Bool {
-  opaque
-
-  every start in start_of_parent(graph, target) + 1..last + 1 {
-    has_leaving_edge(edges, target, start, last)
-  }
-}
-
-// The edges so far start at or before `position`, and `latest` has each target's next key.
-spec fn are_listed(graph: Analysis, edges: [Exit], latest: [Int], position: Int) -> Bool {
-  are_sorted_edges(graph, edges)
-    and (every edge in edges { edge.position <= position })
-    and latest.size == graph.size()
-    and every target, key in latest {
-      key == start_of_parent(graph, target)
-        or (start_of_parent(graph, target) <= key <= position
-          and is_covered(graph, edges, target, key))
-    }
-}
-
-proof fn listing_covers(graph: Analysis, edges: [Exit], latest: [Int], source: Int, edge: Exit) {
-  require are_listed(graph, edges, latest, edge.position), graph.has_edge(source, edge.target)
-  require edge.key == latest[edge.target], edge.position == graph.tree.start_of(source)
-  claim edge.is_real(graph) and start_of_parent(graph, edge.target) <= edge.position
-  claim is_covered(graph, edges + [edge], edge.target, edge.position)
-  claim every target: Int, last: Int {
-    if is_covered(graph, edges, target, last) { is_covered(graph, edges + [edge], target, last) }
-  }
-
-  if edge.target > 0 {
-    graph.tree.run_is_subtree(graph.tree.parents[edge.target], source)
-  }
-
-  // A run that has the previous edge to the target is left by that one, and a later run by this.
-  prove every start in start_of_parent(graph, edge.target) + 1..edge.position + 1 {
-    has_leaving_edge(edges + [edge], edge.target, start, edge.position)
   } by {
-    if start <= edge.key {
-      prove has_leaving_edge(edges, edge.target, start, edge.key)
-    } else {
-      prove (edges + [edge])[edges.size].leaves(start, edge.position + 1)
+    source = graph.tree.subtree(0)[position]
+    graph.tree.run_is_subtree(top, source)
+    prove graph.successors.has(position, target) == graph.has_edge(source, target)
+  }
+}
+
+pub proof fn first_exits_give_frontier(graph: Analysis, top: Int) {
+  spec targets = graph.successors.neighbors
+  spec start = start_of_run(graph, top)
+  spec end = end_of_run(graph, top)
+
+  require 0 <= top < graph.size()
+
+  claim every node: u32 {
+    if is_in_frontier(graph, top, node) {
+      any slot in start..end { is_first_exit(graph, top, slot) and targets[slot] == node }
     }
-  }
-}
-
-// An edge that starts under `top` stays strictly under it, unless its target's parent is before it.
-proof fn parent_decides(graph: Analysis, top: Int, source: Int, target: Int) {
-  require 0 <= top, graph.has_edge(source, target), graph.dominates(top, source)
-  claim graph.strictly_dominates(top, target)
-    == (graph.tree.start_of(top) <= start_of_parent(graph, target))
-
-  if target > 0 {
-    graph.tree.ancestors_are_in_order(top, graph.tree.parents[target], source)
-  }
-}
-
-proof fn FrontierIndex.leaving_edges_give_frontier(self, graph: Analysis, top: Int) {
-  spec start = graph.tree.start_of(top)
-  spec end = graph.tree.end_of(top)
-
-  require @is_of(graph), 0 <= top < graph.size()
-
-  claim every edge in @edges {
-    if edge.leaves(start, end) { is_in_frontier(graph, top, edge.target) }
   } by {
+    graph.tree.whole_is_in_order()
+    graph.successors.run_has_neighbors(graph.tree.start_of(top), graph.tree.end_of(top))
     prove every source in 0..graph.size() {
-      if edge.leaves(start, end)
-          and graph.has_edge(source, edge.target)
-          and graph.tree.start_of(source) == edge.position {
-        is_in_frontier(graph, top, edge.target)
+      if graph.has_edge(source, node) and graph.dominates(top, source) {
+        any slot in start..end { targets[slot] == node }
       }
     } by {
       graph.tree.run_is_subtree(top, source)
-      parent_decides(graph, top, source, edge.target)
+      prove graph.successors.has(graph.tree.start_of(source), node)
+    }
+
+    if is_in_frontier(graph, top, node) {
+      prove targets[start..end].has(node)
+      if targets[start..end].find(node) is some(at) {
+        prove is_first_exit(graph, top, start + at) and targets[start + at] == node
+      }
     }
   }
+}
 
-  claim every node: u32 {
-    if is_in_frontier(graph, top, node) { has_leaving_edge(@edges, node, start, end - 1) }
-  } by {
+// The parent of a node in the frontier of `top` is before that subtree.
+proof fn parent_is_before_run(graph: Analysis, top: Int, node: Int) {
+  require is_in_frontier(graph, top, node)
+  claim last_slot_of_parent(graph.successors, graph.tree, node) < start_of_run(graph, top)
+
+  if node > 0 {
+    parent = graph.tree.parents[node]
     prove every source in 0..graph.size() {
-      if is_in_frontier(graph, top, node)
-          and graph.has_edge(source, node)
-          and graph.dominates(top, source) {
-        has_leaving_edge(@edges, node, start, end - 1)
+      if graph.has_edge(source, node) and graph.dominates(top, source) {
+        graph.tree.start_of(parent) < graph.tree.start_of(top)
       }
     } by {
-      prove has_leaving_edge(@edges, node, start, graph.tree.start_of(source))
+      graph.tree.ancestors_are_in_order(top, parent, source)
+    }
+
+    graph.tree.whole_is_in_order()
+    graph.successors.run_has_neighbors(graph.tree.start_of(parent) + 1, graph.tree.start_of(top))
+  }
+}
+
+proof fn FrontierIndex.first_exits_have_low_keys(self, graph: Analysis, top: Int) {
+  require @is_of(graph.successors, graph.tree), 0 <= top < graph.size()
+  claim every slot: Int {
+    if is_first_exit(graph, top, slot) {
+      slot / block_size < @keys.keys().size
+        and @keys.keys()[slot / block_size] < start_of_run(graph, top)
+    }
+  } by {
+    if is_first_exit(graph, top, slot) {
+      run_has_edges_of_subtree(graph, top)
+      parent_is_before_run(graph, top, graph.successors.neighbors[slot])
+      prove is_at_most_key(graph.successors, graph.tree, @keys.keys()[slot / block_size], slot)
     }
   }
 }

@@ -138,7 +138,10 @@ pub proof fn Tree.ancestors_are_in_order(self, a: Int, b: Int, node: Int) {
 pub proof fn Tree.whole_is_in_order(self) {
   claim @subtree(0).size == @parents.size
   claim every position, node in @subtree(0) { @start_of(node) == position }
-  claim every node in 0..@parents.size { @start_of(node) < @parents.size }
+  claim every node in 0..@parents.size { @start_of(node) < @end_of(node) <= @parents.size } by {
+    run_fits(@parents, @positions, @sizes, node)
+  }
+
   claim every node in 0..@parents.size { @subtree(0)[@start_of(node)] == node }
 }
 
