@@ -226,6 +226,26 @@ fn frontiers_of_ifs(size: Int) {
   }
 }
 
+fn iterated_frontiers_of_ifs(size: Int) {
+  for is_loop in [false, true] {
+    edges = if is_loop { ifs_in_a_loop(size) } else { sequence_of_ifs(size) }
+    tree = tree_of(edges)
+    post_tree = post_tree_of(edges)
+    for node in 0..edges.size {
+      var merges = List<Int>(), branches = List<Int>()
+      if is_loop and node <= size { merges.push(0) }
+      if node < size and node % 2 == 1 {
+        merges.push(node + 1)
+        branches.push(node - 1)
+      }
+
+      if is_loop and node <= size { branches.push(size) }
+      check("merge points", tree.iterated_frontier([node]) == merges)
+      check("controlling branches", post_tree.iterated_frontier([node]) == branches)
+    }
+  }
+}
+
 // A chain with jumps a little way forward and back, and to its two ends. The seed decides how
 // common each kind is. Its tree is deep and its frontiers are small, though many edges may share a
 // target.
@@ -521,6 +541,7 @@ fn main() {
   run_shape("above all the arms", size, above_all_the_arms)
   run_shape("frontiers of ifs", size, frontiers_of_ifs)
   run_shape("frontiers of drawn jumps", size, frontiers_of_drawn_jumps)
+  run_shape("iterated frontiers of ifs", size, iterated_frontiers_of_ifs)
   run_shape("random heap", size, random_heap)
   run_shape("one variable in many returns", size, one_variable_in_many_returns)
   run_shape("one write and many reads", size, one_write_and_many_reads)
