@@ -292,6 +292,55 @@ fn frontiers_of_drawn_jumps(size: Int) {
   }
 }
 
+// The same goes for an iterated frontier, if the frontiers of its answer are small too.
+fn iterated_frontiers_of_drawn_jumps(size: Int) {
+  for seed in 0..4 {
+    edges = drawn_jumps(size / 8, seed)
+    tree = tree_of(edges)
+    post_tree = mirrored_tree_of(edges)
+    frontiers = tree.frontiers()
+    last = edges.size - 1
+    for node in 0..=last {
+      starts: List<Int> = [node, node / 2]
+      expected = closure_of(frontiers, starts)
+      check("merge points", tree.iterated_frontier(starts) == expected)
+      branches = post_tree.iterated_frontier(starts.map(each => last - each))
+      check("controlling branches", branches == expected.reversed().map(each => last - each))
+    }
+  }
+}
+
+fn closure_of(frontiers: Map<Int, List<Int>>, starts: [Int]) -> List<Int> {
+  var found = Set<Int>(), pending = copy starts
+  while pending.pop() is some(top) {
+    for node in frontiers[top] {
+      if found.add(node) { pending.push(node) }
+    }
+  }
+
+  found.keys().sorted()
+}
+
+// A switch whose arms are each loops nested thousands deep. An arm's frontiers add up to a
+// quadratic size, so a question is only quick if it costs no more than a pass over that arm.
+fn iterated_frontiers_of_nested_arms(size: Int) {
+  arm_size = 2 * (size / 200 + 1)
+  arm = List.filled_by(arm_size, node => nested_successors(arm_size, node))
+  firsts = List.filled_by(100, k => 1 + k * arm_size)
+  var edges: List<List<Int>> = [firsts]
+  for first in firsts {
+    edges.append(arm.map(targets => targets.map(node => first + node)))
+  }
+
+  tree = tree_of(edges)
+  for first in firsts {
+    for step in 0..10 {
+      depth = arm_size / 2 - step * (arm_size / 40)
+      check("merge points", tree.iterated_frontier([first + depth - 1]).size == depth)
+    }
+  }
+}
+
 // Like a heap: each object has an owner, and half of them point to some other object too.
 fn random_heap(size: Int) {
   var rng = random.new(1), fields = List.filled(size, List<Int>())
@@ -542,6 +591,8 @@ fn main() {
   run_shape("frontiers of ifs", size, frontiers_of_ifs)
   run_shape("frontiers of drawn jumps", size, frontiers_of_drawn_jumps)
   run_shape("iterated frontiers of ifs", size, iterated_frontiers_of_ifs)
+  run_shape("iterated frontiers of drawn jumps", size, iterated_frontiers_of_drawn_jumps)
+  run_shape("iterated frontiers of nested arms", size, iterated_frontiers_of_nested_arms)
   run_shape("random heap", size, random_heap)
   run_shape("one variable in many returns", size, one_variable_in_many_returns)
   run_shape("one write and many reads", size, one_write_and_many_reads)
