@@ -61,3 +61,5 @@ None.
 - A nearest common dominator or post-dominator takes about as long as its distance from whichever
   node is nearer to it.
 - In both trees, a node's frontier takes about as long as its answer is, give or take a logarithm.
+- In both trees, an iterated frontier costs about as much as the frontiers of the given nodes and of
+  its answer, and never much more than one pass over the graph.

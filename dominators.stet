@@ -245,7 +245,7 @@ pub fn DominatorTree.frontiers(self) -> Map<Node, List<Node>> {
 
 // Returns the frontiers of `nodes`, the frontiers of what's in those, and so on. If a variable is
 // assigned in `nodes`, these are its merge points, where SSA form has its phi functions. It takes
-// near-linear time, however large the frontiers are.
+// about as long as the frontiers of `nodes` and of the answer are, and near-linear time at most.
 pub fn DominatorTree.iterated_frontier(self, nodes: [Node]) -> List<Node> fails Unreachable<Node> {
   claim fails == any node in nodes { not @is_reachable(node) }
   claim if fails Unreachable { node } { nodes.has(node) and not @is_reachable(node) }

@@ -284,8 +284,9 @@ pub fn PostDominatorTree.frontiers(self) -> Map<Node, List<Node>> {
   Map.of_pairs(entries)
 }
 
-// Returns the frontiers of `nodes`, the frontiers of what's in those, and so on, in near-linear
-// time. Those are all the branches that `nodes` depend on, however indirectly.
+// Returns the frontiers of `nodes`, the frontiers of what's in those, and so on. Those are all the
+// branches that `nodes` depend on, however indirectly. It takes about as long as the frontiers of
+// `nodes` and of the answer are, and near-linear time at most.
 pub fn PostDominatorTree.iterated_frontier(self, nodes: [Node]) -> List<Node>
     fails Unreachable<Node> | ReachesNoExit<Node> {
   claim fails == any node in nodes { not @is_in_tree(node) }

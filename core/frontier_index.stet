@@ -55,7 +55,7 @@ fn parent_slot(successors: Adjacency, tree: Tree, node: Size) -> Int {
 }
 
 // The edges that start in the subtree of `top` have the slots from this one up to `end_slot`.
-internal fn first_slot(graph: Analysis, top: Size) -> Size {
+fn first_slot(graph: Analysis, top: Size) -> Size {
   require top < graph.size()
   claim result == start_of_run(graph, top)
 
@@ -63,7 +63,7 @@ internal fn first_slot(graph: Analysis, top: Size) -> Size {
   graph.successors.starts[graph.tree.position(top)]
 }
 
-internal fn end_slot(graph: Analysis, top: Size) -> Size {
+fn end_slot(graph: Analysis, top: Size) -> Size {
   require top < graph.size()
   claim result == end_of_run(graph, top)
 
@@ -71,29 +71,60 @@ internal fn end_slot(graph: Analysis, top: Size) -> Size {
   graph.successors.starts[graph.tree.end(top)]
 }
 
-// Returns the frontier of `top`, in which a node may be repeated a few times.
-internal fn frontier(graph: Analysis, top: Size) -> List<u32> {
+// Whether the subtree has so few edges that it isn't worth skipping.
+internal fn is_small(graph: Analysis, top: Size) -> Bool {
   proved require top < graph.size()
-  claim every node: u32 { result.has(node) == is_in_frontier(graph, top, node) }
 
-  proof first_exits_give_frontier(graph, top)
-  exits(graph, top, first_slot(graph, top), end_slot(graph, top))
+  end_slot(graph, top) - first_slot(graph, top) <= 2 * block_size
 }
 
-// Returns the part of that frontier that comes from the slots from `start` up to `end`.
-internal fn exits(graph: Analysis, top: Size, start: Size, end: Size) -> List<u32> {
+// Returns the frontier of `top`, in which a node may be repeated a few times. It leaves out the
+// edges from the subtrees of `skipped`, which is quickest if they're in order and don't overlap.
+internal fn frontier(graph: Analysis, top: Size, skipped: [u32] = []) -> List<u32> {
+  proved require top < graph.size()
+  proved require every inner in skipped { inner < graph.size() and graph.dominates(top, inner) }
+  claim every node in result { is_in_frontier(graph, top, node) }
+  claim every node: u32 {
+    if is_in_frontier(graph, top, node) { is_covered(graph, result, skipped, node) }
+  }
+
+  var found = List<u32>(), start = first_slot(graph, top)
+  for inner in skipped {
+    invariant start >= start_of_run(graph, top)
+    invariant every node in found { is_in_frontier(graph, top, node) }
+    invariant every slot: Int {
+      if slot < start and is_first_exit(graph, top, slot) {
+        is_covered(graph, found, skipped, graph.successors.neighbors[slot])
+      }
+    }
+
+    proof inner_frontier_covers(graph, top, inner)
+    add_exits(graph, top, start, first_slot(graph, inner), edit found)
+    start = end_slot(graph, inner)
+  }
+
+  add_exits(graph, top, start, end_slot(graph, top), edit found)
+  proof first_exits_give_frontier(graph, top)
+  found
+}
+
+// Adds the part of that frontier that comes from the slots from `start` up to `end`.
+fn add_exits(graph: Analysis, top: Size, start: Size, end: Size, edit found: List<u32>) {
   proved require top < graph.size(), start >= start_of_run(graph, top)
   proved require end <= end_of_run(graph, top)
-  claim every node in result { is_in_frontier(graph, top, node) }
+  proved require every node in found { is_in_frontier(graph, top, node) }
+  claim every node in found { is_in_frontier(graph, top, node) }
+  claim every node in old found { found.has(node) }
   claim every slot in start..end {
-    if is_first_exit(graph, top, slot) { result.has(graph.successors.neighbors[slot]) }
+    if is_first_exit(graph, top, slot) { found.has(graph.successors.neighbors[slot]) }
   }
 
   proof run_has_edges_of_subtree(graph, top)
   run_start = first_slot(graph, top)
-  var found = List<u32>(), at: Int = start
+  var at: Int = start
   while at < end {
     invariant at >= start and every node in found { is_in_frontier(graph, top, node) }
+    invariant every node in old found { found.has(node) }
     invariant every slot in start..min(at, end) {
       if is_first_exit(graph, top, slot) { found.has(graph.successors.neighbors[slot]) }
     }
@@ -111,6 +142,4 @@ internal fn exits(graph: Analysis, top: Size, start: Size, end: Size) -> List<u3
     if not graph.tree.strictly_contains(top, target) { found.push(target) }
     at += 1
   }
-
-  found
 }

@@ -2,6 +2,8 @@
 // dominate, but that has a predecessor which it does dominate.
 part proofs/frontiers
 
+import sorted { SortedMap }
+
 import ./analysis { Analysis }
 import ./chains { chain_stays_inside, chains_join, has_chain, step_is_chain }
 import ./frontier_index
@@ -86,10 +88,17 @@ pub fn of(graph: Analysis, top: Size) -> List<u32> {
 }
 
 // The merge points that have been found, every node that has been queued, and those still waiting.
-type Worklist { found: Set<u32>, queued: Set<u32>, queue: Heap<u32> }
+type Worklist {
+  found: Set<u32>,
+  queued: Set<u32>,
+  queue: Heap<u32>,
+  // The tops of the large subtrees that are done, and aren't inside another, by their positions.
+  outermost: SortedMap<Int, u32>,
+}
 
 // Returns the frontiers of `starts`, the frontiers of what's in those, and so on. As in Sreedhar
-// and Gao's algorithm, it builds none of them, and looks at each edge at most once.
+// and Gao's algorithm, it skips the subtrees that it has done, so it takes about one pass at most.
+// The index skips most other edges, so it also costs no more than listing the frontiers would.
 // allow(slow-guard): It goes through `starts` anyway.
 pub fn iterated(graph: Analysis, starts: [u32]) -> List<u32> {
   require starts.all(start => start < graph.size())
@@ -100,7 +109,7 @@ pub fn iterated(graph: Analysis, starts: [u32]) -> List<u32> {
   queued = Set.of(starts)
   queue = Heap.of(queued.keys(), is_higher)
   proof pigeonhole_in_range(queued.keys(), node => Int(node), 0, graph.size())
-  var work = Worklist { found: Set(), queued, queue }
+  var work = Worklist { found: Set(), queued, queue, outermost: SortedMap.new() }
 
   // A node has one turn at most. The highest number goes first, so its turn comes before that of
   // any node above it.
@@ -142,42 +151,56 @@ fn Worklist.add_frontier(edit self, graph: Analysis, top: u32, starts: ProofOnly
   claim @is_sound(graph, starts) and @follows(old self, graph, top)
   claim has_frontier_of(graph, @found, top)
 
-  nodes = graph.tree.subtree(top)
-  var at = 0
-  while nodes.get(at) is some(node) {
-    invariant @is_sound(graph, starts) and @follows(old self, graph, top)
-    invariant 0 <= at <= nodes.size
-      and every i in 0..at { has_exits_of(graph, @found, top, nodes[i]) }
-    decreases nodes.size - at
-
-    if node != top and @queued.has(node) {
-      // It has had its turn, which found every edge that leaves its subtree.
-      inner = graph.tree.subtree(node)
-      proof graph.tree.subtree_is_one_run(top, at)
-      prove every i in at..at + inner.size { has_exits_of(graph, @found, top, nodes[i]) } by {
-        inner_frontier_covers(graph, @found, top, node, inner[i - at])
-      }
-
-      at += inner.size
-      continue
-    }
-
-    targets = graph.successors_of(node)
-    for done, target in targets {
-      invariant @is_sound(graph, starts) and @follows(old self, graph, top)
-      invariant every i in 0..at { has_exits_of(graph, @found, top, nodes[i]) }
-      invariant every i in 0..done {
-        graph.strictly_dominates(top, targets[i]) or @found.has(targets[i])
-      }
-
-      if graph.tree.strictly_contains(top, target) { continue }
-      proof frontier_has_merge_points(graph, starts, top, target)
-      @found.add(target)
-      if @queued.add(target) { @queue.push(target, is_higher) }
-    }
-
-    at += 1
+  // These have had their turns, which found every edge that leaves their subtrees.
+  skipped: List<u32> = if frontier_index.is_small(graph, top) {
+    []
+  } else {
+    cover(graph, top, edit @outermost, proof_only(@queued))
   }
+
+  targets = frontier_index.frontier(graph, top, skipped)
+  for done, target in targets {
+    invariant @is_sound(graph, starts) and @follows(old self, graph, top)
+    invariant every i in 0..done { @found.has(targets[i]) }
+
+    proof frontier_has_merge_points(graph, starts, top, target)
+    @found.add(target)
+    if @queued.add(target) { @queue.push(target, is_higher) }
+  }
+}
+
+// Puts `top` in the place of the nodes that are below it, and returns those in the tree's order.
+fn cover(
+  graph: Analysis,
+  top: u32,
+  edit outermost: SortedMap<Int, u32>,
+  queued: ProofOnly<Set<u32>>,
+) -> List<u32> {
+  proved require top < graph.size(), queued.has(top), are_placed(graph, outermost, queued)
+  claim are_placed(graph, outermost, queued)
+  claim every node in result {
+    node < graph.size() and queued.has(node) and graph.strictly_dominates(top, node)
+  } by {
+    graph.tree.run_is_subtree(top, node)
+  }
+
+  position = graph.tree.position(top)
+  below = outermost.iter().greater_than(position).less_than(graph.tree.end(top))
+  covered = below.map((_, node) => node)
+  prove every node in covered {
+    node < graph.size()
+      and queued.has(node)
+      and position < graph.tree.start_of(node) < graph.tree.end_of(top)
+  }
+
+  for node in covered {
+    invariant are_placed(graph, outermost, queued)
+
+    _ = outermost.remove(graph.tree.position(node))
+  }
+
+  _ = outermost.put(position, top)
+  covered
 }
 
 fn is_higher(a: u32, b: u32) -> Bool { a > b }

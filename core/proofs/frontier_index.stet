@@ -25,16 +25,16 @@ spec fn last_slot_of_parent(successors: Adjacency, tree: Tree, node: Int) -> Int
   (successors.starts.get(tree.start_of(tree.parents[node]) + 1) else 0) - 1
 }
 
-pub spec fn start_of_run(graph: Analysis, top: Int) -> Int {
+spec fn start_of_run(graph: Analysis, top: Int) -> Int {
   graph.successors.starts.get(graph.tree.start_of(top)) else 0
 }
 
-pub spec fn end_of_run(graph: Analysis, top: Int) -> Int {
+spec fn end_of_run(graph: Analysis, top: Int) -> Int {
   graph.successors.starts.get(graph.tree.end_of(top)) else 0
 }
 
 // Whether the edge leaves the subtree of `top`, and no earlier one from there has the same target.
-pub spec fn is_first_exit(graph: Analysis, top: Int, slot: Int) -> Bool {
+spec fn is_first_exit(graph: Analysis, top: Int, slot: Int) -> Bool {
   opaque
 
   claim if result { 0 <= slot < graph.successors.neighbors.size }
@@ -45,7 +45,12 @@ pub spec fn is_first_exit(graph: Analysis, top: Int, slot: Int) -> Bool {
     and every earlier in start_of_run(graph, top)..slot { targets[earlier] != targets[slot] }
 }
 
-pub proof fn run_has_edges_of_subtree(graph: Analysis, top: Int) {
+// Whether the node has been found, or is in the frontier of one that was skipped.
+pub spec fn is_covered(graph: Analysis, found: [u32], skipped: [u32], node: u32) -> Bool {
+  found.has(node) or any inner in skipped { is_in_frontier(graph, inner, node) }
+}
+
+proof fn run_has_edges_of_subtree(graph: Analysis, top: Int) {
   spec targets = graph.successors.neighbors
 
   require 0 <= top < graph.size()
@@ -70,7 +75,27 @@ pub proof fn run_has_edges_of_subtree(graph: Analysis, top: Int) {
   }
 }
 
-pub proof fn first_exits_give_frontier(graph: Analysis, top: Int) {
+// An edge that leaves the subtree of `top` from that of `inner` is in the frontier of `inner`.
+proof fn inner_frontier_covers(graph: Analysis, top: Int, inner: Int) {
+  require 0 <= top, inner < graph.size(), graph.dominates(top, inner)
+  claim start_of_run(graph, top) <= end_of_run(graph, inner)
+  claim start_of_run(graph, inner) <= end_of_run(graph, top)
+  claim every slot in start_of_run(graph, inner)..end_of_run(graph, inner) {
+    if is_first_exit(graph, top, slot) {
+      is_in_frontier(graph, inner, graph.successors.neighbors[slot])
+    }
+  } by {
+    run_has_edges_of_subtree(graph, inner)
+    graph.dominance_is_transitive(top, inner, graph.successors.neighbors[slot])
+  }
+
+  graph.tree.whole_is_in_order()
+  graph.tree.run_is_subtree(top, inner)
+  graph.successors.run_has_neighbors(graph.tree.start_of(top), graph.tree.end_of(inner))
+  graph.successors.run_has_neighbors(graph.tree.start_of(inner), graph.tree.end_of(top))
+}
+
+proof fn first_exits_give_frontier(graph: Analysis, top: Int) {
   spec targets = graph.successors.neighbors
   spec start = start_of_run(graph, top)
   spec end = end_of_run(graph, top)

@@ -58,13 +58,6 @@ proof fn settled_goes_up(graph: Analysis, frontiers: [List<u32>], node: Int, top
   }
 }
 
-// `found` has each successor of `source` that `top` doesn't strictly dominate.
-spec fn has_exits_of(graph: Analysis, found: Set<u32>, top: Int, source: Int) -> Bool {
-  every target: u32 {
-    if graph.has_edge(source, target) { graph.strictly_dominates(top, target) or found.has(target) }
-  }
-}
-
 spec fn has_frontier_of(graph: Analysis, found: Set<u32>, top: Int) -> Bool {
   every node: u32 {
     if is_in_frontier(graph, top, node) { found.has(node) }
@@ -78,6 +71,16 @@ spec fn Worklist.is_sound(self, graph: Analysis, starts: [u32]) -> Bool {
     and (every node: u32 { @queued.has(node) == (starts.has(node) or @found.has(node)) })
     and (every node in @queue.items() { @queued.has(node) })
     and is_heap(@queue.items(), is_higher)
+    and are_placed(graph, @outermost, @queued)
+}
+
+// Each node in the map has been queued, and its key is its position.
+spec fn are_placed(graph: Analysis, nodes: SortedMap<Int, u32>, queued: Set<u32>) -> Bool {
+  nodes.is_valid() and every entry in nodes.entries() {
+    entry.value < graph.size()
+      and queued.has(entry.value)
+      and entry.key == graph.tree.start_of(entry.value)
+  }
 }
 
 // Since `before`, nothing has been removed, and each node that was queued is still waiting, and is
@@ -103,27 +106,6 @@ pub proof fn frontier_has_merge_points(graph: Analysis, starts: [u32], top: u32,
     }
   } by {
     chains_join((a, b) => is_in_frontier(graph, a, b), start, top, node)
-  }
-}
-
-// An edge that leaves the subtree of `top` from that of `inner` is in the frontier of `inner`.
-proof fn inner_frontier_covers(
-  graph: Analysis,
-  found: Set<u32>,
-  top: Int,
-  inner: Int,
-  source: Int,
-) {
-  require graph.strictly_dominates(top, inner), graph.dominates(inner, source)
-  require has_frontier_of(graph, found, inner)
-  claim has_exits_of(graph, found, top, source)
-
-  prove every target: u32 {
-    if graph.has_edge(source, target) {
-      graph.strictly_dominates(top, target) or is_in_frontier(graph, inner, target)
-    }
-  } by {
-    graph.dominance_is_transitive(top, inner, target)
   }
 }
 

@@ -108,17 +108,6 @@ proof fn run_fits(parents: [u32], positions: [u32], sizes: [u32], node: Int) {
   if node > 0 { runs_nest(parents, positions, sizes, 0, node) }
 }
 
-pub proof fn Tree.subtree_is_one_run(self, top: Size, at: Int) {
-  spec nodes = @subtree(top)
-
-  require top < @parents.size, 0 <= at < @subtree(top).size
-
-  claim @subtree(nodes[at]).size > 0 and at + @subtree(nodes[at]).size <= nodes.size
-  claim @subtree(nodes[at]) == nodes[at..at + @subtree(nodes[at]).size]
-
-  if nodes[at] != top { runs_nest(@parents, @positions, @sizes, top, nodes[at]) }
-}
-
 pub proof fn Tree.run_is_subtree(self, top: Int, node: Int) {
   require 0 <= top < @parents.size, 0 <= node < @parents.size
   claim is_under(@parents, top, node) == (@start_of(top) <= @start_of(node) < @end_of(top))
