@@ -26,20 +26,30 @@ pub type Analysis {
   claim @index.is_of(@successors, @tree)
 
 pub fn analyze<Node: Key + Owned>(found: Search<Node>) -> Analysis {
-  spec count = found.parents.size
-  claim result.predecessors.holds(found.targets, found.sources)
-  claim is_search_tree(found.parents, result.predecessors) and result.tree.parents.size == count
-  claim every node in 1..count {
-    is_immediate_dominator(result.predecessors, count, result.tree.parents[node], node)
-  }
+  claim result.tree.parents.size == found.parents.size
+  claim result.is_of(found.parents, found.sources, found.targets)
 
-  predecessors = predecessors_of(found)
-  tree = Tree.new(immediate_dominators(found.parents, predecessors))
+  analyze_numbers(found.parents, predecessors_of(found), found.sources, found.targets)
+}
+
+// This isn't part of `analyze`, since its guards need claims, and those in generic code mustn't.
+fn analyze_numbers(
+  parents: [u32],
+  take predecessors: Adjacency,
+  sources: [u32],
+  targets: [u32],
+) -> Analysis {
+  proved require predecessors.holds(targets, sources), is_search_tree(parents, predecessors)
+  proved require predecessors.node_count() == parents.size, parents.size <= u32.max_value()
+  claim result.tree.parents.size == parents.size
+  claim result.is_of(parents, sources, targets)
+
+  tree = Tree.new(immediate_dominators(parents, predecessors))
   proof tree.whole_is_in_order()
-  positions = found.sources.map(source => u32(tree.position(source)))
-  successors = Adjacency.new(found.parents.size, positions, found.targets)
-  proof swapping_transposes(successors, predecessors, tree, positions, found.sources, found.targets)
-  proof dominators_are_entered_from_above(predecessors, found.parents, tree.parents)
+  positions = sources.map(source => u32(tree.position(source)))
+  successors = Adjacency.new(parents.size, positions, targets)
+  proof swapping_transposes(successors, predecessors, tree, positions, sources, targets)
+  proof dominators_are_entered_from_above(predecessors, parents, tree.parents)
   index = FrontierIndex.new(successors, tree)
   Analysis { successors, predecessors, tree, index }
 }
@@ -104,6 +114,15 @@ pub fn Analysis.edges(self) -> Set<(Size, Size)> {
   }
 
   edges
+}
+
+// Whether it has just those edges and their dominator tree, given a search that found them.
+pub spec fn Analysis.is_of(self, search_parents: [u32], sources: [u32], targets: [u32]) -> Bool {
+  @predecessors.holds(targets, sources)
+    and is_search_tree(search_parents, @predecessors)
+    and every node in 1..@size() {
+      is_immediate_dominator(@predecessors, @size(), @tree.parents[node], node)
+    }
 }
 
 pub spec fn Analysis.has_edge(self, source: Int, target: Int) -> Bool {

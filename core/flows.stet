@@ -100,7 +100,13 @@ fn distinct_predecessors(graph: Analysis) -> List<List<u32>> {
   claim are_predecessors(graph, result)
 
   var all = List<List<u32>>()
-  for node in 0..graph.size() { all.push(Set.of(graph.predecessors.of(node)).keys()) }
+  for node in 0..graph.size() {
+    invariant all.size == node and every done, list in all {
+      every each: u32 { list.has(each) == graph.has_edge(each, done) }
+    }
+
+    all.push(Set.of(graph.predecessors.of(node)).keys())
+  }
 
   all
 }
