@@ -2,11 +2,10 @@
 // dominate, but that has a predecessor which it does dominate.
 part proofs/frontiers
 
-import sorted { SortedMap }
-
 import ./analysis { Analysis }
 import ./chains { chain_stays_inside, chains_join, has_chain, step_is_chain }
 import ./frontier_index
+import ./tree { Tree, is_under }
 
 // Returns every node's frontier, in time proportional to the edges plus the size of the answer.
 pub fn all(graph: Analysis) -> List<List<u32>> {
@@ -87,13 +86,16 @@ pub fn of(graph: Analysis, top: Size) -> List<u32> {
   Set.of(frontier_index.frontier(graph, top)).keys()
 }
 
+// A node that's waiting for its frontier to be added, and its position in the tree.
+data Turn { position: Int, node: u32 }
+
 // The merge points that have been found, every node that has been queued, and those still waiting.
 type Worklist {
   found: Set<u32>,
   queued: Set<u32>,
-  queue: Heap<u32>,
-  // The tops of the large subtrees that are done, and aren't inside another, by their positions.
-  outermost: SortedMap<Int, u32>,
+  queue: Heap<Turn>,
+  // The tops of large subtrees that have had their turn, in descending order of position.
+  finished: List<u32>,
 }
 
 // Returns the frontiers of `starts`, the frontiers of what's in those, and so on. As in Sreedhar
@@ -107,29 +109,26 @@ pub fn iterated(graph: Analysis, starts: [u32]) -> List<u32> {
   claim result.all_distinct(node => node)
 
   queued = Set.of(starts)
-  queue = Heap.of(queued.keys(), is_higher)
+  turns = queued.keys().map(node => turn_of(graph, node))
   proof pigeonhole_in_range(queued.keys(), node => Int(node), 0, graph.size())
-  var work = Worklist { found: Set(), queued, queue, outermost: SortedMap.new() }
+  var work = Worklist { found: Set(), queued, queue: Heap.of(turns, is_later), finished: [] }
 
-  // A node has one turn at most. The highest number goes first, so its turn comes before that of
-  // any node above it.
+  // A node has one turn at most. The last position goes first, so its turn comes before that of any
+  // node above it.
   for turn in 0..graph.size() {
     invariant work.is_sound(graph, starts) and work.queued.size <= graph.size()
     invariant turn == work.queued.size - work.queue.size
     invariant every node in work.queued {
-      work.queue.items().has(node) or has_frontier_of(graph, work.found, node)
+      work.is_waiting(graph, node) or has_frontier_of(graph, work.found, node)
     }
 
-    top = work.queue.pop(is_higher) else break
-
-    // What `top` strictly dominates has higher numbers, so none of that is still waiting.
-    prove every node in work.queue.items() { node <= top }
+    next = work.queue.pop(is_later) else break
     prove every node in work.queued {
-      node == top or work.queue.items().has(node) or has_frontier_of(graph, work.found, node)
+      node == next.node or work.is_waiting(graph, node) or has_frontier_of(graph, work.found, node)
     }
 
     spec before = work.found
-    work.add_frontier(graph, top, proof_only(starts))
+    work.add_frontier(graph, next.node, proof_only(starts))
     prove every node in work.queued {
       if has_frontier_of(graph, before, node) { has_frontier_of(graph, work.found, node) }
     }
@@ -144,66 +143,78 @@ pub fn iterated(graph: Analysis, starts: [u32]) -> List<u32> {
 // Adds the frontier of `top` to what's found, and queues those of its nodes that haven't been yet.
 fn Worklist.add_frontier(edit self, graph: Analysis, top: u32, starts: ProofOnly<List<u32>>) {
   proved require @queued.has(top), @is_sound(graph, starts)
-  proved require every node in @queued {
-    if graph.strictly_dominates(top, node) { has_frontier_of(graph, @found, node) }
-  }
-
-  claim @is_sound(graph, starts) and @follows(old self, graph, top)
+  claim @is_sound(graph, starts) and @follows(old self, graph)
   claim has_frontier_of(graph, @found, top)
 
-  // These have had their turns, which found every edge that leaves their subtrees.
-  skipped: List<u32> = if frontier_index.is_small(graph, top) {
-    []
-  } else {
-    cover(graph, top, edit @outermost, proof_only(@queued))
-  }
-
+  // Their turns found every edge that leaves their subtrees.
+  is_large = not frontier_index.is_small(graph, top)
+  skipped = if is_large { outermost_below(graph.tree, @finished, top) } else { List<u32>() }
   targets = frontier_index.frontier(graph, top, skipped)
   for done, target in targets {
-    invariant @is_sound(graph, starts) and @follows(old self, graph, top)
+    invariant @is_sound(graph, starts) and @follows(old self, graph)
     invariant every i in 0..done { @found.has(targets[i]) }
 
     proof frontier_has_merge_points(graph, starts, top, target)
     @found.add(target)
-    if @queued.add(target) { @queue.push(target, is_higher) }
+    if @queued.add(target) { @queue.push(turn_of(graph, target), is_later) }
+  }
+
+  prove has_frontier_of(graph, @found, top)
+  if is_large { add_finished(graph.tree, edit @finished, top) }
+}
+
+// Returns the finished nodes that are below `top` and below no other, in the tree's order.
+fn outermost_below(tree: Tree, finished: [u32], top: u32) -> List<u32> {
+  proved require top < tree.parents.size, every node in finished { node < tree.parents.size }
+  claim every node in result { finished.has(node) and is_under(tree.parents, top, node) }
+
+  var outermost = List<u32>(), rest = finished[..count_from(tree, finished, tree.position(top))]
+  while rest.last() is some(inner) and tree.contains(top, inner) {
+    invariant every node in rest { finished.has(node) }
+    invariant every node in outermost { finished.has(node) and is_under(tree.parents, top, node) }
+    decreases rest.size
+
+    outermost.push(inner)
+    others = rest[..rest.size - 1]
+    rest = others[..count_from(tree, others, tree.end(inner))]
+  }
+
+  outermost
+}
+
+// Adds `top` without moving the other nodes, which would be quadratic. It usually goes last. If
+// not, it takes the place of a node below it. If there's none, it's left out, and its subtree is
+// searched once more, by the next node above it. That one does have a finished node below it.
+fn add_finished(tree: Tree, edit finished: List<u32>, top: u32) {
+  proved require top < tree.parents.size, every node in finished { node < tree.parents.size }
+  claim every node in finished { node == top or (old finished).has(node) }
+
+  place = count_from(tree, finished, tree.position(top))
+  after = count_from(tree, finished[..place], tree.end(top))
+  if place == finished.size {
+    finished.truncate(after)
+    finished.push(top)
+  } else if after < place {
+    finished[place - 1] = top
   }
 }
 
-// Puts `top` in the place of the nodes that are below it, and returns those in the tree's order.
-fn cover(
-  graph: Analysis,
-  top: u32,
-  edit outermost: SortedMap<Int, u32>,
-  queued: ProofOnly<Set<u32>>,
-) -> List<u32> {
-  proved require top < graph.size(), queued.has(top), are_placed(graph, outermost, queued)
-  claim are_placed(graph, outermost, queued)
-  claim every node in result {
-    node < graph.size() and queued.has(node) and graph.strictly_dominates(top, node)
-  } by {
-    graph.tree.run_is_subtree(top, node)
-  }
+// Returns how many of the finished nodes are at `position` or after it. They're the first ones.
+fn count_from(tree: Tree, finished: [u32], position: Int) -> Size {
+  proved require every node in finished { node < tree.parents.size }
+  claim result <= finished.size
 
-  position = graph.tree.position(top)
-  below = outermost.iter().greater_than(position).less_than(graph.tree.end(top))
-  covered = below.map((_, node) => node)
-  prove every node in covered {
-    node < graph.size()
-      and queued.has(node)
-      and position < graph.tree.start_of(node) < graph.tree.end_of(top)
-  }
-
-  for node in covered {
-    invariant are_placed(graph, outermost, queued)
-
-    _ = outermost.remove(graph.tree.position(node))
-  }
-
-  _ = outermost.put(position, top)
-  covered
+  finished.partition_point(node => tree.position(node) >= position)
 }
 
-fn is_higher(a: u32, b: u32) -> Bool { a > b }
+fn turn_of(graph: Analysis, node: u32) -> Turn {
+  proved require node < graph.size()
+  claim result == Turn { position: graph.tree.start_of(node), node }
+
+  Turn { position: graph.tree.position(node), node }
+}
+
+fn is_later(a: Turn, b: Turn) -> Bool { a.position > b.position }
 
 pub spec fn is_in_frontier(graph: Analysis, top: Int, node: Int) -> Bool {
   opaque

@@ -341,6 +341,29 @@ fn iterated_frontiers_of_nested_arms(size: Int) {
   }
 }
 
+// A sequence of `if`s whose arms repeat their edges, and whose two ends both jump to many cleanups.
+// Those are in every join's frontier. It's quadratic if the search finds them again for each join,
+// whether that comes before its arm in the tree's order or after it.
+fn iterated_frontier_of_many_cleanups(size: Int) {
+  depth = size / 10 + 1
+  for is_arm_first in [false, true] {
+    var edges = List<List<Int>>()
+    for level in 0..depth {
+      (arm, join) = (3 * level + 1, 3 * level + 2)
+      edges.push(if is_arm_first { [arm, join] } else { [join, arm] })
+      edges.push(List.filled(40, join))
+      edges.push([join + 1])
+    }
+
+    cleanups = List.filled_by(depth, k => 3 * depth + 1 + k)
+    edges[0].extend(cleanups)
+    edges.push(cleanups)
+    edges.grow_by(depth, [])
+    arms = List.filled_by(depth, level => 3 * level + 1)
+    check("merge points", tree_of(edges).iterated_frontier(arms).size == 2 * depth)
+  }
+}
+
 // Like a heap: each object has an owner, and half of them point to some other object too.
 fn random_heap(size: Int) {
   var rng = random.new(1), fields = List.filled(size, List<Int>())
@@ -593,6 +616,7 @@ fn main() {
   run_shape("iterated frontiers of ifs", size, iterated_frontiers_of_ifs)
   run_shape("iterated frontiers of drawn jumps", size, iterated_frontiers_of_drawn_jumps)
   run_shape("iterated frontiers of nested arms", size, iterated_frontiers_of_nested_arms)
+  run_shape("iterated frontier of many cleanups", size, iterated_frontier_of_many_cleanups)
   run_shape("random heap", size, random_heap)
   run_shape("one variable in many returns", size, one_variable_in_many_returns)
   run_shape("one write and many reads", size, one_write_and_many_reads)

@@ -64,34 +64,24 @@ spec fn has_frontier_of(graph: Analysis, found: Set<u32>, top: Int) -> Bool {
   }
 }
 
+spec fn Worklist.is_waiting(self, graph: Analysis, node: u32) -> Bool {
+  @queue.items().has(Turn { position: graph.tree.start_of(node), node })
+}
+
 // Only merge points have been found, and just those and the starts have been queued.
 spec fn Worklist.is_sound(self, graph: Analysis, starts: [u32]) -> Bool {
   (every node in @found { is_merge_point(graph, starts, node) })
     and (every node in @queued { node < graph.size() })
     and (every node: u32 { @queued.has(node) == (starts.has(node) or @found.has(node)) })
-    and (every node in @queue.items() { @queued.has(node) })
-    and is_heap(@queue.items(), is_higher)
-    and are_placed(graph, @outermost, @queued)
+    and (every turn in @queue.items() { @queued.has(turn.node) })
+    and every node in @finished { node < graph.size() and has_frontier_of(graph, @found, node) }
 }
 
-// Each node in the map has been queued, and its key is its position.
-spec fn are_placed(graph: Analysis, nodes: SortedMap<Int, u32>, queued: Set<u32>) -> Bool {
-  nodes.is_valid() and every entry in nodes.entries() {
-    entry.value < graph.size()
-      and queued.has(entry.value)
-      and entry.key == graph.tree.start_of(entry.value)
-  }
-}
-
-// Since `before`, nothing has been removed, and each node that was queued is still waiting, and is
-// outside what `top` strictly dominates.
-spec fn Worklist.follows(self, before: Worklist, graph: Analysis, top: Int) -> Bool {
+// Since `before`, nothing has been removed, and each node that was queued is still waiting.
+spec fn Worklist.follows(self, before: Worklist, graph: Analysis) -> Bool {
   (every node in before.found { @found.has(node) })
-    and (every node in before.queue.items() { @queue.items().has(node) })
-    and (every node in @queued {
-      before.queued.has(node)
-        or (@queue.items().has(node) and not graph.strictly_dominates(top, node))
-    })
+    and (every turn in before.queue.items() { @queue.items().has(turn) })
+    and (every node in @queued { before.queued.has(node) or @is_waiting(graph, node) })
     and @queue.size - before.queue.size == @queued.size - before.queued.size
 }
 
