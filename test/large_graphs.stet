@@ -550,6 +550,37 @@ fn updates_in_nested_branches(size: Int) {
   check("unset", flow.possibly_unset_reads().size == 2 * count)
 }
 
+// A chain of `else if` in a loop. Both sides of an `if` in each arm write the arm's own variable,
+// which is read just after that. It's quadratic if each write climbs through the earlier joins.
+fn merges_in_nested_branches(size: Int) {
+  count = size / 10 + 1
+  var edges: List<List<Int>> = [[1]], accesses: List<List<Access<Int>>> = [[]]
+  for arm in 0..count {
+    first = 6 * arm + 1
+    edges.push([first + 1, if arm == count - 1 { first + 5 } else { first + 6 }])
+    edges.append([[first + 2, first + 3], [first + 4], [first + 4], [first + 5]])
+    edges.push(if arm == 0 { [1, 6 * count + 1] } else { [first - 1] })
+    accesses.append([[], [], [:write(arm)], [:write(arm)], [:read(arm)], []])
+  }
+
+  edges.push([])
+  accesses.push([])
+  flow = flow_of(edges, accesses)
+  for node in 0..edges.size {
+    if node % 6 != 5 {
+      check("merge points", flow.merged_at(node).is_empty())
+      continue
+    }
+
+    check("merge points", flow.merged_at(node) == [node / 6])
+    inputs = flow.inputs(node, node / 6) else []
+    check("edges", inputs.map(input => input.predecessor) == [node - 2, node - 1])
+    check("inputs", inputs.map(input => input.source) == [:write(node - 2, 0), :write(node - 1, 0)])
+  }
+
+  check("unset", flow.possibly_unset_reads().is_empty())
+}
+
 // The first half of a chain returns early, and each of those edges is split. It's quadratic if a
 // split looks through the exit's predecessors, or updates the tree by itself.
 fn splits_of_early_returns(size: Int) {
@@ -626,6 +657,7 @@ fn main() {
   run_shape("one variable in nested loops", size, one_variable_in_nested_loops)
   run_shape("temporaries in nested branches", size, temporaries_in_nested_branches)
   run_shape("updates in nested branches", size, updates_in_nested_branches)
+  run_shape("merges in nested branches", size, merges_in_nested_branches)
   run_shape("splits of early returns", size, splits_of_early_returns)
   run_shape("splits of a switch", size, splits_of_a_switch)
 }

@@ -203,3 +203,25 @@ test "one merge point feeds another" {
   expect flow.source(5, 0) == :merge(5)
   expect flow.possibly_unset_reads() == [place(5, 0)]
 }
+
+test "in a chain of else if in a loop, only the variable that one side doesn't write goes round" {
+  var edges: List<List<Int>> = [[1]], accesses: List<List<Access<Text>>> = [[]]
+  for arm, variable in ["a", "b", "c"] {
+    first = 6 * arm + 1
+    edges.push([first + 1, if arm == 2 { first + 5 } else { first + 6 }])
+    edges.append([[first + 2, first + 3], [first + 4], [first + 4], [first + 5]])
+    edges.push(if arm == 0 { [1, 19] } else { [first - 1] })
+    accesses.append([[], [], [:write(variable)], [:write(variable)], [:read(variable)], []])
+  }
+
+  edges.push([])
+  accesses.push([])
+  accesses[16] = []
+
+  flow = flow_of(edges, accesses)
+  nodes = List.filled_by(20, node => node)
+  expect nodes.filter(node => flow.merged_at(node).has("a")) == [5]
+  expect nodes.filter(node => flow.merged_at(node).has("b")) == [11]
+  expect nodes.filter(node => flow.merged_at(node).has("c")) == [1, 6, 12, 17, 18]
+  expect flow.possibly_unset_reads() == [place(17, 0)]
+}
