@@ -581,6 +581,92 @@ fn merges_in_nested_branches(size: Int) {
   check("unset", flow.possibly_unset_reads().is_empty())
 }
 
+// How a stretch of code is joined to those around it.
+type Surrounding = else_if | nested_loop | fall_through | jump_out | jump_anywhere
+
+// Stretches of code, nested one inside another and all in a loop. Each has a test, an `if`, a few
+// nodes and an end. Both sides of the `if` write a variable of the stretch's own, and one that all
+// share, and the last of the few nodes reads them. The first of those writes a third for it to
+// read.
+fn short_ranges_among(size: Int, kinds: [Surrounding], seed: Int) {
+  var rng = random.new(seed), edges: List<List<Int>> = [[1]]
+  var accesses: List<List<Access<Int>>> = [[]], firsts = List<Int>(), outer_ends: List<Int> = [0]
+  while edges.size < size {
+    first = edges.size
+    join = first + 4
+    reader = join + rng.between(1, 8)
+    (end, next) = (reader + 1, reader + 2)
+    firsts.push(first)
+    edges.append([[first + 1], [first + 2, first + 3], [join], [join]])
+    for node in join..reader { edges.push([node + 1]) }
+
+    edges.append([[next], [outer_ends[outer_ends.size - 1]]])
+    match kinds[rng.below(kinds.size)] {
+      :else_if => {
+        edges[first].push(next)
+        edges[reader] = [end]
+      }
+
+      :nested_loop => edges[end].push(first)
+      :fall_through => edges[0].push(first)
+      :jump_out => edges[reader].push(outer_ends[rng.below(outer_ends.size)])
+      :jump_anywhere => edges[reader].push(firsts[rng.below(firsts.size)])
+    }
+
+    outer_ends.push(end)
+    accesses.grow_to(edges.size, [])
+    for side in [first + 2, first + 3] { accesses[side] = [:write(0), :write(first)] }
+
+    accesses[join] = [:write(join)]
+    accesses[reader] = [:read(0), :read(first), :read(join)]
+  }
+
+  edges.push([outer_ends[outer_ends.size - 1]])
+  accesses.push([])
+  flow = flow_of(edges, accesses)
+  for first in firsts {
+    check("merge points", flow.merged_at(first + 4) == [0, first])
+  }
+
+  var merge_count = 0
+  for node in 0..edges.size { merge_count += flow.merged_at(node).size }
+
+  check("no other merge points", merge_count == 2 * firsts.size)
+  check("unset", flow.possibly_unset_reads().is_empty())
+}
+
+// A variable that's always written just before it's read should cost little, whatever is around it.
+fn short_ranges_in_drawn_surroundings(size: Int) {
+  for kind in Surrounding.all { short_ranges_among(size / 4, [kind], Int(kind)) }
+
+  short_ranges_among(size / 4, Surrounding.all, 0)
+}
+
+// The middle of deeply nested loops has an `if` whose sides write every variable, and then a switch
+// with many empty arms, after which they're all read. It's quadratic if each variable looks at
+// either the loops or the arms.
+fn short_ranges_across_a_switch(size: Int) {
+  count = size / 10 + 1
+  var edges = List.filled_by(2 * count, node => nested_successors(2 * count, node))
+  left = edges.size
+  (right, switch, join) = (left + 1, left + 2, left + 3)
+  edges[count - 1] = [left, right]
+  edges.append([[switch], [switch], List.filled_by(count, arm => join + 1 + arm), [count]])
+  edges.grow_by(count, [join])
+
+  var accesses = List.filled(edges.size, List<Access<Int>>())
+  for variable in 0..count {
+    for side in [left, right] { accesses[side].push(:write(variable)) }
+
+    accesses[join].push(:read(variable))
+  }
+
+  flow = flow_of(edges, accesses)
+  for variable in 0..count {
+    check("source", flow.source(join, variable) == :merge(switch))
+  }
+}
+
 // The first half of a chain returns early, and each of those edges is split. It's quadratic if a
 // split looks through the exit's predecessors, or updates the tree by itself.
 fn splits_of_early_returns(size: Int) {
@@ -658,6 +744,8 @@ fn main() {
   run_shape("temporaries in nested branches", size, temporaries_in_nested_branches)
   run_shape("updates in nested branches", size, updates_in_nested_branches)
   run_shape("merges in nested branches", size, merges_in_nested_branches)
+  run_shape("short ranges in drawn surroundings", size, short_ranges_in_drawn_surroundings)
+  run_shape("short ranges across a switch", size, short_ranges_across_a_switch)
   run_shape("splits of early returns", size, splits_of_early_returns)
   run_shape("splits of a switch", size, splits_of_a_switch)
 }
