@@ -63,3 +63,5 @@ None.
 - In both trees, a node's frontier takes about as long as its answer is, give or take a logarithm.
 - In both trees, an iterated frontier costs about as much as the frontiers of the given nodes and of
   its answer, and never much more than one pass over the graph.
+- In `data_flow`, a variable costs little if every path to each of its reads writes it just a few
+  nodes earlier, whatever branches and loops surround those nodes.

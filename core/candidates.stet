@@ -2,14 +2,22 @@
 import ./accesses { Usage }
 import ./analysis { Analysis }
 import ./chains { chain_stays_inside }
+import ./flow { are_predecessors }
 import ./frontier_index
 import ./frontiers { frontier_has_merge_points, is_in_frontier, is_merge_point }
+import ./live_range
 import ./liveness { is_live }
 import ./scope { Scope, are_ranks }
 
 // Returns nodes from the iterated frontier of the variable's writers, with all those from whose
 // start it can be read before it's written.
-internal fn find(graph: Analysis, ranks: [Size], usage: Usage) -> Set<u32> {
+internal fn find(
+  graph: Analysis,
+  predecessors: [List<u32>],
+  ranks: [Size],
+  usage: Usage,
+) -> Set<u32> {
+  proved require are_predecessors(graph, predecessors)
   proved require are_ranks(graph, ranks), usage.fits(graph.size())
   claim are_candidates(graph, usage, result)
 
@@ -19,7 +27,13 @@ internal fn find(graph: Analysis, ranks: [Size], usage: Usage) -> Set<u32> {
 
   // Frontiers can overlap so much that listing them all is quadratic. Once that has cost as much
   // as a pass over the graph would, the pass is made instead.
-  var budget = graph.size() + graph.successors.neighbors.size
+  pass_cost = graph.size() + graph.successors.neighbors.size
+
+  // There's no telling whether going back from the reads would be quicker. So that's tried whenever
+  // the cost has grown fourfold, with a share of it, and neither way costs much more than the
+  // other.
+  allowance = 8 * (writers.size + usage.reads.size)
+  var cost: Size = 0, next_try: Int = allowance
   while pending.pop() is some(top) {
     invariant every node in found { node < graph.size() and is_merge_point(graph, writers, node) }
     invariant every node in pending { writers.has(node) or found.has(node) }
@@ -29,11 +43,20 @@ internal fn find(graph: Analysis, ranks: [Size], usage: Usage) -> Set<u32> {
       }
     }
 
-    decreases budget
+    decreases pass_cost - cost
 
-    frontier = frontier_index.frontier(graph, top)
-    if frontier.size >= budget { return Set.of(frontiers.iterated(graph, writers)) }
-    budget -= 1 + frontier.size
+    limit = next_try - cost
+    frontier = frontier_index.frontier(graph, top, [], limit)
+    cost += 1 + frontier.size
+    if cost >= pass_cost { return Set.of(frontiers.iterated(graph, writers)) }
+    if frontier.size >= limit {
+      budget = allowance + cost / 8
+      if live_range.merge_points(graph, predecessors, usage, budget) is some(nodes) { return nodes }
+      next_try = 4 * cost
+      pending.push(top)  // Its frontier was cut short.
+      continue
+    }
+
     for done, node in frontier {
       invariant every each in found { each < graph.size() and is_merge_point(graph, writers, each) }
       invariant every each in pending { writers.has(each) or found.has(each) }

@@ -85,7 +85,8 @@ fn solve_all(graph: Analysis, take accesses: List<List<Access<Size>>>, count: Si
 
     invariant are_merged(by_variable, merged) and are_unset(graph, by_variable, unset)
 
-    found = flow.solve(graph, predecessors, usage, candidates.find(graph, ranks, usage))
+    found =
+      flow.solve(graph, predecessors, usage, candidates.find(graph, predecessors, ranks, usage))
     proof found.solved_fits(graph)
     add_variable(variable, found.inputs.keys(), edit merged)
     unset.append(found.unset_reads(proof_only(graph)))

@@ -80,12 +80,20 @@ internal fn is_small(graph: Analysis, top: Size) -> Bool {
 
 // Returns the frontier of `top`, in which a node may be repeated a few times. It leaves out the
 // edges from the subtrees of `skipped`, which is quickest if they're in order and don't overlap.
-internal fn frontier(graph: Analysis, top: Size, skipped: [u32] = []) -> List<u32> {
+// It stops if the list gets to `limit` items.
+internal fn frontier(
+  graph: Analysis,
+  top: Size,
+  skipped: [u32] = [],
+  limit: Int = Int.max_value(),
+) -> List<u32> {
   proved require top < graph.size()
   proved require every inner in skipped { inner < graph.size() and graph.dominates(top, inner) }
   claim every node in result { is_in_frontier(graph, top, node) }
   claim every node: u32 {
-    if is_in_frontier(graph, top, node) { is_covered(graph, result, skipped, node) }
+    if result.size < limit and is_in_frontier(graph, top, node) {
+      is_covered(graph, result, skipped, node)
+    }
   }
 
   var found = List<u32>(), start = first_slot(graph, top)
@@ -93,38 +101,47 @@ internal fn frontier(graph: Analysis, top: Size, skipped: [u32] = []) -> List<u3
     invariant start >= start_of_run(graph, top)
     invariant every node in found { is_in_frontier(graph, top, node) }
     invariant every slot: Int {
-      if slot < start and is_first_exit(graph, top, slot) {
+      if found.size < limit and slot < start and is_first_exit(graph, top, slot) {
         is_covered(graph, found, skipped, graph.successors.neighbors[slot])
       }
     }
 
     proof inner_frontier_covers(graph, top, inner)
-    add_exits(graph, top, start, first_slot(graph, inner), edit found)
+    add_exits(graph, top, start, first_slot(graph, inner), limit, edit found)
     start = end_slot(graph, inner)
   }
 
-  add_exits(graph, top, start, end_slot(graph, top), edit found)
+  add_exits(graph, top, start, end_slot(graph, top), limit, edit found)
   proof first_exits_give_frontier(graph, top)
   found
 }
 
 // Adds the part of that frontier that comes from the slots from `start` up to `end`.
-fn add_exits(graph: Analysis, top: Size, start: Size, end: Size, edit found: List<u32>) {
+fn add_exits(
+  graph: Analysis,
+  top: Size,
+  start: Size,
+  end: Size,
+  limit: Int,
+  edit found: List<u32>,
+) {
   proved require top < graph.size(), start >= start_of_run(graph, top)
   proved require end <= end_of_run(graph, top)
   proved require every node in found { is_in_frontier(graph, top, node) }
   claim every node in found { is_in_frontier(graph, top, node) }
-  claim every node in old found { found.has(node) }
+  claim found.size >= (old found).size and every node in old found { found.has(node) }
   claim every slot in start..end {
-    if is_first_exit(graph, top, slot) { found.has(graph.successors.neighbors[slot]) }
+    if found.size < limit and is_first_exit(graph, top, slot) {
+      found.has(graph.successors.neighbors[slot])
+    }
   }
 
   proof run_has_edges_of_subtree(graph, top)
   run_start = first_slot(graph, top)
   var at: Int = start
-  while at < end {
+  while at < end and found.size < limit {
     invariant at >= start and every node in found { is_in_frontier(graph, top, node) }
-    invariant every node in old found { found.has(node) }
+    invariant found.size >= (old found).size and every node in old found { found.has(node) }
     invariant every slot in start..min(at, end) {
       if is_first_exit(graph, top, slot) { found.has(graph.successors.neighbors[slot]) }
     }

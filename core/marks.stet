@@ -54,6 +54,24 @@ internal fn Marks.nearest_above(self, tree: Tree, node: u32) -> u32? {
   if node == 0 { none } else { @nearest(tree, tree.parents[node]) }
 }
 
+// Whether a marked node is below `top`.
+internal fn Marks.has_below(self, tree: Tree, top: u32) -> Bool {
+  proved require @is_in(tree), top < tree.parents.size
+  claim result == any node: u32 { @has(node) and is_strictly_under(tree.parents, top, node) }
+
+  position = tree.position(top)
+  count = @nodes.partition_point(marked => tree.position(marked) > position)
+  prove every i, marked in @nodes {
+    is_strictly_under(tree.parents, top, marked)
+      == (i < count and tree.start_of(marked) < tree.end_of(top))
+  } by {
+    tree.run_is_subtree(top, marked)
+    tree.whole_is_in_order()
+  }
+
+  count > 0 and tree.position(@nodes[count - 1]) < tree.end(top)
+}
+
 pub spec fn Marks.has(self, node: u32) -> Bool { @nodes.has(node) }
 
 // Whether these are marks of that tree.

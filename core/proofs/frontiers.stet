@@ -99,6 +99,21 @@ pub proof fn frontier_has_merge_points(graph: Analysis, starts: [u32], top: u32,
   }
 }
 
+// Only a node that's below `top` has one that's below `top` in its frontier.
+pub proof fn frontier_comes_from_below(graph: Analysis, top: Int, a: Int, b: Int) {
+  require is_in_frontier(graph, a, b), graph.strictly_dominates(top, b)
+  claim graph.strictly_dominates(top, a)
+
+  prove every source in 0..graph.size() {
+    if graph.has_edge(source, b) and graph.dominates(a, source) { graph.strictly_dominates(top, a) }
+  } by {
+    graph.dominates_source(top, source, b)
+    graph.dominators_are_in_line(a, top, source)
+    graph.dominators_are_in_line(top, a, source)
+    graph.dominance_is_transitive(a, top, b)
+  }
+}
+
 proof fn closed_is_complete(graph: Analysis, starts: [u32], found: Set<u32>) {
   require every top: u32 {
     if starts.has(top) or found.has(top) { has_frontier_of(graph, found, top) }

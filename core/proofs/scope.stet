@@ -78,9 +78,7 @@ pub proof fn Scope.goes_back_from_frontier(self, graph: Analysis, ranks: [Size],
     prove every top: u32 {
       if graph.strictly_dominates(top, b) { graph.strictly_dominates(top, a) }
     } by {
-      graph.dominates_source(top, source, b)
-      graph.dominators_are_in_line(a, top, source)
-      graph.dominance_is_transitive(a, top, b)
+      frontiers.frontier_comes_from_below(graph, top, a, b)
     }
   }
 }
