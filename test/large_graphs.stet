@@ -226,23 +226,22 @@ fn frontiers_of_ifs(size: Int) {
   }
 }
 
-fn iterated_frontiers_of_ifs(size: Int) {
-  for is_loop in [false, true] {
-    edges = if is_loop { ifs_in_a_loop(size) } else { sequence_of_ifs(size) }
-    tree = tree_of(edges)
-    post_tree = post_tree_of(edges)
-    for node in 0..edges.size {
-      var merges = List<Int>(), branches = List<Int>()
-      if is_loop and node <= size { merges.push(0) }
-      if node < size and node % 2 == 1 {
-        merges.push(node + 1)
-        branches.push(node - 1)
-      }
-
-      if is_loop and node <= size { branches.push(size) }
-      check("merge points", tree.iterated_frontier([node]) == merges)
-      check("controlling branches", post_tree.iterated_frontier([node]) == branches)
+// The same for each iterated frontier, in the sequence alone or in its loop.
+fn iterated_frontiers_of_ifs(size: Int, is_loop: Bool) {
+  edges = if is_loop { ifs_in_a_loop(size) } else { sequence_of_ifs(size) }
+  tree = tree_of(edges)
+  post_tree = post_tree_of(edges)
+  for node in 0..edges.size {
+    var merges = List<Int>(), branches = List<Int>()
+    if is_loop and node <= size { merges.push(0) }
+    if node < size and node % 2 == 1 {
+      merges.push(node + 1)
+      branches.push(node - 1)
     }
+
+    if is_loop and node <= size { branches.push(size) }
+    check("merge points", tree.iterated_frontier([node]) == merges)
+    check("controlling branches", post_tree.iterated_frontier([node]) == branches)
   }
 }
 
@@ -699,7 +698,7 @@ fn splits_of_a_switch(size: Int) {
   }
 }
 
-// The limit is 20 s for a million nodes, where the slowest shape takes about one. It's on CPU time,
+// The limit is 20 s for a million nodes, where the slowest shape takes about two. It's on CPU time,
 // so other work on the machine doesn't count against it.
 fn run_shape<E: Copy>(shape: Str, size: Int, work: fn(Int) fails E) fails Stopped | E {
   limit = 1s + 19us * size
@@ -730,7 +729,8 @@ fn main() {
   run_shape("above all the arms", size, above_all_the_arms)
   run_shape("frontiers of ifs", size, frontiers_of_ifs)
   run_shape("frontiers of drawn jumps", size, frontiers_of_drawn_jumps)
-  run_shape("iterated frontiers of ifs", size, iterated_frontiers_of_ifs)
+  run_shape("iterated frontiers of ifs", size, n => iterated_frontiers_of_ifs(n, false))
+  run_shape("iterated frontiers of ifs in a loop", size, n => iterated_frontiers_of_ifs(n, true))
   run_shape("iterated frontiers of drawn jumps", size, iterated_frontiers_of_drawn_jumps)
   run_shape("iterated frontiers of nested arms", size, iterated_frontiers_of_nested_arms)
   run_shape("iterated frontier of many cleanups", size, iterated_frontier_of_many_cleanups)
