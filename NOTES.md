@@ -1,7 +1,11 @@
 # Notes
 
 ## Open questions about the spec
-None.
+- **Does a branch with very many arms count as "a few nodes"?** A variable that's written just
+  before one and read just after it is cheap, unless it's also written somewhere that the branch
+  strictly dominates. It then costs the arms or its frontiers, whichever is less. That only matters
+  if the variables, the arms and the nesting around them all run to thousands. README.md lists it as
+  a limit.
 
 ## Rules that must always hold
 1. One node dominates another exactly when every path from the root to the second passes through it.

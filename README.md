@@ -23,7 +23,7 @@ test "a branch inside a loop" {
 }
 ```
 
-A node can be any ordered type that can be a Map's key, such as a number, a Text, a tuple, or a record that says `is Ordered`. Lists and maps of nodes come back in ascending order, apart from a chain of dominators, which is nearest first. demo/main.stet uses the package as a compiler and a memory profiler would.
+A node can be any ordered type that can be a Map's key, such as a number, a Text, a tuple, an array, or a record that says `is Ordered`. Whichever it is, a program that makes no claim of its own has none of the package's to prove when it's released. Lists and maps of nodes come back in ascending order, apart from a chain of dominators, which is nearest first. demo/main.stet uses the package as a compiler and a memory profiler would.
 
 ## Calls
 | `DominatorTree` | `PostDominatorTree` | What it gives |
@@ -111,16 +111,21 @@ The first bad split fails the whole call, with the first of these that's true of
 ## Speed
 Trees are built by the Lengauer-Tarjan algorithm in O(edges × log nodes) time, and nothing recurses. Only `frontiers()` can be quadratic, since its answer can be. On a random graph of a million nodes, the tree and all the retained weights take under a second. test/large_graphs.stet times that and other shapes.
 
-A question about one node takes about as long as its answer is, with three exceptions. `frontier(n)` looks at the edges of all that's below `n`, so call `frontiers()` to get many. `iterated_frontier` does so for its nodes and its answer, which can be the whole graph on each call. And a nearest common dominator takes as long as its distance from the first node.
+A question about one node takes about as long as its answer is. In both trees:
+- **`frontier(n)`** takes a logarithm for each node in its answer. For that, a tree keeps an index of under two bytes for each edge. `frontiers()` is still a few times quicker for getting them all.
+- **`iterated_frontier`** costs about as much as the frontiers of its nodes and of its answer, and never much more than one pass over the graph.
+- **A nearest common dominator** takes as long as its distance from whichever node is nearer to it. So it's only slow if both are far below it.
 
 `split_edges` builds its tree afresh from the edges that the original keeps, in time near-linear in the graph and the list. Even one split costs about as much as `new`, so give one call all of them. Building a tree of a million nodes and splitting 500,000 of its edges takes about a second.
 
 On ordinary code, `data_flow` takes time near-linear in the graph, the accesses and the answer. That's sequences, with branches and loops that are both nested only a few deep, and early returns to a shared exit. It doesn't matter how far a read is from its write, or how many edges lead to a node where nothing merges. A million nodes with 500,000 variables take one to four seconds. A question to the `DataFlow` then takes about as long as its answer is.
 
-Besides its accesses and its answer, a variable costs the frontiers of its writes and of the nodes in their iterated frontier, but never much more than one pass over the graph. So the time can be variables × edges where many variables have large frontiers:
-- **Deeply nested loops,** where a variable that's written d loops deep costs d² at worst.
-- **Deeply nested branches that each have a join of their own,** such as a chain of thousands of `else if`, or as many cases that fall through. A write can cost a step for every join that it leads to, even if nothing merges there. That stops at a join that comes after all of the variable's reads, or that's outside what the nearest writes above them dominate. Neither helps if the chain is in a loop, and a read has no single write above it in that loop. With 8,000 arms that each have such a variable, it takes about six seconds.
-- **Tangles of jumps,** such as a random graph.
+Besides its accesses and its answer, a variable costs about as much as the cheaper of two searches, and never much more than one pass over the graph. One goes through the frontiers of its writes and of the nodes in their iterated frontier. The other goes back from its reads to its writes. So a variable costs little if every path to each of its reads writes it just a few nodes earlier, whatever branches and loops surround those nodes. A chain of 100,000 `else if` in a loop, with such a variable in each arm, takes half a second.
+
+These limits remain:
+- **Merge points with very many inputs.** Each has one for every predecessor, and an input takes about 60 bytes, even if you only want `possibly_unset_reads`. If 8,000 variables all merge at the header of a loop that has 8,000 `continue`s, that's 3.8 GB and three seconds. Nothing limits that but the machine's memory.
+- **Many variables that are read far from their writes, and have large frontiers.** The time can then be variables × edges. One that's written d loops deep costs d² at worst. In deeply nested branches that each have a join of their own, such as thousands of `else if` in a loop, a write can cost a step for every join that it leads to. Tangles of jumps, such as a random graph, can cost a pass for each variable.
+- **A branch with very many arms between a write and its read** counts as far if the variable is also written somewhere that the branch strictly dominates. Each such variable then costs the arms or its frontiers, whichever is less.
 
 ## What's proved, and what's tested
 ### Proved
@@ -167,6 +172,9 @@ These are proved for every graph, all the way from the successor function to the
 **Order and repeats**
 - Each list or map of nodes is in its stated order, and has no node twice, apart from data flow's lists and three cases that are only tested, below. No node is in two irreducible regions.
 
+**Time**
+- Once its two nodes are looked up, a nearest common dominator or post-dominator takes at most a step for each level between the answer and the nearer of them, and one more. All other times are only tested.
+
 **Ending, and not panicking**
 - Every call ends, if the functions that it's given do. But building a tree only ends on an endless graph because memory runs out, or by a panic at 2^32 nodes, so bound a graph that you generate. A program that imports the package can say `must terminate`.
 - No index, sum, conversion or `require` in the package's own code can fail. `stet add` reports five calls of `panic`. Four are in lookups whose keys are proved to be there, and the other is for a graph of 2^32 nodes or more.
@@ -185,7 +193,7 @@ These are proved for every graph, all the way from the successor function to the
 - **Splitting edges:** the shorter rule for when a target moves under its new node, and that an empty list changes nothing.
 - **Failures:** that a failure of your function is passed on.
 - **Calls of your functions:** that each tree calls `successors` once for each reachable node and no other, and that `retained_weights` and `data_flow` do the same with `weight` and `accesses`. `split_edges` calls none of them.
-- **Time and depth:** test/large_graphs.stet runs graphs of a million nodes, in the shapes that are worst for simpler algorithms, and asks each tree millions of `dominates` or `post_dominates` questions about nodes that are far apart. It also asks each of the other questions about a million nodes whose answers are small, and runs `data_flow` on ordinary code, on loops nested 500,000 deep and on long chains of `else if`. It splits 500,000 edges into one node, and a million out of one. A shape takes a second or two, and fails at 20 s of CPU time. That catches quadratic work, but not a small slowdown.
-- **Importing:** slow/importer.sh adds the package to a program whose functions have side effects, and releases that with `must terminate`, for three types of node, with and without a claim of its own. It fails if `stet add` warns of a guard or a loop. The gate doesn't run it.
+- **Time and depth:** test/large_graphs.stet runs graphs of a million nodes, in the shapes that are worst for simpler algorithms, and asks each tree millions of `dominates` or `post_dominates` questions about nodes that are far apart. It also asks each of the other questions about a million nodes whose answers are small, and runs `data_flow` on ordinary code, on loops nested 500,000 deep, on long chains of `else if`, and on variables that are read just after they're written, among drawn branches, loops and jumps. It asks both trees for each node's frontier and iterated frontier, in sequences of `if`s and in drawn graphs. It splits 500,000 edges into one node, and a million out of one. A shape takes up to three seconds, and fails at 20 s of CPU time. That catches quadratic work, but not a small slowdown.
+- **Importing:** slow/importer.sh adds the package to a program whose functions have side effects, and releases that with `must terminate`, for three types of node, with and without a claim of its own. It fails if `stet add` warns of a guard or a loop. slow/no_claims.sh releases programs that have no claim, with nodes such as bytes, arrays, records and Text, and fails if a release has anything of the package's to prove. The gate runs neither, but it does check that no `pub` function has a `proved require`, since one is enough to make every importer prove the package's preconditions.
 
 Every answer is also compared with a slow model that's written from the definitions, on all graphs of three nodes, all of four that have no edge from a node to itself, and random ones of up to 30. Frontiers, merge points, loops, regions and data flow are compared on graphs of 260 to 400 nodes as well. On the small graphs, data flow is compared for every choice of the nodes that write a variable and of one that reads it. A split tree is compared for each single edge of the small graphs, for all of their edges at once, and for random lists on the others. Its dominance and the failures of bad lists are compared with the model, and its other answers with those of a tree that's built from the new graph. The order of the answers is also checked on graphs whose nodes have shuffled names.
