@@ -122,10 +122,7 @@ pub proof fn Adjacency.run_has_neighbors(self, start: Int, end: Int) {
     }
   }
 
-  if start < end {
-    @run_has_neighbors(start, end - 1)
-    prove every slot in @starts[end - 1]..@starts[end] { @has(end - 1, @neighbors[slot]) }
-  }
+  if start < end { @run_has_neighbors(start, end - 1) }
 }
 
 proof fn groups_are_in_order(sources: [u32], a: Int, b: Int) {

@@ -77,7 +77,6 @@ pub fn Analysis.successors_of(self, source: Size) -> [u32] {
     if @has_edge(source, target) { result.has(target) }
   }
 
-  proof @tree.whole_is_in_order()
   @successors.of(@tree.position(source))
 }
 

@@ -32,6 +32,7 @@ pub fn Flows.new<Variable: Key + Copy + Owned>(
 
   var numbered = List<List<Access<Size>>>()
   for done, list in lists {
+    // These spare an importer's prover from finding them again for its own type of variable.
     invariant numbered.size == done and are_numbered(numbered, variables.size)
     invariant every i in 0..done { are_numbered_by(variables, lists[i], numbered[i]) }
 

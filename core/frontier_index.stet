@@ -32,7 +32,6 @@ internal fn FrontierIndex.new(successors: Adjacency, tree: Tree) -> FrontierInde
         or (0 <= key < slot and targets[key] == node)
     }
 
-    invariant keys.size == targets.size / block_size + 1
     invariant every done in 0..slot {
       is_at_most_key(successors, tree, keys[done / block_size], done)
     }
@@ -50,7 +49,6 @@ fn parent_slot(successors: Adjacency, tree: Tree, node: Size) -> Int {
   require node < tree.parents.size, successors.node_count() == tree.parents.size
   claim result == last_slot_of_parent(successors, tree, node)
 
-  proof tree.whole_is_in_order()
   if node == 0 { -1 } else { successors.starts[tree.position(tree.parents[node]) + 1] - 1 }
 }
 
@@ -59,7 +57,6 @@ fn first_slot(graph: Analysis, top: Size) -> Size {
   require top < graph.size()
   claim result == start_of_run(graph, top)
 
-  proof graph.tree.whole_is_in_order()
   graph.successors.starts[graph.tree.position(top)]
 }
 

@@ -171,7 +171,6 @@ fn outermost_below(tree: Tree, finished: [u32], top: u32) -> List<u32> {
   var outermost = List<u32>(), rest = finished[..count_from(tree, finished, tree.position(top))]
   while rest.last() is some(inner) and tree.contains(top, inner) {
     invariant every node in rest { finished.has(node) }
-    invariant every node in outermost { finished.has(node) and is_under(tree.parents, top, node) }
     decreases rest.size
 
     outermost.push(inner)

@@ -191,7 +191,6 @@ pub fn Tree.nearest_common_ancestor(self, a: Size, b: Size) -> Size {
       == (is_under(@parents, each, a) and is_under(@parents, each, b))
   } by {
     under_is_transitive(@parents, each, result, a)
-    under_is_transitive(@parents, each, result, b)
   }
 
   // It takes a step for each level between the answer and whichever node is nearer to it.
@@ -209,7 +208,6 @@ pub fn Tree.nearest_common_ancestor(self, a: Size, b: Size) -> Size {
     invariant depth(@parents, other) + cost.steps() == depth(@parents, b)
     decreases one
 
-    proof all_are_under_root(@parents, one)
     proof ancestor_is_no_deeper(@parents, other, one)
     if @contains(other, one) { return other }
     one = @parents[one]
@@ -217,7 +215,6 @@ pub fn Tree.nearest_common_ancestor(self, a: Size, b: Size) -> Size {
   }
 
   proof all_are_under_root(@parents, other)
-  proof ancestor_is_no_deeper(@parents, one, other)
   one
 }
 

@@ -71,7 +71,6 @@ proof fn run_has_edges_of_subtree(graph: Analysis, top: Int) {
   } by {
     source = graph.tree.subtree(0)[position]
     graph.tree.run_is_subtree(top, source)
-    prove graph.successors.has(position, target) == graph.has_edge(source, target)
   }
 }
 
@@ -91,7 +90,6 @@ proof fn inner_frontier_covers(graph: Analysis, top: Int, inner: Int) {
 
   graph.tree.whole_is_in_order()
   graph.tree.run_is_subtree(top, inner)
-  graph.successors.run_has_neighbors(graph.tree.start_of(top), graph.tree.end_of(inner))
   graph.successors.run_has_neighbors(graph.tree.start_of(inner), graph.tree.end_of(top))
 }
 
@@ -115,14 +113,6 @@ proof fn first_exits_give_frontier(graph: Analysis, top: Int) {
       }
     } by {
       graph.tree.run_is_subtree(top, source)
-      prove graph.successors.has(graph.tree.start_of(source), node)
-    }
-
-    if is_in_frontier(graph, top, node) {
-      prove targets[start..end].has(node)
-      if targets[start..end].find(node) is some(at) {
-        prove is_first_exit(graph, top, start + at) and targets[start + at] == node
-      }
     }
   }
 }
@@ -158,7 +148,6 @@ proof fn FrontierIndex.first_exits_have_low_keys(self, graph: Analysis, top: Int
     if is_first_exit(graph, top, slot) {
       run_has_edges_of_subtree(graph, top)
       parent_is_before_run(graph, top, graph.successors.neighbors[slot])
-      prove is_at_most_key(graph.successors, graph.tree, @keys.keys()[slot / block_size], slot)
     }
   }
 }

@@ -109,7 +109,6 @@ pub proof fn frontier_comes_from_below(graph: Analysis, top: Int, a: Int, b: Int
   } by {
     graph.dominates_source(top, source, b)
     graph.dominators_are_in_line(a, top, source)
-    graph.dominators_are_in_line(top, a, source)
     graph.dominance_is_transitive(a, top, b)
   }
 }

@@ -81,8 +81,6 @@ proof fn followed_are_live_edges(graph: Analysis, usage: Usage, nodes: Set<u32>,
 
   prove every node: u32 {
     if skips_to_parent(graph, usage, nodes, node) { is_skipped(graph, usage, nodes, node) }
-  } by {
-    prove graph.strictly_dominates(graph.tree.parents[node], node)
   }
 
   prove every a: u32, b: u32 {
@@ -192,12 +190,6 @@ proof fn closed_edges_give_candidates(
     }
   } by {
     frontier_has_merge_points(graph, writers, top, node)
-    prove every source in 0..graph.size() {
-      if graph.has_edge(source, node) and graph.dominates(top, source) { found.has(node) }
-    } by {
-      edge = Edge { source: u32(source), target: node }
-      prove edges.has(edge) and leaves_marked(graph, definitions, edge)
-    }
   }
 
   // A chain of frontiers may pass through nodes that aren't live, but adds nothing by doing so.
@@ -245,7 +237,6 @@ proof fn dead_frontier_is_found(
       if is_between(graph, usage, found, top, between, source) { found.has(node) }
     } by {
       graph.dominance_is_transitive(top, between, node)
-      prove is_in_frontier(graph, between, node)
     }
   }
 }
@@ -278,9 +269,10 @@ proof fn definition_is_between(
   claim any node: u32 { is_between(graph, usage, found, top, node, source) }
 
   liveness_goes_back(graph, usage, source, target)
-  if is_definition(usage, found, source) {
-    prove is_between(graph, usage, found, top, source, source)
-  } else {
+
+  // A live node that isn't a definition is in the frontier of none, so one that's above an earlier
+  // predecessor is above the node too.
+  if not is_definition(usage, found, source) {
     prove every earlier in 0..source {
       if graph.has_edge(earlier, source) {
         any node: u32 { is_between(graph, usage, found, top, node, source) }
@@ -288,13 +280,6 @@ proof fn definition_is_between(
     } by {
       graph.dominates_source(top, earlier, source)
       definition_is_between(graph, usage, found, top, u32(earlier), source)
-      prove every node: u32 {
-        if is_between(graph, usage, found, top, node, earlier) {
-          is_between(graph, usage, found, top, node, source)
-        }
-      } by {
-        prove not is_in_frontier(graph, node, source)
-      }
     }
   }
 }
