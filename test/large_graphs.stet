@@ -1,25 +1,9 @@
 // Runs the package on graphs of a million nodes, or as many as its argument says, and prints the
 // times. Most of the shapes would overflow a recursion's stack, or take a simpler algorithm hours,
 // so one that goes over its time limit is stopped, and fails the run.
-import dominators { Access, DataFlow, DominatorTree, PostDominatorTree, Split }
+import dominators { Access, DataFlow, Split }
 import random
-import tasks
-
-data WrongAnswer { what: Text }
-data Stopped { shape: Text, limit: Duration }
-
-fn check(what: Str, is_right: Bool) {
-  if not is_right { fail WrongAnswer { what } }
-}
-
-// Every shape is a table, since `stet prove` proves the package's claims again for each successor
-// function that it's given.
-fn tree_of(edges: [List<Int>]) -> DominatorTree<Int> { DominatorTree.new(0, node => edges[node]) }
-
-// The last node is the only exit.
-fn post_tree_of(edges: [List<Int>]) -> PostDominatorTree<Int> {
-  PostDominatorTree.new(0, [edges.size - 1], node => edges[node])
-}
+import ./shapes { check, chosen_size, nested_successors, post_tree_of, run_shape, tree_of }
 
 // Loops nested size / 2 deep. Their bodies and frontiers add up to a quadratic size.
 fn nested_loops(size: Int) {
@@ -38,13 +22,6 @@ fn nested_loops(size: Int) {
   post_tree = post_tree_of(edges)
   check("post-dominators", post_tree.post_dominators(0).size == size)
   check("controlling branches", post_tree.iterated_frontier([size / 2]).size == size / 2)
-}
-
-fn nested_successors(size: Int, node: Int) -> List<Int> {
-  var targets = List<Int>()
-  if node < size - 1 { targets.push(node + 1) }
-  if node >= size / 2 { targets.push(size - 1 - node) }
-  targets
 }
 
 // A doubly linked list that the root points to both ends of. An iterative algorithm needs a pass
@@ -167,199 +144,6 @@ fn questions_about_a_switch(size: Int) {
     check("control dependence", post_tree.frontier(arm) == [0, arm])
     check("controlling branches", post_tree.iterated_frontier([arm]) == [0, arm])
     check("body", loops.body(arm) == [arm])
-  }
-}
-
-// Each even node branches around the odd one after it. The last node, `size`, has no successors.
-fn sequence_of_ifs(size: Int) -> List<List<Int>> {
-  List<List<Int>>.filled_by(size + 1, node => {
-    if node == size { [] } else if node % 2 == 0 { [node + 1, node + 2] } else { [node + 1] }
-  })
-}
-
-// The answer so far is at the top of the tree, and most arms are far below it. It's quadratic in
-// one order or the other if a question only climbs from one of its nodes.
-fn above_all_the_arms(size: Int) {
-  edges = sequence_of_ifs(size)
-  tree = tree_of(edges)
-  post_tree = post_tree_of(edges)
-  for is_arm_first in [false, true] {
-    var top = 1, bottom = size - 1
-    for arm in 1..size by 2 {
-      (a, b) = if is_arm_first { (arm, top) } else { (top, arm) }
-      top = tree.nearest_common_dominator(a, b)
-
-      (c, d) = if is_arm_first { (arm, bottom) } else { (bottom, arm) }
-      bottom = post_tree.nearest_common_post_dominator(c, d) else fail WrongAnswer { what: "exit" }
-    }
-
-    check("nearest common", top == 0 and bottom == size)
-  }
-}
-
-// The same sequence in a loop, whose last node leads on to a new exit.
-fn ifs_in_a_loop(size: Int) -> List<List<Int>> {
-  var edges = sequence_of_ifs(size)
-  edges[size] = [0, size + 1]
-  edges.push([])
-  edges
-}
-
-// Each branch has the rest of the graph below it. It's quadratic if its frontier is found there.
-fn frontiers_of_ifs(size: Int) {
-  for is_loop in [false, true] {
-    edges = if is_loop { ifs_in_a_loop(size) } else { sequence_of_ifs(size) }
-    tree = tree_of(edges)
-    post_tree = post_tree_of(edges)
-    for node in 0..edges.size {
-      (frontier, post_frontier): (List<Int>, List<Int>) = if node < size and node % 2 == 1 {
-        ([node + 1], [node - 1])
-      } else if node <= size and is_loop {
-        ([0], [size])
-      } else {
-        ([], [])
-      }
-
-      check("frontier", tree.frontier(node) == frontier)
-      check("control dependence", post_tree.frontier(node) == post_frontier)
-    }
-  }
-}
-
-// The same for each iterated frontier, in the sequence alone or in its loop.
-fn iterated_frontiers_of_ifs(size: Int, is_loop: Bool) {
-  edges = if is_loop { ifs_in_a_loop(size) } else { sequence_of_ifs(size) }
-  tree = tree_of(edges)
-  post_tree = post_tree_of(edges)
-  for node in 0..edges.size {
-    var merges = List<Int>(), branches = List<Int>()
-    if is_loop and node <= size { merges.push(0) }
-    if node < size and node % 2 == 1 {
-      merges.push(node + 1)
-      branches.push(node - 1)
-    }
-
-    if is_loop and node <= size { branches.push(size) }
-    check("merge points", tree.iterated_frontier([node]) == merges)
-    check("controlling branches", post_tree.iterated_frontier([node]) == branches)
-  }
-}
-
-// A chain with jumps a little way forward and back, and to its two ends. The seed decides how
-// common each kind is. Its tree is deep and its frontiers are small, though many edges may share a
-// target.
-fn drawn_jumps(size: Int, seed: Int) -> List<List<Int>> {
-  var rng = random.new(seed), edges = List.filled(size, List<Int>())
-  last = size - 1
-  shares = List.filled_by(4, _ => rng.float() / 8.0)
-  for node in 0..last {
-    edges[node].push(node + 1)
-    targets = [min(node + rng.between(2, 5), last), max(node - rng.below(5), 0), 0, last]
-    for kind, target in targets {
-      if rng.chance(shares[kind]) { edges[node].push(target) }
-    }
-
-    rng.shuffle(edit edges[node])
-  }
-
-  edges
-}
-
-// The post-dominator tree of the reversed graph, which has the same frontiers as `tree_of` gives.
-fn mirrored_tree_of(edges: [List<Int>]) -> PostDominatorTree<Int> {
-  last = edges.size - 1
-  var mirrored = List.filled(edges.size, List<Int>())
-  for source, targets in edges {
-    for target in targets { mirrored[last - target].push(last - source) }
-  }
-
-  post_tree_of(mirrored)
-}
-
-// Wherever the frontiers are small, asking for each should be about as quick as asking for all.
-fn frontiers_of_drawn_jumps(size: Int) {
-  for seed in 0..4 {
-    edges = drawn_jumps(size / 4, seed)
-    tree = tree_of(edges)
-    post_tree = mirrored_tree_of(edges)
-    last = edges.size - 1
-    for node, frontier in tree.frontiers() {
-      check("frontier", tree.frontier(node) == frontier)
-      mirrored = frontier.reversed().map(each => last - each)
-      check("control dependence", post_tree.frontier(last - node) == mirrored)
-    }
-  }
-}
-
-// The same goes for an iterated frontier, if the frontiers of its answer are small too.
-fn iterated_frontiers_of_drawn_jumps(size: Int) {
-  for seed in 0..4 {
-    edges = drawn_jumps(size / 8, seed)
-    tree = tree_of(edges)
-    post_tree = mirrored_tree_of(edges)
-    frontiers = tree.frontiers()
-    last = edges.size - 1
-    for node in 0..=last {
-      starts: List<Int> = [node, node / 2]
-      expected = closure_of(frontiers, starts)
-      check("merge points", tree.iterated_frontier(starts) == expected)
-      branches = post_tree.iterated_frontier(starts.map(each => last - each))
-      check("controlling branches", branches == expected.reversed().map(each => last - each))
-    }
-  }
-}
-
-fn closure_of(frontiers: Map<Int, List<Int>>, starts: [Int]) -> List<Int> {
-  var found = Set<Int>(), pending = copy starts
-  while pending.pop() is some(top) {
-    for node in frontiers[top] {
-      if found.add(node) { pending.push(node) }
-    }
-  }
-
-  found.keys().sorted()
-}
-
-// A switch whose arms are each loops nested thousands deep. An arm's frontiers add up to a
-// quadratic size, so a question is only quick if it costs no more than a pass over that arm.
-fn iterated_frontiers_of_nested_arms(size: Int) {
-  arm_size = 2 * (size / 200 + 1)
-  arm = List.filled_by(arm_size, node => nested_successors(arm_size, node))
-  firsts = List.filled_by(100, k => 1 + k * arm_size)
-  var edges: List<List<Int>> = [firsts]
-  for first in firsts {
-    edges.append(arm.map(targets => targets.map(node => first + node)))
-  }
-
-  tree = tree_of(edges)
-  for first in firsts {
-    for step in 0..10 {
-      depth = arm_size / 2 - step * (arm_size / 40)
-      check("merge points", tree.iterated_frontier([first + depth - 1]).size == depth)
-    }
-  }
-}
-
-// A sequence of `if`s whose arms repeat their edges, and whose two ends both jump to many cleanups.
-// Those are in every join's frontier. It's quadratic if the search finds them again for each join,
-// whether that comes before its arm in the tree's order or after it.
-fn iterated_frontier_of_many_cleanups(size: Int) {
-  depth = size / 10 + 1
-  for is_arm_first in [false, true] {
-    var edges = List<List<Int>>()
-    for level in 0..depth {
-      (arm, join) = (3 * level + 1, 3 * level + 2)
-      edges.push(if is_arm_first { [arm, join] } else { [join, arm] })
-      edges.push(List.filled(40, join))
-      edges.push([join + 1])
-    }
-
-    cleanups = List.filled_by(depth, k => 3 * depth + 1 + k)
-    edges[0].extend(cleanups)
-    edges.push(cleanups)
-    edges.grow_by(depth, [])
-    arms = List.filled_by(depth, level => 3 * level + 1)
-    check("merge points", tree_of(edges).iterated_frontier(arms).size == 2 * depth)
   }
 }
 
@@ -698,26 +482,8 @@ fn splits_of_a_switch(size: Int) {
   }
 }
 
-// The limit is 20 s for a million nodes, where the slowest shape takes about two. It's on CPU time,
-// so other work on the machine doesn't count against it.
-fn run_shape<E: Copy>(shape: Str, size: Int, work: fn(Int) fails E) fails Stopped | E {
-  limit = 1s + 19us * size
-  start = Clock.monotonic()
-  tasks.isolated(
-    limits: tasks.Limits { cpu: :total(limit) },
-    () => work(size),
-  ) catch tasks.StopReport(report) {
-    Log.line("{shape} was stopped: {report}")
-    fail Stopped { shape, limit }
-  }
-
-  Console.print("{shape}: {(Clock.monotonic() - start).ms()} ms")
-}
-
 fn main() {
-  size = if Env.args() is [argument] { argument.to_int() else 0 } else { 1_000_000 }
-  check("the size has to be an even number, and at least 6", size >= 6 and size % 2 == 0)
-
+  size = chosen_size()
   run_shape("nested loops", size, nested_loops)
   run_shape("two-way list", size, two_way_list)
   run_shape("broom", size, broom)
@@ -726,14 +492,6 @@ fn main() {
   run_shape("questions about two arms", size, questions_about_two_arms)
   run_shape("questions about a ring", size, questions_about_a_ring)
   run_shape("questions about a switch", size, questions_about_a_switch)
-  run_shape("above all the arms", size, above_all_the_arms)
-  run_shape("frontiers of ifs", size, frontiers_of_ifs)
-  run_shape("frontiers of drawn jumps", size, frontiers_of_drawn_jumps)
-  run_shape("iterated frontiers of ifs", size, n => iterated_frontiers_of_ifs(n, false))
-  run_shape("iterated frontiers of ifs in a loop", size, n => iterated_frontiers_of_ifs(n, true))
-  run_shape("iterated frontiers of drawn jumps", size, iterated_frontiers_of_drawn_jumps)
-  run_shape("iterated frontiers of nested arms", size, iterated_frontiers_of_nested_arms)
-  run_shape("iterated frontier of many cleanups", size, iterated_frontier_of_many_cleanups)
   run_shape("random heap", size, random_heap)
   run_shape("one variable in many returns", size, one_variable_in_many_returns)
   run_shape("one write and many reads", size, one_write_and_many_reads)
