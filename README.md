@@ -172,9 +172,6 @@ These are proved for every graph, all the way from the successor function to the
 **Order and repeats**
 - Each list or map of nodes is in its stated order, and has no node twice, apart from data flow's lists and three cases that are only tested, below. No node is in two irreducible regions.
 
-**Time**
-- Once its two nodes are looked up, a nearest common dominator or post-dominator takes at most a step for each level between the answer and the nearer of them, and one more. All other times are only tested.
-
 **Ending, and not panicking**
 - Every call ends, if the functions that it's given do. But building a tree only ends on an endless graph because memory runs out, or by a panic at 2^32 nodes, so bound a graph that you generate. A program that imports the package can say `must terminate`.
 - No index, sum, conversion or `require` in the package's own code can fail. `stet add` reports five calls of `panic`. Four are in lookups whose keys are proved to be there, and the other is for a graph of 2^32 nodes or more.

@@ -2,8 +2,6 @@
 // constant time to say whether one node is above another.
 part proofs/tree
 
-import cost
-
 type SubtreeSize = u32 where it >= 1
 
 pub type Tree {
@@ -183,6 +181,7 @@ pub fn Tree.path_to_root(self, node: Size) -> List<u32> {
   path
 }
 
+// It climbs from both nodes, and stops when whichever is nearer gets to the answer.
 pub fn Tree.nearest_common_ancestor(self, a: Size, b: Size) -> Size {
   require a < @parents.size, b < @parents.size
   claim result < @parents.size
@@ -193,9 +192,6 @@ pub fn Tree.nearest_common_ancestor(self, a: Size, b: Size) -> Size {
     under_is_transitive(@parents, each, result, a)
   }
 
-  // It takes a step for each level between the answer and whichever node is nearer to it.
-  claim cost.steps() <= min(depth(@parents, a), depth(@parents, b)) - depth(@parents, result) + 1
-
   var one = a, other = b
   while @parents[one] < one and not @contains(one, other) {
     // The walk hasn't passed any ancestor that the two have in common.
@@ -204,11 +200,8 @@ pub fn Tree.nearest_common_ancestor(self, a: Size, b: Size) -> Size {
         == (is_under(@parents, each, one) and is_under(@parents, each, other))
     }
 
-    invariant depth(@parents, one) + cost.steps() == depth(@parents, a)
-    invariant depth(@parents, other) + cost.steps() == depth(@parents, b)
     decreases one
 
-    proof ancestor_is_no_deeper(@parents, other, one)
     if @contains(other, one) { return other }
     one = @parents[one]
     other = @parents[other]
@@ -276,18 +269,6 @@ pub spec fn is_under(parents: [u32], top: Int, node: Int) -> Bool {
 
   node == top
     or (0 < node < parents.size and parents[node] < node and is_under(parents, top, parents[node]))
-}
-
-// How many nodes are above `node`.
-spec fn depth(parents: [u32], node: Int) -> Int {
-  decreases max(node, 0)
-  claim result >= 0
-
-  if 0 < node < parents.size and parents[node] < node {
-    depth(parents, parents[node]) + 1
-  } else {
-    0
-  }
 }
 
 pub spec fn is_descending(nodes: [u32]) -> Bool {

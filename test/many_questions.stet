@@ -112,10 +112,32 @@ fn mirrored_tree_of(edges: [List<Int>]) -> PostDominatorTree<Int> {
   post_tree_of(mirrored)
 }
 
+// Every node is at most a few levels off the way down to the deepest ones, so one of each pair is
+// near the answer, and the other is usually far below it.
+fn common_dominators_of_drawn_jumps(size: Int) {
+  for seed in 0..4 {
+    edges = drawn_jumps(size / 4 + 2, seed)
+    tree = tree_of(edges)
+    post_tree = mirrored_tree_of(edges)
+    last = edges.size - 1
+    var rng = random.new(seed)
+    for a in 0..=last {
+      b = rng.below(edges.size)
+      common = tree.nearest_common_dominator(a, b)
+      check("above both", tree.dominates(common, a) and tree.dominates(common, b))
+      check("either order", tree.nearest_common_dominator(b, a) == common)
+      check(
+        "mirrored",
+        post_tree.nearest_common_post_dominator(last - a, last - b) == last - common,
+      )
+    }
+  }
+}
+
 // Wherever the frontiers are small, asking for each should be about as quick as asking for all.
 fn frontiers_of_drawn_jumps(size: Int) {
   for seed in 0..4 {
-    edges = drawn_jumps(size / 4, seed)
+    edges = drawn_jumps(size / 4 + 2, seed)
     tree = tree_of(edges)
     post_tree = mirrored_tree_of(edges)
     last = edges.size - 1
@@ -130,7 +152,7 @@ fn frontiers_of_drawn_jumps(size: Int) {
 // The same goes for an iterated frontier, if the frontiers of its answer are small too.
 fn iterated_frontiers_of_drawn_jumps(size: Int) {
   for seed in 0..4 {
-    edges = drawn_jumps(size / 8, seed)
+    edges = drawn_jumps(size / 8 + 2, seed)
     tree = tree_of(edges)
     post_tree = mirrored_tree_of(edges)
     frontiers = tree.frontiers()
@@ -202,6 +224,7 @@ fn iterated_frontier_of_many_cleanups(size: Int) {
 fn main() {
   size = chosen_size()
   run_shape("above all the arms", size, above_all_the_arms)
+  run_shape("common dominators of drawn jumps", size, common_dominators_of_drawn_jumps)
   run_shape("frontiers of ifs", size, frontiers_of_ifs)
   run_shape("frontiers of drawn jumps", size, frontiers_of_drawn_jumps)
   run_shape("iterated frontiers of ifs", size, n => iterated_frontiers_of_ifs(n, false))

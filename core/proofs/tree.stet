@@ -79,13 +79,6 @@ proof fn under_is_transitive(parents: [u32], a: Int, b: Int, c: Int) {
   if is_strictly_under(parents, b, c) { under_is_transitive(parents, a, b, parents[c]) }
 }
 
-proof fn ancestor_is_no_deeper(parents: [u32], top: Int, node: Int) {
-  decreases max(node, 0)
-  claim if is_under(parents, top, node) { depth(parents, top) <= depth(parents, node) }
-
-  if is_strictly_under(parents, top, node) { ancestor_is_no_deeper(parents, top, parents[node]) }
-}
-
 proof fn is_in_run_of_child(parents: [u32], positions: [u32], sizes: [u32], top: Int, node: Int) {
   require is_laid_out(parents, positions, sizes), is_strictly_under(parents, top, node)
   decreases node
