@@ -112,7 +112,7 @@ The first bad split fails the whole call, with the first of these that's true of
 Trees are built by the Lengauer-Tarjan algorithm in O(edges × log nodes) time, and nothing recurses. Only `frontiers()` can be quadratic, since its answer can be. On a random graph of a million nodes, the tree and all the retained weights take under a second. test/large_graphs.stet times that and other shapes.
 
 A question about one node takes about as long as its answer is. In both trees:
-- **`frontier(n)`** takes a logarithm for each node in its answer. For that, a tree keeps an index of under two bytes for each edge. `frontiers()` is still a few times quicker for getting them all.
+- **`frontier(n)`** takes a logarithm for each node in its answer. For that, a tree keeps an index of under two bytes for each edge.
 - **`iterated_frontier`** costs about as much as the frontiers of its nodes and of its answer, and never much more than one pass over the graph.
 - **A nearest common dominator** takes as long as its distance from whichever node is nearer to it. So it's only slow if both are far below it.
 
