@@ -132,3 +132,26 @@ test "data flow fails exactly when a reachable node's accesses can't be listed" 
     }) == expected
   }
 }
+
+test "a node's last successor is asked about first, so its failure is the one that's passed on" {
+  graph = Graph { successors: [[1, 2], [3], [3], []] }
+  var asked = List<Int>()
+  tree = DominatorTree.new(0, node => {
+    asked.push(node)
+    graph.successors[node]
+  })
+
+  expect asked == [0, 2, 3, 1] and weighing_order(tree) == [0, 2, 3, 1]
+
+  asked.clear()
+  _ = tree.data_flow(node => {
+    asked.push(node)
+    some_accesses(node)
+  })
+
+  expect asked == [0, 2, 3, 1]
+  expect DominatorTree.new(0, node => {
+    if node == 1 or node == 2 { fail Refused { node } }
+    graph.successors[node]
+  }) fails Refused { node: 2 }
+}

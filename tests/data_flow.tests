@@ -225,3 +225,24 @@ test "in a chain of else if in a loop, only the variable that one side doesn't w
   expect nodes.filter(node => flow.merged_at(node).has("c")) == [1, 6, 12, 17, 18]
   expect flow.possibly_unset_reads() == [place(17, 0)]
 }
+
+test "a wide switch in a loop, one of whose arms writes, merges only where the arms meet" {
+  arms = List.filled_by(1000, arm => arm + 2)
+  var edges: List<List<Int>> = [[1], arms]
+  edges.grow_by(1000, [1002])
+  edges.append([[1, 1003], []])
+  var accesses = List.filled(edges.size, List<Access<Text>>())
+  for node in [1, 2] { accesses[node] = [:write("x")] }
+
+  accesses[1002] = [:read("x")]
+
+  flow = flow_of(edges, accesses)
+  expect DominatorTree.new(0, node => edges[node]).iterated_frontier([1, 2]) == [1, 1002]
+  for node in 0..edges.size { expect flow.merged_at(node).has("x") == (node == 1002) }
+
+  expect flow.inputs(1002, "x")
+    == [input(2, :write(2, 0))] + arms[1..].map(arm => input(arm, :write(1, 0)))
+  expect flow.uses_of_write(1, 0)
+    == Uses<Int> { reads: [], inputs: arms[1..].map(arm => edge(arm, 1002)) }
+  expect flow.possibly_unset_reads().is_empty()
+}

@@ -1,4 +1,4 @@
-import dominators { DominatorTree, Unreachable }
+import dominators { DominatorTree, PostDominatorTree, Unreachable }
 import ./graphs { Graph, each_small_graph, larger_graph, random_graph }
 import ./model
 
@@ -53,4 +53,22 @@ test "an assignment in a branch in a loop merges after the branch, and at the to
   expect tree.iterated_frontier([3]) == [1, 4]
   expect tree.iterated_frontier([3, 0, 3]) == [1, 4]
   expect tree.iterated_frontier([]).is_empty()
+}
+
+test "many copies of an edge count once" {
+  edges: List<List<Int>> = [
+    [1, 3],
+    List.filled(40, 2) + List.filled(40, 3),
+    List.filled(40, 1) + [3],
+    [],
+  ]
+
+  tree = tree_of(edges)
+  expect tree.frontier(1) == [1, 3] and tree.frontier(2) == [1, 3]
+  expect tree.iterated_frontier([2]) == [1, 3]
+  expect tree.loops().by_header[1].latches == [2]
+
+  post_tree = PostDominatorTree.new(0, [3], node => edges[node])
+  expect post_tree.frontier(1) == [0, 2] and post_tree.frontier(2) == [1]
+  expect post_tree.iterated_frontier([2]) == [0, 1, 2]
 }

@@ -1,6 +1,6 @@
 // In the other tests, the nodes are numbers and the root is the least. Here they have names, which
 // are dealt out at random, so the order of an answer has nothing to do with the graph's shape.
-import dominators { Access, DominatorTree, PostDominatorTree, Uses }
+import dominators { Access, DominatorTree, Input, Place, PostDominatorTree, Uses }
 import random
 import ./graphs { Graph, Program, random_graph, random_program }
 import ./model
@@ -92,4 +92,21 @@ fn is_in_order(answer: Uses<Text>?) -> Bool {
   found = answer else return false
   found.reads.map(place => (place.node, place.position)).is_sorted()
     and found.inputs.map(edge => (edge.node, edge.predecessor)).is_sorted()
+}
+
+test "the entry's input is first even if the root isn't the least node" {
+  edges = Map<Int, List<Int>>.of_pairs([(5, [5, -3]), (-3, [5])])
+  tree = DominatorTree.new(5, node => edges[node])
+  expect tree.nodes() == [-3, 5] and tree.loops().by_header[5].latches == [-3, 5]
+
+  accesses =
+    Map<Int, List<Access<Text>>>.of_pairs([(5, [:read("x"), :write("x")]), (-3, [:write("x")])])
+  flow = tree.data_flow(node => accesses[node])
+  expect flow.inputs(5, "x") == [
+    Input<Int> { predecessor: none, source: :entry },
+    Input<Int> { predecessor: -3, source: :write(-3, 0) },
+    Input<Int> { predecessor: 5, source: :write(5, 1) },
+  ]
+
+  expect flow.possibly_unset_reads() == [Place<Int> { node: 5, position: 0 }]
 }

@@ -112,3 +112,9 @@ test "a branch into an endless loop controls nothing, unless the loop is given a
   expect tree_of(successors, [2]).frontier(2).is_empty()
   expect tree_of(successors, [1, 2]).frontier(2) == [0]
 }
+
+test "of two nodes that aren't in the tree, the first is named, whichever way it's missing" {
+  tree = tree_of([[1, 2], [1], []], [2])
+  expect tree.nearest_common_post_dominator(1, 3) fails ReachesNoExit { node: 1 }
+  expect tree.nearest_common_post_dominator(3, 1) fails Unreachable { node: 3 }
+}

@@ -238,3 +238,20 @@ test "a failure says what was wrong with the split" {
   expect "{NoSuchEdge { source: 2, target: 0 }}" == "there's no edge from 2 to 0 to split"
   expect "{NodeTaken { node: 7 }}" == "7 is already in the graph"
 }
+
+test "a new node's edge can be split in the result" {
+  tree = tree_of([[1], [1, 2], []])
+    .split_edges([split(0, 1, 9)])
+    .split_edges([split(9, 1, 8), split(1, 1, 7)])
+
+  expect tree.dominators(2) == [2, 1, 8, 9, 0] and tree.retained_weights(_ => 1)[9] == 5
+
+  loops = tree.loops()
+  expect loops.body(1) == [1, 7] and loops.by_header[1].latches == [7]
+
+  accesses: List<List<Access<Text>>> = [[:write("x")], [:read("x"), :write("x")]]
+  expect tree.data_flow(node => accesses.get(node) else []).inputs(1, "x") == [
+    Input<Int> { predecessor: 7, source: :write(1, 1) },
+    Input<Int> { predecessor: 8, source: :write(0, 0) },
+  ]
+}

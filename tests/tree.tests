@@ -87,3 +87,10 @@ test "the successor function's failure gets to the caller" {
     [address + 1]
   }) fails Dangling { address: 3 }
 }
+
+test "of two unreachable nodes in one question, the first is named" {
+  edges: List<List<Int>> = [[1, 2], [1], []]
+  tree = DominatorTree.new(0, node => edges[node])
+  expect tree.nearest_common_dominator(4, 3) fails Unreachable { node: 4 }
+  expect tree.iterated_frontier([2, 4, 3]) fails Unreachable { node: 4 }
+}

@@ -61,3 +61,15 @@ test "the weight function's failure gets to the caller" {
     5
   }) fails Unknown { node: 1 }
 }
+
+test "a failed weight comes before an overflow" {
+  edges: List<List<Int>> = [[3, 1], [2], [], []]
+  weights = [0, Int.max_value(), Int.max_value(), 0]
+  expect retained(edges, weights) fails WeightOverflow { node: 0 }
+
+  tree = DominatorTree.new(0, node => edges[node])
+  expect tree.retained_weights(node => {
+    if node == 3 { fail Unknown { node } }
+    weights[node]
+  }) fails Unknown { node: 3 }
+}
