@@ -3,7 +3,8 @@
 // so one that goes over its time limit is stopped, and fails the run.
 import dominators { Access, DataFlow, Split }
 import random
-import ./shapes { check, chosen_size, nested_successors, post_tree_of, run_shape, tree_of }
+import ./shapes { nested_successors, post_tree_to_last, tree_of }
+import ./timing { check, chosen_size, run_shape }
 
 // Loops nested size / 2 deep. Their bodies and frontiers add up to a quadratic size.
 fn nested_loops(size: Int) {
@@ -19,7 +20,7 @@ fn nested_loops(size: Int) {
   check("depth", loops.depth(size / 2) == size / 2)
   check("body", loops.body(0)?.size == size)
 
-  post_tree = post_tree_of(edges)
+  post_tree = post_tree_to_last(edges)
   check("post-dominators", post_tree.post_dominators(0).size == size)
   check("controlling branches", post_tree.iterated_frontier([size / 2]).size == size / 2)
 }
@@ -63,7 +64,7 @@ fn early_returns(size: Int) {
   tree = tree_of(edges)
   check("frontiers", tree.frontiers().count((_, frontier) => frontier == [exit]) == size - 2)
 
-  post_tree = post_tree_of(edges)
+  post_tree = post_tree_to_last(edges)
   check("control dependence", post_tree.frontiers()[2] == [1])
   check("top nodes", post_tree.top_nodes() == [exit] and post_tree.children(exit).size == size - 1)
   check("no way out", post_tree.nodes_reaching_no_exit().is_empty())
@@ -75,7 +76,7 @@ fn questions_about_a_chain(size: Int) {
   last = size - 1
   edges = List<List<Int>>.filled_by(size, node => if node == last { [] } else { [node + 1] })
   tree = tree_of(edges)
-  post_tree = post_tree_of(edges)
+  post_tree = post_tree_to_last(edges)
   for a in 0..size {
     for b in [0, a, last - a, last] {
       check("dominates", tree.dominates(a, b) == (a <= b))
@@ -92,7 +93,7 @@ fn questions_about_two_arms(size: Int) {
   exit = size - 1
   edges = List.filled_by(size, node => arm_successors(exit, node))
   tree = tree_of(edges)
-  post_tree = post_tree_of(edges)
+  post_tree = post_tree_to_last(edges)
   for odd in 1..exit by 2 {
     even = exit - odd
     check("dominates", not tree.dominates(odd, even) and not tree.dominates(even, odd))
@@ -110,7 +111,7 @@ fn arm_successors(exit: Int, node: Int) -> List<Int> {
 fn questions_about_a_ring(size: Int) {
   edges = List<List<Int>>.filled_by(size, node => [(node + 1) % size])
   tree = tree_of(edges)
-  post_tree = post_tree_of(edges)
+  post_tree = post_tree_to_last(edges)
   loops = tree.loops()
   for node in 1..size {
     before = node - 1
@@ -133,7 +134,7 @@ fn questions_about_a_switch(size: Int) {
   })
 
   tree = tree_of(edges)
-  post_tree = post_tree_of(edges)
+  post_tree = post_tree_to_last(edges)
   loops = tree.loops()
   for arm in 1..exit {
     check("above and below", tree.dominators(arm) == [arm, 0] and tree.dominated_by(arm) == [arm])

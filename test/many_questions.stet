@@ -2,9 +2,8 @@
 // prints the times. As in large_graphs.stet, a shape that goes over its time limit fails the run.
 import dominators { PostDominatorTree }
 import random
-import ./shapes {
-  WrongAnswer, check, chosen_size, nested_successors, post_tree_of, run_shape, tree_of,
-}
+import ./shapes { nested_successors, post_tree_to_last, tree_of }
+import ./timing { WrongAnswer, check, chosen_size, run_shape }
 
 // Each even node branches around the odd one after it. The last node, `size`, has no successors.
 fn sequence_of_ifs(size: Int) -> List<List<Int>> {
@@ -18,7 +17,7 @@ fn sequence_of_ifs(size: Int) -> List<List<Int>> {
 fn above_all_the_arms(size: Int) {
   edges = sequence_of_ifs(size)
   tree = tree_of(edges)
-  post_tree = post_tree_of(edges)
+  post_tree = post_tree_to_last(edges)
   for is_arm_first in [false, true] {
     var top = 1, bottom = size - 1
     for arm in 1..size by 2 {
@@ -46,7 +45,7 @@ fn frontiers_of_ifs(size: Int) {
   for is_loop in [false, true] {
     edges = if is_loop { ifs_in_a_loop(size) } else { sequence_of_ifs(size) }
     tree = tree_of(edges)
-    post_tree = post_tree_of(edges)
+    post_tree = post_tree_to_last(edges)
     for node in 0..edges.size {
       (frontier, post_frontier): (List<Int>, List<Int>) = if node < size and node % 2 == 1 {
         ([node + 1], [node - 1])
@@ -66,7 +65,7 @@ fn frontiers_of_ifs(size: Int) {
 fn iterated_frontiers_of_ifs(size: Int, is_loop: Bool) {
   edges = if is_loop { ifs_in_a_loop(size) } else { sequence_of_ifs(size) }
   tree = tree_of(edges)
-  post_tree = post_tree_of(edges)
+  post_tree = post_tree_to_last(edges)
   for node in 0..edges.size {
     var merges = List<Int>(), branches = List<Int>()
     if is_loop and node <= size { merges.push(0) }
@@ -109,7 +108,7 @@ fn mirrored_tree_of(edges: [List<Int>]) -> PostDominatorTree<Int> {
     for target in targets { mirrored[last - target].push(last - source) }
   }
 
-  post_tree_of(mirrored)
+  post_tree_to_last(mirrored)
 }
 
 // Every node is at most a few levels off the way down to the deepest ones, so one of each pair is

@@ -1,5 +1,6 @@
 // How often the package calls the functions that it's given, which may be slow or have effects.
 import dominators { Access, DominatorTree, PostDominatorTree, Split }
+import /test/shapes { tree_of }
 import ./graphs { Graph, each_small_graph, random_graph }
 import ./model
 
@@ -35,13 +36,13 @@ fn check_calls(graph: Graph) {
   asked.clear()
   _ = tree.data_flow(node => {
     asked.push(node)
-    some_accesses(node)
+    own_read_and_shared_write(node)
   })
 
   expect asked.sorted() == reachable
 }
 
-fn some_accesses(node: Int) -> List<Access<Int>> { [:read(node), :write(0)] }
+fn own_read_and_shared_write(node: Int) -> List<Access<Int>> { [:read(node), :write(0)] }
 
 test "each reachable node of a small graph is asked about once, and no other is" {
   each_small_graph(check_calls)
@@ -74,7 +75,7 @@ fn weighing_order(tree: DominatorTree<Int>) -> List<Int> {
 
 test "an empty list of splits doesn't even change the order of the calls" (seed: Int) {
   graph = random_graph(seed)
-  tree = DominatorTree.new(0, node => graph.successors[node])
+  tree = tree_of(graph.successors)
   expect weighing_order(tree.split_edges([])) == weighing_order(tree)
 }
 
@@ -123,12 +124,12 @@ fn refusal(build: fn() fails Refused) -> Refused? {
 
 test "data flow fails exactly when a reachable node's accesses can't be listed" (seed: Int) {
   graph = random_graph(seed)
-  tree = DominatorTree.new(0, node => graph.successors[node])
+  tree = tree_of(graph.successors)
   reachable = model.reached(graph, [0])
   for broken in graph.nodes() {
     expected: Refused? = if reachable.has(broken) { Refused { node: broken } } else { none }
     expect refusal(() => {
-      _ = tree.data_flow(node => ask(graph, broken, node).flat_map(some_accesses))
+      _ = tree.data_flow(node => ask(graph, broken, node).flat_map(own_read_and_shared_write))
     }) == expected
   }
 }
@@ -146,7 +147,7 @@ test "a node's last successor is asked about first, so its failure is the one th
   asked.clear()
   _ = tree.data_flow(node => {
     asked.push(node)
-    some_accesses(node)
+    own_read_and_shared_write(node)
   })
 
   expect asked == [0, 2, 3, 1]

@@ -1,4 +1,5 @@
-import dominators { Access, DataFlow, DominatorTree, Edge, Input, Place, Source, Unreachable, Uses }
+import dominators { Access, DataFlow, Edge, Input, Place, Source, Unreachable, Uses }
+import /test/shapes { tree_of }
 import ./graphs {
   Program, Step, each_small_graph, exhaustive_program, larger_graph, random_graph, random_program,
 }
@@ -19,9 +20,7 @@ fn only(origins: [Origin]) -> Source<Int> {
 }
 
 fn check_flow(program: Program) {
-  flow = DominatorTree
-    .new(0, node => program.graph.successors[node])
-    .data_flow(node => program.steps[node].map(access_of))
+  flow = tree_of(program.graph.successors).data_flow(node => program.steps[node].map(access_of))
 
   dominance = model.dominance(program.graph)
   predecessors = model.reachable_part_reversed(program.graph)
@@ -108,7 +107,7 @@ test "the flow of a larger program agrees with the model" {
 }
 
 fn flow_of(successors: [List<Int>], accesses: [List<Access<Text>>]) -> DataFlow<Int, Text> {
-  DominatorTree.new(0, node => successors[node]).data_flow(node => accesses[node])
+  tree_of(successors).data_flow(node => accesses[node])
 }
 
 // Returns the variables that merge at each of the first `count` nodes.
@@ -126,7 +125,7 @@ test "a variable that's read after a branch merges there, and one that isn't doe
   ])
 
   expect merged(flow, 4) == [[], [], [], ["x"]]
-  expect DominatorTree.new(0, node => edges[node]).iterated_frontier([1, 2]) == [3]
+  expect tree_of(edges).iterated_frontier([1, 2]) == [3]
   expect flow.inputs(3, "x") == [input(1, :write(1, 0)), input(2, :write(0, 0))]
   expect flow.source(3, 0) == :merge(3) and flow.source(1, 2) == :write(1, 1)
   expect flow.uses_of_write(2, 0) == Uses<Int> { reads: [], inputs: [] }
@@ -237,7 +236,7 @@ test "a wide switch in a loop, one of whose arms writes, merges only where the a
   accesses[1002] = [:read("x")]
 
   flow = flow_of(edges, accesses)
-  expect DominatorTree.new(0, node => edges[node]).iterated_frontier([1, 2]) == [1, 1002]
+  expect tree_of(edges).iterated_frontier([1, 2]) == [1, 1002]
   for node in 0..edges.size { expect flow.merged_at(node).has("x") == (node == 1002) }
 
   expect flow.inputs(1002, "x")

@@ -1,10 +1,7 @@
-import dominators { DominatorTree, PostDominatorTree, Unreachable }
+import dominators { Unreachable }
+import /test/shapes { post_tree_of, tree_of }
 import ./graphs { Graph, each_small_graph, larger_graph, random_graph }
 import ./model
-
-fn tree_of(successors: [List<Int>]) -> DominatorTree<Int> {
-  DominatorTree.new(0, node => successors[node])
-}
 
 fn check_frontiers(graph: Graph) {
   tree = tree_of(graph.successors)
@@ -68,7 +65,7 @@ test "many copies of an edge count once" {
   expect tree.iterated_frontier([2]) == [1, 3]
   expect tree.loops().by_header[1].latches == [2]
 
-  post_tree = PostDominatorTree.new(0, [3], node => edges[node])
+  post_tree = post_tree_of(edges, [3])
   expect post_tree.frontier(1) == [0, 2] and post_tree.frontier(2) == [1]
   expect post_tree.iterated_frontier([2]) == [0, 1, 2]
 }

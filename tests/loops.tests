@@ -1,10 +1,7 @@
-import dominators { DominatorTree, Loop, Loops, Unreachable }
+import dominators { Loop, Unreachable }
+import /test/shapes { tree_of }
 import ./graphs { Graph, each_small_graph, larger_graph, random_graph }
 import ./model
-
-fn loops_of(successors: [List<Int>]) -> Loops<Int> {
-  DominatorTree.new(0, node => successors[node]).loops()
-}
 
 // Returns the headers of the loops that have the node, from the innermost out.
 fn headers_around(bodies: Map<Int, List<Int>>, node: Int) -> List<Int> {
@@ -12,7 +9,7 @@ fn headers_around(bodies: Map<Int, List<Int>>, node: Int) -> List<Int> {
 }
 
 fn check_loops(graph: Graph) {
-  loops = loops_of(graph.successors)
+  loops = tree_of(graph.successors).loops()
   expected = model.dominance(graph)
   bodies = expected.loop_bodies(graph)
   expect loops.by_header.keys() == bodies.keys()
@@ -48,7 +45,7 @@ test "the loops of a larger graph agree with the model" { check_loops(larger_gra
 
 test "a loop can only be entered by its header" (seed: Int) {
   graph = random_graph(seed)
-  loops = loops_of(graph.successors)
+  loops = tree_of(graph.successors).loops()
   for header, _ in loops.by_header {
     body = try loops.body(header)
     expect not model.reached(graph, [0], header).keys().any(node => body.has(node))
@@ -56,7 +53,7 @@ test "a loop can only be entered by its header" (seed: Int) {
 }
 
 test "nested loops" {
-  loops = loops_of([[1], [2, 5], [3], [2, 4], [1], []])
+  loops = tree_of([[1], [2, 5], [3], [2, 4], [1], []]).loops()
   expect loops.by_header.values() == [
     Loop { header: 1, latches: [4], parent: none, children: [2], depth: 1, own_nodes: [1, 4] },
     Loop { header: 2, latches: [3], parent: 1, children: [], depth: 2, own_nodes: [2, 3] },
@@ -67,31 +64,31 @@ test "nested loops" {
 }
 
 test "back edges to one header make one loop, with each latch once" {
-  loops = loops_of([[0, 1, 2], [0, 0], [0]])
+  loops = tree_of([[0, 1, 2], [0, 0], [0]]).loops()
   expect loops.by_header.keys() == [0] and loops.by_header[0].latches == [0, 1, 2]
 }
 
 test "an unreachable cycle isn't a loop" {
-  loops = loops_of([[], [2], [1]])
+  loops = tree_of([[], [2], [1]]).loops()
   expect loops.by_header.is_empty()
   expect loops.innermost(1) fails Unreachable { node: 1 }
   expect loops.depth(1) fails Unreachable { node: 1 }
 }
 
 test "a cycle with two ways in is irreducible" {
-  loops = loops_of([[1, 2], [2], [1]])
+  loops = tree_of([[1, 2], [2], [1]]).loops()
   expect loops.by_header.is_empty() and loops.irreducible_regions == [[1, 2]]
 }
 
 test "an irreducible region can be inside a loop, and have another's header" {
-  loops = loops_of([[1], [2, 3], [3, 4], [2, 1], [2]])
+  loops = tree_of([[1], [2, 3], [3, 4], [2, 1], [2]]).loops()
   expect loops.body(1) == [1, 2, 3, 4] and loops.body(2) == [2, 4]
   expect loops.irreducible_regions == [[2, 3]]
 }
 
 test "a node is on a cycle exactly when it's in a loop or an irreducible region" (seed: Int) {
   graph = random_graph(seed)
-  loops = loops_of(graph.successors)
+  loops = tree_of(graph.successors).loops()
   for node in model.reached(graph, [0]) {
     is_reported = loops.depth(node) > 0 or loops.irreducible_regions.any(region => region.has(node))
     expect is_reported == model.reached(graph, graph.successors[node]).has(node)

@@ -1,13 +1,10 @@
 import dominators { PostDominatorTree, ReachesNoExit, Unreachable }
+import /test/shapes { post_tree_of }
 import ./graphs { Graph, each_small_graph, larger_graph, random_graph }
 import ./model
 
-fn tree_of(successors: [List<Int>], exits: [Int]) -> PostDominatorTree<Int> {
-  PostDominatorTree.new(0, exits, node => successors[node])
-}
-
 fn check_tree(graph: Graph, exits: [Int]) {
-  tree = tree_of(graph.successors, exits)
+  tree = post_tree_of(graph.successors, exits)
   expected = model.post_dominance(graph, exits)
   expect tree.nodes() == expected.nodes
   expect tree.top_nodes()
@@ -66,23 +63,23 @@ test "the tree of a random graph agrees with the model" (seed: Int, picks: Picks
 test "the frontiers of a larger graph agree with the model" {
   graph = larger_graph(each(0..12))
   exits = graph.nodes().filter(node => node % 100 == 99 or node == graph.successors.size - 1)
-  check_frontiers(graph, tree_of(graph.successors, exits), model.post_dominance(graph, exits))
+  check_frontiers(graph, post_tree_of(graph.successors, exits), model.post_dominance(graph, exits))
 }
 
 test "paths to different exits only meet at the virtual one" {
-  tree = tree_of([[1], [2, 3], [], []], [2, 3])
+  tree = post_tree_of([[1], [2, 3], [], []], [2, 3])
   expect tree.immediate_post_dominator(0) == 1 and tree.immediate_post_dominator(1) is none
   expect tree.top_nodes() == [1, 2, 3]
 }
 
 test "a path may stop at an exit that has successors" {
-  tree = tree_of([[1], [2], []], [1, 2])
+  tree = post_tree_of([[1], [2], []], [1, 2])
   expect tree.post_dominates(1, 0) and not tree.post_dominates(2, 1)
 }
 
 test "a node with no way out is told apart from an unreachable one" {
   // Node 1 loops forever, and node 3 is an exit that nothing leads to.
-  tree = tree_of([[1, 2], [1], [], [2]], [2, 3])
+  tree = post_tree_of([[1, 2], [1], [], [2]], [2, 3])
   expect tree.nodes() == [0, 2] and tree.nodes_reaching_no_exit() == [1]
   expect tree.immediate_post_dominator(0) == 2
   expect tree.immediate_post_dominator(1) fails ReachesNoExit { node: 1 }
@@ -97,24 +94,24 @@ test "a node with no way out is told apart from an unreachable one" {
 }
 
 test "with no exits, the tree is empty" {
-  tree = tree_of([[1], []], [])
+  tree = post_tree_of([[1], []], [])
   expect tree.nodes().is_empty() and tree.nodes_reaching_no_exit() == [0, 1]
 }
 
 test "an inner branch's arm depends on that branch, and through it on the outer one" {
-  tree = tree_of([[1, 4], [2, 3], [3], [4], []], [4])
+  tree = post_tree_of([[1, 4], [2, 3], [3], [4], []], [4])
   expect tree.frontiers().values() == [[], [0], [1], [0], []]
   expect tree.iterated_frontier([2]) == [0, 1]
 }
 
 test "a branch into an endless loop controls nothing, unless the loop is given an exit" {
   successors: List<List<Int>> = [[1, 2], [1], []]
-  expect tree_of(successors, [2]).frontier(2).is_empty()
-  expect tree_of(successors, [1, 2]).frontier(2) == [0]
+  expect post_tree_of(successors, [2]).frontier(2).is_empty()
+  expect post_tree_of(successors, [1, 2]).frontier(2) == [0]
 }
 
 test "of two nodes that aren't in the tree, the first is named, whichever way it's missing" {
-  tree = tree_of([[1, 2], [1], []], [2])
+  tree = post_tree_of([[1, 2], [1], []], [2])
   expect tree.nearest_common_post_dominator(1, 3) fails ReachesNoExit { node: 1 }
   expect tree.nearest_common_post_dominator(3, 1) fails Unreachable { node: 3 }
 }

@@ -1,11 +1,8 @@
 import dominators { Access, DominatorTree, Input, NoSuchEdge, NodeTaken, Split, Unreachable }
 import random
+import /test/shapes { tree_of }
 import ./graphs { Graph, Insertion, all_insertions, each_small_graph, larger_graph, random_graph }
 import ./model { Refusal }
-
-fn tree_of(successors: [List<Int>]) -> DominatorTree<Int> {
-  DominatorTree.new(0, node => successors[node])
-}
 
 fn split(source: Int, target: Int, node: Int) -> Split<Int> { Split { source, target, node } }
 
@@ -33,8 +30,8 @@ fn check_is_tree_of(tree: DominatorTree<Int>, graph: Graph) {
   expect loops.by_header == fresh_loops.by_header
   expect loops.irreducible_regions == fresh_loops.irreducible_regions
 
-  flow = tree.data_flow(some_accesses)
-  fresh_flow = fresh.data_flow(some_accesses)
+  flow = tree.data_flow(recurring_accesses)
+  fresh_flow = fresh.data_flow(recurring_accesses)
   for node in expected.nodes {
     expect flow.source(node, 0) == fresh_flow.source(node, 0)
     for variable in 0..3 {
@@ -43,7 +40,8 @@ fn check_is_tree_of(tree: DominatorTree<Int>, graph: Graph) {
   }
 }
 
-fn some_accesses(node: Int) -> List<Access<Int>> { [:read(node % 3), :write(node % 5)] }
+// A few variables come round again and again, so most graphs have merge points.
+fn recurring_accesses(node: Int) -> List<Access<Int>> { [:read(node % 3), :write(node % 5)] }
 
 // `original` is the tree of `graph`.
 fn check_splits(original: DominatorTree<Int>, graph: Graph, insertions: [Insertion]) {

@@ -1,9 +1,10 @@
 import dominators { DominatorTree, Unreachable }
+import /test/shapes { tree_of }
 import ./graphs { Graph, each_small_graph, random_graph }
 import ./model
 
 fn check_tree(graph: Graph) {
-  tree = DominatorTree.new(0, node => graph.successors[node])
+  tree = tree_of(graph.successors)
   expected = model.dominance(graph)
   expect tree.root() == 0 and tree.nodes() == expected.nodes
   for a in graph.nodes() {
@@ -89,8 +90,7 @@ test "the successor function's failure gets to the caller" {
 }
 
 test "of two unreachable nodes in one question, the first is named" {
-  edges: List<List<Int>> = [[1, 2], [1], []]
-  tree = DominatorTree.new(0, node => edges[node])
+  tree = tree_of([[1, 2], [1], []])
   expect tree.nearest_common_dominator(4, 3) fails Unreachable { node: 4 }
   expect tree.iterated_frontier([2, 4, 3]) fails Unreachable { node: 4 }
 }

@@ -1,9 +1,10 @@
 import dominators { DominatorTree, WeightOverflow }
+import /test/shapes { tree_of }
 import ./graphs { Graph, each_small_graph, random_graph }
 import ./model
 
 fn retained(successors: [List<Int>], weights: [Int]) -> Map<Int, Int> {
-  DominatorTree.new(0, node => successors[node]).retained_weights(node => weights[node])
+  tree_of(successors).retained_weights(node => weights[node])
 }
 
 fn check_weights(graph: Graph) {
@@ -67,8 +68,7 @@ test "a failed weight comes before an overflow" {
   weights = [0, Int.max_value(), Int.max_value(), 0]
   expect retained(edges, weights) fails WeightOverflow { node: 0 }
 
-  tree = DominatorTree.new(0, node => edges[node])
-  expect tree.retained_weights(node => {
+  expect tree_of(edges).retained_weights(node => {
     if node == 3 { fail Unknown { node } }
     weights[node]
   }) fails Unknown { node: 3 }
