@@ -3,7 +3,9 @@
 // so one that goes over its time limit is stopped, and fails the run.
 import dominators { Access, DataFlow, Split }
 import random
-import ./shapes { nested_successors, post_tree_to_last, tree_of }
+import ./shapes {
+  add_else_if_chain, looping_else_if_chain, nested_successors, post_tree_to_last, tree_of,
+}
 import ./timing { check, chosen_size, run_shape }
 
 // Loops nested size / 2 deep. Their bodies and frontiers add up to a quadratic size.
@@ -290,20 +292,17 @@ fn one_variable_in_nested_loops(size: Int) {
   check("unset", flow.possibly_unset_reads().size == 1)
 }
 
-// A chain of `else if`, with four nodes for each: a test, an arm of two nodes, and a join of its
-// own. An arm's iterated frontier has all the earlier joins, so it's quadratic to list it for each.
-fn else_if_successors(size: Int, node: Int) -> List<Int> {
-  match node % 4 {
-    0 => [node + 1, if node + 4 < size { node + 4 } else { node + 3 }]
-    3 => if node == 3 { [] } else { [node - 4] }
-    else => [node + 1]
-  }
+// A chain of `else if`, with four nodes for each link: a test, an arm of two nodes, and a join.
+fn plain_else_if_chain(count: Int) -> List<List<Int>> {
+  var edges = List<List<Int>>()
+  add_else_if_chain(edit edges, count, [[1], [2]])
+  edges
 }
 
 // The chain is in a loop, and each arm passes a variable from its first node to its second.
 fn temporaries_in_nested_branches(size: Int) {
   count = size / 4
-  var edges = List.filled_by(4 * count, node => else_if_successors(4 * count, node))
+  var edges = plain_else_if_chain(count)
   edges[3].push(0)
   accesses = List<List<Access<Int>>>.filled_by(4 * count, node => {
     if node % 4 == 1 { [:write(node)] } else if node % 4 == 2 { [:read(node - 1)] } else { [] }
@@ -316,7 +315,7 @@ fn temporaries_in_nested_branches(size: Int) {
 // Each arm updates a variable from before the chain, and its own join reads that.
 fn updates_in_nested_branches(size: Int) {
   count = size / 4
-  edges = List.filled_by(4 * count, node => else_if_successors(4 * count, node))
+  edges = plain_else_if_chain(count)
   accesses = List<List<Access<Int>>>.filled_by(4 * count, node => {
     arm = node / 4
     if node % 4 == 1 {
@@ -338,17 +337,14 @@ fn updates_in_nested_branches(size: Int) {
 // which is read just after that. It's quadratic if each write climbs through the earlier joins.
 fn merges_in_nested_branches(size: Int) {
   count = size / 10 + 1
-  var edges: List<List<Int>> = [[1]], accesses: List<List<Access<Int>>> = [[]]
+  edges = looping_else_if_chain(count)
+  var accesses = List.filled(edges.size, List<Access<Int>>())
   for arm in 0..count {
-    first = 6 * arm + 1
-    edges.push([first + 1, if arm == count - 1 { first + 5 } else { first + 6 }])
-    edges.append([[first + 2, first + 3], [first + 4], [first + 4], [first + 5]])
-    edges.push(if arm == 0 { [1, 6 * count + 1] } else { [first - 1] })
-    accesses.append([[], [], [:write(arm)], [:write(arm)], [:read(arm)], []])
+    for side in [6 * arm + 3, 6 * arm + 4] { accesses[side] = [:write(arm)] }
+
+    accesses[6 * arm + 5] = [:read(arm)]
   }
 
-  edges.push([])
-  accesses.push([])
   flow = flow_of(edges, accesses)
   for node in 0..edges.size {
     if node % 6 != 5 {

@@ -1,6 +1,6 @@
 // Asks about every node of a deep tree, with a million nodes or as many as its argument says, and
 // prints the times. As in large_graphs.stet, a shape that goes over its time limit fails the run.
-import dominators { PostDominatorTree }
+import dominators { DominatorTree, PostDominatorTree }
 import random
 import ./shapes { nested_successors, post_tree_to_last, tree_of }
 import ./timing { WrongAnswer, check, chosen_size, run_shape }
@@ -100,28 +100,29 @@ fn drawn_jumps(size: Int, seed: Int) -> List<List<Int>> {
   edges
 }
 
-// The post-dominator tree of the reversed graph, which has the same frontiers as `tree_of` gives.
-fn mirrored_tree_of(edges: [List<Int>]) -> PostDominatorTree<Int> {
-  last = edges.size - 1
-  var mirrored = List.filled(edges.size, List<Int>())
+// The tree of a drawn graph, and the post-dominator tree of the reversed one. In that, node n is
+// called last - n, and has the same dominators and frontiers.
+data MirroredTrees { tree: DominatorTree<Int>, post_tree: PostDominatorTree<Int>, last: Int }
+
+fn mirrored_trees(size: Int, seed: Int) -> MirroredTrees {
+  edges = drawn_jumps(size, seed)
+  last = size - 1
+  var mirrored = List.filled(size, List<Int>())
   for source, targets in edges {
     for target in targets { mirrored[last - target].push(last - source) }
   }
 
-  post_tree_to_last(mirrored)
+  MirroredTrees { tree: tree_of(edges), post_tree: post_tree_to_last(mirrored), last }
 }
 
 // Every node is at most a few levels off the way down to the deepest ones, so one of each pair is
 // near the answer, and the other is usually far below it.
 fn common_dominators_of_drawn_jumps(size: Int) {
   for seed in 0..4 {
-    edges = drawn_jumps(size / 4 + 2, seed)
-    tree = tree_of(edges)
-    post_tree = mirrored_tree_of(edges)
-    last = edges.size - 1
+    MirroredTrees { tree, post_tree, last } = mirrored_trees(size / 4 + 2, seed)
     var rng = random.new(seed)
     for a in 0..=last {
-      b = rng.below(edges.size)
+      b = rng.below(last + 1)
       common = tree.nearest_common_dominator(a, b)
       check("above both", tree.dominates(common, a) and tree.dominates(common, b))
       check("either order", tree.nearest_common_dominator(b, a) == common)
@@ -136,10 +137,7 @@ fn common_dominators_of_drawn_jumps(size: Int) {
 // Wherever the frontiers are small, asking for each should be about as quick as asking for all.
 fn frontiers_of_drawn_jumps(size: Int) {
   for seed in 0..4 {
-    edges = drawn_jumps(size / 4 + 2, seed)
-    tree = tree_of(edges)
-    post_tree = mirrored_tree_of(edges)
-    last = edges.size - 1
+    MirroredTrees { tree, post_tree, last } = mirrored_trees(size / 4 + 2, seed)
     for node, frontier in tree.frontiers() {
       check("frontier", tree.frontier(node) == frontier)
       mirrored = frontier.reversed().map(each => last - each)
@@ -151,11 +149,8 @@ fn frontiers_of_drawn_jumps(size: Int) {
 // The same goes for an iterated frontier, if the frontiers of its answer are small too.
 fn iterated_frontiers_of_drawn_jumps(size: Int) {
   for seed in 0..4 {
-    edges = drawn_jumps(size / 8 + 2, seed)
-    tree = tree_of(edges)
-    post_tree = mirrored_tree_of(edges)
+    MirroredTrees { tree, post_tree, last } = mirrored_trees(size / 8 + 2, seed)
     frontiers = tree.frontiers()
-    last = edges.size - 1
     for node in 0..=last {
       starts: List<Int> = [node, node / 2]
       expected = closure_of(frontiers, starts)

@@ -1,5 +1,5 @@
 import dominators { Access, DataFlow, Edge, Input, Place, Source, Unreachable, Uses }
-import /test/shapes { tree_of }
+import /test/shapes { looping_else_if_chain, tree_of }
 import ./graphs {
   Program, Step, each_small_graph, exhaustive_program, larger_graph, random_graph, random_program,
 }
@@ -204,20 +204,16 @@ test "one merge point feeds another" {
 }
 
 test "in a chain of else if in a loop, only the variable that one side doesn't write goes round" {
-  var edges: List<List<Int>> = [[1]], accesses: List<List<Access<Text>>> = [[]]
+  var accesses = List.filled(20, List<Access<Text>>())
   for arm, variable in ["a", "b", "c"] {
-    first = 6 * arm + 1
-    edges.push([first + 1, if arm == 2 { first + 5 } else { first + 6 }])
-    edges.append([[first + 2, first + 3], [first + 4], [first + 4], [first + 5]])
-    edges.push(if arm == 0 { [1, 19] } else { [first - 1] })
-    accesses.append([[], [], [:write(variable)], [:write(variable)], [:read(variable)], []])
+    for side in [6 * arm + 3, 6 * arm + 4] { accesses[side] = [:write(variable)] }
+
+    accesses[6 * arm + 5] = [:read(variable)]
   }
 
-  edges.push([])
-  accesses.push([])
   accesses[16] = []
 
-  flow = flow_of(edges, accesses)
+  flow = flow_of(looping_else_if_chain(3), accesses)
   nodes = List.filled_by(20, node => node)
   expect nodes.filter(node => flow.merged_at(node).has("a")) == [5]
   expect nodes.filter(node => flow.merged_at(node).has("b")) == [11]
