@@ -109,7 +109,7 @@ The first bad split fails the whole call, with the first of these that's true of
 - **A cycle that forms no natural loop,** because none of its nodes dominates the rest, is listed in `irreducible_regions`.
 
 ## Speed
-Trees are built by the Lengauer-Tarjan algorithm in O(edges × log nodes) time, and nothing recurses. Only `frontiers()` can be quadratic, since its answer can be. On a random graph of a million nodes, the tree and all the retained weights take under a second. test/large_graphs.stet times that and other shapes.
+Trees are built by the Lengauer-Tarjan algorithm in O(edges × log nodes) time, and nothing recurses. Only `frontiers()` can be quadratic, since its answer can be. On a random graph of a million nodes, the tree and all the retained weights take under a second. test/time_trees.stet times that and other shapes.
 
 A question about one node takes about as long as its answer is. In both trees:
 - **`frontier(n)`** takes a logarithm for each node in its answer. For that, a tree keeps an index of under two bytes for each edge.
@@ -190,7 +190,7 @@ These are proved for every graph, all the way from the successor function to the
 - **Splitting edges:** the shorter rule for when a target moves under its new node, and that an empty list changes nothing.
 - **Failures:** that a failure of your function is passed on.
 - **Calls of your functions:** that each tree calls `successors` once for each reachable node and no other, and that `retained_weights` and `data_flow` do the same with `weight` and `accesses`. `split_edges` calls none of them.
-- **Time and depth:** test/large_graphs.stet runs graphs of a million nodes, in the shapes that are worst for simpler algorithms, and asks each tree millions of `dominates` or `post_dominates` questions about nodes that are far apart. It also asks each of the other questions about a million nodes whose answers are small, and runs `data_flow` on ordinary code, on loops nested 500,000 deep, on long chains of `else if`, and on variables that are read just after they're written, among drawn branches, loops and jumps. It splits 500,000 edges into one node, and a million out of one. test/many_questions.stet asks both trees for each node's frontier, iterated frontier and common dominator with another, in sequences of `if`s and in drawn graphs. A shape takes up to three seconds, and fails at 20 s of CPU time. That catches quadratic work, but not a small slowdown.
+- **Time and depth:** test/time_trees.stet runs graphs of a million nodes, in the shapes that are worst for simpler algorithms. test/time_data_flow.stet runs `data_flow` on ordinary code, on loops nested 500,000 deep, on long chains of `else if`, and on variables that are read just after they're written, among drawn branches, loops and jumps. test/time_splits.stet splits 500,000 edges into one node, and a million out of one. test/time_questions.stet asks both trees millions of questions whose answers are small, among them each node's frontier, iterated frontier and common dominator with another, in sequences of `if`s and in drawn graphs. A shape takes up to three seconds, and fails at 20 s of CPU time. That catches quadratic work, but not a small slowdown.
 - **Importing:** slow/importer.sh adds the package to a program whose functions have side effects, and releases that with `must terminate`, for three types of node, with and without a claim of its own. It fails if `stet add` warns of a guard or a loop. slow/no_claims.sh releases programs that have no claim, with nodes such as bytes, arrays, records and Text, and fails if a release has anything of the package's to prove. The gate runs neither, but it does check that no `pub` function has a `proved require`, since one is enough to make every importer prove the package's preconditions.
 
 Every answer is also compared with a slow model that's written from the definitions, on all graphs of three nodes, all of four that have no edge from a node to itself, and random ones of up to 30. Frontiers, merge points, loops, regions and data flow are compared on graphs of 260 to 400 nodes as well. On the small graphs, data flow is compared for every choice of the nodes that write a variable and of one that reads it. A split tree is compared for each single edge of the small graphs, for all of their edges at once, and for random lists on the others. Its dominance and the failures of bad lists are compared with the model, and its other answers with those of a tree that's built from the new graph. The order of the answers is also checked on graphs whose nodes have shuffled names.

@@ -1,4 +1,6 @@
-// What the scripts that time large graphs share.
+// What the time_ scripts share. Each runs the package on graphs of a million nodes, or as many as
+// its argument says, and prints the times. Most of the shapes would overflow a recursion's stack,
+// or take a simpler algorithm hours, so one that goes over its limit is stopped, and fails the run.
 import tasks
 
 pub data WrongAnswer { what: Text }

@@ -1,9 +1,86 @@
-// Asks about every node of a deep tree, with a million nodes or as many as its argument says, and
-// prints the times. As in large_graphs.stet, a shape that goes over its time limit fails the run.
+// Times questions about particular nodes, by asking about every node of a large graph.
 import dominators { DominatorTree, PostDominatorTree }
 import random
 import ./shapes { nested_successors, post_tree_to_last, tree_of }
 import ./timing { WrongAnswer, check, chosen_size, run_shape }
+
+// A chain, so that each tree is as deep as it can be. It's quadratic if a question climbs the tree
+// or looks through a subtree, since most of these pairs are far apart.
+fn questions_about_a_chain(size: Int) {
+  last = size - 1
+  edges = List<List<Int>>.filled_by(size, node => if node == last { [] } else { [node + 1] })
+  tree = tree_of(edges)
+  post_tree = post_tree_to_last(edges)
+  for a in 0..size {
+    for b in [0, a, last - a, last] {
+      check("dominates", tree.dominates(a, b) == (a <= b))
+      check("strictly dominates", tree.strictly_dominates(a, b) == (a < b))
+      check("post-dominates", post_tree.post_dominates(a, b) == (a >= b))
+      check("strictly post-dominates", post_tree.strictly_post_dominates(a, b) == (a > b))
+    }
+  }
+}
+
+// Two long arms that branch at the root and meet at the exit. Neither arm has a dominator of the
+// other, and it's quadratic if that's found out by climbing to the top.
+fn questions_about_two_arms(size: Int) {
+  exit = size - 1
+  edges = List.filled_by(size, node => arm_successors(exit, node))
+  tree = tree_of(edges)
+  post_tree = post_tree_to_last(edges)
+  for odd in 1..exit by 2 {
+    even = exit - odd
+    check("dominates", not tree.dominates(odd, even) and not tree.dominates(even, odd))
+    check("post-dominates", not post_tree.post_dominates(odd, even))
+    check("post-dominates", not post_tree.post_dominates(even, odd))
+  }
+}
+
+fn arm_successors(exit: Int, node: Int) -> List<Int> {
+  if node == 0 { [1, 2] } else if node == exit { [] } else { [min(node + 2, exit)] }
+}
+
+// One long loop. Each of these answers is small, so it's quadratic if one looks through the graph,
+// the loop or a whole chain of dominators.
+fn questions_about_a_ring(size: Int) {
+  edges = List<List<Int>>.filled_by(size, node => [(node + 1) % size])
+  tree = tree_of(edges)
+  post_tree = post_tree_to_last(edges)
+  loops = tree.loops()
+  for node in 1..size {
+    before = node - 1
+    check("parent", tree.immediate_dominator(node) == before and tree.children(before) == [node])
+    check("nearest common", tree.nearest_common_dominator(node, before) == before)
+    check("post parent", post_tree.immediate_post_dominator(before) == node)
+    check("post children", post_tree.children(node) == [before])
+    check("post nearest common", post_tree.nearest_common_post_dominator(before, node) == node)
+    check("loop", loops.depth(node) == 1 and loops.innermost(node)?.header == 0)
+  }
+}
+
+// A branch with many arms, each of which is a loop of one node. It's quadratic if a question about
+// one arm looks at the others.
+fn questions_about_a_switch(size: Int) {
+  exit = size - 1
+  edges = List<List<Int>>.filled_by(size, node => {
+    if node == 0 { return List.filled_by(size - 2, arm => arm + 1) }
+    if node == exit { [] } else { [node, exit] }
+  })
+
+  tree = tree_of(edges)
+  post_tree = post_tree_to_last(edges)
+  loops = tree.loops()
+  for arm in 1..exit {
+    check("above and below", tree.dominators(arm) == [arm, 0] and tree.dominated_by(arm) == [arm])
+    check("frontier", tree.frontier(arm) == [arm, exit])
+    check("merge points", tree.iterated_frontier([arm]) == [arm, exit])
+    check("post-dominators", post_tree.post_dominators(arm) == [arm, exit])
+    check("post-dominated", post_tree.post_dominated_by(arm) == [arm])
+    check("control dependence", post_tree.frontier(arm) == [0, arm])
+    check("controlling branches", post_tree.iterated_frontier([arm]) == [0, arm])
+    check("body", loops.body(arm) == [arm])
+  }
+}
 
 // Each even node branches around the odd one after it. The last node, `size`, has no successors.
 fn sequence_of_ifs(size: Int) -> List<List<Int>> {
@@ -217,6 +294,10 @@ fn iterated_frontier_of_many_cleanups(size: Int) {
 
 fn main() {
   size = chosen_size()
+  run_shape("questions about a chain", size, questions_about_a_chain)
+  run_shape("questions about two arms", size, questions_about_two_arms)
+  run_shape("questions about a ring", size, questions_about_a_ring)
+  run_shape("questions about a switch", size, questions_about_a_switch)
   run_shape("above all the arms", size, above_all_the_arms)
   run_shape("common dominators of drawn jumps", size, common_dominators_of_drawn_jumps)
   run_shape("frontiers of ifs", size, frontiers_of_ifs)

@@ -1,166 +1,8 @@
-// Runs the package on graphs of a million nodes, or as many as its argument says, and prints the
-// times. Most of the shapes would overflow a recursion's stack, or take a simpler algorithm hours,
-// so one that goes over its time limit is stopped, and fails the run.
-import dominators { Access, DataFlow, Split }
+// Times `data_flow`.
+import dominators { Access, DataFlow }
 import random
-import ./shapes {
-  add_else_if_chain, looping_else_if_chain, nested_successors, post_tree_to_last, tree_of,
-}
+import ./shapes { add_else_if_chain, looping_else_if_chain, nested_successors, tree_of }
 import ./timing { check, chosen_size, run_shape }
-
-// Loops nested size / 2 deep. Their bodies and frontiers add up to a quadratic size.
-fn nested_loops(size: Int) {
-  last = size - 1
-  edges = List.filled_by(size, node => nested_successors(size, node))
-  tree = tree_of(edges)
-  check("dominators", tree.dominators(last).size == size)
-  check("frontier", tree.frontier(size / 2).size == size / 2)
-  check("merge points", tree.iterated_frontier(tree.nodes()).size == size / 2)
-  check("weights", tree.retained_weights(_ => 1).all((node, weight) => weight == size - node))
-
-  loops = tree.loops()
-  check("depth", loops.depth(size / 2) == size / 2)
-  check("body", loops.body(0)?.size == size)
-
-  post_tree = post_tree_to_last(edges)
-  check("post-dominators", post_tree.post_dominators(0).size == size)
-  check("controlling branches", post_tree.iterated_frontier([size / 2]).size == size / 2)
-}
-
-// A doubly linked list that the root points to both ends of. An iterative algorithm needs a pass
-// for each node.
-fn two_way_list(size: Int) {
-  edges = List<List<Int>>.filled_by(size, node => {
-    if node == 0 { [1, size - 1] } else { [node - 1, node + 1].filter(next => 0 < next < size) }
-  })
-
-  tree = tree_of(edges)
-  check("children", tree.children(0).size == size - 1)
-  check("frontiers", tree.frontiers()[2] == [1, 3])
-  check("regions", tree.loops().irreducible_regions.map(region => region.size) == [size - 1])
-}
-
-// A chain whose end points to every node. The other half are leaves that the root points to as
-// well. It's quadratic without path compression, or if dominators are found by climbing the tree.
-fn broom(size: Int) {
-  end = size / 2
-  edges = List<List<Int>>.filled_by(size, node => {
-    if node == 0 {
-      return List.filled_by(size - end - 1, leaf => end + 1 + leaf) + [1]
-    }
-
-    if node < end { return [node + 1] }
-    if node == end { List.filled_by(size, target => target) } else { [] }
-  })
-
-  tree = tree_of(edges)
-  check("chain", tree.dominated_by(1).size == end)
-  check("leaves", tree.children(0).size == size - end)
-  check("loops", tree.loops().depth(end) == end + 1)
-}
-
-// A chain that has an edge from every node to one exit, whose frontier walks overlap.
-fn early_returns(size: Int) {
-  exit = size - 1
-  edges = List<List<Int>>.filled_by(size, node => if node == exit { [] } else { [exit, node + 1] })
-  tree = tree_of(edges)
-  check("frontiers", tree.frontiers().count((_, frontier) => frontier == [exit]) == size - 2)
-
-  post_tree = post_tree_to_last(edges)
-  check("control dependence", post_tree.frontiers()[2] == [1])
-  check("top nodes", post_tree.top_nodes() == [exit] and post_tree.children(exit).size == size - 1)
-  check("no way out", post_tree.nodes_reaching_no_exit().is_empty())
-}
-
-// A chain, so that each tree is as deep as it can be. It's quadratic if a question climbs the tree
-// or looks through a subtree, since most of these pairs are far apart.
-fn questions_about_a_chain(size: Int) {
-  last = size - 1
-  edges = List<List<Int>>.filled_by(size, node => if node == last { [] } else { [node + 1] })
-  tree = tree_of(edges)
-  post_tree = post_tree_to_last(edges)
-  for a in 0..size {
-    for b in [0, a, last - a, last] {
-      check("dominates", tree.dominates(a, b) == (a <= b))
-      check("strictly dominates", tree.strictly_dominates(a, b) == (a < b))
-      check("post-dominates", post_tree.post_dominates(a, b) == (a >= b))
-      check("strictly post-dominates", post_tree.strictly_post_dominates(a, b) == (a > b))
-    }
-  }
-}
-
-// Two long arms that branch at the root and meet at the exit. Neither arm has a dominator of the
-// other, and it's quadratic if that's found out by climbing to the top.
-fn questions_about_two_arms(size: Int) {
-  exit = size - 1
-  edges = List.filled_by(size, node => arm_successors(exit, node))
-  tree = tree_of(edges)
-  post_tree = post_tree_to_last(edges)
-  for odd in 1..exit by 2 {
-    even = exit - odd
-    check("dominates", not tree.dominates(odd, even) and not tree.dominates(even, odd))
-    check("post-dominates", not post_tree.post_dominates(odd, even))
-    check("post-dominates", not post_tree.post_dominates(even, odd))
-  }
-}
-
-fn arm_successors(exit: Int, node: Int) -> List<Int> {
-  if node == 0 { [1, 2] } else if node == exit { [] } else { [min(node + 2, exit)] }
-}
-
-// One long loop. Each of these answers is small, so it's quadratic if one looks through the graph,
-// the loop or a whole chain of dominators.
-fn questions_about_a_ring(size: Int) {
-  edges = List<List<Int>>.filled_by(size, node => [(node + 1) % size])
-  tree = tree_of(edges)
-  post_tree = post_tree_to_last(edges)
-  loops = tree.loops()
-  for node in 1..size {
-    before = node - 1
-    check("parent", tree.immediate_dominator(node) == before and tree.children(before) == [node])
-    check("nearest common", tree.nearest_common_dominator(node, before) == before)
-    check("post parent", post_tree.immediate_post_dominator(before) == node)
-    check("post children", post_tree.children(node) == [before])
-    check("post nearest common", post_tree.nearest_common_post_dominator(before, node) == node)
-    check("loop", loops.depth(node) == 1 and loops.innermost(node)?.header == 0)
-  }
-}
-
-// A branch with many arms, each of which is a loop of one node. It's quadratic if a question about
-// one arm looks at the others.
-fn questions_about_a_switch(size: Int) {
-  exit = size - 1
-  edges = List<List<Int>>.filled_by(size, node => {
-    if node == 0 { return List.filled_by(size - 2, arm => arm + 1) }
-    if node == exit { [] } else { [node, exit] }
-  })
-
-  tree = tree_of(edges)
-  post_tree = post_tree_to_last(edges)
-  loops = tree.loops()
-  for arm in 1..exit {
-    check("above and below", tree.dominators(arm) == [arm, 0] and tree.dominated_by(arm) == [arm])
-    check("frontier", tree.frontier(arm) == [arm, exit])
-    check("merge points", tree.iterated_frontier([arm]) == [arm, exit])
-    check("post-dominators", post_tree.post_dominators(arm) == [arm, exit])
-    check("post-dominated", post_tree.post_dominated_by(arm) == [arm])
-    check("control dependence", post_tree.frontier(arm) == [0, arm])
-    check("controlling branches", post_tree.iterated_frontier([arm]) == [0, arm])
-    check("body", loops.body(arm) == [arm])
-  }
-}
-
-// Like a heap: each object has an owner, and half of them point to some other object too.
-fn random_heap(size: Int) {
-  var rng = random.new(1), fields = List.filled(size, List<Int>())
-  for object in 1..size {
-    fields[rng.below(object)].push(object)
-    if rng.chance(0.5) { fields[object].push(rng.below(size)) }
-  }
-
-  tree = tree_of(fields)
-  check("weights", tree.retained_weights(_ => 16)[0] == 16 * size)
-}
 
 // The accesses are a table too.
 fn flow_of(edges: [List<Int>], accesses: [List<Access<Int>>]) -> DataFlow<Int, Int> {
@@ -447,49 +289,8 @@ fn short_ranges_across_a_switch(size: Int) {
   }
 }
 
-// The first half of a chain returns early, and each of those edges is split. It's quadratic if a
-// split looks through the exit's predecessors, or updates the tree by itself.
-fn splits_of_early_returns(size: Int) {
-  half = size / 2
-  edges = List<List<Int>>.filled_by(size + 1, node => {
-    if node == size { [] } else if node < half { [node + 1, size] } else { [node + 1] }
-  })
-
-  splits = List.filled_by(half, k => Split { source: k, target: size, node: 2 * size + k })
-  tree = tree_of(edges).split_edges(splits)
-  check("nodes", tree.nodes().size == size + 1 + half)
-  for k in 0..half {
-    check("new node's parent", tree.immediate_dominator(2 * size + k) == k)
-  }
-
-  check("exit's parent", tree.immediate_dominator(size) == 0)
-}
-
-// Every arm of one branch is split, and moves under its new node. It's quadratic if a split looks
-// through the branch's successors.
-fn splits_of_a_switch(size: Int) {
-  edges = List<List<Int>>.filled_by(size, node => {
-    if node == 0 { List.filled_by(size - 1, arm => arm + 1) } else { [] }
-  })
-
-  splits = edges[0].map(arm => Split { source: 0, target: arm, node: size + arm })
-  tree = tree_of(edges).split_edges(splits)
-  for arm in 1..size {
-    check("dominators", tree.dominators(arm) == [arm, size + arm, 0])
-  }
-}
-
 fn main() {
   size = chosen_size()
-  run_shape("nested loops", size, nested_loops)
-  run_shape("two-way list", size, two_way_list)
-  run_shape("broom", size, broom)
-  run_shape("early returns", size, early_returns)
-  run_shape("questions about a chain", size, questions_about_a_chain)
-  run_shape("questions about two arms", size, questions_about_two_arms)
-  run_shape("questions about a ring", size, questions_about_a_ring)
-  run_shape("questions about a switch", size, questions_about_a_switch)
-  run_shape("random heap", size, random_heap)
   run_shape("one variable in many returns", size, one_variable_in_many_returns)
   run_shape("one write and many reads", size, one_write_and_many_reads)
   run_shape("far reads and early returns", size, far_reads_and_early_returns)
@@ -501,6 +302,4 @@ fn main() {
   run_shape("merges in nested branches", size, merges_in_nested_branches)
   run_shape("short ranges in drawn surroundings", size, short_ranges_in_drawn_surroundings)
   run_shape("short ranges across a switch", size, short_ranges_across_a_switch)
-  run_shape("splits of early returns", size, splits_of_early_returns)
-  run_shape("splits of a switch", size, splits_of_a_switch)
 }
