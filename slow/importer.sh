@@ -24,22 +24,32 @@ if grep -q -e 'unproved guard' -e 'may not terminate' "$work/added"; then
   exit 1
 fi
 
+sed 's|^import dominators|import local/dominators|' "$package/test/every_call.stet" \
+  > src/every_call.stet
+
 cat > "$work/program" <<'STET'
 must terminate
 
-import local/dominators { Access, DataFlow, DominatorTree, PostDominatorTree, Split }
+import arrays
+import local/dominators { Access, DataFlow, DominatorTree, Split }
+import ./every_call
 
-type Id = Int where 0 <= it <= 4
+type Id = Int where 0 <= it <= 6
 
 data Dangling { id: Int }
 
-// A loop of blocks 0 to 2, and then the exit, 3. Block 4 is only for splitting an edge.
+fn names() -> [Block; 7] { arrays.map([0, 1, 2, 3, 4, 5, 6], block_of) }
+
 fn next_blocks(block: Block) -> List<Block> {
   id = id_of(block)
   Log.line("reading block {id}")
-  known = Id.of(id) else fail Dangling { id }
-  ids: List<Id> = if known == 2 { [0, 3] } else if known >= 3 { [] } else { [known + 1] }
-  ids.map(block_of)
+  if Id.of(id) is none { fail Dangling { id } }
+  every_call.successor_table(names()).get(block) else []
+}
+
+fn accesses(block: Block) -> List<Access<Block>> {
+  Log.line("listing the accesses of block {id_of(block)}")
+  every_call.access_table(names()).get(block) else []
 }
 
 fn meet_above_both(tree: DominatorTree<Block>, a: Block, b: Block) -> Bool {
@@ -47,12 +57,6 @@ fn meet_above_both(tree: DominatorTree<Block>, a: Block, b: Block) -> Bool {
 
   common = tree.nearest_common_dominator(a, b)
   tree.dominates(common, a) and tree.dominates(common, b)
-}
-
-// Each block reads a variable that's named after it, and writes the one that's named after block 0.
-fn accesses(block: Block) -> List<Access<Block>> {
-  Log.line("listing the accesses of block {id_of(block)}")
-  [:read(block), :write(block_of(0))]
 }
 
 fn has_inputs_if_merged(flow: DataFlow<Block, Block>, block: Block, variable: Block) -> Bool {
@@ -69,43 +73,22 @@ fn has_new_nodes(tree: DominatorTree<Block>, splits: [Split<Block>]) -> Bool {
 }
 
 fn main() {
-  first = block_of(0)
-  last = block_of(3)
-
-  tree = DominatorTree.new(first, next_blocks)
-  Console.print("{tree.root()} {tree.nodes()} {tree.strictly_dominates(first, last)}")
-  Console.print("{tree.immediate_dominator(last) is none} {tree.dominators(last)}")
-  Console.print("{tree.children(first)} {tree.dominated_by(first)}")
-  Console.print("{tree.nearest_common_dominator(first, last)} {tree.is_reachable(last)}")
-  Console.print("{tree.frontier(first)} {tree.frontiers()} {tree.iterated_frontier([first])}")
-  Console.print("{meet_above_both(tree, first, last)}")
-
   var weighed = 0
-  weights = tree.retained_weights(block => {
-    weighed += 1
-    id_of(block)
-  })
+  every_call.check_with(
+    names(),
+    next_blocks,
+    _ => {
+      weighed += 1
+      1
+    },
+    accesses,
+  )
 
-  Console.print("{weights} {weighed}")
-
-  loops = tree.loops()
-  Console.print("{loops.depth(first)} {loops.body(first) else []} {loops.irreducible_regions}")
-
-  flow = tree.data_flow(accesses)
-  Console.print("{has_inputs_if_merged(flow, first, first)} {flow.source(first, 0) is none}")
-  Console.print("{flow.uses_of_write(first, 1) is none} {flow.uses_of_merge(first, first) is none}")
-  Console.print("{flow.possibly_unset_reads().map(place => place.node)}")
-
-  split = Split { source: block_of(2), target: last, node: block_of(4) }
-  Console.print("{has_new_nodes(tree, [split])} {tree.split_edges([split]).dominators(last)}")
-
-  post = PostDominatorTree.new(first, [last], next_blocks)
-  Console.print("{post.nodes()} {post.nodes_reaching_no_exit()} {post.top_nodes()}")
-  Console.print("{post.strictly_post_dominates(last, first)} {post.post_dominators(first)}")
-  Console.print("{post.immediate_post_dominator(first) is none} {post.children(last)}")
-  Console.print("{post.nearest_common_post_dominator(first, last) is none}")
-  Console.print("{post.post_dominated_by(last)} {post.frontier(first)} {post.frontiers()}")
-  Console.print("{post.iterated_frontier([first])}")
+  [entry, header, _, _, latch, exit, spare] = names()
+  tree = DominatorTree.new(entry, next_blocks)
+  Console.print("{weighed} {meet_above_both(tree, header, exit)}")
+  Console.print("{has_inputs_if_merged(tree.data_flow(accesses), header, spare)}")
+  Console.print("{has_new_nodes(tree, [Split { source: latch, target: exit, node: spare }])}")
 }
 STET
 
