@@ -4,26 +4,22 @@
 // each program that imports the package would have to prove those again for its own graphs.
 import ./adjacency { Adjacency }
 import ./dominance { dominates_predecessor, is_immediate_dominator }
-import ./frontier_index { FrontierIndex }
 import ./lengauer_tarjan { immediate_dominators, is_search_tree }
 import ./proofs/numbering { ancestors_are_dominators }
 import ./search { Search }
+import ./successors { Successors }
 import ./tree { Tree, is_under }
 
 // A graph of numbered nodes, and its dominator tree. The claims are all that frontiers and cycles
 // need to know about how the two fit together.
 pub type Analysis {
-  // It's by each node's position in the tree, so the edges that start in a subtree are one run.
-  pub readonly successors: Adjacency,
-  pub readonly predecessors: Adjacency,
   pub readonly tree: Tree,
-  pub readonly index: FrontierIndex,
+  pub readonly predecessors: Adjacency,
+  internal readonly successors: Successors,
 }
-  claim @successors.node_count() == @tree.parents.size
-  claim @predecessors.node_count() == @tree.parents.size
-  claim is_transpose(@successors, @predecessors, @tree)
+  claim @predecessors.node_count() == @tree.parents.size and @successors.is_of(@tree)
+  claim have_same_edges(@successors, @predecessors, @tree)
   claim is_entered_from_above(@predecessors, @tree.parents)
-  claim @index.is_of(@successors, @tree)
 
 pub fn analyze<Node: Key + Owned>(found: Search<Node>) -> Analysis {
   claim result.tree.parents.size == found.parents.size
@@ -45,13 +41,9 @@ fn analyze_numbers(
   claim result.is_of(parents, sources, targets)
 
   tree = Tree.new(immediate_dominators(parents, predecessors))
-  proof tree.whole_is_in_order()
-  positions = sources.map(source => u32(tree.position(source)))
-  successors = Adjacency.new(parents.size, positions, targets)
-  proof swapping_transposes(successors, predecessors, tree, positions, sources, targets)
   proof dominators_are_entered_from_above(predecessors, parents, tree.parents)
-  index = FrontierIndex.new(successors, tree)
-  Analysis { successors, predecessors, tree, index }
+  successors = Successors.new(tree, sources, targets)
+  Analysis { tree, predecessors, successors }
 }
 
 pub fn predecessors_of<Node: Key + Owned>(found: Search<Node>) -> Adjacency {
@@ -77,7 +69,7 @@ pub fn Analysis.successors_of(self, source: Size) -> [u32] {
     if @has_edge(source, target) { result.has(target) }
   }
 
-  @successors.of(@tree.position(source))
+  @successors.of(@tree, source)
 }
 
 // Returns a node's successors in the order that the caller listed them. The search took the last
@@ -159,11 +151,11 @@ pub proof fn Analysis.dominates_source(self, top: Int, source: Int, target: Int)
   @dominance_is_transitive(top, @tree.parents[target], source)
 }
 
-spec fn is_transpose(successors: Adjacency, predecessors: Adjacency, tree: Tree) -> Bool {
+spec fn have_same_edges(successors: Successors, predecessors: Adjacency, tree: Tree) -> Bool {
   opaque
 
-  every source in 0..successors.node_count(), target in 0..successors.node_count() {
-    successors.has(tree.start_of(source), target) == predecessors.has(target, source)
+  every source in 0..tree.parents.size, target in 0..tree.parents.size {
+    successors.has(tree, source, target) == predecessors.has(target, source)
   }
 }
 
@@ -177,25 +169,6 @@ spec fn is_entered_from_above(predecessors: Adjacency, parents: [u32]) -> Bool {
       if predecessors.has(node, source) { is_under(parents, parents[node], source) }
     }
   }
-}
-
-proof fn swapping_transposes(
-  successors: Adjacency,
-  predecessors: Adjacency,
-  tree: Tree,
-  positions: [u32],
-  sources: [u32],
-  targets: [u32],
-) {
-  require successors.holds(positions, targets), predecessors.holds(targets, sources)
-  require successors.node_count() == tree.parents.size
-  require every edge, source in sources {
-    source < tree.parents.size and positions[edge] == tree.start_of(source)
-  }
-
-  claim is_transpose(successors, predecessors, tree)
-
-  tree.whole_is_in_order()
 }
 
 proof fn dominators_are_entered_from_above(

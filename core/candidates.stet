@@ -3,7 +3,6 @@ import ./accesses { Usage }
 import ./analysis { Analysis }
 import ./chains { chain_stays_inside }
 import ./flow { are_predecessors }
-import ./frontier_index
 import ./frontiers { frontier_has_merge_points, is_in_frontier, is_merge_point }
 import ./live_range
 import ./liveness { is_live }
@@ -27,7 +26,7 @@ internal fn find(
 
   // Frontiers can overlap so much that listing them all is quadratic. Once that has cost as much
   // as a pass over the graph would, the pass is made instead.
-  pass_cost = graph.size() + graph.successors.neighbors.size
+  pass_cost = graph.size() + graph.successors.edge_count()
 
   // There's no telling whether going back from the reads would be quicker. So that's tried whenever
   // the cost has grown fourfold, with a share of it, and neither way costs much more than the
@@ -46,10 +45,10 @@ internal fn find(
     decreases pass_cost - cost
 
     limit = next_try - cost
-    frontier = frontier_index.frontier(graph, top, [], limit)
-    cost += 1 + frontier.size
+    listed = graph.successors.leaving_if_few(graph.tree, top, limit)
+    cost += 1 + (listed?.size else limit)
     if cost >= pass_cost { return Set.of(frontiers.iterated(graph, writers)) }
-    if frontier.size >= limit {
+    frontier = listed else {
       budget = allowance + cost / 8
       if live_range.merge_points(graph, predecessors, usage, budget) is some(nodes) { return nodes }
       next_try = 4 * cost
@@ -57,6 +56,7 @@ internal fn find(
       continue
     }
 
+    proof frontiers.edges_leave_to_frontiers(graph)
     for done, node in frontier {
       invariant every each in found { each < graph.size() and is_merge_point(graph, writers, each) }
       invariant every each in pending { writers.has(each) or found.has(each) }

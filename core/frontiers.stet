@@ -4,7 +4,6 @@ part proofs/frontiers
 
 import ./analysis { Analysis }
 import ./chains { chain_stays_inside, chains_join, has_chain, step_is_chain }
-import ./frontier_index
 import ./tree { Tree, is_under }
 
 // Returns every node's frontier, in time proportional to the edges plus the size of the answer.
@@ -83,7 +82,8 @@ pub fn of(graph: Analysis, top: Size) -> List<u32> {
   claim every node: u32 { result.has(node) == is_in_frontier(graph, top, node) }
   claim result.all_distinct(node => node)
 
-  Set.of(frontier_index.frontier(graph, top)).keys()
+  proof edges_leave_to_frontiers(graph)
+  Set.of(graph.successors.leaving(graph.tree, top)).keys()
 }
 
 // A node that's waiting for its frontier to be added, and its position in the tree.
@@ -100,7 +100,7 @@ type Worklist {
 
 // Returns the frontiers of `starts`, the frontiers of what's in those, and so on. As in Sreedhar
 // and Gao's algorithm, it skips the subtrees that it has done, so it takes about one pass at most.
-// The index skips most other edges, so it also costs no more than listing the frontiers would.
+// The search skips most other edges, so it also costs no more than listing the frontiers would.
 // allow(slow-guard): It goes through `starts` anyway.
 pub fn iterated(graph: Analysis, starts: [u32]) -> List<u32> {
   require starts.all(start => start < graph.size())
@@ -147,9 +147,10 @@ fn Worklist.add_frontier(edit self, graph: Analysis, top: u32, starts: ProofOnly
   claim has_frontier_of(graph, @found, top)
 
   // Their turns found every edge that leaves their subtrees.
-  is_large = not frontier_index.is_small(graph, top)
+  is_large = not graph.successors.are_few_under(graph.tree, top)
   skipped = if is_large { outermost_below(graph.tree, @finished, top) } else { List<u32>() }
-  targets = frontier_index.frontier(graph, top, skipped)
+  proof edges_leave_to_frontiers(graph)
+  targets = graph.successors.leaving_except(graph.tree, top, skipped)
   for done, target in targets {
     invariant @is_sound(graph, starts) and @follows(old self, graph)
     invariant every i in 0..done { @found.has(targets[i]) }

@@ -1,6 +1,14 @@
 // Why no node is left out of a frontier.
 part of frontiers
 
+pub proof fn edges_leave_to_frontiers(graph: Analysis) {
+  claim every top in 0..graph.size() {
+    every node: u32 {
+      graph.successors.leaves(graph.tree, top, node) == is_in_frontier(graph, top, node)
+    }
+  }
+}
+
 // A walk for `node` has nothing to do from `at` on.
 spec fn is_settled(graph: Analysis, frontiers: [List<u32>], node: Int, at: Int) -> Bool {
   0 <= at < frontiers.size

@@ -72,7 +72,7 @@ pub proof fn all_are_under_root(parents: [u32], node: Int) {
   if node > 0 { all_are_under_root(parents, parents[node]) }
 }
 
-proof fn under_is_transitive(parents: [u32], a: Int, b: Int, c: Int) {
+pub proof fn under_is_transitive(parents: [u32], a: Int, b: Int, c: Int) {
   decreases max(c, 0)
   claim if is_under(parents, a, b) and is_under(parents, b, c) { is_under(parents, a, c) }
 

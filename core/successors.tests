@@ -13,8 +13,10 @@ test "gives each frontier, from a block at most for each of its nodes" (
   }))
 
   for top, expected in frontiers.all(graph) {
-    found = frontier(graph, top)
+    found = graph.successors.leaving(graph.tree, top)
     expect Set.of(found) == Set.of(expected)
     expect found.size <= (expected.size + 2) * block_size
+    expect graph.successors.leaving_if_few(graph.tree, top, found.size + 1) == found
+    expect graph.successors.leaving_if_few(graph.tree, top, found.size) is none
   }
 }
