@@ -4,7 +4,7 @@ part proofs/frontiers
 
 import ./analysis { Analysis }
 import ./chains { chain_stays_inside, chains_join, has_chain, step_is_chain }
-import ./tree { Tree, is_under }
+import ./finished { Finished }
 
 // Returns every node's frontier, in time proportional to the edges plus the size of the answer.
 pub fn all(graph: Analysis) -> List<List<u32>> {
@@ -89,14 +89,8 @@ pub fn of(graph: Analysis, top: Size) -> List<u32> {
 // A node that's waiting for its frontier to be added, and its position in the tree.
 data Turn { position: Int, node: u32 }
 
-// The merge points that have been found, every node that has been queued, and those still waiting.
-type Worklist {
-  found: Set<u32>,
-  queued: Set<u32>,
-  queue: Heap<Turn>,
-  // The tops of large subtrees that have had their turn, in descending order of position.
-  finished: List<u32>,
-}
+// The nodes that have been found, every node that has been queued, and those still waiting.
+type Worklist { found: Set<u32>, queued: Set<u32>, queue: Heap<Turn> }
 
 // Returns the frontiers of `starts`, the frontiers of what's in those, and so on. As in Sreedhar
 // and Gao's algorithm, it skips the subtrees that it has done, so it takes about one pass at most.
@@ -111,7 +105,8 @@ pub fn iterated(graph: Analysis, starts: [u32]) -> List<u32> {
   queued = Set.of(starts)
   turns = queued.keys().map(node => turn_of(graph, node))
   proof pigeonhole_in_range(queued.keys(), node => Int(node), 0, graph.size())
-  var work = Worklist { found: Set(), queued, queue: Heap.of(turns, is_later), finished: [] }
+  var work = Worklist { found: Set(), queued, queue: Heap.of(turns, is_later) }
+  var finished = Finished.new()
 
   // A node has one turn at most. The last position goes first, so its turn comes before that of any
   // node above it.
@@ -122,14 +117,21 @@ pub fn iterated(graph: Analysis, starts: [u32]) -> List<u32> {
       work.is_waiting(graph, node) or has_frontier_of(graph, work.found, node)
     }
 
+    invariant every node: u32 {
+      if finished.has(node) {
+        node < graph.size() and has_frontier_of(graph, work.found, node)
+      }
+    }
+
     next = work.queue.pop(is_later) else break
     prove every node in work.queued {
       node == next.node or work.is_waiting(graph, node) or has_frontier_of(graph, work.found, node)
     }
 
     spec before = work.found
-    work.add_frontier(graph, next.node, proof_only(starts))
-    prove every node in work.queued {
+    skipped = finished.enter(graph, next.node)
+    work.add_frontier(graph, next.node, skipped, proof_only(starts))
+    prove every node: u32 {
       if has_frontier_of(graph, before, node) { has_frontier_of(graph, work.found, node) }
     }
 
@@ -141,14 +143,22 @@ pub fn iterated(graph: Analysis, starts: [u32]) -> List<u32> {
 }
 
 // Adds the frontier of `top` to what's found, and queues those of its nodes that haven't been yet.
-fn Worklist.add_frontier(edit self, graph: Analysis, top: u32, starts: ProofOnly<List<u32>>) {
+// The frontiers of `skipped`, which are below it, have been added already.
+fn Worklist.add_frontier(
+  edit self,
+  graph: Analysis,
+  top: u32,
+  skipped: [u32],
+  starts: ProofOnly<List<u32>>,
+) {
   proved require @queued.has(top), @is_sound(graph, starts)
+  proved require every inner in skipped {
+    inner < graph.size() and graph.dominates(top, inner) and has_frontier_of(graph, @found, inner)
+  }
+
   claim @is_sound(graph, starts) and @follows(old self, graph)
   claim has_frontier_of(graph, @found, top)
 
-  // Their turns found every edge that leaves their subtrees.
-  is_large = not graph.successors.are_few_under(graph.tree, top)
-  skipped = if is_large { outermost_below(graph.tree, @finished, top) } else { List<u32>() }
   proof edges_leave_to_frontiers(graph)
   targets = graph.successors.leaving_except(graph.tree, top, skipped)
   for done, target in targets {
@@ -161,50 +171,6 @@ fn Worklist.add_frontier(edit self, graph: Analysis, top: u32, starts: ProofOnly
   }
 
   prove has_frontier_of(graph, @found, top)
-  if is_large { add_finished(graph.tree, edit @finished, top) }
-}
-
-// Returns the finished nodes that are below `top` and below no other, in the tree's order.
-fn outermost_below(tree: Tree, finished: [u32], top: u32) -> List<u32> {
-  proved require top < tree.parents.size, every node in finished { node < tree.parents.size }
-  claim every node in result { finished.has(node) and is_under(tree.parents, top, node) }
-
-  var outermost = List<u32>(), rest = finished[..count_from(tree, finished, tree.position(top))]
-  while rest.last() is some(inner) and tree.contains(top, inner) {
-    invariant every node in rest { finished.has(node) }
-    decreases rest.size
-
-    outermost.push(inner)
-    others = rest[..rest.size - 1]
-    rest = others[..count_from(tree, others, tree.end(inner))]
-  }
-
-  outermost
-}
-
-// Adds `top` without moving the other nodes, which would be quadratic. It usually goes last. If
-// not, it takes the place of a node below it. If there's none, it's left out, and its subtree is
-// searched once more, by the next node above it. That one does have a finished node below it.
-fn add_finished(tree: Tree, edit finished: List<u32>, top: u32) {
-  proved require top < tree.parents.size, every node in finished { node < tree.parents.size }
-  claim every node in finished { node == top or (old finished).has(node) }
-
-  place = count_from(tree, finished, tree.position(top))
-  after = count_from(tree, finished[..place], tree.end(top))
-  if place == finished.size {
-    finished.truncate(after)
-    finished.push(top)
-  } else if after < place {
-    finished[place - 1] = top
-  }
-}
-
-// Returns how many of the finished nodes are at `position` or after it. They're the first ones.
-fn count_from(tree: Tree, finished: [u32], position: Int) -> Size {
-  proved require every node in finished { node < tree.parents.size }
-  claim result <= finished.size
-
-  finished.partition_point(node => tree.position(node) >= position)
 }
 
 fn turn_of(graph: Analysis, node: u32) -> Turn {

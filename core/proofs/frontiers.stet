@@ -82,7 +82,6 @@ spec fn Worklist.is_sound(self, graph: Analysis, starts: [u32]) -> Bool {
     and (every node in @queued { node < graph.size() })
     and (every node: u32 { @queued.has(node) == (starts.has(node) or @found.has(node)) })
     and (every turn in @queue.items() { @queued.has(turn.node) })
-    and every node in @finished { node < graph.size() and has_frontier_of(graph, @found, node) }
 }
 
 // Since `before`, nothing has been removed, and each node that was queued is still waiting.
