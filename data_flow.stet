@@ -1,11 +1,13 @@
 part of dominators
 
-import ./core/accesses as terms {
+import ./core/data_flow/accesses as terms {
   is_early_read, is_read, last_source, last_write, source_before, writes,
 }
-import ./core/flow { are_inputs, input_fits, source_fits, source_of_read, uses_fit }
-import ./core/flows { Flows, are_numbered_by, are_unset }
-import ./core/liveness
+import ./core/data_flow/variable_flow {
+  are_inputs, input_fits, source_fits, source_of_read, uses_fit,
+}
+import ./core/data_flow/solution { Solution, are_numbered_by, are_unset }
+import ./core/data_flow/proofs/liveness
 
 // `:read(variable)` or `:write(variable)`.
 pub type Access<Variable: Owned> = terms.Access<Variable>
@@ -31,11 +33,11 @@ pub type DataFlow<Node: Ordered + Key + Copy + Owned, Variable: Ordered + Key + 
   // A node's or a variable's number is its position in its map.
   numbers: Map<Node, ()>,
   variables: Map<Variable, ()>,
-  flows: Flows,
+  solution: Solution,
 }
   where 0 < numbers.size <= u32.max_value(),
-    numbers.size == flows.accesses.size,
-    variables.size == flows.by_variable.size
+    numbers.size == solution.accesses.size,
+    variables.size == solution.by_variable.size
 
 // Finds the merge points of all the variables, and the source of every read. `accesses` lists a
 // node's reads and writes in order. It's called once for each reachable node, and the call only
@@ -59,8 +61,8 @@ fn DominatorTree.flow_of<Node: Ordered + Key + Copy + Owned, Variable: Ordered +
   claim result.is_of_lists(self, lists)
 
   var variables = Map<Variable, ()>()
-  flows = Flows.new(@graph, lists, edit variables)
-  DataFlow { numbers: @numbers, variables, flows }
+  solution = Solution.new(@graph, lists, edit variables)
+  DataFlow { numbers: @numbers, variables, solution }
 }
 
 // Returns the variables that merge at the node, in ascending order.
@@ -71,8 +73,8 @@ pub fn DataFlow.merged_at(self, node: Node) -> List<Variable> fails Unreachable<
     every variable: Variable { result.has(variable) == @merges(node, variable) }
   }
 
-  var merged: List<Variable> =
-    entry_at(@flows.merged, @number_of(node)).map(variable => numbered_node(@variables, variable))
+  var merged: List<Variable> = entry_at(@solution.merged, @number_of(node))
+    .map(variable => numbered_node(@variables, variable))
   merged.sort()
   merged
 }
@@ -89,7 +91,7 @@ pub fn DataFlow.inputs(self, node: Node, variable: Variable) -> List<Input<Node>
   }
 
   number = @number_of(node)
-  numbered = try @flows.inputs(number, try @variables.position(variable))
+  numbered = try @solution.inputs(number, try @variables.position(variable))
   var inputs = numbered.map(input => @named_input(input))
 
   // The entry has no node, so the root stands in for it in the second part of the key.
@@ -104,7 +106,7 @@ pub fn DataFlow.source(self, node: Node, position: Int) -> Source<Node>? fails U
   claim if fails Unreachable { node: named } { named == node }
   claim if succeeds { result == @source_of(node, position) }
 
-  @named(try @flows.source(@number_of(node), position))
+  @named(try @solution.source(@number_of(node), position))
 }
 
 // Returns the reads and the inputs whose source is a write, or none if the node has no write at
@@ -114,7 +116,7 @@ pub fn DataFlow.uses_of_write(self, node: Node, position: Int) -> Uses<Node>?
   claim fails == not @is_reachable(node)
   claim if fails Unreachable { node: named } { named == node }
 
-  @sorted_uses(try @flows.uses_of_write(@number_of(node), position))
+  @sorted_uses(try @solution.uses_of_write(@number_of(node), position))
 }
 
 // The same for the variable's merge point at the node, or none if it has none there.
@@ -124,14 +126,14 @@ pub fn DataFlow.uses_of_merge(self, node: Node, variable: Variable) -> Uses<Node
   claim if fails Unreachable { node: named } { named == node }
 
   number = @number_of(node)
-  @sorted_uses(try @flows.uses_of_merge(number, try @variables.position(variable)))
+  @sorted_uses(try @solution.uses_of_merge(number, try @variables.position(variable)))
 }
 
 // Returns the reads that some path from the root gets to with no write of their variable.
 pub fn DataFlow.possibly_unset_reads(self) -> List<Place<Node>> {
   claim every place: Place<Node> { result.has(place) == @is_unset(place) }
 
-  @sorted_places(@flows.unset)
+  @sorted_places(@solution.unset)
 }
 
 fn DataFlow.sorted_uses(self, found: Uses<u32>) -> Uses<Node> {

@@ -2,7 +2,7 @@
 //
 // A claim on a generic function is proved for the closures that it's given. These functions give it
 // ones that look their answers up in a table, which can hold any graph.
-import ./core/accesses { is_early_read, is_read, last_source, writes }
+import ./core/data_flow/accesses { is_early_read, is_read, last_source, writes }
 import ./core/chains { has_chain, same_steps_make_same_chains }
 import ./core/routes { Route, is_route, leads_to, must_pass, reaches, reaches_without }
 import ./dominators {

@@ -18,9 +18,11 @@ spec fn DataFlow.is_of_lists(
   opaque
 
   identical(@numbers, tree.numbers)
-    and @flows.is_of(tree.graph)
-    and lists.size == @flows.accesses.size
-    and every number, list in lists { are_numbered_by(@variables, list, @flows.accesses[number]) }
+    and @solution.is_of(tree.graph)
+    and lists.size == @solution.accesses.size
+    and every number, list in lists {
+      are_numbered_by(@variables, list, @solution.accesses[number])
+    }
 }
 
 spec fn DataFlow.name_of(self, source: Source<u32>) -> Source<Node> {
@@ -46,23 +48,23 @@ spec fn DataFlow.name_of_input(self, input: Input<u32>) -> Input<Node> {
 pub spec fn DataFlow.merges(self, node: Node, variable: Variable) -> Bool {
   @numbers.position(node) is some(number)
     and @variables.position(variable) is some(at)
-    and @flows.by_variable[at].inputs.has(u32(number))
+    and @solution.by_variable[at].inputs.has(u32(number))
 }
 
 pub spec fn DataFlow.has_input(self, node: Node, variable: Variable, input: Input<Node>) -> Bool {
   @numbers.position(node) is some(number)
     and @variables.position(variable) is some(at)
-    and @flows.by_variable[at].inputs.get(u32(number)) is some(inputs)
+    and @solution.by_variable[at].inputs.get(u32(number)) is some(inputs)
     and any each in inputs { @name_of_input(each) == input }
 }
 
 pub spec fn DataFlow.source_of(self, node: Node, position: Int) -> Source<Node>? {
-  @name_of(try @flows.source_of(u32(try @numbers.position(node)), position))
+  @name_of(try @solution.source_of(u32(try @numbers.position(node)), position))
 }
 
 pub spec fn DataFlow.is_unset(self, place: Place<Node>) -> Bool {
   @numbers.position(place.node) is some(number)
-    and @flows.unset.has(Place { node: u32(number), position: place.position })
+    and @solution.unset.has(Place { node: u32(number), position: place.position })
 }
 
 // Whether `source` has an edge to `target`, and doesn't write the variable.
@@ -106,7 +108,7 @@ proof fn last_write_carries_over<Variable: Key + Copy + Owned>(
   }
 }
 
-proof fn DataFlow.usage_carries_over(
+proof fn DataFlow.sites_carry_over(
   self,
   tree: DominatorTree<Node>,
   accesses: fn(Node) -> List<Access<Variable>>,
@@ -115,24 +117,24 @@ proof fn DataFlow.usage_carries_over(
 ) {
   require @is_of(tree, accesses), at < @variables.size, number < @numbers.size
 
-  spec usage = @flows.by_variable[at].usage
+  spec sites = @solution.by_variable[at].sites
   spec variable = @variables.key_at(at)
   spec list = accesses(@numbers.key_at(number))
 
-  claim usage.last_writes.get(number) == last_write(list, variable, list.size)
-  claim usage.last_writes.has(number) == writes(list, variable)
+  claim sites.last_writes.get(number) == last_write(list, variable, list.size)
+  claim sites.last_writes.has(number) == writes(list, variable)
   claim every position: Size {
-    usage.reads.get(Place { node: number, position })
+    sites.reads.get(Place { node: number, position })
       == if is_read(list, variable, position) {
         some(last_write(list, variable, position))
       } else {
         none
       }
   } by {
-    last_write_carries_over(@variables, list, @flows.accesses[number], at, position)
+    last_write_carries_over(@variables, list, @solution.accesses[number], at, position)
   }
 
-  prove usage.is_of(@flows.accesses, at)
+  prove sites.is_of(@solution.accesses, at)
 }
 
 // A variable with no number is one that no reachable node reads.
@@ -148,7 +150,7 @@ proof fn DataFlow.read_is_numbered(
   claim @numbers.position(node) is some(number)
     and is_read(accesses(node), variable, position)
       == (@variables.position(variable) is some(at)
-        and is_read(@flows.accesses[number], Size(at), position))
+        and is_read(@solution.accesses[number], Size(at), position))
 }
 
 proof fn DataFlow.paths_carry_over(
@@ -162,32 +164,32 @@ proof fn DataFlow.paths_carry_over(
 ) {
   require @is_of(tree, accesses), @variables.position(variable) == at, @is_reachable(start)
 
-  spec usage = @flows.by_variable[at].usage
+  spec sites = @solution.by_variable[at].sites
 
   claim tree.gets_to_read(accesses, variable, start, place)
     == (@numbers.position(start) is some(x)
       and @numbers.position(place.node) is some(y)
-      and usage.reads.get(Place { node: u32(y), position: place.position }) is some(none)
-      and liveness.has_clear_path(tree.graph, usage, u32(x), u32(y)))
+      and sites.reads.get(Place { node: u32(y), position: place.position }) is some(none)
+      and liveness.has_clear_path(tree.graph, sites, u32(x), u32(y)))
 
   prove every a: Node, b: Node {
     tree.is_clear_edge(accesses, variable, a, b)
       == (@numbers.position(a) is some(x)
         and @numbers.position(b) is some(y)
-        and liveness.is_clear_edge(tree.graph, usage, u32(x), u32(y)))
+        and liveness.is_clear_edge(tree.graph, sites, u32(x), u32(y)))
   } by {
-    if @numbers.position(a) is some(x) { @usage_carries_over(tree, accesses, at, u32(x)) }
+    if @numbers.position(a) is some(x) { @sites_carry_over(tree, accesses, at, u32(x)) }
   }
 
-  named_usage = usage
+  named_sites = sites
   chains_carry_over(
     @numbers,
     (a, b) => tree.is_clear_edge(accesses, variable, a, b),
-    (a, b) => liveness.is_clear_edge(tree.graph, named_usage, a, b),
+    (a, b) => liveness.is_clear_edge(tree.graph, named_sites, a, b),
     start,
     place.node,
   )
-  if @numbers.position(place.node) is some(y) { @usage_carries_over(tree, accesses, at, u32(y)) }
+  if @numbers.position(place.node) is some(y) { @sites_carry_over(tree, accesses, at, u32(y)) }
 }
 
 // A path only gets to reachable nodes, so what it reads has a number.
@@ -227,23 +229,23 @@ proof fn DataFlow.liveness_carries_over(
 ) {
   require @is_of(tree, accesses), @variables.position(variable) == at, number < @numbers.size
 
-  spec usage = @flows.by_variable[at].usage
+  spec sites = @solution.by_variable[at].sites
   spec node = @numbers.key_at(number)
 
-  claim liveness.is_live(tree.graph, usage, number)
+  claim liveness.is_live(tree.graph, sites, number)
     == any place: Place<Node> { tree.gets_to_read(accesses, variable, node, place) }
 
-  @flows.by_variable[at].solved_fits(tree.graph)
+  @solution.by_variable[at].solved_fits(tree.graph)
   prove every place: Place<Node> {
     if tree.gets_to_read(accesses, variable, node, place) {
-      liveness.is_live(tree.graph, usage, number)
+      liveness.is_live(tree.graph, sites, number)
     }
   } by {
     @paths_carry_over(tree, accesses, variable, at, node, place)
   }
 
-  prove every numbered, earlier in usage.reads {
-    if earlier is none and liveness.has_clear_path(tree.graph, usage, number, numbered.node) {
+  prove every numbered, earlier in sites.reads {
+    if earlier is none and liveness.has_clear_path(tree.graph, sites, number, numbered.node) {
       any place: Place<Node> { tree.gets_to_read(accesses, variable, node, place) }
     }
   } by {
@@ -262,10 +264,10 @@ proof fn DataFlow.writers_carry_over(
 ) {
   require @is_of(tree, accesses), @variables.position(variable) == at, number < @numbers.size
 
-  spec usage = @flows.by_variable[at].usage
+  spec sites = @solution.by_variable[at].sites
   spec node = @numbers.key_at(number)
 
-  claim frontiers.is_merge_point(tree.graph, usage.last_writes.keys(), number) == any writer: Node {
+  claim frontiers.is_merge_point(tree.graph, sites.last_writes.keys(), number) == any writer: Node {
     writes(accesses(writer), variable)
       and has_chain((a, b) => tree.is_in_frontier(a, b), writer, node)
   }
@@ -274,20 +276,20 @@ proof fn DataFlow.writers_carry_over(
   prove every writer: Node {
     if writes(accesses(writer), variable)
         and has_chain((a, b) => tree.is_in_frontier(a, b), writer, node) {
-      frontiers.is_merge_point(tree.graph, usage.last_writes.keys(), number)
+      frontiers.is_merge_point(tree.graph, sites.last_writes.keys(), number)
     }
   } by {
-    if @numbers.position(writer) is some(x) { @usage_carries_over(tree, accesses, at, u32(x)) }
+    if @numbers.position(writer) is some(x) { @sites_carry_over(tree, accesses, at, u32(x)) }
   }
 
-  prove every start in usage.last_writes.keys() {
+  prove every start in sites.last_writes.keys() {
     if frontiers.has_frontier_chain(tree.graph, start, number) {
       start < @numbers.size
         and writes(accesses(@numbers.key_at(start)), variable)
         and has_chain((a, b) => tree.is_in_frontier(a, b), @numbers.key_at(start), node)
     }
   } by {
-    @usage_carries_over(tree, accesses, at, start)
+    @sites_carry_over(tree, accesses, at, start)
   }
 }
 
@@ -307,7 +309,7 @@ pub proof fn DataFlow.merges_where_needed(
     }) and any place: Place<Node> { tree.gets_to_read(accesses, variable, node, place) })
 
   if @numbers.position(node) is some(number) and @variables.position(variable) is some(at) {
-    @flows.by_variable[at].merges_where_needed(tree.graph, u32(number))
+    @solution.by_variable[at].merges_where_needed(tree.graph, u32(number))
     @liveness_carries_over(tree, accesses, variable, at, u32(number))
     @writers_carry_over(tree, accesses, variable, at, u32(number))
   } else {
@@ -328,7 +330,7 @@ pub proof fn DataFlow.unset_reads_are_right(
     == any variable: Variable { tree.gets_to_read(accesses, variable, tree.root(), place) }
 
   root = @numbers.key_at(0)
-  prove are_unset(tree.graph, @flows.by_variable, @flows.unset)
+  prove are_unset(tree.graph, @solution.by_variable, @solution.unset)
   prove every variable: Variable {
     if tree.gets_to_read(accesses, variable, root, place) { @is_unset(place) }
   } by {
@@ -339,7 +341,7 @@ pub proof fn DataFlow.unset_reads_are_right(
   }
 
   if @numbers.position(place.node) is some(y) {
-    prove every at, found in @flows.by_variable {
+    prove every at, found in @solution.by_variable {
       if found.is_unset(tree.graph, Place { node: u32(y), position: place.position }) {
         tree.gets_to_read(accesses, @variables.key_at(at), root, place)
       }
@@ -378,9 +380,9 @@ proof fn DataFlow.path_brings_source(
   require @is_of(tree, accesses), @variables.position(variable) == at, @has_merges(variable, merges)
   require tree.is_path(nodes, last), @numbers.position(nodes[last]) == Int(number)
 
-  spec found = @flows.by_variable[at]
+  spec found = @solution.by_variable[at]
 
-  require liveness.is_live(tree.graph, found.usage, number)
+  require liveness.is_live(tree.graph, found.sites, number)
   decreases last
 
   claim source_before(accesses, merges, variable, nodes, last)
@@ -390,9 +392,9 @@ proof fn DataFlow.path_brings_source(
   found.live_node_starts_right(tree.graph, number)
   if last > 0 and @numbers.position(nodes[last - 1]) is some(earlier) {
     prove tree.graph.has_edge(earlier, number)
-    @usage_carries_over(tree, accesses, at, u32(earlier))
-    liveness.liveness_goes_back(tree.graph, found.usage, u32(earlier), number)
-    if not found.usage.last_writes.has(u32(earlier)) {
+    @sites_carry_over(tree, accesses, at, u32(earlier))
+    liveness.liveness_goes_back(tree.graph, found.sites, u32(earlier), number)
+    if not found.sites.last_writes.has(u32(earlier)) {
       @path_brings_source(tree, accesses, merges, variable, at, nodes, last - 1, u32(earlier))
     }
   }
@@ -430,13 +432,13 @@ pub proof fn DataFlow.source_is_right(
 
   @read_is_numbered(tree, accesses, variable, nodes[last], position)
   if @numbers.position(nodes[last]) is some(number) and @variables.position(variable) is some(at) {
-    found = @flows.by_variable[at]
+    found = @solution.by_variable[at]
     place = Place { node: u32(number), position: Size(position) }
-    @usage_carries_over(tree, accesses, at, place.node)
-    prove found.is_solved(tree.graph) and found.usage.reads.has(place)
-    prove @flows.source_of(place.node, position)
-      == source_of_read(tree.graph, found.usage, found.candidates, place)
-    if found.usage.reads[place] is none {
+    @sites_carry_over(tree, accesses, at, place.node)
+    prove found.is_solved(tree.graph) and found.sites.reads.has(place)
+    prove @solution.source_of(place.node, position)
+      == source_of_read(tree.graph, found.sites, found.candidates, place)
+    if found.sites.reads[place] is none {
       @path_brings_source(tree, accesses, merges, variable, at, nodes, last, place.node)
     }
   }
@@ -464,7 +466,7 @@ pub proof fn DataFlow.inputs_are_listed(
         and @variables.position(variable) is some(at)
         and @numbers.position(predecessor) is some(earlier) {
       if tree.has_edge(predecessor, node) {
-        found = @flows.by_variable[at]
+        found = @solution.by_variable[at]
         found.has_input_for(tree.graph, u32(earlier), u32(number))
         source = @name_of(found.at_end(tree.graph, u32(earlier)))
         prove @has_input(node, variable, Input { predecessor, source })
@@ -475,11 +477,11 @@ pub proof fn DataFlow.inputs_are_listed(
   prove identical(@numbers, tree.numbers)
 
   if @numbers.position(node) is some(number) and @variables.position(variable) is some(at) {
-    found = @flows.by_variable[at]
+    found = @solution.by_variable[at]
     prove found.is_solved(tree.graph)
     prove are_inputs(
       tree.graph,
-      found.usage,
+      found.sites,
       found.candidates,
       u32(number),
       found.inputs[u32(number)],
@@ -511,20 +513,20 @@ pub proof fn DataFlow.input_is_right(
   if @numbers.position(node) is some(number)
       and @variables.position(variable) is some(at)
       and @numbers.position(nodes[last]) is some(earlier) {
-    found = @flows.by_variable[at]
+    found = @solution.by_variable[at]
     prove found.is_solved(tree.graph)
     prove are_inputs(
       tree.graph,
-      found.usage,
+      found.sites,
       found.candidates,
       u32(number),
       found.inputs[u32(number)],
     )
     prove tree.graph.has_edge(earlier, number)
       and source == @name_of(found.at_end(tree.graph, u32(earlier)))
-    @usage_carries_over(tree, accesses, at, u32(earlier))
-    liveness.liveness_goes_back(tree.graph, found.usage, u32(earlier), u32(number))
-    if not found.usage.last_writes.has(u32(earlier)) {
+    @sites_carry_over(tree, accesses, at, u32(earlier))
+    liveness.liveness_goes_back(tree.graph, found.sites, u32(earlier), u32(number))
+    if not found.sites.last_writes.has(u32(earlier)) {
       @path_brings_source(tree, accesses, merges, variable, at, nodes, last, u32(earlier))
     }
   }

@@ -9,4 +9,4 @@ awk '
   /^([a-z]+ )*fn / { is_pub = /^pub / }
   is_pub && /^ +proved require / { print FILENAME ":" FNR ": importers would have to prove this"; found = 1 }
   END { exit found }
-' ./*.stet core/*.stet core/proofs/*.stet proofs/*.stet
+' ./*.stet core/*.stet core/*/*.stet core/*/*/*.stet proofs/*.stet

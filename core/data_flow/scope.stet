@@ -3,12 +3,12 @@
 // this is what stops the climb through those.
 part proofs/scope
 
-import ./accesses { Usage }
-import ./analysis { Analysis }
-import ./cycles
-import ./frontiers { is_in_frontier }
-import ./liveness { is_clear_edge, is_live, live_are_inside }
-import ./marks { Marks }
+import ./accesses { Sites }
+import ../analysis { Analysis }
+import ../cycles
+import ../frontiers { is_in_frontier }
+import ./proofs/liveness { is_clear_edge, is_live, live_are_inside }
+import ../marks { Marks }
 
 // Returns a rank for each node, such that no edge leads to a lower one. Only nodes that are on a
 // cycle together have the same rank.
@@ -45,15 +45,15 @@ pub type Scope {
   writers: Marks?,
 }
 
-internal fn Scope.new(graph: Analysis, ranks: [Size], usage: Usage) -> Scope {
-  proved require are_ranks(graph, ranks), usage.fits(graph.size())
-  claim result.is_of(graph, usage)
+internal fn Scope.new(graph: Analysis, ranks: [Size], sites: Sites) -> Scope {
+  proved require are_ranks(graph, ranks), sites.fits(graph.size())
+  claim result.is_of(graph, sites)
   claim every node: u32 {
-    if usage.reads_early(node) { result.includes(graph, ranks, node) }
+    if sites.reads_early(node) { result.includes(graph, ranks, node) }
   }
 
-  readers = usage.early_readers()
-  all_writers = Marks.new(graph.tree, usage.last_writes.keys())
+  readers = sites.early_readers()
+  all_writers = Marks.new(graph.tree, sites.last_writes.keys())
   nearest = readers.map(node => all_writers.nearest_above(graph.tree, node))
   Scope {
     last_rank: readers.map(node => Int(ranks[node])).max() else -1,

@@ -14,14 +14,14 @@ pub type Source<Node: Owned> = entry | write(Node, Size) | merge(Node)
 // for the input that a merge point at the root has for the entry.
 pub data Input<Node: Owned> { predecessor: Node?, source: Source<Node> }
 
-// Where an input is: the node of its merge point, and the node that it comes from.
+// An edge into `node`. For an input, that's the node of its merge point.
 pub data Edge<Node: Owned> { node: Node, predecessor: Node }
 
 // The reads and the inputs that have one source.
 pub data Uses<Node: Owned> { reads: List<Place<Node>> = [], inputs: List<Edge<Node>> = [] }
 
-// What each node does with one variable.
-pub data Usage {
+// Where one variable is written and read.
+pub data Sites {
   // For each node that writes it, the position of the last write.
   last_writes: Map<u32, Size> = Map(),
   // For each read, the position of the last write before it in the same node, if there is one.
@@ -29,26 +29,26 @@ pub data Usage {
 }
 
 // Sorts each numbered node's accesses by their variables, whose numbers are less than `count`.
-internal fn usages(accesses: [List<Access<Size>>], count: Size) -> List<Usage> {
+internal fn sites_by_variable(accesses: [List<Access<Size>>], count: Size) -> List<Sites> {
   proved require accesses.size <= u32.max_value(), are_numbered(accesses, count)
   claim result.size == count
-  claim every variable, usage in result { usage.is_of(accesses, variable) }
+  claim every variable, sites in result { sites.is_of(accesses, variable) }
 
-  var all = List.filled(count, Usage {})
+  var all = List.filled(count, Sites {})
   for number, list in accesses {
-    invariant every variable, usage in all { usage.is_up_to(accesses, variable, number, 0) }
+    invariant every variable, sites in all { sites.is_up_to(accesses, variable, number, 0) }
 
     node = u32(number)
     for position, access in list {
-      invariant every variable, usage in all {
-        usage.is_up_to(accesses, variable, number, position)
+      invariant every variable, sites in all {
+        sites.is_up_to(accesses, variable, number, position)
       }
 
       match access {
         :write(variable) => all[variable].last_writes[node] = position
         :read(variable) => {
-          edit usage = all[variable]
-          usage.reads[Place { node, position }] = usage.last_writes.get(node)
+          edit sites = all[variable]
+          sites.reads[Place { node, position }] = sites.last_writes.get(node)
         }
       }
     }
@@ -58,20 +58,20 @@ internal fn usages(accesses: [List<Access<Size>>], count: Size) -> List<Usage> {
 }
 
 // Returns the nodes that read the variable before they write it.
-pub fn Usage.early_readers(self) -> List<u32> {
+pub fn Sites.early_readers(self) -> List<u32> {
   claim every node: u32 { result.has(node) == @reads_early(node) }
 
   @reads.filter_map((place, last_write) => if last_write is none { place.node } else { none })
 }
 
-pub spec fn Usage.reads_early(self, node: u32) -> Bool {
+pub spec fn Sites.reads_early(self, node: u32) -> Bool {
   opaque
 
   any place, last_write in @reads { place.node == node and last_write is none }
 }
 
 // Whether all its nodes are less than `count`.
-pub spec fn Usage.fits(self, count: Int) -> Bool {
+pub spec fn Sites.fits(self, count: Int) -> Bool {
   (every node, _ in @last_writes { node < count })
     and every place, _ in @reads { place.node < count }
 }
@@ -170,12 +170,12 @@ pub spec fn are_numbered(accesses: [List<Access<Size>>], count: Int) -> Bool {
 }
 
 // Whether it has just what `accesses` do with that variable.
-pub spec fn Usage.is_of(self, accesses: [List<Access<Size>>], variable: Size) -> Bool {
+pub spec fn Sites.is_of(self, accesses: [List<Access<Size>>], variable: Size) -> Bool {
   @is_up_to(accesses, variable, accesses.size, 0)
 }
 
 // The same, but only for the accesses that come before a position of a node.
-spec fn Usage.is_up_to(
+spec fn Sites.is_up_to(
   self,
   accesses: [List<Access<Size>>],
   variable: Size,

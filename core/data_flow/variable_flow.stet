@@ -3,26 +3,26 @@
 // The iterated frontier of its writes gives the candidates. A candidate only becomes a merge point,
 // and has its inputs looked up, once it's the source of a read or of another merge point's input.
 // So one that nobody reads costs nothing for each of its predecessors, of which an exit has many.
-part proofs/flow
+part proofs/variable_flow
 
-import ./accesses { Edge, Input, Place, Source, Usage, Uses }
-import ./analysis { Analysis }
+import ./accesses { Edge, Input, Place, Source, Sites, Uses }
+import ../analysis { Analysis }
 import ./candidates { are_candidates }
-import ./frontiers { frontier_has_merge_points, is_in_frontier, is_merge_point }
-import ./liveness {
+import ../frontiers { frontier_has_merge_points, is_in_frontier, is_merge_point }
+import ./proofs/liveness {
   clear_path_grows, has_clear_path, is_clear_edge, is_live, live_are_inside, liveness_goes_back,
   readers_are_live, unset_are_inside,
 }
-import ./marks { Marks }
+import ../marks { Marks }
 
-pub data Flow {
+pub data VariableFlow {
   sources: Map<Place<u32>, Source<u32>>,
   // It has an entry for each merge point.
   inputs: Map<u32, List<Input<u32>>>,
   // A source that nothing uses has no entry.
   uses: Map<Source<u32>, Uses<u32>>,
   // What it was worked out from.
-  usage: ProofOnly<Usage>,
+  sites: ProofOnly<Sites>,
   candidates: ProofOnly<Set<u32>>,
 }
 
@@ -31,33 +31,33 @@ pub data Flow {
 internal fn solve(
   graph: Analysis,
   predecessors: [List<u32>],
-  usage: Usage,
+  sites: Sites,
   candidates: Set<u32>,
-) -> Flow {
-  proved require usage.fits(graph.size()), are_candidates(graph, usage, candidates)
+) -> VariableFlow {
+  proved require sites.fits(graph.size()), are_candidates(graph, sites, candidates)
   proved require are_predecessors(graph, predecessors)
-  claim result.is_solved(graph) and identical(result.usage, usage)
+  claim result.is_solved(graph) and identical(result.sites, sites)
 
-  marks = Marks.new(graph.tree, usage.last_writes.keys() + candidates.keys())
-  definitions = Definitions { usage, candidates, marks }
+  marks = Marks.new(graph.tree, sites.last_writes.keys() + candidates.keys())
+  definitions = Definitions { sites, candidates, marks }
 
   var sources = Map<Place<u32>, Source<u32>>(), needed = Set<u32>()
-  for place, last_write in usage.reads {
+  for place, last_write in sites.reads {
     invariant every each: Place<u32> {
-      sources.has(each) == (usage.reads.has(each) and not _rest.has(each))
+      sources.has(each) == (sites.reads.has(each) and not _rest.has(each))
     }
 
     invariant every each, source in sources {
-      source == source_of_read(graph, usage, candidates, each) and is_among(source, needed)
+      source == source_of_read(graph, sites, candidates, each) and is_among(source, needed)
     }
 
-    invariant every node in needed { candidates.has(node) and is_live(graph, usage, node) }
+    invariant every node in needed { candidates.has(node) and is_live(graph, sites, node) }
 
     source: Source<u32> = if last_write is some(position) {
       :write(place.node, position)
     } else {
-      proof readers_are_live(graph, usage, place.node)
-      proof source_is_live(graph, usage, candidates, place.node)
+      proof readers_are_live(graph, sites, place.node)
+      proof source_is_live(graph, sites, candidates, place.node)
       definitions.at_start(graph, place.node)
     }
 
@@ -72,10 +72,10 @@ internal fn solve(
       inputs.has(node) == (needed.position(node) is some(at) and at < done)
     }
 
-    invariant every node in needed { candidates.has(node) and is_live(graph, usage, node) }
+    invariant every node in needed { candidates.has(node) and is_live(graph, sites, node) }
     invariant every _, source in sources { is_among(source, needed) }
     invariant every node, list in inputs {
-      are_inputs(graph, usage, candidates, node, list)
+      are_inputs(graph, sites, candidates, node, list)
         and every input in list { is_among(input.source, needed) }
     }
 
@@ -83,14 +83,20 @@ internal fn solve(
 
     node = needed.key_at(done)
     found = definitions.inputs(graph, node, predecessors[node])
-    proof inputs_are_live(graph, usage, candidates, node, found)
+    proof inputs_are_live(graph, sites, candidates, node, found)
     add_merge_points(found, edit needed)
     inputs[node] = found
     done += 1
   }
 
   uses = uses_of(sources, inputs)
-  Flow { sources, inputs, uses, usage: proof_only(usage), candidates: proof_only(candidates) }
+  VariableFlow {
+    sources,
+    inputs,
+    uses,
+    sites: proof_only(sites),
+    candidates: proof_only(candidates),
+  }
 }
 
 fn add_merge_points(inputs: [Input<u32>], edit needed: Set<u32>) {
@@ -141,7 +147,7 @@ fn uses_of(
 }
 
 // Returns the reads that the entry value gets to, directly or through merge points.
-internal fn Flow.unset_reads(self, graph: ProofOnly<Analysis>) -> List<Place<u32>> {
+internal fn VariableFlow.unset_reads(self, graph: ProofOnly<Analysis>) -> List<Place<u32>> {
   proved require @is_solved(graph)
   claim every place: Place<u32> { result.has(place) == @is_unset(graph, place) }
 
@@ -149,11 +155,11 @@ internal fn Flow.unset_reads(self, graph: ProofOnly<Analysis>) -> List<Place<u32
   unset.add(:entry)
   if @inputs.has(0) { unset.add(:merge(0)) }
 
-  prove has_clear_path(graph, @usage, 0, 0)
+  prove has_clear_path(graph, @sites, 0, 0)
   while done < unset.size {
     invariant 0 <= done <= unset.size
     invariant unset.has(:entry) and (unset.has(:merge(0)) or not @inputs.has(0))
-    invariant every source in unset { may_be_unset(graph, @usage, source) }
+    invariant every source in unset { may_be_unset(graph, @sites, source) }
     invariant every at in 0..done { @feeds_only(unset.key_at(at), unset) }
     decreases Size.largest() - done
 
@@ -182,11 +188,11 @@ fn add_fed(edges: [Edge<u32>], edit sources: Set<Source<u32>>) {
 }
 
 // The nodes that give the variable a new value: by a write, or by a merge point if one is needed.
-type Definitions { usage: read Usage, candidates: read Set<u32>, marks: Marks }
+type Definitions { sites: read Sites, candidates: read Set<u32>, marks: Marks }
 
 fn Definitions.at_start(self, graph: Analysis, node: u32) -> Source<u32> {
   proved require @are_marked(graph), node < graph.size()
-  claim result == source_at_start(graph, @usage, @candidates, node)
+  claim result == source_at_start(graph, @sites, @candidates, node)
 
   if @candidates.has(node) { return :merge(node) }
   if node == 0 { :entry } else { @at_end(graph, graph.tree.parents[node]) }
@@ -195,15 +201,15 @@ fn Definitions.at_start(self, graph: Analysis, node: u32) -> Source<u32> {
 // The source at a node's end is in the nearest of its dominators that has one.
 fn Definitions.at_end(self, graph: Analysis, node: u32) -> Source<u32> {
   proved require @are_marked(graph), node < graph.size()
-  claim result == source_at_end(graph, @usage, @candidates, node)
+  claim result == source_at_end(graph, @sites, @candidates, node)
 
   nearest = @marks.nearest(graph.tree, node) else {
-    proof source_is_entry(graph, @usage, @candidates, node)
+    proof source_is_entry(graph, @sites, @candidates, node)
     return :entry
   }
 
-  proof source_comes_down(graph, @usage, @candidates, nearest, node)
-  if @usage.last_writes.get(nearest) is some(position) {
+  proof source_comes_down(graph, @sites, @candidates, nearest, node)
+  if @sites.last_writes.get(nearest) is some(position) {
     :write(nearest, position)
   } else {
     :merge(nearest)
@@ -213,7 +219,7 @@ fn Definitions.at_end(self, graph: Analysis, node: u32) -> Source<u32> {
 fn Definitions.inputs(self, graph: Analysis, node: u32, predecessors: [u32]) -> List<Input<u32>> {
   proved require @are_marked(graph)
   proved require every each: u32 { predecessors.has(each) == graph.has_edge(each, node) }
-  claim are_inputs(graph, @usage, @candidates, node, result)
+  claim are_inputs(graph, @sites, @candidates, node, result)
 
   var inputs = predecessors.map(each => Input { predecessor: each, source: @at_end(graph, each) })
   if node == 0 { inputs.push(Input { predecessor: none, source: :entry }) }

@@ -1,15 +1,16 @@
-// The flow of every variable, for numbered nodes. It gives the variables numbers too.
-import ./accesses { Access, Input, Place, Source, Uses, are_numbered, usages }
-import ./analysis { Analysis }
+// The flow of every variable, for numbered nodes. A `DataFlow` is this, with the caller's names.
+// It gives the variables numbers too.
+import ./accesses { Access, Input, Place, Source, Uses, are_numbered, sites_by_variable }
+import ../analysis { Analysis }
 import ./candidates
-import ./flow { Flow, are_predecessors, input_fits, source_fits, uses_fit }
+import ./variable_flow { VariableFlow, are_predecessors, input_fits, source_fits, uses_fit }
 import ./scope
 
-pub type Flows {
+pub type Solution {
   // These two have an entry for each node: its accesses, and the variables that merge at it.
   pub readonly accesses: List<List<Access<Size>>>,
   pub readonly merged: List<List<Size>>,
-  pub readonly by_variable: List<Flow>,
+  pub readonly by_variable: List<VariableFlow>,
   // The reads that may be unset.
   pub readonly unset: List<Place<u32>>,
 }
@@ -20,11 +21,11 @@ pub type Flows {
 
 // `lists` has the accesses of each node. A variable's number is its position in `variables`, to
 // which it's added if it's new.
-pub fn Flows.new<Variable: Key + Copy + Owned>(
+pub fn Solution.new<Variable: Key + Copy + Owned>(
   graph: Analysis,
   lists: [List<Access<Variable>>],
   edit variables: Map<Variable, ()>,
-) -> Flows {
+) -> Solution {
   require lists.size == graph.size()
   claim result.accesses.size == lists.size and result.by_variable.size == variables.size
   claim every node, list in lists { are_numbered_by(variables, list, result.accesses[node]) }
@@ -65,7 +66,7 @@ fn number_variables<Variable: Key + Copy + Owned>(
 }
 
 // `count` is the number of variables.
-fn solve_all(graph: Analysis, take accesses: List<List<Access<Size>>>, count: Size) -> Flows {
+fn solve_all(graph: Analysis, take accesses: List<List<Access<Size>>>, count: Size) -> Solution {
   proved require accesses.size == graph.size(), are_numbered(accesses, count)
   claim result.accesses.size == (old accesses).size and result.by_variable.size == count
   claim result.accesses == old accesses
@@ -74,27 +75,31 @@ fn solve_all(graph: Analysis, take accesses: List<List<Access<Size>>>, count: Si
   predecessors = distinct_predecessors(graph)
   ranks = scope.ranks(graph)
 
-  var by_variable = List<Flow>(), unset = List<Place<u32>>()
+  var by_variable = List<VariableFlow>(), unset = List<Place<u32>>()
   var merged = List.filled(graph.size(), List<Size>())
-  for variable, usage in usages(accesses, count) {
+  for variable, sites in sites_by_variable(accesses, count) {
     invariant by_variable.size == variable and merged.size == graph.size()
 
     // Each variable is solved by itself, from its own accesses.
     invariant every number, found in by_variable {
-      found.is_solved(graph) and found.usage.is_of(accesses, number) and found.fits(graph.size())
+      found.is_solved(graph) and found.sites.is_of(accesses, number) and found.fits(graph.size())
     }
 
     invariant are_merged(by_variable, merged) and are_unset(graph, by_variable, unset)
 
-    found =
-      flow.solve(graph, predecessors, usage, candidates.find(graph, predecessors, ranks, usage))
+    found = variable_flow.solve(
+      graph,
+      predecessors,
+      sites,
+      candidates.find(graph, predecessors, ranks, sites),
+    )
     proof found.solved_fits(graph)
     add_variable(variable, found.inputs.keys(), edit merged)
     unset.append(found.unset_reads(proof_only(graph)))
     by_variable.push(found)
   }
 
-  Flows { accesses, merged, by_variable, unset }
+  Solution { accesses, merged, by_variable, unset }
 }
 
 // Repeated edges are dropped here, so that they cost nothing for each variable.
@@ -125,7 +130,7 @@ fn add_variable(variable: Size, nodes: [u32], edit merged: List<List<Size>>) {
   for node in nodes { merged[node].push(variable) }
 }
 
-pub fn Flows.source(self, node: u32, position: Int) -> Source<u32>? {
+pub fn Solution.source(self, node: u32, position: Int) -> Source<u32>? {
   require node < @accesses.size
   claim if result is some(source) { source_fits(source, @accesses.size) }
   claim result == @source_of(node, position)
@@ -134,7 +139,7 @@ pub fn Flows.source(self, node: u32, position: Int) -> Source<u32>? {
   @by_variable[variable].sources.get(Place { node, position })
 }
 
-pub fn Flows.inputs(self, node: u32, variable: Size) -> read List<Input<u32>>? {
+pub fn Solution.inputs(self, node: u32, variable: Size) -> read List<Input<u32>>? {
   require variable < @by_variable.size
   claim if result is some(inputs) {
     every input in inputs { input_fits(input, @accesses.size) }
@@ -143,7 +148,7 @@ pub fn Flows.inputs(self, node: u32, variable: Size) -> read List<Input<u32>>? {
   @by_variable[variable].inputs.get(node)
 }
 
-pub fn Flows.uses_of_write(self, node: u32, position: Int) -> Uses<u32>? {
+pub fn Solution.uses_of_write(self, node: u32, position: Int) -> Uses<u32>? {
   require node < @accesses.size
   claim if result is some(found) { uses_fit(found, @accesses.size) }
 
@@ -152,30 +157,30 @@ pub fn Flows.uses_of_write(self, node: u32, position: Int) -> Uses<u32>? {
 }
 
 // A merge point always has a use, or it wouldn't have been placed.
-pub fn Flows.uses_of_merge(self, node: u32, variable: Size) -> read Uses<u32>? {
+pub fn Solution.uses_of_merge(self, node: u32, variable: Size) -> read Uses<u32>? {
   require variable < @by_variable.size
   claim if result is some(found) { uses_fit(found, @accesses.size) }
 
   @by_variable[variable].uses.get(:merge(node))
 }
 
-pub spec fn Flows.source_of(self, node: u32, position: Int) -> Source<u32>? {
+pub spec fn Solution.source_of(self, node: u32, position: Int) -> Source<u32>? {
   :read(variable) = try (try @accesses.get(node)).get(position) else return none
   (try @by_variable.get(variable)).sources.get(Place { node, position })
 }
 
-// Whether these are the flows of `accesses` in that graph.
-pub spec fn Flows.is_of(self, graph: Analysis) -> Bool {
+// Whether this is the solution for `accesses` in that graph.
+pub spec fn Solution.is_of(self, graph: Analysis) -> Bool {
   opaque
 
   @accesses.size == graph.size()
     and (every variable, found in @by_variable {
-      found.is_solved(graph) and found.usage.is_of(@accesses, variable)
+      found.is_solved(graph) and found.sites.is_of(@accesses, variable)
     })
     and are_unset(graph, @by_variable, @unset)
 }
 
-pub spec fn are_merged(by_variable: [Flow], merged: [List<Size>]) -> Bool {
+pub spec fn are_merged(by_variable: [VariableFlow], merged: [List<Size>]) -> Bool {
   every node, variables in merged {
     every variable: Size {
       variables.has(variable)
@@ -186,7 +191,7 @@ pub spec fn are_merged(by_variable: [Flow], merged: [List<Size>]) -> Bool {
   }
 }
 
-pub spec fn are_unset(graph: Analysis, by_variable: [Flow], unset: [Place<u32>]) -> Bool {
+pub spec fn are_unset(graph: Analysis, by_variable: [VariableFlow], unset: [Place<u32>]) -> Bool {
   every place: Place<u32> {
     unset.has(place) == any found in by_variable { found.is_unset(graph, place) }
   }

@@ -1,11 +1,11 @@
 // Finds the nodes where a variable may have to merge, without a pass over the graph for each one.
-import ./accesses { Usage }
-import ./analysis { Analysis }
-import ./chains { chain_stays_inside }
-import ./flow { are_predecessors }
-import ./frontiers { frontier_has_merge_points, is_in_frontier, is_merge_point }
+import ./accesses { Sites }
+import ../analysis { Analysis }
+import ../chains { chain_stays_inside }
+import ./variable_flow { are_predecessors }
+import ../frontiers { frontier_has_merge_points, is_in_frontier, is_merge_point }
 import ./live_range
-import ./liveness { is_live }
+import ./proofs/liveness { is_live }
 import ./scope { Scope, are_ranks }
 
 // Returns nodes from the iterated frontier of the variable's writers, with all those from whose
@@ -14,14 +14,14 @@ internal fn find(
   graph: Analysis,
   predecessors: [List<u32>],
   ranks: [Size],
-  usage: Usage,
+  sites: Sites,
 ) -> Set<u32> {
   proved require are_predecessors(graph, predecessors)
-  proved require are_ranks(graph, ranks), usage.fits(graph.size())
-  claim are_candidates(graph, usage, result)
+  proved require are_ranks(graph, ranks), sites.fits(graph.size())
+  claim are_candidates(graph, sites, result)
 
-  writers = usage.last_writes.keys()
-  in_scope = Scope.new(graph, ranks, usage)
+  writers = sites.last_writes.keys()
+  in_scope = Scope.new(graph, ranks, sites)
   var found = Set<u32>(), pending = copy writers
 
   // Frontiers can overlap so much that listing them all is quadratic. Once that has cost as much
@@ -31,7 +31,7 @@ internal fn find(
   // There's no telling whether going back from the reads would be quicker. So that's tried whenever
   // the cost has grown fourfold, with a share of it, and neither way costs much more than the
   // other.
-  allowance = 8 * (writers.size + usage.reads.size)
+  allowance = 8 * (writers.size + sites.reads.size)
   var cost: Size = 0, next_try: Int = allowance
   while pending.pop() is some(top) {
     invariant every node in found { node < graph.size() and is_merge_point(graph, writers, node) }
@@ -50,7 +50,7 @@ internal fn find(
     if cost >= pass_cost { return Set.of(frontiers.iterated(graph, writers)) }
     frontier = listed else {
       budget = allowance + cost / 8
-      if live_range.merge_points(graph, predecessors, usage, budget) is some(nodes) { return nodes }
+      if live_range.merge_points(graph, predecessors, sites, budget) is some(nodes) { return nodes }
       next_try = 4 * cost
       pending.push(top)  // Its frontier was cut short.
       continue
@@ -76,18 +76,18 @@ internal fn find(
     }
   }
 
-  proof in_scope.includes_live(graph, ranks, usage)
+  proof in_scope.includes_live(graph, ranks, sites)
   proof closed_is_complete(graph, ranks, in_scope, writers, found)
   found
 }
 
-pub spec fn are_candidates(graph: Analysis, usage: Usage, nodes: Set<u32>) -> Bool {
+pub spec fn are_candidates(graph: Analysis, sites: Sites, nodes: Set<u32>) -> Bool {
   opaque
 
-  writers = usage.last_writes.keys()
+  writers = sites.last_writes.keys()
   (every node in nodes { node < graph.size() and is_merge_point(graph, writers, node) })
     and every node: u32 {
-      if is_merge_point(graph, writers, node) and is_live(graph, usage, node) { nodes.has(node) }
+      if is_merge_point(graph, writers, node) and is_live(graph, sites, node) { nodes.has(node) }
     }
 }
 

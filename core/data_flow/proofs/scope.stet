@@ -23,11 +23,11 @@ pub spec fn Scope.is_in(self, graph: Analysis) -> Bool {
   if @writers is some(writers) { writers.is_in(graph.tree) }
 }
 
-pub spec fn Scope.is_of(self, graph: Analysis, usage: Usage) -> Bool {
+pub spec fn Scope.is_of(self, graph: Analysis, sites: Sites) -> Bool {
   @is_in(graph)
     and if @writers is some(writers) {
       every node: u32 {
-        if writers.has(node) { usage.last_writes.has(node) }
+        if writers.has(node) { sites.last_writes.has(node) }
       }
     }
 }
@@ -42,18 +42,18 @@ pub spec fn Scope.includes(self, graph: Analysis, ranks: [Size], node: u32) -> B
     }
 }
 
-pub proof fn Scope.includes_live(self, graph: Analysis, ranks: [Size], usage: Usage) {
-  require are_ranks(graph, ranks), @is_of(graph, usage)
+pub proof fn Scope.includes_live(self, graph: Analysis, ranks: [Size], sites: Sites) {
+  require are_ranks(graph, ranks), @is_of(graph, sites)
   require every node: u32 {
-    if usage.reads_early(node) { @includes(graph, ranks, node) }
+    if sites.reads_early(node) { @includes(graph, ranks, node) }
   }
 
   claim every node: u32 {
-    if is_live(graph, usage, node) { @includes(graph, ranks, node) }
+    if is_live(graph, sites, node) { @includes(graph, ranks, node) }
   }
 
   prove every a: u32, b: u32 {
-    if is_clear_edge(graph, usage, a, b) and @includes(graph, ranks, b) {
+    if is_clear_edge(graph, sites, a, b) and @includes(graph, ranks, b) {
       @includes(graph, ranks, a)
     }
   } by {
@@ -64,7 +64,7 @@ pub proof fn Scope.includes_live(self, graph: Analysis, ranks: [Size], usage: Us
     }
   }
 
-  live_are_inside(graph, usage, node => @includes(graph, ranks, node))
+  live_are_inside(graph, sites, node => @includes(graph, ranks, node))
 }
 
 pub proof fn Scope.goes_back_from_frontier(self, graph: Analysis, ranks: [Size], a: u32, b: u32) {

@@ -1,6 +1,6 @@
 import ./accesses { Place }
-import ./analysis
-import ./search
+import ../analysis
+import ../search
 
 type Node = u32 where it < 10
 
@@ -16,21 +16,21 @@ test "finds just the live merge points, and gives up or agrees on any budget" (
   }))
 
   predecessors = graph.numbers().map(node => Set.of(graph.predecessors.of(node)).keys())
-  var usage = Usage {}, live = Set<u32>()
-  for node in writers { usage.last_writes[node] = 1 }
+  var sites = Sites {}, live = Set<u32>()
+  for node in writers { sites.last_writes[node] = 1 }
 
   for node in readers {
-    usage.reads[Place { node: u32(node), position: 0 }] = none
+    sites.reads[Place { node: u32(node), position: 0 }] = none
     live.add(node)
   }
 
   for _ in graph.numbers() {
     for node in live.keys() {
-      live.extend(predecessors[node].filter(source => not usage.last_writes.has(source)))
+      live.extend(predecessors[node].filter(source => not sites.last_writes.has(source)))
     }
   }
 
-  expected = Set.of(frontiers.iterated(graph, usage.last_writes.keys())).intersection(live)
-  expect merge_points(graph, predecessors, usage, 10_000) == expected
-  if merge_points(graph, predecessors, usage, budget) is some(found) { expect found == expected }
+  expected = Set.of(frontiers.iterated(graph, sites.last_writes.keys())).intersection(live)
+  expect merge_points(graph, predecessors, sites, 10_000) == expected
+  if merge_points(graph, predecessors, sites, budget) is some(found) { expect found == expected }
 }
