@@ -6,7 +6,8 @@ import ./core/data_flow/accesses as terms {
 import ./core/data_flow/variable_flow {
   are_inputs, input_fits, source_fits, source_of_read, uses_fit,
 }
-import ./core/data_flow/solution { Solution, are_numbered_by, are_unset }
+import ./core/data_flow/solution { Solution, are_unset }
+import ./core/data_flow/numbered_accesses { are_numbered_by, number_variables }
 import ./core/data_flow/proofs/liveness
 
 // `:read(variable)` or `:write(variable)`.
@@ -36,7 +37,7 @@ pub type DataFlow<Node: Ordered + Key + Copy + Owned, Variable: Ordered + Key + 
   solution: Solution,
 }
   where 0 < numbers.size <= u32.max_value(),
-    numbers.size == solution.accesses.size,
+    numbers.size == solution.merged.size,
     variables.size == solution.by_variable.size
 
 // Finds the merge points of all the variables, and the source of every read. `accesses` lists a
@@ -60,9 +61,8 @@ fn DominatorTree.flow_of<Node: Ordered + Key + Copy + Owned, Variable: Ordered +
   require lists.size == @numbers.size
   claim result.is_of_lists(self, lists)
 
-  var variables = Map<Variable, ()>()
-  solution = Solution.new(@graph, lists, edit variables)
-  DataFlow { numbers: @numbers, variables, solution }
+  (variables, accesses) = number_variables(lists)
+  DataFlow { numbers: @numbers, variables, solution: Solution.new(@graph, accesses) }
 }
 
 // Returns the variables that merge at the node, in ascending order.

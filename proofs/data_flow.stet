@@ -19,9 +19,9 @@ spec fn DataFlow.is_of_lists(
 
   identical(@numbers, tree.numbers)
     and @solution.is_of(tree.graph)
-    and lists.size == @solution.accesses.size
+    and lists.size == @solution.accesses.by_node.size
     and every number, list in lists {
-      are_numbered_by(@variables, list, @solution.accesses[number])
+      are_numbered_by(@variables, list, @solution.accesses.by_node[number])
     }
 }
 
@@ -131,10 +131,10 @@ proof fn DataFlow.sites_carry_over(
         none
       }
   } by {
-    last_write_carries_over(@variables, list, @solution.accesses[number], at, position)
+    last_write_carries_over(@variables, list, @solution.accesses.by_node[number], at, position)
   }
 
-  prove sites.is_of(@solution.accesses, at)
+  prove sites.is_of(@solution.accesses.by_node, at)
 }
 
 // A variable with no number is one that no reachable node reads.
@@ -150,7 +150,7 @@ proof fn DataFlow.read_is_numbered(
   claim @numbers.position(node) is some(number)
     and is_read(accesses(node), variable, position)
       == (@variables.position(variable) is some(at)
-        and is_read(@solution.accesses[number], Size(at), position))
+        and is_read(@solution.accesses.by_node[number], Size(at), position))
 }
 
 proof fn DataFlow.paths_carry_over(

@@ -1,5 +1,5 @@
 // Finds the nodes where a variable may have to merge, without a pass over the graph for each one.
-import ./accesses { Sites }
+import ./sites { Sites }
 import ../analysis { Analysis }
 import ../chains { chain_stays_inside }
 import ./variable_flow { are_predecessors }

@@ -2,7 +2,8 @@
 // if they're close together, however many branches and loops are around them.
 part proofs/live_range
 
-import ./accesses { Edge, Sites }
+import ./accesses { Edge }
+import ./sites { Sites }
 import ../analysis { Analysis }
 import ./candidates { are_candidates }
 import ../chains { chain_stays_inside }

@@ -3,7 +3,7 @@
 // this is what stops the climb through those.
 part proofs/scope
 
-import ./accesses { Sites }
+import ./sites { Sites }
 import ../analysis { Analysis }
 import ../cycles
 import ../frontiers { is_in_frontier }

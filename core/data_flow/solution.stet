@@ -1,75 +1,31 @@
-// The flow of every variable, for numbered nodes. A `DataFlow` is this, with the caller's names.
-// It gives the variables numbers too.
-import ./accesses { Access, Input, Place, Source, Uses, are_numbered, sites_by_variable }
+// The flow of every variable, with numbers for both nodes and variables. A `DataFlow` is this and
+// the caller's names for them.
+import ./accesses { Input, Place, Source, Uses }
+import ./numbered_accesses { NumberedAccesses }
+import ./sites { sites_by_variable }
 import ../analysis { Analysis }
 import ./candidates
 import ./variable_flow { VariableFlow, are_predecessors, input_fits, source_fits, uses_fit }
 import ./scope
 
 pub type Solution {
-  // These two have an entry for each node: its accesses, and the variables that merge at it.
-  pub readonly accesses: List<List<Access<Size>>>,
+  pub readonly accesses: NumberedAccesses,
+  // The variables that merge at each node.
   pub readonly merged: List<List<Size>>,
   pub readonly by_variable: List<VariableFlow>,
   // The reads that may be unset.
   pub readonly unset: List<Place<u32>>,
 }
-  claim @merged.size == @accesses.size and are_numbered(@accesses, @by_variable.size)
+  claim @merged.size == @accesses.by_node.size and @by_variable.size == @accesses.variable_count
   claim are_merged(@by_variable, @merged)
-  claim every found in @by_variable { found.fits(@accesses.size) }
-  claim every place in @unset { place.node < @accesses.size }
+  claim every found in @by_variable { found.fits(@merged.size) }
+  claim every place in @unset { place.node < @merged.size }
 
-// `lists` has the accesses of each node. A variable's number is its position in `variables`, to
-// which it's added if it's new.
-pub fn Solution.new<Variable: Key + Copy + Owned>(
-  graph: Analysis,
-  lists: [List<Access<Variable>>],
-  edit variables: Map<Variable, ()>,
-) -> Solution {
-  require lists.size == graph.size()
-  claim result.accesses.size == lists.size and result.by_variable.size == variables.size
-  claim every node, list in lists { are_numbered_by(variables, list, result.accesses[node]) }
-  claim result.is_of(graph)
-
-  var numbered = List<List<Access<Size>>>()
-  for done, list in lists {
-    // These spare an importer's prover from finding them again for its own type of variable.
-    invariant numbered.size == done and are_numbered(numbered, variables.size)
-    invariant every i in 0..done { are_numbered_by(variables, lists[i], numbered[i]) }
-
-    numbered.push(number_variables(list, edit variables))
-  }
-
-  solve_all(graph, numbered, variables.size)
-}
-
-fn number_variables<Variable: Key + Copy + Owned>(
-  accesses: [Access<Variable>],
-  edit variables: Map<Variable, ()>,
-) -> List<Access<Size>> {
-  claim are_numbered_by(variables, accesses, result) and keeps_numbers(old variables, variables)
-
-  var numbered = List<Access<Size>>()
-  for done, access in accesses {
-    // A new variable goes at the end of the map, so the numbers that were given out stay right.
-    invariant numbered.size == done
-      and keeps_numbers(old variables, variables)
-      and every i in 0..done { is_numbered_by(variables, accesses[i], numbered[i]) }
-
-    numbered.push(match access {
-      :read(variable) => :read(variables.position_or_insert(variable, ()))
-      :write(variable) => :write(variables.position_or_insert(variable, ()))
-    })
-  }
-
-  numbered
-}
-
-// `count` is the number of variables.
-fn solve_all(graph: Analysis, take accesses: List<List<Access<Size>>>, count: Size) -> Solution {
-  proved require accesses.size == graph.size(), are_numbered(accesses, count)
-  claim result.accesses.size == (old accesses).size and result.by_variable.size == count
-  claim result.accesses == old accesses
+pub fn Solution.new(graph: Analysis, take accesses: NumberedAccesses) -> Solution {
+  require accesses.by_node.size == graph.size()
+  claim result.merged.size == graph.size()
+  claim result.by_variable.size == (old accesses).variable_count
+  claim result.accesses.by_node == (old accesses).by_node
   claim result.is_of(graph)
 
   predecessors = distinct_predecessors(graph)
@@ -77,12 +33,14 @@ fn solve_all(graph: Analysis, take accesses: List<List<Access<Size>>>, count: Si
 
   var by_variable = List<VariableFlow>(), unset = List<Place<u32>>()
   var merged = List.filled(graph.size(), List<Size>())
-  for variable, sites in sites_by_variable(accesses, count) {
+  for variable, sites in sites_by_variable(accesses.by_node, accesses.variable_count) {
     invariant by_variable.size == variable and merged.size == graph.size()
 
     // Each variable is solved by itself, from its own accesses.
     invariant every number, found in by_variable {
-      found.is_solved(graph) and found.sites.is_of(accesses, number) and found.fits(graph.size())
+      found.is_solved(graph)
+        and found.sites.is_of(accesses.by_node, number)
+        and found.fits(graph.size())
     }
 
     invariant are_merged(by_variable, merged) and are_unset(graph, by_variable, unset)
@@ -131,41 +89,41 @@ fn add_variable(variable: Size, nodes: [u32], edit merged: List<List<Size>>) {
 }
 
 pub fn Solution.source(self, node: u32, position: Int) -> Source<u32>? {
-  require node < @accesses.size
-  claim if result is some(source) { source_fits(source, @accesses.size) }
+  require node < @merged.size
+  claim if result is some(source) { source_fits(source, @merged.size) }
   claim result == @source_of(node, position)
 
-  :read(variable) = try @accesses[node].get(position) else return none
+  :read(variable) = try @accesses.by_node[node].get(position) else return none
   @by_variable[variable].sources.get(Place { node, position })
 }
 
 pub fn Solution.inputs(self, node: u32, variable: Size) -> read List<Input<u32>>? {
   require variable < @by_variable.size
   claim if result is some(inputs) {
-    every input in inputs { input_fits(input, @accesses.size) }
+    every input in inputs { input_fits(input, @merged.size) }
   }
 
   @by_variable[variable].inputs.get(node)
 }
 
 pub fn Solution.uses_of_write(self, node: u32, position: Int) -> Uses<u32>? {
-  require node < @accesses.size
-  claim if result is some(found) { uses_fit(found, @accesses.size) }
+  require node < @merged.size
+  claim if result is some(found) { uses_fit(found, @merged.size) }
 
-  :write(variable) = try @accesses[node].get(position) else return none
+  :write(variable) = try @accesses.by_node[node].get(position) else return none
   @by_variable[variable].uses.get(:write(node, position)) else Uses {}
 }
 
 // A merge point always has a use, or it wouldn't have been placed.
 pub fn Solution.uses_of_merge(self, node: u32, variable: Size) -> read Uses<u32>? {
   require variable < @by_variable.size
-  claim if result is some(found) { uses_fit(found, @accesses.size) }
+  claim if result is some(found) { uses_fit(found, @merged.size) }
 
   @by_variable[variable].uses.get(:merge(node))
 }
 
 pub spec fn Solution.source_of(self, node: u32, position: Int) -> Source<u32>? {
-  :read(variable) = try (try @accesses.get(node)).get(position) else return none
+  :read(variable) = try (try @accesses.by_node.get(node)).get(position) else return none
   (try @by_variable.get(variable)).sources.get(Place { node, position })
 }
 
@@ -173,9 +131,9 @@ pub spec fn Solution.source_of(self, node: u32, position: Int) -> Source<u32>? {
 pub spec fn Solution.is_of(self, graph: Analysis) -> Bool {
   opaque
 
-  @accesses.size == graph.size()
+  @merged.size == graph.size()
     and (every variable, found in @by_variable {
-      found.is_solved(graph) and found.sites.is_of(@accesses, variable)
+      found.is_solved(graph) and found.sites.is_of(@accesses.by_node, variable)
     })
     and are_unset(graph, @by_variable, @unset)
 }
@@ -195,35 +153,4 @@ pub spec fn are_unset(graph: Analysis, by_variable: [VariableFlow], unset: [Plac
   every place: Place<u32> {
     unset.has(place) == any found in by_variable { found.is_unset(graph, place) }
   }
-}
-
-spec fn is_numbered_by<Variable: Key + Owned>(
-  variables: Map<Variable, ()>,
-  access: Access<Variable>,
-  numbered: Access<Size>,
-) -> Bool {
-  match numbered {
-    :read(number) =>
-      number < variables.size and access is :read(variable) and variables.key_at(number) == variable
-    :write(number) => number < variables.size
-      and access is :write(variable)
-      and variables.key_at(number) == variable
-  }
-}
-
-pub spec fn are_numbered_by<Variable: Key + Owned>(
-  variables: Map<Variable, ()>,
-  accesses: [Access<Variable>],
-  numbered: [Access<Size>],
-) -> Bool {
-  numbered.size == accesses.size
-    and every i, access in accesses { is_numbered_by(variables, access, numbered[i]) }
-}
-
-spec fn keeps_numbers<Variable: Key + Owned>(
-  before: Map<Variable, ()>,
-  after: Map<Variable, ()>,
-) -> Bool {
-  before.size <= after.size
-    and every number in 0..before.size { after.key_at(number) == before.key_at(number) }
 }

@@ -5,7 +5,8 @@
 // So one that nobody reads costs nothing for each of its predecessors, of which an exit has many.
 part proofs/variable_flow
 
-import ./accesses { Edge, Input, Place, Source, Sites, Uses }
+import ./accesses { Edge, Input, Place, Source, Uses }
+import ./sites { Sites }
 import ../analysis { Analysis }
 import ./candidates { are_candidates }
 import ../frontiers { frontier_has_merge_points, is_in_frontier, is_merge_point }

@@ -1,5 +1,5 @@
 // The paths along which nothing writes a variable. This module is only for proofs.
-import ../accesses { Sites }
+import ../sites { Sites }
 import ../../analysis { Analysis }
 import ../../chains {
   chain_starts_inside, chain_stays_inside, chains_join, has_chain, step_is_chain,
