@@ -3,12 +3,12 @@ part of dominators
 import ./core/data_flow/accesses as terms {
   is_early_read, is_read, last_source, last_write, source_before, writes,
 }
+import ./core/data_flow/numbered_accesses { are_numbered_by, number_variables }
+import ./core/data_flow/proofs/liveness
+import ./core/data_flow/solution { Solution, are_unset }
 import ./core/data_flow/variable_flow {
   are_inputs, input_fits, source_fits, source_of_read, uses_fit,
 }
-import ./core/data_flow/solution { Solution, are_unset }
-import ./core/data_flow/numbered_accesses { are_numbered_by, number_variables }
-import ./core/data_flow/proofs/liveness
 
 // `:read(variable)` or `:write(variable)`.
 pub type Access<Variable: Owned> = terms.Access<Variable>

@@ -2,27 +2,24 @@
 // if they're close together, however many branches and loops are around them.
 part proofs/live_range
 
-import ./accesses { Edge }
-import ./sites { Sites }
 import ../analysis { Analysis }
-import ./candidates { are_candidates }
 import ../chains { chain_stays_inside }
-import ./variable_flow { are_predecessors }
 import ../frontiers { frontier_has_merge_points, is_in_frontier, is_merge_point }
-import ./proofs/liveness { is_clear_edge, is_live, live_are_inside, liveness_goes_back }
 import ../marks { Marks }
+import ./accesses { Edge }
+import ./proofs/liveness {
+  are_candidates, is_clear_edge, is_live, live_are_inside, liveness_goes_back,
+}
+import ./ranked_graph { RankedGraph }
+import ./sites { Sites }
 
 // Returns what `candidates.find` does, or none if that would take more than about `budget` steps.
-internal fn merge_points(
-  graph: Analysis,
-  predecessors: [List<u32>],
-  sites: Sites,
-  budget: Size,
-) -> Set<u32>? {
-  proved require sites.fits(graph.size()), are_predecessors(graph, predecessors)
-  claim if result is some(nodes) { are_candidates(graph, sites, nodes) }
+internal fn merge_points(ranked: RankedGraph, sites: Sites, budget: Size) -> Set<u32>? {
+  proved require sites.fits(ranked.graph.size())
+  claim if result is some(nodes) { are_candidates(ranked.graph, sites, nodes) }
 
-  edges = try live_edges(graph, predecessors, sites, budget)
+  graph = ranked.graph
+  edges = try live_edges(ranked, sites, budget)
 
   // A node merges if one of its edges comes from below a write or a merge point, and that isn't
   // above the node too. Each round finds those that follow from the last round's.
@@ -60,15 +57,11 @@ internal fn merge_points(
 // Returns the edges into the nodes from whose start the variable can be read before it's written,
 // apart from those where it plainly doesn't merge. It's none if that takes more than `budget`
 // steps.
-fn live_edges(
-  graph: Analysis,
-  predecessors: [List<u32>],
-  sites: Sites,
-  budget: Size,
-) -> List<Edge<u32>>? {
-  proved require sites.fits(graph.size()), are_predecessors(graph, predecessors)
-  claim if result is some(edges) { are_live_edges(graph, sites, edges) }
+fn live_edges(ranked: RankedGraph, sites: Sites, budget: Size) -> List<Edge<u32>>? {
+  proved require sites.fits(ranked.graph.size())
+  claim if result is some(edges) { are_live_edges(ranked.graph, sites, edges) }
 
+  graph = ranked.graph
   writers = Marks.new(graph.tree, sites.last_writes.keys())
   var nodes = Set.of(sites.early_readers()), edges = List<Edge<u32>>()
   for done in 0..budget {
@@ -93,7 +86,7 @@ fn live_edges(
     if node != 0 and not writers.has_below(graph.tree, parent) {
       add_unwritten(sites, [parent], edit nodes)
     } else {
-      sources = predecessors[node]
+      sources = ranked.predecessors[node]
       if edges.size + sources.size > budget { break }
       edges.extend(sources.map(source => Edge { node, predecessor: source }))
       add_unwritten(sites, sources, edit nodes)

@@ -1,6 +1,6 @@
-import ./accesses { Place }
 import ../analysis
 import ../search
+import ./accesses { Place }
 
 type Node = u32 where it < 10
 
@@ -15,7 +15,7 @@ test "finds just the live merge points, and gives up or agrees on any budget" (
     jumps.filter(jump => jump.0 == node).map(jump => u32(jump.1)) + [min(node + 1, 9)]
   }))
 
-  predecessors = graph.numbers().map(node => Set.of(graph.predecessors.of(node)).keys())
+  ranked = RankedGraph.new(graph)
   var sites = Sites {}, live = Set<u32>()
   for node in writers { sites.last_writes[node] = 1 }
 
@@ -26,11 +26,11 @@ test "finds just the live merge points, and gives up or agrees on any budget" (
 
   for _ in graph.numbers() {
     for node in live.keys() {
-      live.extend(predecessors[node].filter(source => not sites.last_writes.has(source)))
+      live.extend(graph.predecessors.of(node).filter(source => not sites.last_writes.has(source)))
     }
   }
 
   expected = Set.of(frontiers.iterated(graph, sites.last_writes.keys())).intersection(live)
-  expect merge_points(graph, predecessors, sites, 10_000) == expected
-  if merge_points(graph, predecessors, sites, budget) is some(found) { expect found == expected }
+  expect merge_points(ranked, sites, 10_000) == expected
+  if merge_points(ranked, sites, budget) is some(found) { expect found == expected }
 }

@@ -1,12 +1,12 @@
 // The flow of every variable, with numbers for both nodes and variables. A `DataFlow` is this and
 // the caller's names for them.
-import ./accesses { Input, Place, Source, Uses }
-import ./numbered_accesses { NumberedAccesses }
-import ./sites { sites_by_variable }
 import ../analysis { Analysis }
+import ./accesses { Input, Place, Source, Uses }
 import ./candidates
-import ./variable_flow { VariableFlow, are_predecessors, input_fits, source_fits, uses_fit }
-import ./scope
+import ./numbered_accesses { NumberedAccesses }
+import ./ranked_graph { RankedGraph }
+import ./sites { sites_by_variable }
+import ./variable_flow { VariableFlow, input_fits, source_fits, uses_fit }
 
 pub type Solution {
   pub readonly accesses: NumberedAccesses,
@@ -28,9 +28,7 @@ pub fn Solution.new(graph: Analysis, take accesses: NumberedAccesses) -> Solutio
   claim result.accesses.by_node == (old accesses).by_node
   claim result.is_of(graph)
 
-  predecessors = distinct_predecessors(graph)
-  ranks = scope.ranks(graph)
-
+  ranked = RankedGraph.new(graph)
   var by_variable = List<VariableFlow>(), unset = List<Place<u32>>()
   var merged = List.filled(graph.size(), List<Size>())
   for variable, sites in sites_by_variable(accesses.by_node, accesses.variable_count) {
@@ -45,12 +43,7 @@ pub fn Solution.new(graph: Analysis, take accesses: NumberedAccesses) -> Solutio
 
     invariant are_merged(by_variable, merged) and are_unset(graph, by_variable, unset)
 
-    found = variable_flow.solve(
-      graph,
-      predecessors,
-      sites,
-      candidates.find(graph, predecessors, ranks, sites),
-    )
+    found = variable_flow.solve(ranked, sites, candidates.find(ranked, sites))
     proof found.solved_fits(graph)
     add_variable(variable, found.inputs.keys(), edit merged)
     unset.append(found.unset_reads(proof_only(graph)))
@@ -58,22 +51,6 @@ pub fn Solution.new(graph: Analysis, take accesses: NumberedAccesses) -> Solutio
   }
 
   Solution { accesses, merged, by_variable, unset }
-}
-
-// Repeated edges are dropped here, so that they cost nothing for each variable.
-fn distinct_predecessors(graph: Analysis) -> List<List<u32>> {
-  claim are_predecessors(graph, result)
-
-  var all = List<List<u32>>()
-  for node in 0..graph.size() {
-    invariant all.size == node and every done, list in all {
-      every each: u32 { list.has(each) == graph.has_edge(each, done) }
-    }
-
-    all.push(Set.of(graph.predecessors.of(node)).keys())
-  }
-
-  all
 }
 
 fn add_variable(variable: Size, nodes: [u32], edit merged: List<List<Size>>) {

@@ -5,16 +5,16 @@
 // So one that nobody reads costs nothing for each of its predecessors, of which an exit has many.
 part proofs/variable_flow
 
-import ./accesses { Edge, Input, Place, Source, Uses }
-import ./sites { Sites }
 import ../analysis { Analysis }
-import ./candidates { are_candidates }
 import ../frontiers { frontier_has_merge_points, is_in_frontier, is_merge_point }
-import ./proofs/liveness {
-  clear_path_grows, has_clear_path, is_clear_edge, is_live, live_are_inside, liveness_goes_back,
-  readers_are_live, unset_are_inside,
-}
 import ../marks { Marks }
+import ./accesses { Edge, Input, Place, Source, Uses }
+import ./proofs/liveness {
+  are_candidates, clear_path_grows, has_clear_path, is_clear_edge, is_live, live_are_inside,
+  liveness_goes_back, readers_are_live, unset_are_inside,
+}
+import ./ranked_graph { RankedGraph }
+import ./sites { Sites }
 
 pub data VariableFlow {
   sources: Map<Place<u32>, Source<u32>>,
@@ -27,18 +27,12 @@ pub data VariableFlow {
   candidates: ProofOnly<Set<u32>>,
 }
 
-// `candidates` has every node where the variable merges, and `predecessors` lists those of each
-// node, with none repeated.
-internal fn solve(
-  graph: Analysis,
-  predecessors: [List<u32>],
-  sites: Sites,
-  candidates: Set<u32>,
-) -> VariableFlow {
-  proved require sites.fits(graph.size()), are_candidates(graph, sites, candidates)
-  proved require are_predecessors(graph, predecessors)
-  claim result.is_solved(graph) and identical(result.sites, sites)
+// `candidates` has every node where the variable merges.
+internal fn solve(ranked: RankedGraph, sites: Sites, candidates: Set<u32>) -> VariableFlow {
+  proved require sites.fits(ranked.graph.size()), are_candidates(ranked.graph, sites, candidates)
+  claim result.is_solved(ranked.graph) and identical(result.sites, sites)
 
+  graph = ranked.graph
   marks = Marks.new(graph.tree, sites.last_writes.keys() + candidates.keys())
   definitions = Definitions { sites, candidates, marks }
 
@@ -83,7 +77,7 @@ internal fn solve(
     decreases Size.largest() - done
 
     node = needed.key_at(done)
-    found = definitions.inputs(graph, node, predecessors[node])
+    found = definitions.inputs(graph, node, ranked.predecessors[node])
     proof inputs_are_live(graph, sites, candidates, node, found)
     add_merge_points(found, edit needed)
     inputs[node] = found

@@ -1,9 +1,10 @@
 // The paths along which nothing writes a variable. This module is only for proofs.
-import ../sites { Sites }
 import ../../analysis { Analysis }
 import ../../chains {
   chain_starts_inside, chain_stays_inside, chains_join, has_chain, step_is_chain,
 }
+import ../../frontiers { is_merge_point }
+import ../sites { Sites }
 
 // Whether there's an edge from `source` to `target`, and `source` doesn't write the variable.
 pub spec fn is_clear_edge(graph: Analysis, sites: Sites, source: u32, target: u32) -> Bool {
@@ -24,6 +25,18 @@ pub spec fn is_live(graph: Analysis, sites: Sites, node: u32) -> Bool {
   any reader: u32 {
     sites.reads_early(reader) and has_clear_path(graph, sites, node, reader)
   }
+}
+
+// Whether they're from the iterated frontier of the variable's writers, and have all of that
+// frontier's live nodes.
+pub spec fn are_candidates(graph: Analysis, sites: Sites, nodes: Set<u32>) -> Bool {
+  opaque
+
+  writers = sites.last_writes.keys()
+  (every node in nodes { node < graph.size() and is_merge_point(graph, writers, node) })
+    and every node: u32 {
+      if is_merge_point(graph, writers, node) and is_live(graph, sites, node) { nodes.has(node) }
+    }
 }
 
 pub proof fn clear_path_grows(graph: Analysis, sites: Sites, start: u32, source: u32, target: u32) {

@@ -1,24 +1,6 @@
 // Why a scope has every live node, and every node whose frontier has one of its own.
 part of scope
 
-pub spec fn are_ranks(graph: Analysis, ranks: [Size]) -> Bool {
-  ranks.size == graph.size() and every source in 0..ranks.size, target in 0..ranks.size {
-    if graph.has_edge(source, target) { ranks[source] <= ranks[target] }
-  }
-}
-
-// No edge leads to a lower rank, unless that's `rank` and the edge's source is waiting to be given
-// it.
-spec fn is_ranked_up_to(graph: Analysis, ranks: [Size], rank: Int, pending: [u32]) -> Bool {
-  ranks.size == graph.size()
-    and (every node in pending { node < ranks.size })
-    and every source in 0..ranks.size, target in 0..ranks.size {
-      if graph.has_edge(source, target) {
-        ranks[source] <= ranks[target] or (ranks[target] == rank and pending.has(u32(source)))
-      }
-    }
-}
-
 pub spec fn Scope.is_in(self, graph: Analysis) -> Bool {
   if @writers is some(writers) { writers.is_in(graph.tree) }
 }
@@ -32,68 +14,70 @@ pub spec fn Scope.is_of(self, graph: Analysis, sites: Sites) -> Bool {
     }
 }
 
-pub spec fn Scope.includes(self, graph: Analysis, ranks: [Size], node: u32) -> Bool {
+pub spec fn Scope.includes(self, ranked: RankedGraph, node: u32) -> Bool {
   opaque
 
-  node < ranks.size
-    and ranks[node] <= @last_rank
+  node < ranked.ranks.size
+    and ranked.ranks[node] <= @last_rank
     and if @writers is some(writers) {
-      any top: u32 { writers.has(top) and graph.strictly_dominates(top, node) }
+      any top: u32 {
+        writers.has(top) and ranked.graph.strictly_dominates(top, node)
+      }
     }
 }
 
-pub proof fn Scope.includes_live(self, graph: Analysis, ranks: [Size], sites: Sites) {
-  require are_ranks(graph, ranks), @is_of(graph, sites)
+pub proof fn Scope.includes_live(self, ranked: RankedGraph, sites: Sites) {
+  require @is_of(ranked.graph, sites)
   require every node: u32 {
-    if sites.reads_early(node) { @includes(graph, ranks, node) }
+    if sites.reads_early(node) { @includes(ranked, node) }
   }
 
   claim every node: u32 {
-    if is_live(graph, sites, node) { @includes(graph, ranks, node) }
+    if is_live(ranked.graph, sites, node) { @includes(ranked, node) }
   }
 
   prove every a: u32, b: u32 {
-    if is_clear_edge(graph, sites, a, b) and @includes(graph, ranks, b) {
-      @includes(graph, ranks, a)
-    }
+    if is_clear_edge(ranked.graph, sites, a, b) and @includes(ranked, b) { @includes(ranked, a) }
   } by {
     prove every top: u32 {
-      if graph.strictly_dominates(top, b) { graph.dominates(top, a) }
+      if ranked.graph.strictly_dominates(top, b) { ranked.graph.dominates(top, a) }
     } by {
-      graph.dominates_source(top, a, b)
+      ranked.graph.dominates_source(top, a, b)
     }
   }
 
-  live_are_inside(graph, sites, node => @includes(graph, ranks, node))
+  live_are_inside(ranked.graph, sites, node => @includes(ranked, node))
 }
 
-pub proof fn Scope.goes_back_from_frontier(self, graph: Analysis, ranks: [Size], a: u32, b: u32) {
-  require are_ranks(graph, ranks), is_in_frontier(graph, a, b), @includes(graph, ranks, b)
-  claim @includes(graph, ranks, a)
+pub proof fn Scope.goes_back_from_frontier(self, ranked: RankedGraph, a: u32, b: u32) {
+  require is_in_frontier(ranked.graph, a, b), @includes(ranked, b)
+  claim @includes(ranked, a)
 
-  prove every source in 0..graph.size() {
-    if graph.has_edge(source, b) and graph.dominates(a, source) { @includes(graph, ranks, a) }
+  prove every source in 0..ranked.graph.size() {
+    if ranked.graph.has_edge(source, b) and ranked.graph.dominates(a, source) {
+      @includes(ranked, a)
+    }
   } by {
-    dominators_rank_first(graph, ranks, a, source)
+    dominators_rank_first(ranked, a, source)
     prove every top: u32 {
-      if graph.strictly_dominates(top, b) { graph.strictly_dominates(top, a) }
+      if ranked.graph.strictly_dominates(top, b) { ranked.graph.strictly_dominates(top, a) }
     } by {
-      frontiers.frontier_comes_from_below(graph, top, a, b)
+      frontiers.frontier_comes_from_below(ranked.graph, top, a, b)
     }
   }
 }
 
-proof fn dominators_rank_first(graph: Analysis, ranks: [Size], top: Int, node: Int) {
-  require are_ranks(graph, ranks), 0 <= top, 0 <= node < graph.size(), graph.dominates(top, node)
+proof fn dominators_rank_first(ranked: RankedGraph, top: Int, node: Int) {
+  require 0 <= top, 0 <= node < ranked.graph.size(), ranked.graph.dominates(top, node)
   decreases node
-  claim ranks[top] <= ranks[node]
+  claim ranked.ranks[top] <= ranked.ranks[node]
 
   if top != node {
     prove every source in 0..node {
-      if graph.has_edge(source, node) { ranks[top] <= ranks[node] }
+      if ranked.graph.has_edge(source, node) { ranked.ranks[top] <= ranked.ranks[node] }
     } by {
-      graph.dominates_source(top, source, node)
-      dominators_rank_first(graph, ranks, top, source)
+      ranked.graph.dominates_source(top, source, node)
+      dominators_rank_first(ranked, top, source)
     }
   }
 }

@@ -64,12 +64,6 @@ pub spec fn are_inputs(
   }
 }
 
-pub spec fn are_predecessors(graph: Analysis, predecessors: [List<u32>]) -> Bool {
-  predecessors.size == graph.size() and every node, list in predecessors {
-    every each: u32 { list.has(each) == graph.has_edge(each, node) }
-  }
-}
-
 // Each read and each input has the nearest definition above it, and the merge points are live
 // candidates, among which are all those that anything has as its source.
 pub spec fn VariableFlow.is_solved(self, graph: Analysis) -> Bool {
