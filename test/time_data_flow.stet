@@ -175,6 +175,31 @@ fn updates_in_nested_branches(size: Int) {
   check("unset", flow.possibly_unset_reads().size == 2 * count)
 }
 
+// The last arm has deeply nested loops, whose middle updates a variable that's read after the
+// chain. It's quadratic to list the headers' frontiers, or to go over the live range again for each
+// join.
+fn one_variable_in_loops_in_branches(size: Int) {
+  count = size / 6
+  var edges = plain_else_if_chain(count)
+  (last_arm, first) = (4 * count - 3, edges.size)
+  for node in 0..2 * count {
+    edges.push(nested_successors(2 * count, node).map(to => first + to))
+  }
+
+  edges[last_arm] = [first]
+  edges[first + 2 * count - 1].push(last_arm + 1)
+
+  var accesses = List.filled(edges.size, List<Access<Int>>())
+  accesses[first + count] = [:read(0), :write(0)]
+  accesses[3] = [:read(0)]
+
+  flow = flow_of(edges, accesses)
+  for node in 0..edges.size {
+    merges = if node < first { node % 4 == 3 } else { node < first + count }
+    check("merge points", flow.merged_at(node).size == Int(merges))
+  }
+}
+
 // A chain of `else if` in a loop. Both sides of an `if` in each arm write the arm's own variable,
 // which is read just after that. It's quadratic if each write climbs through the earlier joins.
 fn merges_in_nested_branches(size: Int) {
@@ -299,6 +324,7 @@ fn main() {
   run_shape("one variable in nested loops", size, one_variable_in_nested_loops)
   run_shape("temporaries in nested branches", size, temporaries_in_nested_branches)
   run_shape("updates in nested branches", size, updates_in_nested_branches)
+  run_shape("one variable in loops in branches", size, one_variable_in_loops_in_branches)
   run_shape("merges in nested branches", size, merges_in_nested_branches)
   run_shape("short ranges in drawn surroundings", size, short_ranges_in_drawn_surroundings)
   run_shape("short ranges across a switch", size, short_ranges_across_a_switch)

@@ -13,7 +13,7 @@ import ./proofs/liveness {
 import ./ranked_graph { RankedGraph }
 import ./sites { Sites }
 
-// Returns what `candidates.find` does, or none if that would take more than about `budget` steps.
+// Returns the candidates, or none if that would take more than about `budget` steps.
 internal fn merge_points(ranked: RankedGraph, sites: Sites, budget: Size) -> Set<u32>? {
   proved require sites.fits(ranked.graph.size())
   claim if result is some(nodes) { are_candidates(ranked.graph, sites, nodes) }

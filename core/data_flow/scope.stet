@@ -1,6 +1,10 @@
-// Rules out nodes from which a variable can't be read before it's written, without a search. In
-// deeply nested branches, a write's iterated frontier has the join of every branch around it, and
-// this is what stops the climb through those.
+// Rules out nodes from which a variable can't be read before it's written, without a search.
+//
+// In deeply nested branches, a write's iterated frontier has the join of every branch around it.
+// The scope ends the climb at the last of those that can lead to a read. That's needed if the live
+// range is long too, as when each arm updates a variable from before the branches. Without it,
+// updates_in_nested_branches in test/time_data_flow.stet times out. But it rules out nothing
+// in a loop that has a read with no write above it, so that's left to live_range.stet.
 part proofs/scope
 
 import ../analysis { Analysis }
