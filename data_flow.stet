@@ -73,8 +73,8 @@ pub fn DataFlow.merged_at(self, node: Node) -> List<Variable> fails Unreachable<
     every variable: Variable { result.has(variable) == @merges(node, variable) }
   }
 
-  var merged: List<Variable> = entry_at(@solution.merged, @number_of(node))
-    .map(variable => numbered_node(@variables, variable))
+  var merged: List<Variable> =
+    entry_at(@solution.merged, @number_of(node)).map(variable => numbered_key(@variables, variable))
   merged.sort()
   merged
 }
@@ -186,7 +186,7 @@ fn DataFlow.number_of(self, node: Node) -> u32 fails Unreachable<Node> {
 fn DataFlow.node_at(self, number: u32) -> Node {
   proved require number < @numbers.size
 
-  numbered_node(@numbers, number)
+  numbered_key(@numbers, number)
 }
 
 pub spec fn DataFlow.is_reachable(self, node: Node) -> Bool { @numbers.has(node) }

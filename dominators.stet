@@ -16,15 +16,18 @@ must only panic explicitly
 must terminate
 
 part data_flow
+part lookups
 part loops
+part order
 part post_dominators
 part proofs/data_flow
 part proofs/frontiers
 part proofs/loops
+part proofs/parents
 part proofs/splits
-part proofs/walks
 part proofs/weights
 part splits
+part weights
 
 import ./core/adjacency { Adjacency }
 import ./core/analysis { Analysis }
@@ -33,7 +36,7 @@ import ./core/frontiers
 import ./core/proofs/numbering
 import ./core/routes { Route, is_route, leads_to, must_pass, reaches, reaches_without }
 import ./core/search
-import ./core/tree { all_are_under_root, is_descending, subtree_weight }
+import ./core/tree { all_are_under_root, is_descending }
 
 // Says which nodes every path from the root to a given node passes through. It has only the nodes
 // that the root reaches, and keeps its own copy of the edges between them.
@@ -48,13 +51,6 @@ pub data Unreachable<Node: Owned> { node: Node }
 
 Unreachable<Node: Owned + Shown> is Shown {
   fn text(self) -> Text { "{@node} can't be reached from the root" }
-}
-
-// A node's retained weight doesn't fit in an Int.
-pub data WeightOverflow<Node: Owned> { node: Node }
-
-WeightOverflow<Node: Owned + Shown> is Shown {
-  fn text(self) -> Text { "the weight that {@node} retains doesn't fit in 64 bits" }
 }
 
 // Builds the tree in O(edges × log nodes) time. It calls `successors` once for each reachable node,
@@ -260,78 +256,6 @@ pub fn DominatorTree.iterated_frontier(self, nodes: [Node]) -> List<Node> fails 
   @sorted_nodes(frontiers.iterated(@graph, starts))
 }
 
-// Returns each reachable node's retained weight, which is its own weight plus that of every node
-// that would be unreachable without it. It calls `weight` once for each reachable node.
-pub fn DominatorTree.retained_weights<Node: Ordered + Key + Copy + Owned, E>(
-  self,
-  weight: fn(Node) -> Int fails E,
-) -> Map<Node, Int> fails WeightOverflow<Node> | E {
-  claim if succeeds {
-    every node: Node { result.has(node) == @is_reachable(node) }
-  }
-
-  claim if succeeds {
-    every node, total in result { total == @weight_under(node, weight) }
-  }
-
-  claim if succeeds { is_ascending(result.keys()) }
-
-  // A failure names the least node whose total doesn't fit.
-  claim if fails WeightOverflow { node } {
-    @is_reachable(node) and not fits(@weight_under(node, weight)) and every other: Node {
-      if @is_reachable(other) and not fits(@weight_under(other, weight)) { is_at_most(node, other) }
-    }
-  }
-
-  @totals_by_node(@numbers.keys().map(weight))
-}
-
-// Returns each node's total of `weights`, which has an entry for each number.
-fn DominatorTree.totals_by_node(self, weights: [Int]) -> Map<Node, Int> fails WeightOverflow<Node> {
-  require weights.size == @numbers.size
-  claim if succeeds {
-    every node: Node { result.has(node) == @is_reachable(node) }
-  }
-
-  claim if succeeds {
-    every node, total in result { total == @total_under(node, weights) }
-  }
-
-  claim if succeeds { is_ascending(result.keys()) }
-
-  claim if fails WeightOverflow { node } {
-    @is_reachable(node) and not fits(@total_under(node, weights)) and every other: Node {
-      if @is_reachable(other) and not fits(@total_under(other, weights)) { is_at_most(node, other) }
-    }
-  }
-
-  totals = @graph.tree.subtree_totals(weights)
-  var retained = Map<Node, Int>()
-  numbers = @sorted_numbers()
-  for done, number in numbers {
-    invariant every node, total in retained {
-      @is_reachable(node) and total == @total_under(node, weights)
-    }
-
-    invariant every i in 0..done { retained.has(@numbers.key_at(numbers[i])) }
-    invariant retained.size == done
-      and every i in 0..done { retained.key_at(i) == @numbers.key_at(numbers[i]) }
-
-    node = @node_at(number)
-    prove every other: Node {
-      if @is_reachable(other) { retained.has(other) or is_at_most(node, other) }
-    } by {
-      if @numbers.position(other) is some(position) and numbers.find(u32(position)) is some(at) {
-        prove @numbers.key_at(numbers[at]) == other
-      }
-    }
-
-    retained[node] = Int.of(entry_at(totals, number)) else fail WeightOverflow { node }
-  }
-
-  retained
-}
-
 fn DominatorTree.number_of(self, node: Node) -> Size fails Unreachable<Node> {
   claim if succeeds { result < @numbers.size }
 
@@ -341,21 +265,7 @@ fn DominatorTree.number_of(self, node: Node) -> Size fails Unreachable<Node> {
 fn DominatorTree.node_at(self, number: Size) -> Node {
   proved require number < @numbers.size
 
-  numbered_node(@numbers, number)
-}
-
-fn numbered_node<Node: Key + Owned>(numbers: Map<Node, ()>, number: Size) -> read Node {
-  proved require number < numbers.size
-
-  if number >= numbers.size { panic("a number comes from the tree") }
-  numbers.key_at(number)
-}
-
-// Returns a node's entry in a list that has one for each number.
-fn entry_at<T>(entries: [T], number: Size) -> read T {
-  proved require number < entries.size
-
-  entries.get(number) else panic("the list has an entry for each node")
+  numbered_key(@numbers, number)
 }
 
 fn DominatorTree.sorted_nodes(self, numbers: [u32]) -> List<Node> {
@@ -387,33 +297,8 @@ fn DominatorTree.sorted_numbers(self) -> List<u32> {
   claim @are_in_node_order(result)
 
   var numbers = @graph.numbers()
-  numbers.sort_by(number => numbered_node(@numbers, number))
+  numbers.sort_by(number => numbered_key(@numbers, number))
   numbers
-}
-
-// Whether each node is less than all that come after it, so that none is there twice.
-pub spec fn is_ascending<Node: Ordered + Owned>(nodes: [Node]) -> Bool {
-  every j in 0..nodes.size, i in 0..j { is_less(nodes[i], nodes[j]) }
-}
-
-// The same, but a node may be repeated.
-pub spec fn is_in_order<Node: Ordered + Owned>(nodes: [Node]) -> Bool {
-  every j in 0..nodes.size, i in 0..j { is_at_most(nodes[i], nodes[j]) }
-}
-
-// It's `a < b`, given that `<` is a total order. That's so of every type of node, but the prover
-// doesn't know it of lists, so without the condition an importer with such nodes couldn't release.
-pub spec fn is_less<Node: Ordered + Owned>(a: Node, b: Node) -> Bool {
-  if is_total_order<Node>() { a < b }
-}
-
-pub spec fn is_at_most<Node: Ordered + Owned>(a: Node, b: Node) -> Bool { a == b or is_less(a, b) }
-
-pub spec fn is_total_order<Node: Ordered + Owned>() -> Bool {
-  (every a: Node, b: Node { (a < b) == (a != b and not b < a) })
-    and every a: Node, b: Node, c: Node {
-      if a < c { a < b or b < c }
-    }
 }
 
 // Whether `a` is `b`, or one of its ancestors in the tree.
@@ -448,16 +333,6 @@ pub spec fn DominatorTree.is_merge_point(self, nodes: [Node], end: Node) -> Bool
   any start in nodes { has_chain((a, b) => @is_in_frontier(a, b), start, end) }
 }
 
-// The total weight of `top` and of the nodes below it in the tree.
-pub spec fn DominatorTree.weight_under(self, top: Node, weight: fn(Node) -> Int) -> Int {
-  @total_under(top, @numbers.keys().map(weight))
-}
-
-spec fn DominatorTree.total_under(self, top: Node, weights: [Int]) -> Int {
-  number = @numbers.position(top) else return 0
-  subtree_weight(@graph.tree.parents, weights, number)
-}
-
 spec fn DominatorTree.are_in_node_order(self, numbers: [u32]) -> Bool {
   (every number in numbers { number < @numbers.size })
     and numbers.all_distinct(number => number)
@@ -465,5 +340,3 @@ spec fn DominatorTree.are_in_node_order(self, numbers: [u32]) -> Bool {
       is_at_most(@numbers.key_at(numbers[i]), @numbers.key_at(numbers[j]))
     }
 }
-
-spec fn fits(total: Int) -> Bool { Int.min_value() <= total <= Int.max_value() }

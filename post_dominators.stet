@@ -318,7 +318,7 @@ fn PostDominatorTree.node_at(self, number: Size) -> Node? {
 
   position = @reversed.node_at(number)
   proof @only_virtual_exit_is_unnumbered(position)
-  if position == virtual_exit { none } else { numbered_node(@numbers, position) }
+  if position == virtual_exit { none } else { numbered_key(@numbers, position) }
 }
 
 fn PostDominatorTree.nodes_at(self, numbers: [u32]) -> List<Node> {
