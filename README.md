@@ -170,7 +170,7 @@ These are proved for every graph, all the way from the successor function to the
 - The original tree can't change, since the call only reads it.
 
 **Order and repeats**
-- Each list or map of nodes is in its stated order, and has no node twice, apart from data flow's lists and three cases that are only tested, below. No node is in two irreducible regions.
+- Each list or map of nodes is in its stated order, and has no node twice, apart from data flow's lists and two cases that are only tested, below. No node is in two irreducible regions.
 
 **Ending, and not panicking**
 - Every call ends, if the functions that it's given do. But building a tree only ends on an endless graph because memory runs out, or by a panic at 2^32 nodes, so bound a graph that you generate. A program that imports the package can say `must terminate`.
@@ -185,7 +185,7 @@ These are proved for every graph, all the way from the successor function to the
 - A claim about an answer is about the calls that return, so it says nothing if your function panics or memory runs out.
 
 ### Only tested
-- **Order and repeats:** that a loop's `body` has no node twice, that the irreducible regions are in order among themselves, and that the keys of the post-dominator tree's `frontiers()` are in order.
+- **Order and repeats:** that a loop's `body` has no node twice, and that the irreducible regions are in order among themselves.
 - **Data flow:** what `uses_of_write` and `uses_of_merge` give, and that every list is in order, with nothing in it twice.
 - **Splitting edges:** the shorter rule for when a target moves under its new node, and that an empty list changes nothing.
 - **Failures:** that a failure of your function is passed on.

@@ -259,11 +259,12 @@ pub fn PostDominatorTree.frontiers(self) -> Map<Node, List<Node>> {
     every other: Node { frontier.has(other) == @is_in_frontier(node, other) }
   }
 
-  claim every _, frontier in result { is_ascending(frontier) }
+  claim is_ascending(result.keys()) and every _, frontier in result { is_ascending(frontier) }
 
   proof @frontiers_carry_over()
   var entries = List<(Node, List<Node>)>()
-  for number, frontier in frontiers.all(@reversed.graph) {
+  entries.reserve(@reversed.numbers.size)
+  for number, frontier in take frontiers.all(@reversed.graph) {
     invariant every entry in entries {
       @is_in_tree(entry.0)
         and every other: Node { entry.1.has(other) == @is_in_frontier(entry.0, other) }
@@ -276,12 +277,13 @@ pub fn PostDominatorTree.frontiers(self) -> Map<Node, List<Node>> {
     }
 
     invariant every entry in entries { is_ascending(entry.1) }
+    invariant entries.all_distinct(entry => entry.0)
+      and every entry in entries { @number_in_tree(entry.0) is some(done) and done < number }
 
     if @node_at(number) is some(node) { entries.push((node, @sorted_nodes(frontier))) }
   }
 
-  entries.sort_with((a, b) => a.0 < b.0)
-  Map.of_pairs(entries)
+  map_in_order(entries)
 }
 
 // Returns the frontiers of `nodes`, the frontiers of what's in those, and so on. Those are all the
