@@ -1,7 +1,85 @@
 # dominators
-Which nodes must every route to a given node pass through? This Stet package answers that for any rooted directed graph, with dominator and post-dominator trees. From those it derives dominance frontiers, merge points, natural loops, the weight that each node keeps reachable, and which write each read of a variable sees.
+Which nodes must every route to a given node pass through? This Stet package answers that for any directed graph that has a root. One node *dominates* another if every path from the root to the second passes through it. It *post-dominates* the other if every path from that one to an exit does.
 
-Add it with `stet add DIR local/dominators`, where DIR is this folder. Then give it a root, and a function that lists a node's successors:
+A memory profiler can use the package to show which objects keep the most data alive. A compiler can use it to find loops, the branches that decide whether a block runs, and which write each read of a variable sees.
+
+## A first program
+This program finds how much memory each object of a small heap keeps alive, which is called its *retained weight*. In an empty folder, run these commands, where DIR is the folder that has this README. The second can take a minute or more, since it checks the package.
+
+```sh
+stet new . tool empty
+stet add DIR local/dominators
+```
+
+Then replace src/main.stet with this:
+
+```stet
+import local/dominators { DominatorTree }
+
+// An object refers to others by their positions in the heap. The root is 0.
+data Object { name: Text, bytes: Int, fields: List<Int> = [] }
+
+const heap: List<Object> = [
+  Object { name: "app", bytes: 64, fields: [1, 2] },
+  Object { name: "cache", bytes: 128, fields: [3, 4] },
+  Object { name: "window", bytes: 256, fields: [4] },
+  Object { name: "thumbnails", bytes: 90_000 },
+  Object { name: "font", bytes: 20_000 },
+]
+
+fn main() {
+  tree = DominatorTree.new(0, address => heap[address].fields)
+  retained = tree.retained_weights(address => heap[address].bytes)
+  for address, bytes in retained {
+    holders = tree.dominators(address).reversed().map(each => heap[each].name)
+    Console.print("{holders.join(" > ")} keeps {bytes} bytes alive")
+  }
+}
+```
+
+Run it:
+
+```sh
+stet run src/main.stet
+```
+
+It prints:
+
+```text
+app keeps 110448 bytes alive
+app > cache keeps 90128 bytes alive
+app > window keeps 256 bytes alive
+app > cache > thumbnails keeps 90000 bytes alive
+app > font keeps 20000 bytes alive
+```
+
+The cache and the window both refer to the font, so neither dominates it, and it only counts toward the app. demo/main.stet is a longer program, which also uses the package as a compiler would.
+
+## Graphs and nodes
+You give the package a root, and a function that lists a node's successors. Each tree calls that once for each reachable node, and for no other. The same goes for the functions that give a node's weight and its accesses. If one of your functions fails, the call passes its failure on.
+
+A node can be any ordered type that can be a Map's key, such as a number, a Text, a tuple, an array, or a record that says `is Ordered`. Whichever it is, a program that makes no claim of its own has none of the package's to prove when it's released. Lists and maps of nodes come back in ascending order, apart from a chain of dominators, which is nearest first.
+
+## Calls
+| `DominatorTree` | `PostDominatorTree` | What it gives |
+|-|-|-|
+| `new(root, successors)` | `new(root, exits, successors)` | The tree |
+| `root()` | `top_nodes()` | The top of the tree, or what's just under the virtual exit |
+| `nodes()`, `is_reachable(n)` | `nodes()`, `has(n)` | The nodes in the tree |
+| `dominates(a, b)` | `post_dominates(a, b)` | The answer in constant time. Each has a `strictly_` form. |
+| `immediate_dominator(n)` | `immediate_post_dominator(n)` | The parent in the tree. It's none for the root, or if the parent is the virtual exit. |
+| `children(n)` | `children(n)` | The children in the tree |
+| `dominators(n)` | `post_dominators(n)` | The node, and all that are above it |
+| `dominated_by(n)` | `post_dominated_by(n)` | The node, and all that are below it |
+| `nearest_common_dominator(a, b)` | `nearest_common_post_dominator(a, b)` | The lowest node that's at or above both |
+| `frontier(n)`, `frontiers()` | `frontier(n)`, `frontiers()` | Where a node's dominance ends, or the branches that it's control dependent on |
+| `iterated_frontier(nodes)` | `iterated_frontier(nodes)` | The frontiers of `nodes`, the frontiers of what's in those, and so on |
+| `retained_weights(weight)` | | Each node's weight, plus that of all that would be unreachable without it. It fails if one doesn't fit in an Int. |
+| `loops()` | | A `Loops`, with `by_header`, `innermost(n)`, `depth(n)`, `body(header)` and `irreducible_regions` |
+| `data_flow(accesses)` | | A `DataFlow`, below |
+| `split_edges(splits)` | | The tree of the graph with a new node on each of those edges, below |
+
+A *natural loop* has a header, which is the only way into it, and latches, which are the nodes in it that have an edge back to the header. All the edges back to one header make one loop. The examples from here on are tests, in which each `expect` shows an answer.
 
 ```stet
 import local/dominators { DominatorTree, PostDominatorTree }
@@ -12,10 +90,8 @@ test "a branch inside a loop" {
 
   tree = DominatorTree.new(0, node => edges[node])
   expect tree.dominates(1, 4) and not tree.dominates(2, 4)
-  expect tree.immediate_dominator(4) == 1
   expect tree.frontier(2) == [4] and tree.iterated_frontier([2]) == [1, 4]
   expect tree.loops().body(1) == [1, 2, 3, 4]
-  expect tree.retained_weights(_ => 10)[4] == 20
 
   post_tree = PostDominatorTree.new(0, [5], node => edges[node])
   expect post_tree.immediate_post_dominator(1) == 4
@@ -23,29 +99,10 @@ test "a branch inside a loop" {
 }
 ```
 
-A node can be any ordered type that can be a Map's key, such as a number, a Text, a tuple, an array, or a record that says `is Ordered`. Whichever it is, a program that makes no claim of its own has none of the package's to prove when it's released. Lists and maps of nodes come back in ascending order, apart from a chain of dominators, which is nearest first. demo/main.stet uses the package as a compiler and a memory profiler would.
-
-## Calls
-| `DominatorTree` | `PostDominatorTree` | What it gives |
-|-|-|-|
-| `new(root, successors)` | `new(root, exits, successors)` | The tree. A failure of `successors` is passed on. |
-| `root()` | `top_nodes()` | The top of the tree, or what's just under the virtual exit |
-| `nodes()`, `is_reachable(n)` | `nodes()`, `has(n)` | The nodes in the tree |
-| `dominates(a, b)` | `post_dominates(a, b)` | The answer in constant time. Each has a `strictly_` form. |
-| `immediate_dominator(n)` | `immediate_post_dominator(n)` | The parent in the tree. It's none for the root, or if the parent is the virtual exit. |
-| `children(n)` | `children(n)` | The children in the tree |
-| `dominators(n)` | `post_dominators(n)` | The node, and all that are above it |
-| `dominated_by(n)` | `post_dominated_by(n)` | The node, and all that are below it |
-| `nearest_common_dominator(a, b)` | `nearest_common_post_dominator(a, b)` | The lowest node that's at or above both |
-| `frontier(n)`, `frontiers()` | `frontier(n)`, `frontiers()` | Where a node's dominance ends, or the branches that it's control dependent on |
-| `iterated_frontier(nodes)` | `iterated_frontier(nodes)` | The merge points of a variable that's set in `nodes`, or all the branches that they depend on |
-| `retained_weights(weight)` | | Each node's weight, plus that of all that would be unreachable without it. It fails if one doesn't fit in an Int. |
-| `loops()` | | A `Loops`, with `by_header`, `innermost(n)`, `depth(n)`, `body(header)` and `irreducible_regions` |
-| `data_flow(accesses)` | | A `DataFlow`, below. A failure of `accesses` is passed on. |
-| `split_edges(splits)` | | The tree of the graph with a new node on each of those edges, below |
-
 ## Data flow
 `data_flow` places the merge points of all the variables at once, and says which write each read sees. That's pruned SSA form. Give it a function that lists a node's reads and writes in order. A variable can be of any type that a node can.
+
+**An iterated frontier and a variable's merge points aren't the same.** The iterated frontier of the nodes that write a variable has every node where different values of it can meet. A *merge point* is one of those nodes that a read needs: some path from its start reads the variable before writing it. `iterated_frontier` gives all of the nodes, and `data_flow` gives only the merge points.
 
 ```stet
 import local/dominators { Access, DominatorTree }
@@ -62,7 +119,7 @@ test "a write in one arm of a branch" {
 }
 ```
 
-An access is known by its node and its position, from 0. A source is `:write(node, position)`, `:merge(node)`, or `:entry`, which is the variable's value just before the root first runs. A variable merges at a node if that's in the iterated frontier of its writes, and some path from there reads it before writing it. A merge point comes before its node's accesses.
+An access is known by its node and its position, from 0. A source is `:write(node, position)`, `:merge(node)`, or `:entry`, which is the variable's value just before the root first runs. A merge point comes before its node's accesses.
 
 | `DataFlow` | What it gives |
 |-|-|
@@ -72,7 +129,7 @@ An access is known by its node and its position, from 0. A source is `:write(nod
 | `uses_of_write(n, position)`, `uses_of_merge(n, variable)` | The `reads` whose source it is, each a `node` and a `position`, and the `inputs`, each a merge point's `node` and a `predecessor` |
 | `possibly_unset_reads()` | The reads that some path from the root gets to with no write of their variable |
 
-Lists are in ascending order, by node and then by position, variable or predecessor. A question about a read, a write or a merge point that isn't there gives none, and one about an unreachable node fails with `Unreachable`.
+Lists are in ascending order, by node and then by position, variable or predecessor. A question about a read, a write or a merge point that isn't there gives none, even at a negative position. One about an unreachable node fails with `Unreachable`.
 
 ## Splitting edges
 `split_edges` puts a new node on each of some edges, as a compiler does to make a place for a merge point's copies. It returns a new tree, which has every call that the original has. The original doesn't change, and the successor function isn't called again.
@@ -109,7 +166,7 @@ The first bad split fails the whole call, with the first of these that's true of
 - **A cycle that forms no natural loop,** because none of its nodes dominates the rest, is listed in `irreducible_regions`.
 
 ## Speed
-Trees are built by the Lengauer-Tarjan algorithm in O(edges × log nodes) time, and nothing recurses. Only `frontiers()` can be quadratic, since its answer can be. On a random graph of a million nodes, the tree and all the retained weights take under a second. test/time_trees.stet times that and other shapes.
+Trees are built by the Lengauer-Tarjan algorithm in O(edges × log nodes) time, and nothing recurses. Only `frontiers()` can be quadratic, since its answer can be. On a random graph of a million nodes, the tree and all the retained weights take under a second.
 
 A question about one node takes about as long as its answer is. In both trees:
 - **`frontier(n)`** takes a logarithm for each node in its answer. For that, a tree keeps an index of under two bytes for each edge.
@@ -120,14 +177,17 @@ A question about one node takes about as long as its answer is. In both trees:
 
 On ordinary code, `data_flow` takes time near-linear in the graph, the accesses and the answer. That's sequences, with branches and loops that are both nested only a few deep, and early returns to a shared exit. It doesn't matter how far a read is from its write, or how many edges lead to a node where nothing merges. A million nodes with 500,000 variables take one to four seconds. A question to the `DataFlow` then takes about as long as its answer is.
 
-Besides its accesses and its answer, a variable costs about as much as the cheaper of two searches, and never much more than one pass over the graph. One goes through the frontiers of its writes and of the nodes in their iterated frontier. The other goes back from its reads to its writes. So a variable costs little if every path to each of its reads writes it just a few nodes earlier, whatever branches and loops surround those nodes. A chain of 100,000 `else if` in a loop, with such a variable in each arm, takes half a second.
+Besides its accesses and its answer, a variable costs about as much as the cheaper of two searches, and never much more than one pass over the graph. One goes through the frontiers of its writes and of the nodes in their iterated frontier. The other goes back from its reads to its writes.
 
-These limits remain:
-- **Merge points with very many inputs.** Each has one for every predecessor, and an input takes about 60 bytes, even if you only want `possibly_unset_reads`. If 8,000 variables all merge at the header of a loop that has 8,000 `continue`s, that's 3.8 GB and three seconds. Nothing limits that but the machine's memory.
-- **Many variables that are read far from their writes, and have large frontiers.** The time can then be variables × edges. One that's written d loops deep costs d² at worst. In deeply nested branches that each have a join of their own, such as thousands of `else if` in a loop, a write can cost a step for every join that it leads to. Tangles of jumps, such as a random graph, can cost a pass for each variable.
-- **A branch with very many arms between a write and its read** counts as far if the variable is also written somewhere that the branch strictly dominates. Each such variable then costs the arms or its frontiers, whichever is less.
+So a variable costs little if every path to each of its reads writes it just a few nodes earlier, whatever branches and loops surround those nodes. A chain of 100,000 `else if` in a loop, with such a variable in each arm, takes half a second. There's one exception. A branch with very many arms doesn't count as a few nodes if the variable is also written somewhere that the branch strictly dominates. Such a variable costs the arms or its frontiers, whichever is less.
+
+Two more limits apply to `data_flow`:
+- **A merge point can have very many inputs.** It has one for every predecessor, and an input takes about 60 bytes, even if you only want `possibly_unset_reads`. If 8,000 variables all merge at the header of a loop that has 8,000 `continue`s, that's 3.8 GB and three seconds. Nothing limits that but the machine's memory.
+- **Variables are slow if they're read far from their writes, and have large frontiers too.** The time can then be variables × edges. One that's written d loops deep costs d² at worst. In deeply nested branches that each have a join of their own, such as thousands of `else if` in a loop, a write can cost a step for every join that it leads to. Tangles of jumps, such as a random graph, can cost a pass for each variable.
 
 ## What's proved, and what's tested
+The package's answers are proved right for every graph of Ints, apart from the few things that are listed under "Only tested". Its speed is only tested.
+
 ### Proved
 These are proved for every graph, all the way from the successor function to the answer. "Where the proofs stop", below, says for which functions and types of node. proved.stet spells out the main ones in terms of paths alone.
 
@@ -143,7 +203,7 @@ These are proved for every graph, all the way from the successor function to the
 
 **Frontiers,** in both trees
 - `frontier(n)` has just the nodes where the dominance, or post-dominance, of `n` ends. `frontiers()` has that for each node in the tree, and for no other.
-- `iterated_frontier(nodes)` has just the frontiers of `nodes`, the frontiers of what's in those, and so on. So no merge point is missed, and none is added.
+- `iterated_frontier(nodes)` has just the frontiers of `nodes`, the frontiers of what's in those, and so on.
 
 **Loops**
 - A node is a header exactly when it can get back to itself through only nodes that it dominates. Its `body` has just the nodes that can get to it in that way, and its latches are just the nodes that it dominates and that have an edge to it.
@@ -185,12 +245,13 @@ These are proved for every graph, all the way from the successor function to the
 - A claim about an answer is about the calls that return, so it says nothing if your function panics or memory runs out.
 
 ### Only tested
-- **Order and repeats:** that a loop's `body` has no node twice, and that the irreducible regions are in order among themselves.
-- **Data flow:** what `uses_of_write` and `uses_of_merge` give, and that every list is in order, with nothing in it twice.
-- **Splitting edges:** the shorter rule for when a target moves under its new node, and that an empty list changes nothing.
-- **Failures:** that a failure of your function is passed on.
-- **Calls of your functions:** that each tree calls `successors` once for each reachable node and no other, and that `retained_weights` and `data_flow` do the same with `weight` and `accesses`. `split_edges` calls none of them.
-- **Time and depth:** test/time_trees.stet runs graphs of a million nodes, in the shapes that are worst for simpler algorithms. test/time_data_flow.stet runs `data_flow` on ordinary code, on loops nested 500,000 deep, on long chains of `else if`, and on variables that are read just after they're written, among drawn branches, loops and jumps. test/time_splits.stet splits 500,000 edges into one node, and a million out of one. test/time_questions.stet asks both trees millions of questions whose answers are small, among them each node's frontier, iterated frontier and common dominator with another, in sequences of `if`s and in drawn graphs. A shape takes up to three seconds, and fails at 20 s of CPU time. That catches quadratic work, but not a small slowdown.
-- **Importing:** slow/importer.sh adds the package to a program whose functions have side effects, and releases that with `must terminate`, for three types of node, with and without a claim of its own. It fails if `stet add` warns of a guard or a loop. slow/no_claims.sh releases programs that have no claim, with nodes such as bytes, arrays, records and Text, and fails if a release has anything of the package's to prove. The gate runs neither, but it does check that no `pub` function has a `proved require`, since one is enough to make every importer prove the package's preconditions.
+- **A few facts about order** aren't proved: a loop's `body` has no node twice, the irreducible regions are in order among themselves, and data flow's lists are in order, with nothing in them twice.
+- **What `uses_of_write` and `uses_of_merge` give** isn't proved.
+- **Two rules about splits** aren't proved: the one that says when a target moves under its new node, and that an empty list changes nothing.
+- **How your functions are called** isn't proved. That's how often and in what order they're called, and that their failures are passed on.
+- **Time and depth** are tested by the scripts test/time_*.stet, on graphs of a million nodes in the shapes that are worst for simpler algorithms. A shape takes up to three seconds, and fails at 20 s of CPU time. That catches quadratic work, but not a small slowdown.
+- **Importing** is tested by the scripts in slow/, which release programs that use the package, with many types of node, and run the first program above. The gate doesn't run them.
 
-Every answer is also compared with a slow model that's written from the definitions, on all graphs of three nodes, all of four that have no edge from a node to itself, and random ones of up to 30. Frontiers, merge points, loops, regions and data flow are compared on graphs of 260 to 400 nodes as well. On the small graphs, data flow is compared for every choice of the nodes that write a variable and of one that reads it. A split tree is compared for each single edge of the small graphs, for all of their edges at once, and for random lists on the others. Its dominance and the failures of bad lists are compared with the model, and its other answers with those of a tree that's built from the new graph. The order of the answers is also checked on graphs whose nodes have shuffled names.
+The tests also compare every answer with a slow model that's written from the definitions. They use all graphs of three nodes, all of four that have no edge from a node to itself, and random ones of up to 30. Frontiers, loops, data flow and splits are compared on graphs of 260 to 400 nodes as well. For a split tree, only dominance and failures are compared with the model, and the other answers with those of a tree that's built from the new graph.
+
+To check the package yourself, run `stet prove --thorough` and then `stet test --thorough --scripts` in its folder. Those are the gate that every change has to pass.

@@ -246,8 +246,9 @@ pub fn DominatorTree.frontiers(self) -> Map<Node, List<Node>> {
 }
 
 // Returns the frontiers of `nodes`, the frontiers of what's in those, and so on. If a variable is
-// assigned in `nodes`, these are its merge points, where SSA form has its phi functions. It takes
-// about as long as the frontiers of `nodes` and of the answer are, and near-linear time at most.
+// written in `nodes`, these are where its values can meet. `data_flow` only merges it at those that
+// a read needs. It takes about as long as the frontiers of `nodes` and of the answer are, and
+// near-linear time at most.
 pub fn DominatorTree.iterated_frontier(self, nodes: [Node]) -> List<Node> fails Unreachable<Node> {
   claim fails == any node in nodes { not @is_reachable(node) }
   claim if fails Unreachable { node } { nodes.has(node) and not @is_reachable(node) }
@@ -332,7 +333,8 @@ pub spec fn DominatorTree.is_in_frontier(self, top: Node, node: Node) -> Bool {
     and any source: Node { @has_edge(source, node) and @is_above(top, source) }
 }
 
-// Whether going from one of `nodes` to a node in its frontier, once or more, gets to `end`.
+// Whether going from one of `nodes` to a node in its frontier, once or more, gets to `end`. That's
+// any node of the iterated frontier, whether or not a variable has a merge point there.
 pub spec fn DominatorTree.is_merge_point(self, nodes: [Node], end: Node) -> Bool {
   opaque
 

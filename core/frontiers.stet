@@ -193,6 +193,7 @@ pub spec fn is_in_frontier(graph: Analysis, top: Int, node: Int) -> Bool {
 }
 
 // Whether going from one of `starts` to a node in its frontier, once or more, gets to `node`.
+// That's any node of the iterated frontier, whether or not a variable has a merge point there.
 pub spec fn is_merge_point(graph: Analysis, starts: [u32], node: u32) -> Bool {
   opaque
 
