@@ -30,7 +30,6 @@ internal fn Successors.new(tree: Tree, sources: [u32], targets: [u32]) -> Succes
     result.has(tree, source, target) == is_listed(sources, targets, source, target)
   }
 
-  proof tree.whole_is_in_order()
   positions = sources.map(source => u32(tree.position(source)))
   by_position = Adjacency.new(tree.parents.size, positions, targets)
   proof positions_keep_edges(by_position, tree, positions, sources, targets)
@@ -53,6 +52,7 @@ fn least_keys(by_position: Adjacency, tree: Tree) -> List<Int> {
         or (0 <= key < slot and targets[key] == node)
     }
 
+    // A block's key is at most that of each of its edges so far.
     invariant every done in 0..slot {
       is_at_most_key(by_position, tree, keys[done / block_size], done)
     }
@@ -86,7 +86,6 @@ internal fn Successors.of(self, tree: Tree, source: Size) -> [u32] {
     if @has(tree, source, target) { result.has(target) }
   }
 
-  proof tree.whole_is_in_order()
   @by_position.of(tree.position(source))
 }
 
@@ -145,8 +144,6 @@ internal fn Successors.leaving_except(self, tree: Tree, top: Size, skipped: [u32
 
   var found = List<u32>(), start = @first_slot(tree, top)
   for inner in skipped {
-    invariant start >= @start_of_run(tree, top)
-    invariant every node in found { @leaves(tree, top, node) }
     invariant every slot: Int {
       if slot < start and @is_first_to_leave(tree, top, slot) {
         @is_covered(tree, found, skipped, @by_position.neighbors[slot])
@@ -185,7 +182,6 @@ fn Successors.add_leaving(
   var at = start
   for least in start..end {
     invariant at >= least and every node in found { @leaves(tree, top, node) }
-    invariant every node in old found { found.has(node) }
     invariant every slot in start..at {
       if @is_first_to_leave(tree, top, slot) { found.has(@by_position.neighbors[slot]) }
     }
@@ -234,7 +230,6 @@ fn Successors.first_slot(self, tree: Tree, top: Size) -> Size {
   proved require @is_of(tree), top < tree.parents.size
   claim result == @start_of_run(tree, top)
 
-  proof tree.whole_is_in_order()
   @by_position.starts[tree.position(top)]
 }
 

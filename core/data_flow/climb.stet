@@ -63,7 +63,6 @@ internal fn Climb.resume(
       break
     }
 
-    proof frontiers.edges_leave_to_frontiers(graph)
     @add_frontier(ranked, sites, proof_only(top), frontier)
     @steps += 1 + frontier.size
   }
@@ -89,7 +88,6 @@ fn Climb.add_frontier(
 
   for done, node in frontier {
     invariant @is_sound(ranked, sites) and @has_handled_others(ranked, sites, top)
-    invariant sites.last_writes.has(top) or @found.has(top)
     invariant every i in 0..done {
       if @scope.includes(ranked, frontier[i]) { @found.has(frontier[i]) }
     }

@@ -1,7 +1,7 @@
 // Why no node is left out of a frontier.
 part of frontiers
 
-pub proof fn edges_leave_to_frontiers(graph: Analysis) {
+proof fn edges_leave_to_frontiers(graph: Analysis) {
   claim every top in 0..graph.size() {
     every node: u32 {
       graph.successors.leaves(graph.tree, top, node) == is_in_frontier(graph, top, node)

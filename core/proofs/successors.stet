@@ -110,8 +110,6 @@ proof fn positions_keep_edges(
   }
 
   claim start_under_parents(by_position, tree)
-
-  tree.whole_is_in_order()
 }
 
 proof fn Successors.run_has_edges_of_subtree(self, tree: Tree, top: Int) {
@@ -152,7 +150,6 @@ proof fn Successors.inner_edges_leave_both(self, tree: Tree, top: Int, inner: In
 
   tree.whole_is_in_order()
   tree.run_is_subtree(top, inner)
-  @by_position.run_has_neighbors(tree.start_of(inner), tree.end_of(top))
 }
 
 proof fn Successors.first_edges_reach_all(self, tree: Tree, top: Int) {
@@ -195,9 +192,6 @@ proof fn Successors.parent_is_before_run(self, tree: Tree, top: Int, node: Int) 
     } by {
       tree.ancestors_are_in_order(top, parent, source)
     }
-
-    tree.whole_is_in_order()
-    @by_position.run_has_neighbors(tree.start_of(parent) + 1, tree.start_of(top))
   }
 }
 
