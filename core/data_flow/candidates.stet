@@ -1,6 +1,5 @@
-// Finds the nodes where a variable may have to merge. There are three ways, each of which is
-// quadratic on some shapes. The names in brackets are those in test/time_data_flow.stet that time
-// out without it.
+// Finds the nodes where a variable may have to merge. There are three ways, and any one alone is
+// quadratic on some shapes. After each are the shapes in test/time_data_flow.stet that need it.
 //
 // - The climb from the writes (climb.stet) is quick if their frontiers are small, however far away
 //   the reads are. That's ordinary code (far_reads_and_early_returns, loops_and_branches).

@@ -46,6 +46,7 @@ internal fn Climb.resume(
     @is_of(ranked, sites)
   }
 
+  // The steps never go over the budget. The condition shows an importer that the loop ends.
   graph = ranked.graph
   while @steps <= budget {
     invariant @is_of(ranked, sites)

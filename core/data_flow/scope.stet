@@ -3,8 +3,8 @@
 // In deeply nested branches, a write's iterated frontier has the join of every branch around it.
 // The scope ends the climb at the last of those that can lead to a read. That's needed if the live
 // range is long too, as when each arm updates a variable from before the branches. Without it,
-// updates_in_nested_branches in test/time_data_flow.stet times out. But it rules out nothing
-// in a loop that has a read with no write above it, so that's left to live_range.stet.
+// updates_in_nested_branches in test/time_data_flow.stet times out. But it rules out nothing in a
+// loop that has a read with no write above it, so that's left to live_range.stet.
 part proofs/scope
 
 import ../analysis { Analysis }
