@@ -229,20 +229,16 @@ pub fn DominatorTree.frontiers(self) -> Map<Node, List<Node>> {
 
   claim is_ascending(result.keys()) and every _, frontier in result { is_ascending(frontier) }
 
+  // Sorting just the numbers is quickest when the nodes are nearly in order, as a compiler's blocks
+  // often are. The post-dominator tree says why it sorts whole entries instead.
   proof @frontiers_carry_over()
-  var entries = List<(Node, List<Node>)>()
-  entries.reserve(@numbers.size)
-  for number, frontier in take frontiers.all(@graph) {
-    invariant entries.size == number and every done, entry in entries {
-      entry.0 == @numbers.key_at(done)
-        and is_ascending(entry.1)
-        and every other: Node { entry.1.has(other) == @is_in_frontier(entry.0, other) }
-    }
-
-    entries.push((@node_at(number), @sorted_nodes(frontier)))
-  }
-
-  map_in_order(entries)
+  all = frontiers.all(@graph)
+  numbers = @sorted_numbers()
+  prove numbers.all_distinct(number => @numbers.key_at(number))
+  by_node = Map.of(numbers, number => (@node_at(number), @sorted_nodes(entry_at(all, number))))
+  prove by_node.size == numbers.size
+  prove every i, number in numbers { by_node.key_at(i) == @numbers.key_at(number) }
+  by_node
 }
 
 // Returns the frontiers of `nodes`, the frontiers of what's in those, and so on. If a variable is

@@ -261,6 +261,9 @@ pub fn PostDominatorTree.frontiers(self) -> Map<Node, List<Node>> {
 
   claim is_ascending(result.keys()) and every _, frontier in result { is_ascending(frontier) }
 
+  // Here it takes two lookups to get from a number to its node, and the virtual exit has none. So
+  // this names each node once, and sorts the entries. Sorting the numbers, as the dominator tree
+  // does, took twice as long when the nodes were in no order.
   proof @frontiers_carry_over()
   var entries = List<(Node, List<Node>)>()
   entries.reserve(@reversed.numbers.size)
